@@ -12,6 +12,12 @@
 .cards { display: grid; gap: 1rem; grid-template-columns: repeat(auto-fill, minmax(min(20rem, 100%), 1fr)) }
 .short-form { max-width: 30rem }
 
+/* Schools */
+.school { display: flex; flex-direction: column; gap: 0.5rem }
+.school > header { display: flex; align-items: center; justify-content: space-between; gap: 0.5rem }
+.school h2 { overflow-wrap: anywhere }
+.school > .small { margin-top: auto; align-self: start }
+
 /* Signing in */
 .welcome {
   display: flex; flex-wrap: wrap; gap: 2rem 5rem; place-content: center; align-items: center;

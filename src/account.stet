@@ -13,6 +13,11 @@ pub fn name_of(db: State, user_id: Str) -> Text { db.names.get(user_id) else "" 
 
 export query my_name(user: User, db: State) -> Text { name_of(db, user.id) }
 
+// The name of the school that the user coaches, if they've been given one.
+export query my_school(user: User, db: State) -> Text? {
+  db.schools.get(try db.coaches.get(user.id))?.name
+}
+
 export query is_coordinator(user: User) -> Bool { access.is_coordinator(user.role) }
 export query is_admin(user: User) -> Bool { user.role >= Role.admin.rank() }
 

@@ -1,5 +1,5 @@
 // The district's schools, which coordinators keep.
-import calls
+import calls { Edit, Seen }
 import unicode
 import server/backend { Staff, Tx }
 import ./state { State }
@@ -16,6 +16,26 @@ export mutation add(_: Staff, edit db: State, edit tx: Tx, name: SchoolName) -> 
   id = tx.new_id()
   put(edit db, id, name)
   id
+}
+
+export mutation rename(_: Staff, edit db: State, id: Text, name: Edit<SchoolName>) -> SchoolName {
+  put(edit db, id, name.over(find(db, id).name))
+  find(db, id).name
+}
+
+export mutation remove(_: Staff, edit db: State, seen: Seen<School>) {
+  school = find(db, seen.value.id)
+  seen.check_unchanged(school)
+  if db.coaches.count_by(it => it.school, school.id) > 0 {
+    fail calls.invalid("{school.name} still has a coach. Take them off it first.")
+  }
+
+  db.schools.remove(school.id)
+}
+
+pub fn find(db: State, id: Str) -> School {
+  saved = db.schools.get(id) else fail calls.not_found("That school has been removed.")
+  School { id, name: saved.name }
 }
 
 fn put(edit db: State, id: Str, name: SchoolName) {

@@ -24,10 +24,18 @@ pub SchoolIndexes is store.Indexes<Text, School> {
   }
 }
 
+pub data CoachIndexes { school: store.Index<Text> }
+
+pub CoachIndexes is store.Indexes<Text, Text> {
+  fn add_keys(edit self, _user_id: Text, school_id: Text) { @school.add(school_id) }
+}
+
 pub type State {
   // By user id. Show these to others, and not email addresses.
   pub names: store.Table<Text, UserName> = store.Table(),
   pub schools: store.Table<Text, School, store.InMemory, SchoolIndexes> = store.Table(),  // by id
+  // The id of the school that each coach answers for, by their user id.
+  pub coaches: store.Table<Text, Text, store.InMemory, CoachIndexes> = store.Table(),
 }
 
 pub State is store.Tables
@@ -53,7 +61,7 @@ pub State is saved_state.Stored {
   // This runs after every change, whichever mutation, job or sign-up made it. If a rule is broken,
   // nothing is saved. state.tests breaks each one on purpose.
   fn rules(before: State, after: State, edit tx: saved_state.Tx) {
-    State { names, schools } = after
+    State { names, schools, coaches } = after
     is_coordinator = tx.role >= Role.coordinator.rank()
 
     only_own_name = names.all_changes(before.names, (member_id, _, _) => member_id == tx.user_id)
@@ -61,5 +69,20 @@ pub State is saved_state.Stored {
 
     keeps_schools = is_coordinator or schools.all_changes(before.schools, (_, _, _) => false)
     tx.guard_rule("only a coordinator can change the schools", keeps_schools)
+
+    keeps_coaches = is_coordinator or coaches.all_changes(before.coaches, (_, _, _) => false)
+    tx.guard_rule("only a coordinator can say who coaches a school", keeps_coaches)
+  }
+
+  fn invariants(before: State, after: State, edit checks: saved_state.Checks) {
+    State { schools, coaches, .. } = after
+    has_school = coaches.all_new_values(before.coaches, id => copy id, id => schools.has(id))
+    checks.guard_rule("a coach's school exists", has_school)
+
+    is_unused = schools.all_changes(before.schools, (id, _, _) => {
+      schools.has(id) or coaches.count_by(it => it.school, id) == 0
+    })
+
+    checks.guard_rule("a school that's in use isn't removed", is_unused)
   }
 }

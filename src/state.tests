@@ -1,11 +1,12 @@
 // These tests break each rule in `State.rules` on purpose. The mutations never do, so nothing else
 // would notice if a rule were weakened or removed.
 
-// Cora is the coordinator.
+// Cora is the coordinator, and Ann coaches Oak Ridge.
 fn is_allowed(user_id: Str, make_edit: fn(edit State)) -> Bool {
   role = if user_id == "cora" { Role.coordinator } else { Role.coach }
   var before = State {}
   before.schools.insert("oak", School { name: "Oak Ridge" })
+  before.coaches.insert("ann", "oak")
   var after = copy before, tx = saved_state.fake_tx(user_id, Moment.epoch(), role.rank())
   make_edit(edit after)
   saved_state.run_rules(before, after, edit tx)
@@ -21,4 +22,15 @@ test "only a coordinator can change the schools" {
   (id, school) = (each("oak", "elm"), School { name: "Elm Street" })
   expect is_allowed("cora", db => db.schools.put(id, school))
   expect not is_allowed("ann", db => db.schools.put(id, school))
+}
+
+test "only a coordinator can say who coaches a school" {
+  expect is_allowed("cora", db => db.coaches.put("bo", "oak"))
+  expect not is_allowed(each("ann", "bo"), db => db.coaches.put("bo", "oak"))
+  expect not is_allowed("bo", db => db.coaches.remove("ann"))
+}
+
+test "a coach's school exists" {
+  expect not is_allowed("cora", db => db.coaches.put("bo", "elm"))
+  expect not is_allowed("cora", db => db.schools.remove("oak"))
 }

@@ -1,0 +1,63 @@
+import test_tabs { css }
+import server/scenarios { TestClient, anonymous, becomes_true, checkpoint }
+import ./account { joined, mailed_code, signed_in }
+import ./main { play }
+import ./reset
+
+with scenarios
+
+// Returns someone whom the admin has invited to coach this school.
+pub fn coach_of(school_id: Str, name: Str) -> TestClient {
+  since = checkpoint()
+  signed_in("admin").send(Server.coaches.invite(school_id, name, "{name}@example.com"))
+  anonymous().send(Server.reset.set_password(mailed_code(name, since), "a-password"))
+  signed_in(name)
+}
+
+pub fn coach_id(coordinator: TestClient, name: Str) -> Text {
+  everyone = coordinator.send(Server.coaches.list())
+  copy (everyone.first_where(it => it.email == "{name}@example.com") else panic("not listed")).id
+}
+
+test "a coach who is invited to a school finds it when they sign in" with test_tabs {
+  play(() => {
+    admin = signed_in("admin")
+    _ = admin.send(Server.schools.add("Lakeside"))
+    (tab, since) = (admin.open_tab("/schools"), checkpoint())
+    expect tab.is_visible("No coach yet, so nobody can answer for its students.")
+    tab.click("Add a coach to Lakeside")
+    tab.type("Their name", "Ann Ito")
+    tab.type("Their email", "ann@example.com")
+    tab.click("Send invitation")
+    expect tab.texts(css(".school li small")) == ["ann@example.com"] and tab.is_visible("Invited")
+
+    anonymous().send(Server.reset.set_password(mailed_code("ann", since), "a-password"))
+    expect signed_in("ann").send(Server.account.my_school()) == "Lakeside"
+  })
+}
+
+test "someone who joins waits until a coordinator gives them a school" with test_tabs {
+  play(() => {
+    (admin, newcomer) = (signed_in("admin"), joined("ann").open_tab("/"))
+    expect newcomer.is_visible("You don't have a school yet")
+    _ = admin.send(Server.schools.add("Lakeside"))
+    tab = admin.open_tab("/schools")
+    tab.click("Add a coach to Lakeside")
+    tab.click("Add ann@example.com")
+    expect becomes_true(15s, () => newcomer.is_visible("You answer for Lakeside."))
+  })
+}
+
+test "nobody gives themselves a school, and a screen that's behind can't move a coach" {
+  play(() => {
+    (admin, ann) = (signed_in("admin"), joined("ann"))
+    lake = admin.send(Server.schools.add("Lakeside"))
+    oak = admin.send(Server.schools.add("Oak Ridge"))
+    (id, unplaced) = (coach_id(admin, "ann"), Seen<Text?>.of(none))
+    expect ann.send(Server.coaches.move(id, unplaced, lake)) fails e and e.kind is :forbidden
+    admin.send(Server.coaches.move(id, unplaced, lake))
+    expect admin.send(Server.coaches.move(id, unplaced, oak)) fails e
+      and e.message == "Someone has just changed that coach's school."
+    expect ann.send(Server.account.my_school()) == "Lakeside"
+  })
+}
