@@ -1,0 +1,114 @@
+// Who is offered a place. The server decides with this, and the page uses it to preview a change.
+//
+// A list of entrants is always in finishing order, so the winner is at position 0.
+
+pub type PlaceCount = Int where 1 <= it <= 1_000, "Enter a number from 1 to 1,000."
+pub data Limits { places: PlaceCount, per_school: PlaceCount }
+
+// An offer has lapsed if a coordinator passed it on because it wasn't answered in time.
+pub type Status = waiting | offered | accepted | declined | lapsed
+
+// Students' names are private, so they're kept apart, under these ids.
+pub data Entrant { key id: Int, school: Text, status: Status = :waiting }
+
+pub fn Entrant.holds_place(self) -> Bool { @status is :offered | :accepted }
+
+pub fn held(entrants: [Entrant]) -> Int { entrants.count(it => it.holds_place()) }
+
+pub fn held_by(entrants: [Entrant], school: Str) -> Int {
+  entrants.count(it => it.holds_place() and it.school == school)
+}
+
+// Whether offers and acceptances together are within the total and every school's limit.
+pub fn fits(entrants: [Entrant], limits: Limits) -> Bool {
+  held(entrants) <= limits.places
+    and entrants.all(
+      it => not it.holds_place() or held_by(entrants, it.school) <= limits.per_school
+    )
+}
+
+// Whether this student could have a place, if one were free.
+pub fn is_eligible(entrant: Entrant, entrants: [Entrant], limits: Limits) -> Bool {
+  entrant.status is :waiting and held_by(entrants, entrant.school) < limits.per_school
+}
+
+// Whether every place that could be offered has been.
+pub fn is_filled(entrants: [Entrant], limits: Limits) -> Bool {
+  held(entrants) >= limits.places or entrants.all(it => not is_eligible(it, entrants, limits))
+}
+
+pub fn is_school_best(entrants: [Entrant], at: Int) -> Bool {
+  require 0 <= at < entrants.size
+  claim result == every i in 0..at { entrants[i].school != entrants[at].school }
+
+  not entrants[..at].any(it => it.school == entrants[at].school)
+}
+
+// The order of the line for places: each school's best finisher, and then the rest, both by rank.
+pub spec fn is_ahead(entrants: [Entrant], a: Int, b: Int) -> Bool {
+  require 0 <= a < entrants.size, 0 <= b < entrants.size
+
+  if is_school_best(entrants, a) == is_school_best(entrants, b) {
+    a < b
+  } else {
+    is_school_best(entrants, a)
+  }
+}
+
+// Whether the only difference is that some students who were waiting now have offers.
+pub spec fn only_adds_offers(before: [Entrant], after: [Entrant]) -> Bool {
+  after.size == before.size and every i, was in before {
+    after[i].id == was.id
+      and after[i].school == was.school
+      and (after[i].status == was.status
+        or (was.status is :waiting and after[i].status is :offered))
+  }
+}
+
+// Whether nobody was given an offer over a student who is ahead of them in line, unless that
+// student is from another school, and that school is full.
+pub spec fn skips_nobody(before: [Entrant], after: [Entrant], limits: Limits) -> Bool {
+  after.size == before.size and every chosen in 0..before.size {
+    every passed in 0..before.size {
+      if after[chosen].status != before[chosen].status
+          and after[passed].status is :waiting
+          and is_ahead(before, passed, chosen) {
+        before[passed].school != before[chosen].school
+          and held_by(after, before[passed].school) >= limits.per_school
+      }
+    }
+  }
+}
+
+// Offers each free place to the first eligible student in line.
+pub fn with_offers(entrants: [Entrant], limits: Limits) -> List<Entrant> {
+  claim only_adds_offers(entrants, result)
+  claim if fits(entrants, limits) { fits(result, limits) }
+  claim is_filled(result, limits)
+  claim skips_nobody(entrants, result, limits)
+
+  var list = copy entrants
+  for at in 0..entrants.size {
+    invariant only_adds_offers(entrants, list) and skips_nobody(entrants, list, limits)
+    invariant every i in 0..at {
+      if is_school_best(entrants, i) { not has_room(list, i, limits) }
+    }
+
+    if is_school_best(entrants, at) and has_room(list, at, limits) { list[at].status = :offered }
+  }
+
+  for at in 0..entrants.size {
+    invariant only_adds_offers(entrants, list) and skips_nobody(entrants, list, limits)
+    invariant every i in 0..entrants.size {
+      if i < at or is_school_best(entrants, i) { not has_room(list, i, limits) }
+    }
+
+    if has_room(list, at, limits) { list[at].status = :offered }
+  }
+
+  list
+}
+
+fn has_room(entrants: [Entrant], at: Int, limits: Limits) -> Bool {
+  held(entrants) < limits.places and is_eligible(entrants[at], entrants, limits)
+}
