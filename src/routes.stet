@@ -4,6 +4,7 @@ import server/http
 import ./account
 import ./account_mail
 import ./coaches
+import ./contests
 import ./people
 import ./reset
 import ./schools
@@ -20,6 +21,7 @@ pub fn config() -> http.Config {
 pub fn add(edit router: backend.Router) {
   account.add_routes(edit router)
   coaches.add_routes(edit router)
+  contests.add_routes(edit router)
   people.add_routes(edit router)
   reset.add_routes(edit router)
   schools.add_routes(edit router)

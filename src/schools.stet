@@ -26,6 +26,10 @@ export mutation rename(_: Staff, edit db: State, id: Text, name: Edit<SchoolName
 export mutation remove(_: Staff, edit db: State, seen: Seen<School>) {
   school = find(db, seen.value.id)
   seen.check_unchanged(school)
+  if db.contests.count_by(it => it.school, school.id) > 0 {
+    fail calls.invalid("{school.name} has students in a contest, so it can't be removed.")
+  }
+
   if db.coaches.count_by(it => it.school, school.id) > 0 {
     fail calls.invalid("{school.name} still has a coach. Take them off it first.")
   }

@@ -2,8 +2,11 @@
 // synced to a log on disk before the reply is sent.
 import unicode
 import server/members
+import server/private_rows { Private }
 import server/saved_state
 import server/store
+import ../share/qualifying { QualifyingList }
+import ../share/setup { Details, StudentName }
 import ./roles { Role }
 
 // A form shows the message that follows each `where`.
@@ -30,12 +33,31 @@ pub CoachIndexes is store.Indexes<Text, Text> {
   fn add_keys(edit self, _user_id: Text, school_id: Text) { @school.add(school_id) }
 }
 
+// Only coordinators see a draft. Coaches answer while a contest is open.
+pub type Stage = draft | open | final
+
+pub data Contest { details: Details, stage: Stage, list: QualifyingList }
+  where stage is not :draft or list.entrants.all(it => it.status is :waiting | :offered)
+
+pub data ContestIndexes { school: store.Index<Text> }
+
+pub ContestIndexes is store.Indexes<Text, Contest> {
+  fn add_keys(edit self, _id: Text, contest: Contest) {
+    for school_id in Set.of(contest.list.entrants.map(it => copy it.school)) {
+      @school.add(school_id)
+    }
+  }
+}
+
 pub type State {
   // By user id. Show these to others, and not email addresses.
   pub names: store.Table<Text, UserName> = store.Table(),
   pub schools: store.Table<Text, School, store.InMemory, SchoolIndexes> = store.Table(),  // by id
   // The id of the school that each coach answers for, by their user id.
   pub coaches: store.Table<Text, Text, store.InMemory, CoachIndexes> = store.Table(),
+  pub contests: store.Table<Text, Contest, store.InMemory, ContestIndexes> = store.Table(),
+  // By the contest's id and the entrant's. Each name's owner is the student's school.
+  pub students: store.Table<(Text, Int), Private<StudentName>> = store.Table(),
 }
 
 pub State is store.Tables
@@ -61,7 +83,7 @@ pub State is saved_state.Stored {
   // This runs after every change, whichever mutation, job or sign-up made it. If a rule is broken,
   // nothing is saved. state.tests breaks each one on purpose.
   fn rules(before: State, after: State, edit tx: saved_state.Tx) {
-    State { names, schools, coaches } = after
+    State { names, schools, coaches, contests, students } = after
     is_coordinator = tx.role >= Role.coordinator.rank()
 
     only_own_name = names.all_changes(before.names, (member_id, _, _) => member_id == tx.user_id)
@@ -72,15 +94,28 @@ pub State is saved_state.Stored {
 
     keeps_coaches = is_coordinator or coaches.all_changes(before.coaches, (_, _, _) => false)
     tx.guard_rule("only a coordinator can say who coaches a school", keeps_coaches)
+
+    keeps_results = is_coordinator
+      or (students.all_changes(before.students, (_, _, _) => false)
+        and contests.all_changes(before.contests, (_, _, _) => false))
+    tx.guard_rule("only a coordinator can change a contest's results", keeps_results)
   }
 
   fn invariants(before: State, after: State, edit checks: saved_state.Checks) {
-    State { schools, coaches, .. } = after
+    State { schools, coaches, contests, .. } = after
     has_school = coaches.all_new_values(before.coaches, id => copy id, id => schools.has(id))
     checks.guard_rule("a coach's school exists", has_school)
 
+    has_schools = contests.all_changes(before.contests, (_, _, contest) => {
+      contest?.list.entrants.all(it => schools.has(it.school)) else true
+    })
+
+    checks.guard_rule("a student's school exists", has_schools)
+
     is_unused = schools.all_changes(before.schools, (id, _, _) => {
-      schools.has(id) or coaches.count_by(it => it.school, id) == 0
+      schools.has(id)
+        or (coaches.count_by(it => it.school, id) == 0
+          and contests.count_by(it => it.school, id) == 0)
     })
 
     checks.guard_rule("a school that's in use isn't removed", is_unused)

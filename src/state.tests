@@ -1,11 +1,25 @@
 // These tests break each rule in `State.rules` on purpose. The mutations never do, so nothing else
 // would notice if a rule were weakened or removed.
 
+import ../share/places { Entrant, Limits, Status }
+
+// A contest with two places, in which Oak Ridge's student beat Lakeside's.
+fn contest(stage: Stage, oak: Status, lake: Status) -> Contest {
+  entrants: List<Entrant> = [
+    Entrant { id: 1, school: "oak", status: oak },
+    Entrant { id: 2, school: "lake", status: lake },
+  ]
+
+  list = QualifyingList { limits: Limits { places: 2, per_school: 1 }, entrants }
+  Contest { details: Details { title: "Grade 8" }, stage, list }
+}
+
 // Cora is the coordinator, and Ann coaches Oak Ridge.
 fn is_allowed(user_id: Str, make_edit: fn(edit State)) -> Bool {
   role = if user_id == "cora" { Role.coordinator } else { Role.coach }
   var before = State {}
   before.schools.insert("oak", School { name: "Oak Ridge" })
+  before.schools.insert("lake", School { name: "Lakeside" })
   before.coaches.insert("ann", "oak")
   var after = copy before, tx = saved_state.fake_tx(user_id, Moment.epoch(), role.rank())
   make_edit(edit after)
@@ -33,4 +47,19 @@ test "only a coordinator can say who coaches a school" {
 test "a coach's school exists" {
   expect not is_allowed("cora", db => db.coaches.put("bo", "elm"))
   expect not is_allowed("cora", db => db.schools.remove("oak"))
+}
+
+test "only a coordinator can change a contest's results" {
+  user_id = each("ann", "cora")
+  draft = contest(:draft, :offered, :offered)
+  expect is_allowed(user_id, db => db.contests.put("new", draft)) == (user_id == "cora")
+  expect is_allowed(user_id, db => db.students.put(("new", 1), Private("oak", "Ada")))
+    == (user_id == "cora")
+}
+
+test "a student's school exists" {
+  expect not is_allowed("cora", db => {
+    db.contests.put("new", contest(:draft, :offered, :offered))
+    db.schools.remove("lake")
+  })
 }

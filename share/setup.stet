@@ -1,0 +1,38 @@
+// What a coordinator enters for a contest. A form shows the message that follows each `where`.
+import unicode
+import ./places { Entrant, Limits }
+
+pub const max_finishers = 1_000
+
+pub type Title = Text
+  where not it.is_blank() and it.char_count() <= 100, "Enter a title of up to 100 characters."
+
+pub type Note = Text where it.char_count() <= 1_000, "Keep the note to 1,000 characters."
+
+pub type StudentName = Text
+  where not unicode.trim(it).is_empty() and it.char_count() <= 80,
+    "Enter a name of up to 80 characters."
+
+// The note is for coaches, and might say when and where regionals are.
+pub data Details { title: Title, note: Note = "" }
+
+// `school` is a school's id. `id` stays with the student through any correction.
+pub data Finisher { key id: Int, name: StudentName, school: Text }
+
+// The finishers are in finishing order.
+pub data Setup { details: Details, limits: Limits, finishers: List<Finisher> }
+
+pub fn as_entrants(finishers: [Finisher]) -> List<Entrant> {
+  finishers.map(it => Entrant { id: it.id, school: it.school })
+}
+
+// Finds the first student who is listed for a second time, and so could hold two places.
+pub fn find_repeat(finishers: [Finisher]) -> Size? {
+  var ids = Set<Int>(), students = Set<(Text, Text)>()
+  for at, finisher in finishers {
+    is_new = students.add((finisher.school, unicode.name_key(finisher.name)))
+    if not is_new or not ids.add(finisher.id) { return at }
+  }
+
+  none
+}

@@ -1,0 +1,115 @@
+// What coordinators do to a contest: add it, enter or correct its results, and delete a draft.
+import calls { Edit, Seen }
+import unicode
+import server/backend { Staff, Tx }
+import server/private_rows { Private }
+import ../share/places { Limits }
+import ../share/qualifying { Conflict, QualifyingList }
+import ../share/setup { Details, Finisher, Setup, max_finishers }
+import ./access { Viewer }
+import ./schools
+import ./state { Contest, Stage, State }
+
+// A contest as its editor needs it.
+pub data Editable { setup: Setup, stage: Stage, list: QualifyingList }
+
+export query editable(staff: Staff, db: State, id: Text) -> Editable {
+  viewer = access.coordinator(staff)
+  contest = access.contest(db, viewer, id)
+  Editable { setup: setup_of(db, viewer, id, contest), stage: contest.stage, list: contest.list }
+}
+
+fn setup_of(db: State, viewer: Viewer, id: Str, contest: Contest) -> Setup {
+  finishers = contest.list.entrants.map(entrant => Finisher {
+    id: entrant.id,
+    name: access.student_name(db, viewer, id, entrant.id) else panic("every entrant has a name"),
+    school: entrant.school,
+  })
+
+  Setup { details: contest.details, limits: contest.list.limits, finishers }
+}
+
+export mutation add(
+  _: Staff,
+  edit db: State,
+  edit tx: Tx,
+  details: Details,
+  limits: Limits,
+) -> Text {
+  id = tx.new_id()
+  list = QualifyingList { limits, entrants: [] }
+  db.contests.insert(id, Contest { details, stage: :draft, list })
+  id
+}
+
+// What a correction does depends on the answers so far, so `seen` is the list that the coordinator
+// was shown its effect on.
+export mutation save(
+  staff: Staff,
+  edit db: State,
+  id: Text,
+  seen: Seen<QualifyingList>,
+  change: Edit<Setup>,
+) -> Setup {
+  viewer = access.coordinator(staff)
+  saved = access.contest(db, viewer, id)
+  wanted = change.over(setup_of(db, viewer, id, saved))
+  seen.check_unchanged(saved.list, "The list has just changed. Look it over, and save again.")
+  check_finishers(db, wanted.finishers)
+
+  list = saved.list.corrected(setup.as_entrants(wanted.finishers), wanted.limits) catch conflict {
+    fail calls.invalid(explain(db, viewer, id, conflict))
+  }
+
+  contest = Contest { details: wanted.details, stage: saved.stage, list }
+  save_names(edit db, id, wanted.finishers)
+  db.contests.put(id, contest)
+  setup_of(db, viewer, id, contest)
+}
+
+fn check_finishers(db: State, finishers: [Finisher]) {
+  if finishers.size > max_finishers {
+    fail calls.invalid("A contest can have up to {max_finishers.with_commas()} students.")
+  }
+
+  if finishers.first_where(it => not db.schools.has(it.school)) is some(finisher) {
+    fail calls.invalid("Choose a school for {finisher.name}.")
+  }
+
+  if setup.find_repeat(finishers) is some(at) {
+    fail calls.invalid(
+      "{finishers[at].name} is listed twice. If they're two students, add a middle initial."
+    )
+  }
+}
+
+fn explain(db: State, viewer: Viewer, id: Str, conflict: Conflict) -> Text {
+  match conflict {
+    :drops_student(student_id) => {
+      name = access.student_name(db, viewer, id, student_id) else panic("every entrant has a name")
+      "{name} has accepted a place, so can't be removed or moved to another school. Their coach can give the place up."
+    }
+    :over_total(accepted) => "{accepted} places have been accepted, so there can't be fewer."
+    :over_school(school_id, accepted) => {
+      name = schools.find(db, school_id).name
+      "{name} has accepted {accepted} places, so the limit for a school can't be lower."
+    }
+  }
+}
+
+fn save_names(edit db: State, id: Str, finishers: [Finisher]) {
+  for finisher in finishers {
+    db.students.put((id, finisher.id), Private(finisher.school, unicode.trim(finisher.name)))
+  }
+}
+
+export mutation delete(staff: Staff, edit db: State, id: Text, seen: Seen<QualifyingList>) {
+  contest = access.contest(db, access.coordinator(staff), id)
+  if contest.stage is not :draft {
+    fail calls.invalid("This contest's offers have been sent, so it can't be deleted.")
+  }
+
+  seen.check_unchanged(contest.list)
+  db.contests.remove(id)
+  for key in db.students.all().under(id).keys() { db.students.remove(key) }
+}

@@ -1,0 +1,109 @@
+import server/scenarios { TestClient }
+import ../share/places { PlaceCount }
+import ./account { signed_in }
+import ./main { play }
+
+with scenarios
+
+// A contest and its coordinator, for other scenes to start from.
+pub data District { coordinator: TestClient, id: Text, school_ids: Map<Text, Text> }
+
+// A student's id is their rank here. With five places and two for each school, the offers go to
+// each school's best (Ada, Dev, Gia), and then to Ben and Eli. Cam is passed over because Lakeside
+// is full, and Fay and Hal because the places have run out.
+pub const results: List<(Text, Text)> = [
+  ("Ada", "Lakeside"), ("Ben", "Lakeside"), ("Cam", "Lakeside"), ("Dev", "Oak Ridge"),
+  ("Eli", "Oak Ridge"), ("Fay", "Oak Ridge"), ("Gia", "Westbrook"), ("Hal", "Westbrook"),
+]
+
+pub fn drafted(
+  finishers: [(Text, Text)] = results,
+  total: PlaceCount = 5,
+  per_school: PlaceCount = 2,
+) -> District {
+  coordinator = signed_in("admin")
+  limits = Limits { places: total, per_school }
+  id = coordinator.send(Server.contests.add(Details { title: "Grade 8" }, limits))
+  var school_ids = Map<Text, Text>(), listed = List<Finisher>()
+  for at, (name, school) in finishers {
+    if not school_ids.has(school) {
+      school_ids[school] = coordinator.send(Server.schools.add(school))
+    }
+
+    listed.push(Finisher { id: at + 1, name, school: school_ids.get(school) else never })
+  }
+
+  district = District { coordinator, id, school_ids }
+  district.correct(it => { it.finishers = listed })
+  district
+}
+
+pub fn District.school(self, name: Str) -> Text { @school_ids.get(name) else panic("no school") }
+
+pub fn District.editable(self) -> Editable { @coordinator.send(Server.contests.editable(@id)) }
+
+pub fn District.correct(self, make_edit: fn(edit Setup)) {
+  shown = @editable()
+  var wanted = copy shown.setup
+  make_edit(edit wanted)
+  change = Edit.of(shown.setup, wanted)
+  _ = @coordinator.send(Server.contests.save(@id, Seen.of(shown.list), change))
+}
+
+// The names of the students who hold an offer or have accepted one, in finishing order.
+pub fn District.holders(self) -> Text {
+  shown = @editable()
+  holding = shown.list.entrants.filter(it => it.holds_place()).map(it => it.id)
+  shown.setup.finishers.filter(it => holding.has(it.id)).map(it => copy it.name).join(" ")
+}
+
+test "saving the results works out the offers, and a correction works them out again" {
+  play(() => {
+    district = drafted()
+    expect district.holders() == "Ada Ben Dev Eli Gia"
+    district.correct(it => { it.limits.per_school = 3 })
+    expect district.holders() == "Ada Ben Cam Dev Gia"
+    district.correct(it => it.finishers.reverse())
+    expect district.holders() == "Hal Gia Fay Eli Cam"
+  })
+}
+
+test "a student can't be listed twice, or without a school" {
+  play(() => {
+    district = drafted()
+    expect district.correct(it => { it.finishers[1].name = " ADA" }) fails e
+      and e.message.contains("ADA is listed twice")
+    expect district.correct(it => { it.finishers[1].id = 1 }) fails e
+      and e.message.contains("Ben is listed twice")
+    expect district.correct(it => { it.finishers[1].school = "" }) fails e
+      and e.message == "Choose a school for Ben."
+
+    // Two schools may each have an Ada.
+    district.correct(it => { it.finishers[3].name = "Ada" })
+  })
+}
+
+test "a coordinator's save doesn't undo another's" {
+  play(() => {
+    district = drafted()
+    shown = district.editable()
+    district.correct(it => { it.finishers[0].name = "Ada L." })
+    var wanted = copy shown.setup
+    wanted.limits.places = 6
+    saving = Server.contests.save(district.id, Seen.of(shown.list), Edit.of(shown.setup, wanted))
+    expect district.coordinator.send(saving) fails e and e.code == "changed_elsewhere"
+  })
+}
+
+test "a school can't be removed until the draft that lists it is deleted" {
+  play(() => {
+    district = drafted()
+    admin = district.coordinator
+    removing = Server.schools.remove(Seen.of(admin.send(Server.schools.list())[0]))
+    expect admin.send(removing) fails e
+      and e.message == "Lakeside has students in a contest, so it can't be removed."
+    admin.send(Server.contests.delete(district.id, Seen.of(district.editable().list)))
+    expect district.editable() fails e and e.kind is :not_found
+    admin.send(removing)
+  })
+}
