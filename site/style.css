@@ -11,6 +11,40 @@
 .account { display: flex; align-items: center; gap: 0.5rem; color: inherit; text-decoration: none }
 .cards { display: grid; gap: 1rem; grid-template-columns: repeat(auto-fill, minmax(min(20rem, 100%), 1fr)) }
 .short-form { max-width: 30rem }
+.pair { display: grid; grid-template-columns: 1fr 1fr; gap: 0.75rem }
+.rank { font-variant-numeric: tabular-nums; color: var(--muted-foreground); text-align: end }
+
+/* The list of contests */
+.contest { position: relative; display: flex; flex-direction: column; gap: 0.75rem }
+.contest:hover { border-color: var(--primary) }
+.contest > header { display: flex; align-items: start; justify-content: space-between; gap: 0.75rem }
+.contest h2 a { color: inherit; text-decoration: none; overflow-wrap: anywhere }
+.contest h2 a::after { content: ""; position: absolute; inset: 0 }
+.first-steps { text-align: start; line-height: 2 }
+
+/* A contest's places, each drawn as a block */
+.seats { margin: 0; --seat: var(--border) }
+.seats .accepted { --seat: var(--primary) }
+.seats .offered { --seat: var(--gold) }
+.seats > div { display: flex; gap: 3px }
+.seats > .crowded { gap: 0; border-radius: 3px; overflow: hidden }
+.seat { flex: 1; height: 0.875rem; border-radius: 3px; background: var(--seat); print-color-adjust: exact }
+.crowded .seat { border-radius: 0 }
+.seats figcaption { display: flex; flex-wrap: wrap; gap: 0 1rem; margin-top: 0.5rem; color: var(--foreground) }
+.seats figcaption span::before {
+  content: ""; display: inline-block; width: 0.6em; height: 0.6em; margin-inline-end: 0.4em;
+  border-radius: 2px; background: var(--seat);
+}
+
+/* The editor */
+.editor { display: grid; gap: 2rem; align-items: start; max-width: none }
+.editor footer { display: flex; justify-content: end; gap: 0.5rem }
+.finisher { flex: 1; display: grid; grid-template-columns: 1.75rem 1fr 1fr auto; gap: 0.5rem; align-items: center }
+.finisher :is(input, select) { width: 100%; min-width: 0 }
+@media (min-width: 60rem) {
+  .editor { grid-template-columns: 1fr 23rem }
+  .editor > aside { position: sticky; top: 5rem; max-height: calc(100dvh - 6rem); overflow: auto }
+}
 
 /* Schools */
 .school { display: flex; flex-direction: column; gap: 0.5rem }

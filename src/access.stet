@@ -22,6 +22,16 @@ fn Viewer.may_see(self, stage: Stage) -> Bool {
   @is_coordinator or (@school_id is not none and stage is not :draft)
 }
 
+// Newest first.
+pub fn contest_ids(db: State, asker: Viewer) -> List<Text> {
+  var ids = List<Text>()
+  for row in db.contests.all().reversed() {
+    if asker.may_see(row.value().stage) { ids.push(row.key()) }
+  }
+
+  ids
+}
+
 // A contest that's hidden gets the same answer as one that doesn't exist.
 pub fn contest(db: State, asker: Viewer, id: Str) -> Contest {
   claim if succeeds and not asker.is_coordinator {

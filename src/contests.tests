@@ -1,3 +1,4 @@
+import test_tabs { css }
 import server/scenarios { TestClient }
 import ../share/places { PlaceCount }
 import ./account { signed_in }
@@ -105,5 +106,49 @@ test "a school can't be removed until the draft that lists it is deleted" {
     admin.send(Server.contests.delete(district.id, Seen.of(district.editable().list)))
     expect district.editable() fails e and e.kind is :not_found
     admin.send(removing)
+  })
+}
+
+// ## Through the page
+
+test "a coordinator starts a contest, and types in its results" with test_tabs {
+  play(() => {
+    admin = signed_in("admin")
+    _ = admin.send(Server.schools.add("Lakeside"))
+    tab = admin.open_tab("/")
+    expect tab.is_visible("No contests yet")
+    tab.click("New contest")
+    tab.type("Title", "Grade 7")
+    tab.type("Regional places", "0")
+    tab.type("Most from one school", "2")
+    tab.click("Enter the results")
+    expect tab.is_visible("Enter a number from 1 to 1,000.")
+    tab.type("Regional places", "5")
+    tab.click("Enter the results")
+
+    for at, name in ["Ada", "Ben", "Cam"] {
+      tab.click("Add a student")
+      tab.type("Name of finisher {at + 1}", name)
+      tab.type("School of finisher {at + 1}", "Lakeside")
+    }
+
+    tab.click("Save")
+    tab.visit("/")
+    expect tab.texts(css(".contest p")) == ["3 students"]
+    expect tab.texts(css("figcaption span")) == ["2 to be offered", "3 unfilled"]
+    expect tab.count(css(".seat")) == 5 and tab.count(css(".seat.offered")) == 2
+  })
+}
+
+test "a coordinator moves one student and removes another" with test_tabs {
+  play(() => {
+    district = drafted()
+    tab = district.coordinator.open_tab("/contests/{district.id}/edit")
+    tab.click("Move Cam")
+    for key in ["up", "up", "enter"] { tab.press(key) }
+    tab.click("Remove finisher 4")
+    expect district.holders() == "Ada Ben Dev Eli Gia"
+    tab.click("Save")
+    expect district.holders() == "Cam Ada Eli Fay Gia"
   })
 }
