@@ -38,6 +38,8 @@
 
 /* The editor */
 .editor { display: grid; gap: 2rem; align-items: start; max-width: none }
+.paste { width: 36rem }
+.paste textarea { min-height: 12rem; max-height: 45dvh }
 .editor footer { display: flex; justify-content: end; gap: 0.5rem }
 .finisher { flex: 1; display: grid; grid-template-columns: 1.75rem 1fr 1fr auto; gap: 0.5rem; align-items: center }
 .finisher :is(input, select) { width: 100%; min-width: 0 }

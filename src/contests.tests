@@ -152,3 +152,23 @@ test "a coordinator moves one student and removes another" with test_tabs {
     expect district.holders() == "Cam Ada Eli Fay Gia"
   })
 }
+
+test "pasted results replace the list, once each school is known" with test_tabs {
+  play(() => {
+    district = drafted()
+    tab = district.coordinator.open_tab("/contests/{district.id}/edit")
+    tab.click("Paste results")
+    tab.type("Results", "Ivy, Hillcrest\nJo")
+    expect tab.is_visible("Line 2: Give a name and then a school, with a comma between them.")
+    tab.type("Results", "Ivy, Hillcrest\nben, LAKESIDE\nJo, hillcrest")
+    expect tab.is_visible("Not on the district's list: Hillcrest. Check the spelling.")
+    expect tab.is_disabled("Use 3 students")
+    tab.click("Add 1 new school")
+    tab.click("Use 3 students")
+    tab.click("Save")
+    expect district.holders() == "Ivy ben Jo"
+
+    // Ben is the same student as before, so any answer of his stays with him.
+    expect district.editable().setup.finishers[1].id == 2
+  })
+}

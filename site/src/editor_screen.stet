@@ -27,7 +27,11 @@ view EditorScreen(id: Text) at "/contests/{id}/edit" in Shell {
       router.push("/contests/{id}")
     }
   >
-    <FinishersEditor finishers={edit @draft.finishers} all_schools={@all_schools}/>
+    <FinishersEditor
+      finishers={edit @draft.finishers}
+      saved={@saved.setup.finishers}
+      all_schools={@all_schools}
+    />
     <aside class="card stack">
       <Settings draft={edit @draft}/>
       <drafts.Autosave name="contest {id}"/>

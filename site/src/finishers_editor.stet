@@ -1,10 +1,13 @@
 // The finishing order, as rows that can be typed in, dragged and removed.
 import editing { Draft }
 import icons { Icon }
+import unicode
 import extra/sortable { Sortable }
+import ../../share/pasting { PastedRow }
 import ../../share/setup { Finisher }
 import ../../src/schools { School }
 import ./layout { Empty }
+import ./paste_dialog { PasteDialog, school_named }
 
 // Which of the draft's rows to draw, and what to call it.
 data Slot { id: Int, at: Size, name: Text }
@@ -13,7 +16,22 @@ fn id_of(row: Draft<Finisher>) -> Int { row.id.value() else panic("a row is adde
 
 fn new_id() -> Int { Random.below(1 << 50) }
 
-pub view FinishersEditor(edit finishers: Draft<List<Finisher>>, all_schools: [School]) {
+// A student who was listed before keeps their id, and so their answer.
+fn from_pasted(rows: [PastedRow], listed: [Finisher], all_schools: [School]) -> List<Finisher> {
+  var ids = Map.of(listed, it => ((copy it.school, unicode.name_key(it.name)), it.id))
+  rows.map(row => {
+    school = school_named(row.school, all_schools) else panic("the dialog has checked each school")
+    id = ids.swap_remove((school.id, unicode.name_key(row.name))) else new_id()
+    Finisher { id, name: row.name, school: school.id }
+  })
+}
+
+pub view FinishersEditor(
+  edit finishers: Draft<List<Finisher>>,
+  saved: [Finisher],
+  all_schools: [School],
+) {
+  var is_pasting = false
   live slots = List.filled_by(@finishers.size, at => Slot {
     id: id_of(@finishers[at]),
     at,
@@ -32,14 +50,16 @@ pub view FinishersEditor(edit finishers: Draft<List<Finisher>>, all_schools: [Sc
   }
 
   <section class="stack">
-    <h2>"Finishing order"</h2>
-    if all_schools.is_empty() {
-      <p class="alert warning">
-        <span>"There are no schools to choose from. "<a href="/schools">"Add them first."</a></span>
-      </p>
-    }
+    <div class="row">
+      <h2>"Finishing order"</h2>
+      <button type="button" class="end" on.click={@is_pasting = true}>
+        <Icon name={icons.clipboard_paste}/>"Paste results"
+      </button>
+    </div>
     if @slots.is_empty() {
-      <Empty title="No students yet"><p>"Start with the winner, and break any ties."</p></Empty>
+      <Empty title="No students yet">
+        <p>"Paste the results from a spreadsheet, or add the students one by one, winner first."</p>
+      </Empty>
     }
     <Sortable
       class="finishers"
@@ -64,6 +84,16 @@ pub view FinishersEditor(edit finishers: Draft<List<Finisher>>, all_schools: [Sc
     <div class="row">
       <button type="button" on.click={add_row()}><Icon name={icons.plus}/>"Add a student"</button>
     </div>
+    if @is_pasting {
+      <PasteDialog
+        all_schools={all_schools}
+        on.take_rows={
+          @finishers.set(from_pasted(value, saved, all_schools))
+          @is_pasting = false
+        }
+        on.close={@is_pasting = false}
+      />
+    }
   </section>
 }
 

@@ -1,0 +1,56 @@
+// Reads a finishing order that has been pasted from a spreadsheet. Each line has a name and a
+// school, and may begin with a rank.
+import csv
+import unicode
+import ./setup { StudentName }
+
+// `school` is the school's name, as it was typed.
+pub data PastedRow { name: StudentName, school: Text }
+
+pub data BadLine { number: Int, reason: Text }
+
+pub fn read_rows(text: Str) -> List<PastedRow> fails BadLine {
+  var rows = List<PastedRow>(), last_rank = 0
+  for at, line in text.lines() {
+    number = at + 1
+    cells = cells_of(line) else fail BadLine { number, reason: "A quotation mark is out of place." }
+    if cells.is_empty() or (rows.is_empty() and is_heading(cells)) { continue }
+
+    if cells.size == 3 and rank_in(cells[0]) is some(rank) {
+      // The order of the lines is what counts, so ranks that disagree with it are a mistake.
+      if rank <= last_rank {
+        fail BadLine { number, reason: "Ranks have to go up. Sort the list, and break any ties." }
+      }
+
+      last_rank = rank
+    } else if cells.size != 2 {
+      fail BadLine { number, reason: "Give a name and then a school, with a comma between them." }
+    }
+
+    name = StudentName.of(cells[cells.size - 2])
+      else fail BadLine { number, reason: "Give a name of up to 80 characters." }
+    rows.push(PastedRow { name, school: cells[cells.size - 1] })
+  }
+
+  rows
+}
+
+// A spreadsheet copies its cells with tabs between them, and may add empty ones at the end.
+fn cells_of(line: Str) -> List<Text>? {
+  var cells = if line.has('\t') {
+    line.split('\t').list().map(cell => Text(cell))
+  } else {
+    rows = csv.rows(line, ',') catch _ { return none }
+    copy (rows.first() else return some([]))
+  }
+
+  for edit cell in cells { cell = unicode.trim(cell) }
+  while cells.last() == "" { _ = cells.pop() }
+  cells
+}
+
+fn is_heading(cells: [Text]) -> Bool {
+  cells.last()?.lower_ascii() is some("school" | "school name")
+}
+
+fn rank_in(cell: Str) -> Int? { (cell.strip_suffix(".") else cell).to_int() }

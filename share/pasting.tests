@@ -1,0 +1,22 @@
+fn pairs(text: Str) -> List<Text> { read_rows(text).map(it => "{it.name}|{it.school}") }
+
+expect pairs("") == []
+expect pairs("Ada Li, Lakeside\r\n\r\n Ben ,Oak Ridge,,\n") == ["Ada Li|Lakeside", "Ben|Oak Ridge"]
+expect pairs(`"Li, Ada",Lakeside`) == ["Li, Ada|Lakeside"]
+
+// A spreadsheet's cells may have commas, and its ranks may have gaps.
+expect pairs("Rank\tName\tSchool\n1\tLi, Ada\tLakeside\n3.\tBen\tOak Ridge\t")
+  == ["Li, Ada|Lakeside", "Ben|Oak Ridge"]
+
+test "a line that can't be read is named, counting blank ones" {
+  bad = each("Ben", "Ben,", ",Lakeside", "Li, Ben, Lakeside", "Ben, Lakeside, 97", `"Ben, Lakeside`)
+  expect read_rows("Ada, Lakeside\n\n{bad}") fails BadLine { number: 3, .. }
+}
+
+test "a tie or an unsorted list is refused" {
+  expect read_rows("2, Ada, Lakeside\n{each(1, 2)}, Ben, Lakeside") fails BadLine { number: 2, .. }
+}
+
+test "no text makes it panic" (text: Text) {
+  _ = read_rows(text) catch _ { [] }
+}
