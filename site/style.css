@@ -36,6 +36,17 @@
   border-radius: 2px; background: var(--seat);
 }
 
+/* A contest */
+.back { align-self: start; color: var(--muted-foreground); text-decoration: none; margin-bottom: -1rem }
+.note { white-space: pre-line; overflow-wrap: anywhere; padding-inline-start: 0.75rem; border-inline-start: 3px solid var(--border) }
+.badge.is-accepted { background: var(--primary); color: var(--primary-foreground) }
+.badge.is-offered { background: var(--gold); color: #2b1d00 }
+.badge:is(.is-declined, .is-lapsed) { background: none; color: var(--muted-foreground); outline: 1px dashed var(--border) }
+tr:has(.mine) { --row-background: color-mix(in srgb, var(--primary) 7%, var(--background)) }
+td b { font-weight: 600 }
+.rules { max-width: 44rem; line-height: 1.6 }
+.rules li + li { margin-top: 0.5rem }
+
 /* The editor */
 .editor { display: grid; gap: 2rem; align-items: start; max-width: none }
 .paste { width: 36rem }

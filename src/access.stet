@@ -18,6 +18,8 @@ pub fn viewer(db: State, user: User) -> Viewer {
 
 pub fn coordinator(_: Staff) -> Viewer { Viewer { is_coordinator: true, school_id: none } }
 
+pub fn Viewer.coaches(self, school_id: Str) -> Bool { @school_id == school_id }
+
 fn Viewer.may_see(self, stage: Stage) -> Bool {
   @is_coordinator or (@school_id is not none and stage is not :draft)
 }

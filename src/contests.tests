@@ -2,6 +2,7 @@ import test_tabs { css }
 import server/scenarios { TestClient }
 import ../share/places { PlaceCount }
 import ./account { signed_in }
+import ./coaches { coach_of }
 import ./main { play }
 
 with scenarios
@@ -42,6 +43,13 @@ pub fn drafted(
 pub fn District.school(self, name: Str) -> Text { @school_ids.get(name) else panic("no school") }
 
 pub fn District.editable(self) -> Editable { @coordinator.send(Server.contests.editable(@id)) }
+
+pub fn District.seen(self) -> Seen<QualifyingList> { Seen.of(@editable().list) }
+
+// Invites the school's coach, who is called oakridge if it's Oak Ridge.
+pub fn District.coach(self, school: Str) -> TestClient {
+  coach_of(@school(school), school.lower_ascii().replace(" ", ""))
+}
 
 pub fn District.correct(self, make_edit: fn(edit Setup)) {
   shown = @editable()
@@ -103,7 +111,7 @@ test "a school can't be removed until the draft that lists it is deleted" {
     removing = Server.schools.remove(Seen.of(admin.send(Server.schools.list())[0]))
     expect admin.send(removing) fails e
       and e.message == "Lakeside has students in a contest, so it can't be removed."
-    admin.send(Server.contests.delete(district.id, Seen.of(district.editable().list)))
+    admin.send(Server.contests.delete(district.id, district.seen()))
     expect district.editable() fails e and e.kind is :not_found
     admin.send(removing)
   })

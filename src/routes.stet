@@ -8,6 +8,7 @@ import ./contests
 import ./people
 import ./reset
 import ./schools
+import ./stages
 import ./standings
 import ./state { database }
 
@@ -26,6 +27,7 @@ pub fn add(edit router: backend.Router) {
   people.add_routes(edit router)
   reset.add_routes(edit router)
   schools.add_routes(edit router)
+  stages.add_routes(edit router)
   standings.add_routes(edit router)
   backend.add_sign_out(edit router, database)
   router.background(() => account_mail.send_codes(database))

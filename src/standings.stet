@@ -1,8 +1,11 @@
 // Where each contest stands, for coaches and coordinators alike.
 import server/backend { User }
-import ../share/places { Status }
-import ./access
-import ./state { Contest, Stage, State }
+import ../share/places { Entrant, Status }
+import ../share/qualifying { QualifyingList }
+import ../share/setup { Details }
+import ./access { Viewer }
+import ./schools
+import ./state { Stage, State }
 
 // What has become of a contest's places. The three add up to all of them.
 pub data Tally { accepted: Int, offered: Int, unfilled: Int }
@@ -19,16 +22,85 @@ export query overview(user: User, db: State) -> List<Summary> {
       title: contest.details.title,
       stage: contest.stage,
       entrant_count: contest.list.entrants.size,
-      tally: tally(contest),
+      tally: tally(contest.list),
     }
   })
 }
 
-fn tally(contest: Contest) -> Tally {
-  (accepted, offered) = (count(contest, :accepted), count(contest, :offered))
-  Tally { accepted, offered, unfilled: contest.list.limits.places - accepted - offered }
+// `name` is none for another school's student, and `school` is the school's name.
+pub data Student {
+  key id: Int,
+  rank: Int,
+  name: Text?,
+  school: Text,
+  status: Status,
+  is_school_best: Bool,
+  is_mine: Bool,
 }
 
-fn count(contest: Contest, status: Status) -> Int {
-  contest.list.entrants.count(it => it.status == status)
+pub data SchoolTotal { name: Text, entered: Int, accepted: Int, offered: Int, has_coach: Bool }
+
+// All that a contest's screen shows.
+pub data Board {
+  id: Text,
+  details: Details,
+  stage: Stage,
+  list: QualifyingList,
+  tally: Tally,
+  students: List<Student>,
+  schools: List<SchoolTotal>,
+  is_coordinator: Bool,
 }
+
+export query board(user: User, db: State, id: Text) -> Board {
+  viewer = access.viewer(db, user)
+  contest = access.contest(db, viewer, id)
+  Board {
+    id,
+    details: contest.details,
+    stage: contest.stage,
+    list: contest.list,
+    tally: tally(contest.list),
+    students: students(db, viewer, id, contest.list),
+    schools: school_totals(db, contest.list),
+    is_coordinator: viewer.is_coordinator,
+  }
+}
+
+fn students(db: State, viewer: Viewer, id: Str, list: QualifyingList) -> List<Student> {
+  List.filled_by(list.entrants.size, at => {
+    entrant = list.entrants[at]
+    Student {
+      id: entrant.id,
+      rank: at + 1,
+      name: access.student_name(db, viewer, id, entrant.id),
+      school: schools.find(db, entrant.school).name,
+      status: entrant.status,
+      is_school_best: places.is_school_best(list.entrants, at),
+      is_mine: viewer.coaches(entrant.school),
+    }
+  })
+}
+
+fn school_totals(db: State, list: QualifyingList) -> List<SchoolTotal> {
+  var totals = List<SchoolTotal>()
+  for school_id in Set.of(list.entrants.map(it => copy it.school)) {
+    team = list.entrants.filter(it => it.school == school_id)
+    totals.push(SchoolTotal {
+      name: schools.find(db, school_id).name,
+      entered: team.size,
+      accepted: count(team, :accepted),
+      offered: count(team, :offered),
+      has_coach: db.coaches.count_by(it => it.school, school_id) > 0,
+    })
+  }
+
+  totals
+}
+
+fn tally(list: QualifyingList) -> Tally {
+  (accepted, offered) = (count(list.entrants, :accepted), count(list.entrants, :offered))
+  Tally { accepted, offered, unfilled: list.limits.places - accepted - offered }
+}
+
+fn count(entrants: [Entrant], status: Status) -> Int { entrants.count(it => it.status == status) }

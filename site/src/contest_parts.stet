@@ -1,6 +1,8 @@
 // Small views that the list of contests and a contest's own screen share.
+import ../../share/places { Status }
 import ../../src/standings { Tally }
 import ../../src/state { Stage }
+import ./wording
 
 pub view StageBadge(stage: Stage) {
   match stage {
@@ -8,6 +10,10 @@ pub view StageBadge(stage: Stage) {
     :open => <span class="badge primary">"Offers out"</span>
     :final => <span class="badge success">"Final"</span>
   }
+}
+
+pub view StatusBadge(status: Status, stage: Stage) {
+  <span class="badge is-{status.name}">{wording.status(status, stage)}</span>
 }
 
 // Draws a block for each place, colored by what has become of it, and says the same in words.

@@ -1,0 +1,70 @@
+// A contest's two tables: every student, and each school's totals.
+import fields
+import extra/data_table { DataTable }
+import ../../src/standings { Board, Student }
+import ../../src/state { Stage }
+import ./contest_parts { StatusBadge }
+import ./wording
+
+data Line { rank: Int, name: Text, school: Text, status: Text, why: Text }
+Line is fields.Fields
+
+fn line_for(student: Student, stage: Stage) -> Line {
+  Line {
+    rank: student.rank,
+    name: student.name else "",
+    school: student.school,
+    status: wording.status(student.status, stage),
+    why: if student.is_school_best { "School's best finisher" } else { "" },
+  }
+}
+
+pub view FinishingOrder(board: Board) {
+  live lines = board.students.map(student => line_for(student, board.stage))
+  live columns = [
+    data_table.column("rank", "Rank", width: 84, cell_class: "card-top"),
+    data_table.column("name", "Student", cell_class: "card-top"),
+    data_table.column("school", "School", filter: true),
+    data_table.column("status", "Status", filter: true),
+    data_table.column("why", "Why", sortable: false, cell_class: "wrap"),
+  ]
+  live table = data_table.table(@lines, line => "{line.rank}", @columns, default_sort: "rank")
+
+  <DataTable table={@table} label="Finishing order" empty="No results have been entered yet.">
+    view cell(line, field) {
+      student = board.students.get(line.rank - 1) else return
+      match field {
+        "name" if student.name is none => <span class="muted">"Name hidden"</span>
+        "name" => <b class.mine={student.is_mine}>{line.name}</b>
+        "status" => <StatusBadge status={student.status} stage={board.stage}/>
+        "why" => <span class="muted">{line.why}</span>
+        else => "{@table.cell_text(line, field)}"
+      }
+    }
+  </DataTable>
+}
+
+data Total { name: Text, entered: Int, accepted: Int, offered: Int, room: Int }
+Total is fields.Fields
+
+pub view SchoolTotals(board: Board) {
+  live totals = board.schools.map(it => Total {
+    name: it.name,
+    entered: it.entered,
+    accepted: it.accepted,
+    offered: it.offered,
+    room: board.list.limits.per_school - it.accepted - it.offered,
+  })
+
+  live columns = [
+    data_table.column("name", "School"),
+    data_table.column("entered", "Students"),
+    data_table.column("accepted", "Accepted"),
+    data_table.column("offered", "Offers"),
+    data_table.column("room", "Room under its limit"),
+  ]
+  live table =
+    data_table.table(@totals, it => copy it.name, @columns, default_sort: "name", is_paged: false)
+
+  <data_table.Table table={@table} label="Schools" empty="No results have been entered yet."/>
+}

@@ -1,0 +1,65 @@
+import test_tabs { BrowserTab, css }
+import server/scenarios { anonymous }
+import ./account { joined }
+import ./coaches { coach_of }
+import ./contests { drafted }
+import ./main { play }
+import ./stages { opened }
+
+with scenarios
+
+// The text of each row of the table that's showing, with a bar between its cells.
+pub fn table_rows(tab: BrowserTab) -> List<Text> {
+  width = tab.count(css("thead th"))
+  tab.texts(css("tbody :is(td, th)")).chunks(width).map(cells => cells.join(" | "))
+}
+
+test "a coordinator previews who would be offered a place" with test_tabs {
+  play(() => {
+    tab = drafted().coordinator.open_tab("/")
+    tab.click("Grade 8")
+    expect tab.is_visible("5 places at regionals, and at most 2 from one school")
+    expect tab.has_text(css("main"), "Nobody can answer for Lakeside, Oak Ridge, and Westbrook.")
+    expect table_rows(tab) == [
+      "1 | Ada | Lakeside | To be offered | School's best finisher",
+      "2 | Ben | Lakeside | To be offered | ",
+      "3 | Cam | Lakeside | Waiting | ",
+      "4 | Dev | Oak Ridge | To be offered | School's best finisher",
+      "5 | Eli | Oak Ridge | To be offered | ",
+      "6 | Fay | Oak Ridge | Waiting | ",
+      "7 | Gia | Westbrook | To be offered | School's best finisher",
+      "8 | Hal | Westbrook | Waiting | ",
+    ]
+
+    tab.click(css("[role=tab]", text: "Schools"))
+    expect table_rows(tab)
+      == ["Lakeside | 3 | 0 | 2 | 0", "Oak Ridge | 3 | 0 | 2 | 0", "Westbrook | 2 | 0 | 1 | 1"]
+  })
+}
+
+test "a coach sees the whole list, with only their own students' names" {
+  play(() => {
+    district = opened(drafted())
+    board = district.coach("Oak Ridge").send(Server.standings.board(district.id))
+    expect board.students.map(it => it.name else "?").join(" ") == "? ? ? Dev Eli Fay ? ?"
+    expect board.students.filter(it => it.is_mine).map(it => it.rank) == [4, 5, 6]
+  })
+}
+
+test "a coach can't see a draft" {
+  play(() => {
+    district = drafted()
+    coach = coach_of(district.school("Lakeside"), "ann")
+    expect coach.send(Server.standings.overview()).is_empty()
+    expect coach.send(Server.standings.board(district.id)) fails e and e.kind is :not_found
+  })
+}
+
+test "a visitor, or someone with no school, can't see a contest" {
+  play(() => {
+    (district, stranger) = (opened(drafted()), joined("mal"))
+    expect stranger.send(Server.standings.overview()).is_empty()
+    expect stranger.send(Server.standings.board(district.id)) fails e and e.kind is :not_found
+    expect anonymous().send(Server.standings.board(district.id)) fails e and e.kind is :signed_out
+  })
+}
