@@ -27,6 +27,16 @@ expect offers("aabcd", 3, 2) == "AaBCd"
 expect offers("aaab", 9, 2) == "AAaB"
 expect offers("", 3, 1) == ""
 
+test "offers and acceptances both count toward each limit" {
+  var entrants = field("aab")
+  (entrants[0].status, entrants[1].status) = (:accepted, :offered)
+  expect fits(entrants, Limits { places: 2, per_school: 2 })
+  expect not fits(entrants, Limits { places: 1, per_school: 2 })
+  expect not fits(entrants, Limits { places: 2, per_school: 1 })
+  expect is_filled(entrants, Limits { places: 2, per_school: 2 })
+  expect not is_filled(entrants, Limits { places: 3, per_school: 2 })
+}
+
 // ## Against a plain model
 
 pub type School = a | b | c | d

@@ -20,6 +20,7 @@
 .contest > header { display: flex; align-items: start; justify-content: space-between; gap: 0.75rem }
 .contest h2 a { color: inherit; text-decoration: none; overflow-wrap: anywhere }
 .contest h2 a::after { content: ""; position: absolute; inset: 0 }
+.to-do { padding: 0.5rem 0.75rem; border-radius: var(--radius); font-weight: 600; background: color-mix(in srgb, var(--gold) 20%, transparent) }
 .first-steps { text-align: start; line-height: 2 }
 
 /* A contest's places, each drawn as a block */
@@ -46,6 +47,20 @@ tr:has(.mine) { --row-background: color-mix(in srgb, var(--primary) 7%, var(--ba
 td b { font-weight: 600 }
 .rules { max-width: 44rem; line-height: 1.6 }
 .rules li + li { margin-top: 0.5rem }
+
+/* A coach's own students */
+.team { display: grid; gap: 0.5rem; margin: 0; padding: 0; list-style: none }
+.team li {
+  display: flex; flex-wrap: wrap; align-items: center; gap: 0.5rem 1rem; padding: 0.75rem 1rem;
+  border: 1px solid var(--border); border-radius: var(--radius); background: var(--card);
+}
+.team li.is-offered { border-color: var(--gold); background: color-mix(in srgb, var(--gold) 9%, var(--card)) }
+.team li > div:first-of-type { flex: 1 1 13rem; min-width: 0 }
+.team h3 { overflow-wrap: anywhere }
+.team p { margin: 0.125rem 0 0; max-width: 46rem; color: var(--muted-foreground) }
+.finish { align-self: start; width: 3rem; font: 600 1.125rem/1.3 var(--font-heading); color: var(--muted-foreground) }
+.answers { margin-inline-start: auto }
+.answers:empty { display: none }
 
 /* The editor */
 .editor { display: grid; gap: 2rem; align-items: start; max-width: none }

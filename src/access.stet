@@ -1,7 +1,7 @@
 // Who may see and do what. An export that takes `Staff` is for coordinators, who see everything.
 // Every other export gets its rows from these functions, and doesn't test the user itself.
 import calls
-import server/backend { Staff, User }
+import server/backend { Staff, Tx, User }
 import server/private_rows
 import ../share/setup { StudentName }
 import ./roles { Role }
@@ -53,4 +53,13 @@ pub fn student_name(db: State, asker: Viewer, contest_id: Str, id: Int) -> Stude
   stored = try db.students.get((contest_id, id))
   if not asker.is_coordinator and asker.school_id != stored.owner { return none }
   copy stored.read(private_rows.read_as(stored.owner))
+}
+
+// A coordinator gets no exception, unless they coach that school too.
+pub fn check_may_answer(db: State, tx: Tx, school_id: Str) {
+  claim succeeds == (db.coaches.row(tx.user_id) == school_id)
+
+  if db.coaches.get(tx.user_id) != school_id {
+    fail calls.forbidden("Only a coach of this student's school can answer for them.")
+  }
 }

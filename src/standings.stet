@@ -10,7 +10,14 @@ import ./state { Stage, State }
 // What has become of a contest's places. The three add up to all of them.
 pub data Tally { accepted: Int, offered: Int, unfilled: Int }
 
-pub data Summary { key id: Text, title: Text, stage: Stage, entrant_count: Int, tally: Tally }
+pub data Summary {
+  key id: Text,
+  title: Text,
+  stage: Stage,
+  entrant_count: Int,
+  tally: Tally,
+  my_open_offers: Int,
+}
 
 // Newest first.
 export query overview(user: User, db: State) -> List<Summary> {
@@ -23,17 +30,22 @@ export query overview(user: User, db: State) -> List<Summary> {
       stage: contest.stage,
       entrant_count: contest.list.entrants.size,
       tally: tally(contest.list),
+      my_open_offers: count(
+        contest.list.entrants.filter(it => viewer.coaches(it.school)),
+        :offered,
+      ),
     }
   })
 }
 
-// `name` is none for another school's student, and `school` is the school's name.
+// All that a decision about one student rests on. `name` is none for another school's student.
+pub data Standing { id: Int, name: Text?, status: Status }
+
+// `school` is the school's name.
 pub data Student {
-  key id: Int,
+  standing: Standing,
   rank: Int,
-  name: Text?,
   school: Text,
-  status: Status,
   is_school_best: Bool,
   is_mine: Bool,
 }
@@ -50,6 +62,7 @@ pub data Board {
   students: List<Student>,
   schools: List<SchoolTotal>,
   is_coordinator: Bool,
+  is_coach: Bool,
 }
 
 export query board(user: User, db: State, id: Text) -> Board {
@@ -64,6 +77,7 @@ export query board(user: User, db: State, id: Text) -> Board {
     students: students(db, viewer, id, contest.list),
     schools: school_totals(db, contest.list),
     is_coordinator: viewer.is_coordinator,
+    is_coach: viewer.school_id is not none,
   }
 }
 
@@ -71,15 +85,18 @@ fn students(db: State, viewer: Viewer, id: Str, list: QualifyingList) -> List<St
   List.filled_by(list.entrants.size, at => {
     entrant = list.entrants[at]
     Student {
-      id: entrant.id,
+      standing: standing(db, viewer, id, entrant),
       rank: at + 1,
-      name: access.student_name(db, viewer, id, entrant.id),
       school: schools.find(db, entrant.school).name,
-      status: entrant.status,
       is_school_best: places.is_school_best(list.entrants, at),
       is_mine: viewer.coaches(entrant.school),
     }
   })
+}
+
+pub fn standing(db: State, viewer: Viewer, contest_id: Str, entrant: Entrant) -> Standing {
+  name = access.student_name(db, viewer, contest_id, entrant.id)
+  Standing { id: entrant.id, name, status: entrant.status }
 }
 
 fn school_totals(db: State, list: QualifyingList) -> List<SchoolTotal> {

@@ -41,7 +41,7 @@ test "a coach sees the whole list, with only their own students' names" {
   play(() => {
     district = opened(drafted())
     board = district.coach("Oak Ridge").send(Server.standings.board(district.id))
-    expect board.students.map(it => it.name else "?").join(" ") == "? ? ? Dev Eli Fay ? ?"
+    expect board.students.map(it => it.standing.name else "?").join(" ") == "? ? ? Dev Eli Fay ? ?"
     expect board.students.filter(it => it.is_mine).map(it => it.rank) == [4, 5, 6]
   })
 }

@@ -7,6 +7,7 @@ import server/saved_state
 import server/store
 import ../share/qualifying { QualifyingList }
 import ../share/setup { Details, StudentName }
+import ./contest_rules
 import ./roles { Role }
 
 // A form shows the message that follows each `where`.
@@ -97,8 +98,36 @@ pub State is saved_state.Stored {
 
     keeps_results = is_coordinator
       or (students.all_changes(before.students, (_, _, _) => false)
-        and contests.all_changes(before.contests, (_, _, _) => false))
+        and contests.all_changes(
+          before.contests,
+          (_, was, now) => contest_rules.keeps_results(was, now),
+        ))
     tx.guard_rule("only a coordinator can change a contest's results", keeps_results)
+
+    own_school = before.coaches.get(tx.user_id)
+    own_answers = contests.all_changes(before.contests, (_, was, now) => {
+      contest_rules.answers_own_school(was, now, own_school)
+    })
+
+    tx.guard_rule("only a student's own coach can accept or decline for them", own_answers)
+
+    only_offers = contests.all_changes(before.contests, (_, was, now) => {
+      contest_rules.accepts_only_offers(was, now)
+    })
+
+    tx.guard_rule("only an offer can be accepted", only_offers)
+
+    places_stay = contests.all_changes(before.contests, (_, was, now) => {
+      contest_rules.keeps_accepted_places(was, now, own_school)
+    })
+
+    tx.guard_rule("only a student's own coach can give up their accepted place", places_stay)
+
+    others_stay = is_coordinator or contests.all_changes(before.contests, (_, was, now) => {
+      contest_rules.leaves_other_schools(was, now, own_school)
+    })
+
+    tx.guard_rule("a coach takes nothing from another school's students", others_stay)
   }
 
   fn invariants(before: State, after: State, edit checks: saved_state.Checks) {

@@ -16,15 +16,24 @@ fn contest(stage: Stage, oak: Status, lake: Status) -> Contest {
 
 // Cora is the coordinator, and Ann coaches Oak Ridge.
 fn is_allowed(user_id: Str, make_edit: fn(edit State)) -> Bool {
+  broken_rule(user_id, contest(:open, :offered, :offered), make_edit) is none
+}
+
+fn broken_rule(user_id: Str, saved: Contest, make_edit: fn(edit State)) -> Text? {
   role = if user_id == "cora" { Role.coordinator } else { Role.coach }
   var before = State {}
   before.schools.insert("oak", School { name: "Oak Ridge" })
   before.schools.insert("lake", School { name: "Lakeside" })
+  before.contests.insert("8", saved)
   before.coaches.insert("ann", "oak")
   var after = copy before, tx = saved_state.fake_tx(user_id, Moment.epoch(), role.rank())
   make_edit(edit after)
   saved_state.run_rules(before, after, edit tx)
-  tx.broken_rule is none
+  tx.broken_rule.map(rule => "{rule.text()}")
+}
+
+fn refusal(user_id: Str, was: Contest, now: Contest) -> Text? {
+  broken_rule(user_id, was, db => db.contests.put("8", now))
 }
 
 test "only a coordinator can name someone else" {
@@ -59,7 +68,58 @@ test "only a coordinator can change a contest's results" {
 
 test "a student's school exists" {
   expect not is_allowed("cora", db => {
-    db.contests.put("new", contest(:draft, :offered, :offered))
-    db.schools.remove("lake")
+    var moved = contest(:open, :offered, :offered)
+    moved.list = moved.list.corrected(
+      [Entrant { id: 1, school: "elm" }],
+      moved.list.limits,
+    ) catch _ {
+      never
+    }
+
+    db.contests.put("8", moved)
   })
+
+  expect not is_allowed("cora", db => db.schools.remove("lake"))
+}
+
+test "a coach can't change a contest's title, stage, limits or order" {
+  was = contest(:open, :offered, :offered)
+  now = each(
+    Contest { ..was, details: Details { title: "Grade 9" } },
+    Contest { ..was, stage: :final },
+    Contest {
+      ..was,
+      list: QualifyingList { ..was.list, limits: Limits { places: 3, per_school: 1 } },
+    },
+    Contest { ..was, list: QualifyingList { ..was.list, entrants: was.list.entrants.reversed() } },
+  )
+
+  expect refusal("cora", was, now) is none
+  expect refusal("ann", was, now) == "only a coordinator can change a contest's results"
+}
+
+test "only a student's own coach can accept or decline for them" {
+  (was, answer) = (contest(:open, :offered, :offered), each(Status.accepted, Status.declined))
+  expect refusal("ann", was, contest(:open, answer, :offered)) is none
+  expect refusal(each("ann", "cora"), was, contest(:open, :offered, answer))
+    == "only a student's own coach can accept or decline for them"
+}
+
+test "only an offer can be accepted" {
+  expect refusal("ann", contest(:open, :declined, :offered), contest(:open, :accepted, :offered))
+    == "only an offer can be accepted"
+}
+
+test "only a student's own coach can give up their accepted place" {
+  rule = "only a student's own coach can give up their accepted place"
+  was = contest(:open, :accepted, :accepted)
+  expect refusal("ann", was, contest(:open, :declined, :accepted)) is none
+  expect refusal(each("ann", "cora"), was, contest(:open, :accepted, :offered)) == rule
+  expect broken_rule("cora", was, db => db.contests.remove("8")) == rule
+}
+
+test "a coach takes nothing from another school's students" {
+  (was, now) = (contest(:open, :offered, :offered), contest(:open, :offered, :lapsed))
+  expect refusal("cora", was, now) is none
+  expect refusal("ann", was, now) == "a coach takes nothing from another school's students"
 }

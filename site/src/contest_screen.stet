@@ -6,6 +6,7 @@ import ./contest_actions { ContestActions }
 import ./contest_parts { Seats, StageBadge }
 import ./contest_tables { FinishingOrder, SchoolTotals }
 import ./layout { Shell }
+import ./my_students { MyStudents }
 
 table Section | label: Str {
   order       | "Finishing order"
@@ -31,6 +32,7 @@ view ContestScreen(id: Text, edit show: Section = :order) at "/contests/{id}" in
   if not @board.details.note.is_blank() { <p class="note">{@board.details.note}</p> }
   <Seats tally={@board.tally} stage={@board.stage}/>
   if @board.is_coordinator { <Advice board={@board}/> }
+  if @board.is_coach { <MyStudents board={@board}/> }
 
   <tabs.Tabs
     id="sections"

@@ -12,9 +12,9 @@ Line is fields.Fields
 fn line_for(student: Student, stage: Stage) -> Line {
   Line {
     rank: student.rank,
-    name: student.name else "",
+    name: student.standing.name else "",
     school: student.school,
-    status: wording.status(student.status, stage),
+    status: wording.status(student.standing.status, stage),
     why: if student.is_school_best { "School's best finisher" } else { "" },
   }
 }
@@ -34,9 +34,9 @@ pub view FinishingOrder(board: Board) {
     view cell(line, field) {
       student = board.students.get(line.rank - 1) else return
       match field {
-        "name" if student.name is none => <span class="muted">"Name hidden"</span>
+        "name" if student.standing.name is none => <span class="muted">"Name hidden"</span>
         "name" => <b class.mine={student.is_mine}>{line.name}</b>
-        "status" => <StatusBadge status={student.status} stage={board.stage}/>
+        "status" => <StatusBadge status={student.standing.status} stage={board.stage}/>
         "why" => <span class="muted">{line.why}</span>
         else => "{@table.cell_text(line, field)}"
       }

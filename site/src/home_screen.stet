@@ -62,6 +62,11 @@ view ContestCard(summary: Summary) {
     </header>
     <p class="muted">{summary.entrant_count.with_noun("student", "students")}</p>
     <Seats tally={summary.tally} stage={summary.stage}/>
+    if summary.stage is :open and summary.my_open_offers > 0 {
+      <p class="to-do">
+        "{summary.my_open_offers.with_noun("offer needs", "offers need")} your answer"
+      </p>
+    }
   </article>
 }
 
