@@ -12,7 +12,7 @@ pub data District { coordinator: TestClient, id: Text, school_ids: Map<Text, Tex
 
 // A student's id is their rank here. With five places and two for each school, the offers go to
 // each school's best (Ada, Dev, Gia), and then to Ben and Eli. Cam is passed over because Lakeside
-// is full, and Fay and Hal because the places have run out.
+// is full, and the places run out before Fay and Hal.
 pub const results: List<(Text, Text)> = [
   ("Ada", "Lakeside"), ("Ben", "Lakeside"), ("Cam", "Lakeside"), ("Dev", "Oak Ridge"),
   ("Eli", "Oak Ridge"), ("Fay", "Oak Ridge"), ("Gia", "Westbrook"), ("Hal", "Westbrook"),

@@ -2,6 +2,7 @@
 import server/backend { User }
 import ../share/places { Entrant, Status }
 import ../share/qualifying { QualifyingList }
+import ../share/reasons { Reason }
 import ../share/setup { Details }
 import ./access { Viewer }
 import ./schools
@@ -41,13 +42,14 @@ export query overview(user: User, db: State) -> List<Summary> {
 // All that a decision about one student rests on. `name` is none for another school's student.
 pub data Standing { id: Int, name: Text?, status: Status }
 
-// `school` is the school's name.
+// `school` is the school's name, and `reason` is there for a student who is waiting.
 pub data Student {
   standing: Standing,
   rank: Int,
   school: Text,
   is_school_best: Bool,
   is_mine: Bool,
+  reason: Reason?,
 }
 
 pub data SchoolTotal { name: Text, entered: Int, accepted: Int, offered: Int, has_coach: Bool }
@@ -82,6 +84,7 @@ export query board(user: User, db: State, id: Text) -> Board {
 }
 
 fn students(db: State, viewer: Viewer, id: Str, list: QualifyingList) -> List<Student> {
+  why_waiting = reasons.reasons(list)
   List.filled_by(list.entrants.size, at => {
     entrant = list.entrants[at]
     Student {
@@ -90,6 +93,7 @@ fn students(db: State, viewer: Viewer, id: Str, list: QualifyingList) -> List<St
       school: schools.find(db, entrant.school).name,
       is_school_best: places.is_school_best(list.entrants, at),
       is_mine: viewer.coaches(entrant.school),
+      reason: why_waiting[at],
     }
   })
 }

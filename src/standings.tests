@@ -22,13 +22,13 @@ test "a coordinator previews who would be offered a place" with test_tabs {
     expect tab.has_text(css("main"), "Nobody can answer for Lakeside, Oak Ridge, and Westbrook.")
     expect table_rows(tab) == [
       "1 | Ada | Lakeside | To be offered | School's best finisher",
-      "2 | Ben | Lakeside | To be offered | ",
-      "3 | Cam | Lakeside | Waiting | ",
+      "2 | Ben | Lakeside | To be offered | By rank",
+      "3 | Cam | Lakeside | Waiting | School at its limit",
       "4 | Dev | Oak Ridge | To be offered | School's best finisher",
-      "5 | Eli | Oak Ridge | To be offered | ",
-      "6 | Fay | Oak Ridge | Waiting | ",
+      "5 | Eli | Oak Ridge | To be offered | By rank",
+      "6 | Fay | Oak Ridge | Waiting | No places left, and school at its limit",
       "7 | Gia | Westbrook | To be offered | School's best finisher",
-      "8 | Hal | Westbrook | Waiting | ",
+      "8 | Hal | Westbrook | Waiting | No places left",
     ]
 
     tab.click(css("[role=tab]", text: "Schools"))
@@ -61,5 +61,22 @@ test "a visitor, or someone with no school, can't see a contest" {
     expect stranger.send(Server.standings.overview()).is_empty()
     expect stranger.send(Server.standings.board(district.id)) fails e and e.kind is :not_found
     expect anonymous().send(Server.standings.board(district.id)) fails e and e.kind is :signed_out
+  })
+}
+
+test "each coach is told why their students qualified or were passed over" with test_tabs {
+  play(() => {
+    district = opened(drafted())
+    page: Text = "/contests/{district.id}"
+    expect district.coach("Lakeside").open_tab(page).texts(css(".team p")) == [
+      "Qualified as the best finisher from Lakeside.",
+      "Qualified by rank.",
+      "Passed over because Lakeside already holds 2 places, the most that a school may. If a teammate gives up a place, this student gets it.",
+    ]
+
+    expect district.coach("Oak Ridge").open_tab(page).texts(css(".team p"))[2]
+      == "Every place is held, and Oak Ridge has 2 places, the most that a school may. 1 lower finisher came first as the best from their school. If a teammate gives up a place, this student gets it."
+    expect district.coach("Westbrook").open_tab(page).texts(css(".team p"))[1]
+      == "Every place is held. No eligible student is ahead in line."
   })
 }

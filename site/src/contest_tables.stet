@@ -15,7 +15,7 @@ fn line_for(student: Student, stage: Stage) -> Line {
     name: student.standing.name else "",
     school: student.school,
     status: wording.status(student.standing.status, stage),
-    why: if student.is_school_best { "School's best finisher" } else { "" },
+    why: wording.why_in_brief(student),
   }
 }
 

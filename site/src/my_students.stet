@@ -32,6 +32,7 @@ view StudentRow(student: Student, board: Board) {
         <h3>{@standing.name else ""}</h3>
         <StatusBadge status={@standing.status} stage={board.stage}/>
       </div>
+      <p>{wording.why(student, board.list.limits, board.stage)}</p>
     </div>
     if board.stage is :open { <AnswerButtons student={student} contest_id={board.id}/> }
   </li>

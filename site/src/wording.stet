@@ -1,5 +1,7 @@
 // Puts a student's standing into words.
-import ../../share/places { Status }
+import ../../share/places { Limits, Status }
+import ../../share/reasons { Cause, Reason }
+import ../../src/standings { Student }
 import ../../src/state { Stage }
 
 pub table status(current: Status, stage: Stage) -> Str {
@@ -24,5 +26,67 @@ pub fn ordinal(rank: Int) -> Text {
   "{rank}{ending}"
 }
 
-expect [1, 2, 3, 4, 11, 13, 21, 112].map(ordinal).join(" ")
-  == "1st 2nd 3rd 4th 11th 13th 21st 112th"
+// A few words, for the table of all the students.
+pub fn why_in_brief(student: Student) -> Str {
+  match student.reason?.cause {
+    some(:school_limit) => "School at its limit"
+    some(:no_places) => "No places left"
+    some(:both) => "No places left, and school at its limit"
+    none if student.standing.status is :declined | :lapsed => ""
+    none => if student.is_school_best { "School's best finisher" } else { "By rank" }
+  }
+}
+
+// The whole story, for the student's own coach.
+pub fn why(student: Student, limits: Limits, stage: Stage) -> Text {
+  if student.reason is some(reason) { return why_waiting(reason, student.school, limits, stage) }
+  match student.standing.status {
+    :declined => "You gave up this place."
+    :lapsed => "The offer wasn't answered in time, so a coordinator passed it on."
+    _ if student.is_school_best => "Qualified as the best finisher from {student.school}."
+    else => "Qualified by rank."
+  }
+}
+
+fn why_waiting(reason: Reason, school: Str, limits: Limits, stage: Stage) -> Text {
+  var sentences: List<Text> = [cause_text(reason.cause, school, limits)]
+  if reason.lower_bests > 0 and reason.cause is not :school_limit {
+    finishers = reason.lower_bests.with_noun("lower finisher", "lower finishers")
+    sentences.push("{finishers} came first as the best from their school.")
+  }
+
+  if reason.lower_keepers == 1 {
+    sentences.push("1 student who is further back in line already had a place, and keeps it.")
+  } else if reason.lower_keepers > 1 {
+    count = reason.lower_keepers
+    sentences.push(
+      "{count} students who are further back in line already had places, and keep them."
+    )
+  }
+
+  if stage is not :final { sentences.push(outlook(reason)) }
+  sentences.join(" ")
+}
+
+fn cause_text(cause: Cause, school: Str, limits: Limits) -> Text {
+  limit: Text = "{limits.per_school.with_noun("place", "places")}, the most that a school may"
+  match cause {
+    :school_limit => "Passed over because {school} already holds {limit}."
+    :no_places => "Every place is held."
+    :both => "Every place is held, and {school} has {limit}."
+  }
+}
+
+fn outlook(reason: Reason) -> Text {
+  match (reason.cause, reason.ahead) {
+    (:no_places, 0) => "No eligible student is ahead in line."
+    (:no_places, ahead) => {
+      "{ahead.with_noun("eligible student is", "eligible students are")} ahead in line."
+    }
+    (_, 0) => "If a teammate gives up a place, this student gets it."
+    (_, ahead) => {
+      students = ahead.with_noun("student is", "students are")
+      "If a teammate gives up a place, {students} ahead in line for it."
+    }
+  }
+}

@@ -1,0 +1,85 @@
+// Why a student who is waiting has no place.
+import ./places { held, held_by }
+import ./qualifying { QualifyingList }
+
+pub type Cause =
+  | school_limit  // Their school is full, and so they were passed over.
+  | no_places     // The places ran out, though their school has room.
+  | both          // The places ran out before their turn, and their school is full too.
+
+pub data Reason {
+  cause: Cause,
+  // Lower finishers who hold a place because they're their school's best.
+  lower_bests: Int,
+  // Students who are behind them in line, and hold a place that the school's limit doesn't explain.
+  // That happens after a student rejoins, or after a correction that leaves an acceptance standing.
+  lower_keepers: Int,
+  // Students who are waiting ahead of them in line, and are eligible or from their own school.
+  ahead: Int,
+}
+
+// What's needed of each student to explain the others, worked out once.
+data InLine { school: Text, is_best: Bool, holds_place: Bool, is_waiting: Bool, is_eligible: Bool }
+
+// Gives a reason for each student who is waiting, in finishing order.
+pub fn reasons(list: QualifyingList) -> List<Reason?> {
+  claim result.size == list.entrants.size
+  claim every at, entrant in list.entrants {
+    (result[at] is not none) == (entrant.status is :waiting)
+  }
+
+  // The harm: a coach is told that their school, or the list, is full when it isn't.
+  claim every at, entrant in list.entrants {
+    if result[at] is some(reason) { is_true(reason.cause, list, entrant.school) }
+  }
+
+  line = List.filled_by(list.entrants.size, at => in_line(list, at))
+  List.filled_by(list.entrants.size, at => reason_for(list, line, at))
+}
+
+spec fn is_true(cause: Cause, list: QualifyingList, school: Str) -> Bool {
+  is_school_full = held_by(list.entrants, school) >= list.limits.per_school
+  is_list_full = held(list.entrants) == list.limits.places
+  match cause {
+    :school_limit => is_school_full
+    :no_places => is_list_full and not is_school_full
+    :both => is_list_full and is_school_full
+  }
+}
+
+fn in_line(list: QualifyingList, at: Int) -> InLine {
+  entrant = list.entrants[at]
+  InLine {
+    school: entrant.school,
+    is_best: places.is_school_best(list.entrants, at),
+    holds_place: entrant.holds_place(),
+    is_waiting: entrant.status is :waiting,
+    is_eligible: places.is_eligible(entrant, list.entrants, list.limits),
+  }
+}
+
+fn reason_for(list: QualifyingList, line: [InLine], at: Int) -> Reason? {
+  school = list.entrants[at].school
+  if list.entrants[at].status is not :waiting { return none }
+
+  var lower_bests = 0, ahead = 0, teammates_behind = 0, others_behind = 0
+  for i, other in line {
+    is_ahead = if other.is_best == line[at].is_best { i < at } else { other.is_best }
+    is_teammate = other.school == school
+    if other.holds_place and not is_ahead {
+      if is_teammate { teammates_behind += 1 } else { others_behind += 1 }
+    }
+
+    if other.holds_place and is_ahead and i > at { lower_bests += 1 }
+    if is_ahead and other.is_waiting and (other.is_eligible or is_teammate) { ahead += 1 }
+  }
+
+  cause = cause_for(list, school, is_passed_over: others_behind > 0)
+  lower_keepers = teammates_behind + (if cause is :no_places { others_behind } else { 0 })
+  Reason { cause, lower_bests, lower_keepers, ahead }
+}
+
+fn cause_for(list: QualifyingList, school: Str, is_passed_over: Bool) -> Cause {
+  if held_by(list.entrants, school) < list.limits.per_school { return :no_places }
+  if is_passed_over or held(list.entrants) < list.limits.places { :school_limit } else { :both }
+}

@@ -1,0 +1,16 @@
+fn told(cause: Cause, lower_bests: Int, lower_keepers: Int, ahead: Int, stage: Stage) -> Text {
+  reason = Reason { cause, lower_bests, lower_keepers, ahead }
+  why_waiting(reason, "Elm", Limits { places: 6, per_school: 1 }, stage)
+}
+
+expect [1, 2, 3, 4, 11, 13, 21, 112].map(ordinal).join(" ")
+  == "1st 2nd 3rd 4th 11th 13th 21st 112th"
+
+expect told(:no_places, 2, 1, 3, :open)
+  == "Every place is held. 2 lower finishers came first as the best from their school. 1 student who is further back in line already had a place, and keeps it. 3 eligible students are ahead in line."
+
+expect told(:school_limit, 2, 0, 1, :open)
+  == "Passed over because Elm already holds 1 place, the most that a school may. If a teammate gives up a place, 1 student is ahead in line for it."
+
+// A final list promises nothing.
+expect told(:no_places, 0, 0, 3, :final) == "Every place is held."
