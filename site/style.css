@@ -62,6 +62,17 @@ td b { font-weight: 600 }
 .answers { margin-inline-start: auto }
 .answers:empty { display: none }
 
+/* The history */
+.history { margin: 0 0 1rem; padding: 0 0 0 0.25rem; list-style: none }
+.history > li { position: relative; margin: 0; padding: 0 0 1.25rem 1.25rem; border-inline-start: 2px solid var(--border) }
+.history > li:last-child { border-color: transparent }
+.history > li::before {
+  content: ""; position: absolute; inset-inline-start: -6px; top: 0.35em; width: 10px; height: 10px;
+  border-radius: 50%; background: var(--primary);
+}
+.history p { display: flex; flex-wrap: wrap; gap: 0 0.75rem; margin: 0; max-width: none }
+.history ul { margin: 0.25rem 0 0; padding: 0; list-style: none }
+
 /* The editor */
 .editor { display: grid; gap: 2rem; align-items: start; max-width: none }
 .paste { width: 36rem }

@@ -4,6 +4,7 @@ import server/backend { Tx, User }
 import ../share/places { Status }
 import ../share/qualifying { Step }
 import ./access
+import ./history
 import ./standings { Standing }
 import ./state { Contest, State }
 
@@ -35,7 +36,7 @@ export mutation give(
   seen.check_unchanged(current, "That has just changed. {describe(entrant.status)}")
   list = contest.list.after_step(at, answer.step())
     else fail calls.invalid("That can't be done now. {describe(entrant.status)}")
-  db.contests.put(contest_id, Contest { ..contest, list })
+  history.save(edit db, edit tx, contest_id, Contest { ..contest, list }, :answered)
 }
 
 fn position_of(contest: Contest, student_id: Int) -> Size {

@@ -7,6 +7,7 @@ import ../share/places { Limits }
 import ../share/qualifying { Conflict, QualifyingList }
 import ../share/setup { Details, Finisher, Setup, max_finishers }
 import ./access { Viewer }
+import ./history
 import ./schools
 import ./state { Contest, Stage, State }
 
@@ -47,13 +48,16 @@ export mutation add(
 export mutation save(
   staff: Staff,
   edit db: State,
+  edit tx: Tx,
   id: Text,
   seen: Seen<QualifyingList>,
   change: Edit<Setup>,
 ) -> Setup {
   viewer = access.coordinator(staff)
   saved = access.contest(db, viewer, id)
-  wanted = change.over(setup_of(db, viewer, id, saved))
+  current = setup_of(db, viewer, id, saved)
+  wanted = change.over(current)
+  if wanted == current { return current }
   seen.check_unchanged(saved.list, "The list has just changed. Look it over, and save again.")
   check_finishers(db, wanted.finishers)
 
@@ -62,8 +66,11 @@ export mutation save(
   }
 
   contest = Contest { details: wanted.details, stage: saved.stage, list }
+
+  // Once the offers are out, the history needs the names of students who have been removed.
+  if saved.stage is :draft { remove_names(edit db, id) }
   save_names(edit db, id, wanted.finishers)
-  db.contests.put(id, contest)
+  history.save(edit db, edit tx, id, contest, :corrected(wanted.limits))
   setup_of(db, viewer, id, contest)
 }
 
@@ -103,6 +110,10 @@ fn save_names(edit db: State, id: Str, finishers: [Finisher]) {
   }
 }
 
+fn remove_names(edit db: State, id: Str) {
+  for key in db.students.all().under(id).keys() { db.students.remove(key) }
+}
+
 export mutation delete(staff: Staff, edit db: State, id: Text, seen: Seen<QualifyingList>) {
   contest = access.contest(db, access.coordinator(staff), id)
   if contest.stage is not :draft {
@@ -111,5 +122,5 @@ export mutation delete(staff: Staff, edit db: State, id: Text, seen: Seen<Qualif
 
   seen.check_unchanged(contest.list)
   db.contests.remove(id)
-  for key in db.students.all().under(id).keys() { db.students.remove(key) }
+  remove_names(edit db, id)
 }

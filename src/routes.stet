@@ -6,6 +6,7 @@ import ./account_mail
 import ./answers
 import ./coaches
 import ./contests
+import ./history
 import ./people
 import ./reset
 import ./schools
@@ -26,6 +27,7 @@ pub fn add(edit router: backend.Router) {
   answers.add_routes(edit router)
   coaches.add_routes(edit router)
   contests.add_routes(edit router)
+  history.add_routes(edit router)
   people.add_routes(edit router)
   reset.add_routes(edit router)
   schools.add_routes(edit router)

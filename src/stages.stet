@@ -1,14 +1,21 @@
 // How a coordinator moves a contest on. Each mutation takes the list as they saw it.
 import calls { Seen }
-import server/backend { Staff }
+import server/backend { Staff, Tx }
 import ../share/qualifying { QualifyingList }
 import ./access
+import ./history
 import ./state { Contest, State }
 
-export mutation send_offers(staff: Staff, edit db: State, id: Text, seen: Seen<QualifyingList>) {
+export mutation send_offers(
+  staff: Staff,
+  edit db: State,
+  edit tx: Tx,
+  id: Text,
+  seen: Seen<QualifyingList>,
+) {
   contest = access.contest(db, access.coordinator(staff), id)
   if contest.stage is not :draft { fail calls.invalid("The offers have already been sent.") }
   seen.check_unchanged(contest.list, "The list has just changed. Look it over, and send it again.")
   if contest.list.entrants.is_empty() { fail calls.invalid("Enter the finishing order first.") }
-  db.contests.put(id, Contest { ..contest, stage: :open })
+  history.save(edit db, edit tx, id, Contest { ..contest, stage: :open }, :sent)
 }

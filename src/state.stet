@@ -5,6 +5,8 @@ import server/members
 import server/private_rows { Private }
 import server/saved_state
 import server/store
+import ../share/moves { Move }
+import ../share/places { Limits }
 import ../share/qualifying { QualifyingList }
 import ../share/setup { Details, StudentName }
 import ./contest_rules
@@ -50,6 +52,11 @@ pub ContestIndexes is store.Indexes<Text, Contest> {
   }
 }
 
+pub type Action = sent | answered | corrected(Limits)
+
+// `by` is a user's id.
+pub data Event { at: Moment, by: Text, action: Action, moves: List<Move> }
+
 pub type State {
   // By user id. Show these to others, and not email addresses.
   pub names: store.Table<Text, UserName> = store.Table(),
@@ -59,6 +66,8 @@ pub type State {
   pub contests: store.Table<Text, Contest, store.InMemory, ContestIndexes> = store.Table(),
   // By the contest's id and the entrant's. Each name's owner is the student's school.
   pub students: store.Table<(Text, Int), Private<StudentName>> = store.Table(),
+  // By the contest's id, and a number that counts its events from 0.
+  pub history: store.Table<(Text, Int), Event> = store.Table(),
 }
 
 pub State is store.Tables
@@ -84,7 +93,7 @@ pub State is saved_state.Stored {
   // This runs after every change, whichever mutation, job or sign-up made it. If a rule is broken,
   // nothing is saved. state.tests breaks each one on purpose.
   fn rules(before: State, after: State, edit tx: saved_state.Tx) {
-    State { names, schools, coaches, contests, students } = after
+    State { names, schools, coaches, contests, students, history } = after
     is_coordinator = tx.role >= Role.coordinator.rank()
 
     only_own_name = names.all_changes(before.names, (member_id, _, _) => member_id == tx.user_id)
@@ -128,6 +137,8 @@ pub State is saved_state.Stored {
     })
 
     tx.guard_rule("a coach takes nothing from another school's students", others_stay)
+
+    tx.guard_rule("the history is never edited", history.all_old_rows(before.history, _ => false))
   }
 
   fn invariants(before: State, after: State, edit checks: saved_state.Checks) {

@@ -14,6 +14,8 @@ fn contest(stage: Stage, oak: Status, lake: Status) -> Contest {
   Contest { details: Details { title: "Grade 8" }, stage, list }
 }
 
+const sending = Event { at: Moment.epoch(), by: "cora", action: :sent, moves: [] }
+
 // Cora is the coordinator, and Ann coaches Oak Ridge.
 fn is_allowed(user_id: Str, make_edit: fn(edit State)) -> Bool {
   broken_rule(user_id, contest(:open, :offered, :offered), make_edit) is none
@@ -25,6 +27,7 @@ fn broken_rule(user_id: Str, saved: Contest, make_edit: fn(edit State)) -> Text?
   before.schools.insert("oak", School { name: "Oak Ridge" })
   before.schools.insert("lake", School { name: "Lakeside" })
   before.contests.insert("8", saved)
+  before.history.insert(("8", 0), sending)
   before.coaches.insert("ann", "oak")
   var after = copy before, tx = saved_state.fake_tx(user_id, Moment.epoch(), role.rank())
   make_edit(edit after)
@@ -122,4 +125,10 @@ test "a coach takes nothing from another school's students" {
   (was, now) = (contest(:open, :offered, :offered), contest(:open, :offered, :lapsed))
   expect refusal("cora", was, now) is none
   expect refusal("ann", was, now) == "a coach takes nothing from another school's students"
+}
+
+test "the history is never edited" {
+  expect is_allowed("cora", db => db.history.put(("8", 1), sending))
+  expect not is_allowed("cora", db => db.history.put(("8", 0), Event { ..sending, by: "ann" }))
+  expect not is_allowed("cora", db => db.history.remove(("8", 0)))
 }

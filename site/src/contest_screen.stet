@@ -5,12 +5,14 @@ import ../../src/standings { Board }
 import ./contest_actions { ContestActions }
 import ./contest_parts { Seats, StageBadge }
 import ./contest_tables { FinishingOrder, SchoolTotals }
+import ./history_list { HistoryList }
 import ./layout { Shell }
 import ./my_students { MyStudents }
 
 table Section | label: Str {
   order       | "Finishing order"
   schools     | "Schools"
+  history     | "History"
   rules       | "How it works"
 }
 
@@ -47,6 +49,7 @@ view ContestScreen(id: Text, edit show: Section = :order) at "/contests/{id}" in
     match @show {
       :order => <FinishingOrder board={@board}/>
       :schools => <SchoolTotals board={@board}/>
+      :history => <HistoryList contest_id={id}/>
       :rules => <Rules/>
     }
   </tabs.Panel>

@@ -1,4 +1,5 @@
 // Puts a student's standing into words.
+import ../../share/moves { Move }
 import ../../share/places { Limits, Status }
 import ../../share/reasons { Cause, Reason }
 import ../../src/standings { Student }
@@ -12,6 +13,20 @@ pub table status(current: Status, stage: Stage) -> Str {
   :lapsed   | _      => "Not answered"
   :waiting  | :final => "No place"
   :waiting  | _      => "Waiting"
+}
+
+// Follows the student's name in a sentence.
+pub fn move(change: Move) -> Str {
+  match (change.was, change.now) {
+    (_, none) => "was taken out of the results"
+    (_, some(:offered)) => "was offered a place"
+    (_, some(:accepted)) => "accepted"
+    (:accepted, some(:declined)) => "withdrew"
+    (_, some(:declined)) => "declined"
+    (_, some(:lapsed)) => "had no answer in time"
+    (:offered, some(:waiting)) => "no longer holds an offer"
+    (_, some(:waiting)) => "went back in line"
+  }
 }
 
 pub fn ordinal(rank: Int) -> Text {

@@ -1,0 +1,30 @@
+// What a change to a list means for its students.
+import ./places { Entrant, Status }
+
+// `now` is none for a student who has been taken out of the results.
+pub data Move { id: Int, rank: Int, school: Text, was: Status, now: Status? }
+
+// New offers come last, since they follow from the rest. A new student counts as having been
+// waiting, and one whose school has changed as having left and come back.
+pub fn between(before: [Entrant], after: [Entrant]) -> List<Move> {
+  (old_statuses, new_statuses) = (statuses(before), statuses(after))
+  var moves = List<Move>()
+  for at, Entrant { id, school, status } in before {
+    if not new_statuses.has((id, school)) {
+      moves.push(Move { id, rank: at + 1, school, was: status, now: none })
+    }
+  }
+
+  for at, Entrant { id, school, status } in after {
+    was = old_statuses.get((id, school)) else :waiting
+    if was != status {
+      moves.push(Move { id, rank: at + 1, school, was, now: status })
+    }
+  }
+
+  moves.sorted_by(move => move.now == :offered)
+}
+
+fn statuses(entrants: [Entrant]) -> Map<(Int, Text), Status> {
+  Map.of(entrants, it => ((it.id, copy it.school), it.status))
+}
