@@ -13,8 +13,10 @@ pub type StudentName = Text
   where not unicode.trim(it).is_empty() and it.char_count() <= 80,
     "Enter a name of up to 80 characters."
 
+pub type Days = Int where 1 <= it <= 60, "Enter a number from 1 to 60."
+
 // The note is for coaches, and might say when and where regionals are.
-pub data Details { title: Title, note: Note = "" }
+pub data Details { title: Title, note: Note = "", days_to_answer: Days = 5 }
 
 // `school` is a school's id. `id` stays with the student through any correction.
 pub data Finisher { key id: Int, name: StudentName, school: Text }

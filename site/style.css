@@ -58,6 +58,9 @@ td b { font-weight: 600 }
 .team li > div:first-of-type { flex: 1 1 13rem; min-width: 0 }
 .team h3 { overflow-wrap: anywhere }
 .team p { margin: 0.125rem 0 0; max-width: 46rem; color: var(--muted-foreground) }
+.team .due { color: var(--foreground) }
+.team .late { color: var(--destructive) }
+.overdue li { border-color: var(--destructive) }
 .finish { align-self: start; width: 3rem; font: 600 1.125rem/1.3 var(--font-heading); color: var(--muted-foreground) }
 .answers { margin-inline-start: auto }
 .answers:empty { display: none }

@@ -1,9 +1,9 @@
-// A coach's answers for their own students.
+// A coach's answers for their own students, and what a coordinator can do when none comes.
 import calls { Seen }
-import server/backend { Tx, User }
-import ../share/places { Status }
+import server/backend { Staff, Tx, User }
+import ../share/places { Entrant, Status }
 import ../share/qualifying { Step }
-import ./access
+import ./access { Viewer }
 import ./history
 import ./standings { Standing }
 import ./state { Contest, State }
@@ -28,15 +28,40 @@ export mutation give(
   viewer = access.viewer(db, user)
   contest = access.contest(db, viewer, contest_id)
   at = position_of(contest, seen.value.id)
-  entrant = contest.list.entrants[at]
-  access.check_may_answer(db, tx, entrant.school)
+  access.check_may_answer(db, tx, contest.list.entrants[at].school)
   check_open(contest)
+  check_seen(db, viewer, contest_id, contest.list.entrants[at], seen)
+  history.save(edit db, edit tx, contest_id, after_step(contest, at, answer.step()), :answered)
+}
 
+export mutation pass_on(
+  staff: Staff,
+  edit db: State,
+  edit tx: Tx,
+  contest_id: Text,
+  seen: Seen<Standing>,
+) {
+  viewer = access.coordinator(staff)
+  contest = access.contest(db, viewer, contest_id)
+  at = position_of(contest, seen.value.id)
+  check_open(contest)
+  check_seen(db, viewer, contest_id, contest.list.entrants[at], seen)
+  if db.deadlines.get((contest_id, seen.value.id)) is some(due) and tx.now < due {
+    fail calls.invalid("The coach still has time to answer that offer.")
+  }
+
+  history.save(edit db, edit tx, contest_id, after_step(contest, at, :pass_on), :passed_on)
+}
+
+fn check_seen(db: State, viewer: Viewer, contest_id: Str, entrant: Entrant, seen: Seen<Standing>) {
   current = standings.standing(db, viewer, contest_id, entrant)
   seen.check_unchanged(current, "That has just changed. {describe(entrant.status)}")
-  list = contest.list.after_step(at, answer.step())
-    else fail calls.invalid("That can't be done now. {describe(entrant.status)}")
-  history.save(edit db, edit tx, contest_id, Contest { ..contest, list }, :answered)
+}
+
+fn after_step(contest: Contest, at: Size, step: Step) -> Contest {
+  list = contest.list.after_step(at, step)
+    else fail calls.invalid("That can't be done now. {describe(contest.list.entrants[at].status)}")
+  Contest { ..contest, list }
 }
 
 fn position_of(contest: Contest, student_id: Int) -> Size {

@@ -1,6 +1,6 @@
 import calls { ExportCall }
 import test_tabs { css }
-import server/scenarios { becomes_true }
+import server/scenarios { becomes_true, wait }
 import ./account { joined }
 import ./coaches { coach_id }
 import ./contests { District, drafted }
@@ -112,5 +112,76 @@ test "a coordinator's correction can't take away an accepted place" {
       and e.message == "Lakeside has accepted 2 places, so the limit for a school can't be lower."
     district.correct(it => it.finishers.reverse())
     expect district.holders() == "Hal Gia Fay Ben Ada"
+  })
+}
+
+// ## Offers that aren't answered
+
+fn passing_on(district: District, name: Str) -> ExportCall<()> {
+  Server.answers.pass_on(district.id, Seen.of(standing_of(district, name)))
+}
+
+test "only a coordinator can pass on an offer, and only once it's overdue" {
+  play(() => {
+    district = opened(drafted())
+    (admin, coach) = (district.coordinator, district.coach("Lakeside"))
+    coach.send(answering(district, "Ada", :accept))
+    wait(119h)
+    expect admin.send(passing_on(district, "Ben")) fails e
+      and e.message == "The coach still has time to answer that offer."
+    wait(1h)
+    expect coach.send(passing_on(district, "Dev")) fails e and e.kind is :forbidden
+    expect admin.send(passing_on(district, "Ada")) fails e
+      and e.message == "That can't be done now. This student has accepted a place."
+    admin.send(passing_on(district, "Ben"))
+    expect district.holders() == "Ada Cam Dev Eli Gia"
+
+    // Cam's five days have only just begun.
+    expect admin.send(passing_on(district, "Cam")) fails e and e.message.contains("still has time")
+  })
+}
+
+test "a late answer counts, and stops a coordinator who was about to pass the offer on" {
+  play(() => {
+    district = opened(drafted())
+    coach = district.coach("Lakeside")
+    wait(200h)
+    passing = passing_on(district, "Ada")
+    coach.send(answering(district, "Ada", :accept))
+    expect district.coordinator.send(passing) fails e
+      and e.message == "That has just changed. This student has accepted a place."
+  })
+}
+
+test "a correction doesn't restart the clock on an offer that stands" {
+  play(() => {
+    district = opened(drafted())
+    due = standing_of(district, "Ada").due
+    wait(24h)
+    district.correct(it => { it.limits.places = 4 })
+    expect due is not none and standing_of(district, "Ada").due == due
+    expect standing_of(district, "Eli").due is none
+  })
+}
+
+test "both screens show that an offer is overdue, and a coordinator passes it on" with test_tabs {
+  play(() => {
+    draft = drafted(total: 1)
+    draft.correct(it => { it.details.days_to_answer = 1 })
+    district = opened(draft)
+    coach = district.coach("Lakeside")
+    wait(23h + 55m)
+    page: Text = "/contests/{district.id}?show=rules"
+    (office, tab) = (district.coordinator.open_tab(page), coach.open_tab(page))
+    expect tab.has_text(css(".due"), "Please answer by Mar 2, 2027, 9:0")
+    expect not office.is_visible("Overdue offers")
+
+    wait(6m)
+    expect tab.has_text(css(".due"), "You can still give it")
+    expect office.texts(css(".overdue h3")) == ["Ada, Lakeside"]
+    office.click("Pass on the place held for Ada")
+    office.click("Pass it on")
+    expect district.holders() == "Dev" and not office.is_visible("Overdue offers")
+    expect becomes_true(15s, () => tab.is_visible("Put Ada back in line"))
   })
 }

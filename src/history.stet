@@ -6,15 +6,27 @@ import ./access
 import ./account
 import ./state { Action, Contest, Event, State }
 
-// Every change to a saved contest goes through here, so that it's recorded.
+// Every change to a saved contest goes through here, so that it's recorded, and each new offer
+// gets a deadline.
 pub fn save(edit db: State, edit tx: Tx, id: Str, contest: Contest, action: Action) {
   if contest.stage is not :draft {
     moved = moves.between(as_coaches_saw_it(db, id), contest.list.entrants)
+    set_deadlines(edit db, id, moved, due: tx.now + 24h * contest.details.days_to_answer)
     event = Event { at: tx.now, by: tx.user_id, action, moves: moved }
     db.history.insert((id, db.history.count_under(id)), event)
   }
 
   db.contests.put(id, contest)
+}
+
+fn set_deadlines(edit db: State, id: Str, moved: [Move], due: Moment) {
+  for move in moved {
+    if move.now == :offered {
+      db.deadlines.put((id, move.id), due)
+    } else {
+      db.deadlines.remove((id, move.id))
+    }
+  }
 }
 
 // A draft's offers haven't been made yet.

@@ -39,8 +39,9 @@ export query overview(user: User, db: State) -> List<Summary> {
   })
 }
 
-// All that a decision about one student rests on. `name` is none for another school's student.
-pub data Standing { id: Int, name: Text?, status: Status }
+// All that a decision about one student rests on. `name` is none for another school's student,
+// and `due` is there while they hold an offer that has been sent.
+pub data Standing { id: Int, name: Text?, status: Status, due: Moment? }
 
 // `school` is the school's name, and `reason` is there for a student who is waiting.
 pub data Student {
@@ -100,7 +101,8 @@ fn students(db: State, viewer: Viewer, id: Str, list: QualifyingList) -> List<St
 
 pub fn standing(db: State, viewer: Viewer, contest_id: Str, entrant: Entrant) -> Standing {
   name = access.student_name(db, viewer, contest_id, entrant.id)
-  Standing { id: entrant.id, name, status: entrant.status }
+  due = db.deadlines.get((contest_id, entrant.id))
+  Standing { id: entrant.id, name, status: entrant.status, due }
 }
 
 fn school_totals(db: State, list: QualifyingList) -> List<SchoolTotal> {

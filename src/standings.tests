@@ -68,15 +68,15 @@ test "each coach is told why their students qualified or were passed over" with 
   play(() => {
     district = opened(drafted())
     page: Text = "/contests/{district.id}"
-    expect district.coach("Lakeside").open_tab(page).texts(css(".team p")) == [
+    expect district.coach("Lakeside").open_tab(page).texts(css(".why")) == [
       "Qualified as the best finisher from Lakeside.",
       "Qualified by rank.",
       "Passed over because Lakeside already holds 2 places, the most that a school may. If a teammate gives up a place, this student gets it.",
     ]
 
-    expect district.coach("Oak Ridge").open_tab(page).texts(css(".team p"))[2]
+    expect district.coach("Oak Ridge").open_tab(page).texts(css(".why"))[2]
       == "Every place is held, and Oak Ridge has 2 places, the most that a school may. 1 lower finisher came first as the best from their school. If a teammate gives up a place, this student gets it."
-    expect district.coach("Westbrook").open_tab(page).texts(css(".team p"))[1]
+    expect district.coach("Westbrook").open_tab(page).texts(css(".why"))[1]
       == "Every place is held. No eligible student is ahead in line."
   })
 }

@@ -52,7 +52,7 @@ pub ContestIndexes is store.Indexes<Text, Contest> {
   }
 }
 
-pub type Action = sent | answered | corrected(Limits)
+pub type Action = sent | answered | passed_on | corrected(Limits)
 
 // `by` is a user's id.
 pub data Event { at: Moment, by: Text, action: Action, moves: List<Move> }
@@ -66,6 +66,8 @@ pub type State {
   pub contests: store.Table<Text, Contest, store.InMemory, ContestIndexes> = store.Table(),
   // By the contest's id and the entrant's. Each name's owner is the student's school.
   pub students: store.Table<(Text, Int), Private<StudentName>> = store.Table(),
+  // When an answer is due to each offer that's out, under the same keys.
+  pub deadlines: store.Table<(Text, Int), Moment> = store.Table(),
   // By the contest's id, and a number that counts its events from 0.
   pub history: store.Table<(Text, Int), Event> = store.Table(),
 }
@@ -93,7 +95,7 @@ pub State is saved_state.Stored {
   // This runs after every change, whichever mutation, job or sign-up made it. If a rule is broken,
   // nothing is saved. state.tests breaks each one on purpose.
   fn rules(before: State, after: State, edit tx: saved_state.Tx) {
-    State { names, schools, coaches, contests, students, history } = after
+    State { names, schools, coaches, contests, students, deadlines: _, history } = after
     is_coordinator = tx.role >= Role.coordinator.rank()
 
     only_own_name = names.all_changes(before.names, (member_id, _, _) => member_id == tx.user_id)

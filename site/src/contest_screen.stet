@@ -8,6 +8,7 @@ import ./contest_tables { FinishingOrder, SchoolTotals }
 import ./history_list { HistoryList }
 import ./layout { Shell }
 import ./my_students { MyStudents }
+import ./overdue_offers { OverdueOffers }
 
 table Section | label: Str {
   order       | "Finishing order"
@@ -33,7 +34,10 @@ view ContestScreen(id: Text, edit show: Section = :order) at "/contests/{id}" in
   </header>
   if not @board.details.note.is_blank() { <p class="note">{@board.details.note}</p> }
   <Seats tally={@board.tally} stage={@board.stage}/>
-  if @board.is_coordinator { <Advice board={@board}/> }
+  if @board.is_coordinator {
+    <Advice board={@board}/>
+    <OverdueOffers board={@board}/>
+  }
   if @board.is_coach { <MyStudents board={@board}/> }
 
   <tabs.Tabs
@@ -50,7 +54,7 @@ view ContestScreen(id: Text, edit show: Section = :order) at "/contests/{id}" in
       :order => <FinishingOrder board={@board}/>
       :schools => <SchoolTotals board={@board}/>
       :history => <HistoryList contest_id={id}/>
-      :rules => <Rules/>
+      :rules => <Rules days_to_answer={@board.details.days_to_answer}/>
     }
   </tabs.Panel>
 }
@@ -72,12 +76,15 @@ view Advice(board: Board) {
   }
 }
 
-view Rules() {
+view Rules(days_to_answer: Int) {
   <ol class="rules">
     <li>"Each school's best finisher is offered a place first, in order of rank."</li>
     <li>"The other places go by rank, passing over any school that has reached its limit."</li>
     <li>"Coaches accept or decline for their own students. An offer counts toward the limits."</li>
     <li>"A declined place goes at once to the first eligible student in that same order."</li>
     <li>"Nobody's answer takes an offer or an accepted place from anyone else."</li>
+    <li>
+      "A coordinator may pass on an offer that isn't answered within {days_to_answer.with_noun("day", "days")}."
+    </li>
   </ol>
 }

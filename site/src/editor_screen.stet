@@ -57,6 +57,11 @@ view Settings(edit draft: Draft<Setup>) {
     <Field label="Regional places" value={edit @draft.limits.places} inputmode="numeric"/>
     <Field label="Most from one school" value={edit @draft.limits.per_school} inputmode="numeric"/>
   </div>
+  <Field
+    label="Days to answer an offer"
+    value={edit @draft.details.days_to_answer}
+    inputmode="numeric"
+  />
   <label>
     "Note for coaches"
     <textarea

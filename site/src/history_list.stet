@@ -39,6 +39,7 @@ fn what_they_did(action: Action) -> Text {
   match action {
     :sent => "sent the offers"
     :answered => "answered"
+    :passed_on => "passed on an overdue offer"
     :corrected(limits) => {
       places = limits.places.with_noun("place", "places")
       "edited the contest, which has {places} and at most {limits.per_school} from one school"

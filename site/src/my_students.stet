@@ -1,10 +1,12 @@
 // A coach's own students, with the buttons that answer for them.
 import calls
 import icons { Icon }
+import locale
 import widgets/dialog
 import widgets/toasts
 import ../../src/answers
 import ../../src/standings { Board, Student }
+import ./clock
 import ./contest_parts { StatusBadge }
 import ./wording
 
@@ -32,10 +34,21 @@ view StudentRow(student: Student, board: Board) {
         <h3>{@standing.name else ""}</h3>
         <StatusBadge status={@standing.status} stage={board.stage}/>
       </div>
-      <p>{wording.why(student, board.list.limits, board.stage)}</p>
+      <p class="why">{wording.why(student, board.list.limits, board.stage)}</p>
+      if @standing.due is some(due) { <Deadline due={due}/> }
     </div>
     if board.stage is :open { <AnswerButtons student={student} contest_id={board.id}/> }
   </li>
+}
+
+view Deadline(due: Moment) {
+  if clock.has_passed(due) {
+    <p class="due late">
+      "An answer was due {locale.date_time(due)}. You can still give it, until a coordinator passes the offer on."
+    </p>
+  } else {
+    <p class="due">"Please answer by {locale.date_time(due)}."</p>
+  }
 }
 
 view AnswerButtons(student: Student, contest_id: Text) {

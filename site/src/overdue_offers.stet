@@ -1,0 +1,47 @@
+// The offers that weren't answered in time, which a coordinator may pass on.
+import calls
+import locale
+import widgets/dialog
+import ../../src/answers
+import ../../src/standings { Board, Student }
+import ./clock
+import ./wording
+
+pub view OverdueOffers(board: Board) {
+  live overdue = board.students.filter(it => it.standing.due is some(due) and clock.has_passed(due))
+
+  if not @overdue.is_empty() {
+    <section class="stack" aria-label="Overdue offers">
+      <h2>"Overdue offers"</h2>
+      <ul class="team overdue">
+        for student in @overdue key student.standing.id {
+          <OverdueRow student={student} contest_id={board.id}/>
+        }
+      </ul>
+    </section>
+  }
+}
+
+view OverdueRow(student: Student, contest_id: Text) {
+  live name = student.standing.name else ""
+  live decision = calls.deciding_on(student.standing)
+
+  fn pass_on() {
+    detail: Text = "It goes to the next eligible student. The coach can put {@name} back in line."
+    question: Text = "Stop holding a place for {@name}?"
+    if await dialog.confirm(question, detail: detail, accept: "Pass it on") {
+      await Server.answers.pass_on(contest_id, @decision.seen)
+    }
+  }
+
+  <li tabindex="-1">
+    <span class="finish">{wording.ordinal(student.rank)}</span>
+    <div>
+      <h3>"{@name}, {student.school}"</h3>
+      if student.standing.due is some(due) { <p>"An answer was due {locale.date_time(due)}."</p> }
+    </div>
+    <button aria-label="Pass on the place held for {@name}" on.click={await pass_on()}>
+      "Pass on"
+    </button>
+  </li>
+}
