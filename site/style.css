@@ -78,6 +78,8 @@ td b { font-weight: 600 }
 
 /* The editor */
 .editor { display: grid; gap: 2rem; align-items: start; max-width: none }
+.preview:empty { display: none }
+.preview ul { margin: 0.25rem 0 0; max-height: 12rem; overflow: auto }
 .paste { width: 36rem }
 .paste textarea { min-height: 12rem; max-height: 45dvh }
 .editor footer { display: flex; justify-content: end; gap: 0.5rem }

@@ -3,9 +3,10 @@ import calls { Edit, Seen }
 import unicode
 import server/backend { Staff, Tx }
 import server/private_rows { Private }
+import ../share/corrections
 import ../share/places { Limits }
-import ../share/qualifying { Conflict, QualifyingList }
-import ../share/setup { Details, Finisher, Setup, max_finishers }
+import ../share/qualifying { QualifyingList }
+import ../share/setup { Details, Finisher, Setup }
 import ./access { Viewer }
 import ./history
 import ./schools
@@ -59,10 +60,9 @@ export mutation save(
   wanted = change.over(current)
   if wanted == current { return current }
   seen.check_unchanged(saved.list, "The list has just changed. Look it over, and save again.")
-  check_finishers(db, wanted.finishers)
 
-  list = saved.list.corrected(setup.as_entrants(wanted.finishers), wanted.limits) catch conflict {
-    fail calls.invalid(explain(db, viewer, id, conflict))
+  list = corrections.apply(saved.list, current, wanted, schools.names(db)) catch refusal {
+    fail calls.invalid(refusal.message)
   }
 
   contest = Contest { details: wanted.details, stage: saved.stage, list }
@@ -72,36 +72,6 @@ export mutation save(
   save_names(edit db, id, wanted.finishers)
   history.save(edit db, edit tx, id, contest, :corrected(wanted.limits))
   setup_of(db, viewer, id, contest)
-}
-
-fn check_finishers(db: State, finishers: [Finisher]) {
-  if finishers.size > max_finishers {
-    fail calls.invalid("A contest can have up to {max_finishers.with_commas()} students.")
-  }
-
-  if finishers.first_where(it => not db.schools.has(it.school)) is some(finisher) {
-    fail calls.invalid("Choose a school for {finisher.name}.")
-  }
-
-  if setup.find_repeat(finishers) is some(at) {
-    fail calls.invalid(
-      "{finishers[at].name} is listed twice. If they're two students, add a middle initial."
-    )
-  }
-}
-
-fn explain(db: State, viewer: Viewer, id: Str, conflict: Conflict) -> Text {
-  match conflict {
-    :drops_student(student_id) => {
-      name = access.student_name(db, viewer, id, student_id) else panic("every entrant has a name")
-      "{name} has accepted a place, so can't be removed or moved to another school. Their coach can give the place up."
-    }
-    :over_total(accepted) => "{accepted} places have been accepted, so there can't be fewer."
-    :over_school(school_id, accepted) => {
-      name = schools.find(db, school_id).name
-      "{name} has accepted {accepted} places, so the limit for a school can't be lower."
-    }
-  }
 }
 
 fn save_names(edit db: State, id: Str, finishers: [Finisher]) {

@@ -2,8 +2,10 @@ import test_tabs { css }
 import server/scenarios { TestClient }
 import ../share/places { PlaceCount }
 import ./account { signed_in }
+import ./answers { answering }
 import ./coaches { coach_of }
 import ./main { play }
+import ./stages { opened }
 
 with scenarios
 
@@ -178,5 +180,40 @@ test "pasted results replace the list, once each school is known" with test_tabs
 
     // Ben is the same student as before, so any answer of his stays with him.
     expect district.editable().setup.finishers[1].id == 2
+  })
+}
+
+test "a coordinator sees what a correction will do before they save it" with test_tabs {
+  play(() => {
+    district = opened(drafted())
+    district.coach("Lakeside").send(answering(district, "Ada", :accept))
+    tab = district.coordinator.open_tab("/contests/{district.id}/edit")
+    expect tab.has_text(css(".preview"), "your changes don't affect any of them")
+    tab.type("Most from one school", "3")
+    tab.type("Name of finisher 1", "Ada Li")
+    expect tab.texts(css(".preview li")) == [
+      "Eli loses an offer.",
+      "Cam gets an offer.",
+      "Ada is renamed Ada Li, and counts as the same student.",
+    ]
+
+    tab.click("Save")
+    expect district.holders() == "Ada Li Ben Cam Dev Gia"
+    tab.visit("/contests/{district.id}/edit")
+    tab.click("Remove finisher 1")
+    expect tab.has_text(css(".preview"), "Ada Li has accepted a place, so can't be removed")
+  })
+}
+
+test "a correction isn't saved unseen if a coach has answered meanwhile" {
+  play(() => {
+    district = opened(drafted())
+    shown = district.editable()
+    district.coach("Lakeside").send(answering(district, "Ben", :decline))
+    var wanted = copy shown.setup
+    wanted.limits.places = 4
+    saving = Server.contests.save(district.id, Seen.of(shown.list), Edit.of(shown.setup, wanted))
+    expect district.coordinator.send(saving) fails e
+      and e.message == "The list has just changed. Look it over, and save again."
   })
 }

@@ -42,6 +42,11 @@ pub fn find(db: State, id: Str) -> School {
   School { id, name: saved.name }
 }
 
+// Each school's name, by its id.
+pub fn names(db: State) -> Map<Text, Text> {
+  Map.of(db.schools.all().to_list(), ((id, school)) => (copy id, Text(school.name)))
+}
+
 fn put(edit db: State, id: Str, name: SchoolName) {
   if db.schools.find(it => it.name, unicode.name_key(name)) is some((other_id, other))
       and other_id != id {

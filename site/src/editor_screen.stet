@@ -7,6 +7,7 @@ import router
 import ../../share/setup { Setup }
 import ../../src/contests
 import ../../src/schools
+import ./correction_preview { CorrectionPreview }
 import ./finishers_editor { FinishersEditor }
 import ./layout { Field, Shell }
 
@@ -34,6 +35,7 @@ view EditorScreen(id: Text) at "/contests/{id}/edit" in Shell {
     />
     <aside class="card stack">
       <Settings draft={edit @draft}/>
+      <CorrectionPreview saved={@saved} wanted={@draft.value()} all_schools={@all_schools}/>
       <drafts.Autosave name="contest {id}"/>
       <footer>
         <button
