@@ -53,6 +53,12 @@ pub fn leaves_other_schools(before: Contest?, after: Contest?, own_school: Text?
   })
 }
 
+pub fn keeps_final_list(before: Contest?, after: Contest?) -> Bool {
+  was = before else return true
+  was.stage is not :final
+    or (after is some(now) and now.list == was.list and now.stage is not :draft)
+}
+
 fn lists(contest: Contest?, entrant: Entrant) -> Bool {
   contest is some(it) and it.list.entrants.has(entrant)
 }

@@ -56,6 +56,10 @@ export mutation save(
 ) -> Setup {
   viewer = access.coordinator(staff)
   saved = access.contest(db, viewer, id)
+  if saved.stage is :final {
+    fail calls.invalid("The list is final. Reopen it to make changes.")
+  }
+
   current = setup_of(db, viewer, id, saved)
   wanted = change.over(current)
   if wanted == current { return current }

@@ -1,5 +1,7 @@
+import csv
 import test_tabs { css }
 import server/scenarios { becomes_true }
+import ./answers { answering }
 import ./contests { District, drafted }
 import ./main { play }
 
@@ -44,5 +46,51 @@ test "only a draft can be deleted" with test_tabs {
     tab.click("Delete draft")
     tab.click("Delete")
     expect tab.address() == "/" and tab.texts(css(".contest .badge")) == ["Offers out"]
+  })
+}
+
+test "a coordinator finalizes the list, and downloads those who accepted" with test_tabs {
+  play(() => {
+    district = opened(drafted([("=Ada", "Elm"), ("Ben", "Elm"), ("Li, Cam", "Elm")], total: 3))
+    coach = district.coach("Elm")
+    coach.send(answering(district, "=Ada", :accept))
+    coach.send(answering(district, "Ben", :decline))
+    expect district.coordinator.send(Server.stages.finalize(district.id, district.seen())) fails e
+      and e.message == "1 offer has no answer yet."
+    coach.send(answering(district, "Li, Cam", :accept))
+
+    tab = district.coordinator.open_tab("/contests/{district.id}")
+    tab.click("Finalize")
+    tab.click("Make it final")
+    expect tab.is_visible("Final")
+    expect tab.texts(css("figcaption span")) == ["2 accepted", "1 unfilled"]
+    tab.click("Download the team")
+
+    // The apostrophe stops a spreadsheet from running a name as a formula.
+    expect csv.rows(tab.downloads()[0].text(), ',').map(cells => cells.join("|"))
+      == ["Rank|Name|School", "1|'=Ada|Elm", "3|Li, Cam|Elm"]
+  })
+}
+
+test "nobody changes a final list until it's reopened" with test_tabs {
+  play(() => {
+    district = opened(drafted(total: 1))
+    (admin, coach) = (district.coordinator, district.coach("Lakeside"))
+    coach.send(answering(district, "Ada", :accept))
+    admin.send(Server.stages.finalize(district.id, district.seen()))
+
+    tab = coach.open_tab("/contests/{district.id}")
+    expect tab.texts(css(".team .badge")) == ["Accepted", "No place", "No place"]
+    expect tab.count(css(".team button")) == 0
+    expect coach.send(answering(district, "Ada", :decline)) fails e
+      and e.message == "The list is final. A coordinator can reopen it."
+    expect coach.send(Server.stages.reopen(district.id, district.seen())) fails e
+      and e.kind is :forbidden
+    expect district.correct(it => { it.limits.places = 2 }) fails e
+      and e.message == "The list is final. Reopen it to make changes."
+
+    admin.open_tab("/contests/{district.id}").click("Reopen")
+    coach.send(answering(district, "Ada", :decline))
+    expect district.holders() == "Dev"
   })
 }

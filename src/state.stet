@@ -52,7 +52,7 @@ pub ContestIndexes is store.Indexes<Text, Contest> {
   }
 }
 
-pub type Action = sent | answered | passed_on | corrected(Limits)
+pub type Action = sent | answered | passed_on | corrected(Limits) | finalized | reopened
 
 // `by` is a user's id.
 pub data Event { at: Moment, by: Text, action: Action, moves: List<Move> }
@@ -139,6 +139,12 @@ pub State is saved_state.Stored {
     })
 
     tx.guard_rule("a coach takes nothing from another school's students", others_stay)
+
+    final_stays = contests.all_changes(before.contests, (_, was, now) => {
+      contest_rules.keeps_final_list(was, now)
+    })
+
+    tx.guard_rule("a final list doesn't change until it's reopened", final_stays)
 
     tx.guard_rule("the history is never edited", history.all_old_rows(before.history, _ => false))
   }

@@ -132,3 +132,10 @@ test "the history is never edited" {
   expect not is_allowed("cora", db => db.history.put(("8", 0), Event { ..sending, by: "ann" }))
   expect not is_allowed("cora", db => db.history.remove(("8", 0)))
 }
+
+test "a final list doesn't change until it's reopened" {
+  was = contest(:final, :accepted, :declined)
+  expect refusal("cora", was, Contest { ..was, stage: :open }) is none
+  expect refusal("ann", was, contest(:final, :declined, :declined))
+    == "a final list doesn't change until it's reopened"
+}

@@ -7,6 +7,7 @@ import widgets/toasts
 import ../../src/contests
 import ../../src/stages
 import ../../src/standings { Board }
+import ./team_sheet
 
 pub view ContestActions(board: Board) {
   live decision = calls.deciding_on(board.list)
@@ -27,15 +28,47 @@ pub view ContestActions(board: Board) {
     }
   }
 
-  <div class="row">
-    if board.stage is :draft {
-      <button class="ghost" on.click={await delete()}>"Delete draft"</button>
+  fn finalize() {
+    detail = "Coaches won't be able to change their answers, unless you reopen it."
+    if await dialog.confirm("Make this list final?", detail: detail, accept: "Make it final") {
+      await Server.stages.finalize(board.id, @decision.seen)
     }
-    <a class="button" href="/contests/{board.id}/edit"><Icon name={icons.pencil}/>"Edit"</a>
-    if board.stage is :draft {
-      <button class="primary" disabled={board.students.is_empty()} on.click={await send_offers()}>
-        <Icon name={icons.send}/>"Send offers"
-      </button>
+  }
+
+  <div class="row">
+    match board.stage {
+      :draft => {
+        <button class="ghost" on.click={await delete()}>"Delete draft"</button>
+        <EditLink id={board.id}/>
+        <button class="primary" disabled={board.students.is_empty()} on.click={await send_offers()}>
+          <Icon name={icons.send}/>"Send offers"
+        </button>
+      }
+      :open => {
+        <EditLink id={board.id}/>
+        if board.tally.accepted > 0 { <DownloadButton board={board}/> }
+        if board.tally.offered == 0 {
+          <button class="primary" on.click={await finalize()}>
+            <Icon name={icons.lock}/>"Finalize"
+          </button>
+        }
+      }
+      :final => {
+        <button class="ghost" on.click={await Server.stages.reopen(board.id, @decision.seen)}>
+          "Reopen"
+        </button>
+        <DownloadButton board={board}/>
+      }
     }
   </div>
+}
+
+view EditLink(id: Text) {
+  <a class="button" href="/contests/{id}/edit"><Icon name={icons.pencil}/>"Edit"</a>
+}
+
+view DownloadButton(board: Board) {
+  <button on.click={team_sheet.download(board)}>
+    <Icon name={icons.download}/>"Download the team"
+  </button>
 }

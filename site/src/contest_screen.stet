@@ -66,6 +66,9 @@ view Advice(board: Board) {
   if board.stage is :draft {
     <p class="alert">"This is a preview. Coaches see nothing until you send the offers."</p>
   }
+  if board.stage is :open and board.tally.offered == 0 {
+    <p class="alert success">"No offer is waiting for an answer, so the list can be made final."</p>
+  }
   if not @coachless.is_empty() {
     <p class="alert warning">
       <span>

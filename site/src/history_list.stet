@@ -40,6 +40,8 @@ fn what_they_did(action: Action) -> Text {
     :sent => "sent the offers"
     :answered => "answered"
     :passed_on => "passed on an overdue offer"
+    :finalized => "made the list final"
+    :reopened => "reopened the list"
     :corrected(limits) => {
       places = limits.places.with_noun("place", "places")
       "edited the contest, which has {places} and at most {limits.per_school} from one school"
