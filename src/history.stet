@@ -4,14 +4,16 @@ import ../share/moves { Move }
 import ../share/places { Entrant }
 import ./access
 import ./account
+import ./news_mail
 import ./state { Action, Contest, Event, State }
 
-// Every change to a saved contest goes through here, so that it's recorded, and each new offer
-// gets a deadline.
+// Every change to a saved contest goes through here, so that it's recorded, each new offer gets
+// a deadline, and the coaches are told.
 pub fn save(edit db: State, edit tx: Tx, id: Str, contest: Contest, action: Action) {
   if contest.stage is not :draft {
     moved = moves.between(as_coaches_saw_it(db, id), contest.list.entrants)
     set_deadlines(edit db, id, moved, due: tx.now + 24h * contest.details.days_to_answer)
+    news_mail.tell_schools(db, edit tx, id, schools_to_tell(contest, action, moved))
     event = Event { at: tx.now, by: tx.user_id, action, moves: moved }
     db.history.insert((id, db.history.count_under(id)), event)
   }
@@ -27,6 +29,11 @@ fn set_deadlines(edit db: State, id: Str, moved: [Move], due: Moment) {
       db.deadlines.remove((id, move.id))
     }
   }
+}
+
+fn schools_to_tell(contest: Contest, action: Action, moved: [Move]) -> List<Text> {
+  if action is :sent { return contest.list.entrants.map(it => copy it.school) }
+  moved.filter(news_mail.is_news).map(it => copy it.school)
 }
 
 // A draft's offers haven't been made yet.

@@ -14,7 +14,7 @@ pub view ContestActions(board: Board) {
 
   fn send_offers() {
     question: Text = "Send {board.tally.offered.with_noun("offer", "offers")}?"
-    detail = "Coaches will see the list, and can start answering. You can still correct it."
+    detail = "Each coach gets an email, and can start answering. You can still correct it."
     if await dialog.confirm(question, detail: detail, accept: "Send") {
       await Server.stages.send_offers(board.id, @decision.seen)
       toasts.show("The offers are out.", kind: :success)

@@ -1,0 +1,65 @@
+import server/scenarios { Checkpoint, checkpoint, kill, set_peer, start, wait }
+import ./answers { answering }
+import ./coaches { coach_id }
+import ./contests { drafted }
+import ./main { play }
+import ./stages { opened }
+import ./people
+import ./standings
+
+with scenarios
+
+// The first line of each mail that this coach has been sent.
+fn news(name: Str, since: Checkpoint) -> List<Text> {
+  wait(20s)
+  since.outgoing_calls("MAIL {name}@example.com").map(sent => Text(sent.body.lines()[0]))
+}
+
+test "every coach hears when the offers go out, and after that only of their own" {
+  play(() => {
+    draft = drafted(total: 2)
+    (lakeside, _, _) = (draft.coach("Lakeside"), draft.coach("Oak Ridge"), draft.coach("Westbrook"))
+    since = checkpoint()
+    district = opened(draft)
+    expect news("lakeside", since) == ["Lakeside has 1 offer of a place at regionals to answer."]
+    expect news("westbrook", since) == ["Westbrook has no offer to answer at the moment."]
+    expect not since.outgoing_calls("MAIL lakeside@example.com")[0].body.contains("Ada")
+
+    later = checkpoint()
+    lakeside.send(answering(district, "Ada", :decline))
+    expect news("westbrook", later) == ["Westbrook has 1 offer of a place at regionals to answer."]
+    expect news("lakeside", later).is_empty() and news("oakridge", later).is_empty()
+
+    last = checkpoint()
+    district.correct(it => { it.limits.places = 1 })
+    expect news("westbrook", last) == ["Westbrook has no offer to answer at the moment."]
+  })
+}
+
+test "news that couldn't be sent goes out after a restart" {
+  play(() => {
+    draft = drafted()
+    _ = draft.coach("Lakeside")
+    since = checkpoint()
+    set_peer("smtp", :down)
+    _ = opened(draft)
+    wait(5s)
+    kill()
+    set_peer("smtp", :ok)
+    start([])
+    wait(1m)
+    expect news("lakeside", since) == ["Lakeside has 2 offers of a place at regionals to answer."]
+  })
+}
+
+test "a coach who has been disabled hears nothing, and no longer counts as their school's" {
+  play(() => {
+    draft = drafted()
+    (admin, _) = (draft.coordinator, draft.coach("Lakeside"))
+    admin.send(Server.people.set_disabled(coach_id(admin, "lakeside"), true))
+    since = checkpoint()
+    district = opened(draft)
+    expect news("lakeside", since).is_empty()
+    expect not admin.send(Server.standings.board(district.id)).schools[0].has_coach
+  })
+}
