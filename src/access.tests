@@ -1,9 +1,15 @@
+import calls { Edit, Seen }
 import server/access_test { Customer }
-import server/scenarios { anonymous }
+import server/scenarios { Reply, anonymous }
 import server/two_worlds
 import ./account { joined, signed_in }
+import ./answers { answering, standing_of }
+import ./coaches { coach_of }
+import ./contests { District, drafted }
 import ./main { play }
+import ./standings { Standing }
 import ./people { invited }
+import ./stages { opened }
 
 // This fails if a user can see or change what's another's, or use what's only for staff. It finds
 // each export by itself.
@@ -12,12 +18,14 @@ test "each route keeps users apart" with scenarios {
   access_test.run(play, set_up_users, [
     :shared("/_calls/account/join"),
     :shared("/_calls/reset/*"),
+    // Every coach sees each list that has been sent. The tests below cover what's hidden in it.
+    :shared("/_calls/standings/*"),
+    :shared("/_calls/history/page"),
   ])
 }
 
 // The test above lets a `:shared` route send anything. This one plays a scene twice, changing only
-// a secret, and fails if any route then sends an outsider something different. Copy it for each
-// thing that your app hides, such as a private title or a bid.
+// a secret, and fails if any route then sends an outsider something different.
 test "only staff can tell what a member's email address is" with scenarios {
   set_time_limit(5m)
   two_worlds.run(play, worlds => {
@@ -31,6 +39,45 @@ test "only staff can tell what a member's email address is" with scenarios {
   })
 }
 
+test "another school's coach can't tell what a student's name is" with scenarios {
+  set_time_limit(5m)
+  two_worlds.run(play, worlds => {
+    district = opened(drafted())
+    rival = district.coach("Oak Ridge")
+    _ = worlds.secretly_either(
+      owner: district.coordinator,
+      outsiders: [copy rival, joined("mal"), anonymous()],
+      () => rename_winner(district, "Amy"),
+      () => rename_winner(district, "Ava"),
+    )
+
+    // A right guess has to get the same refusal as a wrong one.
+    guess = Standing { ..standing_of(district, "Ben"), id: 1, name: "Amy" }
+    expect rival.send(Server.answers.give(district.id, Seen.of(guess), :accept)) fails e
+      and e.kind is :forbidden
+  })
+}
+
+test "a coach can't tell what's in a draft, even of their own students" with scenarios {
+  set_time_limit(5m)
+  two_worlds.run(play, worlds => {
+    district = drafted()
+    _ = worlds.secretly(
+      owner: district.coordinator,
+      outsiders: [district.coach("Lakeside")],
+      () => rename_winner(district, "Amy"),
+    )
+  })
+}
+
+fn rename_winner(district: District, name: Str) -> Reply {
+  shown = district.editable()
+  var wanted = copy shown.setup
+  wanted.finishers[0].name = name
+  change = Edit.of(shown.setup, wanted)
+  district.coordinator.post_call(Server.contests.save(district.id, Seen.of(shown.list), change))
+}
+
 // List what a lower role may use after `except`, so that a route that's added later is refused too.
 const only_for_admins = """
   /_calls/people/* except /_calls/people/list /_calls/people/invite /_calls/people/withdraw
@@ -40,12 +87,17 @@ const only_for_admins = """
 // This is called for each of two users, on one server. If the test can't make an export work, it
 // prints a line to add here, and a release waits for that.
 fn set_up_users(name: Str) -> Customer {
-  (user, signed_out, admin) = (joined(name), joined("old-{name}"), signed_in("admin"))
+  (signed_out, admin) = (joined("old-{name}"), signed_in("admin"))
   expect signed_out.post("/_calls/sign_out", "").status() == 204
   ((clerk, _), (leaver, leaver_id)) =
     (invited("clerk-{name}", :coordinator), invited("left-{name}", :coordinator))
+
+  district = opened(drafted([("{name} one", "{name} school"), ("{name} two", "{name} school")]))
+  coach = coach_of(district.school("{name} school"), name)
+  coach.send(answering(district, "{name} one", :accept))
+
   Customer {
-    people: [user],
+    people: [coach],
     staff: [copy admin, copy clerk],  // They may see every user's data.
     staff_only: [
       "/_calls/answers/pass_on", "/_calls/coaches/*", "/_calls/contests/*", "/_calls/people/*",

@@ -1,8 +1,9 @@
 import calls { ExportCall }
+import tasks
 import test_tabs { css }
-import server/scenarios { becomes_true, wait }
+import server/scenarios { becomes_true, kill, start, wait }
 import ./account { joined }
-import ./coaches { coach_id }
+import ./coaches { coach_id, coach_of }
 import ./contests { District, drafted }
 import ./main { play }
 import ./stages { opened }
@@ -183,5 +184,89 @@ test "both screens show that an offer is overdue, and a coordinator passes it on
     office.click("Pass it on")
     expect district.holders() == "Dev" and not office.is_visible("Overdue offers")
     expect becomes_true(15s, () => tab.is_visible("Put Ada back in line"))
+  })
+}
+
+// ## Between people
+
+test "three coaches answer at once, and the list is the same whoever is first" {
+  play(() => {
+    simulate(only: [], () => {
+      district = opened(drafted())
+      coaches = ["Lakeside", "Oak Ridge", "Westbrook"].map(school => district.coach(school))
+      given = [
+        answering(district, "Ada", :decline),
+        answering(district, "Dev", :accept),
+        answering(district, "Gia", :decline),
+      ]
+
+      replies = tasks.map_index(3, i => coaches[i].post_call(given[i]))
+      expect replies.all(reply => reply.status() == 200)
+      expect district.holders() == "Ben Cam Dev Eli Hal"
+    })
+  })
+}
+
+test "two coaches of one school answer differently at once, and just one of them counts" {
+  play(() => {
+    simulate(only: [], () => {
+      district = opened(drafted())
+      coaches = ["ann", "bo"].map(name => coach_of(district.school("Lakeside"), name))
+      given = [answering(district, "Ada", :accept), answering(district, "Ada", :decline)]
+      is_saved = tasks.map_index(2, i => coaches[i].post_call(given[i]).status() == 200)
+      expect is_saved[0] != is_saved[1]
+      expect district.holders()
+        == (if is_saved[0] { "Ada Ben Dev Eli Gia" } else { "Ben Cam Dev Eli Gia" })
+    })
+  })
+}
+
+test "a coach whose offer has just been corrected away is told so" with test_tabs {
+  play(() => {
+    district = opened(drafted())
+    tab = district.coach("Oak Ridge").open_tab("/contests/{district.id}?show=rules")
+    tab.set_network(:late_request(2s))
+    tab.click("Accept for Eli")
+    district.correct(it => { it.limits.places = 4 })
+    told = "That has just changed. This student is waiting, and doesn't hold an offer."
+    expect becomes_true(15s, () => tab.has_text(css("body"), told))
+    expect district.holders() == "Ada Ben Dev Gia"
+  })
+}
+
+test "a refusal frees one place, whatever the network does" with test_tabs {
+  play(() => {
+    district = opened(drafted())
+    tab = district.coach("Lakeside").open_tab("/contests/{district.id}?show=rules")
+    tab.click("Decline for Ada")
+    tab.set_network(each(:lost_request(1), :lost_reply(1), :repeat(5s)))
+    tab.click("Give it up")
+    wait(45s)
+    expect tab.texts(css(".team .badge")) == ["Declined", "Offered", "Offered"]
+    expect not tab.has_text(css("body"), "has just changed")
+    expect district.coordinator.send(Server.history.page(district.id, "")).entries.size == 2
+  })
+}
+
+test "an answer is saved once, even if the server crashes or its disk fails" {
+  play(() => {
+    district = opened(drafted())
+    coach = district.coach("Lakeside").with_header("idempotency-key", "first-answer")
+    declining = answering(district, "Ada", :decline)
+    _ = simulate(() => coach.post_call(declining))
+    coach.send(declining)
+    expect district.holders() == "Ben Cam Dev Eli Gia"
+    expect district.coordinator.send(Server.history.page(district.id, "")).entries.size == 2
+  })
+}
+
+test "a restart loses no answer or deadline" {
+  play(() => {
+    district = opened(drafted())
+    district.coach("Lakeside").send(answering(district, "Ada", :accept))
+    before = district.coordinator.send(Server.standings.board(district.id))
+    kill()
+    start([])
+    expect district.coordinator.send(Server.standings.board(district.id)) == before
   })
 }

@@ -94,3 +94,18 @@ test "nobody changes a final list until it's reopened" with test_tabs {
     expect district.holders() == "Dev"
   })
 }
+
+test "a coach can't send, finalize, reopen or delete a list" {
+  play(() => {
+    district = opened(drafted())
+    (coach, id, seen) = (district.coach("Lakeside"), district.id, district.seen())
+    for call in [
+      Server.stages.send_offers(id, seen),
+      Server.stages.finalize(id, seen),
+      Server.stages.reopen(id, seen),
+      Server.contests.delete(id, seen),
+    ] {
+      expect coach.send(call) fails e and e.kind is :forbidden
+    }
+  })
+}
