@@ -109,6 +109,16 @@ pub fn with_offers(entrants: [Entrant], limits: Limits) -> List<Entrant> {
   list
 }
 
+// The harm: at the start, one school gets a second offer while another school has none.
+pub proof fn best_finishers_come_first(entrants: [Entrant], limits: Limits, best: Int, other: Int) {
+  require every entrant in entrants { entrant.status is :waiting }
+  require 0 <= best < entrants.size, is_school_best(entrants, best)
+  require 0 <= other < entrants.size, not is_school_best(entrants, other)
+  claim if with_offers(entrants, limits)[other].status is :offered {
+    with_offers(entrants, limits)[best].status is :offered
+  }
+}
+
 fn has_room(entrants: [Entrant], at: Int, limits: Limits) -> Bool {
   held(entrants) < limits.places and is_eligible(entrants[at], entrants, limits)
 }

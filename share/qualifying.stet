@@ -6,6 +6,13 @@ import ./places { Entrant, Limits, Status, fits, held, held_by, is_filled, with_
 pub data QualifyingList { limits: Limits, entrants: List<Entrant> }
   where fits(entrants, limits) and is_filled(entrants, limits)
 
+// The brief's limits, in its own terms, in case `fits` says less than it should.
+pub proof fn never_too_many(list: QualifyingList, school: Text) {
+  claim list.entrants.count(it => it.status is :offered | :accepted) <= list.limits.places
+  claim list.entrants.count(it => it.status is :offered | :accepted and it.school == school)
+    <= list.limits.per_school
+}
+
 pub type Step = accept | decline | rejoin | pass_on
 
 // Gives none if that step can't be taken from that status.

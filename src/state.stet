@@ -1,5 +1,7 @@
-// What the server saves, and the rules that it follows. Rows are held in memory, and each change is
-// synced to a log on disk before the reply is sent.
+// What the server saves. Rows are held in memory, and each change is synced to a log on disk before
+// the reply is sent.
+part rules
+
 import unicode
 import server/members
 import server/private_rows { Private }
@@ -85,87 +87,4 @@ pub const store_options: saved_state.Options = saved_state.Options {
     // the rest.
     top_role: Role.admin.rank(),
   },
-}
-
-pub State is saved_state.Stored {
-  keeps_members = true
-  keeps_jobs = true
-  staff_role = Role.coordinator.rank()  // The lowest rank for an export that takes `Staff`.
-
-  // This runs after every change, whichever mutation, job or sign-up made it. If a rule is broken,
-  // nothing is saved. state.tests breaks each one on purpose.
-  fn rules(before: State, after: State, edit tx: saved_state.Tx) {
-    State { names, schools, coaches, contests, students, deadlines: _, history } = after
-    is_coordinator = tx.role >= Role.coordinator.rank()
-
-    only_own_name = names.all_changes(before.names, (member_id, _, _) => member_id == tx.user_id)
-    tx.guard_rule("only a coordinator can name someone else", only_own_name or is_coordinator)
-
-    keeps_schools = is_coordinator or schools.all_changes(before.schools, (_, _, _) => false)
-    tx.guard_rule("only a coordinator can change the schools", keeps_schools)
-
-    keeps_coaches = is_coordinator or coaches.all_changes(before.coaches, (_, _, _) => false)
-    tx.guard_rule("only a coordinator can say who coaches a school", keeps_coaches)
-
-    keeps_results = is_coordinator
-      or (students.all_changes(before.students, (_, _, _) => false)
-        and contests.all_changes(
-          before.contests,
-          (_, was, now) => contest_rules.keeps_results(was, now),
-        ))
-    tx.guard_rule("only a coordinator can change a contest's results", keeps_results)
-
-    own_school = before.coaches.get(tx.user_id)
-    own_answers = contests.all_changes(before.contests, (_, was, now) => {
-      contest_rules.answers_own_school(was, now, own_school)
-    })
-
-    tx.guard_rule("only a student's own coach can accept or decline for them", own_answers)
-
-    only_offers = contests.all_changes(before.contests, (_, was, now) => {
-      contest_rules.accepts_only_offers(was, now)
-    })
-
-    tx.guard_rule("only an offer can be accepted", only_offers)
-
-    places_stay = contests.all_changes(before.contests, (_, was, now) => {
-      contest_rules.keeps_accepted_places(was, now, own_school)
-    })
-
-    tx.guard_rule("only a student's own coach can give up their accepted place", places_stay)
-
-    others_stay = is_coordinator or contests.all_changes(before.contests, (_, was, now) => {
-      contest_rules.leaves_other_schools(was, now, own_school)
-    })
-
-    tx.guard_rule("a coach takes nothing from another school's students", others_stay)
-
-    final_stays = contests.all_changes(before.contests, (_, was, now) => {
-      contest_rules.keeps_final_list(was, now)
-    })
-
-    tx.guard_rule("a final list doesn't change until it's reopened", final_stays)
-
-    tx.guard_rule("the history is never edited", history.all_old_rows(before.history, _ => false))
-  }
-
-  fn invariants(before: State, after: State, edit checks: saved_state.Checks) {
-    State { schools, coaches, contests, .. } = after
-    has_school = coaches.all_new_values(before.coaches, id => copy id, id => schools.has(id))
-    checks.guard_rule("a coach's school exists", has_school)
-
-    has_schools = contests.all_changes(before.contests, (_, _, contest) => {
-      contest?.list.entrants.all(it => schools.has(it.school)) else true
-    })
-
-    checks.guard_rule("a student's school exists", has_schools)
-
-    is_unused = schools.all_changes(before.schools, (id, _, _) => {
-      schools.has(id)
-        or (coaches.count_by(it => it.school, id) == 0
-          and contests.count_by(it => it.school, id) == 0)
-    })
-
-    checks.guard_rule("a school that's in use isn't removed", is_unused)
-  }
 }

@@ -69,6 +69,7 @@ pub view AddCoachDialog(school: School, everyone: [Coach], on.close) {
               class="small"
               aria-label="Add {person.email}"
               on.click={
+                // allow(unchecked-edit): only people with no school are listed here.
                 await Server.coaches.move(person.id, Seen.of(person.school_id), school.id)
                 await on.close()
               }

@@ -1,5 +1,5 @@
 // The coordinator's list of schools, each with its coaches.
-import calls { Seen }
+import calls
 import icons { Icon }
 import widgets/dialog
 import widgets/menus
@@ -79,13 +79,15 @@ view SchoolCard(school: School, everyone: [Coach]) {
 }
 
 view CoachRow(coach: Coach, school: School) {
+  live decision = calls.deciding_on(coach.school_id)
+
   <li>
     <div>{coach.name}<small>{coach.email}</small></div>
     if coach.is_invited { <span class="badge">"Invited"</span> }
     <button
       class="ghost icon small"
       aria-label="Take {coach.name} off {school.name}"
-      on.click={await Server.coaches.move(coach.id, Seen.of(coach.school_id), none)}
+      on.click={await Server.coaches.move(coach.id, @decision.seen, none)}
     >
       <Icon name={icons.x}/>
     </button>

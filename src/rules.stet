@@ -1,0 +1,100 @@
+// The rules that every change to the saved data has to follow. The limits on places aren't here,
+// since they're part of the type QualifyingList.
+part of state
+
+pub State is saved_state.Stored {
+  keeps_members = true
+  keeps_jobs = true
+  staff_role = Role.coordinator.rank()  // The lowest rank for an export that takes `Staff`.
+
+  // This runs after every change, whichever mutation, job or sign-up made it. If a rule is broken,
+  // nothing is saved. Each `proved require` also has `stet prove` show that no mutation can break
+  // that rule. state.tests breaks each one on purpose.
+  fn rules(before: State, after: State, edit tx: saved_state.Tx) {
+    State { names, schools, coaches, contests, students, deadlines: _, history } = after
+    is_coordinator = tx.role >= Role.coordinator.rank()
+
+    only_own_name = names.all_changes(before.names, (member_id, _, _) => member_id == tx.user_id)
+    tx.guard_rule("only a coordinator can name someone else", only_own_name or is_coordinator)
+
+    schools_stay = is_coordinator or schools.all_changes(before.schools, (_, _, _) => false)
+    kept_schools = tx.keeps_rule("only a coordinator can change the schools", schools_stay)
+    proved require kept_schools
+
+    coaches_stay = is_coordinator or coaches.all_changes(before.coaches, (_, _, _) => false)
+    kept_coaches = tx.keeps_rule("only a coordinator can say who coaches a school", coaches_stay)
+    proved require kept_coaches
+
+    results_stay = is_coordinator
+      or (students.all_changes(before.students, (_, _, _) => false)
+        and contests.all_changes(
+          before.contests,
+          (_, was, now) => contest_rules.keeps_results(was, now),
+        ))
+    kept_results = tx.keeps_rule("only a coordinator can change a contest's results", results_stay)
+    proved require kept_results
+
+    own_school = before.coaches.get(tx.user_id)
+    own_answers = contests.all_changes(before.contests, (_, was, now) => {
+      contest_rules.answers_own_school(was, now, own_school)
+    })
+
+    kept_own_answers =
+      tx.keeps_rule("only a student's own coach can accept or decline for them", own_answers)
+    proved require kept_own_answers
+
+    only_offers = contests.all_changes(before.contests, (_, was, now) => {
+      contest_rules.accepts_only_offers(was, now)
+    })
+
+    kept_only_offers = tx.keeps_rule("only an offer can be accepted", only_offers)
+    proved require kept_only_offers
+
+    places_stay = contests.all_changes(before.contests, (_, was, now) => {
+      contest_rules.keeps_accepted_places(was, now, own_school)
+    })
+
+    kept_places_stay =
+      tx.keeps_rule("only a student's own coach can give up their accepted place", places_stay)
+    proved require kept_places_stay
+
+    others_stay = is_coordinator or contests.all_changes(before.contests, (_, was, now) => {
+      contest_rules.leaves_other_schools(was, now, own_school)
+    })
+
+    kept_others_stay =
+      tx.keeps_rule("a coach takes nothing from another school's students", others_stay)
+    proved require kept_others_stay
+
+    final_stays = contests.all_changes(before.contests, (_, was, now) => {
+      contest_rules.keeps_final_list(was, now)
+    })
+
+    kept_final_stays = tx.keeps_rule("a final list doesn't change until it's reopened", final_stays)
+    proved require kept_final_stays
+
+    only_grows = history.all_old_rows(before.history, _ => false)
+    kept_only_grows = tx.keeps_rule("the history is never edited", only_grows)
+    proved require kept_only_grows
+  }
+
+  fn invariants(before: State, after: State, edit checks: saved_state.Checks) {
+    State { schools, coaches, contests, .. } = after
+    has_school = coaches.all_new_values(before.coaches, id => copy id, id => schools.has(id))
+    checks.guard_rule("a coach's school exists", has_school)
+
+    has_schools = contests.all_changes(before.contests, (_, _, contest) => {
+      contest?.list.entrants.all(it => schools.has(it.school)) else true
+    })
+
+    checks.guard_rule("a student's school exists", has_schools)
+
+    is_unused = schools.all_changes(before.schools, (id, _, _) => {
+      schools.has(id)
+        or (coaches.count_by(it => it.school, id) == 0
+          and contests.count_by(it => it.school, id) == 0)
+    })
+
+    checks.guard_rule("a school that's in use isn't removed", is_unused)
+  }
+}
