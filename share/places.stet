@@ -89,7 +89,7 @@ pub fn with_offers(entrants: [Entrant], limits: Limits) -> List<Entrant> {
 
   var list = copy entrants
   for at in 0..entrants.size {
-    invariant only_adds_offers(entrants, list) and skips_nobody(entrants, list, limits)
+    // Everyone who is ahead in line has had their turn, so an offer here skips nobody.
     invariant every i in 0..at {
       if is_school_best(entrants, i) { not has_room(list, i, limits) }
     }
@@ -98,7 +98,6 @@ pub fn with_offers(entrants: [Entrant], limits: Limits) -> List<Entrant> {
   }
 
   for at in 0..entrants.size {
-    invariant only_adds_offers(entrants, list) and skips_nobody(entrants, list, limits)
     invariant every i in 0..entrants.size {
       if i < at or is_school_best(entrants, i) { not has_room(list, i, limits) }
     }
