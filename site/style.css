@@ -4,12 +4,14 @@
 @palette { color: #2747a8; gray: warm }
 
 :root {
+  --font-size: 15px;
   --font-heading: "Iowan Old Style", "Palatino Linotype", Charter, Georgia, serif;
   --gold: light-dark(#d99a0b, #f0b93a);
 }
 
 .account { display: flex; align-items: center; gap: 0.5rem; color: inherit; text-decoration: none }
 .cards { display: grid; gap: 1rem; grid-template-columns: repeat(auto-fill, minmax(min(20rem, 100%), 1fr)) }
+.cards > .card > :not(dialog) { margin-block: 0 }
 .short-form { max-width: 30rem }
 .pair { display: grid; grid-template-columns: 1fr 1fr; gap: 0.75rem }
 .rank { font-variant-numeric: tabular-nums; color: var(--muted-foreground); text-align: end }
@@ -24,6 +26,8 @@
 .first-steps { text-align: start; line-height: 2 }
 
 /* A contest's places, each drawn as a block */
+.flow > .seats { margin-block: 1.25rem }
+.flow > .alert { max-width: none }
 .seats { margin: 0; --seat: var(--border) }
 .seats .accepted { --seat: var(--primary) }
 .seats .offered { --seat: var(--gold) }
@@ -38,29 +42,31 @@
 }
 
 /* A contest */
-.back { align-self: start; color: var(--muted-foreground); text-decoration: none; margin-bottom: -1rem }
+.back { align-self: start; color: var(--muted-foreground); text-decoration: none; margin-bottom: 0.5rem }
 .note { white-space: pre-line; overflow-wrap: anywhere; padding-inline-start: 0.75rem; border-inline-start: 3px solid var(--border) }
 .badge.is-accepted { background: var(--primary); color: var(--primary-foreground) }
-.badge.is-offered { background: var(--gold); color: #2b1d00 }
-.badge:is(.is-declined, .is-lapsed) { background: none; color: var(--muted-foreground); outline: 1px dashed var(--border) }
+.badge.is-offered { background: color-mix(in srgb, var(--gold) 38%, var(--background)); color: var(--foreground) }
+.badge:is(.is-declined, .is-lapsed) { background: none; color: var(--muted-foreground); outline: 1px dashed }
 tr:has(.mine) { --row-background: color-mix(in srgb, var(--primary) 7%, var(--background)) }
 td b { font-weight: 600 }
+@media (max-width: 40rem) {
+  .order :is(th, td) { padding-inline: 0.375rem; white-space: normal }
+}
 .rules { max-width: 44rem; line-height: 1.6 }
 .rules li + li { margin-top: 0.5rem }
 
 /* A coach's own students */
-.team { display: grid; gap: 0.5rem; margin: 0; padding: 0; list-style: none }
+.team { display: grid; gap: 0.5rem; margin: 0 0 1rem; padding: 0; list-style: none }
 .team li {
   display: flex; flex-wrap: wrap; align-items: center; gap: 0.5rem 1rem; padding: 0.75rem 1rem;
   border: 1px solid var(--border); border-radius: var(--radius); background: var(--card);
 }
 .team li.is-offered { border-color: var(--gold); background: color-mix(in srgb, var(--gold) 9%, var(--card)) }
 .team li > div:first-of-type { flex: 1 1 13rem; min-width: 0 }
-.team h3 { overflow-wrap: anywhere }
+.team h3 { margin: 0; overflow-wrap: anywhere }
 .team p { margin: 0.125rem 0 0; max-width: 46rem; color: var(--muted-foreground) }
 .team .due { color: var(--foreground) }
 .team .late { color: var(--destructive) }
-.overdue li { border-color: var(--destructive) }
 .finish { align-self: start; width: 3rem; font: 600 1.125rem/1.3 var(--font-heading); color: var(--muted-foreground) }
 .answers { margin-inline-start: auto }
 .answers:empty { display: none }
@@ -85,6 +91,10 @@ td b { font-weight: 600 }
 .editor footer { display: flex; justify-content: end; gap: 0.5rem }
 .finisher { flex: 1; display: grid; grid-template-columns: 1.75rem 1fr 1fr auto; gap: 0.5rem; align-items: center }
 .finisher :is(input, select) { width: 100%; min-width: 0 }
+@media (max-width: 40rem) {
+  .finisher { grid-template-columns: 1.75rem 1fr auto; gap: 0.25rem 0.5rem }
+  .finisher > div:nth-of-type(2) { grid-area: 2 / 2 }
+}
 @media (min-width: 60rem) {
   .editor { grid-template-columns: 1fr 23rem }
   .editor > aside { position: sticky; top: 5rem; max-height: calc(100dvh - 6rem); overflow: auto }
@@ -94,7 +104,7 @@ td b { font-weight: 600 }
 .school { display: flex; flex-direction: column; gap: 0.5rem }
 .school > header { display: flex; align-items: center; justify-content: space-between; gap: 0.5rem }
 .school h2 { overflow-wrap: anywhere }
-.school > .small { margin-top: auto; align-self: start }
+.cards > .school > .small { margin-top: auto; align-self: start }
 
 /* Signing in */
 .welcome {

@@ -21,20 +21,29 @@ fn line_for(student: Student, stage: Stage) -> Line {
 
 pub view FinishingOrder(board: Board) {
   live lines = board.students.map(student => line_for(student, board.stage))
+
+  // A phone has no room for the reasons, and a coach has their own students' above.
+  var is_narrow = Window.matches_media("(max-width: 40rem)")
   live columns = [
-    data_table.column("rank", "Rank", width: 84, cell_class: "card-top"),
-    data_table.column("name", "Student", cell_class: "card-top"),
+    data_table.column("rank", "Rank"),
+    data_table.column("name", "Student"),
     data_table.column("school", "School", filter: true),
     data_table.column("status", "Status", filter: true),
-    data_table.column("why", "Why", sortable: false, cell_class: "wrap"),
+    data_table.column("why", "Why", sortable: false, hidden: @is_narrow),
   ]
   live table = data_table.table(@lines, line => "{line.rank}", @columns, default_sort: "rank")
 
-  <DataTable table={@table} label="Finishing order" empty="No results have been entered yet.">
+  <DataTable
+    table={@table}
+    class="order"
+    cards={false}
+    label="Finishing order"
+    empty="No results have been entered yet."
+  >
     view cell(line, field) {
       student = board.students.get(line.rank - 1) else return
       match field {
-        "name" if student.standing.name is none => <span class="muted">"Name hidden"</span>
+        "name" if student.standing.name is none => <span class="muted">"Hidden"</span>
         "name" => <b class.mine={student.is_mine}>{line.name}</b>
         "status" => <StatusBadge status={student.standing.status} stage={board.stage}/>
         "why" => <span class="muted">{line.why}</span>

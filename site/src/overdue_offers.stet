@@ -38,7 +38,9 @@ view OverdueRow(student: Student, contest_id: Text) {
     <span class="finish">{wording.ordinal(student.rank)}</span>
     <div>
       <h3>"{@name}, {student.school}"</h3>
-      if student.standing.due is some(due) { <p>"An answer was due {locale.date_time(due)}."</p> }
+      if student.standing.due is some(due) {
+        <p class="late">"An answer was due {locale.date_time(due)}."</p>
+      }
     </div>
     <button aria-label="Pass on the place held for {@name}" on.click={await pass_on()}>
       "Pass on"
