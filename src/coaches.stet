@@ -3,13 +3,21 @@ import calls { Seen }
 import server/backend { After, Staff, Tx }
 import server/members
 import server/password_reset
+import ./access
 import ./account { UserName }
 import ./account_mail
 import ./schools
 import ./state { database, State }
 
 // Someone who coaches a school, or could.
-pub data Coach { key id: Text, name: Text, email: Text, school_id: Text?, is_invited: Bool }
+pub data Coach {
+  key id: Text,
+  name: Text,
+  email: Text,
+  school_id: Text?,
+  is_invited: Bool,
+  is_coordinator: Bool,
+}
 
 // Lists everyone whose account isn't disabled. A coordinator may coach a school too.
 export query list(_: Staff) -> List<Coach> {
@@ -20,6 +28,7 @@ export query list(_: Staff) -> List<Coach> {
     email: member.name,
     school_id: database.state().coaches.get(member.id),
     is_invited: member.invited,
+    is_coordinator: access.is_coordinator(member.role),
   })
 }
 

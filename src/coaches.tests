@@ -42,8 +42,10 @@ test "someone who joins waits until a coordinator gives them a school" with test
     expect newcomer.is_visible("You don't have a school yet")
     _ = admin.send(Server.schools.add("Lakeside"))
     tab = admin.open_tab("/schools")
+    expect tab.texts(css(".alert")) == ["Waiting to be added to a school: ann (ann@example.com)"]
     tab.click("Add a coach to Lakeside")
     tab.click("Add ann@example.com")
+    expect tab.count(css(".alert")) == 0
     expect becomes_true(15s, () => newcomer.is_visible("You answer for Lakeside."))
   })
 }

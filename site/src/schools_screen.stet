@@ -1,6 +1,7 @@
 // The coordinator's list of schools, each with its coaches.
 import calls
 import icons { Icon }
+import locale
 import widgets/dialog
 import widgets/menus
 import ../../src/coaches { Coach }
@@ -11,6 +12,7 @@ import ./school_forms { AddCoachDialog, NewSchoolForm, RenameDialog }
 view SchoolsScreen() at "/schools" in Shell {
   live all_schools = await Server.schools.list()
   live everyone = await Server.coaches.list()
+  live waiting = @everyone.filter(it => it.school_id is none and not it.is_coordinator)
 
   <title>"Schools"</title>
   <header>
@@ -20,6 +22,11 @@ view SchoolsScreen() at "/schools" in Shell {
     </hgroup>
     <NewSchoolForm/>
   </header>
+  if not @waiting.is_empty() {
+    <p class="alert">
+      "Waiting to be added to a school: {locale.list(@waiting.map(it => "{it.name} ({it.email})"))}"
+    </p>
+  }
   if @all_schools.is_empty() {
     <Empty title="No schools yet"><p>"Add each school that took part in the contest."</p></Empty>
   }
