@@ -1,0 +1,90 @@
+#!/usr/bin/env python3
+"""Runs the largest contest that's allowed through the built server, and checks who holds a place."""
+import http.cookiejar
+import json
+import os
+import subprocess
+import time
+import urllib.request
+
+STUDENTS, SCHOOLS, PLACES, PER_SCHOOL = 1000, 50, 600, 15
+EMAIL, PASSWORD = "admin@example.com", "a-long-password"
+URL = os.environ["URL"]
+client = urllib.request.build_opener(
+    urllib.request.ProxyHandler({}), urllib.request.HTTPCookieProcessor(http.cookiejar.CookieJar())
+)
+slowest = {}
+
+
+def call(export, **arguments):
+    body = json.dumps(arguments, ensure_ascii=False).encode()
+    request = urllib.request.Request(
+        f"{URL}/_calls/{export}", body, {"content-type": "application/json"}
+    )
+    began = time.monotonic()
+    reply = client.open(request, timeout=30).read()
+    slowest[export] = max(slowest.get(export, 0), time.monotonic() - began)
+    return json.loads(reply or "null")
+
+
+def wait_for_server():
+    for _ in range(300):
+        try:
+            return client.open(f"{URL}/healthz", timeout=5)
+        except OSError:
+            time.sleep(0.1)
+    raise SystemExit("the server didn't start")
+
+
+def save(contest, **changes):
+    shown = call("contests/editable", id=contest)
+    change = {"was": shown["setup"], "now": {**shown["setup"], **changes}}
+    call("contests/save", id=contest, seen=shown["list"], change=change)
+
+
+def holders(contest):
+    students = call("standings/board", id=contest)["students"]
+    return [it["rank"] for it in students if it["standing"]["status"] in ("offered", "accepted")]
+
+
+def run_contest():
+    call("account/sign_in", email=EMAIL, password=PASSWORD)
+    schools = [call("schools/add", name=f"School {number}") for number in range(SCHOOLS)]
+    limits = {"places": PLACES, "per_school": PER_SCHOOL}
+    contest = call("contests/add", details={"title": "Everyone"}, limits=limits)
+
+    # Each school's 20 students finish together, and each name is as long as a name can be.
+    finishers = [
+        {"id": at, "name": f"{at:04}" + "𠮷" * 76, "school": schools[at // 20]}
+        for at in range(STUDENTS)
+    ]
+    save(contest, finishers=finishers)
+    call("stages/send_offers", id=contest, seen=call("standings/board", id=contest)["list"])
+
+    # After the 50 best finishers, 550 places fill 39 schools, and give the 40th four more.
+    sent = [15] * 39 + [5] + [1] * 10
+    expected = [20 * school + nth + 1 for school in range(SCHOOLS) for nth in range(sent[school])]
+    assert holders(contest) == expected
+
+    me = call("coaches/list")[0]["id"]
+    call("coaches/move", coach_id=me, seen=None, school_id=schools[0])
+    winner = call("standings/board", id=contest)["students"][0]["standing"]
+    call("answers/give", contest_id=contest, seen=winner, answer="decline")
+    assert holders(contest) == sorted(expected[1:] + [16])
+
+    save(contest, finishers=finishers[::-1])
+    assert len(holders(contest)) == PLACES
+    assert len(call("history/page", id=contest, before="")["entries"]) == 3
+
+
+settings = {"ADMIN_EMAIL": EMAIL, "ADMIN_PASSWORD": PASSWORD, "DATA": "data"}
+server = subprocess.Popen([os.environ["PROGRAM"]], env={**os.environ, **settings})
+try:
+    wait_for_server()
+    run_contest()
+finally:
+    server.terminate()
+    server.wait()
+
+for export, seconds in slowest.items():
+    print(f"{export}: {seconds * 1000:.0f} ms")
