@@ -85,15 +85,17 @@ td b { font-weight: 600 }
 /* The editor */
 .editor { display: grid; gap: 2rem; align-items: start; max-width: none }
 .preview:empty { display: none }
-.preview ul { margin: 0.25rem 0 0; max-height: 12rem; overflow: auto }
+.preview ul { margin: 0.25rem 0 0; max-height: 8rem; overflow: auto }
 .paste { width: 36rem }
 .paste textarea { min-height: 12rem; max-height: 45dvh }
 .editor footer { display: flex; justify-content: end; gap: 0.5rem }
-.finisher { flex: 1; display: grid; grid-template-columns: 1.75rem 1fr 1fr auto; gap: 0.5rem; align-items: center }
+.finisher { flex: 1; display: grid; grid-template-columns: 2.25rem 1fr 1fr 4.5rem; gap: 0.75rem; align-items: center }
+.finisher b { font-weight: 600; overflow-wrap: anywhere }
+.finisher .buttons { display: flex; justify-content: end }
 .finisher :is(input, select) { width: 100%; min-width: 0 }
 @media (max-width: 40rem) {
-  .finisher { grid-template-columns: 1.75rem 1fr auto; gap: 0.25rem 0.5rem }
-  .finisher > div:nth-of-type(2) { grid-area: 2 / 2 }
+  .finisher { grid-template-columns: 1.75rem 1fr auto; gap: 0.125rem 0.5rem }
+  .finisher > :nth-child(3) { grid-area: 2 / 2 }
 }
 @media (min-width: 60rem) {
   .editor { grid-template-columns: 1fr 23rem }

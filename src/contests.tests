@@ -138,6 +138,7 @@ test "a coordinator starts a contest, and types in its results" with test_tabs {
 
     for at, name in ["Ada", "Ben", "Cam"] {
       tab.click("Add a student")
+      expect tab.is_focused("Name of finisher {at + 1}")
       tab.type("Name of finisher {at + 1}", name)
       tab.type("School of finisher {at + 1}", "Lakeside")
     }
@@ -157,6 +158,7 @@ test "a coordinator moves one student and removes another" with test_tabs {
     tab.click("Move Cam")
     for key in ["up", "up", "enter"] { tab.press(key) }
     tab.click("Remove finisher 4")
+    expect tab.texts(css(".finisher b")).join(" ") == "Cam Ada Ben Eli Fay Gia Hal"
     expect district.holders() == "Ada Ben Dev Eli Gia"
     tab.click("Save")
     expect district.holders() == "Cam Ada Eli Fay Gia"
@@ -190,6 +192,7 @@ test "a coordinator sees what a correction will do before they save it" with tes
     tab = district.coordinator.open_tab("/contests/{district.id}/edit")
     expect tab.has_text(css(".preview"), "your changes don't affect any of them")
     tab.type("Most from one school", "3")
+    tab.click("Edit finisher 1")
     tab.type("Name of finisher 1", "Ada Li")
     expect tab.texts(css(".preview li")) == [
       "Eli loses an offer.",

@@ -38,12 +38,6 @@ pub view FinishersEditor(
     name: @finishers[at].name.text(),
   })
 
-  fn add_row() {
-    id = new_id()
-    @finishers.add().id.set(id)
-    Window.focus("name-{id}")
-  }
-
   fn move_row(move: sortable.Move<Int>) {
     moved = @finishers.remove(move.from.index)
     @finishers.insert(move.to.index, moved)
@@ -82,7 +76,9 @@ pub view FinishersEditor(
       }
     </Sortable>
     <div class="row">
-      <button type="button" on.click={add_row()}><Icon name={icons.plus}/>"Add a student"</button>
+      <button type="button" on.click={@finishers.add().id.set(new_id())}>
+        <Icon name={icons.plus}/>"Add a student"
+      </button>
     </div>
     if @is_pasting {
       <PasteDialog
@@ -97,31 +93,57 @@ pub view FinishersEditor(
   </section>
 }
 
+// A row only gets its fields when they're needed, since a thousand lists of schools are slow to
+// draw.
 view FinisherRow(edit finisher: Draft<Finisher>, rank: Int, all_schools: [School], on.remove) {
+  var is_editing = @finisher.name.text().is_blank()
+  live school = all_schools.first_where(it => it.id == @finisher.school.text())?.name
+
   <div class="finisher">
     <span class="rank">"{rank}"</span>
-    <div>
-      <input
-        id="name-{id_of(@finisher)}"
-        aria-label="Name of finisher {rank}"
-        placeholder="Name"
-        autocomplete="off"
-        value={edit @finisher.name}
-      />
+    if @is_editing {
+      <FinisherFields finisher={edit @finisher} rank={rank} all_schools={all_schools}/>
+    } else {
+      <b>{@finisher.name.text()}</b>
+      <span class="muted">{@school else "No school"}</span>
+    }
+    <div class="buttons">
+      if not @is_editing {
+        <button
+          type="button"
+          class="ghost icon"
+          aria-label="Edit finisher {rank}"
+          on.click={@is_editing = true}
+        >
+          <Icon name={icons.pencil}/>
+        </button>
+      }
+      <button
+        type="button"
+        class="ghost icon"
+        aria-label="Remove finisher {rank}"
+        on.click={on.remove()}
+      >
+        <Icon name={icons.x}/>
+      </button>
     </div>
-    <div>
-      <select aria-label="School of finisher {rank}" value={edit @finisher.school} required>
-        <option value="">"Choose a school"</option>
-        for school in all_schools { <option value={school.id}>{school.name}</option> }
-      </select>
-    </div>
-    <button
-      type="button"
-      class="ghost icon"
-      aria-label="Remove finisher {rank}"
-      on.click={on.remove()}
-    >
-      <Icon name={icons.x}/>
-    </button>
+  </div>
+}
+
+view FinisherFields(edit finisher: Draft<Finisher>, rank: Int, all_schools: [School]) {
+  <div>
+    <input
+      aria-label="Name of finisher {rank}"
+      placeholder="Name"
+      autocomplete="off"
+      autofocus
+      value={edit @finisher.name}
+    />
+  </div>
+  <div>
+    <select aria-label="School of finisher {rank}" value={edit @finisher.school} required>
+      <option value="">"Choose a school"</option>
+      for school in all_schools { <option value={school.id}>{school.name}</option> }
+    </select>
   </div>
 }
