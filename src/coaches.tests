@@ -63,3 +63,14 @@ test "nobody gives themselves a school, and a screen that's behind can't move a 
     expect ann.send(Server.account.my_school()) == "Lakeside"
   })
 }
+
+test "an invitation can't rename or move someone who already has an account" {
+  play(() => {
+    admin = signed_in("admin")
+    ann = coach_of(admin.send(Server.schools.add("Lakeside")), "ann")
+    oak = admin.send(Server.schools.add("Oak Ridge"))
+    expect admin.send(Server.coaches.invite(oak, "Other", "ann@example.com")) fails e
+      and e.message == "That name or email address already has an account."
+    expect ann.send(Server.account.my_school()) == "Lakeside"
+  })
+}

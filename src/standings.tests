@@ -1,6 +1,7 @@
 import test_tabs { BrowserTab, css }
 import server/scenarios { anonymous }
 import ./account { joined }
+import ./answers { answering }
 import ./coaches { coach_of }
 import ./contests { drafted }
 import ./main { play }
@@ -78,5 +79,42 @@ test "each coach is told why their students qualified or were passed over" with 
       == "Every place is held, and Oak Ridge has 2 places, the most that a school may. 1 lower finisher came first as the best from their school. If a teammate gives up a place, this student gets it."
     expect district.coach("Westbrook").open_tab(page).texts(css(".why"))[1]
       == "Every place is held. No eligible student is ahead in line."
+  })
+}
+
+test "a coordinator's figures follow the answers" with test_tabs {
+  play(() => {
+    district = opened(drafted())
+    (lakeside, oak_ridge) = (district.coach("Lakeside"), district.coach("Oak Ridge"))
+    for name in ["Ada", "Ben"] { lakeside.send(answering(district, name, :accept)) }
+    for name in ["Dev", "Eli"] { oak_ridge.send(answering(district, name, :decline)) }
+
+    tab = district.coordinator.open_tab("/contests/{district.id}")
+    expect tab.count(css(".seat.accepted")) == 2 and tab.count(css(".seat.offered")) == 3
+    expect tab.texts(css("p.alert")) == ["Nobody can answer for Westbrook. Add a coach."]
+    expect not tab.is_visible("Finalize") and not tab.is_visible("Your students")
+    expect tab.texts(css("tbody .badge")).join(" ")
+      == "Accepted Accepted Waiting Declined Declined Offered Offered Offered"
+
+    tab.click(css("[role=tab]", text: "Schools"))
+    expect table_rows(tab)
+      == ["Lakeside | 3 | 2 | 0 | 0", "Oak Ridge | 3 | 0 | 1 | 1", "Westbrook | 2 | 0 | 2 | 0"]
+  })
+}
+
+test "a coach's screen has their students' ranks, and none of a coordinator's buttons"
+    with test_tabs {
+  play(() => {
+    district = opened(drafted())
+    tab = district.coach("Westbrook").open_tab("/contests/{district.id}")
+    expect tab.texts(css(".team .finish")) == ["7th", "8th"]
+    expect table_rows(tab)[5..7] == [
+      "6 | Hidden | Oak Ridge | Waiting | No places left, and school at its limit",
+      "7 | Gia | Westbrook | Offered | School's best finisher",
+    ]
+
+    expect not tab.is_visible("Edit")
+    tab.visit("/contests/{district.id}/edit")
+    expect not tab.is_visible("Save")
   })
 }
