@@ -2,6 +2,7 @@
 // school, and may begin with a rank.
 import csv
 import unicode
+import extra/data_table/clipboard_text
 import ./setup { StudentName }
 
 // `school` is the school's name, as it was typed.
@@ -37,13 +38,13 @@ pub fn read_rows(text: Str) -> List<PastedRow> fails BadLine {
 
 // A spreadsheet copies its cells with tabs between them, and may add empty ones at the end.
 fn cells_of(line: Str) -> List<Text>? {
-  var cells = if line.has('\t') {
-    line.split('\t').list().map(cell => Text(cell))
+  rows = if line.has('\t') {
+    clipboard_text.read(line)
   } else {
-    rows = csv.rows(line, ',') catch _ { return none }
-    copy (rows.first() else return some([]))
+    csv.rows(line, ',') catch _ { return none }
   }
 
+  var cells = copy (rows.first() else return some([]))
   for edit cell in cells { cell = unicode.trim(cell) }
   while cells.last() == "" { _ = cells.pop() }
   cells

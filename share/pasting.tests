@@ -8,6 +8,8 @@ expect pairs(`"Li, Ada",Lakeside`) == ["Li, Ada|Lakeside"]
 expect pairs("Rank\tName\tSchool\n1\tLi, Ada\tLakeside\n3.\tBen\tOak Ridge\t")
   == ["Li, Ada|Lakeside", "Ben|Oak Ridge"]
 
+expect pairs("\"Ada \"\"Al\"\" Li\"\tLakeside") == [`Ada "Al" Li|Lakeside`]
+
 test "a line that can't be read is named, counting blank ones" {
   bad = each("Ben", "Ben,", ",Lakeside", "Li, Ben, Lakeside", "Ben, Lakeside, 97", `"Ben, Lakeside`)
   expect read_rows("Ada, Lakeside\n\n{bad}") fails BadLine { number: 3, .. }
