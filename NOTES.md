@@ -35,3 +35,26 @@ Who may see and do what
   correct, send and finalize a contest's list. They can't answer for a student, unless they're also
   listed as a coach of that school.
 - **An admin** is a coordinator who can also make other people coordinators or admins.
+
+## Other rules that people will notice
+- An offer is due a set number of days after it's made: 5, unless the contest says otherwise.
+  Changing that number affects only later offers. A late answer counts until the offer is passed on.
+- A coach can withdraw a student who has accepted, which frees the place as a refusal does.
+- A coach can put a student who declined, or whose offer was passed on, back in line. The student
+  keeps their rank, takes nobody's offer, and waits for a place to come free.
+- Correcting the order, a student's school or a limit works out the unanswered offers afresh, so it
+  can take an offer away. The editor shows that first. Answers stand, and so do the deadlines of the
+  offers that remain.
+- A correction is refused if it removes a student who has accepted, changes their school, or lowers
+  a limit below what has been accepted.
+- Editing a name keeps that student's status. Retyping one student's name into another's row is
+  refused once either has an answer.
+- A list can be made final only when no offer is waiting for an answer. Only a draft can be deleted.
+- A contest has up to 1,000 students, and two from one school can't have the same name.
+- Schools' names are unique, ignoring case. One that has a coach, or a student in any contest, can't
+  be removed. Pasted results can only be used once each of their schools is on the list.
+- A school may have several coaches. Disabling a coach's account takes them off their school.
+- Every coach of a school in the contest is emailed when the offers are sent. After that, a coach is
+  emailed when someone else's change gives their school an offer, or takes one back. No email names
+  a student.
+- The editor keeps unsaved changes, with students' names, in the coordinator's browser.
