@@ -220,3 +220,18 @@ test "a correction isn't saved unseen if a coach has answered meanwhile" {
       and e.message == "The list has just changed. Look it over, and save again."
   })
 }
+
+test "results that haven't been saved come back after a reload" with test_tabs {
+  play(() => {
+    district = drafted()
+    tab = district.coordinator.open_tab("/contests/{district.id}/edit")
+    tab.click("Paste results")
+    tab.type("Results", "Hal, Westbrook\nIvy, Lakeside\nAda, Lakeside")
+    tab.click("Use 3 students")
+    scenarios.wait(5s)
+    tab.reload()
+    expect tab.texts(css(".finisher b")) == ["Hal", "Ivy", "Ada"]
+    tab.click("Save")
+    expect district.holders() == "Hal Ivy Ada"
+  })
+}
