@@ -13,6 +13,12 @@ pub data Entrant { key id: Int, school: Text, status: Status = :waiting }
 
 pub fn Entrant.holds_place(self) -> Bool { @status is :offered | :accepted }
 
+pub fn has_unique_ids(entrants: [Entrant]) -> Bool {
+  every i in 0..entrants.size {
+    every j in 0..i { entrants[j].id != entrants[i].id }
+  }
+}
+
 pub fn held(entrants: [Entrant]) -> Int { entrants.count(it => it.holds_place()) }
 
 pub fn held_by(entrants: [Entrant], school: Str) -> Int {

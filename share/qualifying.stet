@@ -1,10 +1,21 @@
 // A contest's qualifying list, and the two ways that it changes: by a step for one student, and by
 // a coordinator's correction.
-import ./places { Entrant, Limits, Status, fits, held, held_by, is_filled, with_offers }
+import bytes { Bytes }
+import json { Json }
+import ./places {
+  Entrant, Limits, Status, fits, held, held_by, has_unique_ids, is_filled, with_offers,
+}
 
-// No list that's over a limit, or that keeps a free place from someone, can be made or loaded.
-pub data QualifyingList { limits: Limits, entrants: List<Entrant> }
+// No list can be made or loaded that's over a limit, keeps a free place from someone, or has two
+// students under one id.
+pub type QualifyingList { pub readonly limits: Limits, pub readonly entrants: List<Entrant> }
   where fits(entrants, limits) and is_filled(entrants, limits)
+  claim has_unique_ids(@entrants)
+
+pub QualifyingList is Bytes<bytes.InStore>  // This is store.Row, which a page can't import.
+pub QualifyingList is Json
+
+pub fn empty(limits: Limits) -> QualifyingList { QualifyingList { limits, entrants: [] } }
 
 // The brief's limits, in its own terms, in case `fits` says less than it should.
 pub proof fn never_too_many(list: QualifyingList, school: Text) {
@@ -67,6 +78,7 @@ pub type Conflict =
 // Starts again from a new finishing order and limits. Answers stand, and the offers that haven't
 // been answered are worked out afresh. The statuses in `order` are ignored.
 pub fn QualifyingList.corrected(self, order: [Entrant], limits: Limits) -> QualifyingList {
+  proved require has_unique_ids(order)
   claim never panics
   claim if succeeds {
     result.limits == limits

@@ -5,6 +5,13 @@ pub fn new_list(schools: Str, total: PlaceCount, per_school: PlaceCount) -> Qual
   QualifyingList { limits, entrants: with_offers(field(schools), limits) }
 }
 
+// For tests that need a list which no answer or correction would give.
+pub fn list_of(limits: Limits, entrants: List<Entrant>) -> QualifyingList {
+  require has_unique_ids(entrants)
+
+  QualifyingList { limits, entrants }
+}
+
 // Takes each step for the student with that rank.
 pub fn stepped(start: QualifyingList, steps: [(Int, Step)]) -> QualifyingList {
   var list = copy start
@@ -13,6 +20,14 @@ pub fn stepped(start: QualifyingList, steps: [(Int, Step)]) -> QualifyingList {
   }
 
   list
+}
+
+test "a list isn't loaded if two students share an id, it's over a limit or a place is kept back" {
+  text = json.encode(new_list("aab", 2, 2))
+  expect json.try_decode<QualifyingList>(text) == new_list("aab", 2, 2)
+  (was, now) =
+    each((`"id":3`, `"id":1`), (`"places":2`, `"places":1`), (`"places":2`, `"places":3`))
+  expect json.try_decode<QualifyingList>(text.replace(was, now)) is none
 }
 
 test "a declined place goes to the highest finisher whose school has room" {

@@ -30,6 +30,8 @@ pub fn as_entrants(finishers: [Finisher]) -> List<Entrant> {
 
 // Finds the first student who is listed for a second time, and so could hold two places.
 pub fn find_repeat(finishers: [Finisher]) -> Size? {
+  claim if result is none { places.has_unique_ids(as_entrants(finishers)) }
+
   var ids = Set<Int>(), students = Set<(Text, Text)>()
   for at, finisher in finishers {
     is_new = students.add((finisher.school, unicode.name_key(finisher.name)))

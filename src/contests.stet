@@ -39,7 +39,7 @@ export mutation add(
   limits: Limits,
 ) -> Text {
   id = tx.new_id()
-  list = QualifyingList { limits, entrants: [] }
+  list = qualifying.empty(limits)
   db.contests.insert(id, Contest { details, stage: :draft, list })
   id
 }

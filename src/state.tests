@@ -2,6 +2,7 @@
 // would notice if a rule were weakened or removed.
 
 import ../share/places { Entrant, Limits, Status }
+import ../share/qualifying { list_of }
 
 // A contest with two places, in which Oak Ridge's student beat Lakeside's.
 fn contest(stage: Stage, oak: Status, lake: Status) -> Contest {
@@ -10,7 +11,7 @@ fn contest(stage: Stage, oak: Status, lake: Status) -> Contest {
     Entrant { id: 2, school: "lake", status: lake },
   ]
 
-  list = QualifyingList { limits: Limits { places: 2, per_school: 1 }, entrants }
+  list = list_of(Limits { places: 2, per_school: 1 }, entrants)
   Contest { details: Details { title: "Grade 8" }, stage, list }
 }
 
@@ -90,11 +91,8 @@ test "a coach can't change a contest's title, stage, limits or order" {
   now = each(
     Contest { ..was, details: Details { title: "Grade 9" } },
     Contest { ..was, stage: :final },
-    Contest {
-      ..was,
-      list: QualifyingList { ..was.list, limits: Limits { places: 3, per_school: 1 } },
-    },
-    Contest { ..was, list: QualifyingList { ..was.list, entrants: was.list.entrants.reversed() } },
+    Contest { ..was, list: list_of(Limits { places: 3, per_school: 1 }, was.list.entrants) },
+    Contest { ..was, list: list_of(was.list.limits, was.list.entrants.reversed()) },
   )
 
   expect refusal("cora", was, now) is none
