@@ -10,6 +10,9 @@
    entering it. Pasted results in which two students share a rank are refused.
 4. **What if a coach never answers?** Nobody may answer for them. Each offer has a due time, after
    which a coordinator may pass it on. It never lapses by itself.
+5. **A correction ends someone's offer. Can that place go to a student who was put back in line?**
+   Yes, if they're first in line for it. Who keeps an offer is settled as if they were still out, so
+   whoever loses one would have lost it anyway.
 
 ## Rules that must always hold
 The list
@@ -19,6 +22,7 @@ The list
   whose school is under its limit.
 - No place stays empty while an eligible student is waiting.
 - An answer never takes an offer or an accepted place from any other student.
+- A student who is put back in line takes nobody's offer, then or in a later correction.
 - Only a student's own coach can give up their accepted place. A coordinator's correction can't.
 - Only a coach of a student's school can accept or decline for them, and only an offer can be
   accepted.
@@ -41,7 +45,8 @@ Who may see and do what
   Changing that number affects only later offers. A late answer counts until the offer is passed on.
 - A coach can withdraw a student who has accepted, which frees the place as a refusal does.
 - A coach can put a student who declined, or whose offer was passed on, back in line. The student
-  keeps their rank, takes nobody's offer, and waits for a place to come free.
+  keeps their rank, and waits for a place to come free. If they get one ahead of someone who was next
+  for it, no later correction gives that person another student's offer to make up for it.
 - Correcting the order, a student's school or a limit works out the unanswered offers afresh, so it
   can take an offer away. The editor shows that first. Answers stand, and so do the deadlines of the
   offers that remain.

@@ -17,8 +17,7 @@ pub fn apply(
   check_finishers(wanted.finishers, schools)
   check_not_retyped(list.entrants, saved.finishers, wanted.finishers)
 
-  // Working the offers out again could move one to a student who has rejoined, and fixing a
-  // spelling shouldn't do that.
+  // Fixing a spelling never moves an offer.
   order = setup.as_entrants(wanted.finishers)
   if wanted.limits == saved.limits and order == setup.as_entrants(saved.finishers) { return list }
 

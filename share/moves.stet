@@ -9,13 +9,13 @@ pub data Move { id: Int, rank: Int, school: Text, was: Status, now: Status? }
 pub fn between(before: [Entrant], after: [Entrant]) -> List<Move> {
   (old_statuses, new_statuses) = (statuses(before), statuses(after))
   var moves = List<Move>()
-  for at, Entrant { id, school, status } in before {
+  for at, Entrant { id, school, status, has_rejoined: _ } in before {
     if not new_statuses.has((id, school)) {
       moves.push(Move { id, rank: at + 1, school, was: status, now: none })
     }
   }
 
-  for at, Entrant { id, school, status } in after {
+  for at, Entrant { id, school, status, has_rejoined: _ } in after {
     was = old_statuses.get((id, school)) else :waiting
     if was != status {
       moves.push(Move { id, rank: at + 1, school, was, now: status })

@@ -8,8 +8,14 @@ pub data Limits { places: PlaceCount, per_school: PlaceCount }
 // An offer has lapsed if a coordinator passed it on because it wasn't answered in time.
 pub type Status = waiting | offered | accepted | declined | lapsed
 
-// Students' names are private, so they're kept apart, under these ids.
-pub data Entrant { key id: Int, school: Text, status: Status = :waiting }
+// Students' names are private, so they're kept apart, under these ids. `has_rejoined` is true from
+// the first time that their coach puts them back in line.
+pub data Entrant {
+  key id: Int,
+  school: Text,
+  status: Status = :waiting,
+  has_rejoined: Bool = false,
+}
 
 pub fn Entrant.holds_place(self) -> Bool { @status is :offered | :accepted }
 
@@ -31,6 +37,15 @@ pub fn fits(entrants: [Entrant], limits: Limits) -> Bool {
     and entrants.all(
       it => not it.holds_place() or held_by(entrants, it.school) <= limits.per_school
     )
+}
+
+pub proof fn fewer_fit(fewer: [Entrant], more: [Entrant], limits: Limits) {
+  require fits(more, limits), fewer.size == more.size
+  require every i, entrant in fewer {
+    if entrant.holds_place() { more[i].holds_place() and more[i].school == entrant.school }
+  }
+
+  claim fits(fewer, limits)
 }
 
 // Whether this student could have a place, if one were free.
@@ -61,13 +76,49 @@ pub spec fn is_ahead(entrants: [Entrant], a: Int, b: Int) -> Bool {
   }
 }
 
+// Whether `chosen` holds an offer, though `passed` is waiting ahead of them in line and could have
+// that place instead.
+pub spec fn overtakes(entrants: [Entrant], limits: Limits, chosen: Int, passed: Int) -> Bool {
+  require 0 <= chosen < entrants.size, 0 <= passed < entrants.size
+
+  entrants[chosen].status is :offered
+    and entrants[passed].status is :waiting
+    and is_ahead(entrants, passed, chosen)
+    and (entrants[passed].school == entrants[chosen].school
+      or held_by(entrants, entrants[passed].school) < limits.per_school)
+}
+
+// Whether this student, if they hold an offer, overtakes nobody.
+pub spec fn is_in_turn(entrants: [Entrant], limits: Limits, chosen: Int) -> Bool {
+  require 0 <= chosen < entrants.size
+
+  every passed in 0..entrants.size { not overtakes(entrants, limits, chosen, passed) }
+}
+
+// Says of each student whether someone overtakes them.
+pub fn find_overtaken(entrants: [Entrant], limits: Limits) -> List<Bool> {
+  claim result.size == entrants.size
+  claim every passed in 0..entrants.size {
+    result[passed] == any chosen in 0..entrants.size { overtakes(entrants, limits, chosen, passed) }
+  }
+
+  is_best = List.filled_by(entrants.size, at => is_school_best(entrants, at))
+  List.filled_by(entrants.size, passed => {
+    if entrants[passed].status is not :waiting { return false }
+    school = entrants[passed].school
+    school_has_room = held_by(entrants, school) < limits.per_school
+    any chosen in 0..entrants.size {
+      entrants[chosen].status is :offered
+        and (if is_best[passed] == is_best[chosen] { passed < chosen } else { is_best[passed] })
+        and (school_has_room or entrants[chosen].school == school)
+    }
+  })
+}
+
 // Whether the only difference is that some students who were waiting now have offers.
 pub spec fn only_adds_offers(before: [Entrant], after: [Entrant]) -> Bool {
   after.size == before.size and every i, was in before {
-    after[i].id == was.id
-      and after[i].school == was.school
-      and (after[i].status == was.status
-        or (was.status is :waiting and after[i].status is :offered))
+    after[i] == was or (was.status is :waiting and after[i] == Entrant { ..was, status: :offered })
   }
 }
 

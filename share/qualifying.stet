@@ -51,7 +51,8 @@ pub fn QualifyingList.after_step(self, at: Int, step: Step) -> QualifyingList? {
 
   // The step is taken, and what it frees goes to the first eligible student in line.
   claim if result is some(list) and status_after(@entrants[at].status, step) is some(next) {
-    stepped = @entrants.with_item_at(at, Entrant { ..@entrants[at], status: next })
+    has_rejoined = @entrants[at].has_rejoined or step is :rejoin
+    stepped = @entrants.with_item_at(at, Entrant { ..@entrants[at], status: next, has_rejoined })
     list.limits == @limits
       and places.only_adds_offers(stepped, list.entrants)
       and places.skips_nobody(stepped, list.entrants, @limits)
@@ -66,6 +67,7 @@ pub fn QualifyingList.after_step(self, at: Int, step: Step) -> QualifyingList? {
 
   var entrants = copy @entrants
   entrants[at].status = try status_after(entrants[at].status, step)
+  if step is :rejoin { entrants[at].has_rejoined = true }
   QualifyingList { limits: @limits, entrants: with_offers(entrants, @limits) }
 }
 
@@ -76,14 +78,30 @@ pub type Conflict =
   | over_school(school: Text, accepted: Int)
 
 // Starts again from a new finishing order and limits. Answers stand, and the offers that haven't
-// been answered are worked out afresh. The statuses in `order` are ignored.
+// been answered are worked out afresh, except that a student who is held back takes nobody's. Only
+// the ids and schools in `order` are used.
 pub fn QualifyingList.corrected(self, order: [Entrant], limits: Limits) -> QualifyingList {
   proved require has_unique_ids(order)
   claim never panics
   claim if succeeds {
-    result.limits == limits
-      and places.only_adds_offers(@with_answers(order), result.entrants)
-      and places.skips_nobody(@with_answers(order), result.entrants, limits)
+    result.limits == limits and places.only_adds_offers(@with_answers(order), result.entrants)
+  }
+
+  // No new offer jumps the line. Nor does an old one, unless someone is held back.
+  claim if succeeds {
+    every at, now in result.entrants {
+      if not @entrants.has(now) or @holds_nobody_back() {
+        places.is_in_turn(result.entrants, limits, at)
+      }
+    }
+  }
+
+  // An offer stands if a fresh start without those who are held back would make it again.
+  claim if succeeds {
+    afresh = with_offers(set_aside(@with_answers(order), @held_back()), limits)
+    every at, now in afresh {
+      if now.status is :offered and @entrants.has(now) { result.entrants[at] == now }
+    }
   }
 
   // The harms: an accepted place is lost, or an answer is made up.
@@ -107,15 +125,90 @@ pub fn QualifyingList.corrected(self, order: [Entrant], limits: Limits) -> Quali
     fail Conflict.over_school(extra.school, held_by(entrants, extra.school))
   }
 
-  QualifyingList { limits, entrants: with_offers(entrants, limits) }
+  // A student who is held back still has their turn at any place that's free after this.
+  held_back = @held_back()
+  kept = if held_back.is_empty() {
+    entrants
+  } else {
+    @with_kept_offers(entrants, held_back, limits)
+  }
+
+  QualifyingList { limits, entrants: with_offers(kept, limits) }
+}
+
+// Puts back each offer that its student would get again if those who are held back stayed out.
+fn QualifyingList.with_kept_offers(
+  self,
+  entrants: [Entrant],
+  held_back: [Entrant],
+  limits: Limits,
+) -> List<Entrant> {
+  proved require fits(entrants, limits)
+  proved require every entrant in held_back { entrant.status is :waiting }
+  claim never panics
+  claim fits(result, limits) and places.only_adds_offers(entrants, result)
+  claim every at, now in result { now == entrants[at] or @entrants.has(now) }
+  claim every at, now in with_offers(set_aside(entrants, held_back), limits) {
+    if now.status is :offered and @entrants.has(now) { result[at] == now }
+  }
+
+  others = set_aside(entrants, held_back)
+  proof places.fewer_fit(others, entrants, limits)
+  afresh = with_offers(others, limits)
+  kept = List.filled_by(entrants.size, at => {
+    is_kept = afresh[at].status is :offered and @entrants.has(afresh[at])
+    if is_kept { copy afresh[at] } else { copy entrants[at] }
+  })
+
+  proof places.fewer_fit(kept, afresh, limits)
+  kept
+}
+
+// The students who have to wait for a place to come free: those who have rejoined, and anyone who
+// has been overtaken, as happens when a student who rejoined gets the place that they were next
+// for.
+fn QualifyingList.held_back(self) -> List<Entrant> {
+  claim every entrant in result { entrant.status is :waiting }
+  claim every entrant in @entrants {
+    if entrant.status is :waiting and entrant.has_rejoined { result.has(entrant) }
+  }
+
+  claim result.is_empty() == @holds_nobody_back()
+
+  is_overtaken = places.find_overtaken(@entrants, @limits)
+  var found = List<Entrant>()
+  for at, entrant in @entrants {
+    invariant if found.is_empty() {
+      every i in 0..at { not is_overtaken[i] }
+    }
+
+    if entrant.status is :waiting and (entrant.has_rejoined or is_overtaken[at]) {
+      found.push(entrant)
+    }
+  }
+
+  found
+}
+
+pub spec fn QualifyingList.holds_nobody_back(self) -> Bool {
+  every at, entrant in @entrants {
+    not (entrant.status is :waiting and entrant.has_rejoined)
+      and places.is_in_turn(@entrants, @limits, at)
+  }
+}
+
+// They stay in the list, as if they had declined, so that each school has the same best finisher.
+fn set_aside(entrants: [Entrant], held_back: [Entrant]) -> List<Entrant> {
+  entrants.map(it => if held_back.has(it) { Entrant { ..it, status: :declined } } else { copy it })
 }
 
 fn QualifyingList.with_answers(self, order: [Entrant]) -> List<Entrant> {
-  order.map(entrant => Entrant { ..entrant, status: @answer_for(entrant) })
+  order.map(entrant => @with_answer(entrant.id, entrant.school))
 }
 
 // An answer belongs to the school that gave it, so it doesn't follow a student to another.
-fn QualifyingList.answer_for(self, entrant: Entrant) -> Status {
-  saved = @entrants.first_where(it => it.id == entrant.id and it.school == entrant.school)
-  if saved is some(was) and was.status is not :offered { was.status } else { :waiting }
+fn QualifyingList.with_answer(self, id: Int, school: Str) -> Entrant {
+  was = @entrants.first_where(it => it.id == id and it.school == school)
+    else return Entrant { id, school }
+  Entrant { ..was, status: if was.status is :offered { :waiting } else { was.status } }
 }

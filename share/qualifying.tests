@@ -97,3 +97,88 @@ test "after any answers, the offers are those that a fresh start would give" (
     expect list.corrected(list.entrants, list.limits) == list
   }
 }
+
+// ## Corrections after a student is put back in line
+
+// Ben declined, his teammate Cam got the offer, and Ben is back in line.
+fn ben_rejoined() -> QualifyingList {
+  stepped(new_list("aaabb", 3, 2), [(2, each(:decline, :pass_on)), (2, :rejoin)])
+}
+
+test "adding a last finisher doesn't hand an offer to a student who has rejoined" {
+  list = ben_rejoined()
+  expect holders(list.entrants) == "AaABb"
+  expect holders(list.corrected(field("aaabbb"), list.limits).entrants) == "AaABbb"
+}
+
+test "a student who has rejoined gets a place that a correction frees, in their turn" {
+  list = ben_rejoined()
+  expect holders(list.corrected(field("aaabb"), Limits { places: 4, per_school: 3 }).entrants)
+    == "AAABb"
+  expect holders(list.corrected(field("aaabb")[1..], list.limits).entrants) == "AABb"
+
+  // Eli's corrected rank ends Cam's offer, and Ben is ahead of both.
+  order = [0, 1, 3, 4, 2].map(at => copy list.entrants[at])
+  expect holders(list.corrected(order, list.limits).entrants) == "AABba"
+}
+
+test "raising a school's limit doesn't hand an offer to a student who has rejoined" {
+  list = stepped(new_list("aaabb", 4, 2), [(2, :decline), (3, :accept), (2, :rejoin)])
+  expect holders(list.corrected(field("aaabb"), Limits { places: 4, per_school: 3 }).entrants)
+    == "AaABB"
+}
+
+test "a correction doesn't move an offer to someone whose place went to a student who rejoined" {
+  list = stepped(new_list("abbbcc", 4, 2), [(1, :decline), (1, :rejoin), (3, :decline)])
+  expect holders(list.entrants) == "ABbbCC"
+  expect holders(list.corrected(field("abbbccc"), list.limits).entrants) == "ABbbCCc"
+}
+
+// Each pick is one of the students whom that step can be taken for.
+fn after_picks(start: QualifyingList, steps: [(u8, Step)]) -> QualifyingList {
+  var list = copy start
+  for (pick, step) in steps {
+    choices = list.entrants.filter(it => status_after(it.status, step) is not none)
+    if not choices.is_empty() {
+      list = stepped(list, [(choices[pick % choices.size].id, step)])
+    }
+  }
+
+  list
+}
+
+test "after any steps, a correction that only adds a last finisher moves no offer" (
+  schools: List<School>,
+  total: Few,
+  per_school: Few,
+  steps: List<(u8, Step)>,
+) {
+  letters: Text = "abbbaa" + schools.map(it => it.name).join("")
+  list = after_picks(new_list(letters, total, per_school), steps)
+  expect list.corrected(field(letters), list.limits) == list
+  expect list.corrected(field("{letters}b"), list.limits).entrants.starts_with(list.entrants)
+}
+
+test "no correction costs anyone an offer that they'd have kept if a student hadn't rejoined" (
+  schools: List<School>,
+  total: Few,
+  per_school: Few,
+  new_total: Few,
+  new_per_school: Few,
+  steps: List<(u8, Step)>,
+  swaps: List<(u8, u8)>,
+) {
+  letters: Text = "abbbaa" + schools.map(it => it.name).join("")
+  list = after_picks(new_list(letters, total, per_school), [(0, :decline)] + steps)
+  var order = field(letters)
+  for (a, b) in swaps { order.swap(a % order.size, b % order.size) }
+  limits = Limits { places: new_total, per_school: new_per_school }
+  without = list.corrected(order, limits) catch _ { return }
+  kept = without.entrants.filter(it => it.status is :offered and list.entrants.has(it))
+  for out in list.entrants.filter(it => it.status is :declined | :lapsed) {
+    rejoined = stepped(list, [(out.id, :rejoin)])
+    if rejoined.entrants[out.id - 1].holds_place() { continue }  // A place was free for them.
+    now = rejoined.corrected(order, limits)
+    expect kept.all(it => now.entrants.has(it))
+  }
+}

@@ -2,6 +2,7 @@ import calls { ExportCall }
 import tasks
 import test_tabs { css }
 import server/scenarios { becomes_true, kill, start, wait }
+import ../share/setup { Finisher }
 import ./account { joined }
 import ./coaches { coach_id, coach_of }
 import ./contests { District, drafted }
@@ -113,6 +114,19 @@ test "a coordinator's correction can't take away an accepted place" {
       and e.message == "Lakeside has accepted 2 places, so the limit for a school can't be lower."
     district.correct(it => it.finishers.reverse())
     expect district.holders() == "Hal Gia Fay Ben Ada"
+  })
+}
+
+test "a correction doesn't give a teammate's offer to a student who was put back in line" {
+  play(() => {
+    district = opened(drafted(contests.results[..5], total: 3))
+    coach = district.coach("Lakeside")
+    for answer in [Answer.decline, :rejoin] { coach.send(answering(district, "Ben", answer)) }
+    fay = Finisher { id: 6, name: "Fay", school: district.school("Oak Ridge") }
+    district.correct(it => it.finishers.push(fay))
+    expect district.holders() == "Ada Cam Dev"
+    coach.send(answering(district, "Ada", :decline))
+    expect district.holders() == "Ben Cam Dev"
   })
 }
 
