@@ -13,6 +13,9 @@
 5. **A correction ends someone's offer. Can that place go to a student who was put back in line?**
    Yes, if they're first in line for it. Who keeps an offer is settled as if they were still out, so
    whoever loses one would have lost it anyway.
+6. **A student who declined is taken out of the results, or moved to another school, and later
+   entered again. Does the refusal come back?** No. They're a new entry, and may get an offer, which
+   their coach can decline again. The history shows that they were taken out.
 
 ## Rules that must always hold
 The list
@@ -26,6 +29,8 @@ The list
 - Only a student's own coach can give up their accepted place. A coordinator's correction can't.
 - Only a coach of a student's school can accept or decline for them, and only an offer can be
   accepted.
+- While a student is listed for their school, only their own coach can put them back in line after a
+  refusal, or after their offer was passed on.
 - A final list doesn't change until a coordinator reopens it.
 - The history is never edited.
 

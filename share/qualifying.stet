@@ -84,8 +84,12 @@ pub fn QualifyingList.corrected(self, order: [Entrant], limits: Limits) -> Quali
   proved require has_unique_ids(order)
   claim never panics
   claim if succeeds {
-    result.limits == limits and places.only_adds_offers(@with_answers(order), result.entrants)
+    result.limits == limits and result.entrants.size == order.size and every at, now in result.entrants {
+      now.id == order[at].id and now.school == order[at].school
+    }
   }
+
+  claim if succeeds { places.only_adds_offers(@with_answers(order), result.entrants) }
 
   // No new offer jumps the line. Nor does an old one, unless someone is held back.
   claim if succeeds {
@@ -104,10 +108,20 @@ pub fn QualifyingList.corrected(self, order: [Entrant], limits: Limits) -> Quali
     }
   }
 
-  // The harms: an accepted place is lost, or an answer is made up.
+  // The harms: an accepted place is lost, a refusal is undone, or an answer is made up.
   claim if succeeds {
     every was in @entrants {
       if was.status is :accepted { result.entrants.has(was) }
+    }
+  }
+
+  claim if succeeds {
+    every was in @entrants {
+      every now in result.entrants {
+        if was.status is :declined | :lapsed and now.id == was.id and now.school == was.school {
+          now == was
+        }
+      }
     }
   }
 

@@ -117,6 +117,22 @@ test "a coordinator's correction can't take away an accepted place" {
   })
 }
 
+test "a refusal stands through a correction, unless the student is taken out of the results" {
+  play(() => {
+    district = opened(drafted())
+    district.coach("Lakeside").send(answering(district, "Ada", :decline))
+    district.correct(it => it.finishers.swap(0, 1))
+    expect standing_of(district, "Ada").status is :declined
+
+    ada = district.editable().setup.finishers[1]
+    expect district.correct(it => { it.finishers[1].id = 9 }) fails e
+      and e.message.starts_with("Ada was in another row.")
+    district.correct(it => { _ = it.finishers.remove(1) })
+    district.correct(it => it.finishers.push(Finisher { ..ada, id: 9 }))
+    expect standing_of(district, "Ada").status is :waiting
+  })
+}
+
 test "a correction doesn't give a teammate's offer to a student who was put back in line" {
   play(() => {
     district = opened(drafted(contests.results[..5], total: 3))

@@ -43,6 +43,20 @@ pub fn keeps_accepted_places(before: Contest?, after: Contest?, own_school: Text
   })
 }
 
+// Whether each student who was out, and is still listed, is either still out or has been put back
+// in line by the user. A correction holds back only those who are marked as having rejoined.
+pub fn keeps_refusals(before: Contest?, after: Contest?, own_school: Text?) -> Bool {
+  (some(was), some(now)) = (before, after) else return true
+  was.list.entrants.all(out => {
+    out.status is not :declined | :lapsed or now.list.entrants.all(entrant => {
+      entrant.id != out.id
+        or entrant.school != out.school
+        or entrant == out
+        or (own_school == out.school and entrant.has_rejoined)
+    })
+  })
+}
+
 // Whether all that has happened to other schools' students is that some got offers.
 pub fn leaves_other_schools(before: Contest?, after: Contest?, own_school: Text?) -> Bool {
   was = before else return true

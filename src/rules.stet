@@ -58,6 +58,14 @@ pub State is saved_state.Stored {
       tx.keeps_rule("only a student's own coach can give up their accepted place", places_stay)
     proved require kept_places_stay
 
+    refusals_stay = contests.all_changes(before.contests, (_, was, now) => {
+      contest_rules.keeps_refusals(was, now, own_school)
+    })
+
+    kept_refusals_stay =
+      tx.keeps_rule("only a student's own coach can put them back in line", refusals_stay)
+    proved require kept_refusals_stay
+
     others_stay = is_coordinator or contests.all_changes(before.contests, (_, was, now) => {
       contest_rules.leaves_other_schools(was, now, own_school)
     })

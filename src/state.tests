@@ -119,6 +119,18 @@ test "only a student's own coach can give up their accepted place" {
   expect broken_rule("cora", was, db => db.contests.remove("8")) == rule
 }
 
+test "only a student's own coach can put them back in line" {
+  rule = "only a student's own coach can put them back in line"
+  was = contest(:open, each(:declined, :lapsed), :offered)
+  unmarked = contest(:open, :offered, :offered)
+  var entrants = copy unmarked.list.entrants
+  entrants[0].has_rejoined = true
+  now = Contest { ..was, list: list_of(was.list.limits, entrants) }
+  expect refusal("ann", was, now) is none
+  expect refusal("cora", was, now) == rule
+  expect refusal("ann", was, unmarked) == rule
+}
+
 test "a coach takes nothing from another school's students" {
   (was, now) = (contest(:open, :offered, :offered), contest(:open, :offered, :lapsed))
   expect refusal("cora", was, now) is none
