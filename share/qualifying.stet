@@ -58,6 +58,13 @@ pub fn QualifyingList.after_step(self, at: Int, step: Step) -> QualifyingList? {
       and places.skips_nobody(stepped, list.entrants, @limits)
   }
 
+  // The harm: a new offer jumps the line.
+  claim if result is some(list) {
+    every i, now in list.entrants {
+      now == @entrants[i] or places.is_in_turn(list.entrants, @limits, i)
+    }
+  }
+
   // The harm: nobody else loses an offer or an accepted place by it.
   claim if result is some(list) {
     every i, other in @entrants {
@@ -84,12 +91,16 @@ pub fn QualifyingList.corrected(self, order: [Entrant], limits: Limits) -> Quali
   proved require has_unique_ids(order)
   claim never panics
   claim if succeeds {
-    result.limits == limits and result.entrants.size == order.size and every at, now in result.entrants {
-      now.id == order[at].id and now.school == order[at].school
-    }
+    result.limits == limits
+      and result.entrants.size == order.size
+      and every at, now in result.entrants {
+        now.id == order[at].id and now.school == order[at].school
+      }
   }
 
-  claim if succeeds { places.only_adds_offers(@with_answers(order), result.entrants) }
+  claim if succeeds {
+    places.only_adds_offers(@with_answers(order), result.entrants)
+  }
 
   // No new offer jumps the line. Nor does an old one, unless someone is held back.
   claim if succeeds {

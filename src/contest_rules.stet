@@ -1,19 +1,24 @@
 // How a contest may change, for `State.rules`. Each rule gets the contest before and after, or none
 // where it doesn't exist. `own_school` is the one that whoever made the change coaches.
 //
-// These only compare saved values, and use none of the code that makes the changes.
+// These only compare saved values. Of the code that makes the changes, they use just the two
+// definitions `held_by` and `is_school_best`.
 import ../share/places { Entrant }
+import ../share/qualifying { QualifyingList }
 import ./state { Contest }
 
 // Whether nothing but students' statuses has changed.
 pub fn keeps_results(before: Contest?, after: Contest?) -> Bool {
   (some(was), some(now)) = (before, after) else return false
-  was.details == now.details
-    and was.stage == now.stage
-    and was.list.limits == now.list.limits
-    and was.list.entrants.size == now.list.entrants.size
-    and every i, entrant in was.list.entrants {
-      now.list.entrants[i].id == entrant.id and now.list.entrants[i].school == entrant.school
+  was.details == now.details and was.stage == now.stage and not is_corrected(was.list, now.list)
+}
+
+// Whether the limits, the finishing order or a student's school has changed.
+fn is_corrected(was: QualifyingList, now: QualifyingList) -> Bool {
+  was.limits != now.limits
+    or was.entrants.size != now.entrants.size
+    or any i, entrant in was.entrants {
+      now.entrants[i].id != entrant.id or now.entrants[i].school != entrant.school
     }
 }
 
@@ -71,6 +76,79 @@ pub fn keeps_final_list(before: Contest?, after: Contest?) -> Bool {
   was = before else return true
   was.stage is not :final
     or (after is some(now) and now.list == was.list and now.stage is not :draft)
+}
+
+// ## The order of offers
+
+pub fn makes_offers_in_turn(before: Contest?, after: Contest?) -> Bool {
+  now = after else return true
+  are_in_turn(
+    now.list,
+    now.list.entrants.map(it => it.status is :offered and not lists(before, it)),
+  )
+}
+
+// Once someone has rejoined, an offer that was made meanwhile may stay out of turn.
+pub fn corrects_offers(before: Contest?, after: Contest?) -> Bool {
+  (some(was), some(now)) = (before, after) else return true
+  not is_corrected(was.list, now.list)
+    or all_in_turn(now.list)
+    or was.list.entrants.any(it => it.status is :waiting and it.has_rejoined)
+    or not all_in_turn(was.list)
+}
+
+pub fn keeps_offers(before: Contest?, after: Contest?) -> Bool {
+  (some(was), some(now)) = (before, after) else return true
+  is_corrected(was.list, now.list) or every i, entrant in was.list.entrants {
+    entrant.status is not :offered | :accepted or now.list.entrants[i].status is not :waiting
+  }
+}
+
+fn all_in_turn(list: QualifyingList) -> Bool {
+  claim result
+    == every at in 0..list.entrants.size { places.is_in_turn(list.entrants, list.limits, at) }
+
+  are_in_turn(list, list.entrants.map(it => it.status is :offered))
+}
+
+// Whether everyone who is waiting ahead of these offers is from another school, and it's full.
+fn are_in_turn(list: QualifyingList, is_tested: [Bool]) -> Bool {
+  proved require is_tested.size == list.entrants.size
+  proved require every at, entrant in list.entrants {
+    not is_tested[at] or entrant.status is :offered
+  }
+
+  claim result == every at in 0..list.entrants.size {
+    not is_tested[at] or places.is_in_turn(list.entrants, list.limits, at)
+  }
+
+  entrants = list.entrants
+  if not is_tested.has(true) { return true }
+  is_best = List.filled_by(entrants.size, at => places.is_school_best(entrants, at))
+  every passed in 0..entrants.size {
+    entrants[passed].status is not :waiting or is_passed_fairly(list, passed, is_tested, is_best)
+  }
+}
+
+fn is_passed_fairly(list: QualifyingList, passed: Int, is_tested: [Bool], is_best: [Bool]) -> Bool {
+  proved require is_tested.size == is_best.size == list.entrants.size
+  proved require 0 <= passed < list.entrants.size and list.entrants[passed].status is :waiting
+  proved require every at, entrant in list.entrants {
+    is_best[at] == places.is_school_best(list.entrants, at)
+      and (not is_tested[at] or entrant.status is :offered)
+  }
+
+  claim result == every chosen in 0..list.entrants.size {
+    not is_tested[chosen] or not places.overtakes(list.entrants, list.limits, chosen, passed)
+  }
+
+  school = list.entrants[passed].school
+  is_full = places.held_by(list.entrants, school) >= list.limits.per_school
+  every chosen in 0..list.entrants.size {
+    not is_tested[chosen]
+      or (if is_best[chosen] == is_best[passed] { chosen <= passed } else { is_best[chosen] })
+      or (is_full and list.entrants[chosen].school != school)
+  }
 }
 
 fn lists(contest: Contest?, entrant: Entrant) -> Bool {

@@ -74,6 +74,27 @@ pub State is saved_state.Stored {
       tx.keeps_rule("a coach takes nothing from another school's students", others_stay)
     proved require kept_others_stay
 
+    in_turn = contests.all_changes(before.contests, (_, was, now) => {
+      contest_rules.makes_offers_in_turn(was, now)
+    })
+
+    kept_in_turn = tx.keeps_rule("a place goes to the first eligible student in line", in_turn)
+    proved require kept_in_turn
+
+    afresh = contests.all_changes(before.contests, (_, was, now) => {
+      contest_rules.corrects_offers(was, now)
+    })
+
+    kept_afresh = tx.keeps_rule("a correction puts the offers in order", afresh)
+    proved require kept_afresh
+
+    offers_stay = contests.all_changes(before.contests, (_, was, now) => {
+      contest_rules.keeps_offers(was, now)
+    })
+
+    kept_offers_stay = tx.keeps_rule("only a correction takes an offer back", offers_stay)
+    proved require kept_offers_stay
+
     final_stays = contests.all_changes(before.contests, (_, was, now) => {
       contest_rules.keeps_final_list(was, now)
     })

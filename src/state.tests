@@ -1,7 +1,7 @@
 // These tests break each rule in `State.rules` on purpose. The mutations never do, so nothing else
 // would notice if a rule were weakened or removed.
 
-import ../share/places { Entrant, Limits, Status }
+import ../share/places { Entrant, Limits, PlaceCount, Status }
 import ../share/qualifying { list_of }
 
 // A contest with two places, in which Oak Ridge's student beat Lakeside's.
@@ -148,4 +148,58 @@ test "a final list doesn't change until it's reopened" {
   expect refusal("cora", was, Contest { ..was, stage: :open }) is none
   expect refusal("ann", was, contest(:final, :declined, :declined))
     == "a final list doesn't change until it's reopened"
+}
+
+// ## The order of offers
+
+// A word for each student, with their school, id and status. So "o1! l2" has Oak Ridge's student 1
+// holding an offer, and Lakeside's student 2 waiting. A + has accepted, a - has declined, and a *
+// is waiting after being put back in line.
+fn lined_up(words: Str, total: PlaceCount, per_school: PlaceCount) -> Contest {
+  entrants = words.words().list().map(word => Entrant {
+    id: word[1..2].to_int() else panic("no id"),
+    school: if word[0] == 'o' { "oak" } else { "lake" },
+    status: match word[2..] {
+      "!" => :offered
+      "+" => :accepted
+      "-" => :declined
+      else => :waiting
+    },
+    has_rejoined: word[2..] == "*",
+  })
+
+  Contest {
+    ..contest(:open, :offered, :offered),
+    list: list_of(Limits { places: total, per_school }, entrants),
+  }
+}
+
+test "a place goes to the first eligible student in line" {
+  (was, right, wrong, total, per_school) = each(
+    // by rank, within a school and across schools
+    ("o1! o2 o3", "o1- o2! o3", "o1- o2 o3!", 1, 1),
+    ("o1! l2! l3 o4", "o1- l2! l3! o4", "o1- l2! l3 o4!", 2, 2),
+    // A full school is passed over, but a teammate isn't.
+    ("o1! l2! l3 o4 o5", "o1- l2! l3 o4! o5", "o1- l2! l3 o4 o5!", 2, 1),
+    // A school's best finisher comes first.
+    ("o1! o2 l3", "o1- o2 l3!", "o1- o2! l3", 1, 2),
+  )
+
+  before = lined_up(was, total, per_school)
+  expect refusal("ann", before, lined_up(right, total, per_school)) is none
+  expect refusal("ann", before, lined_up(wrong, total, per_school))
+    == "a place goes to the first eligible student in line"
+}
+
+test "a correction puts the offers in order" {
+  (rule, was) = ("a correction puts the offers in order", lined_up("o1! o2! o3", 2, 2))
+  expect refusal("cora", was, lined_up("o1! o3! o2", 2, 2)) is none
+  expect refusal("cora", was, lined_up("o1! o3 o2!", 2, 2)) == rule
+  expect refusal("cora", was, lined_up("o1 o2! o3", 1, 2)) == rule
+  expect refusal("cora", lined_up("o1* o2!", 1, 1), lined_up("o1* o2! o3", 1, 1)) is none
+}
+
+test "only a correction takes an offer back" {
+  expect refusal(each("ann", "cora"), lined_up("o1 o2!", 1, 1), lined_up("o1! o2", 1, 1))
+    == "only a correction takes an offer back"
 }
