@@ -31,6 +31,8 @@ The list
   accepted.
 - While a student is listed for their school, only their own coach can put them back in line after a
   refusal, or after their offer was passed on.
+- Every offer that's out has a deadline, which doesn't change while the offer stands. Only a
+  coordinator can pass an offer on, and only once it's overdue.
 - A final list doesn't change until a coordinator reopens it.
 - The history is never edited.
 

@@ -46,11 +46,14 @@ export mutation pass_on(
   at = position_of(contest, seen.value.id)
   check_open(contest)
   check_seen(db, viewer, contest_id, contest.list.entrants[at], seen)
-  if db.deadlines.get((contest_id, seen.value.id)) is some(due) and tx.now < due {
+  passed_on = after_step(contest, at, :pass_on)
+  due = db.deadlines.get((contest_id, seen.value.id))
+    else panic("every offer that's out has a deadline")
+  if tx.now < due {
     fail calls.invalid("The coach still has time to answer that offer.")
   }
 
-  history.save(edit db, edit tx, contest_id, after_step(contest, at, :pass_on), :passed_on)
+  history.save(edit db, edit tx, contest_id, passed_on, :passed_on)
 }
 
 fn check_seen(db: State, viewer: Viewer, contest_id: Str, entrant: Entrant, seen: Seen<Standing>) {

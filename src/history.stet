@@ -1,5 +1,6 @@
 // The record of what has happened to each contest since its offers were sent.
 import server/backend { Tx, User }
+import server/store
 import ../share/moves { Move }
 import ../share/places { Entrant }
 import ./access
@@ -11,8 +12,10 @@ import ./state { Action, Contest, Event, State }
 // a deadline, and the coaches are told.
 pub fn save(edit db: State, edit tx: Tx, id: Str, contest: Contest, action: Action) {
   if contest.stage is not :draft {
-    moved = moves.between(as_coaches_saw_it(db, id), contest.list.entrants)
-    set_deadlines(edit db, id, moved, due: tx.now + 24h * contest.details.days_to_answer)
+    shown = as_coaches_saw_it(db, id)
+    due = tx.now + 24h * contest.details.days_to_answer
+    set_deadlines(edit db.deadlines, id, shown, contest.list.entrants, due)
+    moved = moves.between(shown, contest.list.entrants)
     news_mail.tell_schools(db, edit tx, id, schools_to_tell(contest, action, moved))
     event = Event { at: tx.now, by: tx.user_id, action, moves: moved }
     db.history.insert((id, db.history.count_under(id)), event)
@@ -21,13 +24,43 @@ pub fn save(edit db: State, edit tx: Tx, id: Str, contest: Contest, action: Acti
   db.contests.put(id, contest)
 }
 
-fn set_deadlines(edit db: State, id: Str, moved: [Move], due: Moment) {
-  for move in moved {
-    if move.now == :offered {
-      db.deadlines.put((id, move.id), due)
-    } else {
-      db.deadlines.remove((id, move.id))
+fn set_deadlines(
+  edit deadlines: store.Table<(Text, Int), Moment>,
+  id: Str,
+  before: [Entrant],
+  after: [Entrant],
+  due: Moment,
+) {
+  proved require places.has_unique_ids(before) and places.has_unique_ids(after)
+  claim every key: (Text, Int) {
+    key.0 == id or deadlines.row(key) == (old deadlines).row(key)
+  }
+
+  claim every offer in after {
+    if offer.status is :offered {
+      deadlines.row((id, offer.id))
+        == if before.has(offer) { (old deadlines).row((id, offer.id)) } else { some(due) }
     }
+  }
+
+  for offer in before {
+    invariant every kept in after {
+      if before.has(kept) { deadlines.row((id, kept.id)) == (old deadlines).row((id, kept.id)) }
+    }
+
+    if offer.status is :offered and not after.has(offer) { deadlines.remove((id, offer.id)) }
+  }
+
+  for at, offer in after {
+    invariant every kept in after {
+      if before.has(kept) { deadlines.row((id, kept.id)) == (old deadlines).row((id, kept.id)) }
+    }
+
+    invariant every i in 0..at {
+      if after[i].status is :offered and not before.has(after[i]) { deadlines.row((id, after[i].id)) == due }
+    }
+
+    if offer.status is :offered and not before.has(offer) { deadlines.put((id, offer.id), due) }
   }
 }
 

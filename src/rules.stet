@@ -11,7 +11,7 @@ pub State is saved_state.Stored {
   // nothing is saved. Each `proved require` also has `stet prove` show that no mutation can break
   // that rule. state.tests breaks each one on purpose.
   fn rules(before: State, after: State, edit tx: saved_state.Tx) {
-    State { names, schools, coaches, contests, students, deadlines: _, history } = after
+    State { names, schools, coaches, contests, students, deadlines, history } = after
     is_coordinator = tx.role >= Role.coordinator.rank()
 
     only_own_name = names.all_changes(before.names, (member_id, _, _) => member_id == tx.user_id)
@@ -95,6 +95,29 @@ pub State is saved_state.Stored {
     kept_offers_stay = tx.keeps_rule("only a correction takes an offer back", offers_stay)
     proved require kept_offers_stay
 
+    full_time = contests.all_changes(before.contests, (id, was, now) => {
+      deadline_rules.gives_full_time(id, was, now, deadlines, tx.now)
+    })
+
+    kept_full_time = tx.keeps_rule("a new offer gets the contest's days to answer", full_time)
+    proved require kept_full_time
+
+    deadlines_stay = deadlines.all_changes(before.deadlines, (key, _, _) => {
+      offer = deadline_rules.offer_for(before, key)
+      offer is none or offer != deadline_rules.offer_for(after, key)
+    })
+
+    kept_deadlines_stay = tx.keeps_rule("an offer that stands keeps its deadline", deadlines_stay)
+    proved require kept_deadlines_stay
+
+    only_overdue = contests.all_changes(before.contests, (id, was, now) => {
+      deadline_rules.passes_on_overdue(id, was, now, before.deadlines, is_coordinator, tx.now)
+    })
+
+    kept_only_overdue =
+      tx.keeps_rule("only a coordinator can pass on an offer, once it's overdue", only_overdue)
+    proved require kept_only_overdue
+
     final_stays = contests.all_changes(before.contests, (_, was, now) => {
       contest_rules.keeps_final_list(was, now)
     })
@@ -108,7 +131,7 @@ pub State is saved_state.Stored {
   }
 
   fn invariants(before: State, after: State, edit checks: saved_state.Checks) {
-    State { schools, coaches, contests, .. } = after
+    State { schools, coaches, contests, deadlines, .. } = after
     has_school = coaches.all_new_values(before.coaches, id => copy id, id => schools.has(id))
     checks.guard_rule("a coach's school exists", has_school)
 
@@ -125,5 +148,13 @@ pub State is saved_state.Stored {
     })
 
     checks.guard_rule("a school that's in use isn't removed", is_unused)
+
+    // `rules` stops a deadline from being removed while its offer stands.
+    has_deadlines = contests.all_changes(before.contests, (id, was, now) => {
+      deadline_rules.has_deadlines(id, was, now, before.deadlines, deadlines)
+    })
+
+    kept_has_deadlines = checks.keeps_rule("every offer that's out has a deadline", has_deadlines)
+    proved require kept_has_deadlines
   }
 }

@@ -12,6 +12,7 @@ import ../share/places { Limits }
 import ../share/qualifying { QualifyingList }
 import ../share/setup { Details, StudentName }
 import ./contest_rules
+import ./deadline_rules
 import ./roles { Role }
 
 // A form shows the message that follows each `where`.

@@ -23,13 +23,21 @@ fn is_allowed(user_id: Str, make_edit: fn(edit State)) -> Bool {
 }
 
 fn broken_rule(user_id: Str, saved: Contest, make_edit: fn(edit State)) -> Text? {
-  role = if user_id == "cora" { Role.coordinator } else { Role.coach }
+  broken_between(user_id, district_with(saved), make_edit)
+}
+
+fn district_with(saved: Contest) -> State {
   var before = State {}
   before.schools.insert("oak", School { name: "Oak Ridge" })
   before.schools.insert("lake", School { name: "Lakeside" })
-  before.contests.insert("8", saved)
+  put_contest(edit before, saved, due: Moment.epoch())
   before.history.insert(("8", 0), sending)
   before.coaches.insert("ann", "oak")
+  before
+}
+
+fn broken_between(user_id: Str, before: State, make_edit: fn(edit State)) -> Text? {
+  role = if user_id == "cora" { Role.coordinator } else { Role.coach }
   var after = copy before, tx = saved_state.fake_tx(user_id, Moment.epoch(), role.rank())
   make_edit(edit after)
   saved_state.run_rules(before, after, edit tx)
@@ -37,7 +45,20 @@ fn broken_rule(user_id: Str, saved: Contest, make_edit: fn(edit State)) -> Text?
 }
 
 fn refusal(user_id: Str, was: Contest, now: Contest) -> Text? {
-  broken_rule(user_id, was, db => db.contests.put("8", now))
+  broken_rule(user_id, was, db => put_contest(edit db, now))
+}
+
+// Saves the contest with the rows that go with it, so that a test breaks just the rule that it's
+// about. Each change is made at the epoch, when the first offers have just become overdue.
+fn put_contest(edit db: State, saved: Contest, due: Moment = Moment.epoch() + 120h) {
+  shown = db.contests.get("8")?.list.entrants else []
+  for entrant in saved.list.entrants {
+    if entrant.status is :offered and not shown.has(entrant) {
+      db.deadlines.put(("8", entrant.id), due)
+    }
+  }
+
+  db.contests.put("8", saved)
 }
 
 test "only a coordinator can name someone else" {
@@ -80,7 +101,7 @@ test "a student's school exists" {
       never
     }
 
-    db.contests.put("8", moved)
+    put_contest(edit db, moved)
   })
 
   expect not is_allowed("cora", db => db.schools.remove("lake"))
@@ -153,8 +174,8 @@ test "a final list doesn't change until it's reopened" {
 // ## The order of offers
 
 // A word for each student, with their school, id and status. So "o1! l2" has Oak Ridge's student 1
-// holding an offer, and Lakeside's student 2 waiting. A + has accepted, a - has declined, and a *
-// is waiting after being put back in line.
+// holding an offer, and Lakeside's student 2 waiting. A + has accepted, a - has declined, a ~ has
+// been passed on, and a * is waiting after being put back in line.
 fn lined_up(words: Str, total: PlaceCount, per_school: PlaceCount) -> Contest {
   entrants = words.words().list().map(word => Entrant {
     id: word[1..2].to_int() else panic("no id"),
@@ -163,6 +184,7 @@ fn lined_up(words: Str, total: PlaceCount, per_school: PlaceCount) -> Contest {
       "!" => :offered
       "+" => :accepted
       "-" => :declined
+      "~" => :lapsed
       else => :waiting
     },
     has_rejoined: word[2..] == "*",
@@ -202,4 +224,54 @@ test "a correction puts the offers in order" {
 test "only a correction takes an offer back" {
   expect refusal(each("ann", "cora"), lined_up("o1 o2!", 1, 1), lined_up("o1! o2", 1, 1))
     == "only a correction takes an offer back"
+}
+
+// ## Deadlines
+
+test "a new offer gets the contest's days to answer" {
+  (was, now) = (lined_up("o1! o2", 1, 1), lined_up("o1- o2!", 1, 1))
+  rule = "a new offer gets the contest's days to answer"
+  expect refusal("ann", was, now) is none
+  expect broken_rule("ann", was, db => db.contests.put("8", now)) == rule
+  due = Moment.epoch() + each(119h, 121h)
+  expect broken_rule("ann", was, db => put_contest(edit db, now, due)) == rule
+}
+
+test "sending a draft's offers gives them deadlines" {
+  (was, now) = (contest(:draft, :offered, :offered), contest(:open, :offered, :offered))
+  expect refusal("cora", was, now) == "a new offer gets the contest's days to answer"
+}
+
+test "an offer that stands keeps its deadline" {
+  (was, rule) = (contest(:open, :offered, :accepted), "an offer that stands keeps its deadline")
+  expect broken_rule("cora", was, db => db.deadlines.put(("8", 1), Moment.epoch() + 1h)) == rule
+  expect broken_rule("cora", was, db => db.deadlines.remove(("8", 1))) == rule
+}
+
+test "only a coordinator can pass on an offer, once it's overdue" {
+  rule = "only a coordinator can pass on an offer, once it's overdue"
+  (was, now) = (contest(:open, :offered, :offered), contest(:open, :lapsed, :offered))
+  expect refusal("cora", was, now) is none
+  expect refusal("ann", was, now) == rule
+  expect refusal("cora", lined_up("o1! o2", 1, 1), lined_up("o1! o2~", 1, 1)) == rule
+
+  var before = district_with(was)
+  if each(true, false) {
+    before.deadlines.put(("8", 1), Moment.epoch() + 1ms)
+  } else {
+    before.deadlines.remove(("8", 1))
+  }
+
+  expect broken_between("cora", before, db => put_contest(edit db, now)) == rule
+}
+
+// No change can break this without breaking a rule above, so it's tested as a start would test it.
+test "every offer that's out has a deadline" {
+  (stage, empty) = (each(Stage.draft, Stage.open), State {})
+  saved = contest(stage, :offered, :offered)
+  var db = district_with(saved)
+  expect deadline_rules.has_deadlines("8", none, saved, empty.deadlines, db.deadlines)
+  db.deadlines.remove(("8", 2))
+  expect deadline_rules.has_deadlines("8", none, saved, empty.deadlines, db.deadlines)
+    == (stage is :draft)
 }
