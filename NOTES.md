@@ -34,6 +34,7 @@ The list
 - Every offer that's out has a deadline, which doesn't change while the offer stands. Only a
   coordinator can pass an offer on, and only once it's overdue.
 - A final list doesn't change until a coordinator reopens it.
+- No two students in a contest share an id, and each one's name is filed under their own school.
 - The history is never edited.
 
 Who may see and do what

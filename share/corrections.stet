@@ -14,6 +14,9 @@ pub fn apply(
   wanted: Setup,
   schools: Map<Text, Text>,
 ) -> QualifyingList fails Refusal {
+  // The list has just the students that were asked for, in that order, under those limits.
+  claim if succeeds and is_list_of(list, saved) { is_list_of(result, wanted) }
+
   check_finishers(wanted.finishers, schools)
   check_not_retyped(list.entrants, saved.finishers, wanted.finishers)
 
@@ -24,6 +27,14 @@ pub fn apply(
   list.corrected(order, wanted.limits) catch conflict {
     fail Refusal { message: explain(conflict, saved.finishers, schools) }
   }
+}
+
+pub spec fn is_list_of(list: QualifyingList, entered: Setup) -> Bool {
+  list.limits == entered.limits
+    and list.entrants.size == entered.finishers.size
+    and every at, finisher in entered.finishers {
+      list.entrants[at].id == finisher.id and list.entrants[at].school == finisher.school
+    }
 }
 
 fn check_finishers(finishers: [Finisher], schools: Map<Text, Text>) {

@@ -10,7 +10,7 @@ import ../share/setup { Details, Finisher, Setup }
 import ./access { Viewer }
 import ./history
 import ./schools
-import ./state { Contest, Stage, State }
+import ./state { Contest, Stage, State, Students }
 
 // A contest as its editor needs it.
 pub data Editable { setup: Setup, stage: Stage, list: QualifyingList }
@@ -72,20 +72,26 @@ export mutation save(
   contest = Contest { details: wanted.details, stage: saved.stage, list }
 
   // Once the offers are out, the history needs the names of students who have been removed.
-  if saved.stage is :draft { remove_names(edit db, id) }
-  save_names(edit db, id, wanted.finishers)
+  if saved.stage is :draft { remove_names(edit db.students, id) }
+  save_names(edit db.students, id, wanted.finishers)
   history.save(edit db, edit tx, id, contest, :corrected(wanted.limits))
   setup_of(db, viewer, id, contest)
 }
 
-fn save_names(edit db: State, id: Str, finishers: [Finisher]) {
+fn save_names(edit students: Students, id: Str, finishers: [Finisher]) {
+  proved require places.has_unique_ids(setup.as_entrants(finishers))
+  claim every key: (Text, Int) { key.0 == id or students.row(key) == (old students).row(key) }
+  claim every finisher in finishers { students.row((id, finisher.id))?.owner == finisher.school }
+
   for finisher in finishers {
-    db.students.put((id, finisher.id), Private(finisher.school, unicode.trim(finisher.name)))
+    students.put((id, finisher.id), Private(finisher.school, unicode.trim(finisher.name)))
   }
 }
 
-fn remove_names(edit db: State, id: Str) {
-  for key in db.students.all().under(id).keys() { db.students.remove(key) }
+fn remove_names(edit students: Students, id: Str) {
+  claim every key: (Text, Int) { key.0 == id or students.row(key) == (old students).row(key) }
+
+  for key in students.all().under(id).keys() { students.remove(key) }
 }
 
 export mutation delete(staff: Staff, edit db: State, id: Text, seen: Seen<QualifyingList>) {
@@ -96,5 +102,5 @@ export mutation delete(staff: Staff, edit db: State, id: Text, seen: Seen<Qualif
 
   seen.check_unchanged(contest.list)
   db.contests.remove(id)
-  remove_names(edit db, id)
+  remove_names(edit db.students, id)
 }

@@ -1,10 +1,7 @@
 // How offers and their deadlines agree, for `State.rules` and `State.invariants`. Each rule is
 // about one contest, or one row of `deadlines`.
-import server/store
 import ../share/places { Entrant }
-import ./state { Contest, State }
-
-type Deadlines = store.Table<(Text, Int), Moment>
+import ./state { Contest, Deadlines, State }
 
 // Whether each offer that's out has a deadline. A proof starts from any rows at all, so this lets
 // off an offer that already had none. A start tests every row, so there isn't one.

@@ -1,12 +1,11 @@
 // The record of what has happened to each contest since its offers were sent.
 import server/backend { Tx, User }
-import server/store
 import ../share/moves { Move }
 import ../share/places { Entrant }
 import ./access
 import ./account
 import ./news_mail
-import ./state { Action, Contest, Event, State }
+import ./state { Action, Contest, Deadlines, Event, State }
 
 // Every change to a saved contest goes through here, so that it's recorded, each new offer gets
 // a deadline, and the coaches are told.
@@ -25,7 +24,7 @@ pub fn save(edit db: State, edit tx: Tx, id: Str, contest: Contest, action: Acti
 }
 
 fn set_deadlines(
-  edit deadlines: store.Table<(Text, Int), Moment>,
+  edit deadlines: Deadlines,
   id: Str,
   before: [Entrant],
   after: [Entrant],

@@ -131,7 +131,7 @@ pub State is saved_state.Stored {
   }
 
   fn invariants(before: State, after: State, edit checks: saved_state.Checks) {
-    State { schools, coaches, contests, deadlines, .. } = after
+    State { schools, coaches, contests, students, deadlines, .. } = after
     has_school = coaches.all_new_values(before.coaches, id => copy id, id => schools.has(id))
     checks.guard_rule("a coach's school exists", has_school)
 
@@ -148,6 +148,14 @@ pub State is saved_state.Stored {
     })
 
     checks.guard_rule("a school that's in use isn't removed", is_unused)
+
+    are_filed = contests.all_changes(before.contests, (id, was, now) => {
+      name_rules.files_names(id, was, now, before.students, students)
+    }) and students.all_changes(before.students, (key, _, _) => name_rules.files_name(after, key))
+
+    kept_are_filed =
+      checks.keeps_rule("a student's name is filed under their own school", are_filed)
+    proved require kept_are_filed
 
     // `rules` stops a deadline from being removed while its offer stands.
     has_deadlines = contests.all_changes(before.contests, (id, was, now) => {

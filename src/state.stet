@@ -13,6 +13,7 @@ import ../share/qualifying { QualifyingList }
 import ../share/setup { Details, StudentName }
 import ./contest_rules
 import ./deadline_rules
+import ./name_rules
 import ./roles { Role }
 
 // A form shows the message that follows each `where`.
@@ -60,6 +61,9 @@ pub type Action = sent | answered | passed_on | corrected(Limits) | finalized | 
 // `by` is a user's id.
 pub data Event { at: Moment, by: Text, action: Action, moves: List<Move> }
 
+pub type Students = store.Table<(Text, Int), Private<StudentName>>
+pub type Deadlines = store.Table<(Text, Int), Moment>
+
 pub type State {
   // By user id. Show these to others, and not email addresses.
   pub names: store.Table<Text, UserName> = store.Table(),
@@ -68,9 +72,9 @@ pub type State {
   pub coaches: store.Table<Text, Text, store.InMemory, CoachIndexes> = store.Table(),
   pub contests: store.Table<Text, Contest, store.InMemory, ContestIndexes> = store.Table(),
   // By the contest's id and the entrant's. Each name's owner is the student's school.
-  pub students: store.Table<(Text, Int), Private<StudentName>> = store.Table(),
+  pub students: Students = store.Table(),
   // When an answer is due to each offer that's out, under the same keys.
-  pub deadlines: store.Table<(Text, Int), Moment> = store.Table(),
+  pub deadlines: Deadlines = store.Table(),
   // By the contest's id, and a number that counts its events from 0.
   pub history: store.Table<(Text, Int), Event> = store.Table(),
 }

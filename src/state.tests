@@ -53,6 +53,7 @@ fn refusal(user_id: Str, was: Contest, now: Contest) -> Text? {
 fn put_contest(edit db: State, saved: Contest, due: Moment = Moment.epoch() + 120h) {
   shown = db.contests.get("8")?.list.entrants else []
   for entrant in saved.list.entrants {
+    db.students.put(("8", entrant.id), Private(entrant.school, "Student {entrant.id}"))
     if entrant.status is :offered and not shown.has(entrant) {
       db.deadlines.put(("8", entrant.id), due)
     }
@@ -85,7 +86,7 @@ test "a coach's school exists" {
 
 test "only a coordinator can change a contest's results" {
   user_id = each("ann", "cora")
-  draft = contest(:draft, :offered, :offered)
+  draft = Contest { ..lined_up("", 1, 1), stage: :draft }
   expect is_allowed(user_id, db => db.contests.put("new", draft)) == (user_id == "cora")
   expect is_allowed(user_id, db => db.students.put(("new", 1), Private("oak", "Ada")))
     == (user_id == "cora")
@@ -274,4 +275,19 @@ test "every offer that's out has a deadline" {
   db.deadlines.remove(("8", 2))
   expect deadline_rules.has_deadlines("8", none, saved, empty.deadlines, db.deadlines)
     == (stage is :draft)
+}
+
+// ## Names
+
+test "a student's name is filed under their own school" {
+  rule = "a student's name is filed under their own school"
+  was = contest(:draft, :offered, :offered)
+  expect broken_rule("cora", was, db => db.students.put(("8", 1), Private("oak", "Ada"))) is none
+  expect broken_rule("cora", was, db => db.students.put(("8", 1), Private("lake", "Ada"))) == rule
+  expect broken_rule("cora", was, db => db.students.remove(("8", 1))) == rule
+
+  // One student changes schools, or another is added, and the names stay as they were.
+  now = Contest { ..lined_up(each("l1! l2", "o1! l2! l3"), 2, 1), stage: :draft }
+  expect refusal("cora", was, now) is none
+  expect broken_rule("cora", was, db => db.contests.put("8", now)) == rule
 }
