@@ -35,7 +35,7 @@ The list
   coordinator can pass an offer on, and only once it's overdue.
 - A final list doesn't change until a coordinator reopens it.
 - No two students in a contest share an id, and each one's name is filed under their own school.
-- The history is never edited.
+- The history is never edited. Once the offers are sent, it has each change to a student's name.
 
 Who may see and do what
 - **A visitor** can sign in or join, and sees nothing else.
@@ -62,6 +62,7 @@ Who may see and do what
   a limit below what has been accepted.
 - Editing a name keeps that student's status. Retyping one student's name into another's row is
   refused once either has an answer.
+- The history shows a new name only to someone who may see both it and the old one.
 - A list can be made final only when no offer is waiting for an answer. Only a draft can be deleted.
 - A contest has up to 1,000 students, and two from one school can't have the same name.
 - Schools' names are unique, ignoring case. One that has a coach, or a student in any contest, can't

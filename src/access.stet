@@ -2,7 +2,7 @@
 // Every other export gets its rows from these functions, and doesn't test the user itself.
 import calls
 import server/backend { Staff, Tx, User }
-import server/private_rows
+import server/private_rows { Private }
 import ../share/setup { StudentName }
 import ./roles { Role }
 import ./state { Contest, Stage, State }
@@ -50,7 +50,12 @@ pub fn student_name(db: State, asker: Viewer, contest_id: Str, id: Int) -> Stude
     db.students.row((contest_id, id)) is some(row) and asker.school_id == row.owner
   }
 
-  stored = try db.students.get((contest_id, id))
+  read_name(asker, try db.students.get((contest_id, id)))
+}
+
+pub fn read_name(asker: Viewer, stored: Private<StudentName>) -> StudentName? {
+  claim (result is not none) == (asker.is_coordinator or asker.school_id == stored.owner)
+
   if not asker.is_coordinator and asker.school_id != stored.owner { return none }
   copy stored.read(private_rows.read_as(stored.owner))
 }

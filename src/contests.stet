@@ -6,11 +6,11 @@ import server/private_rows { Private }
 import ../share/corrections
 import ../share/places { Limits }
 import ../share/qualifying { QualifyingList }
-import ../share/setup { Details, Finisher, Setup }
+import ../share/setup { Details, Finisher, Setup, StudentName }
 import ./access { Viewer }
 import ./history
 import ./schools
-import ./state { Contest, Stage, State, Students }
+import ./state { Contest, Rename, Stage, State, Students }
 
 // A contest as its editor needs it.
 pub data Editable { setup: Setup, stage: Stage, list: QualifyingList }
@@ -73,19 +73,32 @@ export mutation save(
 
   // Once the offers are out, the history needs the names of students who have been removed.
   if saved.stage is :draft { remove_names(edit db.students, id) }
-  save_names(edit db.students, id, wanted.finishers)
-  history.save(edit db, edit tx, id, contest, :corrected(wanted.limits))
+  renames = save_names(edit db.students, id, wanted.finishers)
+  history.save(edit db, edit tx, id, contest, :corrected(wanted.limits), renames)
   setup_of(db, viewer, id, contest)
 }
 
-fn save_names(edit students: Students, id: Str, finishers: [Finisher]) {
+fn save_names(edit students: Students, id: Str, finishers: [Finisher]) -> List<Rename> {
   proved require places.has_unique_ids(setup.as_entrants(finishers))
   claim every key: (Text, Int) { key.0 == id or students.row(key) == (old students).row(key) }
   claim every finisher in finishers { students.row((id, finisher.id))?.owner == finisher.school }
-
-  for finisher in finishers {
-    students.put((id, finisher.id), Private(finisher.school, unicode.trim(finisher.name)))
+  claim every student_id: Int {
+    if (old students).row((id, student_id)) is some(was) {
+      students.row((id, student_id)) is some(now) and (now == was or result.has(Rename { id: student_id, was, now }))
+    }
   }
+
+  var renames = List<Rename>()
+  for finisher in finishers {
+    now = Private<StudentName>(finisher.school, unicode.trim(finisher.name))
+    if students.get((id, finisher.id)) is some(was) and was != now {
+      renames.push(Rename { id: finisher.id, was, now })
+    }
+
+    students.put((id, finisher.id), now)
+  }
+
+  renames
 }
 
 fn remove_names(edit students: Students, id: Str) {

@@ -2,21 +2,28 @@
 import server/backend { Tx, User }
 import ../share/moves { Move }
 import ../share/places { Entrant }
-import ./access
+import ./access { Viewer }
 import ./account
 import ./news_mail
-import ./state { Action, Contest, Deadlines, Event, State }
+import ./state { Action, Contest, Deadlines, Event, Rename, State }
 
 // Every change to a saved contest goes through here, so that it's recorded, each new offer gets
 // a deadline, and the coaches are told.
-pub fn save(edit db: State, edit tx: Tx, id: Str, contest: Contest, action: Action) {
+pub fn save(
+  edit db: State,
+  edit tx: Tx,
+  id: Str,
+  contest: Contest,
+  action: Action,
+  renames: List<Rename> = [],
+) {
   if contest.stage is not :draft {
     shown = as_coaches_saw_it(db, id)
     due = tx.now + 24h * contest.details.days_to_answer
     set_deadlines(edit db.deadlines, id, shown, contest.list.entrants, due)
     moved = moves.between(shown, contest.list.entrants)
     news_mail.tell_schools(db, edit tx, id, schools_to_tell(contest, action, moved))
-    event = Event { at: tx.now, by: tx.user_id, action, moves: moved }
+    event = Event { at: tx.now, by: tx.user_id, action, moves: moved, renames }
     db.history.insert((id, db.history.count_under(id)), event)
   }
 
@@ -44,7 +51,9 @@ fn set_deadlines(
 
   for offer in before {
     invariant every kept in after {
-      if before.has(kept) { deadlines.row((id, kept.id)) == (old deadlines).row((id, kept.id)) }
+      if before.has(kept) {
+        deadlines.row((id, kept.id)) == (old deadlines).row((id, kept.id))
+      }
     }
 
     if offer.status is :offered and not after.has(offer) { deadlines.remove((id, offer.id)) }
@@ -52,11 +61,15 @@ fn set_deadlines(
 
   for at, offer in after {
     invariant every kept in after {
-      if before.has(kept) { deadlines.row((id, kept.id)) == (old deadlines).row((id, kept.id)) }
+      if before.has(kept) {
+        deadlines.row((id, kept.id)) == (old deadlines).row((id, kept.id))
+      }
     }
 
     invariant every i in 0..at {
-      if after[i].status is :offered and not before.has(after[i]) { deadlines.row((id, after[i].id)) == due }
+      if after[i].status is :offered and not before.has(after[i]) {
+        deadlines.row((id, after[i].id)) == due
+      }
     }
 
     if offer.status is :offered and not before.has(offer) { deadlines.put((id, offer.id), due) }
@@ -76,7 +89,16 @@ fn as_coaches_saw_it(db: State, id: Str) -> List<Entrant> {
 
 // `name` is none for another school's student.
 pub data NamedMove { move: Move, name: Text?, school: Text }
-pub data Entry { key number: Int, at: Moment, by: Text, action: Action, moves: List<NamedMove> }
+pub data NewName { was: Text, now: Text }
+
+pub data Entry {
+  key number: Int,
+  at: Moment,
+  by: Text,
+  action: Action,
+  moves: List<NamedMove>,
+  renames: List<NewName>,
+}
 
 // `next` is what to pass as `before` for the following page, if there is one.
 pub data Page { entries: List<Entry>, next: Text? }
@@ -97,7 +119,18 @@ export query page(user: User, db: State, id: Text, before: Text) -> Page {
       name: access.student_name(db, viewer, id, move.id),
       school: db.schools.get(move.school)?.name else "a former school",
     }),
+    renames: event.renames.filter_map(rename => new_name(viewer, rename)),
   })
 
   Page { entries: found.items, next: found.next }
+}
+
+// Only someone who may read both names is told, since even whether they differ is private.
+fn new_name(viewer: Viewer, rename: Rename) -> NewName? {
+  claim if result is not none and not viewer.is_coordinator {
+    viewer.school_id == rename.was.owner and viewer.school_id == rename.now.owner
+  }
+
+  (was, now) = (try access.read_name(viewer, rename.was), try access.read_name(viewer, rename.now))
+  if was == now { none } else { NewName { was, now } }
 }

@@ -1,5 +1,6 @@
 import test_tabs { css }
 import server/scenarios
+import ../share/setup { Finisher }
 import ./account { joined }
 import ./answers { answering }
 import ./contests { drafted }
@@ -30,6 +31,26 @@ test "a coach reads who did what, with only their own students named" with test_
     ]
 
     expect joined("mal").send(Server.history.page(district.id, "")) fails e and e.kind is :not_found
+  })
+}
+
+test "a new name is in the history, for coordinators and the student's own coach" with test_tabs {
+  play(() => {
+    district = opened(drafted())
+    district.correct(it => {
+      (it.finishers[0].name, it.finishers[5].name) = ("Ada Li", "Faye")
+      it.finishers[2].school = district.school("Oak Ridge")
+      it.finishers[7] = Finisher { id: 8, name: "Hugo", school: district.school("Lakeside") }
+    })
+
+    newest = district.coordinator.send(Server.history.page(district.id, "")).entries[0]
+    expect newest.renames.map(it => "{it.was} > {it.now}")
+      == ["Ada > Ada Li", "Fay > Faye", "Hal > Hugo"]
+    page: Text = "/contests/{district.id}?show=history"
+    tab = district.coach("Lakeside").open_tab(page)
+    expect tab.texts(css(".history li li")).filter(it => it.contains("renamed"))
+      == ["Ada was renamed Ada Li."]
+    expect not district.coach("Westbrook").open_tab(page).has_text(css(".history"), "renamed")
   })
 }
 

@@ -17,8 +17,8 @@ import ./people
 import ./routes
 import ./state { database }
 
-// Only access.student_name can look at a student's saved name.
-claim never uses private_rows.read_as except [access.student_name]
+// Only access.read_name can look at a student's saved name, or at one that they had before.
+claim never uses private_rows.read_as except [access.read_name]
 
 fn main() {
   system.private_file_modes()  // so that this machine's other users can't read what it saves

@@ -125,6 +125,14 @@ pub State is saved_state.Stored {
     kept_final_stays = tx.keeps_rule("a final list doesn't change until it's reopened", final_stays)
     proved require kept_final_stays
 
+    renames_show = students.all_changes(before.students, (key, _, _) => {
+      name_rules.records_rename(before, after, key)
+    })
+
+    kept_renames_show =
+      tx.keeps_rule("the history has each change to a student's name", renames_show)
+    proved require kept_renames_show
+
     only_grows = history.all_old_rows(before.history, _ => false)
     kept_only_grows = tx.keeps_rule("the history is never edited", only_grows)
     proved require kept_only_grows

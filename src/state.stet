@@ -58,8 +58,17 @@ pub ContestIndexes is store.Indexes<Text, Contest> {
 
 pub type Action = sent | answered | passed_on | corrected(Limits) | finalized | reopened
 
+// A student's saved name was replaced, or was filed under another school.
+pub data Rename { id: Int, was: Private<StudentName>, now: Private<StudentName> }
+
 // `by` is a user's id.
-pub data Event { at: Moment, by: Text, action: Action, moves: List<Move> }
+pub data Event {
+  at: Moment,
+  by: Text,
+  action: Action,
+  moves: List<Move>,
+  renames: List<Rename> = [],
+}
 
 pub type Students = store.Table<(Text, Int), Private<StudentName>>
 pub type Deadlines = store.Table<(Text, Int), Moment>

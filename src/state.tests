@@ -93,18 +93,9 @@ test "only a coordinator can change a contest's results" {
 }
 
 test "a student's school exists" {
-  expect not is_allowed("cora", db => {
-    var moved = contest(:open, :offered, :offered)
-    moved.list = moved.list.corrected(
-      [Entrant { id: 1, school: "elm" }],
-      moved.list.limits,
-    ) catch _ {
-      never
-    }
-
-    put_contest(edit db, moved)
-  })
-
+  was = contest(:draft, :offered, :offered)
+  list = was.list.corrected([Entrant { id: 1, school: "elm" }], was.list.limits)
+  expect refusal("cora", was, Contest { ..was, list }) == "a student's school exists"
   expect not is_allowed("cora", db => db.schools.remove("lake"))
 }
 
@@ -290,4 +281,24 @@ test "a student's name is filed under their own school" {
   now = Contest { ..lined_up(each("l1! l2", "o1! l2! l3"), 2, 1), stage: :draft }
   expect refusal("cora", was, now) is none
   expect broken_rule("cora", was, db => db.contests.put("8", now)) == rule
+}
+
+test "the history has each change to a student's name" {
+  rule = "the history has each change to a student's name"
+  was = contest(:open, :accepted, :offered)
+  rename = Rename { id: 1, was: Private("oak", "Student 1"), now: Private("oak", "Cam") }
+  expect broken_rule("cora", was, db => rename_first(edit db, [rename])) is none
+  expect broken_rule("cora", was, db => db.students.remove(("8", 1))) == rule
+  expect broken_rule("cora", was, db => db.students.put(("8", 1), rename.now)) == rule
+  wrong = each(
+    Rename { ..rename, id: 2 },
+    Rename { ..rename, was: rename.now },
+    Rename { ..rename, now: rename.was },
+  )
+  expect broken_rule("cora", was, db => rename_first(edit db, [wrong])) == rule
+}
+
+fn rename_first(edit db: State, renames: List<Rename>) {
+  db.students.put(("8", 1), Private("oak", "Cam"))
+  db.history.put(("8", 1), Event { ..sending, renames })
 }

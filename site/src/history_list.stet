@@ -31,6 +31,7 @@ view HistoryEntry(entry: Entry) {
     </p>
     <ul>
       for i, named in entry.moves key i { <li>"{who(named)} {wording.move(named.move)}."</li> }
+      for i, name in entry.renames key i { <li>"{name.was} was renamed {name.now}."</li> }
     </ul>
   </li>
 }
