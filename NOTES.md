@@ -16,6 +16,8 @@
 6. **A student who declined is taken out of the results, or moved to another school, and later
    entered again. Does the refusal come back?** No. They're a new entry, and may get an offer, which
    their coach can decline again. The history shows that they were taken out.
+7. **May a coordinator give an accepted row a quite different name?** Yes, since the app can't tell
+   that from a spelling, or "Cam." from a new name. The school's coach sees it in the history.
 
 ## Rules that must always hold
 The list
@@ -60,8 +62,9 @@ Who may see and do what
   offers that remain.
 - A correction is refused if it removes a student who has accepted, changes their school, or lowers
   a limit below what has been accepted.
-- Editing a name keeps that student's status. Retyping one student's name into another's row is
-  refused once either has an answer.
+- Editing a name keeps that student's status. A row can't be given a name that another row of its
+  school has, or has had since the offers were sent, once either row has an answer. Being passed on,
+  or put back in line, counts as an answer.
 - The history shows a new name only to someone who may see both it and the old one.
 - A list can be made final only when no offer is waiting for an answer. Only a draft can be deleted.
 - A contest has up to 1,000 students, and two from one school can't have the same name.

@@ -7,18 +7,28 @@ import ./setup { Finisher, Setup, max_finishers }
 
 pub data Refusal { message: Text }
 
-// `list` and `saved` are the contest as it stands. `schools` has each school's name, by its id.
+// `list` and `saved` are the contest as it stands, and `former` has the rows that have been renamed
+// or removed since its offers were sent, as they were. `schools` has each school's name, by its id.
 pub fn apply(
   list: QualifyingList,
   saved: Setup,
+  former: [Finisher],
   wanted: Setup,
   schools: Map<Text, Text>,
 ) -> QualifyingList fails Refusal {
   // The list has just the students that were asked for, in that order, under those limits.
   claim if succeeds and is_list_of(list, saved) { is_list_of(result, wanted) }
 
+  // The harm: a student gets another's answer, or loses their own, by being typed into another row.
+  claim if succeeds {
+    every now in wanted.finishers {
+      every was in saved.finishers { not is_retyped(was, now, list, saved) }
+        and every was in former { not is_retyped(was, now, list, saved) }
+    }
+  }
+
   check_finishers(wanted.finishers, schools)
-  check_not_retyped(list.entrants, saved.finishers, wanted.finishers)
+  check_not_retyped(list, saved, former, wanted.finishers)
 
   // Fixing a spelling never moves an offer.
   order = setup.as_entrants(wanted.finishers)
@@ -54,19 +64,57 @@ fn check_finishers(finishers: [Finisher], schools: Map<Text, Text>) {
   }
 }
 
-// An answer belongs to a row. So if two teammates' names were swapped by retyping them, one would
-// get the other's place.
-fn check_not_retyped(entrants: [Entrant], saved: [Finisher], wanted: [Finisher]) {
-  answered = Set.of(entrants.filter(it => it.status is not :waiting | :offered).map(it => it.id))
-  saved_ids = Map.of(saved, it => ((copy it.school, unicode.name_key(it.name)), it.id))
+// Whether `now` gives its row a name that another row has had, and one of the two has an answer.
+spec fn is_retyped(was: Finisher, now: Finisher, list: QualifyingList, saved: Setup) -> Bool {
+  was.id != now.id
+    and is_namesake(was, now)
+    and not (any it in saved.finishers { it.id == now.id and is_namesake(it, now) })
+    and any it in list.entrants {
+      (it.id == was.id or it.id == now.id)
+        and (it.status is :accepted | :declined | :lapsed or it.has_rejoined)
+    }
+}
+
+spec fn is_namesake(a: Finisher, b: Finisher) -> Bool {
+  a.school == b.school and unicode.name_key(a.name) == unicode.name_key(b.name)
+}
+
+data Row { id: Int, name_key: Text, school: Text }
+
+fn row_of(finisher: Finisher) -> Row {
+  Row { id: finisher.id, name_key: unicode.name_key(finisher.name), school: finisher.school }
+}
+
+// An answer belongs to a row. So if two teammates' names were swapped by retyping them, in one save
+// or in several, one would get the other's place.
+fn check_not_retyped(list: QualifyingList, saved: Setup, former: [Finisher], wanted: [Finisher]) {
+  claim if succeeds {
+    every now in wanted {
+      every was in saved.finishers { not is_retyped(was, now, list, saved) }
+        and every was in former { not is_retyped(was, now, list, saved) }
+    }
+  }
+
+  answered = list.entrants.filter(it => it.status is not :waiting | :offered or it.has_rejoined)
+  if answered.is_empty() { return }
+  (rows, former_rows) = (saved.finishers.map(row_of), former.map(row_of))
   for finisher in wanted {
-    saved_id = saved_ids.get((finisher.school, unicode.name_key(finisher.name))) else continue
-    if saved_id != finisher.id and (answered.has(saved_id) or answered.has(finisher.id)) {
+    row = row_of(finisher)
+    if not rows.has(row) and (clashes(row, rows, answered) or clashes(row, former_rows, answered)) {
       fail Refusal {
         message: "{finisher.name} was in another row. Move that row instead of retyping the name, so that each answer stays with its student.",
       }
     }
   }
+}
+
+fn clashes(row: Row, others: [Row], answered: [Entrant]) -> Bool {
+  others.any(other => {
+    other.name_key == row.name_key
+      and other.school == row.school
+      and other.id != row.id
+      and answered.any(it => it.id == row.id or it.id == other.id)
+  })
 }
 
 fn explain(conflict: Conflict, saved: [Finisher], schools: Map<Text, Text>) -> Text {

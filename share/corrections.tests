@@ -11,7 +11,7 @@ fn setup_for(list: QualifyingList) -> Setup {
 fn edited(list: QualifyingList, make_edit: fn(edit Setup)) -> QualifyingList {
   var wanted = setup_for(list)
   make_edit(edit wanted)
-  apply(list, setup_for(list), wanted, school_names)
+  apply(list, setup_for(list), [], wanted, school_names)
 }
 
 test "fixing a spelling doesn't hand an offer to a student who has rejoined" {
@@ -23,6 +23,12 @@ test "retyping two names can't give one student the other's answer" {
   list = new_list("aa", 1, 1)
   expect edited(list, swap_names) == list
   expect edited(stepped(list, [(1, each(:accept, :decline))]), swap_names) fails refusal
+    and refusal.message.starts_with("S2 was in another row.")
+}
+
+test "retyping two names can't give an offer to a student who has rejoined" {
+  list = stepped(new_list("aa", 1, 1), [(1, :decline), (1, :rejoin)])
+  expect edited(list, swap_names) fails refusal
     and refusal.message.starts_with("S2 was in another row.")
 }
 

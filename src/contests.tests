@@ -119,6 +119,75 @@ test "a school can't be removed until the draft that lists it is deleted" {
   })
 }
 
+// ## Names
+
+// Ada has accepted, and her teammate Cam is waiting.
+fn ada_accepted() -> District {
+  district = opened(drafted())
+  district.coach("Lakeside").send(answering(district, "Ada", :accept))
+  district
+}
+
+test "two names can't be swapped in two saves" with test_tabs {
+  play(() => {
+    district = ada_accepted()
+    district.correct(it => {
+      (it.finishers[0].name, it.finishers[2].name) = ("Tmp", "Tmp2")
+    })
+
+    expect district.correct(it => {
+      (it.finishers[0].name, it.finishers[2].name) = ("Cam", "Ada")
+    }) fails e and e.message.starts_with("Cam was in another row.")
+
+    expect district.correct(it => { it.finishers[2].name = " ADA" }) fails e
+      and e.message.contains("ADA was in another row.")
+
+    tab = district.coordinator.open_tab("/contests/{district.id}/edit")
+    tab.click("Edit finisher 1")
+    tab.type("Name of finisher 1", "Cam")
+    expect tab.has_text(css(".preview"), "Cam was in another row.")
+
+    // Each row may have its own name back.
+    district.correct(it => {
+      (it.finishers[0].name, it.finishers[2].name) = ("Ada", "Cam")
+    })
+
+    expect district.holders() == "Ada Ben Dev Eli Gia"
+  })
+}
+
+test "an accepted row can't take the name of a teammate who was removed, or moved away" {
+  play(() => {
+    district = ada_accepted()
+    if each(true, false) {
+      district.correct(it => { _ = it.finishers.remove(2) })
+    } else {
+      district.correct(it => { it.finishers[2].school = district.school("Westbrook") })
+    }
+
+    expect district.correct(it => { it.finishers[0].name = "Cam" }) fails e
+      and e.message.starts_with("Cam was in another row.")
+
+    // Cam has no answer to lose, so can be entered again. Another school's Dev is someone else.
+    cam = Finisher { id: 9, name: "Cam", school: district.school("Lakeside") }
+    district.correct(it => it.finishers.push(cam))
+    district.correct(it => { it.finishers[0].name = "Dev" })
+  })
+}
+
+test "two names that were swapped before either had an answer don't stop a later save" {
+  play(() => {
+    district = opened(drafted())
+    district.correct(it => {
+      (it.finishers[0].name, it.finishers[2].name) = ("Cam", "Ada")
+    })
+
+    district.coach("Lakeside").send(answering(district, "Cam", :accept))
+    district.correct(it => { it.limits.places = 6 })
+    expect district.holders() == "Cam Ben Dev Eli Gia Hal"
+  })
+}
+
 // ## Through the page
 
 test "a coordinator starts a contest, and types in its results" with test_tabs {
