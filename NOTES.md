@@ -35,9 +35,11 @@ The list
   refusal, or after their offer was passed on.
 - Every offer that's out has a deadline, which doesn't change while the offer stands. Only a
   coordinator can pass an offer on, and only once it's overdue.
-- A final list doesn't change until a coordinator reopens it.
+- A list that has been sent is never deleted, or made a draft again.
+- A final list doesn't change, and nor do its names, until a coordinator reopens it.
 - No two students in a contest share an id, and each one's name is filed under their own school.
-- The history is never edited. Once the offers are sent, it has each change to a student's name.
+- The history is never edited. Once the offers are sent, it says who made each change to the list
+  and when, and has each change to a student's name.
 
 Who may see and do what
 - **A visitor** can sign in or join, and sees nothing else.

@@ -121,9 +121,31 @@ pub State is saved_state.Stored {
     final_stays = contests.all_changes(before.contests, (_, was, now) => {
       contest_rules.keeps_final_list(was, now)
     })
+      and students.all_changes(before.students, (key, _, _) => {
+        before.contests.read(key.0, it => it.stage) != :final
+      })
 
     kept_final_stays = tx.keeps_rule("a final list doesn't change until it's reopened", final_stays)
     proved require kept_final_stays
+
+    in_stages = contests.all_changes(before.contests, (_, was, now) => {
+      contest_rules.follows_stages(was, now)
+    })
+
+    kept_in_stages = tx.keeps_rule(
+      "a list is sent once, and is final only when every offer is answered",
+      in_stages,
+    )
+    proved require kept_in_stages
+
+    changes_show = contests.all_changes(before.contests, (id, _, now) => {
+      next_event = (copy id, before.history.count_under(id))
+      now?.stage is none | some(:draft)
+        or history.read(next_event, it => it.by == tx.user_id and it.at == tx.now) == true
+    })
+
+    kept_changes_show = tx.keeps_rule("the history says who changed a list, and when", changes_show)
+    proved require kept_changes_show
 
     renames_show = students.all_changes(before.students, (key, _, _) => {
       name_rules.records_rename(before, after, key)

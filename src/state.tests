@@ -30,8 +30,7 @@ fn district_with(saved: Contest) -> State {
   var before = State {}
   before.schools.insert("oak", School { name: "Oak Ridge" })
   before.schools.insert("lake", School { name: "Lakeside" })
-  put_contest(edit before, saved, due: Moment.epoch())
-  before.history.insert(("8", 0), sending)
+  put_contest(edit before, "cora", saved, due: Moment.epoch())
   before.coaches.insert("ann", "oak")
   before
 }
@@ -45,12 +44,12 @@ fn broken_between(user_id: Str, before: State, make_edit: fn(edit State)) -> Tex
 }
 
 fn refusal(user_id: Str, was: Contest, now: Contest) -> Text? {
-  broken_rule(user_id, was, db => put_contest(edit db, now))
+  broken_rule(user_id, was, db => put_contest(edit db, user_id, now))
 }
 
 // Saves the contest with the rows that go with it, so that a test breaks just the rule that it's
 // about. Each change is made at the epoch, when the first offers have just become overdue.
-fn put_contest(edit db: State, saved: Contest, due: Moment = Moment.epoch() + 120h) {
+fn put_contest(edit db: State, user_id: Str, saved: Contest, due: Moment = Moment.epoch() + 120h) {
   shown = db.contests.get("8")?.list.entrants else []
   for entrant in saved.list.entrants {
     db.students.put(("8", entrant.id), Private(entrant.school, "Student {entrant.id}"))
@@ -59,6 +58,7 @@ fn put_contest(edit db: State, saved: Contest, due: Moment = Moment.epoch() + 12
     }
   }
 
+  db.history.put(("8", db.history.count_under("8")), Event { ..sending, by: user_id })
   db.contests.put("8", saved)
 }
 
@@ -100,7 +100,7 @@ test "a student's school exists" {
 }
 
 test "a coach can't change a contest's title, stage, limits or order" {
-  was = contest(:open, :offered, :offered)
+  was = contest(:open, :accepted, :accepted)
   now = each(
     Contest { ..was, details: Details { title: "Grade 9" } },
     Contest { ..was, stage: :final },
@@ -161,6 +161,29 @@ test "a final list doesn't change until it's reopened" {
   expect refusal("cora", was, Contest { ..was, stage: :open }) is none
   expect refusal("ann", was, contest(:final, :declined, :declined))
     == "a final list doesn't change until it's reopened"
+  expect broken_rule("cora", was, db => db.students.put(("8", 1), Private("oak", "Cam")))
+    == "a final list doesn't change until it's reopened"
+}
+
+test "a list is sent once, and is final only when every offer is answered" {
+  rule = "a list is sent once, and is final only when every offer is answered"
+  sent = contest(:open, :offered, :offered)
+  expect refusal("cora", sent, Contest { ..sent, stage: each(:draft, :final) }) == rule
+  expect broken_rule("cora", sent, db => db.contests.remove("8")) == rule
+  expect broken_rule("cora", sent, db => db.contests.put("new", lined_up("", 1, 1))) == rule
+  expect broken_rule("cora", Contest { ..sent, stage: :draft }, db => db.contests.remove("8"))
+    is none
+}
+
+test "the history says who changed a list, and when" {
+  rule = "the history says who changed a list, and when"
+  (was, now) = (contest(:open, :offered, :offered), contest(:open, :accepted, :offered))
+  expect broken_rule("ann", was, db => db.contests.put("8", now)) == rule
+  expect broken_rule("ann", was, db => put_contest(edit db, "cora", now)) == rule
+  expect broken_rule("ann", was, db => {
+    db.contests.put("8", now)
+    db.history.put(("8", 1), Event { ..sending, by: "ann", at: Moment.epoch() + 1s })
+  }) == rule
 }
 
 // ## The order of offers
@@ -226,7 +249,7 @@ test "a new offer gets the contest's days to answer" {
   expect refusal("ann", was, now) is none
   expect broken_rule("ann", was, db => db.contests.put("8", now)) == rule
   due = Moment.epoch() + each(119h, 121h)
-  expect broken_rule("ann", was, db => put_contest(edit db, now, due)) == rule
+  expect broken_rule("ann", was, db => put_contest(edit db, "ann", now, due)) == rule
 }
 
 test "sending a draft's offers gives them deadlines" {
@@ -254,7 +277,7 @@ test "only a coordinator can pass on an offer, once it's overdue" {
     before.deadlines.remove(("8", 1))
   }
 
-  expect broken_between("cora", before, db => put_contest(edit db, now)) == rule
+  expect broken_between("cora", before, db => put_contest(edit db, "cora", now)) == rule
 }
 
 // No change can break this without breaking a rule above, so it's tested as a start would test it.
