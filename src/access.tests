@@ -1,6 +1,6 @@
 import calls { Edit, Seen }
 import server/access_test { Customer }
-import server/scenarios { Reply, anonymous }
+import server/scenarios { Reply, TestClient, anonymous }
 import server/two_worlds
 import ./account { joined, signed_in }
 import ./answers { answering, standing_of }
@@ -30,12 +30,15 @@ test "only staff can tell what a member's email address is" with scenarios {
   set_time_limit(5m)
   two_worlds.run(play, worlds => {
     (admin, (bo, _)) = (signed_in("admin"), invited("bo"))
+    district = drafted([])
     _ = worlds.secretly_either(
       owner: admin,
       outsiders: [bo, anonymous()],
       () => admin.post_call(Server.people.invite("Ann", "ann@example.com", :coach)),
       () => admin.post_call(Server.people.invite("Ann", "amy@example.com", :coach)),
     )
+
+    try_coordinators_calls(district, [copy bo, anonymous()])
   })
 }
 
@@ -44,9 +47,10 @@ test "another school's coach can't tell what a student's name is" with scenarios
   two_worlds.run(play, worlds => {
     district = opened(drafted())
     rival = district.coach("Oak Ridge")
+    outsiders: List<TestClient> = [copy rival, joined("mal"), anonymous()]
     _ = worlds.secretly_either(
       owner: district.coordinator,
-      outsiders: [copy rival, joined("mal"), anonymous()],
+      outsiders: outsiders,
       () => rename_winner(district, "Amy"),
       () => rename_winner(district, "Ava"),
     )
@@ -55,6 +59,7 @@ test "another school's coach can't tell what a student's name is" with scenarios
     guess = Standing { ..standing_of(district, "Ben"), id: 1, name: "Amy" }
     expect rival.send(Server.answers.give(district.id, Seen.of(guess), :accept)) fails e
       and e.kind is :forbidden
+    try_coordinators_calls(district, outsiders)
   })
 }
 
@@ -62,12 +67,33 @@ test "a coach can't tell what's in a draft, even of their own students" with sce
   set_time_limit(5m)
   two_worlds.run(play, worlds => {
     district = drafted()
+    coach = district.coach("Lakeside")
     _ = worlds.secretly(
       owner: district.coordinator,
-      outsiders: [district.coach("Lakeside")],
+      outsiders: [copy coach],
       () => rename_winner(district, "Amy"),
     )
+
+    try_coordinators_calls(district, [coach])
   })
+}
+
+// two_worlds can't make up a list that these calls would take, so the scene sends them.
+fn try_coordinators_calls(district: District, outsiders: [TestClient]) {
+  (id, seen, shown) = (district.id, district.seen(), district.editable().setup)
+  var guess = copy shown
+  for edit finisher in guess.finishers { finisher.name = "Amy" }
+  for outsider in outsiders {
+    replies = [
+      outsider.post_call(Server.stages.send_offers(id, seen)),
+      outsider.post_call(Server.stages.finalize(id, seen)),
+      outsider.post_call(Server.stages.reopen(id, seen)),
+      outsider.post_call(Server.contests.save(id, seen, Edit.of(guess, guess))),
+    ]
+
+    refusal = if outsider.post_call(Server.account.my_name()).status() == 200 { 403 } else { 401 }
+    expect replies.all(reply => reply.status() == refusal)
+  }
 }
 
 fn rename_winner(district: District, name: Str) -> Reply {

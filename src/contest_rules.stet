@@ -78,11 +78,15 @@ pub fn keeps_final_list(before: Contest?, after: Contest?) -> Bool {
     or (after is some(now) and now.list == was.list and now.stage is not :draft)
 }
 
-// A draft can be deleted, and is hidden from coaches, so a list that has been sent never becomes one.
+// A draft can be deleted, and is hidden from coaches, so a list that has been sent never becomes
+// one.
 pub fn follows_stages(before: Contest?, after: Contest?) -> Bool {
   match (before?.stage, after?.stage) {
-    (none | some(:draft), none | some(:draft)) | (some(_), some(:open)) | (some(:final), some(:final)) => true
-    (some(:open), some(:final)) => after is some(now) and now.list.entrants.all(it => it.status is not :offered)
+    (none | some(:draft), none | some(:draft))
+      | (some(_), some(:open))
+      | (some(:final), some(:final)) => true
+    (some(:open), some(:final)) =>
+      after is some(now) and now.list.entrants.all(it => it.status is not :offered)
     else => false
   }
 }

@@ -109,8 +109,17 @@ const page_size = 30
 export query page(user: User, db: State, id: Text, before: Text) -> Page {
   viewer = access.viewer(db, user)
   _ = access.contest(db, viewer, id)
-  found = db.history.all().under(id).reversed().page(before, page_size, (key, event) => Entry {
-    number: key.1,
+  found = db.history.all()
+    .under(id)
+    .reversed()
+    .page(before, page_size, (key, event) => (key.1, copy event))
+  entries = found.items.map(((number, event)) => entry(db, viewer, id, number, event))
+  Page { entries, next: found.next }
+}
+
+fn entry(db: State, viewer: Viewer, id: Str, number: Int, event: Event) -> Entry {
+  Entry {
+    number,
     at: event.at,
     by: account.name_of(db, event.by),
     action: event.action,
@@ -120,9 +129,7 @@ export query page(user: User, db: State, id: Text, before: Text) -> Page {
       school: db.schools.get(move.school)?.name else "a former school",
     }),
     renames: event.renames.filter_map(rename => new_name(viewer, rename)),
-  })
-
-  Page { entries: found.items, next: found.next }
+  }
 }
 
 // Only someone who may read both names is told, since even whether they differ is private.

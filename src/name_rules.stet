@@ -5,7 +5,13 @@ import ./state { Contest, Rename, State, Students }
 
 // Whether each student has a name that's filed under their school. A proof starts from any rows at
 // all, so this lets off one that was misfiled before. A start tests every row, so there isn't one.
-pub fn files_names(id: Str, before: Contest?, after: Contest?, old_students: Students, students: Students) -> Bool {
+pub fn files_names(
+  id: Str,
+  before: Contest?,
+  after: Contest?,
+  old_students: Students,
+  students: Students,
+) -> Bool {
   now = after else return true
   now.list.entrants.all(entrant => {
     is_filed(students, id, entrant)

@@ -5,8 +5,7 @@ import ../share/qualifying { QualifyingList }
 import ../share/reasons { Reason }
 import ../share/setup { Details }
 import ./access { Viewer }
-import ./schools
-import ./state { Stage, State }
+import ./state { Coaches, Schools, Stage, State }
 
 // What has become of a contest's places. The three add up to all of them.
 pub data Tally { accepted: Int, offered: Int, unfilled: Int }
@@ -71,27 +70,33 @@ pub data Board {
 export query board(user: User, db: State, id: Text) -> Board {
   viewer = access.viewer(db, user)
   contest = access.contest(db, viewer, id)
+  standings = contest.list.entrants.map(entrant => standing(db, viewer, id, entrant))
   Board {
     id,
     details: contest.details,
     stage: contest.stage,
     list: contest.list,
     tally: tally(contest.list),
-    students: students(db, viewer, id, contest.list),
-    schools: school_totals(db, contest.list),
+    students: students(db.schools, viewer, contest.list, standings),
+    schools: school_totals(db.schools, db.coaches, contest.list),
     is_coordinator: viewer.is_coordinator,
     is_coach: viewer.school_id is not none,
   }
 }
 
-fn students(db: State, viewer: Viewer, id: Str, list: QualifyingList) -> List<Student> {
+fn students(
+  schools: Schools,
+  viewer: Viewer,
+  list: QualifyingList,
+  standings: [Standing],
+) -> List<Student> {
   why_waiting = reasons.reasons(list)
   List.filled_by(list.entrants.size, at => {
     entrant = list.entrants[at]
     Student {
-      standing: standing(db, viewer, id, entrant),
+      standing: standings[at],
       rank: at + 1,
-      school: schools.find(db, entrant.school).name,
+      school: school_name(schools, entrant.school),
       is_school_best: places.is_school_best(list.entrants, at),
       is_mine: viewer.coaches(entrant.school),
       reason: why_waiting[at],
@@ -105,20 +110,24 @@ pub fn standing(db: State, viewer: Viewer, contest_id: Str, entrant: Entrant) ->
   Standing { id: entrant.id, name, status: entrant.status, due }
 }
 
-fn school_totals(db: State, list: QualifyingList) -> List<SchoolTotal> {
+fn school_totals(schools: Schools, coaches: Coaches, list: QualifyingList) -> List<SchoolTotal> {
   var totals = List<SchoolTotal>()
   for school_id in Set.of(list.entrants.map(it => copy it.school)) {
     team = list.entrants.filter(it => it.school == school_id)
     totals.push(SchoolTotal {
-      name: schools.find(db, school_id).name,
+      name: school_name(schools, school_id),
       entered: team.size,
       accepted: count(team, :accepted),
       offered: count(team, :offered),
-      has_coach: db.coaches.count_by(it => it.school, school_id) > 0,
+      has_coach: coaches.count_by(it => it.school, school_id) > 0,
     })
   }
 
   totals
+}
+
+fn school_name(schools: Schools, id: Str) -> Text {
+  schools.get(id)?.name else panic("a student's school exists")
 }
 
 fn tally(list: QualifyingList) -> Tally {

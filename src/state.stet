@@ -70,15 +70,17 @@ pub data Event {
   renames: List<Rename> = [],
 }
 
+pub type Schools = store.Table<Text, School, store.InMemory, SchoolIndexes>
+pub type Coaches = store.Table<Text, Text, store.InMemory, CoachIndexes>
 pub type Students = store.Table<(Text, Int), Private<StudentName>>
 pub type Deadlines = store.Table<(Text, Int), Moment>
 
 pub type State {
   // By user id. Show these to others, and not email addresses.
   pub names: store.Table<Text, UserName> = store.Table(),
-  pub schools: store.Table<Text, School, store.InMemory, SchoolIndexes> = store.Table(),  // by id
+  pub schools: Schools = store.Table(),  // by id
   // The id of the school that each coach answers for, by their user id.
-  pub coaches: store.Table<Text, Text, store.InMemory, CoachIndexes> = store.Table(),
+  pub coaches: Coaches = store.Table(),
   pub contests: store.Table<Text, Contest, store.InMemory, ContestIndexes> = store.Table(),
   // By the contest's id and the entrant's. Each name's owner is the student's school.
   pub students: Students = store.Table(),

@@ -10,7 +10,9 @@ type Outcome = refused(Text) | effects(List<Text>)
 
 fn outcome(saved: Editable, wanted: Setup, all_schools: [School]) -> Outcome {
   school_names = Map.of(all_schools, it => (copy it.id, Text(it.name)))
-  list = corrections.apply(saved.list, saved.setup, saved.former, wanted, school_names) catch refusal {
+  list = corrections.apply(
+    saved.list, saved.setup, saved.former, wanted, school_names,
+  ) catch refusal {
     return :refused(refusal.message)
   }
 
