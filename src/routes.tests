@@ -1,0 +1,254 @@
+// Plays generated actions on the server and on a plain model of NOTES.md, which shares no code with
+// it. The proofs would pass a server that refused too much, and this doesn't.
+import calls { Seen }
+import server/scenarios { TestClient, kill, start, wait }
+import ../share/places { Few, Limits, Status }
+import ../share/setup { Finisher }
+import ./answers { Answer }
+import ./contests { District, drafted }
+import ./main { play }
+import ./stages { opened }
+import ./standings { Standing }
+
+with scenarios
+
+type Team = elm | oak
+type Name = ada | ben | cam | dev | eli
+
+// A u8 picks a student.
+type Action =
+  | answer(u8, Answer)
+  | pass_on(u8)
+  | wait_13_hours
+  | crash
+  | set_limits(Few, Few)
+  | swap(u8, u8)
+  | add(Name, Team)
+  | remove(u8)
+  | rename(u8, Name)
+  | change_school(u8)
+
+type Actions = List<Action> where it.size <= 30
+
+data Row {
+  id: Int,
+  name: Name,
+  team: Team,
+  status: Status = :waiting,
+  has_rejoined: Bool = false,
+  offered_at: Int = 0,
+}
+
+// `past` has each row as it has ever been.
+data Model { rows: List<Row>, total: Few, per_school: Few, past: List<Row> = [], hour: Int = 0 }
+
+fn Model.line(self) -> List<Int> {
+  var seen = Set<Team>(), bests = List<Int>(), rest = List<Int>()
+  for at, row in @rows {
+    if seen.add(row.team) { bests.push(at) } else { rest.push(at) }
+  }
+
+  bests + rest
+}
+
+fn Model.sent(self, team: Team) -> Int {
+  @rows.count(it => it.team == team and it.status is :offered | :accepted)
+}
+
+fn Model.fill(edit self, skipped_ids: [Int] = []) {
+  for at in @line() {
+    has_room = @sent(:elm) + @sent(:oak) < @total and @sent(@rows[at].team) < @per_school
+    if @rows[at].status is :waiting and has_room and not skipped_ids.has(@rows[at].id) {
+      (@rows[at].status, @rows[at].offered_at) = (:offered, @hour)
+    }
+  }
+}
+
+fn Model.held_back(self) -> List<Row> {
+  var found = List<Row>(), offers_behind = List<Team>()
+  for at in reverse @line() {
+    row = @rows[at]
+    could_swap = offers_behind.any(team => team == row.team or @sent(row.team) < @per_school)
+    if row.status is :waiting and (row.has_rejoined or could_swap) { found.push(row) }
+    if row.status is :offered { offers_behind.push(row.team) }
+  }
+
+  found
+}
+
+fn Model.has_answer(self, id: Int) -> Bool {
+  @rows.any(it => it.id == id and (it.has_rejoined or it.status is not :waiting | :offered))
+}
+
+fn Model.allows(self, wanted: Model) -> Bool {
+  accepted = @rows.filter(it => it.status is :accepted)
+  accepted.size <= wanted.total
+    and accepted.all(row => {
+      accepted.count(it => it.team == row.team) <= wanted.per_school
+        and wanted.rows.any(it => (it.id, it.team) == (row.id, row.team))
+    })
+    and wanted.rows.all(row => {
+      namesakes =
+        (@past + @rows).filter(it => (it.name, it.team) == (row.name, row.team) and it.id != row.id)
+      wanted.rows.count(it => (it.name, it.team) == (row.name, row.team)) == 1
+        and (@rows.has(row)
+          or namesakes.all(it => not @has_answer(it.id) and not @has_answer(row.id)))
+    })
+}
+
+fn Model.corrected(self, take wanted: Model) -> Model {
+  wanted.past = @past + @rows
+  for edit row in wanted.rows {
+    if row.status is :offered { row.status = :waiting }
+  }
+
+  var afresh = copy wanted
+  afresh.fill(
+    @held_back()
+      .filter(row => wanted.rows.any(it => (it.id, it.team) == (row.id, row.team)))
+      .map(it => it.id)
+  )
+  for at, row in afresh.rows {
+    had_offer = @rows.any(it => (it.id, it.team, it.status) == (row.id, row.team, :offered))
+    if had_offer and row.status is :offered { wanted.rows[at].status = :offered }
+  }
+
+  wanted.fill()
+  wanted
+}
+
+fn answered(status: Status, answer: Answer) -> Status? {
+  match answer {
+    :accept if status is :offered => :accepted
+    :decline if status is :offered | :accepted => :declined
+    :rejoin if status is :declined | :lapsed => :waiting
+    else => none
+  }
+}
+
+type Game { district: District, coaches: List<TestClient>, model: Model, next_id: Int = 100 }
+
+fn new_game() -> Game {
+  entered: List<(Name, Team)> = [
+    (:ada, :elm), (:ben, :elm), (:cam, :elm), (:dev, :oak), (:eli, :oak),
+  ]
+  draft = drafted(entered.map(((name, team)) => (Text(name.name), Text(team.name))), total: 3)
+  draft.correct(it => { it.details.days_to_answer = 1 })
+  rows =
+    List.filled_by(entered.size, at => Row { id: at + 1, name: entered[at].0, team: entered[at].1 })
+  var model = Model { rows, total: 3, per_school: 2 }
+  model.fill()
+  Game { district: opened(draft), coaches: Team.all.map(team => draft.coach(team.name)), model }
+}
+
+// Gives the position of one of the students who suit the step, or of anyone if none does.
+fn Game.choose(self, pick: u8, suits: fn(Row) -> Bool) -> Int {
+  suited = @model.line().filter(at => suits(@model.rows[at]))
+  if suited.is_empty() { pick % @model.rows.size } else { suited[pick % suited.size] }
+}
+
+fn Game.seen(self, at: Int) -> Seen<Standing> {
+  Seen.of(@district.coordinator.send(Server.standings.board(@district.id)).students[at].standing)
+}
+
+fn Game.answer(edit self, pick: u8, answer: Answer) {
+  at = @choose(pick, row => answered(row.status, answer) is not none)
+  next = answered(@model.rows[at].status, answer)
+  reply = @coaches[Int(@model.rows[at].team)].post_call(
+    Server.answers.give(@district.id, @seen(at), answer)
+  )
+  expect reply.status() == if next is none { 400 } else { 200 }
+  @model.rows[at].status = next else return
+  if answer is :rejoin { @model.rows[at].has_rejoined = true }
+  @model.fill()
+}
+
+fn Game.pass_on(edit self, pick: u8) {
+  at = @choose(pick, row => row.status is :offered)
+  is_overdue = @model.rows[at].status is :offered and @model.hour >= @model.rows[at].offered_at + 24
+  reply = @district.coordinator.post_call(Server.answers.pass_on(@district.id, @seen(at)))
+  expect reply.status() == if is_overdue { 200 } else { 400 }
+  if is_overdue { @model.rows[at].status = :lapsed }
+  @model.fill()
+}
+
+fn Game.correct(edit self, make_edit: fn(edit Model)) {
+  var wanted = copy @model
+  make_edit(edit wanted)
+  finishers = wanted.rows.map(it => Finisher {
+    id: it.id,
+    name: it.name.name,
+    school: @district.school(it.team.name),
+  })
+
+  limits = Limits { places: wanted.total, per_school: wanted.per_school }
+  if @model.allows(wanted) {
+    @district.correct(it => { (it.finishers, it.limits) = (finishers, limits) })
+    @model = @model.corrected(wanted)
+  } else {
+    expect @district.correct(it => { (it.finishers, it.limits) = (finishers, limits) }) fails e
+      and e.kind is :invalid
+  }
+}
+
+fn Game.act(edit self, action: Action) {
+  (size, id) = (@model.rows.size, @next_id)
+  @next_id += 1
+  match action {
+    :answer(pick, answer) => @answer(pick, answer)
+    :pass_on(pick) => @pass_on(pick)
+    :wait_13_hours => {
+      wait(13h)
+      @model.hour += 13
+    }
+    :crash => {
+      kill()
+      start([])
+    }
+    :set_limits(total, per_school) =>
+      @correct(it => { (it.total, it.per_school) = (total, per_school) })
+    :swap(a, b) => @correct(it => it.rows.swap(a % size, b % size))
+    :add(name, team) => @correct(it => it.rows.push(Row { id, name, team }))
+    :remove(pick) => if size > 1 {
+      @correct(it => { _ = it.rows.remove(pick % size) })
+    }
+    :rename(pick, name) => @correct(it => { it.rows[pick % size].name = name })
+    :change_school(pick) => @correct(it => {
+      was = it.rows[pick % size]
+      it.rows[pick % size] = Row {
+        id: was.id,
+        name: was.name,
+        team: if was.team is :elm { :oak } else { :elm },
+      }
+    })
+  }
+}
+
+fn play_both(actions: [Action]) {
+  play(() => {
+    var game = new_game()
+    for action in actions {
+      game.act(action)
+      board = game.district.coordinator.send(Server.standings.board(game.district.id))
+      expect board.students.map(
+        it => "{it.standing.name else "?"} {it.school} {it.standing.status.name}"
+      ) == game.model.rows.map(it => "{it.name.name} {it.team.name} {it.status.name}")
+      expect board.students.all(
+        it => (it.standing.due is not none) == (it.standing.status is :offered)
+      )
+    }
+  })
+}
+
+test "the server agrees with a plain model" (actions: Actions) {
+  set_time_limit(5m)
+  play_both(actions)
+}
+
+// Generated actions seldom begin this way.
+test "the server agrees with a plain model after a student has rejoined" (actions: Actions) {
+  set_time_limit(5m)
+  play_both(
+    [:answer(2, :decline), :answer(0, :rejoin), :answer(0, :accept), :wait_13_hours] + actions
+  )
+}
