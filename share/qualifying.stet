@@ -90,6 +90,13 @@ pub type Conflict =
 pub fn QualifyingList.corrected(self, order: [Entrant], limits: Limits) -> QualifyingList {
   proved require has_unique_ids(order)
   claim never panics
+
+  // It's refused only if it leaves out someone who has accepted, or has no room for them all.
+  claim succeeds
+    == (fits(@with_answers(order), limits) and every was in @entrants {
+      was.status is not :accepted or any it in order { it.id == was.id and it.school == was.school }
+    })
+
   claim if succeeds {
     result.limits == limits
       and result.entrants.size == order.size

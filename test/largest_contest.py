@@ -76,6 +76,16 @@ def run_contest():
     assert len(holders(contest)) == PLACES
     assert len(call("history/page", id=contest, before="")["entries"]) == 3
 
+    # The most work for one save: a student is held back, and every name changes.
+    save(contest, finishers=finishers)
+    winner = call("standings/board", id=contest)["students"][0]["standing"]
+    call("answers/give", contest_id=contest, seen=winner, answer="rejoin")
+    renamed = [{**it, "name": "𠮷" * 76 + f"{it['id']:04}"} for it in finishers]
+    before = holders(contest)
+    save(contest, finishers=renamed[:-2] + [renamed[-1], renamed[-2]])
+    assert holders(contest) == before and 1 not in before
+    assert len(call("history/page", id=contest, before="")["entries"][0]["renames"]) == STUDENTS
+
 
 settings = {"ADMIN_EMAIL": EMAIL, "ADMIN_PASSWORD": PASSWORD, "DATA": "data"}
 server = subprocess.Popen([os.environ["PROGRAM"]], env={**os.environ, **settings})
