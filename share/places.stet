@@ -65,6 +65,26 @@ pub fn is_school_best(entrants: [Entrant], at: Int) -> Bool {
   not entrants[..at].any(it => it.school == entrants[at].school)
 }
 
+// `is_school_best` for every student, in one pass.
+pub fn find_bests(entrants: [Entrant]) -> List<Bool> {
+  claim result.size == entrants.size
+  claim every at in 0..entrants.size { result[at] == is_school_best(entrants, at) }
+
+  var schools = List<Text>(), is_best = List<Bool>()
+  for at, entrant in entrants {
+    invariant is_best.size == at and every i in 0..at { is_best[i] == is_school_best(entrants, i) }
+    invariant every school: Text {
+      schools.has(school) == any i in 0..at { entrants[i].school == school }
+    }
+
+    is_new = not schools.has(entrant.school)
+    is_best.push(is_new)
+    if is_new { schools.push(entrant.school) }
+  }
+
+  is_best
+}
+
 // The order of the line for places: each school's best finisher, and then the rest, both by rank.
 pub spec fn is_ahead(entrants: [Entrant], a: Int, b: Int) -> Bool {
   require 0 <= a < entrants.size, 0 <= b < entrants.size
@@ -102,7 +122,7 @@ pub fn find_overtaken(entrants: [Entrant], limits: Limits) -> List<Bool> {
     result[passed] == any chosen in 0..entrants.size { overtakes(entrants, limits, chosen, passed) }
   }
 
-  is_best = List.filled_by(entrants.size, at => is_school_best(entrants, at))
+  is_best = find_bests(entrants)
   List.filled_by(entrants.size, passed => {
     if entrants[passed].status is not :waiting { return false }
     school = entrants[passed].school
@@ -144,6 +164,7 @@ pub fn with_offers(entrants: [Entrant], limits: Limits) -> List<Entrant> {
   claim is_filled(result, limits)
   claim skips_nobody(entrants, result, limits)
 
+  is_best = find_bests(entrants)
   var list = copy entrants
   for at in 0..entrants.size {
     // Everyone who is ahead in line has had their turn, so an offer here skips nobody.
@@ -151,7 +172,7 @@ pub fn with_offers(entrants: [Entrant], limits: Limits) -> List<Entrant> {
       if is_school_best(entrants, i) { not has_room(list, i, limits) }
     }
 
-    if is_school_best(entrants, at) and has_room(list, at, limits) { list[at].status = :offered }
+    if is_best[at] and has_room(list, at, limits) { list[at].status = :offered }
   }
 
   for at in 0..entrants.size {

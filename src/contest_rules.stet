@@ -1,8 +1,8 @@
 // How a contest may change, for `State.rules`. Each rule gets the contest before and after, or none
 // where it doesn't exist. `own_school` is the one that whoever made the change coaches.
 //
-// These only compare saved values. Of the code that makes the changes, they use just the two
-// definitions `held_by` and `is_school_best`.
+// These only compare saved values. Of the code that makes the changes, they use just the
+// definitions in places.stet of what a school holds, and of its best finisher.
 import ../share/places { Entrant }
 import ../share/qualifying { QualifyingList }
 import ./state { Contest }
@@ -137,7 +137,7 @@ fn are_in_turn(list: QualifyingList, is_tested: [Bool]) -> Bool {
 
   entrants = list.entrants
   if not is_tested.has(true) { return true }
-  is_best = List.filled_by(entrants.size, at => places.is_school_best(entrants, at))
+  is_best = places.find_bests(entrants)
   every passed in 0..entrants.size {
     entrants[passed].status is not :waiting or is_passed_fairly(list, passed, is_tested, is_best)
   }
