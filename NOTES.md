@@ -27,7 +27,7 @@ The list
   whose school is under its limit.
 - No place stays empty while an eligible student is waiting.
 - An answer never takes an offer or an accepted place from any other student.
-- A student who is put back in line takes nobody's offer, then or in a later correction.
+- A student who is put back in line takes nobody's offer, even in a correction made while they wait.
 - Only a student's own coach can give up their accepted place. A coordinator's correction can't.
 - Only a coach of a student's school can accept or decline for them, and only an offer can be
   accepted.

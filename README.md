@@ -23,37 +23,67 @@ prints each email, with its link. Admins give roles, and can demote or disable e
 
 Start reading at share/places.stet, which decides who is offered a place, and share/qualifying.stet,
 which applies answers and corrections. src/ is the server: state.stet has its data, rules.stet what
-every change must obey, and access.stet who may see what. site/ is the page.
+every change must obey, access.stet who may see what, and privacy.stet the proof that names stay
+hidden. site/ is the page.
 
 ## What's proved
 For every list:
-- Offers and acceptances together never exceed the total or a school's limit, and no place is empty
-  while an eligible student waits. A list is checked for this whenever it's made or loaded, and it's
-  proved that an answer or a correction never fails that check.
-- A free place goes to the first eligible student in line: schools' best finishers, and then the
-  rest, both by rank. An answer takes no offer or accepted place from any other student.
+- Offers and acceptances together never exceed the total or a school's limit, no place is empty
+  while an eligible student waits, and no two students share an id. A list is checked for this when
+  it's loaded, and it's proved that an answer or a correction never fails that check.
+- An answer takes no offer or accepted place from any other student.
+- A correction keeps each offer that a fresh start would make again, if those who are waiting for a
+  free place stayed out. They include everyone who was put back in line and is still waiting. That
+  it moves no offer when it only adds a last finisher from a school already listed is only tested.
+- A new order or limit is refused only if it would take away an accepted place. The editor's other
+  refusals, such as of a name that's listed twice, are only tested.
+- A row isn't given a name that another row of its school has had, once either has an answer.
+  Finding the names that rows have had is only tested. A name that's spelled differently is a new
+  one.
 - When a student is said to be waiting because their school is full, or the places have run out,
   that's so. The counts in the explanation, and its words, are only tested.
 
-For every call that the server accepts:
+For every change that the server saves, including by a mutation that's added later:
+- Each new offer goes to the first eligible student in line: schools' best finishers, and then the
+  rest, both by rank. Only a change to the order, a school or a limit takes an offer back. That puts
+  all the offers in order, if they were in order and nobody who has rejoined is waiting.
 - Only a coach of a student's school accepts or declines for them, and only an offer is accepted.
 - An accepted place stays with its row in the results until that school's coach gives it up. A
-  coordinator can still edit the row's name. That two names can't be swapped is only tested.
+  coordinator can still edit the row's name.
+- Only that school's coach puts a student back in line. This stops at the row: a coordinator can
+  remove a student who declined, or change their school, and they start afresh if they're entered
+  again.
 - A coach changes nothing about another school's students, except that one may get an offer.
+- Every offer that's out has a deadline, which is the contest's number of days after it's made, and
+  doesn't change while it stands. Only a coordinator passes an offer on, and not before then.
+- Each student has a name, which is filed under their own school.
 - Only coordinators change the schools, their coaches, and a contest's results, limits or stage.
-- A final list doesn't change until it's reopened, and no entry in the history is changed.
+- A list that has been sent is never deleted or made a draft again. It's made final only when every
+  offer is answered, and then it and its names don't change until it's reopened.
+- Once a list is sent, the history says who made each change to it and when, and has each change to
+  a student's name. No entry is changed. What an entry says of offers and answers is only tested.
 
-Just one function can read a saved student's name. It's proved to give the name only to a
-coordinator, or to a coach of the school that it's filed under. Filing it there is only tested.
+For students' names:
+- Just one function can read a saved name, or a former one. It gives the name only to a coordinator,
+  or to a coach of the school that it's filed under.
+- For anyone else, changing a student's current name makes no difference to the list of contests, a
+  contest's screen, its history, or how an answer is refused. That doesn't cover timing or email.
 
-These proofs trust Stet's own store and sign-in.
+These proofs trust Stet's own store and sign-in. They're about this build's changes, so when a new
+build starts, it checks that the saved offers have deadlines and the saved names are filed rightly.
+
+## What's checked as it runs
+The server checks all the rules on a change before it saves it, and these four aren't proved as
+well: a coach's school exists, a student's school exists, a school that's in use isn't removed, and
+only a coordinator can change another user's name.
 
 ## What's only tested
-That each button reaches the right student and step, everything on the page, pasting, deadlines,
-email, and what the history records. That no reply gives away a draft or another school's names is
-tested by playing a scene twice and comparing the replies. Other scenes cover races, screens that
-are behind, lost replies, crashes and restarts. test/largest_contest.py runs 1,000 students through
-the built server.
+That each button reaches the right student and step, everything on the page, pasting, and email.
+That the server accepts what it should is tested by playing generated answers, corrections, waits
+and crashes on it and on a plain model. That no reply gives away a draft or a former name is tested
+by playing a scene twice and comparing the replies. Other scenes cover races, screens that are
+behind, lost replies, crashes and restarts. test/largest_contest.py runs 1,000 students through the
+built server.
 
 ## Stet's parts
 The page uses the starter's look, extra/data_table, extra/sortable, icons, dialogs, menus, tabs and

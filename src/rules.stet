@@ -1,5 +1,5 @@
-// The rules that every change to the saved data has to follow. The limits on places aren't here,
-// since they're part of the type QualifyingList.
+// The rules that every change to the saved data has to follow. The limits on places and unique ids
+// aren't here, since they're part of the type QualifyingList.
 part of state
 
 pub State is saved_state.Stored {
@@ -13,6 +13,8 @@ pub State is saved_state.Stored {
   fn rules(before: State, after: State, edit tx: saved_state.Tx) {
     State { names, schools, coaches, contests, students, deadlines, history } = after
     is_coordinator = tx.role >= Role.coordinator.rank()
+
+    // ## Who may change what
 
     only_own_name = names.all_changes(before.names, (member_id, _, _) => member_id == tx.user_id)
     tx.guard_rule("only a coordinator can name someone else", only_own_name or is_coordinator)
@@ -74,6 +76,8 @@ pub State is saved_state.Stored {
       tx.keeps_rule("a coach takes nothing from another school's students", others_stay)
     proved require kept_others_stay
 
+    // ## The order of offers
+
     in_turn = contests.all_changes(before.contests, (_, was, now) => {
       contest_rules.makes_offers_in_turn(was, now)
     })
@@ -94,6 +98,8 @@ pub State is saved_state.Stored {
 
     kept_offers_stay = tx.keeps_rule("only a correction takes an offer back", offers_stay)
     proved require kept_offers_stay
+
+    // ## Deadlines
 
     full_time = contests.all_changes(before.contests, (id, was, now) => {
       deadline_rules.gives_full_time(id, was, now, deadlines, tx.now)
@@ -117,6 +123,8 @@ pub State is saved_state.Stored {
     kept_only_overdue =
       tx.keeps_rule("only a coordinator can pass on an offer, once it's overdue", only_overdue)
     proved require kept_only_overdue
+
+    // ## Stages and the history
 
     final_stays = contests.all_changes(before.contests, (_, was, now) => {
       contest_rules.keeps_final_list(was, now)
