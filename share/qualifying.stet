@@ -231,10 +231,31 @@ pub spec fn QualifyingList.holds_nobody_back(self) -> Bool {
 
 // They stay in the list, as if they had declined, so that each school has the same best finisher.
 fn set_aside(entrants: [Entrant], held_back: [Entrant]) -> List<Entrant> {
+  // The claims on `corrected` call this too, so only this claim would notice a mistake in it.
+  claim result.size == entrants.size and every at, was in entrants {
+    result[at] == Entrant { ..was, status: if held_back.has(was) { :declined } else { was.status } }
+  }
+
   entrants.map(it => if held_back.has(it) { Entrant { ..it, status: :declined } } else { copy it })
 }
 
 fn QualifyingList.with_answers(self, order: [Entrant]) -> List<Entrant> {
+  // The claims on `corrected` call this too. Nobody has an offer, and nobody gains or loses an
+  // answer.
+  claim result.size == order.size and every at, now in result {
+    now.id == order[at].id
+      and now.school == order[at].school
+      and (now.status is :waiting or (now.status is not :offered and @entrants.has(now)))
+  }
+
+  claim every was in @entrants {
+    every now in result {
+      if now.id == was.id and now.school == was.school {
+        now == Entrant { ..was, status: if was.status is :offered { :waiting } else { was.status } }
+      }
+    }
+  }
+
   order.map(entrant => @with_answer(entrant.id, entrant.school))
 }
 
