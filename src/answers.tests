@@ -1,4 +1,4 @@
-import calls { ExportCall }
+import calls { Edit, ExportCall }
 import tasks
 import test_tabs { css }
 import server/scenarios { becomes_true, kill, start, wait }
@@ -247,6 +247,32 @@ test "two coaches of one school answer differently at once, and just one of them
       expect is_saved[0] != is_saved[1]
       expect district.holders()
         == (if is_saved[0] { "Ada Ben Dev Eli Gia" } else { "Ben Cam Dev Eli Gia" })
+    })
+  })
+}
+
+test "a coach accepts as a coordinator cuts that place, and just one of them counts" {
+  play(() => {
+    simulate(only: [], () => {
+      district = opened(drafted())
+      (coach, accepting) = (district.coach("Oak Ridge"), answering(district, "Eli", :accept))
+      shown = district.editable()
+      var wanted = copy shown.setup
+      wanted.limits.places = 4
+      cutting = Server.contests.save(district.id, Seen.of(shown.list), Edit.of(shown.setup, wanted))
+      is_saved = tasks.map_index(2, i => {
+        reply = if i == 0 {
+          coach.post_call(accepting)
+        } else {
+          district.coordinator.post_call(cutting)
+        }
+
+        reply.status() == 200
+      })
+
+      expect is_saved[0] != is_saved[1]
+      expect district.holders()
+        == (if is_saved[0] { "Ada Ben Dev Eli Gia" } else { "Ada Ben Dev Gia" })
     })
   })
 }
