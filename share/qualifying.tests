@@ -134,6 +134,13 @@ test "a correction doesn't move an offer to someone whose place went to a studen
   expect holders(list.corrected(field("abbbccc"), list.limits).entrants) == "ABbbCCc"
 }
 
+test "someone whose place went to a student who rejoined gets an offer if they turn out to have won" {
+  list = stepped(new_list("abbbcc", 4, 2), [(1, :decline), (1, :rejoin), (3, :decline)])
+  expect holders(list.entrants) == "ABbbCC"
+  order = [3, 0, 1, 2, 4, 5].map(at => copy list.entrants[at])
+  expect holders(list.corrected(order, list.limits).entrants) == "BABbCc"
+}
+
 // Each pick is one of the students whom that step can be taken for.
 fn after_picks(start: QualifyingList, steps: [(u8, Step)]) -> QualifyingList {
   var list = copy start
