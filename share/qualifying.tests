@@ -189,3 +189,70 @@ test "no correction costs anyone an offer that they'd have kept if a student had
     expect kept.all(it => now.entrants.has(it))
   }
 }
+
+fn is_best(entrants: [Entrant], id: Int) -> Bool {
+  school = entrants.first_where(it => it.id == id)?.school
+  entrants.first_where(it => it.school == school)?.id == id
+}
+
+// The students who are ahead of this one in line.
+fn ahead_of(entrants: [Entrant], id: Int) -> List<Entrant> {
+  line = entrants.sorted_by(it => not is_best(entrants, it.id))
+  line[..line.find_where(it => it.id == id) else panic("not listed")]
+}
+
+// Whether they're waiting, though they could have an offer that's held behind them in line.
+fn is_out_of_turn(list: QualifyingList, id: Int) -> Bool {
+  student = list.entrants.first_where(it => it.id == id) else panic("not listed")
+  (ahead, sent) = (ahead_of(list.entrants, id), held_by(list.entrants, student.school))
+  student.status is :waiting and list.entrants.any(it => {
+    it.status is :offered
+      and not ahead.has(it)
+      and (it.school == student.school or sent < list.limits.per_school)
+  })
+}
+
+fn expect_nobody_left_behind(list: QualifyingList, order: [Entrant], limits: Limits) {
+  now = list.corrected(order, limits) catch _ { return }
+  for student in now.entrants.filter(it => is_out_of_turn(now, it.id) and not it.has_rejoined) {
+    ahead = ahead_of(now.entrants, student.id)
+    if ahead.any(it => it.status is :offered and not list.entrants.has(it)) { continue }
+
+    // The place didn't go to someone ahead of them, so they must stand no better than they did.
+    expect is_out_of_turn(list, student.id)
+    expect is_best(list.entrants, student.id) or not is_best(order, student.id)
+    for was_ahead in ahead_of(list.entrants, student.id) {
+      has_had_offer = was_ahead.status is not :waiting or was_ahead.has_rejoined
+      if has_had_offer and order.any(it => it.id == was_ahead.id) {
+        expect ahead.any(it => it.id == was_ahead.id)
+      }
+    }
+  }
+}
+
+type FewSchools = List<School> where it.size <= 6
+type FewSteps = List<(u8, Step)> where it.size <= 8
+
+test "a correction leaves nobody behind a lower offer, unless they were and stand no better" (
+  schools: FewSchools,
+  new_total: Few,
+  new_per_school: Few,
+  steps: FewSteps,
+  swap: (u8, u8),
+  removed: u8,
+) {
+  // The first three steps give the fourth student's turn to the winner, who has rejoined.
+  letters: Text = "abbbcc" + schools.map(it => it.name).join("")
+  fresh = new_list(letters, if schools.has(:d) { 5 } else { 4 }, 2)
+  start = stepped(fresh, [(1, :decline), (1, :rejoin), (3, :decline)])
+  var swapped = field(letters)
+  swapped.swap(swap.0 % letters.size, swap.1 % letters.size)
+  shortened = swapped.filter(it => it.id != removed % letters.size + 1)
+  for taken in 0..=steps.size {
+    list = after_picks(start, steps[..taken])
+    for limits in [list.limits, Limits { places: new_total, per_school: new_per_school }] {
+      expect_nobody_left_behind(list, swapped, limits)
+      expect_nobody_left_behind(list, shortened, limits)
+    }
+  }
+}
