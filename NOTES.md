@@ -58,7 +58,9 @@ Who may see and do what
 - A coach can withdraw a student who has accepted, which frees the place as a refusal does.
 - A coach can put a student who declined, or whose offer was passed on, back in line. The student
   keeps their rank, and waits for a place to come free. If they get one ahead of someone who was next
-  for it, no later correction gives that person another student's offer to make up for it.
+  for it, no later correction gives that person another student's offer to make up for it. They
+  compete again if a correction makes them their school's best finisher, or moves them ahead of
+  someone who has had an offer.
 - Correcting the order, a student's school or a limit works out the unanswered offers afresh, so it
   can take an offer away. The editor shows that first. Answers stand, and so do the deadlines of the
   offers that remain.

@@ -120,7 +120,7 @@ pub fn QualifyingList.corrected(self, order: [Entrant], limits: Limits) -> Quali
 
   // An offer stands if a fresh start without those who are held back would make it again.
   claim if succeeds {
-    afresh = with_offers(set_aside(@with_answers(order), @held_back()), limits)
+    afresh = with_offers(set_aside(@with_answers(order), @held_back(order)), limits)
     every at, now in afresh {
       if now.status is :offered and @entrants.has(now) { result.entrants[at] == now }
     }
@@ -158,7 +158,7 @@ pub fn QualifyingList.corrected(self, order: [Entrant], limits: Limits) -> Quali
   }
 
   // A student who is held back still has their turn at any place that's free after this.
-  held_back = @held_back()
+  held_back = @held_back(order)
   kept = if held_back.is_empty() {
     entrants
   } else {
@@ -198,28 +198,60 @@ fn QualifyingList.with_kept_offers(
 
 // The students who have to wait for a place to come free: those who have rejoined, and anyone who
 // has been overtaken, as happens when a student who rejoined gets the place that they were next
-// for.
-fn QualifyingList.held_back(self) -> List<Entrant> {
+// for. One whom the new order moves up has a reason of their own to be offered a place.
+fn QualifyingList.held_back(self, order: [Entrant]) -> List<Entrant> {
   claim every entrant in result { entrant.status is :waiting }
   claim every entrant in @entrants {
     if entrant.status is :waiting and entrant.has_rejoined { result.has(entrant) }
   }
 
-  claim result.is_empty() == @holds_nobody_back()
+  // The harm: a correction passes over a student who was in their proper place in line.
+  claim every entrant in result {
+    entrant.has_rejoined or any at in 0..@entrants.size {
+      @entrants[at] == entrant and places.find_overtaken(@entrants, @limits)[at]
+    }
+  }
+
+  claim if @holds_nobody_back() { result.is_empty() }
 
   is_overtaken = places.find_overtaken(@entrants, @limits)
+  (old_turns, new_turns) = (turns(@entrants), turns(order))
   var found = List<Entrant>()
   for at, entrant in @entrants {
-    invariant if found.is_empty() {
-      every i in 0..at { not is_overtaken[i] }
-    }
-
-    if entrant.status is :waiting and (entrant.has_rejoined or is_overtaken[at]) {
+    if entrant.status is :waiting
+        and (entrant.has_rejoined
+          or (is_overtaken[at] and not @moves_up(entrant.id, old_turns, new_turns))) {
       found.push(entrant)
     }
   }
 
   found
+}
+
+// A student's turn in line. An earlier one is less.
+data Turn { is_after_bests: Bool, at: Int }
+Turn is Ordered
+
+// By each student's id.
+fn turns(entrants: [Entrant]) -> Map<Int, Turn> {
+  is_best = places.find_bests(entrants)
+  var found = Map<Int, Turn>()
+  for at, entrant in entrants {
+    found[entrant.id] = Turn { is_after_bests: not is_best[at], at }
+  }
+
+  found
+}
+
+// Whether this student becomes their school's best finisher, or passes someone who has had an
+// offer.
+fn QualifyingList.moves_up(self, id: Int, before: Map<Int, Turn>, after: Map<Int, Turn>) -> Bool {
+  (some(was), some(now)) = (before.get(id), after.get(id)) else return false
+  (was.is_after_bests and not now.is_after_bests) or @entrants.any(other => {
+    (some(other_was), some(other_now)) =
+      (before.get(other.id), after.get(other.id)) else return false
+    (other.status is not :waiting or other.has_rejoined) and other_was < was and now < other_now
+  })
 }
 
 pub spec fn QualifyingList.holds_nobody_back(self) -> Bool {

@@ -64,12 +64,28 @@ fn Model.fill(edit self, skipped_ids: [Int] = []) {
   }
 }
 
-fn Model.held_back(self) -> List<Row> {
+fn Model.is_best(self, row: Row) -> Bool {
+  @rows.first_where(it => it.team == row.team)?.id == row.id
+}
+
+fn Model.ids_behind(self, row: Row) -> List<Int> {
+  ids = @line().map(at => @rows[at].id)
+  ids[(ids.find(row.id) else ids.size)..]
+}
+
+fn Model.moves_up(self, row: Row, wanted: Model) -> Bool {
+  passed = wanted.ids_behind(row).filter(id => not @ids_behind(row).has(id))
+  (wanted.is_best(row) and not @is_best(row))
+    or @rows.any(it => passed.has(it.id) and (it.status is not :waiting or it.has_rejoined))
+}
+
+fn Model.held_back(self, wanted: Model) -> List<Row> {
   var found = List<Row>(), offers_behind = List<Team>()
   for at in reverse @line() {
     row = @rows[at]
     could_swap = offers_behind.any(team => team == row.team or @sent(row.team) < @per_school)
-    if row.status is :waiting and (row.has_rejoined or could_swap) { found.push(row) }
+    stays_behind = could_swap and not @moves_up(row, wanted)
+    if row.status is :waiting and (row.has_rejoined or stays_behind) { found.push(row) }
     if row.status is :offered { offers_behind.push(row.team) }
   }
 
@@ -104,7 +120,7 @@ fn Model.corrected(self, take wanted: Model) -> Model {
 
   var afresh = copy wanted
   afresh.fill(
-    @held_back()
+    @held_back(wanted)
       .filter(row => wanted.rows.any(it => (it.id, it.team) == (row.id, row.team)))
       .map(it => it.id)
   )
