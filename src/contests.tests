@@ -254,6 +254,20 @@ test "pasted results replace the list, once each school is known" with test_tabs
   })
 }
 
+test "a stray space in pasted results doesn't give a school a second limit" with test_tabs {
+  play(() => {
+    district = drafted([], per_school: 1)
+    tab = district.coordinator.open_tab("/contests/{district.id}/edit")
+    tab.click("Paste results")
+    tab.type("Results", "Ada\tOak Ridge\nBen\tOak  Ridge\nCam\tOak\u{a0}Ridge")
+    expect tab.is_visible("Not on the district's list: Oak Ridge. Check the spelling.")
+    tab.click("Add 1 new school")
+    tab.click("Use 3 students")
+    tab.click("Save")
+    expect district.holders() == "Ada"
+  })
+}
+
 test "a coordinator sees what a correction will do before they save it" with test_tabs {
   play(() => {
     district = opened(drafted())
