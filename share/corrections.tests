@@ -1,5 +1,5 @@
 import ./qualifying { new_list, stepped }
-import ./setup { Details }
+import ./setup { Details, Disguise }
 
 const school_names = Map.of(["a", "b"], id => (Text(id), "School {id}"))
 
@@ -30,6 +30,15 @@ test "retyping two names can't give an offer to a student who has rejoined" {
   list = stepped(new_list("aa", 1, 1), [(1, :decline), (1, :rejoin)])
   expect edited(list, swap_names) fails refusal
     and refusal.message.starts_with("S2 was in another row.")
+}
+
+test "an accepted row can't be given what reads as a former teammate's name" (disguise: Disguise) {
+  list = stepped(new_list("a", 1, 1), [(1, :accept)])
+  var wanted = setup_for(list)
+  wanted.finishers[0].name = disguise.of_name("Ben Ito")
+  former = [Finisher { id: 2, name: "Ben Ito", school: "a" }]
+  expect apply(list, setup_for(list), former, wanted, school_names) fails refusal
+    and refusal.message.contains("was in another row.")
 }
 
 fn swap_names(edit wanted: Setup) {

@@ -1,6 +1,7 @@
 import test_tabs { css }
 import server/scenarios { TestClient }
 import ../share/places { PlaceCount }
+import ../share/setup { Disguise }
 import ./account { signed_in }
 import ./answers { answering }
 import ./coaches { coach_of }
@@ -265,6 +266,19 @@ test "a stray space in pasted results doesn't give a school a second limit" with
     tab.click("Use 3 students")
     tab.click("Save")
     expect district.holders() == "Ada"
+  })
+}
+
+test "a pasted line that reads the same is the same student" (disguise: Disguise) with test_tabs {
+  play(() => {
+    district = drafted([("Ada Li", "Oak Ridge")])
+    tab = district.coordinator.open_tab("/contests/{district.id}/edit")
+    tab.click("Paste results")
+    line: Text = "{disguise.of_name("Ada Li")},{disguise.of_name("Oak Ridge")}"
+    tab.type("Results", "Ben, Oak Ridge\n{line.replace("\t", " ")}")
+    tab.click("Use 2 students")
+    tab.click("Save")
+    expect district.editable().setup.finishers.get(1)?.id == 1
   })
 }
 

@@ -1,6 +1,7 @@
-import calls { Seen }
+import calls { Edit, Seen }
 import test_tabs { css }
 import server/scenarios
+import ../share/setup { Disguise }
 import ./account { joined, signed_in }
 import ./coaches { coach_of }
 import ./main { play }
@@ -18,6 +19,18 @@ test "a coordinator adds schools, and each is listed once" with test_tabs {
 
     expect tab.is_visible("Oak Ridge is already on the list.")
     expect tab.texts(css(".school h2")) == ["lakeside", "Oak Ridge"]
+  })
+}
+
+test "no two schools read the same, whether added or renamed" (a: Disguise, b: Disguise) {
+  play(() => {
+    (admin, twin) = (signed_in("admin"), b.of_name("Oak Ridge"))
+    _ = admin.send(Server.schools.add(a.of_name("Oak Ridge")))
+    other = admin.send(Server.schools.add("Oak Ridge East"))
+    expect admin.send(Server.schools.add(twin)) fails e
+      and e.message.contains("already on the list")
+    expect admin.send(Server.schools.rename(other, Edit.of("Oak Ridge East", twin))) fails e
+      and e.message.contains("already on the list")
   })
 }
 
