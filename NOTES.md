@@ -72,8 +72,9 @@ Who may see and do what
 - The history shows a new name only to someone who may see both it and the old one.
 - A list can be made final only when no offer is waiting for an answer. Only a draft can be deleted.
 - A contest has up to 1,000 students, and two from one school can't have the same name.
-- Schools' names are unique, ignoring case. One that has a coach, or a student in any contest, can't
-  be removed. Pasted results can only be used once each of their schools is on the list.
+- Two names are the same if they differ only in case, spacing or invisible characters.
+- Schools' names are unique. One that has a coach, or a student in any contest, can't be removed.
+  Pasted results can only be used once each of their schools is on the list.
 - A school may have several coaches. Disabling a coach's account takes them off their school.
 - Every coach of a school in the contest is emailed when the offers are sent. After that, a coach is
   emailed when someone else's change gives their school an offer, or takes one back. No email names

@@ -1,9 +1,9 @@
 // What saving a contest's setup would do to its list. The editor shows this before the server does
 // it.
-import unicode
 import ./places { Entrant }
 import ./qualifying { Conflict, QualifyingList }
 import ./setup { Finisher, Setup, max_finishers }
+import ./spelling
 
 pub data Refusal { message: Text }
 
@@ -76,13 +76,13 @@ spec fn is_retyped(was: Finisher, now: Finisher, list: QualifyingList, saved: Se
 }
 
 spec fn is_namesake(a: Finisher, b: Finisher) -> Bool {
-  a.school == b.school and unicode.name_key(a.name) == unicode.name_key(b.name)
+  a.school == b.school and spelling.name_key(a.name) == spelling.name_key(b.name)
 }
 
 data Row { id: Int, name_key: Text, school: Text }
 
 fn row_of(finisher: Finisher) -> Row {
-  Row { id: finisher.id, name_key: unicode.name_key(finisher.name), school: finisher.school }
+  Row { id: finisher.id, name_key: spelling.name_key(finisher.name), school: finisher.school }
 }
 
 // An answer belongs to a row. So if two teammates' names were swapped by retyping them, in one save

@@ -1,6 +1,7 @@
 // What a coordinator enters for a contest. A form shows the message that follows each `where`.
 import unicode
 import ./places { Entrant, Limits }
+import ./spelling
 
 pub const max_finishers = 1_000
 
@@ -34,7 +35,7 @@ pub fn find_repeat(finishers: [Finisher]) -> Size? {
 
   var ids = Set<Int>(), students = Set<(Text, Text)>()
   for at, finisher in finishers {
-    is_new = students.add((finisher.school, unicode.name_key(finisher.name)))
+    is_new = students.add((finisher.school, spelling.name_key(finisher.name)))
     if not is_new or not ids.add(finisher.id) { return at }
   }
 

@@ -2,6 +2,7 @@
 import calls { Edit, Seen }
 import unicode
 import server/backend { Staff, Tx }
+import ../share/spelling
 import ./state { State }
 
 pub type SchoolName = state.SchoolName
@@ -48,9 +49,11 @@ pub fn names(db: State) -> Map<Text, Text> {
 }
 
 fn put(edit db: State, id: Str, name: SchoolName) {
-  if db.schools.find(it => it.name, unicode.name_key(name)) is some((other_id, other))
-      and other_id != id {
-    fail calls.invalid("{other.name} is already on the list.", field: "name")
+  wanted = spelling.name_key(name)
+  for other_id, other_name in names(db) {
+    if other_id != id and spelling.name_key(other_name) == wanted {
+      fail calls.invalid("{other_name} is already on the list.", field: "name")
+    }
   }
 
   db.schools.put(id, state.School { name: unicode.trim(name) })

@@ -27,7 +27,8 @@ pub type SchoolName = Text
 pub data School { name: SchoolName }
 pub data SchoolIndexes { name: store.Index<Text> }
 
-// A school that was listed twice would get two limits and two best finishers.
+// A school that was listed twice would get two limits and two best finishers. schools.stet also
+// compares names by `spelling.name_key`. This doesn't, so that any twins that are saved still load.
 pub SchoolIndexes is store.Indexes<Text, School> {
   fn add_keys(edit self, _id: Text, school: School) {
     @name.add_unique(unicode.name_key(school.name))

@@ -1,9 +1,9 @@
 // Takes a whole finishing order at once.
 import calls
 import locale
-import unicode
 import widgets/dialog
 import ../../share/pasting { PastedRow }
+import ../../share/spelling
 import ../../src/schools { School, SchoolName }
 
 type Reading = rows(List<PastedRow>) | problem(Text)
@@ -15,13 +15,14 @@ fn reading_of(text: Str) -> Reading {
 pub fn school_named(name: Str, all_schools: [School]) -> read School? {
   from all_schools
 
-  all_schools.first_where(it => unicode.name_key(it.name) == unicode.name_key(name))
+  wanted = spelling.name_key(name)
+  all_schools.first_where(it => spelling.name_key(it.name) == wanted)
 }
 
 fn unknown_schools(rows: [PastedRow], all_schools: [School]) -> List<Text> {
-  var seen = Set.of(all_schools.map(it => unicode.name_key(it.name))), unknown = List<Text>()
+  var seen = Set.of(all_schools.map(it => spelling.name_key(it.name))), unknown = List<Text>()
   for row in rows {
-    if seen.add(unicode.name_key(row.school)) { unknown.push(row.school) }
+    if seen.add(spelling.name_key(row.school)) { unknown.push(row.school) }
   }
 
   unknown
