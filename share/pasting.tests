@@ -19,6 +19,15 @@ test "a tie or an unsorted list is refused" {
   expect read_rows("2, Ada, Lakeside\n{each(1, 2)}, Ben, Lakeside") fails BadLine { number: 2, .. }
 }
 
+test "a ranked line with no school isn't read as a student who is called by their rank" {
+  expect read_rows("1\tAda\tLakeside\n2\tBen Ito\t") fails BadLine { number: 2, .. }
+}
+
+test "a numbered list's ranks aren't part of its names, and its ties are refused" {
+  expect pairs("1. Ada Li, Lakeside\n2. Ben, Oak Ridge") == ["Ada Li|Lakeside", "Ben|Oak Ridge"]
+  expect read_rows("1. Ada, Lakeside\n1. Ben, Lakeside") fails BadLine { number: 2, .. }
+}
+
 test "no text makes it panic" (text: Text) {
   _ = read_rows(text) catch _ { [] }
 }
