@@ -28,6 +28,45 @@ test "a numbered list's ranks aren't part of its names, and its ties are refused
   expect read_rows("1. Ada, Lakeside\n1. Ben, Lakeside") fails BadLine { number: 2, .. }
 }
 
+type Layout = tabs | commas | numbered | numbered_with_tab | no_ranks
+
+fn line(layout: Layout, rank: Int, name: Str, school: Str) -> Text {
+  match layout {
+    :tabs => "{rank}\t{name}\t{school}"
+    :commas => "{rank}, {name}, {school}"
+    :numbered => "{rank}. {name}, {school}"
+    :numbered_with_tab => "{rank}.\t{name}, {school}"
+    :no_ranks => "{name}\t{school}"
+  }
+}
+
+data Written { is_tied: Bool, has_name: Bool, has_school: Bool }
+
+test "results are read as they were written, or refused at their first flaw" (
+  layout: Layout,
+  good_lines: u8,
+  last: Written,
+) {
+  size = Int(good_lines % 12) + 1
+  var lines = List.filled_by(size, at => line(layout, at + 1, "Ada {at}", "PS {at}"))
+  (name, school) =
+    (if last.has_name { "Ben" } else { "" }, if last.has_school { "Elm" } else { "" })
+  lines.push(line(layout, if last.is_tied { size } else { size + 1 }, name, school))
+  text = lines.join("\n")
+  written = List.filled_by(size, at => "Ada {at}|PS {at}")
+
+  if layout is :numbered_with_tab {
+    // A tab makes these a spreadsheet's cells, and so "Ada 0, PS 0" is a name with no school.
+    expect read_rows(text) fails BadLine { number: 1, .. }
+  } else if layout is :no_ranks and not last.has_name and not last.has_school {
+    expect pairs(text) == written
+  } else if last.has_name and last.has_school and (layout is :no_ranks or not last.is_tied) {
+    expect pairs(text) == written + ["Ben|Elm"]
+  } else {
+    expect read_rows(text) fails bad and bad.number == size + 1
+  }
+}
+
 test "no text makes it panic" (text: Text) {
   _ = read_rows(text) catch _ { [] }
 }
