@@ -54,6 +54,29 @@ test "a new name is in the history, for coordinators and the student's own coach
   })
 }
 
+test "a student who is typed over another isn't said to have given their answer" with test_tabs {
+  play(() => {
+    district = opened(drafted(total: 3))
+    district.coach("Westbrook").send(answering(district, "Gia", :decline))
+    district.correct(it => {
+      it.finishers[6] = Finisher { id: 7, name: "Hugo", school: district.school("Lakeside") }
+    })
+
+    (reader, name) = if each(true, false) {
+      (copy district.coordinator, "Gia")
+    } else {
+      (district.coach("Lakeside"), "A student")
+    }
+
+    tab = reader.open_tab("/contests/{district.id}?show=history")
+    expect tab.texts(css(".history li li")).filter(it => it.contains("7th")) == [
+      "{name} (7th, Westbrook) was taken out of the results.",
+      "{name} (7th, Westbrook) declined.",
+      "{name} (7th, Westbrook) was offered a place.",
+    ]
+  })
+}
+
 test "the second page of the history starts where the first one ends" {
   play(() => {
     district = opened(drafted())
