@@ -6,6 +6,7 @@ import ../share/places { Few, Limits, Status }
 import ../share/setup { Finisher }
 import ./answers { Answer }
 import ./contests { District, drafted }
+import ./history { Entry }
 import ./main { play }
 import ./stages { opened }
 import ./standings { Standing }
@@ -240,11 +241,35 @@ fn Game.act(edit self, action: Action) {
   }
 }
 
+// As a coordinator reads it, oldest first.
+fn Game.history(self) -> List<Entry> {
+  var entries = List<Entry>(), cursor: Text? = ""
+  while cursor is some(before) {
+    page = @district.coordinator.send(Server.history.page(@district.id, before))
+    entries.extend(page.entries)
+    cursor = page.next
+  }
+
+  entries.reversed()
+}
+
+// What the history has said stays as it was, and a new entry names the students whom it's about.
+fn Game.check_history(self, earlier: [Entry], was: Model) {
+  entries = @history()
+  expect entries.starts_with(earlier)
+  for named in entries[earlier.size..].flat_map(it => copy it.moves) {
+    row = (if named.move.now is none { was.rows } else { @model.rows })[named.move.rank - 1]
+    expect named.name == row.name.name and named.school == row.team.name
+  }
+}
+
 fn play_both(actions: [Action]) {
   play(() => {
     var game = new_game()
     for action in actions {
+      (earlier, was) = (game.history(), copy game.model)
       game.act(action)
+      game.check_history(earlier, was)
       board = game.district.coordinator.send(Server.standings.board(game.district.id))
       expect board.students.map(
         it => "{it.standing.name else "?"} {it.school} {it.standing.status.name}"
