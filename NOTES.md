@@ -69,7 +69,8 @@ Who may see and do what
 - Editing a name keeps that student's status. A row can't be given a name that another row of its
   school has, or has had since the offers were sent, once either row has an answer. Being passed on,
   or put back in line, counts as an answer.
-- The history shows a new name only to someone who may see both it and the old one.
+- The history calls each student by the name that they had at the time. It shows that name, or a
+  change of name, only to someone who may see both the older name and the newer one.
 - A list can be made final only when no offer is waiting for an answer. Only a draft can be deleted.
 - A contest has up to 1,000 students, and two from one school can't have the same name.
 - Two names are the same if they differ only in case, spacing or invisible characters.

@@ -1,7 +1,10 @@
 // The record of what has happened to each contest since its offers were sent.
 import server/backend { Tx, User }
+import server/private_rows { Private }
+import server/store
 import ../share/moves { Move }
 import ../share/places { Entrant }
+import ../share/setup { StudentName }
 import ./access { Viewer }
 import ./account
 import ./news_mail
@@ -87,7 +90,7 @@ fn as_coaches_saw_it(db: State, id: Str) -> List<Entrant> {
   if saved.stage is :draft { [] } else { saved.list.entrants }
 }
 
-// `name` is none for another school's student.
+// `name` is what the student was called at the time, and is none for another school's student.
 pub data NamedMove { move: Move, name: Text?, school: Text }
 pub data NewName { was: Text, now: Text }
 
@@ -113,11 +116,49 @@ export query page(user: User, db: State, id: Text, before: Text) -> Page {
     .under(id)
     .reversed()
     .page(before, page_size, (key, event) => (key.1, copy event))
-  entries = found.items.map(((number, event)) => entry(db, viewer, id, number, event))
+  former = former_names(db.history, id)
+  entries = found.items.map(((number, event)) => entry(db, viewer, id, number, event, former))
   Page { entries, next: found.next }
 }
 
-fn entry(db: State, viewer: Viewer, id: Str, number: Int, event: Event) -> Entry {
+// A name that a row had, until the event with that number.
+data FormerName { name: Private<StudentName>, until: Int }
+
+// By each student's id, oldest first.
+type FormerNames = Map<Int, List<FormerName>>
+
+fn former_names(history: store.Table<(Text, Int), Event>, id: Str) -> FormerNames {
+  var found: FormerNames = Map()
+  for event in history.all().under(id) {
+    for rename in event.value().renames {
+      found.get_or_insert(rename.id, []).push(FormerName { name: rename.was, until: event.key().1 })
+    }
+  }
+
+  found
+}
+
+// Gives none if the row still has the name that it had in this move.
+fn former_name(former: FormerNames, number: Int, move: Move) -> Private<StudentName>? {
+  // A student who is taken out leaves under the name that they had before the change.
+  first = if move.now is none { number } else { number + 1 }
+  copy (try former.get(move.id)).first_where(it => it.until >= first)?.name
+}
+
+// An old name could give away a current one, so the viewer has to be allowed to read both.
+fn name_then(viewer: Viewer, current: StudentName?, former: Private<StudentName>?) -> Text? {
+  name = try current
+  if former is some(was) { access.read_name(viewer, was) } else { name }
+}
+
+fn entry(
+  db: State,
+  viewer: Viewer,
+  id: Str,
+  number: Int,
+  event: Event,
+  former: FormerNames,
+) -> Entry {
   Entry {
     number,
     at: event.at,
@@ -125,7 +166,11 @@ fn entry(db: State, viewer: Viewer, id: Str, number: Int, event: Event) -> Entry
     action: event.action,
     moves: event.moves.map(move => NamedMove {
       move,
-      name: access.student_name(db, viewer, id, move.id),
+      name: name_then(
+        viewer,
+        access.student_name(db, viewer, id, move.id),
+        former_name(former, number, move),
+      ),
       school: db.schools.get(move.school)?.name else "a former school",
     }),
     renames: event.renames.filter_map(rename => new_name(viewer, rename)),

@@ -57,15 +57,16 @@ test "a new name is in the history, for coordinators and the student's own coach
 test "a student who is typed over another isn't said to have given their answer" with test_tabs {
   play(() => {
     district = opened(drafted(total: 3))
-    district.coach("Westbrook").send(answering(district, "Gia", :decline))
+    westbrook = district.coach("Westbrook")
+    westbrook.send(answering(district, "Gia", :decline))
     district.correct(it => {
       it.finishers[6] = Finisher { id: 7, name: "Hugo", school: district.school("Lakeside") }
     })
 
-    (reader, name) = if each(true, false) {
-      (copy district.coordinator, "Gia")
-    } else {
-      (district.coach("Lakeside"), "A student")
+    (reader, name) = match each("coordinator", "new school", "old school") {
+      "coordinator" => (copy district.coordinator, "Gia")
+      "new school" => (district.coach("Lakeside"), "A student")
+      else => (westbrook, "A student")
     }
 
     tab = reader.open_tab("/contests/{district.id}?show=history")
