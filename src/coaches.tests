@@ -2,6 +2,7 @@ import test_tabs { css }
 import server/scenarios { TestClient, anonymous, becomes_true, checkpoint }
 import ./account { joined, mailed_code, signed_in }
 import ./main { play }
+import ./people
 import ./reset
 
 with scenarios
@@ -72,5 +73,15 @@ test "an invitation can't rename or move someone who already has an account" {
     expect admin.send(Server.coaches.invite(oak, "Other", "ann@example.com")) fails e
       and e.message == "That name or email address already has an account."
     expect ann.send(Server.account.my_school()) == "Lakeside"
+  })
+}
+
+test "a screen that's behind can't give a school to someone who has just been disabled" {
+  play(() => {
+    (admin, _) = (signed_in("admin"), joined("ann"))
+    (lake, id) = (admin.send(Server.schools.add("Lakeside")), coach_id(admin, "ann"))
+    admin.send(Server.people.set_disabled(id, true))
+    expect admin.send(Server.coaches.move(id, Seen<Text?>.of(none), lake)) fails e
+      and e.message == "That person's account has been disabled."
   })
 }
