@@ -1,9 +1,11 @@
 import test_tabs { css }
 import server/scenarios { TestClient, anonymous, becomes_true, checkpoint }
 import ./account { joined, mailed_code, signed_in }
+import ./contests { drafted }
 import ./main { play }
 import ./people
 import ./reset
+import ./standings
 
 with scenarios
 
@@ -83,5 +85,34 @@ test "a screen that's behind can't give a school to someone who has just been di
     admin.send(Server.people.set_disabled(id, true))
     expect admin.send(Server.coaches.move(id, Seen<Text?>.of(none), lake)) fails e
       and e.message == "That person's account has been disabled."
+  })
+}
+
+type Staffing = invite | disable | enable | add | take_off | withdraw
+type Staffings = List<Staffing> where it.size <= 8
+
+test "whatever is done to an account, a school has a coach just when one is listed for it" (
+  steps: Staffings,
+) {
+  set_time_limit(2m)
+  play(() => {
+    district = drafted([("Ada", "Lakeside")])
+    (admin, lake) = (district.coordinator, district.school("Lakeside"))
+    admin.send(Server.people.invite("Ann", "ann@example.com", :coach))
+    id = coach_id(admin, "ann")
+    for step in steps {
+      // Each comes from a screen that may be behind, so it may be refused.
+      _ = match step {
+        :invite => admin.post_call(Server.coaches.invite(lake, "Ann", "ann@example.com"))
+        :disable => admin.post_call(Server.people.set_disabled(id, true))
+        :enable => admin.post_call(Server.people.set_disabled(id, false))
+        :add => admin.post_call(Server.coaches.move(id, Seen<Text?>.of(none), lake))
+        :take_off => admin.post_call(Server.coaches.move(id, Seen<Text?>.of(lake), none))
+        :withdraw => admin.post_call(Server.people.withdraw(id))
+      }
+
+      expect admin.send(Server.standings.board(district.id)).schools[0].has_coach
+        == admin.send(Server.coaches.list()).any(it => it.school_id == lake)
+    }
   })
 }
