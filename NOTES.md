@@ -78,7 +78,8 @@ Who may see and do what
   Pasted results can only be used once each of their schools is on the list.
 - A number at the start of a pasted line, in a cell of its own or as in "1. Ada", is a rank and never
   a name.
-- A school may have several coaches. Disabling a coach's account takes them off their school.
+- A school may have several coaches. Disabling a coach's account takes them off their school, and
+  they can't be given one until it's enabled.
 - Every coach of a school in the contest is emailed when the offers are sent. After that, a coach is
   emailed when someone else's change gives their school an offer, or takes one back. No email names
   a student.

@@ -37,12 +37,17 @@ export query list(_: Staff) -> List<Coach> {
 export mutation move(
   _: Staff,
   edit db: State,
+  edit tx: Tx,
   coach_id: Text,
   seen: Seen<Text?>,
   school_id: Text?,
 ) {
   if not db.names.has(coach_id) {
     fail calls.not_found("That person's account has been removed.")
+  }
+
+  if school_id is not none and tx.members.get(coach_id)?.disabled == true {
+    fail calls.invalid("That person's account has been disabled.")
   }
 
   seen.check_unchanged(db.coaches.get(coach_id), "Someone has just changed that coach's school.")
