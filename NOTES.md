@@ -12,12 +12,23 @@
    which a coordinator may pass it on. It never lapses by itself.
 5. **A correction ends someone's offer. Can that place go to a student who was put back in line?**
    Yes, if they're first in line for it. Who keeps an offer is settled as if they were still out, so
-   whoever loses one would have lost it anyway.
+   whoever loses one would have lost it anyway. But the student whom the correction moved up then
+   gets nothing, even as their school's best finisher, while a lower teammate may keep an offer. The
+   alternative is that they get it, and the rejoined student waits for a place that's given up.
 6. **A student who declined is taken out of the results, or moved to another school, and later
    entered again. Does the refusal come back?** No. They're a new entry, and may get an offer, which
-   their coach can decline again. The history shows that they were taken out.
+   their coach can decline again. That offer may be taken from another student. One save can do it,
+   if the results are pasted again with the name spelled differently. The editor shows who gains and
+   loses an offer, but not that a refusal is forgotten. The history shows that they were taken out.
 7. **May a coordinator give an accepted row a quite different name?** Yes, since the app can't tell
-   that from a spelling, or "Cam." from a new name. The school's coach sees it in the history.
+   that from a spelling, or "Cam." from a new name. The school's coach sees it in the history, but
+   isn't emailed. The alternative is that only they can approve it.
+8. **A student who rejoined gets an offer, and a mistaken correction takes it. Does undoing the
+   mistake give it back?** Not if it went to someone else, since a student who has ever rejoined
+   takes nobody's offer. The alternative is that they're like any other once they've had a new offer.
+9. **May a coordinator make themselves a school's coach?** Yes, so that one who really coaches can
+   answer. But they can then answer for any school, even to give up an accepted place, and step down
+   again. The history names them. The alternative is that someone else has to appoint them.
 
 ## Rules that must always hold
 The list
@@ -80,6 +91,7 @@ Who may see and do what
   a name.
 - A school may have several coaches. Disabling a coach's account takes them off their school, and
   they can't be given one until it's enabled.
+- Inviting someone again before they've chosen a password moves them to the latest school.
 - Every coach of a school in the contest is emailed when the offers are sent. After that, a coach is
   emailed when someone else's change gives their school an offer, or takes one back. No email names
   a student.

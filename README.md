@@ -33,13 +33,15 @@ For every list:
   it's loaded, and it's proved that an answer or a correction never fails that check.
 - An answer takes no offer or accepted place from any other student.
 - A correction keeps each offer that a fresh start would make again, if those who are waiting for a
-  free place stayed out. They include everyone who was put back in line and is still waiting. That
-  it moves no offer when it only adds a last finisher from a school already listed is only tested.
+  free place stayed out. They include everyone who was put back in line and is still waiting, and
+  otherwise only students who were already waiting ahead of an offer that they could have. It's only
+  tested that one of those competes again if the correction moves them up, and that adding a last
+  finisher from a school already listed moves no offer.
 - A new order or limit is refused only if it would take away an accepted place. The editor's other
   refusals, such as of a name that's listed twice, are only tested.
-- A row isn't given a name that another row of its school has had, once either has an answer.
-  Finding the names that rows have had is only tested. A name that's spelled differently is a new
-  one.
+- A row isn't given a name that another row of its school has had, while either is in the results
+  with an answer. Finding the names that rows have had is only tested. A name that's spelled
+  differently is a new one.
 - When a student is said to be waiting because their school is full, or the places have run out,
   that's so. The counts in the explanation, and its words, are only tested.
 
@@ -61,13 +63,18 @@ For every change that the server saves, including by a mutation that's added lat
 - A list that has been sent is never deleted or made a draft again. It's made final only when every
   offer is answered, and then it and its names don't change until it's reopened.
 - Once a list is sent, the history says who made each change to it and when, and has each change to
-  a student's name. No entry is changed. What an entry says of offers and answers is only tested.
+  a student's name. No saved entry is changed. What an entry says of offers and answers, and which
+  name it shows for a student, are only tested.
 
 For students' names:
 - Just one function can read a saved name, or a former one. It gives the name only to a coordinator,
   or to a coach of the school that it's filed under.
 - For anyone else, changing a student's current name makes no difference to the list of contests, a
   contest's screen, its history, or how an answer is refused. That doesn't cover timing or email.
+
+In all of these, a coach is whoever is listed as one at the time, and a coordinator can list
+themselves. A school or a student is one entry in a list. That none is entered twice under names
+that read the same is only tested.
 
 These proofs trust Stet's own store and sign-in. They're about this build's changes, so when a new
 build starts, it checks that the saved offers have deadlines and the saved names are filed rightly.
