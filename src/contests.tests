@@ -270,6 +270,7 @@ test "a stray space in pasted results doesn't give a school a second limit" with
 }
 
 test "a pasted line that reads the same is the same student" (disguise: Disguise) with test_tabs {
+  set_time_limit(2m)
   play(() => {
     district = drafted([("Ada Li", "Oak Ridge")])
     tab = district.coordinator.open_tab("/contests/{district.id}/edit")

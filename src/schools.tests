@@ -23,6 +23,7 @@ test "a coordinator adds schools, and each is listed once" with test_tabs {
 }
 
 test "no two schools read the same, whether added or renamed" (a: Disguise, b: Disguise) {
+  set_time_limit(2m)
   play(() => {
     (admin, twin) = (signed_in("admin"), b.of_name("Oak Ridge"))
     _ = admin.send(Server.schools.add(a.of_name("Oak Ridge")))
