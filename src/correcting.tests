@@ -1,0 +1,129 @@
+// What a coordinator's corrections do to the answers that have been given, and to the offers.
+import calls { Seen }
+import server/scenarios { TestClient, wait }
+import ../share/setup { Finisher }
+import ./answers { answering, standing_of }
+import ./contests { District, drafted }
+import ./main { play }
+import ./stages { opened }
+
+with scenarios
+
+const results: List<(Text, Text)> = [
+  ("Ada", "Lakeside"), ("Ben", "Lakeside"), ("Cam", "Oak Ridge"), ("Dev", "Oak Ridge"),
+  ("Eli", "Oak Ridge"),
+]
+
+// Ada, Ben and Cam have the offers. The coaches are Lakeside's and Oak Ridge's.
+fn sent() -> (District, TestClient, TestClient) {
+  district = opened(drafted(results, total: 3))
+  (copy district, district.coach("Lakeside"), district.coach("Oak Ridge"))
+}
+
+fn row_of(finishers: [Finisher], name: Str) -> Size {
+  finishers.find_where(it => it.name == name) else panic("not listed")
+}
+
+fn remove(district: District, name: Str) {
+  district.correct(it => { _ = it.finishers.remove(row_of(it.finishers, name)) })
+}
+
+fn enter(district: District, name: Str, school: Str, rank: Int, id: Int = 9) {
+  finisher = Finisher { id, name, school: district.school(school) }
+  district.correct(it => it.finishers.insert(rank - 1, finisher))
+}
+
+fn rename(district: District, name: Str, new_name: Str) {
+  district.correct(it => { it.finishers[row_of(it.finishers, name)].name = new_name })
+}
+
+fn change_school(district: District, name: Str, school: Str) {
+  district.correct(it => {
+    it.finishers[row_of(it.finishers, name)].school = district.school(school)
+  })
+}
+
+// ## Students who leave the results, and come back
+
+test "a student who declined, or was passed on, comes back that way" {
+  play(() => {
+    (district, lakeside, _) = sent()
+    if each(true, false) {
+      lakeside.send(answering(district, "Ben", :decline))
+    } else {
+      wait(120h)
+      district.coordinator.send(
+        Server.answers.pass_on(district.id, Seen.of(standing_of(district, "Ben")))
+      )
+    }
+
+    left_as = standing_of(district, "Ben").status
+    others = ["Ada", "Cam", "Dev"].map(name => standing_of(district, name))
+    wait(1h)
+    remove(district, "Ben")
+    enter(district, "ben", "Lakeside", rank: 2, id: each(2, 9))
+    expect standing_of(district, "ben").status == left_as
+    expect ["Ada", "Cam", "Dev"].map(name => standing_of(district, name)) == others
+
+    lakeside.send(answering(district, "ben", :rejoin))
+    expect standing_of(district, "ben").status is :waiting and district.holders() == "Ada Cam Dev"
+  })
+}
+
+test "a student starts afresh at another school, and is declined again back at their own" {
+  play(() => {
+    (district, lakeside, _) = sent()
+    lakeside.send(answering(district, "Ben", :decline))
+    change_school(district, "Ben", "Oak Ridge")
+    expect district.holders() == "Ada Ben Cam"
+    change_school(district, "Ben", "Lakeside")
+    expect standing_of(district, "Ben").status is :declined and district.holders() == "Ada Cam Dev"
+  })
+}
+
+test "a student who was put back in line comes back waiting for a free place" {
+  play(() => {
+    (district, lakeside, oak_ridge) = sent()
+    lakeside.send(answering(district, "Ben", :decline))
+    lakeside.send(answering(district, "Ben", :rejoin))
+    for id in [9, 10] {
+      remove(district, "Ben")
+      enter(district, "Ben", "Lakeside", rank: 2, id: id)
+      expect district.holders() == "Ada Cam Dev"
+    }
+
+    oak_ridge.send(answering(district, "Dev", :decline))
+    expect district.holders() == "Ada Ben Cam"
+  })
+}
+
+test "another name is a new student, whose row can't be given the name of one who declined" {
+  play(() => {
+    (district, lakeside, _) = sent()
+    lakeside.send(answering(district, "Ben", :decline))
+    remove(district, "Ben")
+    enter(district, "Bea", "Lakeside", rank: 2, id: each(2, 9))
+    expect district.holders() == "Ada Bea Cam"
+    expect rename(district, "Bea", "Ben") fails e
+      and e.message.starts_with("Ben was in another row. Add Ben as a new row instead")
+    enter(district, "Ben", "Lakeside", rank: 1, id: 10)
+    expect standing_of(district, "Ben").status is :declined
+  })
+}
+
+test "a refusal isn't forgotten by renaming the student before they're removed" {
+  play(() => {
+    (district, lakeside, _) = sent()
+    rename(district, "Ben", "Bea")
+    rename(district, "Bea", "Ben")
+    lakeside.send(answering(district, "Ben", :decline))
+    rename(district, "Ben", "Benn")
+    remove(district, "Benn")
+    expect enter(district, "Ben", "Lakeside", rank: 2) fails e
+      and e.message.starts_with("Ben was in another row. Add Benn as a new row instead")
+
+    // Nobody declined as Bea.
+    enter(district, "Bea", "Lakeside", rank: 2)
+    expect district.holders() == "Ada Bea Cam"
+  })
+}
