@@ -6,6 +6,7 @@ import ./answers { answering, standing_of }
 import ./contests { District, drafted }
 import ./main { play }
 import ./stages { opened }
+import ./standings
 
 with scenarios
 
@@ -125,5 +126,67 @@ test "a refusal isn't forgotten by renaming the student before they're removed" 
     // Nobody declined as Bea.
     enter(district, "Bea", "Lakeside", rank: 2)
     expect district.holders() == "Ada Bea Cam"
+  })
+}
+
+type Name = ada | ben | cam
+type Team = lakeside | oak_ridge
+
+// A u8 picks a row.
+type Slip = remove(u8) | enter(Name, Team) | rename(u8, Name) | change_school(u8)
+
+// A save makes one slip or two.
+type Turn = decline(u8) | save(Slip, Slip?)
+type Turns = List<Turn> where it.size <= 12
+
+fn make_slip(edit finishers: List<Finisher>, slip: Slip, schools: [Text]) {
+  size = finishers.size
+  match slip {
+    :remove(pick) => if size > 1 { _ = finishers.remove(pick % size) }
+    :enter(name, team) => {
+      // This is often the id of a row that has been removed.
+      id = 1 + (finishers.map(it => it.id).max() else 0)
+      finishers.insert(0, Finisher { id, name: name.name, school: schools[Int(team)] })
+    }
+    :rename(pick, name) => finishers[pick % size].name = name.name
+    :change_school(pick) => {
+      is_first = finishers[pick % size].school == schools[0]
+      finishers[pick % size].school = schools[if is_first { 1 } else { 0 }]
+    }
+  }
+}
+
+test "no corrections put a name that a coach has declined for back in line" (turns: Turns) {
+  set_time_limit(5m)
+  play(() => {
+    district = opened(drafted([("ada", "Lakeside"), ("ben", "Oak Ridge"), ("cam", "Lakeside")]))
+    schools = ["Lakeside", "Oak Ridge"].map(name => district.school(name))
+    coaches = ["Lakeside", "Oak Ridge"].map(name => district.coach(name))
+    var declined = Set<(Text?, Text)>()
+    for turn in [Turn.decline(0), :decline(2)] + turns {
+      before = district.coordinator.send(Server.standings.board(district.id)).students
+      match turn {
+        :decline(pick) => {
+          student = before[pick % before.size]
+          coach = coaches[if student.school == "Lakeside" { 0 } else { 1 }]
+          _ = coach.post_call(Server.answers.give(district.id, Seen.of(student.standing), :decline))
+        }
+        :save(first, second) => district.correct(it => {
+          make_slip(edit it.finishers, first, schools)
+          if second is some(slip) { make_slip(edit it.finishers, slip, schools) }
+        }) catch e {
+          expect e.kind is :invalid
+        }
+      }
+
+      for student in district.coordinator.send(Server.standings.board(district.id)).students {
+        who = (student.standing.name.map(it => it.lower_ascii()), copy student.school)
+        if student.standing.status is :declined {
+          _ = declined.add(who)
+        } else {
+          expect not declined.has(who)
+        }
+      }
+    }
   })
 }
