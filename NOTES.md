@@ -15,11 +15,6 @@
    whoever loses one would have lost it anyway. But the student whom the correction moved up then
    gets nothing, even as their school's best finisher, while a lower teammate may keep an offer. The
    alternative is that they get it, and the rejoined student waits for a place that's given up.
-6. **A student who declined is taken out of the results, or moved to another school, and later
-   entered again. Does the refusal come back?** No. They're a new entry, and may get an offer, which
-   their coach can decline again. That offer may be taken from another student. One save can do it,
-   if the results are pasted again with the name spelled differently. The editor shows who gains and
-   loses an offer, but not that a refusal is forgotten. The history shows that they were taken out.
 7. **May a coordinator give an accepted row a quite different name?** Yes, since the app can't tell
    that from a spelling, or "Cam." from a new name. The school's coach sees it in the history, but
    isn't emailed. The alternative is that only they can approve it.
@@ -42,8 +37,8 @@ The list
 - Only a student's own coach can give up their accepted place. A coordinator's correction can't.
 - Only a coach of a student's school can accept or decline for them, and only an offer can be
   accepted.
-- While a student is listed for their school, only their own coach can put them back in line after a
-  refusal, or after their offer was passed on.
+- After a refusal, or an offer that's passed on, only that school's coach can put the student back
+  in line under that name and school.
 - Every offer that's out has a deadline, which doesn't change while the offer stands. Only a
   coordinator can pass an offer on, and only once it's overdue.
 - A list that has been sent is never deleted, or made a draft again.
@@ -80,6 +75,12 @@ Who may see and do what
 - Editing a name keeps that student's status. A row can't be given a name that another row of its
   school has, or has had since the offers were sent, once either row has an answer. Being passed on,
   or put back in line, counts as an answer.
+- Once the offers are sent, someone who is entered again under the name and school that they left
+  with is the same student. They come back declined, passed on, or waiting after being put back in
+  line, if that's how they left. At a different school they start afresh.
+- While a student with an answer is out of a school's results, their name can't be typed over
+  another row of that school. An earlier name of theirs, if they had it when they answered or since,
+  can't be added either. They can be entered under the name that they left with, and then renamed.
 - The history calls each student by the name that they had at the time. It shows that name, or a
   change of name, only to someone who may see both the older name and the newer one.
 - A list can be made final only when no offer is waiting for an answer. Only a draft can be deleted.

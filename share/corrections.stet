@@ -2,17 +2,28 @@
 // it.
 import ./places { Entrant }
 import ./qualifying { Conflict, QualifyingList }
-import ./setup { Finisher, Setup, max_finishers }
+import ./setup { Finisher, Identity, Setup, StudentName, max_finishers }
 import ./spelling
 
 pub data Refusal { message: Text }
 
-// `list` and `saved` are the contest as it stands, and `former` has the rows that have been renamed
-// or removed since its offers were sent, as they were. `schools` has each school's name, by its id.
+// What has become of a contest's students since its offers were sent.
+pub data Past {
+  // The rows that have been renamed or removed, as they were.
+  former: List<Finisher> = [],
+  // The students who have left a school's results and haven't come back.
+  absent: Map<Identity, Absent> = Map(),
+}
+
+// A student as they left. `answered_as` has any earlier names since their first answer.
+pub data Absent { name: StudentName, entrant: Entrant, answered_as: List<StudentName> = [] }
+  where not entrant.holds_place()
+
+// `list` and `saved` are the contest as it stands. `schools` has each school's name, by its id.
 pub fn apply(
   list: QualifyingList,
   saved: Setup,
-  former: [Finisher],
+  past: Past,
   wanted: Setup,
   schools: Map<Text, Text>,
 ) -> QualifyingList fails Refusal {
@@ -22,21 +33,34 @@ pub fn apply(
   // The harm: a student gets another's answer, or loses their own, by being typed into another row.
   claim if succeeds {
     every now in wanted.finishers {
-      every was in saved.finishers { not is_retyped(was, now, list, saved) }
-        and every was in former { not is_retyped(was, now, list, saved) }
+      comes_back(now, saved, past)
+        or (every was in saved.finishers { not is_retyped(was, now, list, saved) }
+          and every was in past.former { not is_retyped(was, now, list, saved) })
     }
   }
 
   check_finishers(wanted.finishers, schools)
-  check_not_retyped(list, saved, former, wanted.finishers)
+  typed = wanted.finishers.filter(it => not comes_back(it, saved, past))
+  check_not_absent(past, typed)
+  check_not_retyped(list, saved, past.former, typed)
 
   // Fixing a spelling never moves an offer.
   order = setup.as_entrants(wanted.finishers)
   if wanted.limits == saved.limits and order == setup.as_entrants(saved.finishers) { return list }
 
-  list.corrected(order, wanted.limits) catch conflict {
+  returning = wanted.finishers.filter_map(row => {
+    Entrant { ..(try past.absent.get(row.identity())).entrant, id: row.id, school: row.school }
+  })
+
+  list.corrected(order, wanted.limits, returning) catch conflict {
     fail Refusal { message: explain(conflict, saved.finishers, schools) }
   }
+}
+
+// Whether this row is new to its school, and has the name that a student left that school with.
+fn comes_back(row: Finisher, saved: Setup, past: Past) -> Bool {
+  past.absent.has(row.identity())
+    and not saved.finishers.any(it => it.id == row.id and it.school == row.school)
 }
 
 pub spec fn is_list_of(list: QualifyingList, entered: Setup) -> Bool {
@@ -60,6 +84,23 @@ fn check_finishers(finishers: [Finisher], schools: Map<Text, Text>) {
     name = finishers[at].name
     fail Refusal {
       message: "{name} is listed twice. If they're two students, add a middle initial.",
+    }
+  }
+}
+
+// An answer guards a student's names while they're out of the results too.
+fn check_not_absent(past: Past, typed: [Finisher]) {
+  var guarded = Map<Identity, StudentName>()
+  for (school, key), student in past.absent {
+    if student.entrant.has_answer() { guarded[(school, key)] = student.name }
+    for name in student.answered_as { guarded[(school, spelling.name_key(name))] = student.name }
+  }
+
+  for row in typed {
+    if guarded.get(row.identity()) is some(left_as) {
+      fail Refusal {
+        message: "{row.name} was in another row. Add {left_as} as a new row instead, so that each answer stays with its student.",
+      }
     }
   }
 }
@@ -95,7 +136,7 @@ fn check_not_retyped(list: QualifyingList, saved: Setup, former: [Finisher], wan
     }
   }
 
-  answered = list.entrants.filter(it => it.status is not :waiting | :offered or it.has_rejoined)
+  answered = list.entrants.filter(it => it.has_answer())
   if answered.is_empty() { return }
   (rows, former_rows) = (saved.finishers.map(row_of), former.map(row_of))
   for finisher in wanted {

@@ -11,7 +11,7 @@ fn setup_for(list: QualifyingList) -> Setup {
 fn edited(list: QualifyingList, make_edit: fn(edit Setup)) -> QualifyingList {
   var wanted = setup_for(list)
   make_edit(edit wanted)
-  apply(list, setup_for(list), [], wanted, school_names)
+  apply(list, setup_for(list), Past {}, wanted, school_names)
 }
 
 test "fixing a spelling doesn't hand an offer to a student who has rejoined" {
@@ -37,7 +37,7 @@ test "an accepted row can't be given what reads as a former teammate's name" (di
   var wanted = setup_for(list)
   wanted.finishers[0].name = disguise.of_name("Ben Ito")
   former = [Finisher { id: 2, name: "Ben Ito", school: "a" }]
-  expect apply(list, setup_for(list), former, wanted, school_names) fails refusal
+  expect apply(list, setup_for(list), Past { former }, wanted, school_names) fails refusal
     and refusal.message.contains("was in another row.")
 }
 

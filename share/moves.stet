@@ -5,7 +5,8 @@ import ./places { Entrant, Status }
 pub data Move { id: Int, rank: Int, school: Text, was: Status, now: Status? }
 
 // New offers come last, since they follow from the rest. A new student counts as having been
-// waiting, and one whose school has changed as having left and come back.
+// waiting, and one whose school has changed as having left and come back. One who comes back with
+// an answer always has a move, even if they're waiting.
 pub fn between(before: [Entrant], after: [Entrant]) -> List<Move> {
   (old_statuses, new_statuses) = (statuses(before), statuses(after))
   var moves = List<Move>()
@@ -15,9 +16,10 @@ pub fn between(before: [Entrant], after: [Entrant]) -> List<Move> {
     }
   }
 
-  for at, Entrant { id, school, status, has_rejoined: _ } in after {
-    was = old_statuses.get((id, school)) else :waiting
-    if was != status {
+  for at, Entrant { id, school, status, has_rejoined } in after {
+    found = old_statuses.get((id, school))
+    was = found else :waiting
+    if was != status or (found is none and has_rejoined) {
       moves.push(Move { id, rank: at + 1, school, was, now: status })
     }
   }

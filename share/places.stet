@@ -19,6 +19,9 @@ pub data Entrant {
 
 pub fn Entrant.holds_place(self) -> Bool { @status is :offered | :accepted }
 
+// Being passed on, or put back in line, counts as an answer.
+pub fn Entrant.has_answer(self) -> Bool { @status is not :waiting | :offered or @has_rejoined }
+
 pub fn has_unique_ids(entrants: [Entrant]) -> Bool {
   every i in 0..entrants.size {
     every j in 0..i { entrants[j].id != entrants[i].id }

@@ -86,14 +86,21 @@ pub type Conflict =
 
 // Starts again from a new finishing order and limits. Answers stand, and the offers that haven't
 // been answered are worked out afresh, except that a student who is held back takes nobody's. Only
-// the ids and schools in `order` are used.
-pub fn QualifyingList.corrected(self, order: [Entrant], limits: Limits) -> QualifyingList {
+// the ids and schools in `order` are used. `returning` has the students who are entered again, as
+// they left.
+pub fn QualifyingList.corrected(
+  self,
+  order: [Entrant],
+  limits: Limits,
+  returning: [Entrant] = [],
+) -> QualifyingList {
   proved require has_unique_ids(order)
+  proved require every entrant in returning { not entrant.holds_place() }
   claim never panics
 
   // It's refused only if it leaves out someone who has accepted, or has no room for them all.
   claim succeeds
-    == (fits(@with_answers(order), limits) and every was in @entrants {
+    == (fits(@with_answers(order, returning), limits) and every was in @entrants {
       was.status is not :accepted or any it in order { it.id == was.id and it.school == was.school }
     })
 
@@ -106,13 +113,13 @@ pub fn QualifyingList.corrected(self, order: [Entrant], limits: Limits) -> Quali
   }
 
   claim if succeeds {
-    places.only_adds_offers(@with_answers(order), result.entrants)
+    places.only_adds_offers(@with_answers(order, returning), result.entrants)
   }
 
   // No new offer jumps the line. Nor does an old one, unless someone is held back.
   claim if succeeds {
     every at, now in result.entrants {
-      if not @entrants.has(now) or @holds_nobody_back() {
+      if not @entrants.has(now) or @holds_nobody_back(returning) {
         places.is_in_turn(result.entrants, limits, at)
       }
     }
@@ -120,7 +127,8 @@ pub fn QualifyingList.corrected(self, order: [Entrant], limits: Limits) -> Quali
 
   // An offer stands if a fresh start without those who are held back would make it again.
   claim if succeeds {
-    afresh = with_offers(set_aside(@with_answers(order), @held_back(order)), limits)
+    afresh =
+      with_offers(set_aside(@with_answers(order, returning), @held_back(order, returning)), limits)
     every at, now in afresh {
       if now.status is :offered and @entrants.has(now) { result.entrants[at] == now }
     }
@@ -144,10 +152,12 @@ pub fn QualifyingList.corrected(self, order: [Entrant], limits: Limits) -> Quali
   }
 
   claim if succeeds {
-    every now in result.entrants { now.status is :waiting | :offered or @entrants.has(now) }
+    every now in result.entrants {
+      now.status is :waiting | :offered or @entrants.has(now) or returning.has(now)
+    }
   }
 
-  entrants = @with_answers(order)
+  entrants = @with_answers(order, returning)
   if @entrants.first_where(it => it.status is :accepted and not entrants.has(it)) is some(lost) {
     fail Conflict.drops_student(lost.id)
   }
@@ -158,7 +168,7 @@ pub fn QualifyingList.corrected(self, order: [Entrant], limits: Limits) -> Quali
   }
 
   // A student who is held back still has their turn at any place that's free after this.
-  held_back = @held_back(order)
+  held_back = @held_back(order, returning)
   kept = if held_back.is_empty() {
     entrants
   } else {
@@ -199,9 +209,9 @@ fn QualifyingList.with_kept_offers(
 // The students who have to wait for a place to come free: those who have rejoined, and anyone who
 // has been overtaken, as happens when a student who rejoined gets the place that they were next
 // for. One whom the new order moves up has a reason of their own to be offered a place.
-fn QualifyingList.held_back(self, order: [Entrant]) -> List<Entrant> {
+fn QualifyingList.held_back(self, order: [Entrant], returning: [Entrant]) -> List<Entrant> {
   claim every entrant in result { entrant.status is :waiting }
-  claim every entrant in @entrants {
+  claim every entrant in @entrants + returning {
     if entrant.status is :waiting and entrant.has_rejoined { result.has(entrant) }
   }
 
@@ -212,11 +222,11 @@ fn QualifyingList.held_back(self, order: [Entrant]) -> List<Entrant> {
     }
   }
 
-  claim if @holds_nobody_back() { result.is_empty() }
+  claim if @holds_nobody_back(returning) { result.is_empty() }
 
   is_overtaken = places.find_overtaken(@entrants, @limits)
   (old_turns, new_turns) = (turns(@entrants), turns(order))
-  var found = List<Entrant>()
+  var found = returning.filter(it => it.status is :waiting and it.has_rejoined)
   for at, entrant in @entrants {
     if entrant.status is :waiting
         and (entrant.has_rejoined
@@ -254,11 +264,10 @@ fn QualifyingList.moves_up(self, id: Int, before: Map<Int, Turn>, after: Map<Int
   })
 }
 
-pub spec fn QualifyingList.holds_nobody_back(self) -> Bool {
-  every at, entrant in @entrants {
+pub spec fn QualifyingList.holds_nobody_back(self, returning: [Entrant]) -> Bool {
+  every entrant in @entrants + returning {
     not (entrant.status is :waiting and entrant.has_rejoined)
-      and places.is_in_turn(@entrants, @limits, at)
-  }
+  } and every at in 0..@entrants.size { places.is_in_turn(@entrants, @limits, at) }
 }
 
 // They stay in the list, as if they had declined, so that each school has the same best finisher.
@@ -271,13 +280,14 @@ fn set_aside(entrants: [Entrant], held_back: [Entrant]) -> List<Entrant> {
   entrants.map(it => if held_back.has(it) { Entrant { ..it, status: :declined } } else { copy it })
 }
 
-fn QualifyingList.with_answers(self, order: [Entrant]) -> List<Entrant> {
+fn QualifyingList.with_answers(self, order: [Entrant], returning: [Entrant]) -> List<Entrant> {
   // The claims on `corrected` call this too. Nobody has an offer, and nobody gains or loses an
   // answer.
   claim result.size == order.size and every at, now in result {
     now.id == order[at].id
       and now.school == order[at].school
-      and (now.status is :waiting or (now.status is not :offered and @entrants.has(now)))
+      and (now.status is :waiting
+        or (now.status is not :offered and (@entrants.has(now) or returning.has(now))))
   }
 
   claim every was in @entrants {
@@ -288,12 +298,13 @@ fn QualifyingList.with_answers(self, order: [Entrant]) -> List<Entrant> {
     }
   }
 
-  order.map(entrant => @with_answer(entrant.id, entrant.school))
+  order.map(entrant => @with_answer(entrant.id, entrant.school, returning))
 }
 
 // An answer belongs to the school that gave it, so it doesn't follow a student to another.
-fn QualifyingList.with_answer(self, id: Int, school: Str) -> Entrant {
+fn QualifyingList.with_answer(self, id: Int, school: Str, returning: [Entrant]) -> Entrant {
   was = @entrants.first_where(it => it.id == id and it.school == school)
+    else returning.first_where(it => it.id == id and it.school == school)
     else return Entrant { id, school }
   Entrant { ..was, status: if was.status is :offered { :waiting } else { was.status } }
 }

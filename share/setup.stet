@@ -22,6 +22,11 @@ pub data Details { title: Title, note: Note = "", days_to_answer: Days = 5 }
 // `school` is a school's id. `id` stays with the student through any correction.
 pub data Finisher { key id: Int, name: StudentName, school: Text }
 
+// A school's id and a name's key, by which a student is known when they're entered again.
+pub type Identity = (Text, Text)
+
+pub fn Finisher.identity(self) -> Identity { (@school, spelling.name_key(@name)) }
+
 // The finishers are in finishing order.
 pub data Setup { details: Details, limits: Limits, finishers: List<Finisher> }
 
@@ -33,9 +38,9 @@ pub fn as_entrants(finishers: [Finisher]) -> List<Entrant> {
 pub fn find_repeat(finishers: [Finisher]) -> Size? {
   claim if result is none { places.has_unique_ids(as_entrants(finishers)) }
 
-  var ids = Set<Int>(), students = Set<(Text, Text)>()
+  var ids = Set<Int>(), students = Set<Identity>()
   for at, finisher in finishers {
-    is_new = students.add((finisher.school, spelling.name_key(finisher.name)))
+    is_new = students.add(finisher.identity())
     if not is_new or not ids.add(finisher.id) { return at }
   }
 

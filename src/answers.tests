@@ -117,7 +117,7 @@ test "a coordinator's correction can't take away an accepted place" {
   })
 }
 
-test "a refusal stands through a correction, unless the student is taken out of the results" {
+test "a refusal stands through a correction, even if the student is taken out for a while" {
   play(() => {
     district = opened(drafted())
     district.coach("Lakeside").send(answering(district, "Ada", :decline))
@@ -129,7 +129,7 @@ test "a refusal stands through a correction, unless the student is taken out of 
       and e.message.starts_with("Ada was in another row.")
     district.correct(it => { _ = it.finishers.remove(1) })
     district.correct(it => it.finishers.push(Finisher { ..ada, id: 9 }))
-    expect standing_of(district, "Ada").status is :waiting
+    expect standing_of(district, "Ada").status is :declined
   })
 }
 

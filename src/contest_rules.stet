@@ -3,9 +3,9 @@
 //
 // These only compare saved values. Of the code that makes the changes, they use just the
 // definitions in places.stet of what a school holds, and of its best finisher.
-import ../share/places { Entrant }
+import ../share/places { Entrant, Status }
 import ../share/qualifying { QualifyingList }
-import ./state { Contest }
+import ./state { Contest, History }
 
 // Whether nothing but students' statuses has changed.
 pub fn keeps_results(before: Contest?, after: Contest?) -> Bool {
@@ -22,14 +22,40 @@ fn is_corrected(was: QualifyingList, now: QualifyingList) -> Bool {
     }
 }
 
-// Whether each acceptance and refusal was there before, or is the user's to give.
+// Whether each acceptance and refusal was there before, or is the user's to give. A refusal may
+// also come back with a student who is entered again, which `returns_as_left` covers.
 pub fn answers_own_school(before: Contest?, after: Contest?, own_school: Text?) -> Bool {
   now = after else return true
   now.list.entrants.all(entrant => {
     entrant.status is not :accepted | :declined
       or own_school == entrant.school
       or lists(before, entrant)
+      or (entrant.status is :declined and is_entered(before, entrant))
   })
+}
+
+// Whether this row is being added to its school's results, after the offers were sent.
+pub fn is_entered(before: Contest?, entrant: Entrant) -> Bool {
+  before is some(was)
+    and was.stage is not :draft
+    and was.list.entrants.all(it => it.id != entrant.id or it.school != entrant.school)
+}
+
+// Whether a row is only entered as declined, or passed on, if a student has left its school that
+// way.
+pub fn returns_as_left(id: Str, before: Contest?, after: Contest?, history: History) -> Bool {
+  now = after else return true
+  entered =
+    now.list.entrants.filter(it => it.status is :declined | :lapsed and is_entered(before, it))
+  if entered.is_empty() { return true }
+  var ways_left = Set<(Text, Status)>()
+  for event in history.all().under(id) {
+    for move in event.value().moves {
+      if move.now is none { _ = ways_left.add((move.school, move.was)) }
+    }
+  }
+
+  entered.all(it => ways_left.has((it.school, it.status)))
 }
 
 pub fn accepts_only_offers(before: Contest?, after: Contest?) -> Bool {
@@ -107,6 +133,7 @@ pub fn corrects_offers(before: Contest?, after: Contest?) -> Bool {
   not is_corrected(was.list, now.list)
     or all_in_turn(now.list)
     or was.list.entrants.any(it => it.status is :waiting and it.has_rejoined)
+    or now.list.entrants.any(it => it.has_rejoined and is_entered(before, it))
     or not all_in_turn(was.list)
 }
 

@@ -3,24 +3,26 @@ import calls { Edit, Seen }
 import unicode
 import server/backend { Staff, Tx }
 import server/private_rows { Private }
-import ../share/corrections
+import ../share/corrections { Past }
 import ../share/places { Limits }
 import ../share/qualifying { QualifyingList }
 import ../share/setup { Details, Finisher, Setup, StudentName }
 import ./access { Viewer }
 import ./history
+import ./replay
 import ./schools
 import ./state { Contest, Rename, Stage, State, Students }
 
-// A contest as its editor needs it. `former` is for `corrections.apply`.
-pub data Editable { setup: Setup, former: List<Finisher>, stage: Stage, list: QualifyingList }
+// A contest as its editor needs it. `past` is for `corrections.apply`.
+pub data Editable { setup: Setup, past: Past, stage: Stage, list: QualifyingList }
 
 export query editable(staff: Staff, db: State, id: Text) -> Editable {
   viewer = access.coordinator(staff)
   contest = access.contest(db, viewer, id)
+  current = setup_of(db, viewer, id, contest)
   Editable {
-    setup: setup_of(db, viewer, id, contest),
-    former: former_rows(db, viewer, id, contest),
+    setup: current,
+    past: replay.find_past(db, viewer, id, current.finishers),
     stage: contest.stage,
     list: contest.list,
   }
@@ -34,27 +36,6 @@ fn setup_of(db: State, viewer: Viewer, id: Str, contest: Contest) -> Setup {
   })
 
   Setup { details: contest.details, limits: contest.list.limits, finishers }
-}
-
-// Each row that has been removed or renamed since the offers were sent, as it was.
-fn former_rows(db: State, viewer: Viewer, id: Str, contest: Contest) -> List<Finisher> {
-  listed = Set.of(contest.list.entrants.map(it => it.id))
-  var rows = List<Finisher>()
-  for student in db.students.all().under(id) {
-    student_id = student.key().1
-    if not listed.has(student_id) { rows.push(as_finisher(viewer, student_id, student.value())) }
-  }
-
-  for event in db.history.all().under(id) {
-    for rename in event.value().renames { rows.push(as_finisher(viewer, rename.id, rename.was)) }
-  }
-
-  rows
-}
-
-fn as_finisher(viewer: Viewer, id: Int, stored: Private<StudentName>) -> Finisher {
-  name = access.read_name(viewer, stored) else panic("a coordinator can read every name")
-  Finisher { id, name, school: stored.owner }
 }
 
 export mutation add(
@@ -91,8 +72,8 @@ export mutation save(
   if wanted == current { return current }
   seen.check_unchanged(saved.list, "The list has just changed. Look it over, and save again.")
 
-  former = former_rows(db, viewer, id, saved)
-  list = corrections.apply(saved.list, current, former, wanted, schools.names(db)) catch refusal {
+  past = replay.find_past(db, viewer, id, current.finishers)
+  list = corrections.apply(saved.list, current, past, wanted, schools.names(db)) catch refusal {
     fail calls.invalid(refusal.message)
   }
 

@@ -1,5 +1,6 @@
 // What a coordinator's corrections do to the answers that have been given, and to the offers.
 import calls { Seen }
+import test_tabs { css }
 import server/scenarios { TestClient, wait }
 import ../share/setup { Finisher }
 import ./answers { answering, standing_of }
@@ -126,6 +127,27 @@ test "a refusal isn't forgotten by renaming the student before they're removed" 
     // Nobody declined as Bea.
     enter(district, "Bea", "Lakeside", rank: 2)
     expect district.holders() == "Ada Bea Cam"
+  })
+}
+
+test "the editor and the history say that a student comes back declined" with test_tabs {
+  play(() => {
+    (district, lakeside, _) = sent()
+    lakeside.send(answering(district, "Ben", :decline))
+    remove(district, "Ben")
+    tab = district.coordinator.open_tab("/contests/{district.id}/edit")
+    tab.click("Paste results")
+    tab.type("Results", results.map(((name, school)) => "{name}, {school}").join("\n"))
+    tab.click("Use 5 students")
+    expect tab.texts(css(".preview li")) == ["Ben is entered again, and is still declined."]
+    tab.click("Save")
+
+    page = lakeside.open_tab("/contests/{district.id}?show=history")
+    expect page.texts(css(".team .badge")) == ["Offered", "Declined"]
+    expect page.texts(css(".history li li"))[..2] == [
+      "Ben (2nd, Lakeside) was entered again, and was still declined.",
+      "Ben (2nd, Lakeside) was taken out of the results.",
+    ]
   })
 }
 

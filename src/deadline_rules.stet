@@ -1,6 +1,7 @@
 // How offers and their deadlines agree, for `State.rules` and `State.invariants`. Each rule is
 // about one contest, or one row of `deadlines`.
 import ../share/places { Entrant }
+import ./contest_rules
 import ./state { Contest, Deadlines, State }
 
 // Whether each offer that's out has a deadline. A proof starts from any rows at all, so this lets
@@ -36,6 +37,7 @@ pub fn gives_full_time(
   })
 }
 
+// A student may also come back as passed on, which `contest_rules.returns_as_left` covers.
 pub fn passes_on_overdue(
   id: Str,
   before: Contest?,
@@ -48,6 +50,7 @@ pub fn passes_on_overdue(
   now.list.entrants.all(entrant => {
     entrant.status is not :lapsed
       or was_sent(before, entrant)
+      or contest_rules.is_entered(before, entrant)
       or (is_coordinator
         and was_sent(before, Entrant { ..entrant, status: :offered })
         and old_deadlines.get((id, entrant.id)) is some(due)

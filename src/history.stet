@@ -1,14 +1,13 @@
 // The record of what has happened to each contest since its offers were sent.
 import server/backend { Tx, User }
 import server/private_rows { Private }
-import server/store
 import ../share/moves { Move }
 import ../share/places { Entrant }
 import ../share/setup { StudentName }
 import ./access { Viewer }
 import ./account
 import ./news_mail
-import ./state { Action, Contest, Deadlines, Event, Rename, State }
+import ./state { Action, Contest, Deadlines, Event, History, Rename, State }
 
 // Every change to a saved contest goes through here, so that it's recorded, each new offer gets
 // a deadline, and the coaches are told.
@@ -122,12 +121,12 @@ export query page(user: User, db: State, id: Text, before: Text) -> Page {
 }
 
 // A name that a row had, until the event with that number.
-data FormerName { name: Private<StudentName>, until: Int }
+pub data FormerName { name: Private<StudentName>, until: Int }
 
 // By each student's id, oldest first.
-type FormerNames = Map<Int, List<FormerName>>
+pub type FormerNames = Map<Int, List<FormerName>>
 
-fn former_names(history: store.Table<(Text, Int), Event>, id: Str) -> FormerNames {
+pub fn former_names(history: History, id: Str) -> FormerNames {
   var found: FormerNames = Map()
   for event in history.all().under(id) {
     for rename in event.value().renames {
@@ -139,7 +138,7 @@ fn former_names(history: store.Table<(Text, Int), Event>, id: Str) -> FormerName
 }
 
 // Gives none if the row still has the name that it had in this move.
-fn former_name(former: FormerNames, number: Int, move: Move) -> Private<StudentName>? {
+pub fn former_name(former: FormerNames, number: Int, move: Move) -> Private<StudentName>? {
   // A student who is taken out leaves under the name that they had before the change.
   first = if move.now is none { number } else { number + 1 }
   copy (try former.get(move.id)).first_where(it => it.until >= first)?.name

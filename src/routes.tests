@@ -26,6 +26,7 @@ type Action =
   | swap(u8, u8)
   | add(Name, Team)
   | remove(u8)
+  | enter_again(u8, u8)
   | rename(u8, Name)
   | change_school(u8)
 
@@ -38,10 +39,28 @@ data Row {
   status: Status = :waiting,
   has_rejoined: Bool = false,
   offered_at: Int = 0,
+  answered_as: List<Name> = [],
 }
 
-// `past` has each row as it has ever been.
-data Model { rows: List<Row>, total: Few, per_school: Few, past: List<Row> = [], hour: Int = 0 }
+fn Row.has_answer(self) -> Bool { @has_rejoined or @status is not :waiting | :offered }
+
+fn Row.is_namesake(self, other: Row) -> Bool { (@name, @team) == (other.name, other.team) }
+
+// `past` has each row as it has ever been, and `away` has those who have left and not come back.
+data Model {
+  rows: List<Row>,
+  total: Few,
+  per_school: Few,
+  past: List<Row> = [],
+  away: List<Row> = [],
+  hour: Int = 0,
+}
+
+fn Model.lists(self, row: Row) -> Bool { @rows.any(it => (it.id, it.team) == (row.id, row.team)) }
+
+fn Model.comes_back(self, row: Row) -> Row? {
+  if @lists(row) { none } else { copy @away.first_where(it => it.is_namesake(row)) }
+}
 
 fn Model.line(self) -> List<Int> {
   var seen = Set<Team>(), bests = List<Int>(), rest = List<Int>()
@@ -93,38 +112,42 @@ fn Model.held_back(self, wanted: Model) -> List<Row> {
   found
 }
 
-fn Model.has_answer(self, id: Int) -> Bool {
-  @rows.any(it => it.id == id and (it.has_rejoined or it.status is not :waiting | :offered))
+fn Model.has_answer(self, id: Int) -> Bool { @rows.any(it => it.id == id and it.has_answer()) }
+
+fn Model.may_have_name(self, row: Row) -> Bool {
+  if @rows.has(row) or @comes_back(row) is not none { return true }
+  namesakes = (@past + @rows).filter(it => it.is_namesake(row) and it.id != row.id)
+  namesakes.all(it => not @has_answer(it.id) and not @has_answer(row.id))
+    and not @away.any(it => it.team == row.team and it.answered_as.has(row.name))
 }
 
 fn Model.allows(self, wanted: Model) -> Bool {
   accepted = @rows.filter(it => it.status is :accepted)
   accepted.size <= wanted.total
     and accepted.all(row => {
-      accepted.count(it => it.team == row.team) <= wanted.per_school
-        and wanted.rows.any(it => (it.id, it.team) == (row.id, row.team))
+      accepted.count(it => it.team == row.team) <= wanted.per_school and wanted.lists(row)
     })
     and wanted.rows.all(row => {
-      namesakes =
-        (@past + @rows).filter(it => (it.name, it.team) == (row.name, row.team) and it.id != row.id)
-      wanted.rows.count(it => (it.name, it.team) == (row.name, row.team)) == 1
-        and (@rows.has(row)
-          or namesakes.all(it => not @has_answer(it.id) and not @has_answer(row.id)))
+      wanted.rows.count(it => it.is_namesake(row)) == 1 and @may_have_name(row)
     })
 }
 
 fn Model.corrected(self, take wanted: Model) -> Model {
   wanted.past = @past + @rows
+  var held_back = @held_back(wanted).filter(row => wanted.lists(row))
   for edit row in wanted.rows {
+    if @comes_back(row) is some(left) {
+      row = Row { ..left, id: row.id }
+      if row.has_rejoined { held_back.push(row) }
+    }
+
     if row.status is :offered { row.status = :waiting }
   }
 
+  leavers = @rows.filter(it => not wanted.lists(it))
+  wanted.away = (@away + leavers).filter(left => not wanted.rows.any(it => it.is_namesake(left)))
   var afresh = copy wanted
-  afresh.fill(
-    @held_back(wanted)
-      .filter(row => wanted.rows.any(it => (it.id, it.team) == (row.id, row.team)))
-      .map(it => it.id)
-  )
+  afresh.fill(held_back.map(it => it.id))
   for at, row in afresh.rows {
     had_offer = @rows.any(it => (it.id, it.team, it.status) == (row.id, row.team, :offered))
     if had_offer and row.status is :offered { wanted.rows[at].status = :offered }
@@ -211,6 +234,10 @@ fn Game.correct(edit self, make_edit: fn(edit Model)) {
 fn Game.act(edit self, action: Action) {
   (size, id) = (@model.rows.size, @next_id)
   @next_id += 1
+  for edit row in @model.rows {
+    if row.has_answer() { row.answered_as.push(row.name) }
+  }
+
   match action {
     :answer(pick, answer) => @answer(pick, answer)
     :pass_on(pick) => @pass_on(pick)
@@ -228,6 +255,10 @@ fn Game.act(edit self, action: Action) {
     :add(name, team) => @correct(it => it.rows.push(Row { id, name, team }))
     :remove(pick) => if size > 1 {
       @correct(it => { _ = it.rows.remove(pick % size) })
+    }
+    :enter_again(pick, rank) => if not @model.away.is_empty() {
+      left = copy @model.away[pick % @model.away.size]
+      @correct(it => it.rows.insert(rank % size, Row { id, name: left.name, team: left.team }))
     }
     :rename(pick, name) => @correct(it => { it.rows[pick % size].name = name })
     :change_school(pick) => @correct(it => {
@@ -292,4 +323,12 @@ test "the server agrees with a plain model after a student has rejoined" (action
   play_both(
     [:answer(2, :decline), :answer(0, :rejoin), :answer(0, :accept), :wait_13_hours] + actions
   )
+}
+
+test "the server agrees with a plain model after students with answers have left" (
+  actions: Actions,
+) {
+  set_time_limit(5m)
+  rejoining: List<Action> = [:answer(2, :decline), :answer(0, :rejoin)]
+  play_both(rejoining + [:answer(0, :decline), :remove(0), :remove(0)] + actions)
 }

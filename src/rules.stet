@@ -45,6 +45,12 @@ pub State is saved_state.Stored {
       tx.keeps_rule("only a student's own coach can accept or decline for them", own_answers)
     proved require kept_own_answers
 
+    as_left = contests.all_changes(before.contests, (id, was, now) => {
+      contest_rules.returns_as_left(id, was, now, before.history)
+    })
+
+    tx.guard_rule("a row only comes with an answer that a student left its school with", as_left)
+
     only_offers = contests.all_changes(before.contests, (_, was, now) => {
       contest_rules.accepts_only_offers(was, now)
     })

@@ -75,6 +75,7 @@ pub type Schools = store.Table<Text, School, store.InMemory, SchoolIndexes>
 pub type Coaches = store.Table<Text, Text, store.InMemory, CoachIndexes>
 pub type Students = store.Table<(Text, Int), Private<StudentName>>
 pub type Deadlines = store.Table<(Text, Int), Moment>
+pub type History = store.Table<(Text, Int), Event>
 
 pub type State {
   // By user id. Show these to others, and not email addresses.
@@ -88,7 +89,7 @@ pub type State {
   // When an answer is due to each offer that's out, under the same keys.
   pub deadlines: Deadlines = store.Table(),
   // By the contest's id, and a number that counts its events from 0.
-  pub history: store.Table<(Text, Int), Event> = store.Table(),
+  pub history: History = store.Table(),
 }
 
 pub State is store.Tables

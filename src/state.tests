@@ -119,6 +119,24 @@ test "only a student's own coach can accept or decline for them" {
     == "only a student's own coach can accept or decline for them"
 }
 
+test "a row only comes with an answer that a student left its school with" {
+  (words, status) = each(("o1! l2-", Status.declined), ("o1! l2~", Status.lapsed))
+  (school, was, now) =
+    (each("lake", "oak"), each(status, Status.offered), each(none, some(Status.waiting)))
+  var before = district_with(lined_up("o1!", 1, 1))
+  before.history.put(("8", 1), Event {
+    ..sending,
+    moves: [Move { id: 7, rank: 2, school, was, now }],
+  })
+
+  broken = broken_between("cora", before, db => put_contest(edit db, "cora", lined_up(words, 1, 1)))
+  if (school, was, now) == ("lake", status, none) {
+    expect broken is none
+  } else {
+    expect broken == "a row only comes with an answer that a student left its school with"
+  }
+}
+
 test "only an offer can be accepted" {
   expect refusal("ann", contest(:open, :declined, :offered), contest(:open, :accepted, :offered))
     == "only an offer can be accepted"

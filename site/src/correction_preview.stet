@@ -5,27 +5,31 @@ import ../../share/qualifying { QualifyingList }
 import ../../share/setup { Setup }
 import ../../src/contests { Editable }
 import ../../src/schools { School }
+import ./wording
 
 type Outcome = refused(Text) | effects(List<Text>)
 
 fn outcome(saved: Editable, wanted: Setup, all_schools: [School]) -> Outcome {
   school_names = Map.of(all_schools, it => (copy it.id, Text(it.name)))
   list = corrections.apply(
-    saved.list, saved.setup, saved.former, wanted, school_names,
+    saved.list, saved.setup, saved.past, wanted, school_names,
   ) catch refusal {
     return :refused(refusal.message)
   }
 
   if saved.stage is :draft { return :effects([]) }
-  :effects(offer_changes(saved, wanted, list) + renames(saved, wanted))
+  :effects(status_changes(saved, wanted, list) + renames(saved, wanted))
 }
 
-fn offer_changes(saved: Editable, wanted: Setup, list: QualifyingList) -> List<Text> {
+fn status_changes(saved: Editable, wanted: Setup, list: QualifyingList) -> List<Text> {
   moves.between(saved.list.entrants, list.entrants).filter_map(move => {
     if move.now == :offered {
       some("{wanted.finishers[move.rank - 1].name} gets an offer.")
     } else if move.was is :offered {
       some("{(try saved.setup.finishers.first_where(it => it.id == move.id)).name} loses an offer.")
+    } else if move.now is some(status) {
+      name = wanted.finishers[move.rank - 1].name
+      some("{name} is entered again, and is still {wording.as_they_left(status)}.")
     } else {
       none
     }

@@ -16,10 +16,11 @@ pub table status(current: Status, stage: Stage) -> Str {
 }
 
 // Follows the student's name in a sentence.
-pub fn move(change: Move) -> Str {
+pub fn move(change: Move) -> Text {
   match (change.was, change.now) {
     (_, none) => "was taken out of the results"
     (_, some(:offered)) => "was offered a place"
+    (:waiting, some(now)) => "was entered again, and was still {as_they_left(now)}"
     (_, some(:accepted)) => "accepted"
     (:accepted, some(:declined)) => "withdrew"
     (_, some(:declined)) => "declined"
@@ -27,6 +28,13 @@ pub fn move(change: Move) -> Str {
     (:offered, some(:waiting)) => "no longer holds an offer"
     (_, some(:waiting)) => "went back in line"
   }
+}
+
+// For a student who comes back to the results with an answer.
+pub table as_they_left(current: Status) -> Str {
+  :declined => "declined"
+  :lapsed   => "passed on"
+  else      => "in line"
 }
 
 pub fn ordinal(rank: Int) -> Text {

@@ -1,0 +1,104 @@
+// Follows each student through a contest's history, to find what a correction has to know and the
+// list no longer shows.
+import server/private_rows { Private }
+import ../share/corrections { Absent, Past }
+import ../share/places { Entrant, Status }
+import ../share/setup { Finisher, Identity, StudentName }
+import ./access { Viewer }
+import ./history
+import ./state { Rename, State }
+
+// `listed` is the results as they stand.
+pub fn find_past(db: State, viewer: Viewer, id: Str, listed: [Finisher]) -> Past {
+  former_names = history.former_names(db.history, id)
+  var story = Replay {}
+  for row in db.history.all().under(id) {
+    event = row.value()
+    moved = event.moves.map(move => {
+      name = history.former_name(former_names, row.key().1, move)
+        else (db.students.get((id, move.id)) else panic("the history's students keep their names"))
+      (copy move, Finisher { ..as_finisher(viewer, move.id, name), school: move.school })
+    })
+
+    // A student leaves under their old name, and any other move is made under their new one.
+    for (move, finisher) in moved {
+      if move.now is none { story.leave(finisher, move.was) }
+    }
+
+    for Rename { id: row_id, was, now } in event.renames {
+      story.rename(as_finisher(viewer, row_id, was), as_finisher(viewer, row_id, now))
+    }
+
+    for (move, finisher) in moved {
+      if move.now is some(status) { story.change_status(finisher, move.was, status) }
+    }
+  }
+
+  story.finish(listed)
+}
+
+fn as_finisher(viewer: Viewer, id: Int, stored: Private<StudentName>) -> Finisher {
+  name = access.read_name(viewer, stored) else panic("a coordinator can read every name")
+  Finisher { id, name, school: stored.owner }
+}
+
+// `answered_as` has the names that they've given up since their first answer.
+data Student { entrant: Entrant, answered_as: List<StudentName> = [] }
+
+// The history doesn't say when a row with no answer was added. So a row is matched to its student
+// when it's first mentioned.
+type Replay {
+  listed: Map<Int, Student> = Map(),  // by their row's id
+  absent: Map<Identity, (StudentName, Student)> = Map(),
+  removed_rows: Set<Int> = Set(),
+  former: List<Finisher> = [],
+}
+
+fn Replay.student(edit self, row: Finisher) -> edit Student {
+  if not @listed.has(row.id) {
+    var found = @absent.swap_remove(row.identity())?.1
+      else Student { entrant: Entrant { id: row.id, school: row.school } }
+    found.entrant.id = row.id
+    @listed[row.id] = found
+  }
+
+  @listed.get(row.id) else panic("it was just added")
+}
+
+fn Replay.change_status(edit self, row: Finisher, was: Status, now: Status) {
+  edit student = @student(row)
+  student.entrant.status = now
+  if was is :declined | :lapsed { student.entrant.has_rejoined = true }
+}
+
+fn Replay.leave(edit self, row: Finisher, status: Status) {
+  var student = copy @student(row)
+  student.entrant.status = if status is :declined | :lapsed { status } else { :waiting }
+  _ = @listed.swap_remove(row.id)
+  _ = @removed_rows.add(row.id)
+  @absent[row.identity()] = (row.name, student)
+  @former.push(row)
+}
+
+fn Replay.rename(edit self, was: Finisher, now: Finisher) {
+  // The student who had this row has left it, so `now` has just been entered.
+  if @removed_rows.has(was.id) and not @listed.has(was.id) {
+    _ = @student(now)
+    return
+  }
+
+  edit student = @student(was)
+  if student.entrant.has_answer() { student.answered_as.push(was.name) }
+  _ = @absent.swap_remove(now.identity())
+  @former.push(was)
+}
+
+fn Replay.finish(edit self, listed: [Finisher]) -> Past {
+  for row in listed { _ = @student(row) }
+  var absent = Map<Identity, Absent>()
+  for identity, (name, student) in @absent {
+    absent[identity] = Absent { name, entrant: student.entrant, answered_as: student.answered_as }
+  }
+
+  Past { former: @former, absent }
+}
