@@ -22,6 +22,10 @@ fn sent() -> (District, TestClient, TestClient) {
   (copy district, district.coach("Lakeside"), district.coach("Oak Ridge"))
 }
 
+fn pasted_results() -> Text {
+  results.map(((name, school)) => "{name}, {school}").join("\n")
+}
+
 fn row_of(finishers: [Finisher], name: Str) -> Size {
   finishers.find_where(it => it.name == name) else panic("not listed")
 }
@@ -137,7 +141,7 @@ test "the editor and the history say that a student comes back declined" with te
     remove(district, "Ben")
     tab = district.coordinator.open_tab("/contests/{district.id}/edit")
     tab.click("Paste results")
-    tab.type("Results", results.map(((name, school)) => "{name}, {school}").join("\n"))
+    tab.type("Results", pasted_results())
     tab.click("Use 5 students")
     expect tab.texts(css(".preview li")) == ["Ben is entered again, and is still declined."]
     tab.click("Save")
@@ -148,6 +152,26 @@ test "the editor and the history say that a student comes back declined" with te
       "Ben (2nd, Lakeside) was entered again, and was still declined.",
       "Ben (2nd, Lakeside) was taken out of the results.",
     ]
+  })
+}
+
+test "pasting the results again with a name respelled doesn't undo a refusal" with test_tabs {
+  play(() => {
+    (district, lakeside, _) = sent()
+    lakeside.send(answering(district, "Ben", :decline))
+    before = district.editable()
+    tab = district.coordinator.open_tab("/contests/{district.id}/edit")
+    tab.click("Paste results")
+    tab.type("Results", pasted_results().replace("Ben", "Benn"))
+    tab.click("Use 5 students")
+    tab.click("Save")
+    expect district.editable() == before
+    expect tab.texts(css(".preview .alert")) == [
+      "This removes Ben, who has an answer, and adds Benn to the same school. If they're one student, edit Ben's own row instead. If not, save the removal first.",
+    ]
+
+    rename(district, "Ben", "Benn")
+    expect standing_of(district, "Benn").status is :declined and district.holders() == "Ada Cam Dev"
   })
 }
 
