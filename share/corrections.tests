@@ -1,4 +1,4 @@
-import ./qualifying { new_list, stepped }
+import ./qualifying { Step, new_list, stepped }
 import ./setup { Details, Disguise }
 
 const school_names = Map.of(["a", "b"], id => (Text(id), "School {id}"))
@@ -39,6 +39,43 @@ test "an accepted row can't be given what reads as a former teammate's name" (di
   former = [Finisher { id: 2, name: "Ben Ito", school: "a" }]
   expect apply(list, setup_for(list), Past { former }, wanted, school_names) fails refusal
     and refusal.message.contains("was in another row.")
+}
+
+type Fate = untouched | declined | passed_on | rejoined
+type Newcomer = nobody | added | moved_over | entered_again | renamed_teammate
+
+// S1 and S2 are from school a, and S3 and S4 from b. Gone was removed in an earlier save.
+test "one save doesn't trade a student who is out of line for a new name at their school" {
+  fate = each(Fate.all)
+  steps: List<(Int, Step)> = match fate {
+    :untouched => []
+    :declined => [(1, :decline)]
+    :passed_on => [(1, :pass_on)]
+    :rejoined => [(1, :decline), (1, :rejoin)]
+  }
+
+  list = stepped(new_list("aabb", 2, 1), steps)
+  (is_removed, newcomer, school) = (each(true, false), each(Newcomer.all), each("a", "b"))
+  gone = Absent { name: "Gone", entrant: Entrant { id: 8, school } }
+  past = Past { absent: Map.of([gone], it => ((Text(school), Text("gone")), copy it)) }
+  (teammate, rival) = if school == "a" { (1, 3) } else { (3, 1) }
+  var wanted = setup_for(list)
+  match newcomer {
+    :nobody => {}
+    :added => wanted.finishers.push(Finisher { id: 9, name: "New", school })
+    :moved_over => wanted.finishers[rival] = Finisher { id: rival + 1, name: "New", school }
+    :entered_again => wanted.finishers.push(Finisher { id: 9, name: "Gone", school })
+    :renamed_teammate => wanted.finishers[teammate].name = "New"
+  }
+
+  if is_removed { _ = wanted.finishers.remove(0) }
+  if is_removed and fate is not :untouched and school == "a" and newcomer is :added | :moved_over {
+    expect apply(list, setup_for(list), past, wanted, school_names) fails refusal
+      and refusal.message.contains("S1")
+      and refusal.message.contains("New")
+  } else {
+    _ = apply(list, setup_for(list), past, wanted, school_names)
+  }
 }
 
 fn swap_names(edit wanted: Setup) {
