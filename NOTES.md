@@ -78,6 +78,9 @@ Who may see and do what
 - Once the offers are sent, someone who is entered again under the name and school that they left
   with is the same student. They come back declined, passed on, or waiting after being put back in
   line, if that's how they left. At a different school they start afresh.
+- A save is refused if it both removes such a student and adds a new name to their school, in a new
+  row or one from another school. The coordinator can edit the student's own row, or save the
+  removal first. Renaming a teammate, or entering someone again, doesn't add a new name.
 - While a student with an answer is out of a school's results, their name can't be typed over
   another row of that school. An earlier name of theirs, if they had it when they answered or since,
   can't be added either. They can be entered under the name that they left with, and then renamed.

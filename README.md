@@ -6,6 +6,10 @@ offered a place first, and the rest go by rank. Coaches accept or decline for th
 declined place moves down the list at once, and each coach is told why a student is still waiting.
 Offers have deadlines, coaches get email, and every change is kept in a history.
 
+A refusal stays with the student's name and school, even if they're removed and entered again. The
+app never guesses that two spellings are one person, so a different name in a later save is a new
+student.
+
 NOTES.md has the rules, and the questions that the brief left open.
 
 ## Starting it

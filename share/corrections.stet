@@ -41,6 +41,7 @@ pub fn apply(
 
   check_finishers(wanted.finishers, schools)
   typed = wanted.finishers.filter(it => not comes_back(it, saved, past))
+  check_not_replaced(list, saved, wanted.finishers, typed)
   check_not_absent(past, typed)
   check_not_retyped(list, saved, past.former, typed)
 
@@ -57,10 +58,13 @@ pub fn apply(
   }
 }
 
-// Whether this row is new to its school, and has the name that a student left that school with.
+// Whether this row has the name that a student left its school with, and is new to that school.
 fn comes_back(row: Finisher, saved: Setup, past: Past) -> Bool {
-  past.absent.has(row.identity())
-    and not saved.finishers.any(it => it.id == row.id and it.school == row.school)
+  past.absent.has(row.identity()) and is_entered(row, saved)
+}
+
+fn is_entered(row: Finisher, saved: Setup) -> Bool {
+  not saved.finishers.any(it => it.id == row.id and it.school == row.school)
 }
 
 pub spec fn is_list_of(list: QualifyingList, entered: Setup) -> Bool {
@@ -84,6 +88,29 @@ fn check_finishers(finishers: [Finisher], schools: Map<Text, Text>) {
     name = finishers[at].name
     fail Refusal {
       message: "{name} is listed twice. If they're two students, add a middle initial.",
+    }
+  }
+}
+
+// A new name may be the removed student's, spelled another way, and would start afresh. Only the
+// coordinator can tell.
+fn check_not_replaced(list: QualifyingList, saved: Setup, wanted: [Finisher], typed: [Finisher]) {
+  kept_ids = Set.of(wanted.map(it => it.id))
+  removed = list.entrants.filter(it => {
+    not kept_ids.has(it.id)
+      and (it.status is :declined | :lapsed or (it.status is :waiting and it.has_rejoined))
+  })
+
+  if removed.is_empty() { return }
+  names = Set.of(saved.finishers.map(it => it.identity()))
+  for row in typed {
+    if is_entered(row, saved)
+        and not names.has(row.identity())
+        and removed.first_where(it => it.school == row.school) is some(student) {
+      name = name_of(student.id, saved.finishers)
+      fail Refusal {
+        message: "This removes {name}, who has an answer, and adds {row.name} to the same school. If they're one student, edit {name}'s own row instead. If not, save the removal first.",
+      }
     }
   }
 }
@@ -161,7 +188,7 @@ fn clashes(row: Row, others: [Row], answered: [Entrant]) -> Bool {
 fn explain(conflict: Conflict, saved: [Finisher], schools: Map<Text, Text>) -> Text {
   match conflict {
     :drops_student(id) => {
-      name = saved.first_where(it => it.id == id)?.name else "A student"
+      name = name_of(id, saved)
       "{name} has accepted a place, so can't be removed or moved to another school. Their coach can give the place up."
     }
     :over_total(accepted) => "{accepted} places have been accepted, so there can't be fewer."
@@ -170,4 +197,8 @@ fn explain(conflict: Conflict, saved: [Finisher], schools: Map<Text, Text>) -> T
       "{name} has accepted {accepted} places, so the limit for a school can't be lower."
     }
   }
+}
+
+fn name_of(id: Int, saved: [Finisher]) -> Text {
+  saved.first_where(it => it.id == id)?.name else "A student"
 }

@@ -27,6 +27,7 @@ type Action =
   | add(Name, Team)
   | remove(u8)
   | enter_again(u8, u8)
+  | replace(u8, Name)
   | rename(u8, Name)
   | change_school(u8)
 
@@ -121,9 +122,22 @@ fn Model.may_have_name(self, row: Row) -> Bool {
     and not @away.any(it => it.team == row.team and it.answered_as.has(row.name))
 }
 
+fn Model.replaces_answer(self, wanted: Model) -> Bool {
+  newcomers = wanted.rows.filter(row => {
+    not @lists(row) and not (@rows + @away).any(it => it.is_namesake(row))
+  })
+
+  @rows.any(row => {
+    (row.status is :declined | :lapsed or (row.status is :waiting and row.has_rejoined))
+      and not wanted.rows.any(it => it.id == row.id)
+      and newcomers.any(it => it.team == row.team)
+  })
+}
+
 fn Model.allows(self, wanted: Model) -> Bool {
   accepted = @rows.filter(it => it.status is :accepted)
   accepted.size <= wanted.total
+    and not @replaces_answer(wanted)
     and accepted.all(row => {
       accepted.count(it => it.team == row.team) <= wanted.per_school and wanted.lists(row)
     })
@@ -260,6 +274,9 @@ fn Game.act(edit self, action: Action) {
       left = copy @model.away[pick % @model.away.size]
       @correct(it => it.rows.insert(rank % size, Row { id, name: left.name, team: left.team }))
     }
+    :replace(pick, name) => @correct(it => {
+      it.rows[pick % size] = Row { id, name, team: it.rows[pick % size].team }
+    })
     :rename(pick, name) => @correct(it => { it.rows[pick % size].name = name })
     :change_school(pick) => @correct(it => {
       was = it.rows[pick % size]
