@@ -3,7 +3,7 @@ import calls { Seen }
 import test_tabs { css }
 import server/scenarios { TestClient, wait }
 import ../share/setup { Finisher }
-import ./answers { answering, standing_of }
+import ./answers { Answer, answering, standing_of }
 import ./contests { District, drafted }
 import ./main { play }
 import ./stages { opened }
@@ -46,6 +46,13 @@ fn rename(district: District, name: Str, new_name: Str) {
 fn change_school(district: District, name: Str, school: Str) {
   district.correct(it => {
     it.finishers[row_of(it.finishers, name)].school = district.school(school)
+  })
+}
+
+fn move_to(district: District, name: Str, rank: Int) {
+  district.correct(it => {
+    moved = it.finishers.remove(row_of(it.finishers, name))
+    it.finishers.insert(rank - 1, moved)
   })
 }
 
@@ -233,6 +240,61 @@ test "no corrections put a name that a coach has declined for back in line" (tur
           expect not declined.has(who)
         }
       }
+    }
+  })
+}
+
+// ## Students who are waiting for a free place
+
+// Ben, Cam and Dev have the offers.
+fn ada_back_in_line() -> (District, TestClient) {
+  (district, lakeside, _) = sent()
+  for answer in [Answer.decline, :rejoin] { lakeside.send(answering(district, "Ada", answer)) }
+  (district, lakeside)
+}
+
+test "an offer that a correction ends goes to the student whom it moves up" {
+  play(() => {
+    (district, lakeside) = ada_back_in_line()
+    move_to(district, "Eli", rank: 3)
+    expect district.holders() == "Ben Eli Cam"
+    expect ["Ada", "Dev"].all(name => standing_of(district, name).status is :waiting)
+    lakeside.send(answering(district, "Ben", :decline))
+    expect district.holders() == "Ada Eli Cam"
+  })
+}
+
+test "a student who changes schools doesn't leave their offer to one who is back in line" {
+  play(() => {
+    (district, _) = ada_back_in_line()
+    change_school(district, "Dev", "Lakeside")
+    expect district.holders() == "Ben Cam Dev"
+  })
+}
+
+test "a student who is removed and typed in again in one save stays in the results" {
+  play(() => {
+    (district, _) = ada_back_in_line()
+    (rank, holders) = each((4, "Ben Cam dev"), (5, "Ben Cam Eli"))
+    dev = Finisher { id: 9, name: "dev", school: district.school("Oak Ridge") }
+    district.correct(it => {
+      _ = it.finishers.remove(3)
+      it.finishers.insert(rank - 1, dev)
+    })
+
+    expect district.holders() == holders
+  })
+}
+
+test "a student who is back in line gets a new place, or a removed student's, in their turn" {
+  play(() => {
+    (district, _) = ada_back_in_line()
+    if each(true, false) {
+      district.correct(it => { it.limits.places = 4 })
+      expect district.holders() == "Ada Ben Cam Dev"
+    } else {
+      remove(district, "Dev")
+      expect district.holders() == "Ada Ben Cam"
     }
   })
 }
