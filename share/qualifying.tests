@@ -256,3 +256,56 @@ test "a correction leaves nobody behind a lower offer, unless they were and stan
     }
   }
 }
+
+fn expect_offers_well_placed(list: QualifyingList, order: [Entrant], limits: Limits) {
+  now = list.corrected(order, limits) catch _ { return }
+  held_back = list.held_back(order, [])
+  is_held_back = now.entrants.map(it => held_back.has(Entrant { ..it, status: :waiting }))
+  ends_listed_offer = list.entrants.any(was => {
+    was.status is :offered and not now.entrants.has(was) and order.any(it => it.id == was.id)
+  })
+
+  for at, chosen in now.entrants {
+    if chosen.status is not :offered or list.entrants.has(chosen) { continue }
+    for i, passed in now.entrants {
+      could_have_it = passed.status is :waiting
+        and (passed.school == chosen.school
+          or held_by(now.entrants, passed.school) < limits.per_school)
+      if not could_have_it { continue }
+      if ends_listed_offer and is_held_back[at] != is_held_back[i] {
+        expect is_held_back[i]
+      } else {
+        expect ahead_of(now.entrants, passed.id).has(chosen)
+      }
+    }
+  }
+}
+
+test "those who wait for a free place come last just when a listed student's offer ends" (
+  schools: FewSchools,
+  new_total: Few,
+  new_per_school: Few,
+  steps: FewSteps,
+  swap: (u8, u8),
+  picked: u8,
+  new_school: School,
+) {
+  letters: Text = "abbbcc" + schools.map(it => it.name).join("")
+  fresh = new_list(letters, if schools.has(:d) { 5 } else { 4 }, 2)
+  var swapped = field(letters)
+  swapped.swap(swap.0 % letters.size, swap.1 % letters.size)
+  var shortened = copy swapped, moved = copy swapped
+  _ = shortened.remove(picked % letters.size)
+  moved[picked % letters.size].school = new_school.name
+
+  // The winner is back in line. After the third step, the fourth student has been overtaken.
+  all_steps = [(u8(0), Step.decline), (0, :rejoin), (1, :decline)] + steps
+  for taken in 2..=all_steps.size {
+    list = after_picks(fresh, all_steps[..taken])
+    for limits in [list.limits, Limits { places: new_total, per_school: new_per_school }] {
+      for order in [copy swapped, copy shortened, copy moved] {
+        expect_offers_well_placed(list, order, limits)
+      }
+    }
+  }
+}
