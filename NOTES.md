@@ -10,11 +10,6 @@
    entering it. Pasted results in which two students share a rank are refused.
 4. **What if a coach never answers?** Nobody may answer for them. Each offer has a due time, after
    which a coordinator may pass it on. It never lapses by itself.
-5. **A correction ends someone's offer. Can that place go to a student who was put back in line?**
-   Yes, if they're first in line for it. Who keeps an offer is settled as if they were still out, so
-   whoever loses one would have lost it anyway. But the student whom the correction moved up then
-   gets nothing, even as their school's best finisher, while a lower teammate may keep an offer. The
-   alternative is that they get it, and the rejoined student waits for a place that's given up.
 7. **May a coordinator give an accepted row a quite different name?** Yes, since the app can't tell
    that from a spelling, or "Cam." from a new name. The school's coach sees it in the history, but
    isn't emailed. The alternative is that only they can approve it.
@@ -34,6 +29,8 @@ The list
 - No place stays empty while an eligible student is waiting.
 - An answer never takes an offer or an accepted place from any other student.
 - A student who is put back in line takes nobody's offer, even in a correction made while they wait.
+- A correction hands a listed student's offer to someone who is waiting for a free place only if no
+  ordinary waiting student is eligible.
 - Only a student's own coach can give up their accepted place. A coordinator's correction can't.
 - Only a coach of a student's school can accept or decline for them, and only an offer can be
   accepted.
@@ -70,6 +67,11 @@ Who may see and do what
 - Correcting the order, a student's school or a limit works out the unanswered offers afresh, so it
   can take an offer away. The editor shows that first. Answers stand, and so do the deadlines of the
   offers that remain.
+- When a correction ends the offer of a student who stays in the results, even at another school,
+  those who are waiting for a free place come last for all of its new offers. That's the only
+  exception to the order of new offers.
+- A student who is removed and typed in again in one save keeps their row, and so their offer and
+  its deadline if it stands. If they have an answer, the save is refused, and says to move the row.
 - A correction is refused if it removes a student who has accepted, changes their school, or lowers
   a limit below what has been accepted.
 - Editing a name keeps that student's status. A row can't be given a name that another row of its

@@ -19,6 +19,22 @@ pub data Past {
 pub data Absent { name: StudentName, entrant: Entrant, answered_as: List<StudentName> = [] }
   where not entrant.holds_place()
 
+// A student who is removed and typed in again in one save has never left, so they keep their row.
+// If they have an answer, `apply` refuses the save instead.
+pub fn with_kept_rows(list: QualifyingList, saved: Setup, take wanted: Setup) -> Setup {
+  wanted_ids = Set.of(wanted.finishers.map(it => it.id))
+  answered_ids = Set.of(list.entrants.filter(it => it.has_answer()).map(it => it.id))
+  removed = saved.finishers.filter(it => not wanted_ids.has(it.id) and not answered_ids.has(it.id))
+  if removed.is_empty() { return wanted }
+  old_ids = Map.of(removed, it => (it.identity(), it.id))
+  for edit row in wanted.finishers {
+    is_new = not saved.finishers.any(it => it.id == row.id)
+    if is_new and old_ids.get(row.identity()) is some(id) { row.id = id }
+  }
+
+  wanted
+}
+
 // `list` and `saved` are the contest as it stands. `schools` has each school's name, by its id.
 pub fn apply(
   list: QualifyingList,

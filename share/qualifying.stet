@@ -116,11 +116,36 @@ pub fn QualifyingList.corrected(
     places.only_adds_offers(@with_answers(order, returning), result.entrants)
   }
 
-  // No new offer jumps the line. Nor does an old one, unless someone is held back.
+  // No new offer jumps the line, except past those who are held back when a listed student's offer
+  // ends.
   claim if succeeds {
-    every at, now in result.entrants {
-      if not @entrants.has(now) or @holds_nobody_back(returning) {
-        places.is_in_turn(result.entrants, limits, at)
+    every chosen, now in result.entrants {
+      every passed, other in result.entrants {
+        if not @entrants.has(now) and places.overtakes(result.entrants, limits, chosen, passed) {
+          @ends_listed_offer(result.entrants)
+            and @held_back(order, returning).has(other)
+            and not @held_back(order, returning).has(Entrant { ..now, status: :waiting })
+        }
+      }
+    }
+  }
+
+  // No offer at all is out of turn, unless someone is held back.
+  claim if succeeds and @holds_nobody_back(returning) {
+    every at in 0..result.entrants.size { places.is_in_turn(result.entrants, limits, at) }
+  }
+
+  // The harm: a listed student's offer goes to someone who is waiting for a free place, though an
+  // ordinary student could have had it.
+  claim if succeeds and @ends_listed_offer(result.entrants) {
+    every now in result.entrants {
+      every other in result.entrants {
+        if now.status is :offered
+            and @held_back(order, returning).has(Entrant { ..now, status: :waiting })
+            and other.status is :waiting
+            and not @held_back(order, returning).has(other) {
+          other.school != now.school and held_by(result.entrants, other.school) >= limits.per_school
+        }
       }
     }
   }
@@ -169,17 +194,19 @@ pub fn QualifyingList.corrected(
 
   // A student who is held back still has their turn at any place that's free after this.
   held_back = @held_back(order, returning)
-  kept = if held_back.is_empty() {
+  settled = if held_back.is_empty() {
     entrants
   } else {
-    @with_kept_offers(entrants, held_back, limits)
+    @with_first_offers(entrants, held_back, limits)
   }
 
-  QualifyingList { limits, entrants: with_offers(kept, limits) }
+  QualifyingList { limits, entrants: with_offers(settled, limits) }
 }
 
-// Puts back each offer that its student would get again if those who are held back stayed out.
-fn QualifyingList.with_kept_offers(
+// Makes the offers that come before the turn of those who are held back. Of the offers that would
+// be made if they stayed out, that's the ones that are out already, or all of them if a listed
+// student loses theirs.
+fn QualifyingList.with_first_offers(
   self,
   entrants: [Entrant],
   held_back: [Entrant],
@@ -189,21 +216,29 @@ fn QualifyingList.with_kept_offers(
   proved require every entrant in held_back { entrant.status is :waiting }
   claim never panics
   claim fits(result, limits) and places.only_adds_offers(entrants, result)
-  claim every at, now in result { now == entrants[at] or @entrants.has(now) }
   claim every at, now in with_offers(set_aside(entrants, held_back), limits) {
-    if now.status is :offered and @entrants.has(now) { result[at] == now }
+    is_first = now.status is :offered
+      and (@entrants.has(now)
+        or @ends_listed_offer(with_offers(set_aside(entrants, held_back), limits)))
+    result[at] == if is_first { now } else { entrants[at] }
   }
 
   others = set_aside(entrants, held_back)
   proof places.fewer_fit(others, entrants, limits)
   afresh = with_offers(others, limits)
-  kept = List.filled_by(entrants.size, at => {
-    is_kept = afresh[at].status is :offered and @entrants.has(afresh[at])
-    if is_kept { copy afresh[at] } else { copy entrants[at] }
+  others_come_first = @ends_listed_offer(afresh)
+  first = List.filled_by(entrants.size, at => {
+    is_first = afresh[at].status is :offered and (others_come_first or @entrants.has(afresh[at]))
+    if is_first { copy afresh[at] } else { copy entrants[at] }
   })
 
-  proof places.fewer_fit(kept, afresh, limits)
-  kept
+  proof places.fewer_fit(first, afresh, limits)
+  first
+}
+
+// Whether a student loses their offer but stays in the results, even at another school.
+fn QualifyingList.ends_listed_offer(self, after: [Entrant]) -> Bool {
+  @entrants.any(was => was.status is :offered and after.any(now => now.id == was.id and now != was))
 }
 
 // The students who have to wait for a place to come free: those who have rejoined, and anyone who

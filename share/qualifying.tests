@@ -117,9 +117,13 @@ test "a student who has rejoined gets a place that a correction frees, in their 
     == "AAABb"
   expect holders(list.corrected(field("aaabb")[1..], list.limits).entrants) == "AABb"
 
-  // Eli's corrected rank ends Cam's offer, and Ben is ahead of both.
+  // Eli's corrected rank ends Cam's offer. Ben is ahead of both, but that place isn't free.
   order = [0, 1, 3, 4, 2].map(at => copy list.entrants[at])
-  expect holders(list.corrected(order, list.limits).entrants) == "AABba"
+  expect holders(list.corrected(order, list.limits).entrants) == "AaBBa"
+
+  // Unless nobody else may have it.
+  alone = stepped(new_list("aab", 2, 1), [(1, :decline), (1, :rejoin)])
+  expect holders(alone.corrected(field("abb"), alone.limits).entrants) == "ABb"
 }
 
 test "raising a school's limit doesn't hand an offer to a student who has rejoined" {

@@ -2,7 +2,7 @@
 // where it doesn't exist. `own_school` is the one that whoever made the change coaches.
 //
 // These only compare saved values. Of the code that makes the changes, they use just the
-// definitions in places.stet of what a school holds, and of its best finisher.
+// definitions in places.stet of what a school holds, its best finisher, and who is overtaken.
 import ../share/places { Entrant, Status }
 import ../share/qualifying { QualifyingList }
 import ./state { Contest, History }
@@ -124,7 +124,27 @@ pub fn makes_offers_in_turn(before: Contest?, after: Contest?) -> Bool {
   are_in_turn(
     now.list,
     now.list.entrants.map(it => it.status is :offered and not lists(before, it)),
+    may_come_last(before, now.list),
   )
+}
+
+// Says of each student whether a new offer may pass them. That's only in a correction that ends a
+// listed student's offer, and only if they have rejoined or been overtaken.
+fn may_come_last(before: Contest?, list: QualifyingList) -> List<Bool> {
+  if before is some(was) and is_corrected(was.list, list) and ends_listed_offer(was.list, list) {
+    is_overtaken = places.find_overtaken(was.list.entrants, was.list.limits)
+    return list.entrants.map(entrant => {
+      entrant.has_rejoined or any at, it in was.list.entrants { is_overtaken[at] and it == entrant }
+    })
+  }
+
+  List.filled(list.entrants.size, false)
+}
+
+fn ends_listed_offer(was: QualifyingList, now: QualifyingList) -> Bool {
+  was.entrants.any(offer => {
+    offer.status is :offered and not now.entrants.has(offer) and now.entrants.any(it => it.id == offer.id)
+  })
 }
 
 // Once someone has rejoined, an offer that was made meanwhile may stay out of turn.
@@ -148,25 +168,32 @@ fn all_in_turn(list: QualifyingList) -> Bool {
   claim result
     == every at in 0..list.entrants.size { places.is_in_turn(list.entrants, list.limits, at) }
 
-  are_in_turn(list, list.entrants.map(it => it.status is :offered))
+  are_in_turn(list, list.entrants.map(it => it.status is :offered), List.filled(list.entrants.size, false))
 }
 
-// Whether everyone who is waiting ahead of these offers is from another school, and it's full.
-fn are_in_turn(list: QualifyingList, is_tested: [Bool]) -> Bool {
-  proved require is_tested.size == list.entrants.size
+// Whether everyone who is waiting ahead of these offers may be passed, or is from another school
+// that's full.
+fn are_in_turn(list: QualifyingList, is_tested: [Bool], may_be_passed: [Bool]) -> Bool {
+  proved require is_tested.size == may_be_passed.size == list.entrants.size
   proved require every at, entrant in list.entrants {
     not is_tested[at] or entrant.status is :offered
   }
 
-  claim result == every at in 0..list.entrants.size {
-    not is_tested[at] or places.is_in_turn(list.entrants, list.limits, at)
+  claim result == every chosen in 0..list.entrants.size {
+    every passed in 0..list.entrants.size {
+      not is_tested[chosen]
+        or may_be_passed[passed]
+        or not places.overtakes(list.entrants, list.limits, chosen, passed)
+    }
   }
 
   entrants = list.entrants
   if not is_tested.has(true) { return true }
   is_best = places.find_bests(entrants)
   every passed in 0..entrants.size {
-    entrants[passed].status is not :waiting or is_passed_fairly(list, passed, is_tested, is_best)
+    entrants[passed].status is not :waiting
+      or may_be_passed[passed]
+      or is_passed_fairly(list, passed, is_tested, is_best)
   }
 }
 

@@ -68,7 +68,7 @@ export mutation save(
   }
 
   current = setup_of(db, viewer, id, saved)
-  wanted = change.over(current)
+  wanted = corrections.with_kept_rows(saved.list, current, change.over(current))
   if wanted == current { return current }
   seen.check_unchanged(saved.list, "The list has just changed. Look it over, and save again.")
 

@@ -122,6 +122,12 @@ fn Model.may_have_name(self, row: Row) -> Bool {
     and not @away.any(it => it.team == row.team and it.answered_as.has(row.name))
 }
 
+// The row with no answer that this save removes and types in again, if there is one.
+fn Model.retyped(self, row: Row, wanted: Model) -> Row? {
+  if @rows.any(it => it.id == row.id) { return none }
+  copy @rows.first_where(it => it.is_namesake(row) and not it.has_answer() and not wanted.lists(it))
+}
+
 fn Model.replaces_answer(self, wanted: Model) -> Bool {
   newcomers = wanted.rows.filter(row => {
     not @lists(row) and not (@rows + @away).any(it => it.is_namesake(row))
@@ -167,6 +173,12 @@ fn Model.corrected(self, take wanted: Model) -> Model {
     if had_offer and row.status is :offered { wanted.rows[at].status = :offered }
   }
 
+  ends_listed_offer = @rows.any(was => {
+    was.status is :offered
+      and wanted.rows.any(it => it.id == was.id and (it.team, it.status) != (was.team, :offered))
+  })
+
+  if ends_listed_offer { wanted.fill(held_back.map(it => it.id)) }
   wanted.fill()
   wanted
 }
@@ -236,6 +248,7 @@ fn Game.correct(edit self, make_edit: fn(edit Model)) {
   })
 
   limits = Limits { places: wanted.total, per_school: wanted.per_school }
+  wanted.rows = wanted.rows.map(row => @model.retyped(row, wanted) else row)
   if @model.allows(wanted) {
     @district.correct(it => { (it.finishers, it.limits) = (finishers, limits) })
     @model = @model.corrected(wanted)

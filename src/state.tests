@@ -246,6 +246,18 @@ test "a place goes to the first eligible student in line" {
     == "a place goes to the first eligible student in line"
 }
 
+test "only a correction that ends a listed student's offer may pass someone who is back in line" {
+  (rule, was) =
+    ("a place goes to the first eligible student in line", lined_up("o1* o2! o3 o4", 1, 1))
+  expect refusal("cora", was, lined_up("o1* o3! o2 o4", 1, 1)) is none
+  expect refusal("cora", was, lined_up("o1* o3 o4! o2", 1, 1)) == rule
+  expect refusal("cora", was, lined_up("o1* o3! o4", 1, 1)) == rule
+  expect refusal("ann", was, lined_up("o1* o2- o3! o4", 1, 1)) == rule
+
+  // Nor does it matter that the one who's passed never rejoined, if they had been overtaken.
+  expect refusal("cora", lined_up("o1 o2! o3", 1, 1), lined_up("o1 o3! o2", 1, 1)) is none
+}
+
 test "a correction puts the offers in order" {
   (rule, was) = ("a correction puts the offers in order", lined_up("o1! o2! o3", 2, 2))
   expect refusal("cora", was, lined_up("o1! o3! o2", 2, 2)) is none

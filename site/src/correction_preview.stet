@@ -9,7 +9,8 @@ import ./wording
 
 type Outcome = refused(Text) | effects(List<Text>)
 
-fn outcome(saved: Editable, wanted: Setup, all_schools: [School]) -> Outcome {
+fn outcome(saved: Editable, typed: Setup, all_schools: [School]) -> Outcome {
+  wanted = corrections.with_kept_rows(saved.list, saved.setup, typed)
   school_names = Map.of(all_schools, it => (copy it.id, Text(it.name)))
   list = corrections.apply(
     saved.list, saved.setup, saved.past, wanted, school_names,
