@@ -298,3 +298,47 @@ test "a student who is back in line gets a new place, or a removed student's, in
     }
   })
 }
+
+// Dev has declined, and Ada, Ben and Cam have the offers.
+fn ben_offered_again() -> (District, TestClient) {
+  (district, lakeside, oak_ridge) = sent()
+  for answer in [Answer.decline, :rejoin] { lakeside.send(answering(district, "Ben", answer)) }
+  oak_ridge.send(answering(district, "Dev", :decline))
+  expect district.holders() == "Ada Ben Cam"
+  (district, lakeside)
+}
+
+test "undoing a mistake gives the offer back to a student who had been put back in line" {
+  play(() => {
+    (district, _) = ben_offered_again()
+    is_removed = each(false, true)
+    if is_removed { remove(district, "Ben") } else { move_to(district, "Ben", rank: 5) }
+    expect district.holders() == "Ada Cam Eli"
+    if is_removed {
+      enter(district, "Ben", "Lakeside", rank: 2)
+    } else {
+      move_to(district, "Ben", rank: 2)
+    }
+
+    expect district.holders() == "Ada Ben Cam"
+  })
+}
+
+test "a student who is put back in line a second time waits for a free place again" {
+  play(() => {
+    (district, lakeside) = ben_offered_again()
+    for answer in [Answer.decline, :rejoin] { lakeside.send(answering(district, "Ben", answer)) }
+    enter(district, "Fay", "Oak Ridge", rank: 6)
+    expect district.holders() == "Ada Cam Eli"
+  })
+}
+
+test "a student's earlier answer guards their name after a new offer" {
+  play(() => {
+    (district, _) = ben_offered_again()
+    move_to(district, "Ben", rank: 5)
+    if each(true, false) { rename(district, "Ben", "Benn") } else { remove(district, "Ben") }
+    expect rename(district, "Ada", "Ben") fails e
+      and e.message.starts_with("Ben was in another row.")
+  })
+}
