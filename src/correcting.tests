@@ -2,6 +2,7 @@
 import calls { Seen }
 import test_tabs { css }
 import server/scenarios { TestClient, wait }
+import ../share/places { Few, Limits }
 import ../share/setup { Finisher }
 import ./answers { Answer, answering, standing_of }
 import ./contests { District, drafted }
@@ -340,5 +341,32 @@ test "a student's earlier answer guards their name after a new offer" {
     if each(true, false) { rename(district, "Ben", "Benn") } else { remove(district, "Ben") }
     expect rename(district, "Ada", "Ben") fails e
       and e.message.starts_with("Ben was in another row.")
+  })
+}
+
+type Shuffle = swap(u8, u8) | set_limits(Few, Few) | remove_and_enter_again(u8)
+type Shuffles = List<Shuffle> where it.size <= 8
+
+test "once nobody is back in line, any corrections give a fresh start's offers" (
+  shuffles: Shuffles,
+) {
+  set_time_limit(5m)
+  play(() => {
+    (district, _) = ben_offered_again()
+    for number, shuffle in shuffles {
+      match shuffle {
+        :swap(a, b) => district.correct(it => it.finishers.swap(a % 5, b % 5))
+        :set_limits(total, per_school) =>
+          district.correct(it => { it.limits = Limits { places: total, per_school } })
+        :remove_and_enter_again(pick) => {
+          row = district.editable().setup.finishers[pick % 5]
+          remove(district, row.name)
+          district.correct(it => it.finishers.insert(pick % 5, Finisher { ..row, id: 10 + number }))
+        }
+      }
+
+      list = district.editable().list
+      expect list.entrants == places.model(list.entrants, list.limits)
+    }
   })
 }
