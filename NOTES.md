@@ -13,9 +13,6 @@
 7. **May a coordinator give an accepted row a quite different name?** Yes, since the app can't tell
    that from a spelling, or "Cam." from a new name. The school's coach sees it in the history, but
    isn't emailed. The alternative is that only they can approve it.
-8. **A student who rejoined gets an offer, and a mistaken correction takes it. Does undoing the
-   mistake give it back?** Not if it went to someone else, since a student who has ever rejoined
-   takes nobody's offer. The alternative is that they're like any other once they've had a new offer.
 9. **May a coordinator make themselves a school's coach?** Yes, so that one who really coaches can
    answer. But they can then answer for any school, even to give up an accepted place, and step down
    again. The history names them. The alternative is that someone else has to appoint them.
@@ -64,6 +61,8 @@ Who may see and do what
   for it, no later correction gives that person another student's offer to make up for it. They
   compete again if a correction makes them their school's best finisher, or moves them ahead of
   someone who has had an offer.
+- Once a student who was put back in line has had a new offer, corrections treat them like any other
+  student. Their earlier answer still guards their name.
 - Correcting the order, a student's school or a limit works out the unanswered offers afresh, so it
   can take an offer away. The editor shows that first. Answers stand, and so do the deadlines of the
   offers that remain.

@@ -1,7 +1,7 @@
 // What saving a contest's setup would do to its list. The editor shows this before the server does
 // it.
 import ./places { Entrant }
-import ./qualifying { Conflict, QualifyingList }
+import ./qualifying { Conflict, Earlier, QualifyingList }
 import ./setup { Finisher, Identity, Setup, StudentName, max_finishers }
 import ./spelling
 
@@ -13,11 +13,17 @@ pub data Past {
   former: List<Finisher> = [],
   // The students who have left a school's results and haven't come back.
   absent: Map<Identity, Absent> = Map(),
+  // The id and school of each listed student who has had a new offer since they last rejoined.
+  reoffered: Set<(Int, Text)> = Set(),
 }
 
 // A student as they left. `answered_as` has any earlier names since their first answer.
-pub data Absent { name: StudentName, entrant: Entrant, answered_as: List<StudentName> = [] }
-  where not entrant.holds_place()
+pub data Absent {
+  name: StudentName,
+  entrant: Entrant,
+  answered_as: List<StudentName> = [],
+  is_reoffered: Bool = false,
+} where not entrant.holds_place()
 
 // A student who is removed and typed in again in one save has never left, so they keep their row.
 // If they have an answer, `apply` refuses the save instead.
@@ -57,7 +63,8 @@ pub fn apply(
 
   check_finishers(wanted.finishers, schools)
   typed = wanted.finishers.filter(it => not comes_back(it, saved, past))
-  check_not_replaced(list, saved, wanted.finishers, typed)
+  earlier = recall(saved, past, wanted.finishers)
+  check_not_replaced(list, saved, earlier, wanted.finishers, typed)
   check_not_absent(past, typed)
   check_not_retyped(list, saved, past.former, typed)
 
@@ -65,13 +72,23 @@ pub fn apply(
   order = setup.as_entrants(wanted.finishers)
   if wanted.limits == saved.limits and order == setup.as_entrants(saved.finishers) { return list }
 
-  returning = wanted.finishers.filter_map(row => {
-    Entrant { ..(try past.absent.get(row.identity())).entrant, id: row.id, school: row.school }
-  })
-
-  list.corrected(order, wanted.limits, returning) catch conflict {
+  list.corrected(order, wanted.limits, earlier) catch conflict {
     fail Refusal { message: explain(conflict, saved.finishers, schools) }
   }
+}
+
+fn recall(saved: Setup, past: Past, wanted: [Finisher]) -> Earlier {
+  claim every entrant in result.returning { not entrant.holds_place() }
+
+  var earlier = Earlier { reoffered: past.reoffered }
+  for row in wanted {
+    if past.absent.get(row.identity()) is some(student) and is_entered(row, saved) {
+      earlier.returning.push(Entrant { ..student.entrant, id: row.id, school: row.school })
+      if student.is_reoffered { _ = earlier.reoffered.add((row.id, row.school)) }
+    }
+  }
+
+  earlier
 }
 
 // Whether this row has the name that a student left its school with, and is new to that school.
@@ -110,11 +127,16 @@ fn check_finishers(finishers: [Finisher], schools: Map<Text, Text>) {
 
 // A new name may be the removed student's, spelled another way, and would start afresh. Only the
 // coordinator can tell.
-fn check_not_replaced(list: QualifyingList, saved: Setup, wanted: [Finisher], typed: [Finisher]) {
+fn check_not_replaced(
+  list: QualifyingList,
+  saved: Setup,
+  earlier: Earlier,
+  wanted: [Finisher],
+  typed: [Finisher],
+) {
   kept_ids = Set.of(wanted.map(it => it.id))
   removed = list.entrants.filter(it => {
-    not kept_ids.has(it.id)
-      and (it.status is :declined | :lapsed or (it.status is :waiting and it.has_rejoined))
+    not kept_ids.has(it.id) and (it.status is :declined | :lapsed or earlier.is_back_in_line(it))
   })
 
   if removed.is_empty() { return }

@@ -41,7 +41,7 @@ test "an accepted row can't be given what reads as a former teammate's name" (di
     and refusal.message.contains("was in another row.")
 }
 
-type Fate = untouched | declined | passed_on | rejoined
+type Fate = untouched | declined | passed_on | rejoined | reoffered
 type Newcomer = nobody | added | moved_over | entered_again | renamed_teammate
 
 // S1 and S2 are from school a, and S3 and S4 from b. Gone was removed in an earlier save.
@@ -51,13 +51,14 @@ test "one save doesn't trade a student who is out of line for a new name at thei
     :untouched => []
     :declined => [(1, :decline)]
     :passed_on => [(1, :pass_on)]
-    :rejoined => [(1, :decline), (1, :rejoin)]
+    :rejoined | :reoffered => [(1, :decline), (1, :rejoin)]
   }
 
   list = stepped(new_list("aabb", 2, 1), steps)
   (is_removed, newcomer, school) = (each(true, false), each(Newcomer.all), each("a", "b"))
   gone = Absent { name: "Gone", entrant: Entrant { id: 8, school } }
-  past = Past { absent: Map.of([gone], it => ((Text(school), Text("gone")), copy it)) }
+  var past = Past { absent: Map.of([gone], it => ((Text(school), Text("gone")), copy it)) }
+  if fate is :reoffered { _ = past.reoffered.add((1, "a")) }
   (teammate, rival) = if school == "a" { (1, 3) } else { (3, 1) }
   var wanted = setup_for(list)
   match newcomer {
@@ -69,7 +70,10 @@ test "one save doesn't trade a student who is out of line for a new name at thei
   }
 
   if is_removed { _ = wanted.finishers.remove(0) }
-  if is_removed and fate is not :untouched and school == "a" and newcomer is :added | :moved_over {
+  if is_removed
+      and fate is not :untouched | :reoffered
+      and school == "a"
+      and newcomer is :added | :moved_over {
     expect apply(list, setup_for(list), past, wanted, school_names) fails refusal
       and refusal.message.contains("S1")
       and refusal.message.contains("New")

@@ -9,7 +9,7 @@ pub data Limits { places: PlaceCount, per_school: PlaceCount }
 pub type Status = waiting | offered | accepted | declined | lapsed
 
 // Students' names are private, so they're kept apart, under these ids. `has_rejoined` is true from
-// the first time that their coach puts them back in line.
+// the first time that their coach puts them back in line, even after they've had a new offer.
 pub data Entrant {
   key id: Int,
   school: Text,

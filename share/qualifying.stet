@@ -84,23 +84,35 @@ pub type Conflict =
   | over_total(accepted: Int)
   | over_school(school: Text, accepted: Int)
 
+// What a correction needs to know, and the list doesn't show.
+pub data Earlier {
+  // The students who are being entered again, as they left.
+  returning: List<Entrant> = [],
+  // The id and school of each who has had a new offer since they last rejoined.
+  reoffered: Set<(Int, Text)> = Set(),
+}
+
+// Whether they were put back in line, and haven't had an offer since.
+pub fn Earlier.is_back_in_line(self, entrant: Entrant) -> Bool {
+  entrant.status is :waiting and entrant.has_rejoined and not @reoffered.has((entrant.id, entrant.school))
+}
+
 // Starts again from a new finishing order and limits. Answers stand, and the offers that haven't
 // been answered are worked out afresh, except that a student who is held back takes nobody's. Only
-// the ids and schools in `order` are used. `returning` has the students who are entered again, as
-// they left.
+// the ids and schools in `order` are used.
 pub fn QualifyingList.corrected(
   self,
   order: [Entrant],
   limits: Limits,
-  returning: [Entrant] = [],
+  earlier: Earlier = Earlier {},
 ) -> QualifyingList {
   proved require has_unique_ids(order)
-  proved require every entrant in returning { not entrant.holds_place() }
+  proved require every entrant in earlier.returning { not entrant.holds_place() }
   claim never panics
 
   // It's refused only if it leaves out someone who has accepted, or has no room for them all.
   claim succeeds
-    == (fits(@with_answers(order, returning), limits) and every was in @entrants {
+    == (fits(@with_answers(order, earlier.returning), limits) and every was in @entrants {
       was.status is not :accepted or any it in order { it.id == was.id and it.school == was.school }
     })
 
@@ -113,7 +125,7 @@ pub fn QualifyingList.corrected(
   }
 
   claim if succeeds {
-    places.only_adds_offers(@with_answers(order, returning), result.entrants)
+    places.only_adds_offers(@with_answers(order, earlier.returning), result.entrants)
   }
 
   // No new offer jumps the line, except past those who are held back when a listed student's offer
@@ -123,15 +135,15 @@ pub fn QualifyingList.corrected(
       every passed, other in result.entrants {
         if not @entrants.has(now) and places.overtakes(result.entrants, limits, chosen, passed) {
           @ends_listed_offer(result.entrants)
-            and @held_back(order, returning).has(other)
-            and not @held_back(order, returning).has(Entrant { ..now, status: :waiting })
+            and @held_back(order, earlier).has(other)
+            and not @held_back(order, earlier).has(Entrant { ..now, status: :waiting })
         }
       }
     }
   }
 
   // No offer at all is out of turn, unless someone is held back.
-  claim if succeeds and @holds_nobody_back(returning) {
+  claim if succeeds and @holds_nobody_back(earlier) {
     every at in 0..result.entrants.size { places.is_in_turn(result.entrants, limits, at) }
   }
 
@@ -141,9 +153,9 @@ pub fn QualifyingList.corrected(
     every now in result.entrants {
       every other in result.entrants {
         if now.status is :offered
-            and @held_back(order, returning).has(Entrant { ..now, status: :waiting })
+            and @held_back(order, earlier).has(Entrant { ..now, status: :waiting })
             and other.status is :waiting
-            and not @held_back(order, returning).has(other) {
+            and not @held_back(order, earlier).has(other) {
           other.school != now.school and held_by(result.entrants, other.school) >= limits.per_school
         }
       }
@@ -153,7 +165,7 @@ pub fn QualifyingList.corrected(
   // An offer stands if a fresh start without those who are held back would make it again.
   claim if succeeds {
     afresh =
-      with_offers(set_aside(@with_answers(order, returning), @held_back(order, returning)), limits)
+      with_offers(set_aside(@with_answers(order, earlier.returning), @held_back(order, earlier)), limits)
     every at, now in afresh {
       if now.status is :offered and @entrants.has(now) { result.entrants[at] == now }
     }
@@ -178,11 +190,11 @@ pub fn QualifyingList.corrected(
 
   claim if succeeds {
     every now in result.entrants {
-      now.status is :waiting | :offered or @entrants.has(now) or returning.has(now)
+      now.status is :waiting | :offered or @entrants.has(now) or earlier.returning.has(now)
     }
   }
 
-  entrants = @with_answers(order, returning)
+  entrants = @with_answers(order, earlier.returning)
   if @entrants.first_where(it => it.status is :accepted and not entrants.has(it)) is some(lost) {
     fail Conflict.drops_student(lost.id)
   }
@@ -193,7 +205,7 @@ pub fn QualifyingList.corrected(
   }
 
   // A student who is held back still has their turn at any place that's free after this.
-  held_back = @held_back(order, returning)
+  held_back = @held_back(order, earlier)
   settled = if held_back.is_empty() {
     entrants
   } else {
@@ -241,31 +253,33 @@ fn QualifyingList.ends_listed_offer(self, after: [Entrant]) -> Bool {
   @entrants.any(was => was.status is :offered and after.any(now => now.id == was.id and now != was))
 }
 
-// The students who have to wait for a place to come free: those who have rejoined, and anyone who
-// has been overtaken, as happens when a student who rejoined gets the place that they were next
+// The students who have to wait for a place to come free: those who are back in line, and anyone
+// who has been overtaken, as happens when a student who rejoined gets the place that they were next
 // for. One whom the new order moves up has a reason of their own to be offered a place.
-fn QualifyingList.held_back(self, order: [Entrant], returning: [Entrant]) -> List<Entrant> {
+fn QualifyingList.held_back(self, order: [Entrant], earlier: Earlier) -> List<Entrant> {
   claim every entrant in result { entrant.status is :waiting }
-  claim every entrant in @entrants + returning {
-    if entrant.status is :waiting and entrant.has_rejoined { result.has(entrant) }
+  claim every entrant in @entrants + earlier.returning {
+    if entrant.status is :waiting and entrant.has_rejoined and not earlier.reoffered.has((entrant.id, entrant.school)) {
+      result.has(entrant)
+    }
   }
 
   // The harm: a correction passes over a student who was in their proper place in line.
   claim every entrant in result {
-    entrant.has_rejoined or any at in 0..@entrants.size {
+    (entrant.has_rejoined and not earlier.reoffered.has((entrant.id, entrant.school))) or any at in 0..@entrants.size {
       @entrants[at] == entrant and places.find_overtaken(@entrants, @limits)[at]
     }
   }
 
-  claim if @holds_nobody_back(returning) { result.is_empty() }
+  claim if @holds_nobody_back(earlier) { result.is_empty() }
 
   is_overtaken = places.find_overtaken(@entrants, @limits)
   (old_turns, new_turns) = (turns(@entrants), turns(order))
-  var found = returning.filter(it => it.status is :waiting and it.has_rejoined)
+  had_offer = @entrants.filter(it => it.status is not :waiting or earlier.is_back_in_line(it))
+  var found = earlier.returning.filter(it => earlier.is_back_in_line(it))
   for at, entrant in @entrants {
-    if entrant.status is :waiting
-        and (entrant.has_rejoined
-          or (is_overtaken[at] and not @moves_up(entrant.id, old_turns, new_turns))) {
+    if earlier.is_back_in_line(entrant)
+        or (is_overtaken[at] and not moves_up(entrant.id, had_offer, old_turns, new_turns)) {
       found.push(entrant)
     }
   }
@@ -290,19 +304,18 @@ fn turns(entrants: [Entrant]) -> Map<Int, Turn> {
 
 // Whether this student becomes their school's best finisher, or passes someone who has had an
 // offer.
-fn QualifyingList.moves_up(self, id: Int, before: Map<Int, Turn>, after: Map<Int, Turn>) -> Bool {
+fn moves_up(id: Int, had_offer: [Entrant], before: Map<Int, Turn>, after: Map<Int, Turn>) -> Bool {
   (some(was), some(now)) = (before.get(id), after.get(id)) else return false
-  (was.is_after_bests and not now.is_after_bests) or @entrants.any(other => {
+  (was.is_after_bests and not now.is_after_bests) or had_offer.any(other => {
     (some(other_was), some(other_now)) =
       (before.get(other.id), after.get(other.id)) else return false
-    (other.status is not :waiting or other.has_rejoined) and other_was < was and now < other_now
+    other_was < was and now < other_now
   })
 }
 
-pub spec fn QualifyingList.holds_nobody_back(self, returning: [Entrant]) -> Bool {
-  every entrant in @entrants + returning {
-    not (entrant.status is :waiting and entrant.has_rejoined)
-  } and every at in 0..@entrants.size { places.is_in_turn(@entrants, @limits, at) }
+pub spec fn QualifyingList.holds_nobody_back(self, earlier: Earlier) -> Bool {
+  (@entrants + earlier.returning).all(it => not earlier.is_back_in_line(it))
+    and every at in 0..@entrants.size { places.is_in_turn(@entrants, @limits, at) }
 }
 
 // They stay in the list, as if they had declined, so that each school has the same best finisher.

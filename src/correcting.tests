@@ -334,6 +334,19 @@ test "a student who is put back in line a second time waits for a free place aga
   })
 }
 
+test "a new offer at another school doesn't end a student's wait at their own" {
+  play(() => {
+    (district, lakeside, oak_ridge) = sent()
+    for answer in [Answer.decline, :rejoin] { lakeside.send(answering(district, "Ben", answer)) }
+    change_school(district, "Ben", "Oak Ridge")
+    for answer in [Answer.decline, :rejoin] { oak_ridge.send(answering(district, "Ben", answer)) }
+    oak_ridge.send(answering(district, "Cam", :decline))
+    expect district.holders() == "Ada Ben Dev"
+    change_school(district, "Ben", "Lakeside")
+    expect district.holders() == "Ada Dev Eli"
+  })
+}
+
 test "a student's earlier answer guards their name after a new offer" {
   play(() => {
     (district, _) = ben_offered_again()

@@ -43,7 +43,7 @@ fn as_finisher(viewer: Viewer, id: Int, stored: Private<StudentName>) -> Finishe
 }
 
 // `answered_as` has the names that they've given up since their first answer.
-data Student { entrant: Entrant, answered_as: List<StudentName> = [] }
+data Student { entrant: Entrant, answered_as: List<StudentName> = [], is_reoffered: Bool = false }
 
 // The history doesn't say when a row with no answer was added. So a row is matched to its student
 // when it's first mentioned.
@@ -68,7 +68,8 @@ fn Replay.student(edit self, row: Finisher) -> edit Student {
 fn Replay.change_status(edit self, row: Finisher, was: Status, now: Status) {
   edit student = @student(row)
   student.entrant.status = now
-  if was is :declined | :lapsed { student.entrant.has_rejoined = true }
+  if was is :declined | :lapsed { (student.entrant.has_rejoined, student.is_reoffered) = (true, false) }
+  if now is :offered { student.is_reoffered = student.entrant.has_rejoined }
 }
 
 fn Replay.leave(edit self, row: Finisher, status: Status) {
@@ -94,11 +95,14 @@ fn Replay.rename(edit self, was: Finisher, now: Finisher) {
 }
 
 fn Replay.finish(edit self, listed: [Finisher]) -> Past {
-  for row in listed { _ = @student(row) }
-  var absent = Map<Identity, Absent>()
-  for identity, (name, student) in @absent {
-    absent[identity] = Absent { name, entrant: student.entrant, answered_as: student.answered_as }
+  var past = Past {}
+  for row in listed {
+    if @student(row).is_reoffered { _ = past.reoffered.add((row.id, row.school)) }
   }
 
-  Past { former: @former, absent }
+  for identity, (name, Student { entrant, answered_as, is_reoffered }) in @absent {
+    past.absent[identity] = Absent { name, entrant, answered_as, is_reoffered }
+  }
+
+  Past { ..past, former: @former }
 }

@@ -39,6 +39,7 @@ data Row {
   team: Team,
   status: Status = :waiting,
   has_rejoined: Bool = false,
+  is_back_in_line: Bool = false,
   offered_at: Int = 0,
   answered_as: List<Name> = [],
 }
@@ -80,7 +81,7 @@ fn Model.fill(edit self, skipped_ids: [Int] = []) {
   for at in @line() {
     has_room = @sent(:elm) + @sent(:oak) < @total and @sent(@rows[at].team) < @per_school
     if @rows[at].status is :waiting and has_room and not skipped_ids.has(@rows[at].id) {
-      (@rows[at].status, @rows[at].offered_at) = (:offered, @hour)
+      @rows[at] = Row { ..@rows[at], status: :offered, is_back_in_line: false, offered_at: @hour }
     }
   }
 }
@@ -97,7 +98,7 @@ fn Model.ids_behind(self, row: Row) -> List<Int> {
 fn Model.moves_up(self, row: Row, wanted: Model) -> Bool {
   passed = wanted.ids_behind(row).filter(id => not @ids_behind(row).has(id))
   (wanted.is_best(row) and not @is_best(row))
-    or @rows.any(it => passed.has(it.id) and (it.status is not :waiting or it.has_rejoined))
+    or @rows.any(it => passed.has(it.id) and (it.status is not :waiting or it.is_back_in_line))
 }
 
 fn Model.held_back(self, wanted: Model) -> List<Row> {
@@ -106,7 +107,7 @@ fn Model.held_back(self, wanted: Model) -> List<Row> {
     row = @rows[at]
     could_swap = offers_behind.any(team => team == row.team or @sent(row.team) < @per_school)
     stays_behind = could_swap and not @moves_up(row, wanted)
-    if row.status is :waiting and (row.has_rejoined or stays_behind) { found.push(row) }
+    if row.status is :waiting and (row.is_back_in_line or stays_behind) { found.push(row) }
     if row.status is :offered { offers_behind.push(row.team) }
   }
 
@@ -134,7 +135,7 @@ fn Model.replaces_answer(self, wanted: Model) -> Bool {
   })
 
   @rows.any(row => {
-    (row.status is :declined | :lapsed or (row.status is :waiting and row.has_rejoined))
+    (row.status is :declined | :lapsed or row.is_back_in_line)
       and not wanted.rows.any(it => it.id == row.id)
       and newcomers.any(it => it.team == row.team)
   })
@@ -158,7 +159,7 @@ fn Model.corrected(self, take wanted: Model) -> Model {
   for edit row in wanted.rows {
     if @comes_back(row) is some(left) {
       row = Row { ..left, id: row.id }
-      if row.has_rejoined { held_back.push(row) }
+      if row.is_back_in_line { held_back.push(row) }
     }
 
     if row.status is :offered { row.status = :waiting }
@@ -225,7 +226,10 @@ fn Game.answer(edit self, pick: u8, answer: Answer) {
   )
   expect reply.status() == if next is none { 400 } else { 200 }
   @model.rows[at].status = next else return
-  if answer is :rejoin { @model.rows[at].has_rejoined = true }
+  if answer is :rejoin {
+    (@model.rows[at].has_rejoined, @model.rows[at].is_back_in_line) = (true, true)
+  }
+
   @model.fill()
 }
 
@@ -361,4 +365,11 @@ test "the server agrees with a plain model after students with answers have left
   set_time_limit(5m)
   rejoining: List<Action> = [:answer(2, :decline), :answer(0, :rejoin)]
   play_both(rejoining + [:answer(0, :decline), :remove(0), :remove(0)] + actions)
+}
+
+test "the server agrees with a plain model after a student who rejoined has had a new offer" (
+  actions: Actions,
+) {
+  set_time_limit(5m)
+  play_both([:answer(2, :decline), :answer(0, :rejoin), :answer(2, :decline)] + actions)
 }
