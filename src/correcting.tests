@@ -383,3 +383,35 @@ test "once nobody is back in line, any corrections give a fresh start's offers" 
     }
   })
 }
+
+// ## Renaming
+
+test "a student who was entered again can have their own name back" {
+  play(() => {
+    (district, lakeside, oak_ridge) = sent()
+    left_as = each("Dev", "Deb")
+    rename(district, "Dev", left_as)
+    remove(district, left_as)
+    enter(district, left_as, "Oak Ridge", rank: 4)
+    lakeside.send(answering(district, "Ben", :decline))
+    oak_ridge.send(answering(district, left_as, :accept))
+    rename(district, left_as, "Devv")
+    wait(24h)
+    rename(district, "Devv", "Dev")
+    expect standing_of(district, "Dev").status is :accepted
+  })
+}
+
+test "a row can't have an old name back once a teammate has had it since" {
+  play(() => {
+    (district, lakeside, _) = sent()
+    district.correct(it => {
+      (it.finishers[0].name, it.finishers[1].name) = ("Ben", "Ada")
+    })
+
+    lakeside.send(answering(district, "Ben", :accept))
+    rename(district, "Ada", "Tmp")
+    expect rename(district, "Ben", "Ada") fails e
+      and e.message.starts_with("Ada was in another row.")
+  })
+}
