@@ -210,29 +210,36 @@ fn make_slip(edit finishers: List<Finisher>, slip: Slip, schools: [Text]) {
   }
 }
 
+// Calls `check` after each turn.
+fn play_turns(turns: [Turn], check: fn(District)) {
+  district = opened(drafted([("ada", "Lakeside"), ("ben", "Oak Ridge"), ("cam", "Lakeside")]))
+  schools = ["Lakeside", "Oak Ridge"].map(name => district.school(name))
+  coaches = ["Lakeside", "Oak Ridge"].map(name => district.coach(name))
+  for turn in turns {
+    match turn {
+      :decline(pick) => {
+        students = district.coordinator.send(Server.standings.board(district.id)).students
+        student = students[pick % students.size]
+        coach = coaches[if student.school == "Lakeside" { 0 } else { 1 }]
+        _ = coach.post_call(Server.answers.give(district.id, Seen.of(student.standing), :decline))
+      }
+      :save(first, second) => district.correct(it => {
+        make_slip(edit it.finishers, first, schools)
+        if second is some(slip) { make_slip(edit it.finishers, slip, schools) }
+      }) catch e {
+        expect e.kind is :invalid
+      }
+    }
+
+    check(district)
+  }
+}
+
 test "no corrections put a name that a coach has declined for back in line" (turns: Turns) {
   set_time_limit(5m)
   play(() => {
-    district = opened(drafted([("ada", "Lakeside"), ("ben", "Oak Ridge"), ("cam", "Lakeside")]))
-    schools = ["Lakeside", "Oak Ridge"].map(name => district.school(name))
-    coaches = ["Lakeside", "Oak Ridge"].map(name => district.coach(name))
     var declined = Set<(Text?, Text)>()
-    for turn in [Turn.decline(0), :decline(2)] + turns {
-      before = district.coordinator.send(Server.standings.board(district.id)).students
-      match turn {
-        :decline(pick) => {
-          student = before[pick % before.size]
-          coach = coaches[if student.school == "Lakeside" { 0 } else { 1 }]
-          _ = coach.post_call(Server.answers.give(district.id, Seen.of(student.standing), :decline))
-        }
-        :save(first, second) => district.correct(it => {
-          make_slip(edit it.finishers, first, schools)
-          if second is some(slip) { make_slip(edit it.finishers, slip, schools) }
-        }) catch e {
-          expect e.kind is :invalid
-        }
-      }
-
+    play_turns([Turn.decline(0), :decline(2)] + turns, district => {
       for student in district.coordinator.send(Server.standings.board(district.id)).students {
         who = (student.standing.name.map(it => it.lower_ascii()), copy student.school)
         if student.standing.status is :declined {
@@ -241,7 +248,7 @@ test "no corrections put a name that a coach has declined for back in line" (tur
           expect not declined.has(who)
         }
       }
-    }
+    })
   })
 }
 
@@ -413,5 +420,20 @@ test "a row can't have an old name back once a teammate has had it since" {
     rename(district, "Ada", "Tmp")
     expect rename(district, "Ben", "Ada") fails e
       and e.message.starts_with("Ada was in another row.")
+  })
+}
+
+test "after any corrections, a mistyped name can be put right" (turns: Turns) {
+  set_time_limit(5m)
+  play(() => {
+    play_turns(turns + [Turn.decline(0), :decline(1)], district => {
+      before = district.editable()
+      district.correct(it => {
+        for edit row in it.finishers { row.name = "{row.name} {row.id}" }
+      })
+
+      district.correct(it => { it.finishers = before.setup.finishers })
+      expect district.editable().list == before.list
+    })
   })
 }
