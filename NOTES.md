@@ -75,7 +75,8 @@ Who may see and do what
   a limit below what has been accepted.
 - Editing a name keeps that student's status. A row can't be given a name that another row of its
   school has, or has had since the offers were sent, once either row has an answer. Being passed on,
-  or put back in line, counts as an answer.
+  or put back in line, counts as an answer. A student can always have back a name that they were the
+  last to have, even if they've been removed and entered again.
 - Once the offers are sent, someone who is entered again under the name and school that they left
   with is the same student. They come back declined, passed on, or waiting after being put back in
   line, if that's how they left. At a different school they start afresh.

@@ -9,7 +9,7 @@ pub data Refusal { message: Text }
 
 // What has become of a contest's students since its offers were sent.
 pub data Past {
-  // The rows that have been renamed or removed, as they were.
+  // The names that have been given up, oldest first, each with the id of its student's latest row.
   former: List<Finisher> = [],
   // The students who have left a school's results and haven't come back.
   absent: Map<Identity, Absent> = Map(),
@@ -57,7 +57,8 @@ pub fn apply(
     every now in wanted.finishers {
       comes_back(now, saved, past)
         or (every was in saved.finishers { not is_retyped(was, now, list, saved) }
-          and every was in past.former { not is_retyped(was, now, list, saved) })
+          and (is_own_name(now, past.former)
+            or every was in past.former { not is_retyped(was, now, list, saved) }))
     }
   }
 
@@ -181,6 +182,15 @@ spec fn is_retyped(was: Finisher, now: Finisher, list: QualifyingList, saved: Se
     }
 }
 
+// Whether this row's student was the last to give up that name.
+spec fn is_own_name(now: Finisher, former: [Finisher]) -> Bool {
+  any at, was in former {
+    was.id == now.id
+      and is_namesake(was, now)
+      and every i in at + 1..former.size { not is_namesake(former[i], now) }
+  }
+}
+
 spec fn is_namesake(a: Finisher, b: Finisher) -> Bool {
   a.school == b.school and spelling.name_key(a.name) == spelling.name_key(b.name)
 }
@@ -197,7 +207,8 @@ fn check_not_retyped(list: QualifyingList, saved: Setup, former: [Finisher], wan
   claim if succeeds {
     every now in wanted {
       every was in saved.finishers { not is_retyped(was, now, list, saved) }
-        and every was in former { not is_retyped(was, now, list, saved) }
+        and (is_own_name(now, former)
+          or every was in former { not is_retyped(was, now, list, saved) })
     }
   }
 
@@ -206,7 +217,10 @@ fn check_not_retyped(list: QualifyingList, saved: Setup, former: [Finisher], wan
   (rows, former_rows) = (saved.finishers.map(row_of), former.map(row_of))
   for finisher in wanted {
     row = row_of(finisher)
-    if not rows.has(row) and (clashes(row, rows, answered) or clashes(row, former_rows, answered)) {
+    if rows.has(row) { continue }
+    last = former_rows.last_where(it => it.name_key == row.name_key and it.school == row.school)
+    is_own = last?.id == row.id
+    if clashes(row, rows, answered) or (not is_own and clashes(row, former_rows, answered)) {
       fail Refusal {
         message: "{finisher.name} was in another row. Move that row instead of retyping the name, so that each answer stays with its student.",
       }

@@ -42,8 +42,14 @@ fn as_finisher(viewer: Viewer, id: Int, stored: Private<StudentName>) -> Finishe
   Finisher { id, name, school: stored.owner }
 }
 
-// `answered_as` has the names that they've given up since their first answer.
-data Student { entrant: Entrant, answered_as: List<StudentName> = [], is_reoffered: Bool = false }
+data Student {
+  entrant: Entrant,
+  is_reoffered: Bool = false,
+  // The names that they've given up since their first answer.
+  answered_as: List<StudentName> = [],
+  // Where all their old names are in `Replay.former`.
+  former_at: List<Size> = [],
+}
 
 // The history doesn't say when a row with no answer was added. So a row is matched to its student
 // when it's first mentioned.
@@ -59,6 +65,7 @@ fn Replay.student(edit self, row: Finisher) -> edit Student {
     var found = @absent.swap_remove(row.identity())?.1
       else Student { entrant: Entrant { id: row.id, school: row.school } }
     found.entrant.id = row.id
+    for at in found.former_at { @former[at].id = row.id }
     @listed[row.id] = found
   }
 
@@ -68,17 +75,26 @@ fn Replay.student(edit self, row: Finisher) -> edit Student {
 fn Replay.change_status(edit self, row: Finisher, was: Status, now: Status) {
   edit student = @student(row)
   student.entrant.status = now
-  if was is :declined | :lapsed { (student.entrant.has_rejoined, student.is_reoffered) = (true, false) }
+  if was is :declined | :lapsed {
+    (student.entrant.has_rejoined, student.is_reoffered) = (true, false)
+  }
+
   if now is :offered { student.is_reoffered = student.entrant.has_rejoined }
 }
 
+fn Replay.give_up_name(edit self, row: Finisher) {
+  at = @former.size
+  @student(row).former_at.push(at)
+  @former.push(row)
+}
+
 fn Replay.leave(edit self, row: Finisher, status: Status) {
+  @give_up_name(row)
   var student = copy @student(row)
   student.entrant.status = if status is :declined | :lapsed { status } else { :waiting }
   _ = @listed.swap_remove(row.id)
   _ = @removed_rows.add(row.id)
   @absent[row.identity()] = (row.name, student)
-  @former.push(row)
 }
 
 fn Replay.rename(edit self, was: Finisher, now: Finisher) {
@@ -91,7 +107,7 @@ fn Replay.rename(edit self, was: Finisher, now: Finisher) {
   edit student = @student(was)
   if student.entrant.has_answer() { student.answered_as.push(was.name) }
   _ = @absent.swap_remove(now.identity())
-  @former.push(was)
+  @give_up_name(was)
 }
 
 fn Replay.finish(edit self, listed: [Finisher]) -> Past {
@@ -100,7 +116,7 @@ fn Replay.finish(edit self, listed: [Finisher]) -> Past {
     if @student(row).is_reoffered { _ = past.reoffered.add((row.id, row.school)) }
   }
 
-  for identity, (name, Student { entrant, answered_as, is_reoffered }) in @absent {
+  for identity, (name, Student { entrant, answered_as, is_reoffered, .. }) in @absent {
     past.absent[identity] = Absent { name, entrant, answered_as, is_reoffered }
   }
 

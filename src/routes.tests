@@ -33,6 +33,7 @@ type Action =
 
 type Actions = List<Action> where it.size <= 30
 
+// `student` is the same for all the rows that one student has had at a school.
 data Row {
   id: Int,
   name: Name,
@@ -42,6 +43,7 @@ data Row {
   is_back_in_line: Bool = false,
   offered_at: Int = 0,
   answered_as: List<Name> = [],
+  student: Int? = none,
 }
 
 fn Row.has_answer(self) -> Bool { @has_rejoined or @status is not :waiting | :offered }
@@ -118,8 +120,10 @@ fn Model.has_answer(self, id: Int) -> Bool { @rows.any(it => it.id == id and it.
 
 fn Model.may_have_name(self, row: Row) -> Bool {
   if @rows.has(row) or @comes_back(row) is not none { return true }
-  namesakes = (@past + @rows).filter(it => it.is_namesake(row) and it.id != row.id)
-  namesakes.all(it => not @has_answer(it.id) and not @has_answer(row.id))
+  namesakes = (@past + @rows).filter(it => it.is_namesake(row))
+  is_own = namesakes.last()?.id == row.id
+  (is_own
+      or namesakes.all(it => it.id == row.id or not (@has_answer(it.id) or @has_answer(row.id))))
     and not @away.any(it => it.team == row.team and it.answered_as.has(row.name))
 }
 
@@ -159,6 +163,10 @@ fn Model.corrected(self, take wanted: Model) -> Model {
   for edit row in wanted.rows {
     if @comes_back(row) is some(left) {
       row = Row { ..left, id: row.id }
+      for edit was in wanted.past {
+        if was.student == row.student { was.id = row.id }
+      }
+
       if row.is_back_in_line { held_back.push(row) }
     }
 
@@ -266,6 +274,7 @@ fn Game.act(edit self, action: Action) {
   (size, id) = (@model.rows.size, @next_id)
   @next_id += 1
   for edit row in @model.rows {
+    if row.student is none { row.student = 100 * id + row.id }
     if row.has_answer() { row.answered_as.push(row.name) }
   }
 
