@@ -63,10 +63,11 @@ pub fn apply(
   }
 
   check_finishers(wanted.finishers, schools)
-  typed = wanted.finishers.filter(it => not comes_back(it, saved, past))
-  earlier = recall(saved, past, wanted.finishers)
+  changed = wanted.finishers.filter(it => not saved.finishers.has(it))
+  typed = changed.filter(it => not comes_back(it, saved, past))
+  earlier = recall(saved, past, changed)
   check_not_replaced(list, saved, earlier, wanted.finishers, typed)
-  check_not_absent(past, typed)
+  check_not_absent(saved, past, typed)
   check_not_retyped(list, saved, past.former, typed)
 
   // Fixing a spelling never moves an offer.
@@ -78,11 +79,11 @@ pub fn apply(
   }
 }
 
-fn recall(saved: Setup, past: Past, wanted: [Finisher]) -> Earlier {
+fn recall(saved: Setup, past: Past, rows: [Finisher]) -> Earlier {
   claim every entrant in result.returning { not entrant.holds_place() }
 
   var earlier = Earlier { reoffered: past.reoffered }
-  for row in wanted {
+  for row in rows {
     if past.absent.get(row.identity()) is some(student) and is_entered(row, saved) {
       earlier.returning.push(Entrant { ..student.entrant, id: row.id, school: row.school })
       if student.is_reoffered { _ = earlier.reoffered.add((row.id, row.school)) }
@@ -155,7 +156,7 @@ fn check_not_replaced(
 }
 
 // An answer guards a student's names while they're out of the results too.
-fn check_not_absent(past: Past, typed: [Finisher]) {
+fn check_not_absent(saved: Setup, past: Past, typed: [Finisher]) {
   var guarded = Map<Identity, StudentName>()
   for (school, key), student in past.absent {
     if student.entrant.has_answer() { guarded[(school, key)] = student.name }
@@ -163,7 +164,8 @@ fn check_not_absent(past: Past, typed: [Finisher]) {
   }
 
   for row in typed {
-    if guarded.get(row.identity()) is some(left_as) {
+    if guarded.get(row.identity()) is some(left_as)
+        and not saved.finishers.any(it => it.id == row.id and it.identity() == row.identity()) {
       fail Refusal {
         message: "{row.name} was in another row. Add {left_as} as a new row instead, so that each answer stays with its student.",
       }

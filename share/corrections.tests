@@ -41,6 +41,17 @@ test "an accepted row can't be given what reads as a former teammate's name" (di
     and refusal.message.contains("was in another row.")
 }
 
+// Earlier builds let a row take such a name.
+test "a row that already has a name which an absent student answered under can keep it" {
+  list = new_list("aa", 1, 1)
+  entrant = Entrant { id: 8, school: "a", status: :declined }
+  gone = Absent { name: "Gone", entrant, answered_as: ["S1"] }
+  past = Past { absent: Map.of([gone], it => ((Text("a"), Text("gone")), copy it)) }
+  var wanted = setup_for(list)
+  wanted.finishers[0].name = each("S1", "s1")
+  expect apply(list, setup_for(list), past, wanted, school_names) == list
+}
+
 type Fate = untouched | declined | passed_on | rejoined | reoffered
 type Newcomer = nobody | added | moved_over | entered_again | renamed_teammate
 
