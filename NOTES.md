@@ -1,21 +1,10 @@
 # Notes
 
 ## Open questions about the brief
-1. **A school's best finisher declines. Does the school keep the place?** No. The brief says that a
-   declined place goes to the highest eligible student, so a school can end up sending nobody.
-2. **There are more schools than places. Who gets a declined place?** The next school's best
-   finisher, even if another school's second student finished higher. We read "offered a place
-   first" as: nobody else is eligible while a school's best finisher is still waiting.
-3. **What about ties?** The brief gives a finishing order, so the coordinator breaks ties before
-   entering it. Pasted results in which two students share a rank are refused.
-4. **What if a coach never answers?** Nobody may answer for them. Each offer has a due time, after
-   which a coordinator may pass it on. It never lapses by itself.
-7. **May a coordinator give an accepted row a quite different name?** Yes, since the app can't tell
-   that from a spelling, or "Cam." from a new name. The school's coach sees it in the history, but
-   isn't emailed. The alternative is that only they can approve it.
-9. **May a coordinator make themselves a school's coach?** Yes, so that one who really coaches can
-   answer. But they can then answer for any school, even to give up an accepted place, and step down
-   again. The history names them. The alternative is that someone else has to appoint them.
+1. **Results are pasted again with a student at another school. Did they stay in the results?** No.
+   Two schools may each have an Ada, so the app reads that as one student removed and another added,
+   and a removed student's offer can go to someone who is waiting for a free place. Changing the
+   school in the student's own row counts as staying.
 
 ## Rules that must always hold
 The list
@@ -53,6 +42,12 @@ Who may see and do what
 - **An admin** is a coordinator who can also make other people coordinators or admins.
 
 ## Other rules that people will notice
+- A school doesn't keep a place that its best finisher declines, so it can end up sending nobody.
+- With more schools than places, a declined place goes to the next school's best finisher, even if
+  another school's second student finished higher.
+- The coordinator breaks ties before entering the order. Pasted results in which two students share
+  a rank are refused.
+- Nobody may answer for a coach who doesn't, and an offer never lapses by itself.
 - An offer is due a set number of days after it's made: 5, unless the contest says otherwise.
   Changing that number affects only later offers. A late answer counts until the offer is passed on.
 - A coach can withdraw a student who has accepted, which frees the place as a refusal does.
@@ -73,6 +68,7 @@ Who may see and do what
   its deadline if it stands. If they have an answer, the save is refused, and says to move the row.
 - A correction is refused if it removes a student who has accepted, changes their school, or lowers
   a limit below what has been accepted.
+- A coordinator may give any row a quite different name, even if its student has accepted.
 - Editing a name keeps that student's status. A row can't be given a name that another row of its
   school has, or has had since the offers were sent, once either row has an answer. Being passed on,
   or put back in line, counts as an answer. A student can always have back a name that they were the
@@ -95,10 +91,12 @@ Who may see and do what
   Pasted results can only be used once each of their schools is on the list.
 - A number at the start of a pasted line, in a cell of its own or as in "1. Ada", is a rank and never
   a name.
+- A coordinator may make themselves any school's coach, and answer for it, even to give up an
+  accepted place. The history names them.
 - A school may have several coaches. Disabling a coach's account takes them off their school, and
   they can't be given one until it's enabled.
 - Inviting someone again before they've chosen a password moves them to the latest school.
 - Every coach of a school in the contest is emailed when the offers are sent. After that, a coach is
-  emailed when someone else's change gives their school an offer, or takes one back. No email names
-  a student.
+  emailed when someone else's change gives their school an offer, takes one back, or renames one of
+  its students who has accepted. No email names a student.
 - The editor keeps unsaved changes, with students' names, in the coordinator's browser.

@@ -24,7 +24,7 @@ pub fn save(
     due = tx.now + 24h * contest.details.days_to_answer
     set_deadlines(edit db.deadlines, id, shown, contest.list.entrants, due)
     moved = moves.between(shown, contest.list.entrants)
-    news_mail.tell_schools(db, edit tx, id, schools_to_tell(contest, action, moved))
+    news_mail.tell_schools(db, edit tx, id, schools_to_tell(contest, action, moved), schools_of_renamed(contest, renames))
     event = Event { at: tx.now, by: tx.user_id, action, moves: moved, renames }
     db.history.insert((id, db.history.count_under(id)), event)
   }
@@ -81,6 +81,13 @@ fn set_deadlines(
 fn schools_to_tell(contest: Contest, action: Action, moved: [Move]) -> List<Text> {
   if action is :sent { return contest.list.entrants.map(it => copy it.school) }
   moved.filter(news_mail.is_news).map(it => copy it.school)
+}
+
+// Only for students who have accepted.
+fn schools_of_renamed(contest: Contest, renames: [Rename]) -> List<Text> {
+  contest.list.entrants
+    .filter(entrant => entrant.status is :accepted and renames.any(it => it.id == entrant.id))
+    .map(it => copy it.school)
 }
 
 // A draft's offers haven't been made yet.

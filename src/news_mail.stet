@@ -1,4 +1,5 @@
-// Tells coaches by email that their school's offers have changed. No mail names a student.
+// Tells coaches by email that their school's offers have changed, or that a student who has
+// accepted has been renamed. No mail names a student.
 import error
 import json { Json }
 import smtp
@@ -9,7 +10,8 @@ import ../share/moves { Move }
 import ./mail_settings
 import ./state { database, State }
 
-data Notice { coach_id: Text, contest_id: Text }
+// `renamed_at` is the coach's school, if one of its accepted students was renamed.
+data Notice { coach_id: Text, contest_id: Text, renamed_at: Text? = none }
 Notice is Json { is_saved = true }
 
 data News {}
@@ -19,12 +21,19 @@ News is jobs.Queue {
   Value = Notice
 }
 
-// Whoever made the change already knows.
-pub fn tell_schools(db: State, edit tx: Tx, contest_id: Str, school_ids: [Text]) {
-  for school_id in Set.of(school_ids) {
+// Whoever made the change already knows. A school that's in both lists gets one mail.
+pub fn tell_schools(
+  db: State,
+  edit tx: Tx,
+  contest_id: Str,
+  with_news: [Text],
+  with_renames: [Text],
+) {
+  for school_id in Set.of(with_news + with_renames) {
+    renamed_at = if with_renames.has(school_id) { some(copy school_id) } else { none }
     for coach_id in db.coaches.all_with_key(it => it.school, school_id).keys() {
       if coach_id != tx.user_id {
-        News {}.add(edit tx, coach_id, Notice { coach_id, contest_id })
+        News {}.add(edit tx, coach_id, Notice { coach_id, contest_id, renamed_at })
       }
     }
   }
@@ -37,19 +46,19 @@ pub fn is_news(move: Move) -> Bool {
 
 // Runs until the server stops.
 pub fn send_queued() {
-  News {}.run_calls(database, :one_peer, job => send(job.value.coach_id, job.value.contest_id))
+  News {}.run_calls(database, :one_peer, job => send(job.value))
 }
 
 // The mail is written as it's sent, so one that was held up isn't out of date.
-fn send(coach_id: Str, contest_id: Str) {
+fn send(notice: Notice) {
   // account_mail logs what's wrong with the settings. The app works without this mail.
   (mailer, site_url) = (mail_settings.mailer(), mail_settings.site_url()) catch _ { return }
-  (subject, news) = news_for(database.state(), coach_id, contest_id) else return
-  coach = database.members().get(coach_id) else return
+  (subject, news) = news_for(database.state(), notice) else return
+  coach = database.members().get(notice.coach_id) else return
   address = smtp.Address.parse_international(coach.name)
     else fail jobs.give_up(error.other("a coach's address can't be mailed"))
 
-  link: Href = "{site_url}/contests/{contest_id}"
+  link: Href = "{site_url}/contests/{notice.contest_id}"
   message = smtp.Mail {
     sender: smtp.Mailbox { name: "", address: mailer.sender },
     to: [smtp.Mailbox { name: "", address }],
@@ -61,9 +70,9 @@ fn send(coach_id: Str, contest_id: Str) {
 }
 
 // Gives a subject and a text, or none if they no longer coach a school.
-fn news_for(db: State, coach_id: Str, contest_id: Str) -> (Text, Text)? {
-  school_id = try db.coaches.get(coach_id)
-  (school, contest) = (try db.schools.get(school_id), try db.contests.get(contest_id))
+fn news_for(db: State, notice: Notice) -> (Text, Text)? {
+  school_id = try db.coaches.get(notice.coach_id)
+  (school, contest) = (try db.schools.get(school_id), try db.contests.get(notice.contest_id))
   offers = contest.list.entrants.count(it => it.school == school_id and it.status is :offered)
   news: Text = if offers == 0 {
     "{school.name} has no offer to answer at the moment."
@@ -71,5 +80,11 @@ fn news_for(db: State, coach_id: Str, contest_id: Str) -> (Text, Text)? {
     "{school.name} has {offers.with_noun("offer", "offers")} of a place at regionals to answer."
   }
 
-  ("News from {contest.details.title.lines().join(" ")}", news)
+  renaming: Text = if notice.renamed_at == school_id {
+    "A coordinator has changed the name of a student who accepted a place for {school.name}. Please check it in the contest's history.\n\n"
+  } else {
+    ""
+  }
+
+  ("News from {contest.details.title.lines().join(" ")}", renaming + news)
 }

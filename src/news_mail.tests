@@ -1,3 +1,4 @@
+import calls { Seen }
 import server/scenarios { Checkpoint, checkpoint, kill, set_peer, start, wait }
 import ./answers { answering }
 import ./coaches { coach_id }
@@ -33,6 +34,49 @@ test "every coach hears when the offers go out, and after that only of their own
     last = checkpoint()
     district.correct(it => { it.limits.places = 1 })
     expect news("westbrook", last) == ["Westbrook has no offer to answer at the moment."]
+  })
+}
+
+const renamed = "A coordinator has changed the name of a student who accepted a place for Oak Ridge. Please check it in the contest's history."
+
+test "a school's coach hears each time that an accepted student is renamed, with no name" {
+  play(() => {
+    district = opened(drafted())
+    (_, oak_ridge) = (district.coach("Lakeside"), district.coach("Oak Ridge"))
+    oak_ridge.send(answering(district, "Dev", :accept))
+    for name in ["Devv", "Dev"] {
+      wait(24h)
+      since = checkpoint()
+      district.correct(it => { it.finishers[3].name = name })
+      expect news("oakridge", since) == [renamed] and news("lakeside", since).is_empty()
+      expect not since.outgoing_calls("MAIL oakridge@example.com")[0].body.contains("Dev")
+    }
+
+    // Eli only has an offer, and Fay is waiting.
+    later = checkpoint()
+    district.correct(it => {
+      (it.finishers[4].name, it.finishers[5].name) = ("Elly", "Faye")
+    })
+
+    expect news("oakridge", later).is_empty()
+  })
+}
+
+test "a rename and a lost offer make one mail, for each coach but the one who saved them" {
+  play(() => {
+    district = opened(drafted())
+    (admin, oak_ridge) = (district.coordinator, district.coach("Oak Ridge"))
+    unassigned = Seen<Text?>.of(none)
+    admin.send(
+      Server.coaches.move(coach_id(admin, "admin"), unassigned, district.school("Oak Ridge"))
+    )
+    oak_ridge.send(answering(district, "Dev", :accept))
+    wait(1m)
+    since = checkpoint()
+    district.correct(it => { (it.finishers[3].name, it.limits.places) = ("Devv", 4) })
+    expect news("oakridge", since) == [renamed] and news("admin", since).is_empty()
+    expect since.outgoing_calls("MAIL oakridge@example.com")[0].body
+      .contains("has no offer to answer")
   })
 }
 
