@@ -55,36 +55,144 @@ pub fn apply(
   // The harm: a student gets another's answer, or loses their own, by being typed into another row.
   claim if succeeds {
     every now in wanted.finishers {
-      comes_back(now, saved, past)
+      comes_back(now, list, past)
         or (every was in saved.finishers { not is_retyped(was, now, list, saved) }
           and (is_own_name(now, past.former)
             or every was in past.former { not is_retyped(was, now, list, saved) }))
     }
   }
 
+  // The harm: a refusal is forgotten while the student is out of the results.
+  claim if succeeds and is_list_of(list, saved) {
+    every at, now in wanted.finishers {
+      if past.absent.get(now.identity()) is some(left)
+          and left.entrant.status is :declined | :lapsed {
+        result.entrants[at].status == left.entrant.status
+          or any it in saved.finishers { it.id == now.id and is_namesake(it, now) }
+      }
+    }
+  }
+
+  // Answers stand, and the only new ones are those that a student comes back with.
+  claim if succeeds {
+    every was in list.entrants {
+      (was.status is not :accepted or result.entrants.has(was)) and every now in result.entrants {
+        if was.status is :declined | :lapsed and now.id == was.id and now.school == was.school {
+          now == was
+        }
+      }
+    }
+  }
+
+  claim if succeeds {
+    every now in result.entrants {
+      now.status is :waiting | :offered
+        or list.entrants.has(now)
+        or (now.status is not :accepted
+          and every it in list.entrants { it.id != now.id or it.school != now.school })
+    }
+  }
+
+  // What the server's rules on the order of offers need. They can't see `past`, so they go by
+  // whether a student has ever rejoined.
+  claim if succeeds and is_list_of(list, saved) and is_list_of(list, wanted) { result == list }
+  claim if succeeds {
+    every chosen, now in result.entrants {
+      every passed, other in result.entrants {
+        if not list.entrants.has(now)
+            and places.overtakes(result.entrants, result.limits, chosen, passed) {
+          list.ends_listed_offer(result.entrants)
+            and (other.has_rejoined or any at, it in list.entrants {
+              it == other and places.find_overtaken(list.entrants, list.limits)[at]
+            })
+        }
+      }
+    }
+  }
+
+  claim if succeeds and list.holds_nobody_back(Earlier {}) {
+    (every at in 0..result.entrants.size { places.is_in_turn(result.entrants, result.limits, at) })
+      or any now in result.entrants {
+        now.has_rejoined
+          and every it in list.entrants { it.id != now.id or it.school != now.school }
+      }
+  }
+
   check_finishers(wanted.finishers, schools)
   changed = wanted.finishers.filter(it => not saved.finishers.has(it))
-  typed = changed.filter(it => not comes_back(it, saved, past))
-  earlier = recall(saved, past, changed)
+  typed = changed.filter(it => not comes_back(it, list, past))
+  earlier = recall(list, past, changed)
   check_not_replaced(list, saved, earlier, wanted.finishers, typed)
   check_not_absent(saved, past, typed)
   check_not_retyped(list, saved, past.former, typed)
 
   // Fixing a spelling never moves an offer.
   order = setup.as_entrants(wanted.finishers)
+  prove if is_list_of(list, saved) and is_list_of(list, wanted) {
+    order == setup.as_entrants(saved.finishers)
+  }
+
   if wanted.limits == saved.limits and order == setup.as_entrants(saved.finishers) { return list }
 
-  list.corrected(order, wanted.limits, earlier) catch conflict {
+  corrected = list.corrected(order, wanted.limits, earlier) catch conflict {
     fail Refusal { message: explain(conflict, saved.finishers, schools) }
   }
+
+  prove every now in wanted.finishers { saved.finishers.has(now) or changed.has(now) }
+  prove every now in changed { typed.has(now) or comes_back(now, list, past) }
+  prove every a in wanted.finishers {
+    every b in wanted.finishers { a == b or a.id != b.id }
+  }
+
+  prove every now in wanted.finishers {
+    every it in earlier.returning {
+      if it.id == now.id { past.absent.get(now.identity())?.entrant.status == it.status }
+    }
+  }
+
+  prove every at, now in wanted.finishers {
+    corrected.entrants[at].id == now.id and corrected.entrants[at].school == now.school
+  }
+
+  prove every at, now in wanted.finishers {
+    if changed.has(now) and comes_back(now, list, past) {
+      earlier.returning.has(corrected.entrants[at])
+        or earlier.returning.has(Entrant { ..corrected.entrants[at], status: :waiting })
+    }
+  }
+
+  prove every it in earlier.returning {
+    any now in corrected.entrants {
+      now.id == it.id and now.school == it.school and now.has_rejoined == it.has_rejoined
+    }
+  }
+
+  prove if list.holds_nobody_back(Earlier {})
+      and every it in earlier.returning { not it.has_rejoined } {
+    list.holds_nobody_back(earlier)
+  }
+
+  corrected
 }
 
-fn recall(saved: Setup, past: Past, rows: [Finisher]) -> Earlier {
-  claim every entrant in result.returning { not entrant.holds_place() }
+fn recall(list: QualifyingList, past: Past, rows: [Finisher]) -> Earlier {
+  claim every entrant in result.returning {
+    any row in rows {
+      past.absent.get(row.identity()) is some(left)
+        and is_entered(row, list)
+        and entrant == Entrant { ..left.entrant, id: row.id, school: row.school }
+    }
+  }
+
+  claim every row in rows {
+    if comes_back(row, list, past) {
+      any it in result.returning { it.id == row.id and it.school == row.school }
+    }
+  }
 
   var earlier = Earlier { reoffered: past.reoffered }
   for row in rows {
-    if past.absent.get(row.identity()) is some(student) and is_entered(row, saved) {
+    if past.absent.get(row.identity()) is some(student) and is_entered(row, list) {
       earlier.returning.push(Entrant { ..student.entrant, id: row.id, school: row.school })
       if student.is_reoffered { _ = earlier.reoffered.add((row.id, row.school)) }
     }
@@ -94,12 +202,12 @@ fn recall(saved: Setup, past: Past, rows: [Finisher]) -> Earlier {
 }
 
 // Whether this row has the name that a student left its school with, and is new to that school.
-fn comes_back(row: Finisher, saved: Setup, past: Past) -> Bool {
-  past.absent.has(row.identity()) and is_entered(row, saved)
+fn comes_back(row: Finisher, list: QualifyingList, past: Past) -> Bool {
+  past.absent.has(row.identity()) and is_entered(row, list)
 }
 
-fn is_entered(row: Finisher, saved: Setup) -> Bool {
-  not saved.finishers.any(it => it.id == row.id and it.school == row.school)
+fn is_entered(row: Finisher, list: QualifyingList) -> Bool {
+  not list.entrants.any(it => it.id == row.id and it.school == row.school)
 }
 
 pub spec fn is_list_of(list: QualifyingList, entered: Setup) -> Bool {
@@ -144,7 +252,7 @@ fn check_not_replaced(
   if removed.is_empty() { return }
   names = Set.of(saved.finishers.map(it => it.identity()))
   for row in typed {
-    if is_entered(row, saved)
+    if is_entered(row, list)
         and not names.has(row.identity())
         and removed.first_where(it => it.school == row.school) is some(student) {
       name = name_of(student.id, saved.finishers)
@@ -157,15 +265,28 @@ fn check_not_replaced(
 
 // An answer guards a student's names while they're out of the results too.
 fn check_not_absent(saved: Setup, past: Past, typed: [Finisher]) {
-  var guarded = Map<Identity, StudentName>()
-  for (school, key), student in past.absent {
-    if student.entrant.has_answer() { guarded[(school, key)] = student.name }
-    for name in student.answered_as { guarded[(school, spelling.name_key(name))] = student.name }
+  claim if succeeds {
+    every now in typed {
+      if past.absent.get(now.identity()) is some(left) and left.entrant.has_answer() {
+        any it in saved.finishers { it.id == now.id and is_namesake(it, now) }
+      }
+    }
+  }
+
+  var by_earlier_name = Map<Identity, StudentName>()
+  for (school, _), student in past.absent {
+    for name in student.answered_as {
+      by_earlier_name[(school, spelling.name_key(name))] = student.name
+    }
   }
 
   for row in typed {
-    if guarded.get(row.identity()) is some(left_as)
-        and not saved.finishers.any(it => it.id == row.id and it.identity() == row.identity()) {
+    left_as = match past.absent.get(row.identity()) {
+      some(student) if student.entrant.has_answer() => student.name
+      else => by_earlier_name.get(row.identity()) else continue
+    }
+
+    if not saved.finishers.any(it => it.id == row.id and it.identity() == row.identity()) {
       fail Refusal {
         message: "{row.name} was in another row. Add {left_as} as a new row instead, so that each answer stays with its student.",
       }

@@ -61,6 +61,29 @@ pub fn is_filled(entrants: [Entrant], limits: Limits) -> Bool {
   held(entrants) >= limits.places or entrants.all(it => not is_eligible(it, entrants, limits))
 }
 
+// Once a list is filled, a further place can't be one that a waiting student could have had.
+pub proof fn only_spare_places_remain(
+  filled: [Entrant],
+  more: [Entrant],
+  limits: Limits,
+  added: Int,
+  waiting: Int,
+) {
+  require is_filled(filled, limits), fits(more, limits), filled.size == more.size
+  require every i, entrant in filled {
+    more[i].school == entrant.school and (more[i].holds_place() or not entrant.holds_place())
+  }
+
+  require 0 <= added < filled.size, more[added].holds_place(), not filled[added].holds_place()
+  require 0 <= waiting < filled.size, filled[waiting].status is :waiting
+  claim filled[waiting].school != filled[added].school
+  claim held_by(more, filled[waiting].school) >= limits.per_school
+
+  prove held(filled) < held(more)
+  prove held_by(filled, filled[added].school) < held_by(more, filled[added].school)
+  prove held_by(filled, filled[waiting].school) <= held_by(more, filled[waiting].school)
+}
+
 pub fn is_school_best(entrants: [Entrant], at: Int) -> Bool {
   require 0 <= at < entrants.size
   claim result == every i in 0..at { entrants[i].school != entrants[at].school }

@@ -94,7 +94,9 @@ pub data Earlier {
 
 // Whether they were put back in line, and haven't had an offer since.
 pub fn Earlier.is_back_in_line(self, entrant: Entrant) -> Bool {
-  entrant.status is :waiting and entrant.has_rejoined and not @reoffered.has((entrant.id, entrant.school))
+  entrant.status is :waiting
+    and entrant.has_rejoined
+    and not @reoffered.has((entrant.id, entrant.school))
 }
 
 // Starts again from a new finishing order and limits. Answers stand, and the offers that haven't
@@ -107,7 +109,11 @@ pub fn QualifyingList.corrected(
   earlier: Earlier = Earlier {},
 ) -> QualifyingList {
   proved require has_unique_ids(order)
-  proved require every entrant in earlier.returning { not entrant.holds_place() }
+  proved require every left in earlier.returning {
+    not left.holds_place()
+      and every it in @entrants { it.id != left.id or it.school != left.school }
+  }
+
   claim never panics
 
   // It's refused only if it leaves out someone who has accepted, or has no room for them all.
@@ -164,8 +170,10 @@ pub fn QualifyingList.corrected(
 
   // An offer stands if a fresh start without those who are held back would make it again.
   claim if succeeds {
-    afresh =
-      with_offers(set_aside(@with_answers(order, earlier.returning), @held_back(order, earlier)), limits)
+    afresh = with_offers(
+      set_aside(@with_answers(order, earlier.returning), @held_back(order, earlier)),
+      limits,
+    )
     every at, now in afresh {
       if now.status is :offered and @entrants.has(now) { result.entrants[at] == now }
     }
@@ -194,6 +202,15 @@ pub fn QualifyingList.corrected(
     }
   }
 
+  // A student who is entered again comes back as they left, and may then get an offer.
+  claim if succeeds {
+    every now in result.entrants {
+      if any left in earlier.returning { left.id == now.id and left.school == now.school } {
+        earlier.returning.has(now) or earlier.returning.has(Entrant { ..now, status: :waiting })
+      }
+    }
+  }
+
   entrants = @with_answers(order, earlier.returning)
   if @entrants.first_where(it => it.status is :accepted and not entrants.has(it)) is some(lost) {
     fail Conflict.drops_student(lost.id)
@@ -204,35 +221,58 @@ pub fn QualifyingList.corrected(
     fail Conflict.over_school(extra.school, held_by(entrants, extra.school))
   }
 
-  // A student who is held back still has their turn at any place that's free after this.
-  held_back = @held_back(order, earlier)
-  settled = if held_back.is_empty() {
-    entrants
-  } else {
-    @with_first_offers(entrants, held_back, limits)
+  QualifyingList {
+    limits,
+    entrants: @with_new_offers(entrants, @held_back(order, earlier), limits),
   }
-
-  QualifyingList { limits, entrants: with_offers(settled, limits) }
 }
 
-// Makes the offers that come before the turn of those who are held back. Of the offers that would
-// be made if they stayed out, that's the ones that are out already, or all of them if a listed
-// student loses theirs.
-fn QualifyingList.with_first_offers(
+// First comes each offer that's out, and would be made again if those who are held back stayed out.
+// If a listed student loses theirs, so do the other offers that would then be made. Those who are
+// held back have their turn at any place that's free after that.
+fn QualifyingList.with_new_offers(
   self,
   entrants: [Entrant],
   held_back: [Entrant],
   limits: Limits,
 ) -> List<Entrant> {
-  proved require fits(entrants, limits)
-  proved require every entrant in held_back { entrant.status is :waiting }
+  proved require fits(entrants, limits) and every it in entrants { it.status is not :offered }
+  proved require every entrant in held_back {
+    entrant.status is :waiting and not @entrants.has(Entrant { ..entrant, status: :offered })
+  }
+
   claim never panics
-  claim fits(result, limits) and places.only_adds_offers(entrants, result)
+  claim fits(result, limits) and is_filled(result, limits)
+  claim places.only_adds_offers(entrants, result)
   claim every at, now in with_offers(set_aside(entrants, held_back), limits) {
-    is_first = now.status is :offered
-      and (@entrants.has(now)
-        or @ends_listed_offer(with_offers(set_aside(entrants, held_back), limits)))
-    result[at] == if is_first { now } else { entrants[at] }
+    if now.status is :offered and @entrants.has(now) { result[at] == now }
+  }
+
+  claim every chosen, now in result {
+    every passed, other in result {
+      if (held_back.is_empty() or not @entrants.has(now))
+          and places.overtakes(result, limits, chosen, passed) {
+        @ends_listed_offer(result) and held_back.has(other) and not held_back.has(entrants[chosen])
+      }
+    }
+  }
+
+  claim if @ends_listed_offer(result) {
+    every chosen, now in result {
+      every other in result {
+        if now.status is :offered
+            and held_back.has(entrants[chosen])
+            and other.status is :waiting
+            and not held_back.has(other) {
+          other.school != now.school and held_by(result, other.school) >= limits.per_school
+        }
+      }
+    }
+  }
+
+  if held_back.is_empty() {
+    prove identical(set_aside(entrants, held_back), entrants)
+    return with_offers(entrants, limits)
   }
 
   others = set_aside(entrants, held_back)
@@ -245,11 +285,55 @@ fn QualifyingList.with_first_offers(
   })
 
   proof places.fewer_fit(first, afresh, limits)
-  first
+  filled = with_offers(first, limits)
+  prove places.only_adds_offers(entrants, filled)
+  prove every at, now in afresh {
+    if @entrants.has(now) and now.status is :offered { filled[at] == now }
+  }
+
+  prove every at in 0..entrants.size {
+    places.is_school_best(filled, at) == places.is_school_best(first, at)
+  }
+
+  prove every at in 0..entrants.size {
+    places.is_school_best(filled, at) == places.is_school_best(others, at)
+  }
+
+  prove if not others_come_first { not @ends_listed_offer(filled) }
+  prove if others_come_first {
+    every at, now in afresh {
+      filled[at].school == now.school and (filled[at].holds_place() or not now.holds_place())
+    }
+  }
+
+  prove every added in 0..entrants.size {
+    every waiting in 0..entrants.size {
+      if others_come_first
+          and filled[added].holds_place()
+          and not afresh[added].holds_place()
+          and afresh[waiting].status is :waiting {
+        afresh[waiting].school != afresh[added].school
+          and held_by(filled, afresh[waiting].school) >= limits.per_school
+      }
+    }
+  } by {
+    places.only_spare_places_remain(afresh, filled, limits, added, waiting)
+  }
+
+  prove if others_come_first {
+    every at, now in afresh { held_back.has(entrants[at]) or filled[at] == now }
+  }
+
+  prove if others_come_first { @ends_listed_offer(filled) }
+  prove every now in afresh {
+    if others_come_first { held_by(afresh, now.school) <= held_by(filled, now.school) }
+  }
+
+  filled
 }
 
 // Whether a student loses their offer but stays in the results, even at another school.
-fn QualifyingList.ends_listed_offer(self, after: [Entrant]) -> Bool {
+pub fn QualifyingList.ends_listed_offer(self, after: [Entrant]) -> Bool {
   @entrants.any(was => was.status is :offered and after.any(now => now.id == was.id and now != was))
 }
 
@@ -257,18 +341,24 @@ fn QualifyingList.ends_listed_offer(self, after: [Entrant]) -> Bool {
 // who has been overtaken, as happens when a student who rejoined gets the place that they were next
 // for. One whom the new order moves up has a reason of their own to be offered a place.
 fn QualifyingList.held_back(self, order: [Entrant], earlier: Earlier) -> List<Entrant> {
-  claim every entrant in result { entrant.status is :waiting }
+  claim every entrant in result {
+    entrant.status is :waiting and (@entrants.has(entrant) or earlier.returning.has(entrant))
+  }
+
   claim every entrant in @entrants + earlier.returning {
-    if entrant.status is :waiting and entrant.has_rejoined and not earlier.reoffered.has((entrant.id, entrant.school)) {
+    if entrant.status is :waiting
+        and entrant.has_rejoined
+        and not earlier.reoffered.has((entrant.id, entrant.school)) {
       result.has(entrant)
     }
   }
 
   // The harm: a correction passes over a student who was in their proper place in line.
   claim every entrant in result {
-    (entrant.has_rejoined and not earlier.reoffered.has((entrant.id, entrant.school))) or any at in 0..@entrants.size {
-      @entrants[at] == entrant and places.find_overtaken(@entrants, @limits)[at]
-    }
+    (entrant.has_rejoined and not earlier.reoffered.has((entrant.id, entrant.school)))
+      or any at in 0..@entrants.size {
+        @entrants[at] == entrant and places.find_overtaken(@entrants, @limits)[at]
+      }
   }
 
   claim if @holds_nobody_back(earlier) { result.is_empty() }
@@ -329,6 +419,8 @@ fn set_aside(entrants: [Entrant], held_back: [Entrant]) -> List<Entrant> {
 }
 
 fn QualifyingList.with_answers(self, order: [Entrant], returning: [Entrant]) -> List<Entrant> {
+  proved require every left in returning { not left.holds_place() }
+
   // The claims on `corrected` call this too. Nobody has an offer, and nobody gains or loses an
   // answer.
   claim result.size == order.size and every at, now in result {
@@ -343,6 +435,12 @@ fn QualifyingList.with_answers(self, order: [Entrant], returning: [Entrant]) -> 
       if now.id == was.id and now.school == was.school {
         now == Entrant { ..was, status: if was.status is :offered { :waiting } else { was.status } }
       }
+    }
+  }
+
+  claim every now in result {
+    if any left in returning { left.id == now.id and left.school == now.school } {
+      returning.has(now) or any it in @entrants { it.id == now.id and it.school == now.school }
     }
   }
 

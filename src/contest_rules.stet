@@ -14,7 +14,7 @@ pub fn keeps_results(before: Contest?, after: Contest?) -> Bool {
 }
 
 // Whether the limits, the finishing order or a student's school has changed.
-fn is_corrected(was: QualifyingList, now: QualifyingList) -> Bool {
+pub fn is_corrected(was: QualifyingList, now: QualifyingList) -> Bool {
   was.limits != now.limits
     or was.entrants.size != now.entrants.size
     or any i, entrant in was.entrants {
@@ -34,10 +34,9 @@ pub fn answers_own_school(before: Contest?, after: Contest?, own_school: Text?) 
   })
 }
 
-// Whether this row is being added to its school's results, after the offers were sent.
+// Whether this row is being added to its school's results.
 pub fn is_entered(before: Contest?, entrant: Entrant) -> Bool {
   before is some(was)
-    and was.stage is not :draft
     and was.list.entrants.all(it => it.id != entrant.id or it.school != entrant.school)
 }
 
@@ -131,6 +130,16 @@ pub fn makes_offers_in_turn(before: Contest?, after: Contest?) -> Bool {
 // Says of each student whether a new offer may pass them. That's only in a correction that ends a
 // listed student's offer, and only if they have rejoined or been overtaken.
 fn may_come_last(before: Contest?, list: QualifyingList) -> List<Bool> {
+  claim result.size == list.entrants.size and every at, entrant in list.entrants {
+    result[at]
+      == (before is some(was)
+        and is_corrected(was.list, list)
+        and ends_listed_offer(was.list, list)
+        and (entrant.has_rejoined or any i, it in was.list.entrants {
+          it == entrant and places.find_overtaken(was.list.entrants, was.list.limits)[i]
+        }))
+  }
+
   if before is some(was) and is_corrected(was.list, list) and ends_listed_offer(was.list, list) {
     is_overtaken = places.find_overtaken(was.list.entrants, was.list.limits)
     return list.entrants.map(entrant => {
@@ -141,9 +150,11 @@ fn may_come_last(before: Contest?, list: QualifyingList) -> List<Bool> {
   List.filled(list.entrants.size, false)
 }
 
-fn ends_listed_offer(was: QualifyingList, now: QualifyingList) -> Bool {
+pub fn ends_listed_offer(was: QualifyingList, now: QualifyingList) -> Bool {
   was.entrants.any(offer => {
-    offer.status is :offered and not now.entrants.has(offer) and now.entrants.any(it => it.id == offer.id)
+    offer.status is :offered
+      and not now.entrants.has(offer)
+      and now.entrants.any(it => it.id == offer.id)
   })
 }
 
@@ -168,7 +179,11 @@ fn all_in_turn(list: QualifyingList) -> Bool {
   claim result
     == every at in 0..list.entrants.size { places.is_in_turn(list.entrants, list.limits, at) }
 
-  are_in_turn(list, list.entrants.map(it => it.status is :offered), List.filled(list.entrants.size, false))
+  are_in_turn(
+    list,
+    list.entrants.map(it => it.status is :offered),
+    List.filled(list.entrants.size, false),
+  )
 }
 
 // Whether everyone who is waiting ahead of these offers may be passed, or is from another school

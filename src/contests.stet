@@ -8,6 +8,7 @@ import ../share/places { Limits }
 import ../share/qualifying { QualifyingList }
 import ../share/setup { Details, Finisher, Setup, StudentName }
 import ./access { Viewer }
+import ./contest_rules
 import ./history
 import ./replay
 import ./schools
@@ -73,17 +74,36 @@ export mutation save(
   seen.check_unchanged(saved.list, "The list has just changed. Look it over, and save again.")
 
   past = replay.find_past(db, viewer, id, current.finishers)
-  list = corrections.apply(saved.list, current, past, wanted, schools.names(db)) catch refusal {
-    fail calls.invalid(refusal.message)
-  }
-
-  contest = Contest { details: wanted.details, stage: saved.stage, list }
+  contest = corrected(saved, current, past, wanted, schools.names(db))
 
   // Once the offers are out, the history needs the names of students who have been removed.
   if saved.stage is :draft { remove_names(edit db.students, id) }
   renames = save_names(edit db.students, id, wanted.finishers)
   history.save(edit db, edit tx, id, contest, :corrected(wanted.limits), renames)
   setup_of(db, viewer, id, contest)
+}
+
+// This is apart from `save` so that the rule on the order of offers has a small proof of its own.
+fn corrected(
+  saved: Contest,
+  current: Setup,
+  past: Past,
+  wanted: Setup,
+  school_names: Map<Text, Text>,
+) -> Contest {
+  proved require corrections.is_list_of(saved.list, current)
+  claim if succeeds { contest_rules.makes_offers_in_turn(saved, result) }
+
+  list = corrections.apply(saved.list, current, past, wanted, school_names) catch refusal {
+    fail calls.invalid(refusal.message)
+  }
+
+  prove contest_rules.is_corrected(saved.list, list) or list == saved.list
+  prove if saved.list.ends_listed_offer(list.entrants) {
+    contest_rules.ends_listed_offer(saved.list, list)
+  }
+
+  Contest { details: wanted.details, stage: saved.stage, list }
 }
 
 fn save_names(edit students: Students, id: Str, finishers: [Finisher]) -> List<Rename> {

@@ -24,7 +24,13 @@ pub fn save(
     due = tx.now + 24h * contest.details.days_to_answer
     set_deadlines(edit db.deadlines, id, shown, contest.list.entrants, due)
     moved = moves.between(shown, contest.list.entrants)
-    news_mail.tell_schools(db, edit tx, id, schools_to_tell(contest, action, moved), schools_of_renamed(contest, renames))
+    news_mail.tell_schools(
+      db,
+      edit tx,
+      id,
+      schools_to_tell(contest, action, moved),
+      schools_of_renamed(contest, renames),
+    )
     event = Event { at: tx.now, by: tx.user_id, action, moves: moved, renames }
     db.history.insert((id, db.history.count_under(id)), event)
   }
