@@ -86,6 +86,18 @@ def run_contest():
     assert holders(contest) == before and 1 not in before
     assert len(call("history/page", id=contest, before="")["entries"][0]["renames"]) == STUDENTS
 
+    # The 16th loses an offer to a teammate who is moved up, though the winner is first in line.
+    renamed[15], renamed[16] = renamed[16], renamed[15]
+    save(contest, finishers=renamed)
+    assert holders(contest) == before
+
+    # Everyone leaves and is entered again in a new row, and a refusal comes back with them.
+    second = call("standings/board", id=contest)["students"][1]["standing"]
+    call("answers/give", contest_id=contest, seen=second, answer="decline")
+    save(contest, finishers=[])
+    save(contest, finishers=[{**it, "id": STUDENTS + it["id"]} for it in renamed])
+    assert holders(contest) == sorted(expected[:1] + expected[2:] + [16])
+
 
 settings = {"ADMIN_EMAIL": EMAIL, "ADMIN_PASSWORD": PASSWORD, "DATA": "data"}
 server = subprocess.Popen([os.environ["PROGRAM"]], env={**os.environ, **settings})
