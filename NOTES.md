@@ -62,8 +62,9 @@ Who may see and do what
   can take an offer away. The editor shows that first. Answers stand, and so do the deadlines of the
   offers that remain.
 - When a correction ends the offer of a student who stays in the results, even at another school,
-  those who are waiting for a free place come last for all of its new offers. That's the only
-  exception to the order of new offers.
+  those who are waiting for a free place come last for all of its new offers. They're the students
+  who are back in line, and those who lost their turn to one and don't compete again. That's the
+  only exception to the order of new offers.
 - A student who is removed and typed in again in one save keeps their row, and so their offer and
   its deadline if it stands. If they have an answer, the save is refused, and says to move the row.
 - A correction is refused if it removes a student who has accepted, changes their school, or lowers
@@ -78,7 +79,8 @@ Who may see and do what
   line, if that's how they left. At a different school they start afresh.
 - A save is refused if it both removes such a student and adds a new name to their school, in a new
   row or one from another school. The coordinator can edit the student's own row, or save the
-  removal first. Renaming a teammate, or entering someone again, doesn't add a new name.
+  removal first. Renaming a teammate, or entering someone again, doesn't add a new name, and moving
+  the student's row to another school doesn't remove them.
 - While a student with an answer is out of a school's results, their name can't be typed over
   another row of that school. An earlier name of theirs, if they had it when they answered or since,
   can't be added either. They can be entered under the name that they left with, and then renamed.

@@ -27,8 +27,8 @@ prints each email, with its link. Admins give roles, and can demote or disable e
 
 Start reading at share/places.stet, which decides who is offered a place, and share/qualifying.stet,
 which applies answers and corrections. src/ is the server: state.stet has its data, rules.stet what
-every change must obey, access.stet who may see what, and privacy.stet the proof that names stay
-hidden. site/ is the page.
+every change must obey, replay.stet what the history says of each student, access.stet who may see
+what, and privacy.stet the proof that names stay hidden. site/ is the page.
 
 ## What's proved
 For every list:
@@ -37,28 +37,38 @@ For every list:
   it's loaded, and it's proved that an answer or a correction never fails that check.
 - An answer takes no offer or accepted place from any other student.
 - A correction keeps each offer that a fresh start would make again, if those who are waiting for a
-  free place stayed out. They include everyone who was put back in line and is still waiting, and
-  otherwise only students who were already waiting ahead of an offer that they could have. It's only
-  tested that one of those competes again if the correction moves them up, and that adding a last
-  finisher from a school already listed moves no offer.
+  free place stayed out. They include everyone who was put back in line and has had no offer since,
+  and otherwise only students who were already waiting ahead of an offer that they could have. It's
+  only tested that one of those competes again if the correction moves them up, and that adding a
+  last finisher from a school already listed moves no offer.
+- If a correction ends the offer of a student whose row stays in the results, someone who is waiting
+  for a free place gets a new offer only if no ordinary waiting student could have had it. That's
+  the only time that a new offer passes someone who is ahead in line and could have it.
+- A student who left a school's results declined or passed on comes back that way under the name
+  that they left with, or else the save is refused. That it isn't refused, that a student comes back
+  still waiting for a free place, and that their earlier names are guarded, are only tested.
 - A new order or limit is refused only if it would take away an accepted place. The editor's other
-  refusals, such as of a name that's listed twice, are only tested.
+  refusals, such as of a name that's listed twice or of a respelled paste, are only tested.
 - A row isn't given a name that another row of its school has had, while either is in the results
-  with an answer. Finding the names that rows have had is only tested. A name that's spelled
-  differently is a new one.
+  with an answer, unless its student was the last to have that name or left the results with it. A
+  name that's spelled differently is a new one.
 - When a student is said to be waiting because their school is full, or the places have run out,
   that's so. The counts in the explanation, and its words, are only tested.
 
+Those take as given who has left and how, who has had an offer since being put back in line, and
+which names each student has had. Finding those in the history is only tested.
+
 For every change that the server saves, including by a mutation that's added later:
 - Each new offer goes to the first eligible student in line: schools' best finishers, and then the
-  rest, both by rank. Only a change to the order, a school or a limit takes an offer back. That puts
-  all the offers in order, if they were in order and nobody who has rejoined is waiting.
-- Only a coach of a student's school accepts or declines for them, and only an offer is accepted.
+  rest, both by rank. Only a correction that ends a listed student's offer may pass anyone, and only
+  someone who has rejoined or been overtaken.
+- Only a change to the order, a school or a limit takes an offer back. That puts all the offers in
+  order, if they were in order and nobody who has rejoined is waiting or being entered again.
+- Only a coach of a student's school accepts or declines for them, and only an offer is accepted. A
+  row that's being added to a school may already be declined or passed on, which is checked below.
 - An accepted place stays with its row in the results until that school's coach gives it up. A
   coordinator can still edit the row's name.
-- Only that school's coach puts a student back in line. This stops at the row: a coordinator can
-  remove a student who declined, or change their school, and they start afresh if they're entered
-  again.
+- While a row stays at its school, only that school's coach puts its student back in line.
 - A coach changes nothing about another school's students, except that one may get an offer.
 - Every offer that's out has a deadline, which is the contest's number of days after it's made, and
   doesn't change while it stands. Only a coordinator passes an offer on, and not before then.
@@ -84,17 +94,19 @@ These proofs trust Stet's own store and sign-in. They're about this build's chan
 build starts, it checks that the saved offers have deadlines and the saved names are filed rightly.
 
 ## What's checked as it runs
-The server checks all the rules on a change before it saves it, and these four aren't proved as
-well: a coach's school exists, a student's school exists, a school that's in use isn't removed, and
-only a coordinator can change another user's name.
+The server checks all the rules on a change before it saves it, and these five aren't proved as
+well: a coach's school exists, a student's school exists, a school that's in use isn't removed, only
+a coordinator can change another user's name, and a row is added as declined or passed on only if
+the history shows that some student left its school that way.
 
 ## What's only tested
 That each button reaches the right student and step, everything on the page, pasting, and email.
 That the server accepts what it should is tested by playing generated answers, corrections, waits
-and crashes on it and on a plain model. That no reply gives away a draft or a former name is tested
-by playing a scene twice and comparing the replies. Other scenes cover races, screens that are
-behind, lost replies, crashes and restarts. test/largest_contest.py runs 1,000 students through the
-built server.
+and crashes on it and on a plain model. Drawn corrections also test that no declined name gets back
+in line, and that a mistyped name can be put right. That no reply gives away a draft or a former
+name is tested by playing a scene twice and comparing the replies. Other scenes cover races, screens
+that are behind, lost replies, crashes and restarts. test/largest_contest.py runs 1,000 students
+through the built server.
 
 ## Stet's parts
 The page uses the starter's look, extra/data_table, extra/sortable, icons, dialogs, menus, tabs and
