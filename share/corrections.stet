@@ -161,6 +161,14 @@ pub fn apply(
     }
   }
 
+  prove every a in earlier.returning {
+    every b in earlier.returning { a == b or a.id != b.id }
+  }
+
+  prove every it in earlier.returning {
+    any now in corrected.entrants { now.id == it.id and now.school == it.school }
+  }
+
   prove every it in earlier.returning {
     any now in corrected.entrants {
       now.id == it.id and now.school == it.school and now.has_rejoined == it.has_rejoined

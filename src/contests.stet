@@ -93,6 +93,11 @@ fn corrected(
 ) -> Contest {
   proved require corrections.is_list_of(saved.list, current)
   claim if succeeds { contest_rules.makes_offers_in_turn(saved, result) }
+  claim if succeeds {
+    result.stage == saved.stage
+      and corrections.is_list_of(result.list, wanted)
+      and places.has_unique_ids(setup.as_entrants(wanted.finishers))
+  }
 
   list = corrections.apply(saved.list, current, past, wanted, school_names) catch refusal {
     fail calls.invalid(refusal.message)
