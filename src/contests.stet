@@ -4,7 +4,7 @@ import unicode
 import server/backend { Staff, Tx }
 import server/private_rows { Private }
 import ../share/corrections { Past }
-import ../share/places { Limits }
+import ../share/places { Entrant, Limits }
 import ../share/qualifying { QualifyingList }
 import ../share/setup { Details, Finisher, Setup, StudentName }
 import ./access { Viewer }
@@ -30,11 +30,13 @@ export query editable(staff: Staff, db: State, id: Text) -> Editable {
 }
 
 fn setup_of(db: State, viewer: Viewer, id: Str, contest: Contest) -> Setup {
-  finishers = contest.list.entrants.map(entrant => Finisher {
-    id: entrant.id,
-    name: access.student_name(db, viewer, id, entrant.id) else panic("every entrant has a name"),
-    school: entrant.school,
-  })
+  claim corrections.is_list_of(contest.list, result)
+
+  var finishers = List<Finisher>()
+  for Entrant { id: student_id, school, .. } in contest.list.entrants {
+    name = access.student_name(db, viewer, id, student_id) else panic("every entrant has a name")
+    finishers.push(Finisher { id: student_id, name, school })
+  }
 
   Setup { details: contest.details, limits: contest.list.limits, finishers }
 }
