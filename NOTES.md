@@ -1,10 +1,7 @@
 # Notes
 
 ## Open questions about the brief
-1. **Results are pasted again with a student at another school. Did they stay in the results?** No.
-   Two schools may each have an Ada, so the app reads that as one student removed and another added,
-   and a removed student's offer can go to someone who is waiting for a free place. Changing the
-   school in the student's own row counts as staying.
+None.
 
 ## Rules that must always hold
 The list
@@ -18,8 +15,8 @@ The list
 - A correction hands a listed student's offer to someone who is waiting for a free place only if no
   ordinary waiting student is eligible.
 - Only a student's own coach can give up their accepted place. A coordinator's correction can't.
-- Only a coach of a student's school can accept or decline for them, and only an offer can be
-  accepted.
+- Only a coach of a student's school can accept or decline for them, by hand or with an early
+  answer, and only an offer can be accepted.
 - After a refusal, or an offer that's passed on, only that school's coach can put the student back
   in line under that name and school.
 - Every offer that's out has a deadline, which doesn't change while the offer stands. Only a
@@ -30,15 +27,24 @@ The list
 - The history is never edited. Once the offers are sent, it says who made each change to the list
   and when, and has each change to a student's name.
 
+Early answers
+- Only a coach of a student's school can give, change or clear their early answer, and only while
+  the student is waiting in an open list.
+- An early answer holds no place, and changes nobody's turn.
+- An early answer is used only on its own student's offer, just as their school last gave it, and
+  never by a correction. The list ends up as if the coach had given it by hand at that moment.
+- Until it's used, an early answer makes no difference to anything that another school's coach sees.
+- A student with an early answer is never passed on for not answering.
+
 Who may see and do what
 - **A visitor** can sign in or join, and sees nothing else.
 - **Someone who has joined, and has no school yet,** sees only that they're waiting for one.
 - **A coach** belongs to one school. They see the contests whose offers have been sent, with their
-  own students' names. Of other schools' students they see the rank, the school and the status, and
-  never the name. They answer for their own students.
+  own students' names and early answers. Of other schools' students they see the rank, the school
+  and the status, and never the name. They answer for their own students.
 - **A coordinator** sees everything. Only they add schools, say who coaches which, and enter,
   correct, send and finalize a contest's list. They can't answer for a student, unless they're also
-  listed as a coach of that school.
+  listed as a coach of that school, but they can apply its early answer to an overdue offer.
 - **An admin** is a coordinator who can also make other people coordinators or admins.
 
 ## Other rules that people will notice
@@ -66,14 +72,19 @@ Who may see and do what
   who are back in line, and those who lost their turn to one and don't compete again. That's the
   only exception to the order of new offers.
 - A student who is removed and typed in again in one save keeps their row, and so their offer and
-  its deadline if it stands. If they have an answer, the save is refused, and says to move the row.
+  its deadline if it stands. If they have an answer, even an early one, the save is refused, and
+  says to move the row.
+- Pasting the results with a student at another school removes one student and adds another, since
+  two schools may each have an Ada. So the removed student's offer can go to someone who is waiting
+  for a free place. Changing the school in the student's own row counts as staying in the results.
 - A correction is refused if it removes a student who has accepted, changes their school, or lowers
   a limit below what has been accepted.
 - A coordinator may give any row a quite different name, even if its student has accepted.
 - Editing a name keeps that student's status. A row can't be given a name that another row of its
   school has, or has had since the offers were sent, once either row has an answer. Being passed on,
-  or put back in line, counts as an answer. A student can always have back a name that they were the
-  last to have, even if they've been removed and entered again.
+  or put back in line, counts as an answer, and so does an early answer while it stands. A student
+  can always have back a name that they were the last to have, even if they've been removed and
+  entered again.
 - Once the offers are sent, someone who is entered again under the name and school that they left
   with is the same student. They come back declined, passed on, or waiting after being put back in
   line, if that's how they left. At a different school they start afresh.
@@ -102,3 +113,27 @@ Who may see and do what
   emailed when someone else's change gives their school an offer, takes one back, or renames one of
   its students who has accepted. No email names a student.
 - The editor keeps unsaved changes, with students' names, in the coordinator's browser.
+
+Early answers
+- An early answer is "Yes, if offered" or "No, can't go". It's the school's, and stands if the coach
+  who gave it leaves.
+- When a refusal, a withdrawal or a passed-on offer brings a student a place, their early answer is
+  used at once. A no moves the place on, through as many early answers as it meets. A student whose
+  school is full is passed over, and keeps theirs.
+- Once used, it's an ordinary answer. A student who is put back in line has no early answer.
+- Giving, changing or clearing one isn't in the history. Once it's used, every coach can read there
+  the offer, the answer, who gave it early, and when it was given and used.
+- An offer that a correction makes is an ordinary one, with a deadline. An early answer stays beside
+  it unused, and can't be changed or cleared. The coach's answer to the offer replaces it, and if
+  the offer is taken back, the student waits with it as before.
+- If that offer becomes overdue, a coordinator can apply the early answer, and the history names
+  them and the coach. A no that's applied moves the place on as any refusal does.
+- An early answer is dropped if its student is removed or moved to another school, and doesn't come
+  back with them. That includes a paste that spells their name differently. The editor says so
+  first, and a save that would drop one which the editor hadn't shown is refused.
+- Making a list final clears its early answers, and nobody is emailed about that.
+- While a list is open, coordinators see how many of each school's waiting students have none.
+- The email that announces the offers mentions early answers. A coach is also emailed when someone
+  else's change, even a fellow coach's, uses or applies their school's early answers, drops one, or
+  renames a student who has one. One change sends a coach one email, which says how many places
+  were accepted and declined.
