@@ -222,6 +222,6 @@ pub proof fn best_finishers_come_first(entrants: [Entrant], limits: Limits, best
   }
 }
 
-fn has_room(entrants: [Entrant], at: Int, limits: Limits) -> Bool {
+pub fn has_room(entrants: [Entrant], at: Int, limits: Limits) -> Bool {
   held(entrants) < limits.places and is_eligible(entrants[at], entrants, limits)
 }

@@ -2,6 +2,7 @@
 // a coordinator's correction.
 import bytes { Bytes }
 import json { Json }
+import ./early_answers { ByStudent, with_answers_used }
 import ./places {
   Entrant, Limits, Status, fits, held, held_by, has_unique_ids, is_filled, with_offers,
 }
@@ -43,8 +44,14 @@ claim every status: Status {
   }
 }
 
-// Takes a step for one student, and offers any place that's then free.
-pub fn QualifyingList.after_step(self, at: Int, step: Step) -> QualifyingList? {
+// Takes a step for one student, and offers any place that's then free, using the early answers that
+// it meets.
+pub fn QualifyingList.after_step(
+  self,
+  at: Int,
+  step: Step,
+  early: ByStudent = Map(),
+) -> QualifyingList? {
   require 0 <= at < @entrants.size
   claim (result is none) == (status_after(@entrants[at].status, step) is none)
   claim never panics
@@ -53,8 +60,9 @@ pub fn QualifyingList.after_step(self, at: Int, step: Step) -> QualifyingList? {
   claim if result is some(list) and status_after(@entrants[at].status, step) is some(next) {
     has_rejoined = @entrants[at].has_rejoined or step is :rejoin
     stepped = @entrants.with_item_at(at, Entrant { ..@entrants[at], status: next, has_rejoined })
+    answered = with_answers_used(stepped, @limits, early)
     list.limits == @limits
-      and places.only_adds_offers(stepped, list.entrants)
+      and places.only_adds_offers(answered, list.entrants)
       and places.skips_nobody(stepped, list.entrants, @limits)
   }
 
@@ -75,7 +83,8 @@ pub fn QualifyingList.after_step(self, at: Int, step: Step) -> QualifyingList? {
   var entrants = copy @entrants
   entrants[at].status = try status_after(entrants[at].status, step)
   if step is :rejoin { entrants[at].has_rejoined = true }
-  QualifyingList { limits: @limits, entrants: with_offers(entrants, @limits) }
+  answered = with_answers_used(entrants, @limits, early)
+  QualifyingList { limits: @limits, entrants: with_offers(answered, @limits) }
 }
 
 // Why a correction can't be made. Each would take away a place that has been accepted.
