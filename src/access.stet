@@ -3,6 +3,7 @@
 import calls
 import server/backend { Staff, Tx, User }
 import server/private_rows { Private }
+import ../share/early_answers { EarlyAnswer }
 import ../share/setup { StudentName }
 import ./roles { Role }
 import ./state { Contest, Stage, State }
@@ -58,6 +59,12 @@ pub fn read_name(asker: Viewer, stored: Private<StudentName>) -> StudentName? {
 
   if not asker.is_coordinator and asker.school_id != stored.owner { return none }
   copy stored.read(private_rows.read_as(stored.owner))
+}
+
+// Gives none for another school's student, as it does if there isn't one.
+pub fn early_answer(db: State, asker: Viewer, contest_id: Str, id: Int) -> EarlyAnswer? {
+  given = try db.early_answers.get((contest_id, id))
+  if asker.is_coordinator or asker.coaches(given.school) { given.answer } else { none }
 }
 
 // A coordinator gets no exception, unless they coach that school too.

@@ -3,7 +3,7 @@ import server/access_test { Customer }
 import server/scenarios { Reply, TestClient, anonymous }
 import server/two_worlds
 import ./account { joined, signed_in }
-import ./answers { answering, standing_of }
+import ./answers { answering, answering_early, standing_of }
 import ./coaches { coach_of }
 import ./contests { District, drafted }
 import ./main { play }
@@ -58,6 +58,24 @@ test "another school's coach can't tell what a student's name is" with scenarios
     // A right guess has to get the same refusal as a wrong one.
     guess = Standing { ..standing_of(district, "Ben"), id: 1, name: "Amy" }
     expect rival.send(Server.answers.give(district.id, Seen.of(guess), :accept)) fails e
+      and e.kind is :forbidden
+    try_coordinators_calls(district, outsiders)
+  })
+}
+
+test "another school's coach can't tell whether there's an early answer, or what it is"
+    with scenarios {
+  set_time_limit(5m)
+  two_worlds.run(play, worlds => {
+    district = opened(drafted())
+    (coach, rival) = (district.coach("Oak Ridge"), district.coach("Lakeside"))
+    outsiders: List<TestClient> = [copy rival, joined("mal"), anonymous()]
+    (guess, giving) = (standing_of(district, "Fay"), answering_early(district, "Fay", :no))
+    _ = worlds.secretly(owner: coach, outsiders: outsiders, () => coach.post_call(giving))
+
+    // The place that this frees goes to Cam, and doesn't reach Fay.
+    rival.send(answering(district, "Ben", :decline))
+    expect rival.send(Server.answers.give_early(district.id, Seen.of(guess), :yes)) fails e
       and e.kind is :forbidden
     try_coordinators_calls(district, outsiders)
   })
@@ -118,9 +136,11 @@ fn set_up_users(name: Str) -> Customer {
   ((clerk, _), (leaver, leaver_id)) =
     (invited("clerk-{name}", :coordinator), invited("left-{name}", :coordinator))
 
-  district = opened(drafted([("{name} one", "{name} school"), ("{name} two", "{name} school")]))
+  students = ["one", "two", "three"].map(it => (Text("{name} {it}"), Text("{name} school")))
+  district = opened(drafted(students))
   coach = coach_of(district.school("{name} school"), name)
   coach.send(answering(district, "{name} one", :accept))
+  coach.send(answering_early(district, "{name} three", :yes))
 
   Customer {
     people: [coach],

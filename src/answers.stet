@@ -1,12 +1,13 @@
 // A coach's answers for their own students, and what a coordinator can do when none comes.
 import calls { Seen }
 import server/backend { Staff, Tx, User }
+import ../share/early_answers { EarlyAnswer }
 import ../share/places { Entrant, Status }
 import ../share/qualifying { Step }
 import ./access { Viewer }
 import ./history
 import ./standings { Standing }
-import ./state { Contest, State }
+import ./state { Contest, GivenEarly, State }
 
 pub type Answer = accept | decline | rejoin
 
@@ -32,6 +33,31 @@ export mutation give(
   check_open(contest)
   check_seen(db, viewer, contest_id, contest.list.entrants[at], seen)
   history.save(edit db, edit tx, contest_id, after_step(contest, at, answer.step()), :answered)
+}
+
+// Gives or changes a waiting student's early answer, or clears it if `answer` is none. This isn't
+// in the history, where other schools would notice it.
+export mutation give_early(
+  user: User,
+  edit db: State,
+  edit tx: Tx,
+  contest_id: Text,
+  seen: Seen<Standing>,
+  answer: EarlyAnswer?,
+) {
+  viewer = access.viewer(db, user)
+  contest = access.contest(db, viewer, contest_id)
+  entrant = contest.list.entrants[position_of(contest, seen.value.id)]
+  access.check_may_answer(db, tx, entrant.school)
+  check_open(contest)
+  check_seen(db, viewer, contest_id, entrant, seen)
+  if entrant.status is not :waiting { fail not_now(entrant.status) }
+  key = (contest_id, entrant.id)
+  if answer is some(chosen) {
+    db.early_answers.put(key, GivenEarly { answer: chosen, school: entrant.school, by: tx.user_id, at: tx.now })
+  } else {
+    db.early_answers.remove(key)
+  }
 }
 
 export mutation pass_on(
@@ -62,9 +88,12 @@ fn check_seen(db: State, viewer: Viewer, contest_id: Str, entrant: Entrant, seen
 }
 
 fn after_step(contest: Contest, at: Size, step: Step) -> Contest {
-  list = contest.list.after_step(at, step)
-    else fail calls.invalid("That can't be done now. {describe(contest.list.entrants[at].status)}")
+  list = contest.list.after_step(at, step) else fail not_now(contest.list.entrants[at].status)
   Contest { ..contest, list }
+}
+
+fn not_now(status: Status) -> calls.CallError {
+  calls.invalid("That can't be done now. {describe(status)}")
 }
 
 fn position_of(contest: Contest, student_id: Int) -> Size {

@@ -22,6 +22,10 @@ pub fn answering(district: District, name: Str, answer: Answer) -> ExportCall<()
   Server.answers.give(district.id, Seen.of(standing_of(district, name)), answer)
 }
 
+pub fn answering_early(district: District, name: Str, answer: EarlyAnswer?) -> ExportCall<()> {
+  Server.answers.give_early(district.id, Seen.of(standing_of(district, name)), answer)
+}
+
 test "a coach accepts, declines and withdraws, and the places move down" with test_tabs {
   play(() => {
     district = opened(drafted())

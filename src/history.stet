@@ -7,10 +7,10 @@ import ../share/setup { StudentName }
 import ./access { Viewer }
 import ./account
 import ./news_mail
-import ./state { Action, Contest, Deadlines, Event, History, Rename, State }
+import ./state { Action, Contest, Deadlines, EarlyAnswers, Event, History, Rename, State }
 
 // Every change to a saved contest goes through here, so that it's recorded, each new offer gets
-// a deadline, and the coaches are told.
+// a deadline, no early answer outlasts its use, and the coaches are told.
 pub fn save(
   edit db: State,
   edit tx: Tx,
@@ -23,6 +23,7 @@ pub fn save(
     shown = as_coaches_saw_it(db, id)
     due = tx.now + 24h * contest.details.days_to_answer
     set_deadlines(edit db.deadlines, id, shown, contest.list.entrants, due)
+    end_early_answers(edit db.early_answers, id, shown, contest)
     moved = moves.between(shown, contest.list.entrants)
     news_mail.tell_schools(
       db,
@@ -81,6 +82,19 @@ fn set_deadlines(
     }
 
     if offer.status is :offered and not before.has(offer) { deadlines.put((id, offer.id), due) }
+  }
+}
+
+// An early answer ends when its student answers an offer or leaves its school's results, or when
+// the list is made final.
+fn end_early_answers(edit early_answers: EarlyAnswers, id: Str, before: [Entrant], after: Contest) {
+  for entrant in before {
+    given = early_answers.get((id, entrant.id)) else continue
+    stands = after.stage is :open and after.list.entrants.any(it => {
+      it.id == entrant.id and it.school == given.school and it.status is :waiting | :offered
+    })
+
+    if not stands { early_answers.remove((id, entrant.id)) }
   }
 }
 

@@ -11,7 +11,7 @@ pub State is saved_state.Stored {
   // nothing is saved. Each `proved require` also has `stet prove` show that no mutation can break
   // that rule. state.tests breaks each one on purpose.
   fn rules(before: State, after: State, edit tx: saved_state.Tx) {
-    State { names, schools, coaches, contests, students, deadlines, history } = after
+    State { names, schools, coaches, contests, students, deadlines, early_answers, history } = after
     is_coordinator = tx.role >= Role.coordinator.rank()
 
     // ## Who may change what
@@ -130,6 +130,29 @@ pub State is saved_state.Stored {
       tx.keeps_rule("only a coordinator can pass on an offer, once it's overdue", only_overdue)
     proved require kept_only_overdue
 
+    // ## Early answers
+
+    own_early = early_answers.all_changes(before.early_answers, (key, _, now) => {
+      given = now else return true
+      given.by == tx.user_id
+        and given.at == tx.now
+        and early_rules.is_users_to_set(before, key, given, tx.user_id)
+    })
+
+    kept_own_early =
+      tx.keeps_rule("only a waiting student's own coach can answer early for them", own_early)
+    proved require kept_own_early
+
+    early_stays = early_answers.all_changes(before.early_answers, (key, was, _) => {
+      given = was else return true
+      early_rules.is_users_to_set(before, key, given, tx.user_id)
+        or not early_rules.can_stand(after, key, given)
+    })
+
+    kept_early_stays =
+      tx.keeps_rule("an early answer stands until its school changes it", early_stays)
+    proved require kept_early_stays
+
     // ## Stages and the history
 
     final_stays = contests.all_changes(before.contests, (_, was, now) => {
@@ -175,7 +198,7 @@ pub State is saved_state.Stored {
   }
 
   fn invariants(before: State, after: State, edit checks: saved_state.Checks) {
-    State { schools, coaches, contests, students, deadlines, .. } = after
+    State { schools, coaches, contests, students, deadlines, early_answers, .. } = after
     has_school = coaches.all_new_values(before.coaches, id => copy id, id => schools.has(id))
     checks.guard_rule("a coach's school exists", has_school)
 
@@ -208,5 +231,16 @@ pub State is saved_state.Stored {
 
     kept_has_deadlines = checks.keeps_rule("every offer that's out has a deadline", has_deadlines)
     proved require kept_has_deadlines
+
+    can_stand = early_answers.all_changes(before.early_answers, (key, _, now) => {
+      early_rules.can_stand(after, key, now else return true)
+    })
+      and contests.all_changes(before.contests, (id, was, now) => {
+        early_rules.leaves_none_behind(id, was, now, early_answers)
+      })
+
+    kept_can_stand =
+      checks.keeps_rule("an early answer is for an unanswered student in an open list", can_stand)
+    proved require kept_can_stand
   }
 }

@@ -1,5 +1,6 @@
 // Where each contest stands, for coaches and coordinators alike.
 import server/backend { User }
+import ../share/early_answers { EarlyAnswer }
 import ../share/places { Entrant, Status }
 import ../share/qualifying { QualifyingList }
 import ../share/reasons { Reason }
@@ -38,9 +39,9 @@ export query overview(user: User, db: State) -> List<Summary> {
   })
 }
 
-// All that a decision about one student rests on. `name` is none for another school's student,
-// and `due` is there while they hold an offer that has been sent.
-pub data Standing { id: Int, name: Text?, status: Status, due: Moment? }
+// All that a decision about one student rests on. `name` and `early` are none for another school's
+// student, and `due` is there while they hold an offer that has been sent.
+pub data Standing { id: Int, name: Text?, status: Status, due: Moment?, early: EarlyAnswer? }
 
 // `school` is the school's name, and `reason` is there for a student who is waiting.
 pub data Student {
@@ -52,7 +53,8 @@ pub data Student {
   reason: Reason?,
 }
 
-pub data SchoolTotal { name: Text, entered: Int, accepted: Int, offered: Int, has_coach: Bool }
+// `undecided` counts its waiting students who have no early answer, and is only for coordinators.
+pub data SchoolTotal { name: Text, entered: Int, accepted: Int, offered: Int, undecided: Int?, has_coach: Bool }
 
 // All that a contest's screen shows.
 pub data Board {
@@ -78,7 +80,7 @@ export query board(user: User, db: State, id: Text) -> Board {
     list: contest.list,
     tally: tally(contest.list),
     students: students(db.schools, viewer, contest.list, standings),
-    schools: school_totals(db.schools, db.coaches, contest.list),
+    schools: school_totals(db.schools, db.coaches, viewer, contest.list, standings),
     is_coordinator: viewer.is_coordinator,
     is_coach: viewer.school_id is not none,
   }
@@ -107,18 +109,22 @@ fn students(
 pub fn standing(db: State, viewer: Viewer, contest_id: Str, entrant: Entrant) -> Standing {
   name = access.student_name(db, viewer, contest_id, entrant.id)
   due = db.deadlines.get((contest_id, entrant.id))
-  Standing { id: entrant.id, name, status: entrant.status, due }
+  early = access.early_answer(db, viewer, contest_id, entrant.id)
+  Standing { id: entrant.id, name, status: entrant.status, due, early }
 }
 
-fn school_totals(schools: Schools, coaches: Coaches, list: QualifyingList) -> List<SchoolTotal> {
+fn school_totals(schools: Schools, coaches: Coaches, viewer: Viewer, list: QualifyingList, standings: [Standing]) -> List<SchoolTotal> {
+  early_ids = Set.of(standings.filter(it => it.early is not none).map(it => it.id))
   var totals = List<SchoolTotal>()
   for school_id in Set.of(list.entrants.map(it => copy it.school)) {
     team = list.entrants.filter(it => it.school == school_id)
+    undecided = team.count(it => it.status is :waiting and not early_ids.has(it.id))
     totals.push(SchoolTotal {
       name: school_name(schools, school_id),
       entered: team.size,
       accepted: count(team, :accepted),
       offered: count(team, :offered),
+      undecided: if viewer.is_coordinator { undecided } else { none },
       has_coach: coaches.count_by(it => it.school, school_id) > 0,
     })
   }

@@ -7,12 +7,14 @@ import server/members
 import server/private_rows { Private }
 import server/saved_state
 import server/store
+import ../share/early_answers { EarlyAnswer }
 import ../share/moves { Move }
 import ../share/places { Limits }
 import ../share/qualifying { QualifyingList }
 import ../share/setup { Details, StudentName }
 import ./contest_rules
 import ./deadline_rules
+import ./early_rules
 import ./name_rules
 import ./roles { Role }
 
@@ -57,6 +59,9 @@ pub ContestIndexes is store.Indexes<Text, Contest> {
   }
 }
 
+// An early answer is its school's. `by` is the id of the coach who gave it.
+pub data GivenEarly { answer: EarlyAnswer, school: Text, by: Text, at: Moment }
+
 pub type Action = sent | answered | passed_on | corrected(Limits) | finalized | reopened
 
 // A student's saved name was replaced, or was filed under another school.
@@ -75,6 +80,7 @@ pub type Schools = store.Table<Text, School, store.InMemory, SchoolIndexes>
 pub type Coaches = store.Table<Text, Text, store.InMemory, CoachIndexes>
 pub type Students = store.Table<(Text, Int), Private<StudentName>>
 pub type Deadlines = store.Table<(Text, Int), Moment>
+pub type EarlyAnswers = store.Table<(Text, Int), GivenEarly>
 pub type History = store.Table<(Text, Int), Event>
 
 pub type State {
@@ -88,6 +94,9 @@ pub type State {
   pub students: Students = store.Table(),
   // When an answer is due to each offer that's out, under the same keys.
   pub deadlines: Deadlines = store.Table(),
+  // Those that haven't been used, under the same keys. They're kept out of the list and the
+  // history, which every coach sees.
+  pub early_answers: EarlyAnswers = store.Table(),
   // By the contest's id, and a number that counts its events from 0.
   pub history: History = store.Table(),
 }

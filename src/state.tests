@@ -321,6 +321,65 @@ test "every offer that's out has a deadline" {
     == (stage is :draft)
 }
 
+// ## Early answers
+
+const anns_yes = GivenEarly { answer: :yes, school: "oak", by: "ann", at: Moment.epoch() }
+
+// Bo coaches Lakeside. Each of these students has that early answer from their school.
+fn with_early(saved: Contest, answers: [(Int, EarlyAnswer)]) -> State {
+  var db = district_with(saved)
+  db.coaches.insert("bo", "lake")
+  for (id, answer) in answers {
+    school = saved.list.entrants.first_where(it => it.id == id)?.school else panic("not listed")
+    db.early_answers.put(("8", id), GivenEarly { ..anns_yes, answer, school })
+  }
+
+  db
+}
+
+fn giving_early(user_id: Str, saved: Contest, id: Int, given: GivenEarly) -> Text? {
+  broken_between(user_id, with_early(saved, []), db => db.early_answers.put(("8", id), given))
+}
+
+test "only a waiting student's own coach can answer early for them" {
+  rule = "only a waiting student's own coach can answer early for them"
+  saved = lined_up("o1! o2 l3", 1, 1)
+  expect giving_early("ann", saved, 2, anns_yes) is none
+  for other in ["bo", "cora"] {
+    expect giving_early(other, saved, 2, GivenEarly { ..anns_yes, by: other }) == rule
+  }
+
+  expect giving_early("ann", saved, each(1, 3, 4), anns_yes) == rule
+  expect giving_early("ann", Contest { ..saved, stage: :draft }, 2, anns_yes) == rule
+  expect giving_early("ann", saved, 2, GivenEarly { ..anns_yes, by: "bo" }) == rule
+  expect giving_early("ann", saved, 2, GivenEarly { ..anns_yes, at: Moment.epoch() + 1s }) == rule
+}
+
+test "an early answer stands until its school changes it" {
+  rule = "an early answer stands until its school changes it"
+  before = with_early(lined_up("o1! o2", 1, 1), [(1, :yes), (2, :yes)])
+  expect broken_between("ann", before, db => db.early_answers.remove(("8", 2))) is none
+  expect broken_between("ann", before, db => db.early_answers.remove(("8", 1))) == rule
+  expect broken_between(each("bo", "cora"), before, db => db.early_answers.remove(("8", 2))) == rule
+}
+
+test "an early answer is for an unanswered student in an open list" {
+  was = lined_up("o1+ o2", 1, 1)
+  now = each(lined_up("o1+", 1, 1), Contest { ..was, stage: :final })
+  before = with_early(was, [(2, :no)])
+  expect broken_between("cora", before, db => put_contest(edit db, "cora", now))
+    == "an early answer is for an unanswered student in an open list"
+  expect broken_between("cora", before, db => {
+    put_contest(edit db, "cora", now)
+    db.early_answers.remove(("8", 2))
+  }) is none
+
+  // As a start would test it.
+  expect early_rules.can_stand(before, ("8", 2), anns_yes)
+  expect not early_rules.can_stand(before, ("8", 1), anns_yes)
+  expect not early_rules.can_stand(before, ("8", 2), GivenEarly { ..anns_yes, school: "lake" })
+}
+
 // ## Names
 
 test "a student's name is filed under their own school" {
