@@ -30,3 +30,18 @@ pub fn between(before: [Entrant], after: [Entrant]) -> List<Move> {
 fn statuses(entrants: [Entrant]) -> Map<(Int, Text), Status> {
   Map.of(entrants, it => ((it.id, copy it.school), it.status))
 }
+
+// Splits what a step did to a list into parts: the step's own, and then one for each early answer
+// that it used, in their turn. Each of those has the offer and then the answer. An offer that's
+// still out comes last of all.
+pub fn split_by_answer(moves: [Move], entrants: [Entrant]) -> List<List<Move>> {
+  is_best = places.find_bests(entrants)
+  used = moves.filter(it => it.was is :waiting and it.now != :offered)
+  var parts: List<List<Move>> = [moves.filter(it => it.was is not :waiting)]
+  for move in used.sorted_by(it => (not is_best[it.rank - 1], it.rank)) {
+    parts.push([Move { ..move, now: :offered }, Move { ..move, was: :offered }])
+  }
+
+  parts[parts.size - 1].extend(moves.filter(it => it.was is :waiting and it.now == :offered))
+  parts
+}

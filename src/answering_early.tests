@@ -1,11 +1,13 @@
 // Coaches' early answers for students who are waiting: who gives and sees them, and what uses them.
-import server/scenarios { TestClient, wait }
-import ./answers { answering, answering_early, standing_of }
-import ./coaches { coach_of }
+import test_tabs { css }
+import server/scenarios { TestClient, kill, start, wait }
+import ./answers { answering, answering_early, passing_on, standing_of }
+import ./coaches { coach_id, coach_of }
 import ./contests { District, drafted }
 import ./main { play }
 import ./stages { opened }
 import ./history
+import ./people
 import ./standings
 
 with scenarios
@@ -101,5 +103,99 @@ test "making a list final clears its early answers" {
     district.coordinator.send(Server.stages.reopen(district.id, district.seen()))
     lakeside.send(answering(district, "Ben", :decline))
     expect where_are(district, "Dev") == "offered"
+  })
+}
+
+// ## Using one
+
+test "a refusal uses two early answers, which its school couldn't see till then" with test_tabs {
+  play(() => {
+    (district, lakeside, oak_ridge) = sent()
+    (board, page) = (Server.standings.board(district.id), Server.history.page(district.id, ""))
+    before = (lakeside.send(board), lakeside.send(page))
+    oak_ridge.send(answering_early(district, "Dev", :no))
+    wait(24h)
+    oak_ridge.send(answering_early(district, "Eli", :yes))
+    expect (lakeside.send(board), lakeside.send(page)) == before
+
+    wait(24h)
+    lakeside.send(answering(district, "Ben", :decline))
+    expect where_are(district, "Dev Eli Fay") == "declined, accepted, waiting"
+    tab = oak_ridge.open_tab("/contests/{district.id}?show=history")
+    expect tab.texts(css(".history b")) == [
+      "oakridge had answered early",
+      "oakridge had answered early",
+      "lakeside answered",
+      "Admin sent the offers",
+    ]
+
+    expect tab.texts(css(".history li li"))[..7].map(it => Text(it.cut_text(", 9:").0)) == [
+      "Eli (5th, Oak Ridge) was offered a place.",
+      "Eli (5th, Oak Ridge) accepted.",
+      "oakridge gave the early answer on Mar 2, 2027",
+      "Dev (4th, Oak Ridge) was offered a place.",
+      "Dev (4th, Oak Ridge) declined.",
+      "oakridge gave the early answer on Mar 1, 2027",
+      "A student (2nd, Lakeside) declined.",
+    ]
+  })
+}
+
+test "a student whose school is full is passed over, and keeps their early answer" {
+  play(() => {
+    (district, lakeside, oak_ridge) = sent()
+    oak_ridge.send(answering_early(district, "Eli", :yes))
+    lakeside.send(answering_early(district, "Fay", :yes))
+    lakeside.send(answering(district, "Ben", :decline))
+    expect where_are(district, "Dev Eli Fay") == "offered, waiting yes, waiting yes"
+    lakeside.send(answering(district, "Ada", :decline))
+    expect where_are(district, "Dev Eli Fay") == "offered, waiting yes, accepted"
+    oak_ridge.send(answering(district, "Cam", :decline))
+    expect where_are(district, "Dev Eli Fay") == "offered, accepted, accepted"
+  })
+}
+
+test "an early answer that was cleared isn't used, and one that was used can't be changed" {
+  play(() => {
+    (district, lakeside, oak_ridge) = sent()
+    oak_ridge.send(answering_early(district, "Dev", :no))
+    (is_cleared, late_yes) = (each(true, false), answering_early(district, "Dev", :yes))
+    if is_cleared { oak_ridge.send(answering_early(district, "Dev", none)) }
+    lakeside.send(answering(district, "Ben", :decline))
+    expect oak_ridge.send(late_yes) fails e and e.code == "changed_elsewhere"
+    expect where_are(district, "Dev") == (if is_cleared { "offered" } else { "declined" })
+  })
+}
+
+test "a student who is back in line needs a new early answer, which lasts through a restart" {
+  play(() => {
+    (district, lakeside, oak_ridge) = sent()
+    oak_ridge.send(answering_early(district, "Dev", :no))
+    lakeside.send(answering(district, "Ben", :decline))
+    expect where_are(district, "Dev Eli") == "declined, offered"
+    oak_ridge.send(answering(district, "Dev", :rejoin))
+    expect where_are(district, "Dev Eli") == "waiting, offered"
+    oak_ridge.send(answering_early(district, "Dev", :yes))
+    expect where_are(district, "Dev Eli") == "waiting yes, offered"
+    kill()
+    start([])
+    wait(120h)
+    district.coordinator.send(passing_on(district, "Eli"))
+    expect where_are(district, "Dev Eli") == "accepted, lapsed"
+  })
+}
+
+test "an early answer outlasts its coach, and the next one can withdraw the student" {
+  play(() => {
+    (district, lakeside, oak_ridge) = sent()
+    admin = district.coordinator
+    oak_ridge.send(answering_early(district, "Dev", :yes))
+    admin.send(Server.people.set_disabled(coach_id(admin, "oakridge"), true))
+    lakeside.send(answering(district, "Ben", :accept))
+    lakeside.send(answering(district, "Ben", :decline))
+    expect where_are(district, "Dev") == "accepted"
+    expect admin.send(Server.history.page(district.id, "")).entries[0].by == "oakridge"
+    coach_of(district.school("Oak Ridge"), "bo").send(answering(district, "Dev", :decline))
+    expect where_are(district, "Dev Eli") == "declined, offered"
   })
 }

@@ -1,13 +1,13 @@
 // A coach's answers for their own students, and what a coordinator can do when none comes.
 import calls { Seen }
 import server/backend { Staff, Tx, User }
-import ../share/early_answers { EarlyAnswer }
+import ../share/early_answers { ByStudent, EarlyAnswer }
 import ../share/places { Entrant, Status }
 import ../share/qualifying { Step }
 import ./access { Viewer }
 import ./history
 import ./standings { Standing }
-import ./state { Contest, GivenEarly, State }
+import ./state { Contest, EarlyAnswers, GivenEarly, State }
 
 pub type Answer = accept | decline | rejoin
 
@@ -32,7 +32,8 @@ export mutation give(
   access.check_may_answer(db, tx, contest.list.entrants[at].school)
   check_open(contest)
   check_seen(db, viewer, contest_id, contest.list.entrants[at], seen)
-  history.save(edit db, edit tx, contest_id, after_step(contest, at, answer.step()), :answered)
+  answered = after_step(db.early_answers, contest_id, contest, at, answer.step())
+  history.save(edit db, edit tx, contest_id, answered, :answered)
 }
 
 // Gives or changes a waiting student's early answer, or clears it if `answer` is none. This isn't
@@ -72,7 +73,7 @@ export mutation pass_on(
   at = position_of(contest, seen.value.id)
   check_open(contest)
   check_seen(db, viewer, contest_id, contest.list.entrants[at], seen)
-  passed_on = after_step(contest, at, :pass_on)
+  passed_on = after_step(db.early_answers, contest_id, contest, at, :pass_on)
   due = db.deadlines.get((contest_id, seen.value.id))
     else panic("every offer that's out has a deadline")
   if tx.now < due {
@@ -87,9 +88,21 @@ fn check_seen(db: State, viewer: Viewer, contest_id: Str, entrant: Entrant, seen
   seen.check_unchanged(current, "That has just changed. {describe(entrant.status)}")
 }
 
-fn after_step(contest: Contest, at: Size, step: Step) -> Contest {
-  list = contest.list.after_step(at, step) else fail not_now(contest.list.entrants[at].status)
+fn after_step(given: EarlyAnswers, id: Str, contest: Contest, at: Size, step: Step) -> Contest {
+  early = waiting_answers(given, id, contest.list.entrants)
+  list = contest.list.after_step(at, step, early) else fail not_now(contest.list.entrants[at].status)
   Contest { ..contest, list }
+}
+
+// The early answers that a step may use.
+fn waiting_answers(early_answers: EarlyAnswers, id: Str, entrants: [Entrant]) -> ByStudent {
+  var found: ByStudent = Map()
+  for entrant in entrants {
+    given = early_answers.get((id, entrant.id)) else continue
+    if entrant.status is :waiting and given.school == entrant.school { found[entrant.id] = given.answer }
+  }
+
+  found
 }
 
 fn not_now(status: Status) -> calls.CallError {

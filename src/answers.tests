@@ -152,7 +152,7 @@ test "a correction doesn't give a teammate's offer to a student who was put back
 
 // ## Offers that aren't answered
 
-fn passing_on(district: District, name: Str) -> ExportCall<()> {
+pub fn passing_on(district: District, name: Str) -> ExportCall<()> {
   Server.answers.pass_on(district.id, Seen.of(standing_of(district, name)))
 }
 

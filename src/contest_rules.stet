@@ -5,7 +5,8 @@
 // definitions in places.stet of what a school holds, its best finisher, and who is overtaken.
 import ../share/places { Entrant, Status }
 import ../share/qualifying { QualifyingList }
-import ./state { Contest, History }
+import ./early_rules
+import ./state { Contest, EarlyAnswers, History }
 
 // Whether nothing but students' statuses has changed.
 pub fn keeps_results(before: Contest?, after: Contest?) -> Bool {
@@ -22,15 +23,17 @@ pub fn is_corrected(was: QualifyingList, now: QualifyingList) -> Bool {
     }
 }
 
-// Whether each acceptance and refusal was there before, or is the user's to give. A refusal may
-// also come back with a student who is entered again, which `returns_as_left` covers.
-pub fn answers_own_school(before: Contest?, after: Contest?, own_school: Text?) -> Bool {
+// Whether each acceptance and refusal was there before, or is the user's to give, or was given
+// early. A refusal may also come back with a student who is entered again, which `returns_as_left`
+// covers.
+pub fn answers_own_school(id: Str, before: Contest?, after: Contest?, own_school: Text?, early: EarlyAnswers) -> Bool {
   now = after else return true
   now.list.entrants.all(entrant => {
     entrant.status is not :accepted | :declined
       or own_school == entrant.school
       or lists(before, entrant)
       or (entrant.status is :declined and is_entered(before, entrant))
+      or (was_waiting(before, entrant) and early_rules.early_status(early, id, entrant) == entrant.status)
   })
 }
 
@@ -57,12 +60,14 @@ pub fn returns_as_left(id: Str, before: Contest?, after: Contest?, history: Hist
   entered.all(it => ways_left.has((it.school, it.status)))
 }
 
+// An early yes takes its offer in the change that makes it, which `early_rules.uses_in_turn` covers.
 pub fn accepts_only_offers(before: Contest?, after: Contest?) -> Bool {
   now = after else return true
   now.list.entrants.all(entrant => {
     entrant.status is not :accepted
       or lists(before, entrant)
       or lists(before, Entrant { ..entrant, status: :offered })
+      or was_waiting(before, entrant)
   })
 }
 
@@ -87,13 +92,17 @@ pub fn keeps_refusals(before: Contest?, after: Contest?, own_school: Text?) -> B
   })
 }
 
-// Whether all that has happened to other schools' students is that some got offers.
-pub fn leaves_other_schools(before: Contest?, after: Contest?, own_school: Text?) -> Bool {
+// Whether all that has happened to other schools' students is that some got offers, and gave their
+// early answers to them.
+pub fn leaves_other_schools(id: Str, before: Contest?, after: Contest?, own_school: Text?, early: EarlyAnswers) -> Bool {
   was = before else return true
   was.list.entrants.all(entrant => {
     own_school == entrant.school
       or lists(after, entrant)
       or (entrant.status is :waiting and lists(after, Entrant { ..entrant, status: :offered }))
+      or (entrant.status is :waiting
+        and early_rules.early_status(early, id, entrant) is some(status)
+        and lists(after, Entrant { ..entrant, status }))
   })
 }
 
@@ -231,6 +240,10 @@ fn is_passed_fairly(list: QualifyingList, passed: Int, is_tested: [Bool], is_bes
       or (if is_best[chosen] == is_best[passed] { chosen <= passed } else { is_best[chosen] })
       or (is_full and list.entrants[chosen].school != school)
   }
+}
+
+fn was_waiting(before: Contest?, entrant: Entrant) -> Bool {
+  lists(before, Entrant { ..entrant, status: :waiting })
 }
 
 fn lists(contest: Contest?, entrant: Entrant) -> Bool {

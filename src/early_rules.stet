@@ -1,6 +1,7 @@
-// How early answers come and go, for `State.rules` and `State.invariants`. Each rule is about one
+// How early answers are given, used and ended, for `State.rules` and `State.invariants`. Each rule is about one
 // contest, or one row of `early_answers`.
-import ../share/places { Status }
+import ../share/places { Entrant, Status }
+import ./contest_rules
 import ./state { Contest, EarlyAnswers, GivenEarly, State }
 
 // The status of the student with this key, if they're at that school in an open list.
@@ -36,4 +37,48 @@ pub fn leaves_none_behind(
       it.id == entrant.id and it.school == given.school and it.status is :waiting | :offered
     })
   })
+}
+
+// The status that this student's school has chosen for them, if they're offered a place.
+pub fn early_status(early_answers: EarlyAnswers, id: Str, entrant: Entrant) -> Status? {
+  given = try early_answers.get((id, entrant.id))
+  if given.school != entrant.school { return none }
+  if given.answer is :yes { :accepted } else { :declined }
+}
+
+// Whether each student who was waiting, and now has an answer, had been given that answer early,
+// and had their turn at a free place. A correction gives nobody who is waiting an answer.
+pub fn uses_in_turn(id: Str, before: Contest?, after: Contest?, early_answers: EarlyAnswers) -> Bool {
+  (some(was), some(now)) = (before, after) else return true
+  if contest_rules.is_corrected(was.list, now.list) {
+    return now.list.entrants.all(entrant => {
+      entrant.status is not :accepted | :declined
+        or not was.list.entrants.any(it => it.id == entrant.id and it.school == entrant.school and it.status is :waiting)
+    })
+  }
+
+  (old_entrants, entrants) = (was.list.entrants, now.list.entrants)
+  is_used = List.filled_by(entrants.size, at => {
+    old_entrants[at].status is :waiting and entrants[at].status is :accepted | :declined
+  })
+
+  if not is_used.has(true) { return true }
+
+  // The list as it was when the place came free.
+  freed = List.filled_by(entrants.size, at => {
+    if old_entrants[at].status is :waiting { copy old_entrants[at] } else { copy entrants[at] }
+  })
+
+  is_best = places.find_bests(freed)
+  had_room = List.filled_by(freed.size, at => places.has_room(freed, at, now.list.limits))
+  every at in 0..entrants.size {
+    not is_used[at]
+      or (early_status(early_answers, id, entrants[at]) == entrants[at].status
+        and had_room[at]
+        and every ahead in 0..entrants.size {
+          not had_room[ahead]
+            or entrants[ahead].status is :declined
+            or (if is_best[ahead] == is_best[at] { at <= ahead } else { is_best[at] })
+        })
+  }
 }

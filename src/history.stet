@@ -7,7 +7,9 @@ import ../share/setup { StudentName }
 import ./access { Viewer }
 import ./account
 import ./news_mail
-import ./state { Action, Contest, Deadlines, EarlyAnswers, Event, History, Rename, State }
+import ./state {
+  Action, Contest, Deadlines, EarlyAnswers, Event, GivenEarly, History, Rename, State,
+}
 
 // Every change to a saved contest goes through here, so that it's recorded, each new offer gets
 // a deadline, no early answer outlasts its use, and the coaches are told.
@@ -23,7 +25,7 @@ pub fn save(
     shown = as_coaches_saw_it(db, id)
     due = tx.now + 24h * contest.details.days_to_answer
     set_deadlines(edit db.deadlines, id, shown, contest.list.entrants, due)
-    end_early_answers(edit db.early_answers, id, shown, contest)
+    ended = end_early_answers(edit db.early_answers, id, shown, contest)
     moved = moves.between(shown, contest.list.entrants)
     news_mail.tell_schools(
       db,
@@ -33,7 +35,7 @@ pub fn save(
       schools_of_renamed(contest, renames),
     )
     event = Event { at: tx.now, by: tx.user_id, action, moves: moved, renames }
-    db.history.insert((id, db.history.count_under(id)), event)
+    record(edit db.history, id, event, contest.list.entrants, ended)
   }
 
   db.contests.put(id, contest)
@@ -86,15 +88,55 @@ fn set_deadlines(
 }
 
 // An early answer ends when its student answers an offer or leaves its school's results, or when
-// the list is made final.
-fn end_early_answers(edit early_answers: EarlyAnswers, id: Str, before: [Entrant], after: Contest) {
+// the list is made final. Gives those that end, by their students' ids.
+fn end_early_answers(
+  edit early_answers: EarlyAnswers,
+  id: Str,
+  before: [Entrant],
+  after: Contest,
+) -> Map<Int, GivenEarly> {
+  var ended = Map<Int, GivenEarly>()
   for entrant in before {
     given = early_answers.get((id, entrant.id)) else continue
     stands = after.stage is :open and after.list.entrants.any(it => {
       it.id == entrant.id and it.school == given.school and it.status is :waiting | :offered
     })
 
-    if not stands { early_answers.remove((id, entrant.id)) }
+    if stands { continue }
+    early_answers.remove((id, entrant.id))
+    ended[entrant.id] = given
+  }
+
+  ended
+}
+
+// Each early answer that a change used gets an event of its own, under the coach who gave it.
+fn record(
+  edit history: History,
+  id: Str,
+  event: Event,
+  entrants: [Entrant],
+  ended: Map<Int, GivenEarly>,
+) {
+  is_step = event.action is :answered | :passed_on
+  parts: List<List<Move>> = if is_step {
+    moves.split_by_answer(event.moves, entrants)
+  } else {
+    [event.moves]
+  }
+
+  first = history.count_under(id)
+  history.insert((id, first), Event { ..event, moves: parts[0] })
+  for at in 1..parts.size {
+    early =
+      ended.get(parts[at][0].id) else panic("only an early answer answers for a waiting student")
+    history.insert((id, first + at), Event {
+      at: event.at,
+      by: early.by,
+      action: :used_early,
+      moves: parts[at],
+      early,
+    })
   }
 }
 
@@ -120,6 +162,9 @@ fn as_coaches_saw_it(db: State, id: Str) -> List<Entrant> {
 pub data NamedMove { move: Move, name: Text?, school: Text }
 pub data NewName { was: Text, now: Text }
 
+// Who gave an early answer, by name, and when.
+pub data EarlyGiving { by: Text, at: Moment }
+
 pub data Entry {
   key number: Int,
   at: Moment,
@@ -127,6 +172,7 @@ pub data Entry {
   action: Action,
   moves: List<NamedMove>,
   renames: List<NewName>,
+  early: EarlyGiving?,
 }
 
 // `next` is what to pass as `before` for the following page, if there is one.
@@ -200,6 +246,7 @@ fn entry(
       school: db.schools.get(move.school)?.name else "a former school",
     }),
     renames: event.renames.filter_map(rename => new_name(viewer, rename)),
+    early: event.early.map(it => EarlyGiving { by: account.name_of(db, it.by), at: it.at }),
   }
 }
 

@@ -37,8 +37,8 @@ pub State is saved_state.Stored {
     proved require kept_results
 
     own_school = before.coaches.get(tx.user_id)
-    own_answers = contests.all_changes(before.contests, (_, was, now) => {
-      contest_rules.answers_own_school(was, now, own_school)
+    own_answers = contests.all_changes(before.contests, (id, was, now) => {
+      contest_rules.answers_own_school(id, was, now, own_school, before.early_answers)
     })
 
     kept_own_answers =
@@ -74,8 +74,8 @@ pub State is saved_state.Stored {
       tx.keeps_rule("only a student's own coach can put them back in line", refusals_stay)
     proved require kept_refusals_stay
 
-    others_stay = is_coordinator or contests.all_changes(before.contests, (_, was, now) => {
-      contest_rules.leaves_other_schools(was, now, own_school)
+    others_stay = is_coordinator or contests.all_changes(before.contests, (id, was, now) => {
+      contest_rules.leaves_other_schools(id, was, now, own_school, before.early_answers)
     })
 
     kept_others_stay =
@@ -152,6 +152,16 @@ pub State is saved_state.Stored {
     kept_early_stays =
       tx.keeps_rule("an early answer stands until its school changes it", early_stays)
     proved require kept_early_stays
+
+    early_in_turn = contests.all_changes(before.contests, (id, was, now) => {
+      early_rules.uses_in_turn(id, was, now, before.early_answers)
+    })
+
+    kept_early_in_turn = tx.keeps_rule(
+      "an early answer is used only when a free place reaches its student",
+      early_in_turn,
+    )
+    proved require kept_early_in_turn
 
     // ## Stages and the history
 

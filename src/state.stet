@@ -62,18 +62,26 @@ pub ContestIndexes is store.Indexes<Text, Contest> {
 // An early answer is its school's. `by` is the id of the coach who gave it.
 pub data GivenEarly { answer: EarlyAnswer, school: Text, by: Text, at: Moment }
 
-pub type Action = sent | answered | passed_on | corrected(Limits) | finalized | reopened
+pub type Action =
+  | sent
+  | answered
+  | passed_on
+  | corrected(Limits)
+  | finalized
+  | reopened
+  | used_early
 
 // A student's saved name was replaced, or was filed under another school.
 pub data Rename { id: Int, was: Private<StudentName>, now: Private<StudentName> }
 
-// `by` is a user's id.
+// `by` is a user's id. `early` is there if the event is the use of an early answer.
 pub data Event {
   at: Moment,
   by: Text,
   action: Action,
   moves: List<Move>,
   renames: List<Rename> = [],
+  early: GivenEarly? = none,
 }
 
 pub type Schools = store.Table<Text, School, store.InMemory, SchoolIndexes>

@@ -380,6 +380,54 @@ test "an early answer is for an unanswered student in an open list" {
   expect not early_rules.can_stand(before, ("8", 2), GivenEarly { ..anns_yes, school: "lake" })
 }
 
+// Changes the list, and removes the early answers of the students who then have an answer.
+fn using_early(user_id: Str, was: Contest, answers: [(Int, EarlyAnswer)], now: Contest) -> Text? {
+  broken_between(user_id, with_early(was, answers), db => {
+    put_contest(edit db, user_id, now)
+    for entrant in now.list.entrants {
+      if entrant.has_answer() { db.early_answers.remove(("8", entrant.id)) }
+    }
+  })
+}
+
+test "another school's student gets only the answer that they were given early" {
+  (was, now) = (lined_up("o1! l2", 1, 1), lined_up("o1- l2+", 1, 1))
+  rule = "only a student's own coach can accept or decline for them"
+  expect using_early("ann", was, [(2, :yes)], now) is none
+  expect using_early("ann", was, [(2, :no)], now) == rule
+  expect using_early("ann", was, [], now) == rule
+
+  // Nor does it answer an offer that was already out.
+  expect using_early("ann", lined_up("o1! l2!", 2, 1), [(2, :yes)], lined_up("o1- l2+", 2, 1))
+    == rule
+}
+
+const used_out_of_turn = "an early answer is used only when a free place reaches its student"
+
+test "an early answer is used only when a free place reaches its student" {
+  (was, right, wrong, total, per_school) = each(
+    // No place has come free, or it stopped at someone who is ahead.
+    ("o1! l2 l3", "o1+ l2 l3", "o1+ l2- l3", 1, 1),
+    ("o1! l2 o4 l3", "o1- l2- o4! l3", "o1- l2- o4 l3+", 1, 1),
+    ("o1! o4 o2", "o1- o4! o2", "o1- o4! o2-", 1, 1),
+    // A full school is passed over, and a school's best finisher comes first.
+    ("o1! l5! l2 o4", "o1- l5! l2 o4!", "o1- l5! l2- o4!", 2, 1),
+    ("o1! o2 l4", "o1- o2 l4!", "o1- o2- l4!", 1, 1),
+  )
+
+  before = lined_up(was, total, per_school)
+  answers: List<(Int, EarlyAnswer)> = if was.has('3') { [(2, :no), (3, :yes)] } else { [(2, :no)] }
+  expect using_early("ann", before, answers, lined_up(right, total, per_school)) is none
+  expect using_early("ann", before, answers, lined_up(wrong, total, per_school)) == used_out_of_turn
+}
+
+test "neither a correction nor a coach's own change answers for a student who is waiting" {
+  was = lined_up("o1! o2", 1, 2)
+  expect using_early("cora", was, [(2, :yes)], lined_up("o1! o2!", 2, 2)) is none
+  expect using_early("cora", was, [(2, :yes)], lined_up("o1! o2+", 2, 2)) == used_out_of_turn
+  expect using_early("ann", was, [], lined_up("o1- o2+", 1, 2)) == used_out_of_turn
+}
+
 // ## Names
 
 test "a student's name is filed under their own school" {

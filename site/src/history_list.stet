@@ -1,4 +1,5 @@
 // What has happened to a contest, newest first.
+import locale
 import widgets/relative_time { RelativeTime }
 import ../../src/history { Entry, NamedMove }
 import ../../src/state { Action }
@@ -32,6 +33,9 @@ view HistoryEntry(entry: Entry) {
     <ul>
       for i, named in entry.moves key i { <li>"{who(named)} {wording.move(named.move)}."</li> }
       for i, name in entry.renames key i { <li>"{name.was} was renamed {name.now}."</li> }
+      if entry.early is some(early) {
+        <li class="muted">"{early.by} gave the early answer on {locale.date_time(early.at)}."</li>
+      }
     </ul>
   </li>
 }
@@ -40,6 +44,7 @@ fn what_they_did(action: Action) -> Text {
   match action {
     :sent => "sent the offers"
     :answered => "answered"
+    :used_early => "had answered early"
     :passed_on => "passed on an overdue offer"
     :finalized => "made the list final"
     :reopened => "reopened the list"
