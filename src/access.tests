@@ -146,7 +146,7 @@ fn set_up_users(name: Str) -> Customer {
     people: [coach],
     staff: [copy admin, copy clerk],  // They may see every user's data.
     staff_only: [
-      "/_calls/answers/pass_on", "/_calls/coaches/*", "/_calls/contests/*", "/_calls/people/*",
+      "/_calls/answers/apply_early", "/_calls/answers/pass_on", "/_calls/coaches/*", "/_calls/contests/*", "/_calls/people/*",
       "/_calls/schools/*", "/_calls/stages/*",
     ],
     refused: [(signed_out, "/_calls/account/my_name"), (clerk, only_for_admins)],

@@ -1,4 +1,5 @@
 // Coaches' early answers for students who are waiting: who gives and sees them, and what uses them.
+import calls { ExportCall, Seen }
 import test_tabs { css }
 import server/scenarios { TestClient, kill, start, wait }
 import ./answers { answering, answering_early, passing_on, standing_of }
@@ -197,5 +198,71 @@ test "an early answer outlasts its coach, and the next one can withdraw the stud
     expect admin.send(Server.history.page(district.id, "")).entries[0].by == "oakridge"
     coach_of(district.school("Oak Ridge"), "bo").send(answering(district, "Dev", :decline))
     expect where_are(district, "Dev Eli") == "declined, offered"
+  })
+}
+
+// ## Offers that a correction makes
+
+test "a mistyped limit accepts nothing, and leaves an early answer as it was" {
+  play(() => {
+    (district, lakeside, oak_ridge) = sent()
+    oak_ridge.send(answering_early(district, "Dev", :yes))
+    district.correct(it => { it.limits.places = 30 })
+    expect standing_of(district, "Dev").due is not none
+    lakeside.send(answering(district, "Ada", :accept))
+    expect oak_ridge.send(answering_early(district, "Dev", each(none, some(:no)))) fails e
+      and e.message == "That can't be done now. This student holds an offer."
+    expect where_are(district, "Dev") == "offered yes"
+    district.correct(it => { it.limits.places = 3 })
+    expect where_are(district, "Dev") == "waiting yes"
+    lakeside.send(answering(district, "Ben", :decline))
+    expect where_are(district, "Dev") == "accepted"
+  })
+}
+
+fn applying(district: District, name: Str) -> ExportCall<()> {
+  Server.answers.apply_early(district.id, Seen.of(standing_of(district, name)))
+}
+
+// Dev has an early no beside an offer, and Eli is waiting with an early yes.
+fn raised_to_four() -> (District, TestClient, TestClient) {
+  (district, lakeside, oak_ridge) = sent()
+  oak_ridge.send(answering_early(district, "Dev", :no))
+  oak_ridge.send(answering_early(district, "Eli", :yes))
+  district.correct(it => { it.limits.places = 4 })
+  expect where_are(district, "Dev Eli") == "offered no, waiting yes"
+  (district, lakeside, oak_ridge)
+}
+
+test "an overdue offer with an early answer isn't passed on, and a coordinator applies that" {
+  play(() => {
+    (district, lakeside, _) = raised_to_four()
+    admin = district.coordinator
+    wait(119h)
+    expect admin.send(applying(district, "Dev")) fails e
+      and e.message == "The coach still has time to answer that offer."
+    wait(1h)
+    expect admin.send(passing_on(district, "Dev")) fails e
+      and e.message == "This student has an early answer. Apply that instead."
+    expect lakeside.send(applying(district, "Dev")) fails e and e.kind is :forbidden
+    expect admin.send(applying(district, "Cam")) fails e
+      and e.message == "This student has no early answer."
+    expect admin.send(applying(district, "Eli")) fails e and e.message.contains("is waiting")
+    admin.send(applying(district, "Dev"))
+    expect where_are(district, "Dev Eli") == "declined, accepted"
+    entries = admin.send(Server.history.page(district.id, "")).entries[..2]
+    expect entries.map(it => "{it.by} {it.early?.by else "nobody"}")
+      == ["oakridge oakridge", "Admin oakridge"]
+  })
+}
+
+test "a coach's answer to an offer replaces the early one, and no other answer sets that off" {
+  play(() => {
+    (district, lakeside, oak_ridge) = raised_to_four()
+    lakeside.send(answering(district, "Ben", :decline))
+    expect where_are(district, "Dev Eli") == "offered no, waiting yes"
+    oak_ridge.send(answering(district, "Dev", :accept))
+    expect where_are(district, "Dev Eli") == "accepted, waiting yes"
+    expect oak_ridge.send(Server.history.page(district.id, "")).entries[0].early is none
   })
 }

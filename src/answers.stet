@@ -55,7 +55,12 @@ export mutation give_early(
   if entrant.status is not :waiting { fail not_now(entrant.status) }
   key = (contest_id, entrant.id)
   if answer is some(chosen) {
-    db.early_answers.put(key, GivenEarly { answer: chosen, school: entrant.school, by: tx.user_id, at: tx.now })
+    db.early_answers.put(key, GivenEarly {
+      answer: chosen,
+      school: entrant.school,
+      by: tx.user_id,
+      at: tx.now,
+    })
   } else {
     db.early_answers.remove(key)
   }
@@ -74,13 +79,43 @@ export mutation pass_on(
   check_open(contest)
   check_seen(db, viewer, contest_id, contest.list.entrants[at], seen)
   passed_on = after_step(db.early_answers, contest_id, contest, at, :pass_on)
-  due = db.deadlines.get((contest_id, seen.value.id))
-    else panic("every offer that's out has a deadline")
-  if tx.now < due {
-    fail calls.invalid("The coach still has time to answer that offer.")
+  check_overdue(db, contest_id, seen.value.id, tx.now)
+  if db.early_answers.has((contest_id, seen.value.id)) {
+    fail calls.invalid("This student has an early answer. Apply that instead.")
   }
 
   history.save(edit db, edit tx, contest_id, passed_on, :passed_on)
+}
+
+// For an overdue offer that a correction made to a student with an early answer.
+export mutation apply_early(
+  staff: Staff,
+  edit db: State,
+  edit tx: Tx,
+  contest_id: Text,
+  seen: Seen<Standing>,
+) {
+  viewer = access.coordinator(staff)
+  contest = access.contest(db, viewer, contest_id)
+  at = position_of(contest, seen.value.id)
+  entrant = contest.list.entrants[at]
+  check_open(contest)
+  check_seen(db, viewer, contest_id, entrant, seen)
+  if entrant.status is not :offered { fail not_now(entrant.status) }
+  check_overdue(db, contest_id, entrant.id, tx.now)
+  answer = given_for(db.early_answers, contest_id, entrant)
+    else fail calls.invalid("This student has no early answer.")
+  step: Step = if answer is :yes { :accept } else { :decline }
+  applied = after_step(db.early_answers, contest_id, contest, at, step)
+  history.save(edit db, edit tx, contest_id, applied, :applied_early)
+}
+
+fn check_overdue(db: State, contest_id: Str, student_id: Int, now: Moment) {
+  due = db.deadlines.get((contest_id, student_id))
+    else panic("every offer that's out has a deadline")
+  if now < due {
+    fail calls.invalid("The coach still has time to answer that offer.")
+  }
 }
 
 fn check_seen(db: State, viewer: Viewer, contest_id: Str, entrant: Entrant, seen: Seen<Standing>) {
@@ -90,7 +125,8 @@ fn check_seen(db: State, viewer: Viewer, contest_id: Str, entrant: Entrant, seen
 
 fn after_step(given: EarlyAnswers, id: Str, contest: Contest, at: Size, step: Step) -> Contest {
   early = waiting_answers(given, id, contest.list.entrants)
-  list = contest.list.after_step(at, step, early) else fail not_now(contest.list.entrants[at].status)
+  list =
+    contest.list.after_step(at, step, early) else fail not_now(contest.list.entrants[at].status)
   Contest { ..contest, list }
 }
 
@@ -98,11 +134,17 @@ fn after_step(given: EarlyAnswers, id: Str, contest: Contest, at: Size, step: St
 fn waiting_answers(early_answers: EarlyAnswers, id: Str, entrants: [Entrant]) -> ByStudent {
   var found: ByStudent = Map()
   for entrant in entrants {
-    given = early_answers.get((id, entrant.id)) else continue
-    if entrant.status is :waiting and given.school == entrant.school { found[entrant.id] = given.answer }
+    if entrant.status is :waiting and given_for(early_answers, id, entrant) is some(answer) {
+      found[entrant.id] = answer
+    }
   }
 
   found
+}
+
+fn given_for(early_answers: EarlyAnswers, id: Str, entrant: Entrant) -> EarlyAnswer? {
+  given = try early_answers.get((id, entrant.id))
+  if given.school == entrant.school { given.answer } else { none }
 }
 
 fn not_now(status: Status) -> calls.CallError {

@@ -24,8 +24,8 @@ pub fn is_corrected(was: QualifyingList, now: QualifyingList) -> Bool {
 }
 
 // Whether each acceptance and refusal was there before, or is the user's to give, or was given
-// early. A refusal may also come back with a student who is entered again, which `returns_as_left`
-// covers.
+// early, for which early_rules says when. A refusal may also come back with a student who is entered
+// again, which `returns_as_left` covers.
 pub fn answers_own_school(id: Str, before: Contest?, after: Contest?, own_school: Text?, early: EarlyAnswers) -> Bool {
   now = after else return true
   now.list.entrants.all(entrant => {
@@ -33,7 +33,7 @@ pub fn answers_own_school(id: Str, before: Contest?, after: Contest?, own_school
       or own_school == entrant.school
       or lists(before, entrant)
       or (entrant.status is :declined and is_entered(before, entrant))
-      or (was_waiting(before, entrant) and early_rules.early_status(early, id, entrant) == entrant.status)
+      or ((was_waiting(before, entrant) or was_offered(before, entrant)) and early_rules.early_status(early, id, entrant) == entrant.status)
   })
 }
 
@@ -66,7 +66,7 @@ pub fn accepts_only_offers(before: Contest?, after: Contest?) -> Bool {
   now.list.entrants.all(entrant => {
     entrant.status is not :accepted
       or lists(before, entrant)
-      or lists(before, Entrant { ..entrant, status: :offered })
+      or was_offered(before, entrant)
       or was_waiting(before, entrant)
   })
 }
@@ -244,6 +244,10 @@ fn is_passed_fairly(list: QualifyingList, passed: Int, is_tested: [Bool], is_bes
 
 fn was_waiting(before: Contest?, entrant: Entrant) -> Bool {
   lists(before, Entrant { ..entrant, status: :waiting })
+}
+
+pub fn was_offered(before: Contest?, entrant: Entrant) -> Bool {
+  lists(before, Entrant { ..entrant, status: :offered })
 }
 
 fn lists(contest: Contest?, entrant: Entrant) -> Bool {

@@ -2,7 +2,7 @@
 // contest, or one row of `early_answers`.
 import ../share/places { Entrant, Status }
 import ./contest_rules
-import ./state { Contest, EarlyAnswers, GivenEarly, State }
+import ./state { Contest, Deadlines, EarlyAnswers, GivenEarly, State }
 
 // The status of the student with this key, if they're at that school in an open list.
 fn status_in_open_list(db: State, key: (Text, Int), school: Str) -> Status? {
@@ -81,4 +81,28 @@ pub fn uses_in_turn(id: Str, before: Contest?, after: Contest?, early_answers: E
             or (if is_best[ahead] == is_best[at] { at <= ahead } else { is_best[at] })
         })
   }
+}
+
+// Whether an offer that was out has only been answered by its own school, or else by a coordinator
+// once it was overdue, and not in a correction.
+pub fn applies_only_overdue(id: Str, before: Contest?, after: Contest?, own_school: Text?, old_deadlines: Deadlines, is_coordinator: Bool, time: Moment) -> Bool {
+  (some(was), some(now)) = (before, after) else return true
+  now.list.entrants.all(entrant => {
+    entrant.status is not :accepted | :declined
+      or own_school == entrant.school
+      or not contest_rules.was_offered(before, entrant)
+      or (is_coordinator
+        and not contest_rules.is_corrected(was.list, now.list)
+        and old_deadlines.get((id, entrant.id)) is some(due)
+        and due <= time)
+  })
+}
+
+pub fn passes_on_none(id: Str, before: Contest?, after: Contest?, early_answers: EarlyAnswers) -> Bool {
+  now = after else return true
+  now.list.entrants.all(entrant => {
+    entrant.status is not :lapsed
+      or not contest_rules.was_offered(before, entrant)
+      or not early_answers.has((id, entrant.id))
+  })
 }

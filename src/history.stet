@@ -118,7 +118,7 @@ fn record(
   entrants: [Entrant],
   ended: Map<Int, GivenEarly>,
 ) {
-  is_step = event.action is :answered | :passed_on
+  is_step = event.action is :answered | :passed_on | :applied_early
   parts: List<List<Move>> = if is_step {
     moves.split_by_answer(event.moves, entrants)
   } else {
@@ -126,7 +126,8 @@ fn record(
   }
 
   first = history.count_under(id)
-  history.insert((id, first), Event { ..event, moves: parts[0] })
+  applied = if event.action is :applied_early { copy ended.get(parts[0][0].id) } else { none }
+  history.insert((id, first), Event { ..event, moves: parts[0], early: applied })
   for at in 1..parts.size {
     early =
       ended.get(parts[at][0].id) else panic("only an early answer answers for a waiting student")

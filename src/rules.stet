@@ -163,6 +163,24 @@ pub State is saved_state.Stored {
     )
     proved require kept_early_in_turn
 
+    applied_late = contests.all_changes(before.contests, (id, was, now) => {
+      early_rules.applies_only_overdue(
+        id, was, now, own_school, before.deadlines, is_coordinator, tx.now,
+      )
+    })
+
+    kept_applied_late =
+      tx.keeps_rule("only a coordinator can apply an early answer, once it's overdue", applied_late)
+    proved require kept_applied_late
+
+    none_passed_on = contests.all_changes(before.contests, (id, was, now) => {
+      early_rules.passes_on_none(id, was, now, before.early_answers)
+    })
+
+    kept_none_passed_on =
+      tx.keeps_rule("a student with an early answer is never passed on", none_passed_on)
+    proved require kept_none_passed_on
+
     // ## Stages and the history
 
     final_stays = contests.all_changes(before.contests, (_, was, now) => {

@@ -70,6 +70,7 @@ pub type Action =
   | finalized
   | reopened
   | used_early
+  | applied_early
 
 // A student's saved name was replaced, or was filed under another school.
 pub data Rename { id: Int, was: Private<StudentName>, now: Private<StudentName> }

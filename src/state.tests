@@ -399,7 +399,7 @@ test "another school's student gets only the answer that they were given early" 
 
   // Nor does it answer an offer that was already out.
   expect using_early("ann", lined_up("o1! l2!", 2, 1), [(2, :yes)], lined_up("o1- l2+", 2, 1))
-    == rule
+    == "a coach takes nothing from another school's students"
 }
 
 const used_out_of_turn = "an early answer is used only when a free place reaches its student"
@@ -426,6 +426,29 @@ test "neither a correction nor a coach's own change answers for a student who is
   expect using_early("cora", was, [(2, :yes)], lined_up("o1! o2!", 2, 2)) is none
   expect using_early("cora", was, [(2, :yes)], lined_up("o1! o2+", 2, 2)) == used_out_of_turn
   expect using_early("ann", was, [], lined_up("o1- o2+", 1, 2)) == used_out_of_turn
+}
+
+test "only a coordinator can apply an early answer, once it's overdue" {
+  rule = "only a coordinator can apply an early answer, once it's overdue"
+  (was, now) = (lined_up("o1!", 1, 1), lined_up("o1+", 1, 1))
+  expect using_early("cora", was, [(1, :yes)], now) is none
+  expect using_early("cora", was, [(1, :no)], now)
+    == "only a student's own coach can accept or decline for them"
+  expect using_early("cora", was, [(1, :yes)], lined_up("o1+", 2, 1)) == rule
+
+  var before = with_early(was, [(1, :yes)])
+  before.deadlines.put(("8", 1), Moment.epoch() + 1ms)
+  expect broken_between("cora", before, db => {
+    put_contest(edit db, "cora", now)
+    db.early_answers.remove(("8", 1))
+  }) == rule
+}
+
+test "a student with an early answer is never passed on" {
+  (was, now) = (lined_up("o1!", 1, 1), lined_up("o1~", 1, 1))
+  expect using_early("cora", was, [], now) is none
+  expect using_early("cora", was, [(1, each(:yes, :no))], now)
+    == "a student with an early answer is never passed on"
 }
 
 // ## Names

@@ -45,6 +45,7 @@ fn what_they_did(action: Action) -> Text {
     :sent => "sent the offers"
     :answered => "answered"
     :used_early => "had answered early"
+    :applied_early => "applied an early answer to an overdue offer"
     :passed_on => "passed on an overdue offer"
     :finalized => "made the list final"
     :reopened => "reopened the list"
