@@ -3,7 +3,7 @@ import server/access_test { Customer }
 import server/scenarios { Reply, TestClient, anonymous }
 import server/two_worlds
 import ./account { joined, signed_in }
-import ./answers { answering, answering_early, standing_of }
+import ./answers { Answer, answering, answering_early, standing_of }
 import ./coaches { coach_of }
 import ./contests { District, drafted }
 import ./main { play }
@@ -137,10 +137,13 @@ fn set_up_users(name: Str) -> Customer {
     (invited("clerk-{name}", :coordinator), invited("left-{name}", :coordinator))
 
   students = ["one", "two", "three"].map(it => (Text("{name} {it}"), Text("{name} school")))
-  district = opened(drafted(students))
-  coach = coach_of(district.school("{name} school"), name)
+  draft = drafted(students)
+  coach = coach_of(draft.school("{name} school"), name)
+  district = opened(draft)
   coach.send(answering(district, "{name} one", :accept))
-  coach.send(answering_early(district, "{name} three", :yes))
+  for answer in [Answer.decline, :rejoin] { coach.send(answering(district, "{name} two", answer)) }
+  coach.send(answering_early(district, "{name} two", :no))
+  coach.send(answering_early(district, "{name} two", :yes))
 
   Customer {
     people: [coach],
