@@ -15,6 +15,8 @@ pub data Past {
   absent: Map<Identity, Absent> = Map(),
   // The id and school of each listed student who has had a new offer since they last rejoined.
   reoffered: Set<(Int, Text)> = Set(),
+  // The listed students who have an early answer, which guards their name as any answer does.
+  early_ids: Set<Int> = Set(),
 }
 
 // A student as they left. `answered_as` has any earlier names since their first answer.
@@ -27,9 +29,14 @@ pub data Absent {
 
 // A student who is removed and typed in again in one save has never left, so they keep their row.
 // If they have an answer, `apply` refuses the save instead.
-pub fn with_kept_rows(list: QualifyingList, saved: Setup, take wanted: Setup) -> Setup {
+pub fn with_kept_rows(
+  list: QualifyingList,
+  saved: Setup,
+  early_ids: Set<Int>,
+  take wanted: Setup,
+) -> Setup {
   wanted_ids = Set.of(wanted.finishers.map(it => it.id))
-  answered_ids = Set.of(list.entrants.filter(it => it.has_answer()).map(it => it.id))
+  answered_ids = Set.of(with_any_answer(list, early_ids).map(it => it.id))
   removed = saved.finishers.filter(it => not wanted_ids.has(it.id) and not answered_ids.has(it.id))
   if removed.is_empty() { return wanted }
   old_ids = Map.of(removed, it => (it.identity(), it.id))
@@ -39,6 +46,18 @@ pub fn with_kept_rows(list: QualifyingList, saved: Setup, take wanted: Setup) ->
   }
 
   wanted
+}
+
+fn with_any_answer(list: QualifyingList, early_ids: Set<Int>) -> List<Entrant> {
+  list.entrants.filter(it => it.has_answer() or early_ids.has(it.id))
+}
+
+// The students whose early answers this save would drop, since they leave their school's results.
+pub fn losing_early_answers(saved: Setup, early_ids: Set<Int>, wanted: Setup) -> List<Finisher> {
+  saved.finishers.filter(was => {
+    early_ids.has(was.id)
+      and not wanted.finishers.any(it => it.id == was.id and it.school == was.school)
+  })
 }
 
 // `list` and `saved` are the contest as it stands. `schools` has each school's name, by its id.
@@ -56,9 +75,9 @@ pub fn apply(
   claim if succeeds {
     every now in wanted.finishers {
       comes_back(now, list, past)
-        or (every was in saved.finishers { not is_retyped(was, now, list, saved) }
+        or (every was in saved.finishers { not is_retyped(was, now, list, saved, past) }
           and (is_own_name(now, past.former)
-            or every was in past.former { not is_retyped(was, now, list, saved) }))
+            or every was in past.former { not is_retyped(was, now, list, saved, past) }))
     }
   }
 
@@ -124,7 +143,7 @@ pub fn apply(
   earlier = recall(list, past, changed)
   check_not_replaced(list, saved, earlier, wanted.finishers, typed)
   check_not_absent(saved, past, typed)
-  check_not_retyped(list, saved, past.former, typed)
+  check_not_retyped(list, saved, past, typed)
 
   // Fixing a spelling never moves an offer.
   order = setup.as_entrants(wanted.finishers)
@@ -303,13 +322,21 @@ fn check_not_absent(saved: Setup, past: Past, typed: [Finisher]) {
 }
 
 // Whether `now` gives its row a name that another row has had, and one of the two has an answer.
-spec fn is_retyped(was: Finisher, now: Finisher, list: QualifyingList, saved: Setup) -> Bool {
+spec fn is_retyped(
+  was: Finisher,
+  now: Finisher,
+  list: QualifyingList,
+  saved: Setup,
+  past: Past,
+) -> Bool {
   was.id != now.id
     and is_namesake(was, now)
     and not (any it in saved.finishers { it.id == now.id and is_namesake(it, now) })
     and any it in list.entrants {
       (it.id == was.id or it.id == now.id)
-        and (it.status is :accepted | :declined | :lapsed or it.has_rejoined)
+        and (it.status is :accepted | :declined | :lapsed
+          or it.has_rejoined
+          or past.early_ids.has(it.id))
     }
 }
 
@@ -334,18 +361,18 @@ fn row_of(finisher: Finisher) -> Row {
 
 // An answer belongs to a row. So if two teammates' names were swapped by retyping them, in one save
 // or in several, one would get the other's place.
-fn check_not_retyped(list: QualifyingList, saved: Setup, former: [Finisher], wanted: [Finisher]) {
+fn check_not_retyped(list: QualifyingList, saved: Setup, past: Past, wanted: [Finisher]) {
   claim if succeeds {
     every now in wanted {
-      every was in saved.finishers { not is_retyped(was, now, list, saved) }
-        and (is_own_name(now, former)
-          or every was in former { not is_retyped(was, now, list, saved) })
+      every was in saved.finishers { not is_retyped(was, now, list, saved, past) }
+        and (is_own_name(now, past.former)
+          or every was in past.former { not is_retyped(was, now, list, saved, past) })
     }
   }
 
-  answered = list.entrants.filter(it => it.has_answer())
+  answered = with_any_answer(list, past.early_ids)
   if answered.is_empty() { return }
-  (rows, former_rows) = (saved.finishers.map(row_of), former.map(row_of))
+  (rows, former_rows) = (saved.finishers.map(row_of), past.former.map(row_of))
   for finisher in wanted {
     row = row_of(finisher)
     if rows.has(row) { continue }

@@ -149,8 +149,8 @@ fn set_up_users(name: Str) -> Customer {
     people: [coach],
     staff: [copy admin, copy clerk],  // They may see every user's data.
     staff_only: [
-      "/_calls/answers/apply_early", "/_calls/answers/pass_on", "/_calls/coaches/*", "/_calls/contests/*", "/_calls/people/*",
-      "/_calls/schools/*", "/_calls/stages/*",
+      "/_calls/answers/apply_early", "/_calls/answers/pass_on", "/_calls/coaches/*",
+      "/_calls/contests/*", "/_calls/people/*", "/_calls/schools/*", "/_calls/stages/*",
     ],
     refused: [(signed_out, "/_calls/account/my_name"), (clerk, only_for_admins)],
     leavers: [(leaver, admin.new_call(Server.people.set_disabled(leaver_id, true)))],

@@ -1,7 +1,8 @@
 // Coaches' early answers for students who are waiting: who gives and sees them, and what uses them.
-import calls { ExportCall, Seen }
+import calls { Edit, ExportCall, Seen }
 import test_tabs { css }
 import server/scenarios { TestClient, kill, start, wait }
+import ../share/setup { Finisher }
 import ./answers { answering, answering_early, passing_on, standing_of }
 import ./coaches { coach_id, coach_of }
 import ./contests { District, drafted }
@@ -264,5 +265,97 @@ test "a coach's answer to an offer replaces the early one, and no other answer s
     oak_ridge.send(answering(district, "Dev", :accept))
     expect where_are(district, "Dev Eli") == "accepted, waiting yes"
     expect oak_ridge.send(Server.history.page(district.id, "")).entries[0].early is none
+  })
+}
+
+// ## Correcting a student who has one
+
+test "an early answer stays with its student, until they change schools" {
+  play(() => {
+    (district, lakeside, oak_ridge) = sent()
+    oak_ridge.send(answering_early(district, "Dev", :yes))
+    oak_ridge.send(answering_early(district, "Eli", :no))
+    expect district.correct(it => {
+      (it.finishers[3].name, it.finishers[4].name) = ("Eli", "Dev")
+    }) fails e and e.message.starts_with("Eli was in another row.")
+
+    district.correct(it => it.finishers.swap(3, 4))
+    expect where_are(district, "Dev Eli") == "waiting yes, waiting no"
+    for school in ["Lakeside", "Oak Ridge"] {
+      district.correct(it => { it.finishers[4].school = district.school(school) })
+      expect where_are(district, "Dev") == "waiting"
+    }
+
+    lakeside.send(answering(district, "Ben", :decline))
+    expect where_are(district, "Dev Eli") == "offered, declined"
+  })
+}
+
+test "an early answer guards a name through several saves, but only while it stands" {
+  play(() => {
+    (district, _, oak_ridge) = sent()
+    oak_ridge.send(answering_early(district, "Dev", :yes))
+    expect district.correct(it => { it.finishers[3].id = 9 }) fails e
+      and e.message.starts_with("Dev was in another row. Move that row")
+    district.correct(it => {
+      (it.finishers[3].name, it.finishers[4].name) = ("One", "Two")
+    })
+
+    (at, name) = each((3, "Eli"), (4, "Dev"))
+    expect district.correct(it => { it.finishers[at].name = name }) fails e
+      and e.message.starts_with("{name} was in another row.")
+    oak_ridge.send(answering_early(district, "One", none))
+    district.correct(it => { it.finishers[at].name = name })
+  })
+}
+
+test "an early answer doesn't come back with a student who was removed" {
+  play(() => {
+    (district, _, oak_ridge) = sent()
+    oak_ridge.send(answering_early(district, "Dev", :yes))
+    district.correct(it => { _ = it.finishers.remove(3) })
+    dev = Finisher { id: each(4, 9), name: "Dev", school: district.school("Oak Ridge") }
+    district.correct(it => it.finishers.insert(3, dev))
+    expect where_are(district, "Dev") == "waiting"
+  })
+}
+
+test "a paste keeps early answers, and the editor says which one it drops" with test_tabs {
+  play(() => {
+    (district, _, oak_ridge) = sent()
+    oak_ridge.send(answering_early(district, "Dev", :yes))
+    oak_ridge.send(answering_early(district, "Eli", :no))
+    pasted = results.map(((name, school)) => "{name}, {school}").join("\n")
+    tab = district.coordinator.open_tab("/contests/{district.id}/edit")
+    tab.click("Paste results")
+    tab.type("Results", pasted.replace("Eli, Oak Ridge", "Eli, Lakeside").replace("Dev", "DEV"))
+    tab.click("Use 6 students")
+    expect tab.texts(css(".preview li")) == [
+      "Eli's early answer is dropped, and won't come back.",
+      "Dev is renamed DEV, and counts as the same student.",
+    ]
+
+    tab.click("Save")
+    expect tab.address() == "/contests/{district.id}"
+    expect where_are(district, "DEV Eli") == "waiting yes, waiting"
+  })
+}
+
+test "an editor that's behind can't drop an early answer that it hasn't shown" {
+  play(() => {
+    (district, _, oak_ridge) = sent()
+    shown = district.editable()
+    oak_ridge.send(answering_early(district, "Dev", :yes))
+    (seen, seen_early) = (Seen.of(shown.list), Seen.of(shown.past.early_ids))
+    var without_dev = copy shown.setup, without_eli = copy shown.setup
+    _ = (without_dev.finishers.remove(3), without_eli.finishers.remove(4))
+    saves = [without_dev, without_eli].map(wanted => {
+      Server.contests.save(district.id, seen, Edit.of(shown.setup, wanted), seen_early)
+    })
+
+    expect district.coordinator.send(saves[0]) fails e
+      and e.message.starts_with("This drops an early answer that has just been given.")
+    _ = district.coordinator.send(saves[1])
+    expect where_are(district, "Dev") == "waiting yes"
   })
 }

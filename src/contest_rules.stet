@@ -24,16 +24,23 @@ pub fn is_corrected(was: QualifyingList, now: QualifyingList) -> Bool {
 }
 
 // Whether each acceptance and refusal was there before, or is the user's to give, or was given
-// early, for which early_rules says when. A refusal may also come back with a student who is entered
-// again, which `returns_as_left` covers.
-pub fn answers_own_school(id: Str, before: Contest?, after: Contest?, own_school: Text?, early: EarlyAnswers) -> Bool {
+// early, for which early_rules says when. A refusal may also come back with a student who is
+// entered again, which `returns_as_left` covers.
+pub fn answers_own_school(
+  id: Str,
+  before: Contest?,
+  after: Contest?,
+  own_school: Text?,
+  early: EarlyAnswers,
+) -> Bool {
   now = after else return true
   now.list.entrants.all(entrant => {
     entrant.status is not :accepted | :declined
       or own_school == entrant.school
       or lists(before, entrant)
       or (entrant.status is :declined and is_entered(before, entrant))
-      or ((was_waiting(before, entrant) or was_offered(before, entrant)) and early_rules.early_status(early, id, entrant) == entrant.status)
+      or ((was_waiting(before, entrant) or was_offered(before, entrant))
+        and early_rules.early_status(early, id, entrant) == entrant.status)
   })
 }
 
@@ -60,7 +67,8 @@ pub fn returns_as_left(id: Str, before: Contest?, after: Contest?, history: Hist
   entered.all(it => ways_left.has((it.school, it.status)))
 }
 
-// An early yes takes its offer in the change that makes it, which `early_rules.uses_in_turn` covers.
+// An early yes takes its offer in the change that makes it, which `early_rules.uses_in_turn`
+// covers.
 pub fn accepts_only_offers(before: Contest?, after: Contest?) -> Bool {
   now = after else return true
   now.list.entrants.all(entrant => {
@@ -94,7 +102,13 @@ pub fn keeps_refusals(before: Contest?, after: Contest?, own_school: Text?) -> B
 
 // Whether all that has happened to other schools' students is that some got offers, and gave their
 // early answers to them.
-pub fn leaves_other_schools(id: Str, before: Contest?, after: Contest?, own_school: Text?, early: EarlyAnswers) -> Bool {
+pub fn leaves_other_schools(
+  id: Str,
+  before: Contest?,
+  after: Contest?,
+  own_school: Text?,
+  early: EarlyAnswers,
+) -> Bool {
   was = before else return true
   was.list.entrants.all(entrant => {
     own_school == entrant.school

@@ -55,7 +55,7 @@ export mutation add(
 }
 
 // What a correction does depends on the answers so far, so `seen` is the list that the coordinator
-// was shown its effect on.
+// was shown its effect on, and `seen_early` has the students whom they knew to have early answers.
 export mutation save(
   staff: Staff,
   edit db: State,
@@ -63,6 +63,8 @@ export mutation save(
   id: Text,
   seen: Seen<QualifyingList>,
   change: Edit<Setup>,
+  // allow(unchecked-edit): a caller who leaves this out has seen none, and so can drop none.
+  seen_early: Seen<Set<Int>> = Seen.of(Set()),
 ) -> Setup {
   viewer = access.coordinator(staff)
   saved = access.contest(db, viewer, id)
@@ -71,18 +73,28 @@ export mutation save(
   }
 
   current = setup_of(db, viewer, id, saved)
-  wanted = corrections.with_kept_rows(saved.list, current, change.over(current))
+  past = replay.find_past(db, viewer, id, current.finishers)
+  wanted = corrections.with_kept_rows(saved.list, current, past.early_ids, change.over(current))
   if wanted == current { return current }
   seen.check_unchanged(saved.list, "The list has just changed. Look it over, and save again.")
 
-  past = replay.find_past(db, viewer, id, current.finishers)
   contest = corrected(saved, current, past, wanted, schools.names(db))
+  check_warned(corrections.losing_early_answers(current, past.early_ids, wanted), seen_early)
 
   // Once the offers are out, the history needs the names of students who have been removed.
   if saved.stage is :draft { remove_names(edit db.students, id) }
   renames = save_names(edit db.students, id, wanted.finishers)
   history.save(edit db, edit tx, id, contest, :corrected(wanted.limits), renames)
   setup_of(db, viewer, id, contest)
+}
+
+// An early answer is only dropped once the editor has said so.
+fn check_warned(losing: [Finisher], seen_early: Seen<Set<Int>>) {
+  if losing.any(it => not seen_early.value.has(it.id)) {
+    fail calls.invalid(
+      "This drops an early answer that has just been given. Look it over, and save again."
+    )
+  }
 }
 
 // This is apart from `save` so that the rule on the order of offers has a small proof of its own.

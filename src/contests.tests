@@ -59,7 +59,9 @@ pub fn District.correct(self, make_edit: fn(edit Setup)) {
   var wanted = copy shown.setup
   make_edit(edit wanted)
   change = Edit.of(shown.setup, wanted)
-  _ = @coordinator.send(Server.contests.save(@id, Seen.of(shown.list), change))
+  _ = @coordinator.send(
+    Server.contests.save(@id, Seen.of(shown.list), change, Seen.of(shown.past.early_ids))
+  )
 }
 
 // The names of the students who hold an offer or have accepted one, in finishing order.

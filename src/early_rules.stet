@@ -1,5 +1,5 @@
-// How early answers are given, used and ended, for `State.rules` and `State.invariants`. Each rule is about one
-// contest, or one row of `early_answers`.
+// How early answers are given, used and ended, for `State.rules` and `State.invariants`. Each rule
+// is about one contest, or one row of `early_answers`.
 import ../share/places { Entrant, Status }
 import ./contest_rules
 import ./state { Contest, Deadlines, EarlyAnswers, GivenEarly, State }
@@ -48,12 +48,19 @@ pub fn early_status(early_answers: EarlyAnswers, id: Str, entrant: Entrant) -> S
 
 // Whether each student who was waiting, and now has an answer, had been given that answer early,
 // and had their turn at a free place. A correction gives nobody who is waiting an answer.
-pub fn uses_in_turn(id: Str, before: Contest?, after: Contest?, early_answers: EarlyAnswers) -> Bool {
+pub fn uses_in_turn(
+  id: Str,
+  before: Contest?,
+  after: Contest?,
+  early_answers: EarlyAnswers,
+) -> Bool {
   (some(was), some(now)) = (before, after) else return true
   if contest_rules.is_corrected(was.list, now.list) {
     return now.list.entrants.all(entrant => {
       entrant.status is not :accepted | :declined
-        or not was.list.entrants.any(it => it.id == entrant.id and it.school == entrant.school and it.status is :waiting)
+        or not was.list.entrants.any(
+          it => it.id == entrant.id and it.school == entrant.school and it.status is :waiting
+        )
     })
   }
 
@@ -85,7 +92,15 @@ pub fn uses_in_turn(id: Str, before: Contest?, after: Contest?, early_answers: E
 
 // Whether an offer that was out has only been answered by its own school, or else by a coordinator
 // once it was overdue, and not in a correction.
-pub fn applies_only_overdue(id: Str, before: Contest?, after: Contest?, own_school: Text?, old_deadlines: Deadlines, is_coordinator: Bool, time: Moment) -> Bool {
+pub fn applies_only_overdue(
+  id: Str,
+  before: Contest?,
+  after: Contest?,
+  own_school: Text?,
+  old_deadlines: Deadlines,
+  is_coordinator: Bool,
+  time: Moment,
+) -> Bool {
   (some(was), some(now)) = (before, after) else return true
   now.list.entrants.all(entrant => {
     entrant.status is not :accepted | :declined
@@ -98,7 +113,12 @@ pub fn applies_only_overdue(id: Str, before: Contest?, after: Contest?, own_scho
   })
 }
 
-pub fn passes_on_none(id: Str, before: Contest?, after: Contest?, early_answers: EarlyAnswers) -> Bool {
+pub fn passes_on_none(
+  id: Str,
+  before: Contest?,
+  after: Contest?,
+  early_answers: EarlyAnswers,
+) -> Bool {
   now = after else return true
   now.list.entrants.all(entrant => {
     entrant.status is not :lapsed

@@ -34,7 +34,8 @@ pub fn find_past(db: State, viewer: Viewer, id: Str, listed: [Finisher]) -> Past
     }
   }
 
-  story.finish(listed)
+  early = listed.filter(it => access.early_answer(db, viewer, id, it.id) is not none)
+  Past { ..story.finish(listed), early_ids: Set.of(early.map(it => it.id)) }
 }
 
 fn as_finisher(viewer: Viewer, id: Int, stored: Private<StudentName>) -> Finisher {

@@ -54,7 +54,14 @@ pub data Student {
 }
 
 // `undecided` counts its waiting students who have no early answer, and is only for coordinators.
-pub data SchoolTotal { name: Text, entered: Int, accepted: Int, offered: Int, undecided: Int?, has_coach: Bool }
+pub data SchoolTotal {
+  name: Text,
+  entered: Int,
+  accepted: Int,
+  offered: Int,
+  undecided: Int?,
+  has_coach: Bool,
+}
 
 // All that a contest's screen shows.
 pub data Board {
@@ -113,7 +120,13 @@ pub fn standing(db: State, viewer: Viewer, contest_id: Str, entrant: Entrant) ->
   Standing { id: entrant.id, name, status: entrant.status, due, early }
 }
 
-fn school_totals(schools: Schools, coaches: Coaches, viewer: Viewer, list: QualifyingList, standings: [Standing]) -> List<SchoolTotal> {
+fn school_totals(
+  schools: Schools,
+  coaches: Coaches,
+  viewer: Viewer,
+  list: QualifyingList,
+  standings: [Standing],
+) -> List<SchoolTotal> {
   early_ids = Set.of(standings.filter(it => it.early is not none).map(it => it.id))
   var totals = List<SchoolTotal>()
   for school_id in Set.of(list.entrants.map(it => copy it.school)) {

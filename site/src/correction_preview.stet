@@ -10,7 +10,7 @@ import ./wording
 type Outcome = refused(Text) | effects(List<Text>)
 
 fn outcome(saved: Editable, typed: Setup, all_schools: [School]) -> Outcome {
-  wanted = corrections.with_kept_rows(saved.list, saved.setup, typed)
+  wanted = corrections.with_kept_rows(saved.list, saved.setup, saved.past.early_ids, typed)
   school_names = Map.of(all_schools, it => (copy it.id, Text(it.name)))
   list = corrections.apply(
     saved.list, saved.setup, saved.past, wanted, school_names,
@@ -19,7 +19,14 @@ fn outcome(saved: Editable, typed: Setup, all_schools: [School]) -> Outcome {
   }
 
   if saved.stage is :draft { return :effects([]) }
-  :effects(status_changes(saved, wanted, list) + renames(saved, wanted))
+  :effects(
+    early_drops(saved, wanted) + status_changes(saved, wanted, list) + renames(saved, wanted)
+  )
+}
+
+fn early_drops(saved: Editable, wanted: Setup) -> List<Text> {
+  corrections.losing_early_answers(saved.setup, saved.past.early_ids, wanted)
+    .map(it => "{it.name}'s early answer is dropped, and won't come back.")
 }
 
 fn status_changes(saved: Editable, wanted: Setup, list: QualifyingList) -> List<Text> {
@@ -38,12 +45,14 @@ fn status_changes(saved: Editable, wanted: Setup, list: QualifyingList) -> List<
 }
 
 fn renames(saved: Editable, wanted: Setup) -> List<Text> {
-  saved.list.entrants.filter(it => it.status is not :waiting).filter_map(entrant => {
-    was = try saved.setup.finishers.first_where(it => it.id == entrant.id)
-    now = try wanted.finishers.first_where(it => it.id == entrant.id)
-    if was.name == now.name { return none }
-    some("{was.name} is renamed {now.name}, and counts as the same student.")
-  })
+  saved.list.entrants
+    .filter(it => it.status is not :waiting or saved.past.early_ids.has(it.id))
+    .filter_map(entrant => {
+      was = try saved.setup.finishers.first_where(it => it.id == entrant.id)
+      now = try wanted.finishers.first_where(it => it.id == entrant.id)
+      if was.name == now.name { return none }
+      some("{was.name} is renamed {now.name}, and counts as the same student.")
+    })
 }
 
 // `wanted` is none while some field isn't filled in.

@@ -15,6 +15,7 @@ view EditorScreen(id: Text) at "/contests/{id}/edit" in Shell {
   live saved = await Server.contests.editable(id)
   live all_schools = await Server.schools.list()
   live decision = calls.deciding_on(@saved.list)
+  live early_decision = calls.deciding_on(@saved.past.early_ids)
   var draft = Draft.of(@saved.setup)
 
   <title>"Edit {@saved.setup.details.title}"</title>
@@ -24,7 +25,7 @@ view EditorScreen(id: Text) at "/contests/{id}/edit" in Shell {
     edits={edit @draft}
     key={id}
     on.submit={
-      await Server.contests.save(id, @decision.seen, form)
+      await Server.contests.save(id, @decision.seen, form, seen_early: @early_decision.seen)
       router.push("/contests/{id}")
     }
   >
