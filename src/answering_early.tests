@@ -1,7 +1,7 @@
 // Coaches' early answers for students who are waiting: who gives and sees them, and what uses them.
 import calls { Edit, ExportCall, Seen }
 import test_tabs { css }
-import server/scenarios { TestClient, kill, start, wait }
+import server/scenarios { Checkpoint, TestClient, checkpoint, kill, set_peer, start, wait }
 import ../share/setup { Finisher }
 import ./answers { answering, answering_early, passing_on, standing_of }
 import ./coaches { coach_id, coach_of }
@@ -9,6 +9,7 @@ import ./contests { District, drafted }
 import ./main { play }
 import ./stages { opened }
 import ./history
+import ./news_mail { news }
 import ./people
 import ./standings
 
@@ -357,5 +358,103 @@ test "an editor that's behind can't drop an early answer that it hasn't shown" {
       and e.message.starts_with("This drops an early answer that has just been given.")
     _ = district.coordinator.send(saves[1])
     expect where_are(district, "Dev") == "waiting yes"
+  })
+}
+
+// ## Email
+
+// Begins once the mail that's already queued has gone.
+fn from_now() -> Checkpoint {
+  wait(1m)
+  checkpoint()
+}
+
+fn used(counts: Str) -> List<Text> { ["Early answers from Oak Ridge have been used: {counts}."] }
+
+test "a school's coach gets one mail when another's answer uses its early ones, with no name" {
+  play(() => {
+    (district, lakeside, oak_ridge) = sent()
+    since = from_now()
+    oak_ridge.send(answering_early(district, "Dev", :no))
+    is_eli_going = each(true, false)
+    if is_eli_going { oak_ridge.send(answering_early(district, "Eli", :yes)) }
+    lakeside.send(answering(district, "Ben", :decline))
+    counts = if is_eli_going {
+      "1 place accepted and 1 declined"
+    } else {
+      "0 places accepted and 1 declined"
+    }
+
+    expect news("oakridge", since) == used(counts) and news("lakeside", since).is_empty()
+    body = since.outgoing_calls("MAIL oakridge@example.com")[0].body
+    expect body.contains(if is_eli_going { "has 1 offer" } else { "has 2 offers" })
+    expect results.all(((name, _)) => not body.contains(name))
+  })
+}
+
+test "a coach hears of an early answer that's applied, and not of one that they replace" {
+  play(() => {
+    (district, _, oak_ridge) = raised_to_four()
+    _ = coach_of(district.school("Oak Ridge"), "bo")
+    wait(120h)
+    since = checkpoint()
+    if each(true, false) {
+      district.coordinator.send(applying(district, "Dev"))
+      expect news("oakridge", since) == used("1 place accepted and 1 declined")
+    } else {
+      oak_ridge.send(answering(district, "Dev", :decline))
+      expect news("oakridge", since).is_empty()
+      expect news("bo", since) == used("1 place accepted and 0 declined")
+    }
+  })
+}
+
+test "a coach hears when a correction drops an early answer, or renames its student" {
+  play(() => {
+    (district, _, oak_ridge) = sent()
+    for name in ["Dev", "Eli"] { oak_ridge.send(answering_early(district, name, :yes)) }
+    reordering = from_now()
+    district.correct(it => {
+      it.finishers.swap(3, 4)
+      it.finishers[5].name = "Faye"
+    })
+
+    expect news("oakridge", reordering).is_empty()
+
+    renaming = checkpoint()
+    district.correct(it => { it.finishers[4].name = "Devv" })
+    expect news("oakridge", renaming) == [
+      "A coordinator has changed the name of 1 student with an early answer from Oak Ridge. Please check it in the contest's history.",
+    ]
+
+    dropping = checkpoint()
+    if each(true, false) {
+      district.correct(it => { it.finishers[4].school = district.school("Lakeside") })
+    } else {
+      district.correct(it => { _ = it.finishers.remove(4) })
+    }
+
+    expect news("oakridge", dropping) == [
+      "A correction has dropped 1 early answer from Oak Ridge, by removing a student or moving them to another school.",
+    ]
+
+    expect not dropping.outgoing_calls("MAIL oakridge@example.com")[0].body.contains("name")
+    expect news("lakeside", reordering).is_empty()
+  })
+}
+
+test "a mail that's held up tells a coach who has changed schools nothing of early answers" {
+  play(() => {
+    (district, _, oak_ridge) = sent()
+    admin = district.coordinator
+    oak_ridge.send(answering_early(district, "Dev", :yes))
+    since = from_now()
+    set_peer("smtp", :down)
+    district.correct(it => { _ = it.finishers.remove(3) })
+    was = Seen<Text?>.of(district.school("Oak Ridge"))
+    admin.send(Server.coaches.move(coach_id(admin, "oakridge"), was, district.school("Lakeside")))
+    set_peer("smtp", :ok)
+    wait(5m)
+    expect news("oakridge", since) == ["Lakeside has 2 offers of a place at regionals to answer."]
   })
 }

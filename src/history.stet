@@ -6,7 +6,7 @@ import ../share/places { Entrant }
 import ../share/setup { StudentName }
 import ./access { Viewer }
 import ./account
-import ./news_mail
+import ./news_mail { EarlyNews }
 import ./state {
   Action, Contest, Deadlines, EarlyAnswers, Event, GivenEarly, History, Rename, State,
 }
@@ -27,14 +27,16 @@ pub fn save(
     set_deadlines(edit db.deadlines, id, shown, contest.list.entrants, due)
     ended = end_early_answers(edit db.early_answers, id, shown, contest)
     moved = moves.between(shown, contest.list.entrants)
+    event = Event { at: tx.now, by: tx.user_id, action, moves: moved, renames }
     news_mail.tell_schools(
       db,
       edit tx,
       id,
       schools_to_tell(contest, action, moved),
       schools_of_renamed(contest, renames),
+      early_news(db.early_answers, id, event, ended),
+      is_announcement: action is :sent,
     )
-    event = Event { at: tx.now, by: tx.user_id, action, moves: moved, renames }
     record(edit db.history, id, event, contest.list.entrants, ended)
   }
 
@@ -151,6 +153,32 @@ fn schools_of_renamed(contest: Contest, renames: [Rename]) -> List<Text> {
   contest.list.entrants
     .filter(entrant => entrant.status is :accepted and renames.any(it => it.id == entrant.id))
     .map(it => copy it.school)
+}
+
+// By each school's id. `standing` has the early answers that are left after the event.
+fn early_news(standing: EarlyAnswers, id: Str, event: Event, ended: Map<Int, GivenEarly>) -> Map<Text, EarlyNews> {
+  var by_school = Map<Text, EarlyNews>()
+  for move in event.moves {
+    given = ended.get(move.id) else continue
+
+    // A coach's own answer to an offer replaces the early one, and doesn't use it.
+    if move.school != given.school or (event.action is :answered and move.was is :offered) { continue }
+    edit news = by_school.get_or_insert(given.school, EarlyNews { school: given.school })
+    if move.now is none {
+      news.dropped += 1
+    } else if given.answer is :yes {
+      news.accepted += 1
+    } else {
+      news.declined += 1
+    }
+  }
+
+  for rename in event.renames {
+    given = standing.get((id, rename.id)) else continue
+    by_school.get_or_insert(given.school, EarlyNews { school: given.school }).renamed += 1
+  }
+
+  by_school
 }
 
 // A draft's offers haven't been made yet.

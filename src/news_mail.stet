@@ -1,5 +1,5 @@
-// Tells coaches by email that their school's offers have changed, or that a student who has
-// accepted has been renamed. No mail names a student.
+// Tells coaches by email that their school's offers have changed, that a student who has accepted
+// has been renamed, or what has become of their early answers. No mail names a student.
 import error
 import json { Json }
 import smtp
@@ -11,8 +11,26 @@ import ./mail_settings
 import ./state { database, State }
 
 // `renamed_at` is the coach's school, if one of its accepted students was renamed.
-data Notice { coach_id: Text, contest_id: Text, renamed_at: Text? = none }
+data Notice {
+  coach_id: Text,
+  contest_id: Text,
+  renamed_at: Text? = none,
+  is_announcement: Bool = false,
+  early: EarlyNews? = none,
+}
+
 Notice is Json { is_saved = true }
+
+// How many of a school's early answers one change used or dropped, or renamed the student of.
+pub data EarlyNews {
+  school: Text,
+  accepted: Int = 0,
+  declined: Int = 0,
+  dropped: Int = 0,
+  renamed: Int = 0,
+}
+
+pub EarlyNews is Json
 
 data News {}
 
@@ -21,19 +39,28 @@ News is jobs.Queue {
   Value = Notice
 }
 
-// Whoever made the change already knows. A school that's in both lists gets one mail.
+// Whoever made the change already knows. A school that's in several lists gets one mail.
 pub fn tell_schools(
   db: State,
   edit tx: Tx,
   contest_id: Str,
   with_news: [Text],
   with_renames: [Text],
+  early_news: Map<Text, EarlyNews>,
+  is_announcement: Bool,
 ) {
-  for school_id in Set.of(with_news + with_renames) {
+  for school_id in Set.of(with_news + with_renames + early_news.keys()) {
+    early = copy early_news.get(school_id)
     renamed_at = if with_renames.has(school_id) { some(copy school_id) } else { none }
     for coach_id in db.coaches.all_with_key(it => it.school, school_id).keys() {
       if coach_id != tx.user_id {
-        News {}.add(edit tx, coach_id, Notice { coach_id, contest_id, renamed_at })
+        News {}.add(edit tx, coach_id, Notice {
+          coach_id,
+          contest_id,
+          renamed_at,
+          is_announcement,
+          early,
+        })
       }
     }
   }
@@ -86,5 +113,32 @@ fn news_for(db: State, notice: Notice) -> (Text, Text)? {
     ""
   }
 
-  ("News from {contest.details.title.lines().join(" ")}", renaming + news)
+  var text = renaming
+  if notice.early is some(early) and early.school == school_id {
+    text += early_text(early, school.name)
+  }
+
+  text += news
+  if notice.is_announcement {
+    text += "\n\nIf you already know whether a student who is waiting could go, give them an early answer. It's used as soon as a place is passed down to them."
+  }
+
+  ("News from {contest.details.title.lines().join(" ")}", text)
+}
+
+fn early_text(early: EarlyNews, school: Str) -> Text {
+  var text = ""
+  if early.accepted + early.declined > 0 {
+    text += "Early answers from {school} have been used: {early.accepted.with_noun("place", "places")} accepted and {early.declined} declined.\n\n"
+  }
+
+  if early.dropped > 0 {
+    text += "A correction has dropped {early.dropped.with_noun("early answer", "early answers")} from {school}, by removing a student or moving them to another school.\n\n"
+  }
+
+  if early.renamed > 0 {
+    text += "A coordinator has changed the name of {early.renamed.with_noun("student", "students")} with an early answer from {school}. Please check it in the contest's history.\n\n"
+  }
+
+  text
 }

@@ -11,7 +11,7 @@ import ./standings
 with scenarios
 
 // The first line of each mail that this coach has been sent.
-fn news(name: Str, since: Checkpoint) -> List<Text> {
+pub fn news(name: Str, since: Checkpoint) -> List<Text> {
   wait(20s)
   since.outgoing_calls("MAIL {name}@example.com").map(sent => Text(sent.body.lines()[0]))
 }
@@ -24,12 +24,14 @@ test "every coach hears when the offers go out, and after that only of their own
     district = opened(draft)
     expect news("lakeside", since) == ["Lakeside has 1 offer of a place at regionals to answer."]
     expect news("westbrook", since) == ["Westbrook has no offer to answer at the moment."]
-    expect not since.outgoing_calls("MAIL lakeside@example.com")[0].body.contains("Ada")
+    announcement = since.outgoing_calls("MAIL lakeside@example.com")[0].body
+    expect not announcement.contains("Ada") and announcement.contains("give them an early answer")
 
     later = checkpoint()
     lakeside.send(answering(district, "Ada", :decline))
     expect news("westbrook", later) == ["Westbrook has 1 offer of a place at regionals to answer."]
     expect news("lakeside", later).is_empty() and news("oakridge", later).is_empty()
+    expect not later.outgoing_calls("MAIL westbrook@example.com")[0].body.contains("early")
 
     last = checkpoint()
     district.correct(it => { it.limits.places = 1 })
