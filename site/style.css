@@ -69,7 +69,10 @@ td b { font-weight: 600 }
 .team .late { color: var(--destructive) }
 .finish { align-self: start; width: 3rem; font: 600 1.125rem/1.3 var(--font-heading); color: var(--muted-foreground) }
 .answers { margin-inline-start: auto }
-.answers:empty { display: none }
+.early { display: grid; gap: 0.25rem; justify-items: end }
+.early .row { --gap: 0.5rem; justify-content: end }
+.early [aria-pressed=true] { border-color: var(--primary); color: var(--primary) }
+.early-note { display: block; color: var(--muted-foreground) }
 
 /* The history */
 .history { margin: 0 0 1rem; padding: 0 0 0 0.25rem; list-style: none }

@@ -11,7 +11,7 @@ import ./stages { opened }
 import ./history
 import ./news_mail { news }
 import ./people
-import ./standings
+import ./standings { table_rows }
 
 with scenarios
 
@@ -126,8 +126,8 @@ test "a refusal uses two early answers, which its school couldn't see till then"
     expect where_are(district, "Dev Eli Fay") == "declined, accepted, waiting"
     tab = oak_ridge.open_tab("/contests/{district.id}?show=history")
     expect tab.texts(css(".history b")) == [
-      "oakridge had answered early",
-      "oakridge had answered early",
+      "oakridge gave an early answer, which was used",
+      "oakridge gave an early answer, which was used",
       "lakeside answered",
       "Admin sent the offers",
     ]
@@ -456,5 +456,63 @@ test "a mail that's held up tells a coach who has changed schools nothing of ear
     set_peer("smtp", :ok)
     wait(5m)
     expect news("oakridge", since) == ["Lakeside has 2 offers of a place at regionals to answer."]
+  })
+}
+
+// ## The screens
+
+test "a coach's buttons give, change and clear an early answer, which a coordinator sees"
+    with test_tabs {
+  play(() => {
+    (district, lakeside, oak_ridge) = sent()
+    page: Text = "/contests/{district.id}"
+    tab = oak_ridge.open_tab(page)
+    expect tab.texts(css(".early small"))
+      == List.filled(2, Text("A yes takes the place without asking you again."))
+    tab.click("Yes, if offered: Dev")
+    tab.click("No, can't go: Dev")
+    tab.click("Yes, if offered: Eli")
+    expect tab.texts(css(".early [aria-pressed=true]")) == ["No, can't go", "Yes, if offered"]
+    tab.click("Clear the early answer for Dev")
+    expect where_are(district, "Dev Eli") == "waiting, waiting yes"
+
+    lakeside.send(answering_early(district, "Fay", :no))
+    office = district.coordinator.open_tab(page)
+    expect office.texts(css(".early-note"))
+      == ["Early answer: Yes, if offered", "Early answer: No, can't go"]
+    office.click(css("[role=tab]", text: "Schools"))
+    expect office.texts(css("thead th")).last() == "Waiting with no early answer"
+    expect table_rows(office) == ["Lakeside | 3 | 0 | 2 | 0 | 0", "Oak Ridge | 3 | 0 | 1 | 1 | 1"]
+
+    rival = lakeside.open_tab(page)
+    expect rival.texts(css(".early-note")) == ["Early answer: No, can't go"]
+    rival.click(css("[role=tab]", text: "Schools"))
+    expect table_rows(rival) == ["Lakeside | 3 | 0 | 2 | 0", "Oak Ridge | 3 | 0 | 1 | 1"]
+    rival.click(css("[role=tab]", text: "How it works"))
+    expect rival.has_text(css(".rules"), "A coach can answer early for a student who is waiting.")
+  })
+}
+
+test "both screens show an unused early answer, and a coordinator applies it" with test_tabs {
+  play(() => {
+    (district, _, oak_ridge) = raised_to_four()
+    wait(120h)
+    page: Text = "/contests/{district.id}?show=history"
+    (office, tab) = (district.coordinator.open_tab(page), oak_ridge.open_tab(page))
+    expect tab.texts(css(".unused")) == [
+      "Your early answer, “No, can't go”, hasn't been used, since a correction made this offer.",
+    ]
+
+    expect tab.texts(css(".due"))[1].ends_with("until a coordinator applies your early answer.")
+    expect tab.is_visible("Accept for Dev") and not tab.is_visible("Yes, if offered: Dev")
+    expect office.texts(css(".unused")) == ["Their early answer is “No, can't go”."]
+    expect not office.is_visible("Pass on the place held for Dev")
+    office.click("Apply the early answer for Dev")
+    office.click("Apply it")
+    expect where_are(district, "Dev Eli") == "declined, accepted"
+    expect office.texts(css(".history b"))[1] == "Admin applied an early answer to an overdue offer"
+    expect office.texts(css(".history li li"))[3] == "Dev (4th, Oak Ridge) declined."
+    expect office.texts(css(".history li li"))[4]
+      .starts_with("oakridge gave the early answer on Mar 1")
   })
 }

@@ -156,13 +156,21 @@ fn schools_of_renamed(contest: Contest, renames: [Rename]) -> List<Text> {
 }
 
 // By each school's id. `standing` has the early answers that are left after the event.
-fn early_news(standing: EarlyAnswers, id: Str, event: Event, ended: Map<Int, GivenEarly>) -> Map<Text, EarlyNews> {
+fn early_news(
+  standing: EarlyAnswers,
+  id: Str,
+  event: Event,
+  ended: Map<Int, GivenEarly>,
+) -> Map<Text, EarlyNews> {
   var by_school = Map<Text, EarlyNews>()
   for move in event.moves {
     given = ended.get(move.id) else continue
 
     // A coach's own answer to an offer replaces the early one, and doesn't use it.
-    if move.school != given.school or (event.action is :answered and move.was is :offered) { continue }
+    if move.school != given.school or (event.action is :answered and move.was is :offered) {
+      continue
+    }
+
     edit news = by_school.get_or_insert(given.school, EarlyNews { school: given.school })
     if move.now is none {
       news.dropped += 1

@@ -97,8 +97,11 @@ test "a coordinator's figures follow the answers" with test_tabs {
       == "Accepted Accepted Waiting Declined Declined Offered Offered Offered"
 
     tab.click(css("[role=tab]", text: "Schools"))
-    expect table_rows(tab)
-      == ["Lakeside | 3 | 2 | 0 | 0", "Oak Ridge | 3 | 0 | 1 | 1", "Westbrook | 2 | 0 | 2 | 0"]
+    expect table_rows(tab) == [
+      "Lakeside | 3 | 2 | 0 | 0 | 1",
+      "Oak Ridge | 3 | 0 | 1 | 1 | 0",
+      "Westbrook | 2 | 0 | 2 | 0 | 0",
+    ]
   })
 }
 

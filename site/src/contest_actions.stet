@@ -29,7 +29,7 @@ pub view ContestActions(board: Board) {
   }
 
   fn finalize() {
-    detail = "Coaches won't be able to change their answers, unless you reopen it."
+    detail = "Coaches won't be able to change their answers, unless you reopen it. Any early answers are cleared."
     if await dialog.confirm("Make this list final?", detail: detail, accept: "Make it final") {
       await Server.stages.finalize(board.id, @decision.seen)
     }

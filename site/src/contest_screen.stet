@@ -85,9 +85,15 @@ view Rules(days_to_answer: Int) {
     <li>"The other places go by rank, passing over any school that has reached its limit."</li>
     <li>"Coaches accept or decline for their own students. An offer counts toward the limits."</li>
     <li>"A declined place goes at once to the first eligible student in that same order."</li>
+    <li>
+      "A coach can answer early for a student who is waiting. That holds no place, and other schools can't see it. It's used at once when a place is passed down to the student, and a yes takes the place without asking again."
+    </li>
     <li>"Nobody's answer takes an offer or an accepted place from anyone else."</li>
     <li>
       "A coordinator may pass on an offer that isn't answered within {days_to_answer.with_noun("day", "days")}."
+    </li>
+    <li>
+      "An offer that comes from a correction doesn't use an early answer. If it isn't answered in time, a coordinator may apply the early answer, and can't pass the offer on."
     </li>
   </ol>
 }

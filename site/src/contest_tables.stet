@@ -45,7 +45,12 @@ pub view FinishingOrder(board: Board) {
       match field {
         "name" if student.standing.name is none => <span class="muted">"Hidden"</span>
         "name" => <b class.mine={student.is_mine}>{line.name}</b>
-        "status" => <StatusBadge status={student.standing.status} stage={board.stage}/>
+        "status" => {
+          <StatusBadge status={student.standing.status} stage={board.stage}/>
+          if student.standing.early is some(answer) {
+            <small class="early-note">"Early answer: {wording.early_answer(answer)}"</small>
+          }
+        }
         "why" => <span class="muted">{line.why}</span>
         else => "{@table.cell_text(line, field)}"
       }
@@ -53,7 +58,7 @@ pub view FinishingOrder(board: Board) {
   </DataTable>
 }
 
-data Total { name: Text, entered: Int, accepted: Int, offered: Int, room: Int }
+data Total { name: Text, entered: Int, accepted: Int, offered: Int, room: Int, undecided: Int? }
 Total is fields.Fields
 
 pub view SchoolTotals(board: Board) {
@@ -63,15 +68,22 @@ pub view SchoolTotals(board: Board) {
     accepted: it.accepted,
     offered: it.offered,
     room: board.list.limits.per_school - it.accepted - it.offered,
+    undecided: it.undecided,
   })
+
+  live early_columns: List<data_table.Column> = if board.is_coordinator and board.stage is :open {
+    [data_table.column("undecided", "Waiting with no early answer", width: 240)]
+  } else {
+    []
+  }
 
   live columns = [
     data_table.column("name", "School"),
     data_table.column("entered", "Students"),
     data_table.column("accepted", "Accepted"),
     data_table.column("offered", "Offers"),
-    data_table.column("room", "Room under its limit"),
-  ]
+    data_table.column("room", "Room under its limit", width: 180),
+  ] + @early_columns
   live table =
     data_table.table(@totals, it => copy it.name, @columns, default_sort: "name", is_paged: false)
 

@@ -44,7 +44,7 @@ fn what_they_did(action: Action) -> Text {
   match action {
     :sent => "sent the offers"
     :answered => "answered"
-    :used_early => "had answered early"
+    :used_early => "gave an early answer, which was used"
     :applied_early => "applied an early answer to an overdue offer"
     :passed_on => "passed on an overdue offer"
     :finalized => "made the list final"

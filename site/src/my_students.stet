@@ -4,6 +4,7 @@ import icons { Icon }
 import locale
 import widgets/dialog
 import widgets/toasts
+import ../../share/early_answers { EarlyAnswer }
 import ../../src/answers
 import ../../src/standings { Board, Student }
 import ./clock
@@ -35,16 +36,25 @@ view StudentRow(student: Student, board: Board) {
         <StatusBadge status={@standing.status} stage={board.stage}/>
       </div>
       <p class="why">{wording.why(student, board.list.limits, board.stage)}</p>
-      if @standing.due is some(due) { <Deadline due={due}/> }
+      if @standing.status is :offered and @standing.early is some(answer) {
+        <p class="unused">
+          "Your early answer, “{wording.early_answer(answer)}”, hasn't been used, since a correction made this offer."
+        </p>
+      }
+      if @standing.due is some(due) {
+        <Deadline due={due} has_early_answer={@standing.early is not none}/>
+      }
     </div>
     if board.stage is :open { <AnswerButtons student={student} contest_id={board.id}/> }
   </li>
 }
 
-view Deadline(due: Moment) {
+view Deadline(due: Moment, has_early_answer: Bool) {
+  live next = if has_early_answer { "applies your early answer" } else { "passes the offer on" }
+
   if clock.has_passed(due) {
     <p class="due late">
-      "An answer was due {locale.date_time(due)}. You can still give it, until a coordinator passes the offer on."
+      "An answer was due {locale.date_time(due)}. You can still give it, until a coordinator {@next}."
     </p>
   } else {
     <p class="due">"Please answer by {locale.date_time(due)}."</p>
@@ -66,6 +76,10 @@ view AnswerButtons(student: Student, contest_id: Text) {
     if await dialog.confirm(question, detail: detail, accept: "Give it up", is_destructive: true) {
       await Server.answers.give(contest_id, @decision.seen, :decline)
     }
+  }
+
+  fn answer_early(answer: EarlyAnswer?) {
+    await Server.answers.give_early(contest_id, @decision.seen, answer)
   }
 
   <div class="row answers">
@@ -90,7 +104,39 @@ view AnswerButtons(student: Student, contest_id: Text) {
           "Put back in line"
         </button>
       }
-      :waiting => {}
+      :waiting => <EarlyButtons
+        name={@name}
+        given={student.standing.early}
+        on.choose={await answer_early(value)}
+      />
     }
+  </div>
+}
+
+view EarlyButtons(name: Str, given: EarlyAnswer?, on.choose: EarlyAnswer?) {
+  <div class="early" role="group" aria-label="Early answer for {name}">
+    <div class="row">
+      if given is not none {
+        <button
+          class="ghost"
+          aria-label="Clear the early answer for {name}"
+          on.click={await on.choose(none)}
+        >
+          "Clear"
+        </button>
+      }
+      for answer in EarlyAnswer.all {
+        label = wording.early_answer(answer)
+        <button
+          aria-label="{label}: {name}"
+          aria-pressed={given == answer}
+          on.click={await on.choose(answer)}
+        >
+          if given == answer { <Icon name={icons.check}/> }
+          {label}
+        </button>
+      }
+    </div>
+    <small class="muted">"A yes takes the place without asking you again."</small>
   </div>
 }

@@ -1,7 +1,9 @@
-// The offers that weren't answered in time, which a coordinator may pass on.
+// The offers that weren't answered in time, which a coordinator may pass on, or apply an early
+// answer to.
 import calls
 import locale
 import widgets/dialog
+import ../../share/early_answers { EarlyAnswer }
 import ../../src/answers
 import ../../src/standings { Board, Student }
 import ./clock
@@ -34,6 +36,18 @@ view OverdueRow(student: Student, contest_id: Text) {
     }
   }
 
+  fn apply_early(answer: EarlyAnswer) {
+    detail = match answer {
+      :yes => "It accepts the place, which only the school's coach can then give up."
+      :no => "It declines the place, which goes to the next eligible student."
+    }
+
+    question: Text = "Apply “{wording.early_answer(answer)}” for {@name}?"
+    if await dialog.confirm(question, detail: detail, accept: "Apply it") {
+      await Server.answers.apply_early(contest_id, @decision.seen)
+    }
+  }
+
   <li tabindex="-1">
     <span class="finish">{wording.ordinal(student.rank)}</span>
     <div>
@@ -41,9 +55,18 @@ view OverdueRow(student: Student, contest_id: Text) {
       if student.standing.due is some(due) {
         <p class="late">"An answer was due {locale.date_time(due)}."</p>
       }
+      if student.standing.early is some(answer) {
+        <p class="unused">"Their early answer is “{wording.early_answer(answer)}”."</p>
+      }
     </div>
-    <button aria-label="Pass on the place held for {@name}" on.click={await pass_on()}>
-      "Pass on"
-    </button>
+    if student.standing.early is some(answer) {
+      <button aria-label="Apply the early answer for {@name}" on.click={await apply_early(answer)}>
+        "Apply early answer"
+      </button>
+    } else {
+      <button aria-label="Pass on the place held for {@name}" on.click={await pass_on()}>
+        "Pass on"
+      </button>
+    }
   </li>
 }

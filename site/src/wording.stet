@@ -1,4 +1,5 @@
 // Puts a student's standing into words.
+import ../../share/early_answers { EarlyAnswer }
 import ../../share/moves { Move }
 import ../../share/places { Limits, Status }
 import ../../share/reasons { Cause, Reason }
@@ -13,6 +14,11 @@ pub table status(current: Status, stage: Stage) -> Str {
   :lapsed   | _      => "Not answered"
   :waiting  | :final => "No place"
   :waiting  | _      => "Waiting"
+}
+
+pub table early_answer(answer: EarlyAnswer) -> Str {
+  :yes => "Yes, if offered"
+  :no  => "No, can't go"
 }
 
 // Follows the student's name in a sentence.
