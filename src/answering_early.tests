@@ -1,5 +1,6 @@
 // Coaches' early answers for students who are waiting: who gives and sees them, and what uses them.
 import calls { Edit, ExportCall, Seen }
+import tasks
 import test_tabs { css }
 import server/scenarios { Checkpoint, TestClient, checkpoint, kill, set_peer, start, wait }
 import ../share/setup { Finisher }
@@ -358,6 +359,37 @@ test "an editor that's behind can't drop an early answer that it hasn't shown" {
       and e.message.starts_with("This drops an early answer that has just been given.")
     _ = district.coordinator.send(saves[1])
     expect where_are(district, "Dev") == "waiting yes"
+  })
+}
+
+// ## Between people
+
+test "an early answer is changed as a place reaches it, and the one that's saved is used" {
+  play(() => {
+    simulate(only: [], () => {
+      (district, lakeside, oak_ridge) = sent()
+      oak_ridge.send(answering_early(district, "Dev", :no))
+      coaches = [oak_ridge, lakeside]
+      given = [answering_early(district, "Dev", :yes), answering(district, "Ben", :decline)]
+      is_saved = tasks.map_index(2, i => coaches[i].post_call(given[i]).status() == 200)
+      expect is_saved[1]
+      expect where_are(district, "Dev Eli")
+        == (if is_saved[0] { "accepted, waiting" } else { "declined, offered" })
+    })
+  })
+}
+
+test "early answers are used once, even if the server crashes or its disk fails" {
+  play(() => {
+    (district, lakeside, oak_ridge) = sent()
+    oak_ridge.send(answering_early(district, "Dev", :no))
+    oak_ridge.send(answering_early(district, "Eli", :yes))
+    coach = lakeside.with_header("idempotency-key", "first-answer")
+    declining = answering(district, "Ben", :decline)
+    _ = simulate(() => coach.post_call(declining))
+    coach.send(declining)
+    expect where_are(district, "Dev Eli Fay") == "declined, accepted, waiting"
+    expect district.coordinator.send(Server.history.page(district.id, "")).entries.size == 4
   })
 }
 

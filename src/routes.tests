@@ -2,6 +2,7 @@
 // it. The proofs would pass a server that refused too much, and this doesn't.
 import calls { Seen }
 import server/scenarios { TestClient, kill, start, wait }
+import ../share/early_answers { EarlyAnswer }
 import ../share/places { Few, Limits, Status }
 import ../share/setup { Finisher }
 import ./answers { Answer }
@@ -19,7 +20,9 @@ type Name = ada | ben | cam | dev | eli
 // A u8 picks a student.
 type Action =
   | answer(u8, Answer)
+  | answer_early(u8, EarlyAnswer?)
   | pass_on(u8)
+  | apply_early(u8)
   | wait_13_hours
   | crash
   | set_limits(Few, Few)
@@ -44,6 +47,7 @@ data Row {
   offered_at: Int = 0,
   answered_as: List<Name> = [],
   student: Int? = none,
+  early: EarlyAnswer? = none,
 }
 
 fn Row.has_answer(self) -> Bool { @has_rejoined or @status is not :waiting | :offered }
@@ -88,6 +92,27 @@ fn Model.fill(edit self, skipped_ids: [Int] = []) {
   }
 }
 
+// Answers an offer, as its coach would, and makes the offers that follow.
+fn Model.take_early(edit self, at: Int) {
+  @rows[at].status = if @rows[at].early == :yes { :accepted } else { :declined }
+  @rows[at].early = none
+  @fill_after_step()
+}
+
+fn Model.fill_after_step(edit self) {
+  before = copy @rows
+  @fill()
+  for at, was in before {
+    if was.status is :waiting and @rows[at].status is :offered and was.early is not none {
+      @take_early(at)
+    }
+  }
+}
+
+fn Model.is_overdue(self, at: Int) -> Bool {
+  @rows[at].status is :offered and @hour >= @rows[at].offered_at + 24
+}
+
 fn Model.is_best(self, row: Row) -> Bool {
   @rows.first_where(it => it.team == row.team)?.id == row.id
 }
@@ -116,7 +141,9 @@ fn Model.held_back(self, wanted: Model) -> List<Row> {
   found
 }
 
-fn Model.has_answer(self, id: Int) -> Bool { @rows.any(it => it.id == id and it.has_answer()) }
+fn Model.has_answer(self, id: Int) -> Bool {
+  @rows.any(it => it.id == id and (it.has_answer() or it.early is not none))
+}
 
 fn Model.may_have_name(self, row: Row) -> Bool {
   if @rows.has(row) or @comes_back(row) is not none { return true }
@@ -130,7 +157,9 @@ fn Model.may_have_name(self, row: Row) -> Bool {
 // The row with no answer that this save removes and types in again, if there is one.
 fn Model.retyped(self, row: Row, wanted: Model) -> Row? {
   if @rows.any(it => it.id == row.id) { return none }
-  copy @rows.first_where(it => it.is_namesake(row) and not it.has_answer() and not wanted.lists(it))
+  copy @rows.first_where(
+    it => it.is_namesake(row) and not @has_answer(it.id) and not wanted.lists(it)
+  )
 }
 
 fn Model.replaces_answer(self, wanted: Model) -> Bool {
@@ -162,7 +191,7 @@ fn Model.corrected(self, take wanted: Model) -> Model {
   var held_back = @held_back(wanted).filter(row => wanted.lists(row))
   for edit row in wanted.rows {
     if @comes_back(row) is some(left) {
-      row = Row { ..left, id: row.id }
+      row = Row { ..left, id: row.id, early: none }
       for edit was in wanted.past {
         if was.student == row.student { was.id = row.id }
       }
@@ -234,20 +263,39 @@ fn Game.answer(edit self, pick: u8, answer: Answer) {
   )
   expect reply.status() == if next is none { 400 } else { 200 }
   @model.rows[at].status = next else return
+  @model.rows[at].early = none
   if answer is :rejoin {
     (@model.rows[at].has_rejoined, @model.rows[at].is_back_in_line) = (true, true)
   }
 
-  @model.fill()
+  @model.fill_after_step()
+}
+
+fn Game.answer_early(edit self, pick: u8, answer: EarlyAnswer?) {
+  at = @choose(pick, row => row.status is :waiting)
+  is_waiting = @model.rows[at].status is :waiting
+  reply = @coaches[Int(@model.rows[at].team)].post_call(
+    Server.answers.give_early(@district.id, @seen(at), answer)
+  )
+  expect reply.status() == if is_waiting { 200 } else { 400 }
+  if is_waiting { @model.rows[at].early = answer }
+}
+
+fn Game.apply_early(edit self, pick: u8) {
+  at = @choose(pick, row => row.status is :offered and row.early is not none)
+  is_allowed = @model.is_overdue(at) and @model.rows[at].early is not none
+  reply = @district.coordinator.post_call(Server.answers.apply_early(@district.id, @seen(at)))
+  expect reply.status() == if is_allowed { 200 } else { 400 }
+  if is_allowed { @model.take_early(at) }
 }
 
 fn Game.pass_on(edit self, pick: u8) {
   at = @choose(pick, row => row.status is :offered)
-  is_overdue = @model.rows[at].status is :offered and @model.hour >= @model.rows[at].offered_at + 24
+  is_allowed = @model.is_overdue(at) and @model.rows[at].early is none
   reply = @district.coordinator.post_call(Server.answers.pass_on(@district.id, @seen(at)))
-  expect reply.status() == if is_overdue { 200 } else { 400 }
-  if is_overdue { @model.rows[at].status = :lapsed }
-  @model.fill()
+  expect reply.status() == if is_allowed { 200 } else { 400 }
+  if is_allowed { @model.rows[at].status = :lapsed }
+  @model.fill_after_step()
 }
 
 fn Game.correct(edit self, make_edit: fn(edit Model)) {
@@ -280,7 +328,9 @@ fn Game.act(edit self, action: Action) {
 
   match action {
     :answer(pick, answer) => @answer(pick, answer)
+    :answer_early(pick, answer) => @answer_early(pick, answer)
     :pass_on(pick) => @pass_on(pick)
+    :apply_early(pick) => @apply_early(pick)
     :wait_13_hours => {
       wait(13h)
       @model.hour += 13
@@ -348,6 +398,7 @@ fn play_both(actions: [Action]) {
       expect board.students.map(
         it => "{it.standing.name else "?"} {it.school} {it.standing.status.name}"
       ) == game.model.rows.map(it => "{it.name.name} {it.team.name} {it.status.name}")
+      expect board.students.map(it => it.standing.early) == game.model.rows.map(it => it.early)
       expect board.students.all(
         it => (it.standing.due is not none) == (it.standing.status is :offered)
       )
@@ -381,4 +432,19 @@ test "the server agrees with a plain model after a student who rejoined has had 
 ) {
   set_time_limit(5m)
   play_both([:answer(2, :decline), :answer(0, :rejoin), :answer(2, :decline)] + actions)
+}
+
+test "the server agrees with a plain model once everyone who is waiting has an early answer" (
+  first: EarlyAnswer,
+  second: EarlyAnswer,
+  is_corrected: Bool,
+  actions: Actions,
+) {
+  set_time_limit(5m)
+  var opening: List<Action> = [:answer_early(0, first), :answer_early(1, second)]
+  if is_corrected {
+    opening.extend([:set_limits(4, 2), :wait_13_hours, :wait_13_hours])
+  }
+
+  play_both(opening + actions)
 }

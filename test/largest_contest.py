@@ -39,7 +39,8 @@ def wait_for_server():
 def save(contest, **changes):
     shown = call("contests/editable", id=contest)
     change = {"was": shown["setup"], "now": {**shown["setup"], **changes}}
-    call("contests/save", id=contest, seen=shown["list"], change=change)
+    early = shown["past"]["early_ids"]
+    call("contests/save", id=contest, seen=shown["list"], change=change, seen_early=early)
 
 
 def holders(contest):
@@ -47,9 +48,7 @@ def holders(contest):
     return [it["rank"] for it in students if it["standing"]["status"] in ("offered", "accepted")]
 
 
-def run_contest():
-    call("account/sign_in", email=EMAIL, password=PASSWORD)
-    schools = [call("schools/add", name=f"School {number}") for number in range(SCHOOLS)]
+def run_contest(schools):
     limits = {"places": PLACES, "per_school": PER_SCHOOL}
     contest = call("contests/add", details={"title": "Everyone"}, limits=limits)
 
@@ -99,11 +98,40 @@ def run_contest():
     assert holders(contest) == sorted(expected[:1] + expected[2:] + [16])
 
 
+def run_early_answers(school):
+    """One refusal meets an early answer from everyone else. The admin coaches this school."""
+    limits = {"places": 1, "per_school": STUDENTS}
+    contest = call("contests/add", details={"title": "Early"}, limits=limits)
+    finishers = [{"id": at, "name": f"{at:04}" + "𠮷" * 76, "school": school} for at in range(STUDENTS)]
+    save(contest, finishers=finishers)
+    call("stages/send_offers", id=contest, seen=call("standings/board", id=contest)["list"])
+    winner, *waiting = [it["standing"] for it in call("standings/board", id=contest)["students"]]
+    for standing in waiting:
+        answer = "yes" if standing is waiting[-1] else "no"
+        call("answers/give_early", contest_id=contest, seen=standing, answer=answer)
+
+    # A correction makes every offer, and another takes them back and renames everyone.
+    save(contest, limits={**limits, "places": STUDENTS})
+    assert len(holders(contest)) == STUDENTS
+    renamed = [{**it, "name": "𠮷" * 76 + f"{it['id']:04}"} for it in finishers]
+    save(contest, limits=limits, finishers=renamed)
+
+    winner["name"] = renamed[0]["name"]
+    call("answers/give", contest_id=contest, seen=winner, answer="decline")
+    statuses = [it["status"] for it in call("contests/editable", id=contest)["list"]["entrants"]]
+    assert statuses == ["declined"] * (STUDENTS - 1) + ["accepted"]
+    newest = call("history/page", id=contest, before="")["entries"][0]
+    assert newest["number"] == STUDENTS + 2 and newest["moves"][0]["move"]["rank"] == STUDENTS
+
+
 settings = {"ADMIN_EMAIL": EMAIL, "ADMIN_PASSWORD": PASSWORD, "DATA": "data"}
 server = subprocess.Popen([os.environ["PROGRAM"]], env={**os.environ, **settings})
 try:
     wait_for_server()
-    run_contest()
+    call("account/sign_in", email=EMAIL, password=PASSWORD)
+    school_ids = [call("schools/add", name=f"School {number}") for number in range(SCHOOLS)]
+    run_contest(school_ids)
+    run_early_answers(school_ids[0])
 finally:
     server.terminate()
     server.wait()
