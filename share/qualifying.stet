@@ -66,6 +66,11 @@ pub fn QualifyingList.after_step(
       and places.skips_nobody(stepped, list.entrants, @limits)
   }
 
+  // The harm: an early answer is used though no place has come free.
+  claim if result is some(list) and step is :accept | :rejoin {
+    every i, other in @entrants { i == at or list.entrants.get(i) == other }
+  }
+
   // The harm: a new offer jumps the line.
   claim if result is some(list) {
     every i, now in list.entrants {
@@ -83,7 +88,13 @@ pub fn QualifyingList.after_step(
   var entrants = copy @entrants
   entrants[at].status = try status_after(entrants[at].status, step)
   if step is :rejoin { entrants[at].has_rejoined = true }
+  proof early_answers.used_answers_fit(entrants, @limits, early)
   answered = with_answers_used(entrants, @limits, early)
+  proof early_answers.used_answers_skip_nobody(entrants, @limits, early)
+  prove if step is :accept | :rejoin {
+    every i in 0..entrants.size { i == at or not places.has_room(entrants, i, @limits) }
+  }
+
   QualifyingList { limits: @limits, entrants: with_offers(answered, @limits) }
 }
 

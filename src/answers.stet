@@ -5,6 +5,8 @@ import ../share/early_answers { ByStudent, EarlyAnswer }
 import ../share/places { Entrant, Status }
 import ../share/qualifying { Step }
 import ./access { Viewer }
+import ./contest_rules
+import ./early_rules
 import ./history
 import ./standings { Standing }
 import ./state { Contest, EarlyAnswers, GivenEarly, State }
@@ -124,6 +126,31 @@ fn check_seen(db: State, viewer: Viewer, contest_id: Str, entrant: Entrant, seen
 }
 
 fn after_step(given: EarlyAnswers, id: Str, contest: Contest, at: Size, step: Step) -> Contest {
+  require 0 <= at < contest.list.entrants.size
+  claim fails == (qualifying.status_after(contest.list.entrants[at].status, step) is none)
+  claim if succeeds { contest_rules.makes_offers_in_turn(contest, result) }
+  claim if succeeds { early_rules.uses_in_turn(id, contest, result, given) }
+  claim if succeeds { contest_rules.keeps_results(contest, result) }
+
+  // Anyone else can only get an offer, and answer it as their school said.
+  claim if succeeds {
+    every i, was in contest.list.entrants {
+      now = result.list.entrants[i]
+      i == at
+        or now == was
+        or (was.status is :waiting
+          and now == Entrant { ..was, status: now.status }
+          and (now.status is :offered or early_rules.early_status(given, id, was) == now.status))
+    }
+  }
+
+  claim if succeeds {
+    (was, now) = (contest.list.entrants[at], result.list.entrants[at])
+    now == Entrant { ..was, status: now.status, has_rejoined: was.has_rejoined or step is :rejoin }
+      and qualifying.status_after(was.status, step) is some(next)
+      and (now.status == next or (step is :rejoin and now.status is :offered))
+  }
+
   early = waiting_answers(given, id, contest.list.entrants)
   list =
     contest.list.after_step(at, step, early) else fail not_now(contest.list.entrants[at].status)
@@ -132,8 +159,23 @@ fn after_step(given: EarlyAnswers, id: Str, contest: Contest, at: Size, step: St
 
 // The early answers that a step may use.
 fn waiting_answers(early_answers: EarlyAnswers, id: Str, entrants: [Entrant]) -> ByStudent {
+  proved require places.has_unique_ids(entrants)
+  claim every entrant in entrants {
+    result.get(entrant.id)
+      == if entrant.status is :waiting { given_for(early_answers, id, entrant) } else { none }
+  }
+
   var found: ByStudent = Map()
-  for entrant in entrants {
+  for at, entrant in entrants {
+    invariant every i, other in entrants {
+      found.get(other.id)
+        == if i < at and other.status is :waiting {
+          given_for(early_answers, id, other)
+        } else {
+          none
+        }
+    }
+
     if entrant.status is :waiting and given_for(early_answers, id, entrant) is some(answer) {
       found[entrant.id] = answer
     }

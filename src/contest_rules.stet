@@ -264,6 +264,6 @@ pub fn was_offered(before: Contest?, entrant: Entrant) -> Bool {
   lists(before, Entrant { ..entrant, status: :offered })
 }
 
-fn lists(contest: Contest?, entrant: Entrant) -> Bool {
+pub fn lists(contest: Contest?, entrant: Entrant) -> Bool {
   contest is some(it) and it.list.entrants.has(entrant)
 }

@@ -107,6 +107,18 @@ fn corrected(
 ) -> Contest {
   proved require corrections.is_list_of(saved.list, current)
   claim if succeeds { contest_rules.makes_offers_in_turn(saved, result) }
+
+  // The harm: a correction answers for a student.
+  claim if succeeds {
+    every was in saved.list.entrants {
+      every now in result.list.entrants {
+        if was.status is :waiting | :offered and now.id == was.id and now.school == was.school {
+          now.status is :waiting | :offered
+        }
+      }
+    }
+  }
+
   claim if succeeds {
     result.stage == saved.stage
       and corrections.is_list_of(result.list, wanted)

@@ -1,11 +1,25 @@
 // How early answers are given, used and ended, for `State.rules` and `State.invariants`. Each rule
 // is about one contest, or one row of `early_answers`.
-import ../share/places { Entrant, Status }
+import ../share/places { Entrant, Limits, Status }
 import ./contest_rules
 import ./state { Contest, Deadlines, EarlyAnswers, GivenEarly, State }
 
 // The status of the student with this key, if they're at that school in an open list.
 fn status_in_open_list(db: State, key: (Text, Int), school: Str) -> Status? {
+  claim if result is some(status) {
+    db.contests.row(key.0) is some(contest)
+      and contest.stage is :open
+      and any it in contest.list.entrants {
+        it.id == key.1 and it.school == school and it.status == status
+      }
+  }
+
+  claim if db.contests.row(key.0) is some(contest) and contest.stage is :open {
+    every it in contest.list.entrants {
+      it.id != key.1 or it.school != school or result == it.status
+    }
+  }
+
   try db.contests.read(key.0, contest => {
     if contest.stage is not :open { return none }
     contest.list.entrants.first_where(it => it.id == key.1 and it.school == school)?.status
@@ -70,23 +84,46 @@ pub fn uses_in_turn(
   })
 
   if not is_used.has(true) { return true }
+  were_given = every at, entrant in entrants {
+    not is_used[at] or early_status(early_answers, id, entrant) == entrant.status
+  }
 
-  // The list as it was when the place came free.
-  freed = List.filled_by(entrants.size, at => {
-    if old_entrants[at].status is :waiting { copy old_entrants[at] } else { copy entrants[at] }
+  were_given and had_turns(is_used, as_freed(old_entrants, entrants), entrants, now.list.limits)
+}
+
+// The list as it was when a place came free, before that went to anyone who was waiting.
+pub fn as_freed(before: [Entrant], after: [Entrant]) -> List<Entrant> {
+  require before.size == after.size
+
+  List.filled_by(after.size, at => if before[at].status is :waiting {
+    copy before[at]
+  } else {
+    copy after[at]
   })
+}
+
+// Whether each of these students could have had the place, and everyone ahead of them who could
+// have had it has declined.
+fn had_turns(is_tested: [Bool], freed: [Entrant], after: [Entrant], limits: Limits) -> Bool {
+  require is_tested.size == freed.size == after.size
+  claim result == every at in 0..freed.size {
+    not is_tested[at]
+      or (places.has_room(freed, at, limits) and every ahead in 0..freed.size {
+        not places.is_ahead(freed, ahead, at)
+          or not places.has_room(freed, ahead, limits)
+          or after[ahead].status is :declined
+      })
+  }
 
   is_best = places.find_bests(freed)
-  had_room = List.filled_by(freed.size, at => places.has_room(freed, at, now.list.limits))
-  every at in 0..entrants.size {
-    not is_used[at]
-      or (early_status(early_answers, id, entrants[at]) == entrants[at].status
-        and had_room[at]
-        and every ahead in 0..entrants.size {
-          not had_room[ahead]
-            or entrants[ahead].status is :declined
-            or (if is_best[ahead] == is_best[at] { at <= ahead } else { is_best[at] })
-        })
+  had_room = List.filled_by(freed.size, at => places.has_room(freed, at, limits))
+  every at in 0..freed.size {
+    not is_tested[at]
+      or (had_room[at] and every ahead in 0..freed.size {
+        (if is_best[ahead] == is_best[at] { at <= ahead } else { is_best[at] })
+          or not had_room[ahead]
+          or after[ahead].status is :declined
+      })
   }
 }
 
@@ -105,6 +142,7 @@ pub fn applies_only_overdue(
   now.list.entrants.all(entrant => {
     entrant.status is not :accepted | :declined
       or own_school == entrant.school
+      or contest_rules.lists(before, entrant)
       or not contest_rules.was_offered(before, entrant)
       or (is_coordinator
         and not contest_rules.is_corrected(was.list, now.list)
@@ -113,6 +151,7 @@ pub fn applies_only_overdue(
   })
 }
 
+// A student may also come back as passed on, and then has no early answer from that school.
 pub fn passes_on_none(
   id: Str,
   before: Contest?,
@@ -122,7 +161,8 @@ pub fn passes_on_none(
   now = after else return true
   now.list.entrants.all(entrant => {
     entrant.status is not :lapsed
-      or not contest_rules.was_offered(before, entrant)
+      or contest_rules.lists(before, entrant)
+      or contest_rules.is_entered(before, entrant)
       or not early_answers.has((id, entrant.id))
   })
 }

@@ -97,19 +97,30 @@ fn end_early_answers(
   before: [Entrant],
   after: Contest,
 ) -> Map<Int, GivenEarly> {
+  claim every key: (Text, Int) {
+    was = (old early_answers).row(key)
+    ends = was is some(given)
+      and key.0 == id
+      and before.any(it => it.id == key.1)
+      and not stands(given, key.1, after)
+    early_answers.row(key) == if ends { none } else { was }
+  }
+
   var ended = Map<Int, GivenEarly>()
   for entrant in before {
     given = early_answers.get((id, entrant.id)) else continue
-    stands = after.stage is :open and after.list.entrants.any(it => {
-      it.id == entrant.id and it.school == given.school and it.status is :waiting | :offered
-    })
-
-    if stands { continue }
+    if stands(given, entrant.id, after) { continue }
     early_answers.remove((id, entrant.id))
     ended[entrant.id] = given
   }
 
   ended
+}
+
+fn stands(given: GivenEarly, student_id: Int, contest: Contest) -> Bool {
+  contest.stage is :open and contest.list.entrants.any(it => {
+    it.id == student_id and it.school == given.school and it.status is :waiting | :offered
+  })
 }
 
 // Each early answer that a change used gets an event of its own, under the coach who gave it.
@@ -120,6 +131,15 @@ fn record(
   entrants: [Entrant],
   ended: Map<Int, GivenEarly>,
 ) {
+  claim every key: (Text, Int) {
+    (old history).row(key) is none or history.row(key) == (old history).row(key)
+  }
+
+  claim history.row((id, (old history).count_under(id))) is some(saved)
+    and saved.by == event.by
+    and saved.at == event.at
+    and saved.renames == event.renames
+
   is_step = event.action is :answered | :passed_on | :applied_early
   parts: List<List<Move>> = if is_step {
     moves.split_by_answer(event.moves, entrants)
