@@ -47,6 +47,16 @@ pub fn with_answers_used(entrants: [Entrant], limits: Limits, early: ByStudent) 
   })
 }
 
+// The first student in line who could have a place, and hasn't said no.
+fn find_stop(entrants: [Entrant], limits: Limits, early: ByStudent, is_best: [Bool]) -> Size? {
+  stops = List.filled_by(entrants.size, at => {
+    early.get(entrants[at].id) != :no and has_room(entrants, at, limits)
+  })
+
+  best_stops = List.filled_by(entrants.size, at => stops[at] and is_best[at])
+  best_stops.find(true) else stops.find(true)
+}
+
 // At most one student accepts, and there's room for them.
 pub proof fn used_answers_fit(entrants: [Entrant], limits: Limits, early: ByStudent) {
   require places.fits(entrants, limits)
@@ -102,14 +112,4 @@ proof fn fewer_hold_less(fewer: [Entrant], more: [Entrant], school: Text) {
       held(fewer) < held(more) and held_by(fewer, school) < held_by(more, school)
     }
   }
-}
-
-// The first student in line who could have a place, and hasn't said no.
-fn find_stop(entrants: [Entrant], limits: Limits, early: ByStudent, is_best: [Bool]) -> Size? {
-  stops = List.filled_by(entrants.size, at => {
-    early.get(entrants[at].id) != :no and has_room(entrants, at, limits)
-  })
-
-  best_stops = List.filled_by(entrants.size, at => stops[at] and is_best[at])
-  best_stops.find(true) else stops.find(true)
 }

@@ -92,7 +92,7 @@ pub fn uses_in_turn(
 }
 
 // The list as it was when a place came free, before that went to anyone who was waiting.
-pub fn as_freed(before: [Entrant], after: [Entrant]) -> List<Entrant> {
+fn as_freed(before: [Entrant], after: [Entrant]) -> List<Entrant> {
   require before.size == after.size
 
   List.filled_by(after.size, at => if before[at].status is :waiting {
