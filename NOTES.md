@@ -55,7 +55,8 @@ Who may see and do what
   a rank are refused.
 - Nobody may answer for a coach who doesn't, and an offer never lapses by itself.
 - An offer is due a set number of days after it's made: 5, unless the contest says otherwise.
-  Changing that number affects only later offers. A late answer counts until the offer is passed on.
+  Changing that number affects only later offers. A late answer counts until the offer is passed on,
+  or its early answer is applied.
 - A coach can withdraw a student who has accepted, which frees the place as a refusal does.
 - A coach can put a student who declined, or whose offer was passed on, back in line. The student
   keeps their rank, and waits for a place to come free. If they get one ahead of someone who was next

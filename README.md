@@ -4,13 +4,16 @@ A school district's qualifying list for a math contest. A coordinator pastes in 
 the number of regional places and the most that one school may send. Each school's best finisher is
 offered a place first, and the rest go by rank. Coaches accept or decline for their own students, a
 declined place moves down the list at once, and each coach is told why a student is still waiting.
-Offers have deadlines, coaches get email, and every change is kept in a history.
+Offers have deadlines, coaches get email, and every change to a list is kept in a history.
+
+A coach can answer early for a student who is waiting. That holds no place and is hidden from other
+schools, and it's used as soon as a place is passed down to the student, but never by a correction.
 
 A refusal stays with the student's name and school, even if they're removed and entered again. The
 app never guesses that two spellings are one person, so a different name in a later save is a new
 student.
 
-NOTES.md has the rules, and the questions that the brief left open.
+NOTES.md has the rules.
 
 ## Starting it
 It needs Stet, and Node 22.15 or later.
@@ -26,9 +29,10 @@ prints each email, with its link. Admins give roles, and can demote or disable e
     stet accept    # records the saved types, after they change
 
 Start reading at share/places.stet, which decides who is offered a place, and share/qualifying.stet,
-which applies answers and corrections. src/ is the server: state.stet has its data, rules.stet what
-every change must obey, replay.stet what the history says of each student, access.stet who may see
-what, and privacy.stet the proof that names stay hidden. site/ is the page.
+which applies answers and corrections. share/early_answers.stet says which early answers a freed
+place meets. src/ is the server: state.stet has its data, rules.stet what every change must obey,
+replay.stet what the history says of each student, access.stet who may see what, and privacy.stet
+the proof that names and early answers stay hidden. site/ is the page.
 
 ## What's proved
 For every list:
@@ -36,6 +40,8 @@ For every list:
   while an eligible student waits, and no two students share an id. A list is checked for this when
   it's loaded, and it's proved that an answer or a correction never fails that check.
 - An answer takes no offer or accepted place from any other student.
+- Early answers leave the list just as if each had been given by hand when its offer came, however
+  many a place meets. A step that would make no offer uses none.
 - A correction keeps each offer that a fresh start would make again, if those who are waiting for a
   free place stayed out. They include everyone who was put back in line and has had no offer since,
   and otherwise only students who were already waiting ahead of an offer that they could have. It's
@@ -50,13 +56,13 @@ For every list:
 - A new order or limit is refused only if it would take away an accepted place. The editor's other
   refusals, such as of a name that's listed twice or of a respelled paste, are only tested.
 - A row isn't given a name that another row of its school has had, while either is in the results
-  with an answer, unless its student was the last to have that name or left the results with it. A
-  name that's spelled differently is a new one.
+  with an answer, even an early one, unless its student was the last to have that name or left the
+  results with it. A name that's spelled differently is a new one.
 - When a student is said to be waiting because their school is full, or the places have run out,
   that's so. The counts in the explanation, and its words, are only tested.
 
-Those take as given who has left and how, who has had an offer since being put back in line, and
-which names each student has had. Finding those in the history is only tested.
+Those take as given who has an early answer, who has left and how, who has had an offer since being
+put back in line, and which names each student has had. Finding those is only tested.
 
 For every change that the server saves, including by a mutation that's added later:
 - Each new offer goes to the first eligible student in line: schools' best finishers, and then the
@@ -64,12 +70,21 @@ For every change that the server saves, including by a mutation that's added lat
   someone who has rejoined or been overtaken.
 - Only a change to the order, a school or a limit takes an offer back. That puts all the offers in
   order, if they were in order and nobody who has rejoined is waiting or being entered again.
-- Only a coach of a student's school accepts or declines for them, and only an offer is accepted. A
-  row that's being added to a school may already be declined or passed on, which is checked below.
+- Only a coach of a student's school accepts or declines for them, by hand or with the early answer
+  that's saved for them, and only an offer is accepted. A row that's being added to a school may
+  already be declined or passed on, which is checked below.
+- Only a coach of that school gives, changes or clears an early answer, and only while the student
+  waits in an open list. Otherwise it ends just when the student answers an offer or leaves that
+  school's results, or the list is made final.
+- A waiting student's early answer is used only if they could have had a free place, and everyone
+  ahead of them who could have had it has declined. A correction never uses one.
+- An early answer is applied to an offer that's out only by a coordinator, once that's overdue, and
+  a student who has one is never passed on.
 - An accepted place stays with its row in the results until that school's coach gives it up. A
   coordinator can still edit the row's name.
 - While a row stays at its school, only that school's coach puts its student back in line.
-- A coach changes nothing about another school's students, except that one may get an offer.
+- A coach changes nothing about another school's students, except that they may get an offer, and
+  have their early answer used on it.
 - Every offer that's out has a deadline, which is the contest's number of days after it's made, and
   doesn't change while it stands. Only a coordinator passes an offer on, and not before then.
 - Each student has a name, which is filed under their own school.
@@ -77,21 +92,23 @@ For every change that the server saves, including by a mutation that's added lat
 - A list that has been sent is never deleted or made a draft again. It's made final only when every
   offer is answered, and then it and its names don't change until it's reopened.
 - Once a list is sent, the history says who made each change to it and when, and has each change to
-  a student's name. No saved entry is changed. What an entry says of offers and answers, and which
-  name it shows for a student, are only tested.
+  a student's name. No saved entry is changed. What an entry says of offers and answers, which name
+  it shows for a student, and the entries for the early answers that a change uses, are only tested.
 
-For students' names:
+For students' names, and early answers:
 - Just one function can read a saved name, or a former one. It gives the name only to a coordinator,
   or to a coach of the school that it's filed under.
 - For anyone else, changing a student's current name makes no difference to the list of contests, a
-  contest's screen, its history, or how an answer is refused. That doesn't cover timing or email.
+  contest's screen, its history, or how an answer or an early answer is refused. Nor does giving,
+  changing or clearing another school's early answer. That doesn't cover timing or email.
 
 In all of these, a coach is whoever is listed as one at the time, and a coordinator can list
 themselves. A school or a student is one entry in a list. That none is entered twice under names
 that read the same is only tested.
 
 These proofs trust Stet's own store and sign-in. They're about this build's changes, so when a new
-build starts, it checks that the saved offers have deadlines and the saved names are filed rightly.
+build starts, it checks that the saved offers have deadlines, the saved names are filed rightly, and
+each early answer is for a student who could still use it.
 
 ## What's checked as it runs
 The server checks all the rules on a change before it saves it, and these five aren't proved as
@@ -101,12 +118,14 @@ the history shows that some student left its school that way.
 
 ## What's only tested
 That each button reaches the right student and step, everything on the page, pasting, and email.
-That the server accepts what it should is tested by playing generated answers, corrections, waits
-and crashes on it and on a plain model. Drawn corrections also test that no declined name gets back
-in line, and that a mistyped name can be put right. That no reply gives away a draft or a former
-name is tested by playing a scene twice and comparing the replies. Other scenes cover races, screens
-that are behind, lost replies, crashes and restarts. test/largest_contest.py runs 1,000 students
-through the built server.
+That the server accepts what it should, and uses each early answer when it should, is tested by
+playing generated answers, early answers, corrections, waits and crashes on it and on a plain model.
+Drawn corrections also test that no declined name gets back in line, and that a mistyped name can be
+put right. That no reply gives away a draft or a former name, or an early answer once other answers
+have followed it, is tested by playing a scene twice and comparing the replies. Other scenes cover
+the editor's warning before it drops an early answer, races, screens that are behind, lost replies,
+crashes and restarts. test/largest_contest.py runs 1,000 students through the built server, and
+passes one place through 999 early answers.
 
 ## Stet's parts
 The page uses the starter's look, extra/data_table, extra/sortable, icons, dialogs, menus, tabs and
@@ -117,7 +136,8 @@ toasts. It leaves out three that might have fitted:
 - There are no uploads, since pasting works from any spreadsheet, and no file has to be kept.
 
 ## Putting it online
-Stet's pages are experimental, and `stet doc KNOWN.pages` lists their known bugs.
+Stet's pages are experimental, and `stet doc KNOWN.pages` lists their known bugs. A build from before
+early answers can't be relied on to open this one's data, so back up before you upgrade.
 
 For a hosting service, run `stet release --verify --target x86_64-linux-gnu` and then `stet deploy docker`, which adds a Dockerfile and out/backup. Ship everything in out/, and give it these settings. `stet doc DEPLOY BACKUPS` has the rest.
 - HOST=0.0.0.0 serves other machines, and PORT is 8080 by default. HOSTS lists the names that people call it by, separated by commas, such as notes.example.com or a router's nas.lan or nas.fritz.box. The server refuses any other, apart from an address or a local name such as localhost.
