@@ -36,6 +36,10 @@ Early answers
 - Until it's used, an early answer makes no difference to anything that another school's coach sees.
 - A student with an early answer is never passed on for not answering.
 
+Giving up a place
+- Unless something changes in between, all that a confirmation says turns out true.
+- Opening a confirmation and cancelling it changes nothing, and emails nobody.
+
 Who may see and do what
 - **A visitor** can sign in or join, and sees nothing else.
 - **Someone who has joined, and has no school yet,** sees only that they're waiting for one.
@@ -138,3 +142,17 @@ Early answers
   else's change, even a fellow coach's, uses or applies their school's early answers, drops one, or
   renames a student who has one. One change sends a coach one email, which says how many places
   were accepted and declined.
+
+Giving up a place
+- The confirmation for a refusal, a withdrawal, passing an offer on or applying an early no says who
+  will be offered the place, calling them what the history would, or that it will stay empty. It
+  counts the early noes that the place will pass first, and says if an early yes will take it.
+- It follows only the early answers that its reader may see. So a coach's stops at the first student
+  from another school, and says that they'll be offered the place, even if an early answer will
+  settle that offer at once. A coordinator's follows them all, even when they answer as a coach.
+- A coach is warned if it's the only place that their school holds, offered or accepted, unless the
+  confirmation names a teammate for it. A place that will stay empty gets the warning too.
+- It gives the list as the server has it when the button is pressed, so it needs a connection. If the
+  student has changed since the screen was drawn, or the list is final, the page says so instead.
+- It doesn't change while it's open. If another student is answered for meanwhile, confirming still
+  goes through, and the place goes to whoever is next by then.
