@@ -1,0 +1,29 @@
+// Where a place would go if it were given up, for the page to say before it is.
+import ./early_answers { ByStudent }
+import ./qualifying { QualifyingList }
+
+// Each holds a student's position. A place is taken by an early yes.
+pub type Destination = offered(Size) | taken(Size) | empty
+
+// The place passes the early noes on its way to the destination.
+pub data Forecast { early_noes: Int, destination: Destination }
+
+// Tries a refusal, since passing an offer on frees its place in the same way. `known` has just the
+// early answers that the reader may see, so the forecast stops at a student who has a hidden one.
+pub fn for_place(list: QualifyingList, at: Int, known: ByStudent) -> Forecast {
+  require 0 <= at < list.entrants.size, list.entrants[at].holds_place()
+
+  tried = list.after_step(at, :decline, known) else panic("a place that's held can be given up")
+  var early_noes = 0, destination = Destination.empty
+  for i, was in list.entrants {
+    if was.status is not :waiting { continue }
+    match tried.entrants[i].status {
+      :declined => early_noes += 1
+      :offered => destination = :offered(i)
+      :accepted => destination = :taken(i)
+      :waiting | :lapsed => {}
+    }
+  }
+
+  Forecast { early_noes, destination }
+}
