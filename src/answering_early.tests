@@ -22,13 +22,13 @@ const results: List<(Text, Text)> = [
 ]
 
 // Ada, Ben and Cam have the offers. The coaches are Lakeside's and Oak Ridge's.
-fn sent() -> (District, TestClient, TestClient) {
+pub fn sent() -> (District, TestClient, TestClient) {
   district = opened(drafted(results, total: 3))
   (copy district, district.coach("Lakeside"), district.coach("Oak Ridge"))
 }
 
 // Each of these students' status, and any early answer, as in "waiting yes, declined".
-fn where_are(district: District, names: Str) -> Text {
+pub fn where_are(district: District, names: Str) -> Text {
   names.words()
     .list()
     .map(name => {
@@ -396,7 +396,7 @@ test "early answers are used once, even if the server crashes or its disk fails"
 // ## Email
 
 // Begins once the mail that's already queued has gone.
-fn from_now() -> Checkpoint {
+pub fn from_now() -> Checkpoint {
   wait(1m)
   checkpoint()
 }

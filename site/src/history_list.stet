@@ -57,5 +57,5 @@ fn what_they_did(action: Action) -> Text {
 }
 
 fn who(named: NamedMove) -> Text {
-  "{named.name else "A student"} ({wording.ordinal(named.move.rank)}, {named.school})"
+  wording.with_finish(named.name else "A student", named.move.rank, named.school)
 }

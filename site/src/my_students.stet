@@ -9,6 +9,7 @@ import ../../src/answers
 import ../../src/standings { Board, Student }
 import ./clock
 import ./contest_parts { StatusBadge }
+import ./giving_up
 import ./wording
 
 pub view MyStudents(board: Board) {
@@ -71,7 +72,7 @@ view AnswerButtons(student: Student, contest_id: Text) {
   }
 
   fn decline() {
-    detail = "It goes straight to the next eligible student, and can't be taken back from them."
+    detail = await giving_up.for_coach(contest_id, student.standing)
     question: Text = "Give up the place for {@name}?"
     if await dialog.confirm(question, detail: detail, accept: "Give it up", is_destructive: true) {
       await Server.answers.give(contest_id, @decision.seen, :decline)

@@ -43,6 +43,11 @@ pub table as_they_left(current: Status) -> Str {
   else      => "in line"
 }
 
+// What the history and a confirmation call a student.
+pub fn with_finish(name: Str, rank: Int, school: Str) -> Text {
+  "{name} ({ordinal(rank)}, {school})"
+}
+
 pub fn ordinal(rank: Int) -> Text {
   ending = match rank % 10 {
     _ if 11 <= rank % 100 <= 13 => "th"
