@@ -1,5 +1,6 @@
 // Where a place would go if it were given up, for the page to say before it is.
 import ./early_answers { ByStudent }
+import ./places
 import ./qualifying { QualifyingList }
 
 // Each holds a student's position. A place is taken by an early yes.
@@ -26,4 +27,13 @@ pub fn for_place(list: QualifyingList, at: Int, known: ByStudent) -> Forecast {
   }
 
   Forecast { early_noes, destination }
+}
+
+// Whether this is the only place that the student's school holds, and no teammate is named for it.
+pub fn Forecast.risks_only_place(self, list: QualifyingList, at: Int) -> Bool {
+  school = list.entrants[at].school
+  places.held_by(list.entrants, school) == 1 and match @destination {
+    :offered(next) | :taken(next) => list.entrants[next].school != school
+    :empty => true
+  }
 }

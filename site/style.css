@@ -74,6 +74,10 @@ td b { font-weight: 600 }
 .early [aria-pressed=true] { border-color: var(--primary); color: var(--primary) }
 .early-note { display: block; color: var(--muted-foreground) }
 
+/* A confirmation's warning follows a blank line, and a name in it may be one long word. */
+dialog.confirm { overflow-wrap: anywhere }
+dialog.confirm p { white-space: pre-line; color: var(--foreground) }
+
 /* The history */
 .history { margin: 0 0 1rem; padding: 0 0 0 0.25rem; list-style: none }
 .history > li { position: relative; margin: 0; padding: 0 0 1.25rem 1.25rem; border-inline-start: 2px solid var(--border) }

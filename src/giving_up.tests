@@ -26,6 +26,7 @@ fn told(tab: BrowserTab, button: Str) -> Text {
 
 const for_good = "It can't be taken back from them."
 const if_filled = "If another student gets it later, it can't be taken back from them."
+const warning = "This is Oak Ridge's only place, and it isn't reserved for the school."
 
 // ## A coach's confirmation
 
@@ -79,7 +80,7 @@ test "a place that passes every early no stays empty" with test_tabs {
     for name in ["Dev", "Eli"] { oak_ridge.send(answers.answering_early(district, name, :no)) }
     tab = screen_of(oak_ridge, district)
     expect told(tab, "Decline for Cam")
-      == "It will pass 2 early noes and stay empty, since nobody else can have it. {if_filled}"
+      == "It will pass 2 early noes and stay empty, since nobody else can have it. {if_filled} {warning}"
     tab.click("Give it up")
     expect where_are(district, "Dev Eli Fay") == "declined, declined, waiting"
   })
@@ -93,6 +94,42 @@ test "a full school is passed over" with test_tabs {
     expect told(tab, "Decline for Ada") == "It will be offered to Fay (6th, Lakeside). {for_good}"
     tab.click("Give it up")
     expect district.holders() == "Cam Dev Fay"
+  })
+}
+
+test "a coach is warned before their school's only place goes to another school" with test_tabs {
+  play(() => {
+    (district, _, oak_ridge) = sent()
+    district.correct(it => { it.limits.places = 2 })
+    tab = screen_of(oak_ridge, district)
+    said: Text = "It will be offered to a student (2nd, Lakeside). {for_good} {warning}"
+    expect told(tab, "Decline for Cam") == said
+    tab.click("Cancel")
+    tab.click("Accept for Cam")
+    expect told(tab, "Withdraw Cam") == said
+    tab.click("Give it up")
+    expect district.holders() == "Ada Ben"
+  })
+}
+
+test "an accepted place counts as the school's, so its other one brings no warning" with test_tabs {
+  play(() => {
+    (district, lakeside, _) = sent()
+    lakeside.send(answering(district, "Ada", :accept))
+    expect told(screen_of(lakeside, district), "Decline for Ben").ends_with(for_good)
+  })
+}
+
+test "the warning doesn't give away that an early no will send the place back" with test_tabs {
+  play(() => {
+    (district, lakeside, oak_ridge) = sent()
+    district.correct(it => { it.limits.places = 2 })
+    lakeside.send(answers.answering_early(district, "Ben", :no))
+    tab = screen_of(oak_ridge, district)
+    expect told(tab, "Decline for Cam")
+      == "It will be offered to a student (2nd, Lakeside). {for_good} {warning}"
+    tab.click("Give it up")
+    expect where_are(district, "Ben Dev") == "declined, offered"
   })
 }
 

@@ -15,7 +15,10 @@ pub fn for_coach(contest_id: Text, shown: Standing) -> Text {
     "It can't be taken back from them."
   }
 
-  "{where_it_goes(forecast, board.students)} {taking_back}"
+  detail: Text = "{where_it_goes(forecast, board.students)} {taking_back}"
+  if not forecast.risks_only_place(board.list, at) { return detail }
+  school = board.students[at].school
+  "{detail}\n\nThis is {school}'s only place, and it isn't reserved for the school."
 }
 
 // Gives the board as it is now, since a screen can be behind without knowing it, and the student's
