@@ -1,10 +1,11 @@
 // What a confirmation says of where a place will go, and that it then goes there.
+import calls { Seen }
 import test_server
 import test_tabs { BrowserTab, css }
 import server/scenarios { TestClient, becomes_true, wait }
 import ./answering_early { from_now, sent, where_are }
 import ./answers { Answer, answering }
-import ./coaches { coach_of }
+import ./coaches { coach_id, coach_of }
 import ./contests { District }
 import ./main { play }
 import ./history
@@ -145,6 +146,72 @@ test "another school's early answers make no difference to a confirmation" with 
     tab.click("Give it up")
     tab.click(css("[role=tab]", text: "History"))
     expect tab.is_visible("A student (4th, Oak Ridge) was offered a place.")
+  })
+}
+
+// ## A coordinator's confirmation
+
+test "a coordinator is told where a place goes when it's passed on, or an early no is applied"
+    with test_tabs {
+  play(() => {
+    (district, _, oak_ridge) = sent()
+    oak_ridge.send(answers.answering_early(district, "Dev", :no))
+    wait(120h)
+    office = screen_of(district.coordinator, district)
+    expect told(office, "Pass on the place held for Ben")
+      == "It will pass 1 early no and be offered to Eli (5th, Oak Ridge). The coach can put Ben back in line."
+    office.click("Cancel")
+    expect where_are(district, "Ben Dev Eli") == "offered, waiting no, waiting"
+
+    oak_ridge.send(answers.answering_early(district, "Eli", :yes))
+    district.correct(it => { it.limits.places = 4 })
+    office.close()
+    wait(120h)
+    later = screen_of(district.coordinator, district)
+    expect told(later, "Apply the early answer for Dev")
+      == "This declines the place. Eli (5th, Oak Ridge) will take it at once, with an early yes."
+    later.click("Apply it")
+    expect where_are(district, "Dev Eli") == "declined, accepted"
+  })
+}
+
+test "passing on a school's only place brings no warning, even if it stays empty" with test_tabs {
+  play(() => {
+    (district, _, _) = sent()
+    district.correct(it => it.finishers.truncate(3))
+    wait(120h)
+    office = screen_of(district.coordinator, district)
+    expect told(office, "Pass on the place held for Cam")
+      == "It will stay empty, since nobody else can have it. The coach can put Cam back in line."
+    office.click("Pass it on")
+    expect district.holders() == "Ada Ben"
+  })
+}
+
+test "applying an early yes gives up no place, so names nobody else" with test_tabs {
+  play(() => {
+    (district, _, oak_ridge) = sent()
+    oak_ridge.send(answers.answering_early(district, "Dev", :yes))
+    district.correct(it => { it.limits.places = 4 })
+    wait(120h)
+    expect told(screen_of(district.coordinator, district), "Apply the early answer for Dev")
+      == "It accepts the place, which only the school's coach can then give up."
+  })
+}
+
+test "a coordinator who answers as a coach follows every early answer, and is warned"
+    with test_tabs {
+  play(() => {
+    (district, lakeside, _) = sent()
+    admin = district.coordinator
+    district.correct(it => { it.limits.places = 2 })
+    lakeside.send(answers.answering_early(district, "Ben", :yes))
+    no_school = Seen<Text?>.of(none)
+    admin.send(
+      Server.coaches.move(coach_id(admin, "admin"), no_school, district.school("Oak Ridge"))
+    )
+    expect told(screen_of(admin, district), "Decline for Cam")
+      == "Ben (2nd, Lakeside) will take it at once, with an early yes. {for_good} {warning}"
   })
 }
 

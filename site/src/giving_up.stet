@@ -21,6 +21,12 @@ pub fn for_coach(contest_id: Text, shown: Standing) -> Text {
   "{detail}\n\nThis is {school}'s only place, and it isn't reserved for the school."
 }
 
+// For a coordinator who passes an offer on, or applies an early no.
+pub fn for_coordinator(contest_id: Text, shown: Standing) -> Text {
+  (board, at) = await look_again(contest_id, shown)
+  where_it_goes(forecasts.for_place(board.list, at, known_answers(board)), board.students)
+}
+
 // Gives the board as it is now, since a screen can be behind without knowing it, and the student's
 // position there. Fails if the server would refuse the decision, which no forecast could describe.
 fn look_again(contest_id: Text, shown: Standing) -> (Board, Size) {

@@ -7,6 +7,7 @@ import ../../share/early_answers { EarlyAnswer }
 import ../../src/answers
 import ../../src/standings { Board, Student }
 import ./clock
+import ./giving_up
 import ./wording
 
 pub view OverdueOffers(board: Board) {
@@ -29,7 +30,8 @@ view OverdueRow(student: Student, contest_id: Text) {
   live decision = calls.deciding_on(student.standing)
 
   fn pass_on() {
-    detail: Text = "It goes to the next eligible student. The coach can put {@name} back in line."
+    where_it_goes = await giving_up.for_coordinator(contest_id, student.standing)
+    detail: Text = "{where_it_goes} The coach can put {@name} back in line."
     question: Text = "Stop holding a place for {@name}?"
     if await dialog.confirm(question, detail: detail, accept: "Pass it on") {
       await Server.answers.pass_on(contest_id, @decision.seen)
@@ -37,9 +39,12 @@ view OverdueRow(student: Student, contest_id: Text) {
   }
 
   fn apply_early(answer: EarlyAnswer) {
-    detail = match answer {
+    detail: Text = match answer {
       :yes => "It accepts the place, which only the school's coach can then give up."
-      :no => "It declines the place, which goes to the next eligible student."
+      :no => {
+        where_it_goes = await giving_up.for_coordinator(contest_id, student.standing)
+        "This declines the place. {where_it_goes}"
+      }
     }
 
     question: Text = "Apply “{wording.early_answer(answer)}” for {@name}?"
