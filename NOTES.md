@@ -154,5 +154,6 @@ Giving up a place
   confirmation names a teammate for it. A place that will stay empty gets the warning too.
 - It gives the list as the server has it when the button is pressed, so it needs a connection. If the
   student has changed since the screen was drawn, or the list is final, the page says so instead.
+  If a second such button is pressed before the first one's confirmation opens, only the second asks.
 - It doesn't change while it's open. If another student is answered for meanwhile, confirming still
   goes through, and the place goes to whoever is next by then.

@@ -284,3 +284,30 @@ test "an offer that has just reached the screen can be declined at the first try
     expect where_are(district, "Dev Eli") == "declined, offered"
   })
 }
+
+test "a confirmation waits for an early answer that's still being saved" with test_tabs {
+  play(() => {
+    (district, _, oak_ridge) = sent()
+    tab = screen_of(oak_ridge, district)
+    tab.set_network(:late_request(1500ms))
+    tab.click("No, can't go: Dev")
+    tab.click("Decline for Cam")
+    wait(5s)
+    expect tab.has_text(css("dialog p"), "It will pass 1 early no and be offered to Eli (5th,")
+  })
+}
+
+test "of two presses on a slow line, only the later one asks" with test_tabs {
+  play(() => {
+    (district, lakeside, _) = sent()
+    tab = screen_of(lakeside, district)
+    tab.set_network(:late_reply(1500ms), only: "/_calls/standings/board")
+    tab.click("Decline for Ben")
+    tab.click("Decline for Ada")
+    wait(5s)
+    tab.click("Give it up")
+    wait(5s)
+    expect district.holders() == "Ben Cam Dev" and tab.count(css("dialog p")) == 0
+    expect told(tab, "Decline for Ben") == "It will be offered to Fay (6th, Lakeside). {for_good}"
+  })
+}

@@ -5,9 +5,13 @@ import ../../share/forecasts { Forecast }
 import ../../src/standings { Board, Standing, Student }
 import ./wording
 
+// On a slow line, a second button can be pressed before the first one's confirmation opens. These
+// functions then give none for the first, since confirming either could make the other untrue.
+var presses = 0
+
 // For a coach who declines or withdraws.
-pub fn for_coach(contest_id: Text, shown: Standing) -> Text {
-  (board, at) = await look_again(contest_id, shown)
+pub fn for_coach(contest_id: Text, shown: Standing) -> Text? {
+  (board, at) = try await look_again(contest_id, shown)
   forecast = forecasts.for_place(board.list, at, known_answers(board))
   taking_back = if forecast.destination is :empty {
     "If another student gets it later, it can't be taken back from them."
@@ -22,15 +26,18 @@ pub fn for_coach(contest_id: Text, shown: Standing) -> Text {
 }
 
 // For a coordinator who passes an offer on, or applies an early no.
-pub fn for_coordinator(contest_id: Text, shown: Standing) -> Text {
-  (board, at) = await look_again(contest_id, shown)
+pub fn for_coordinator(contest_id: Text, shown: Standing) -> Text? {
+  (board, at) = try await look_again(contest_id, shown)
   where_it_goes(forecasts.for_place(board.list, at, known_answers(board)), board.students)
 }
 
 // Gives the board as it is now, since a screen can be behind without knowing it, and the student's
-// position there. Fails if the server would refuse the decision, which no forecast could describe.
-fn look_again(contest_id: Text, shown: Standing) -> (Board, Size) {
+// position there. Fails if the student or the stage has changed, as the decision itself would.
+fn look_again(contest_id: Text, shown: Standing) -> (Board, Size)? {
+  @presses += 1
+  press = @presses
   board = await Server.standings.board(contest_id)
+  if press != @presses { return none }
   if board.stage is :open and board.students.find_where(it => it.standing == shown) is some(at) {
     return (board, at)
   }

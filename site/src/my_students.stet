@@ -72,7 +72,7 @@ view AnswerButtons(student: Student, contest_id: Text) {
   }
 
   fn decline() {
-    detail = await giving_up.for_coach(contest_id, student.standing)
+    detail = await giving_up.for_coach(contest_id, student.standing) else return
     question: Text = "Give up the place for {@name}?"
     if await dialog.confirm(question, detail: detail, accept: "Give it up", is_destructive: true) {
       await Server.answers.give(contest_id, @decision.seen, :decline)

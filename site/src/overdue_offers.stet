@@ -30,7 +30,7 @@ view OverdueRow(student: Student, contest_id: Text) {
   live decision = calls.deciding_on(student.standing)
 
   fn pass_on() {
-    where_it_goes = await giving_up.for_coordinator(contest_id, student.standing)
+    where_it_goes = await giving_up.for_coordinator(contest_id, student.standing) else return
     detail: Text = "{where_it_goes} The coach can put {@name} back in line."
     question: Text = "Stop holding a place for {@name}?"
     if await dialog.confirm(question, detail: detail, accept: "Pass it on") {
@@ -42,7 +42,7 @@ view OverdueRow(student: Student, contest_id: Text) {
     detail: Text = match answer {
       :yes => "It accepts the place, which only the school's coach can then give up."
       :no => {
-        where_it_goes = await giving_up.for_coordinator(contest_id, student.standing)
+        where_it_goes = await giving_up.for_coordinator(contest_id, student.standing) else return
         "This declines the place. {where_it_goes}"
       }
     }
