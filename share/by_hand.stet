@@ -57,7 +57,7 @@ pub proof fn unused_without_offer(
 }
 
 // The list once a step has been taken, before any place is offered.
-spec fn stepped(list: QualifyingList, at: Int, step: Step) -> [Entrant] {
+pub spec fn stepped(list: QualifyingList, at: Int, step: Step) -> [Entrant] {
   require 0 <= at < list.entrants.size
 
   was = list.entrants[at]
@@ -69,7 +69,7 @@ spec fn stepped(list: QualifyingList, at: Int, step: Step) -> [Entrant] {
   })
 }
 
-spec fn with_status(entrants: [Entrant], at: Int, status: places.Status) -> [Entrant] {
+pub spec fn with_status(entrants: [Entrant], at: Int, status: places.Status) -> [Entrant] {
   require 0 <= at < entrants.size
 
   entrants.with_item_at(at, Entrant { ..entrants[at], status })

@@ -1,6 +1,6 @@
 // Where a place would go if it were given up, for the page to say before it is.
 import ./early_answers { ByStudent }
-import ./places
+import ./places { Status }
 import ./qualifying { QualifyingList }
 
 // Each holds a student's position. A place is taken by an early yes.
@@ -13,20 +13,22 @@ pub data Forecast { early_noes: Int, destination: Destination }
 // early answers that the reader may see, so the forecast stops at a student who has a hidden one.
 pub fn for_place(list: QualifyingList, at: Int, known: ByStudent) -> Forecast {
   require 0 <= at < list.entrants.size, list.entrants[at].holds_place()
+  claim never panics
 
   tried = list.after_step(at, :decline, known) else panic("a place that's held can be given up")
-  var early_noes = 0, destination = Destination.empty
-  for i, was in list.entrants {
-    if was.status is not :waiting { continue }
-    match tried.entrants[i].status {
-      :declined => early_noes += 1
-      :offered => destination = :offered(i)
-      :accepted => destination = :taken(i)
-      :waiting | :lapsed => {}
-    }
+
+  // What becomes of each student who was waiting.
+  outcomes = List.filled_by(list.entrants.size, i => {
+    if list.entrants[i].status is :waiting { tried.entrants[i].status } else { Status.waiting }
+  })
+
+  destination: Destination = match (outcomes.find(:accepted), outcomes.find(:offered)) {
+    (some(next), _) => :taken(next)
+    (none, some(next)) => :offered(next)
+    (none, none) => :empty
   }
 
-  Forecast { early_noes, destination }
+  Forecast { early_noes: outcomes.count(it => it is :declined), destination }
 }
 
 // Whether this is the only place that the student's school holds, and no teammate is named for it.

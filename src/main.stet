@@ -13,6 +13,7 @@ import server/http
 import server/private_rows
 import server/saved_state
 import ../share/by_hand
+import ../share/coming_true
 import ./access
 import ./people
 import ./privacy
