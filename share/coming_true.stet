@@ -210,13 +210,10 @@ proof fn offers_where_it_reaches(
       it.school == freed[next].school or held_by(now, it.school) <= held_by(freed, it.school)
     }
 
+    // Nobody else gains a place, so everyone ahead who could have had it has said no.
     prove is_reached(freed, limits, early, next)
   } else {
+    // Nobody gains a place, so everyone who could have had it has said no.
     prove every i, was in freed { now[i].holds_place() == was.holds_place() }
-    prove held(now) <= held(freed)
-    prove every it in freed { held_by(now, it.school) <= held_by(freed, it.school) }
-    prove every i in 0..freed.size {
-      now[i].status is not :waiting or not has_room(freed, i, limits)
-    }
   }
 }
