@@ -9,6 +9,9 @@ Offers have deadlines, coaches get email, and every change to a list is kept in 
 A coach can answer early for a student who is waiting. That holds no place and is hidden from other
 schools, and it's used as soon as a place is passed down to the student, but never by a correction.
 
+Before a place is given up, the confirmation says where it will go. It follows the early answers that
+its reader may see, and warns a coach whose school could be left with no place.
+
 A refusal stays with the student's name and school, even if they're removed and entered again. The
 app never guesses that two spellings are one person, so a different name in a later save is a new
 student.
@@ -30,9 +33,10 @@ prints each email, with its link. Admins give roles, and can demote or disable e
 
 Start reading at share/places.stet, which decides who is offered a place, and share/qualifying.stet,
 which applies answers and corrections. share/early_answers.stet says which early answers a freed
-place meets. src/ is the server: state.stet has its data, rules.stet what every change must obey,
-replay.stet what the history says of each student, access.stet who may see what, and privacy.stet
-the proof that names and early answers stay hidden. site/ is the page.
+place meets, and share/forecasts.stet where a place would go. src/ is the server: state.stet has its
+data, rules.stet what every change must obey, replay.stet what the history says of each student,
+access.stet who may see what, and privacy.stet the proof that names and early answers stay hidden.
+site/ is the page.
 
 ## What's proved
 For every list:
@@ -42,6 +46,11 @@ For every list:
 - An answer takes no offer or accepted place from any other student.
 - Early answers leave the list just as if each had been given by hand when its offer came, however
   many a place meets. A step that would make no offer uses none.
+- If nothing changes in between, a place that's given up does what was forecast: it passes that many
+  early noes, and then is offered to that student, is taken by them, or stays empty. That holds
+  whichever early answers were hidden from the reader, though a hidden one may settle the offer at
+  once. The confirmation's words and warning, and that the page forecasts from the current list and
+  all the early answers that its reader may see, are only tested.
 - A correction keeps each offer that a fresh start would make again, if those who are waiting for a
   free place stayed out. They include everyone who was put back in line and has had no offer since,
   and otherwise only students who were already waiting ahead of an offer that they could have. It's
@@ -123,9 +132,9 @@ playing generated answers, early answers, corrections, waits and crashes on it a
 Drawn corrections also test that no declined name gets back in line, and that a mistyped name can be
 put right. That no reply gives away a draft or a former name, or an early answer once other answers
 have followed it, is tested by playing a scene twice and comparing the replies. Other scenes cover
-the editor's warning before it drops an early answer, races, screens that are behind, lost replies,
-crashes and restarts. test/largest_contest.py runs 1,000 students through the built server, and
-passes one place through 999 early answers.
+the editor's warning before it drops an early answer, cancelling a confirmation, races, screens that
+are behind, lost replies, crashes and restarts. test/largest_contest.py runs 1,000 students through
+the built server, and passes one place through 999 early answers.
 
 ## Stet's parts
 The page uses the starter's look, extra/data_table, extra/sortable, icons, dialogs, menus, tabs and
