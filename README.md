@@ -39,46 +39,57 @@ access.stet who may see what, and privacy.stet the proof that names and early an
 site/ is the page.
 
 ## What's proved
-For every list:
+The *line* is the order in which places are offered: each school's best finisher, and then the rest,
+both by rank. A waiting student is *eligible* if their school is under its limit. A *correction* is
+a coordinator's edit to the results or the limits, and each student has a *row* in the results.
+
+### Places and answers
 - Offers and acceptances together never exceed the total or a school's limit, no place is empty
-  while an eligible student waits, and no two students share an id. A list is checked for this when
-  it's loaded, and it's proved that an answer or a correction never fails that check.
+  while an eligible student waits, and no two students share an id. No answer or correction can
+  break that, and a list is checked for it when it's loaded.
 - An answer takes no offer or accepted place from any other student.
 - Early answers leave the list just as if each had been given by hand when its offer came, however
-  many a place meets. A step that would make no offer uses none.
+  many a place meets. None is used unless a place would have been offered.
 - If nothing changes in between, a place that's given up does what was forecast: it passes that many
-  early noes, and then is offered to that student, is taken by them, or stays empty. That holds
-  whichever early answers were hidden from the reader, though a hidden one may settle the offer at
-  once. The confirmation's words and warning, and that the page forecasts from the current list and
-  all the early answers that its reader may see, are only tested.
-- A correction keeps each offer that a fresh start would make again, if those who are waiting for a
-  free place stayed out. They include everyone who was put back in line and has had no offer since,
-  and otherwise only students who were already waiting ahead of an offer that they could have. It's
-  only tested that one of those competes again if the correction moves them up, and that adding a
-  last finisher from a school already listed moves no offer.
-- If a correction ends the offer of a student whose row stays in the results, someone who is waiting
-  for a free place gets a new offer only if no ordinary waiting student could have had it. That's
-  the only time that a new offer passes someone who is ahead in line and could have it.
-- A student who left a school's results declined or passed on comes back that way under the name
-  that they left with, or else the save is refused. That it isn't refused, that a student comes back
-  still waiting for a free place, and that their earlier names are guarded, are only tested.
+  early noes, and then is offered to that student, is taken by them, or stays empty. An early answer
+  that's hidden from the reader may settle that offer at once. The confirmation's words and warning
+  are only tested, and so is that the page forecasts from the current list and all the early answers
+  that its reader may see.
+- If a coach is told that their school is full, or that every place is held, that's true. The rest
+  of the explanation is only tested, including why someone further back in line holds a place.
+
+### Corrections
+A student who was put back in line, and has had no offer since, is *waiting for a free place*. The
+only others who can be are those who *lost their turn*: they were already waiting ahead of an offer
+that they could have had. It's only tested that they compete again if a correction moves them up.
+- A correction keeps each offer that would be made again if the list were worked out afresh, without
+  those who are waiting for a free place. That adding a last finisher from a school that's already
+  listed moves no offer is only tested.
+- If a correction ends the offer of a student whose row stays in the results, those who are waiting
+  for a free place come last for its new offers. That's the only time that a new offer passes an
+  eligible student who is ahead in line.
 - A new order or limit is refused only if it would take away an accepted place. The editor's other
   refusals, such as of a name that's listed twice or of a respelled paste, are only tested.
-- A row isn't given a name that another row of its school has had, while either is in the results
-  with an answer, even an early one, unless its student was the last to have that name or left the
-  results with it. A name that's spelled differently is a new one.
-- When a student is said to be waiting because their school is full, or the places have run out,
-  that's so. The counts in the explanation, and its words, are only tested.
+- A student who had declined or been passed on when they left a school's results can't come back any
+  other way under the name that they left with. It's only tested that such a save isn't refused,
+  that their earlier names are guarded, and that someone who left while back in line comes back
+  still waiting for a free place.
+- A row can't be given a name that a teammate's row has had, while either is in the results with an
+  answer, even an early one. A student may still have back a name that they were the last to have,
+  or that they left the results with.
 
-Those take as given who has an early answer, who has left and how, who has had an offer since being
-put back in line, and which names each student has had. Finding those is only tested.
+The proofs so far are given some facts, and finding those is only tested: who has an early answer,
+who has left and how, who has had an offer since being put back in line, and each student's earlier
+names.
 
-For every change that the server saves, including by a mutation that's added later:
-- Each new offer goes to the first eligible student in line: schools' best finishers, and then the
-  rest, both by rank. Only a correction that ends a listed student's offer may pass anyone, and only
-  someone who has rejoined or been overtaken.
-- Only a change to the order, a school or a limit takes an offer back. That puts all the offers in
-  order, if they were in order and nobody who has rejoined is waiting or being entered again.
+### Every change that the server saves
+These also cover any mutation that's added later.
+- Each new offer goes to the first eligible student in line. Only a correction that ends the offer
+  of a student who stays in the results may pass anyone. It may pass only someone who was once put
+  back in line, or who lost their turn.
+- Only a change to the order, a school or a limit sends a student with an offer back to waiting. It
+  leaves all the offers in order, if they were in order and nobody who was once put back in line is
+  waiting or being entered again.
 - Only a coach of a student's school accepts or declines for them, by hand or with the early answer
   that's saved for them, and only an offer is accepted. A row that's being added to a school may
   already be declined or passed on, which is checked below.
@@ -90,7 +101,7 @@ For every change that the server saves, including by a mutation that's added lat
 - An early answer is applied to an offer that's out only by a coordinator, once that's overdue, and
   a student who has one is never passed on.
 - An accepted place stays with its row in the results until that school's coach gives it up. A
-  coordinator can still edit the row's name.
+  coordinator can still give the row a quite different name.
 - While a row stays at its school, only that school's coach puts its student back in line.
 - A coach changes nothing about another school's students, except that they may get an offer, and
   have their early answer used on it.
@@ -98,26 +109,31 @@ For every change that the server saves, including by a mutation that's added lat
   doesn't change while it stands. Only a coordinator passes an offer on, and not before then.
 - Each student has a name, which is filed under their own school.
 - Only coordinators change the schools, their coaches, and a contest's results, limits or stage.
-- A list that has been sent is never deleted or made a draft again. It's made final only when every
-  offer is answered, and then it and its names don't change until it's reopened.
+- A list that has been sent is never deleted or made a draft again. It's made final only when no
+  offer is waiting for an answer, and then it and its students' names don't change until it's
+  reopened.
 - Once a list is sent, the history says who made each change to it and when, and has each change to
-  a student's name. No saved entry is changed. What an entry says of offers and answers, which name
-  it shows for a student, and the entries for the early answers that a change uses, are only tested.
+  a student's name. No saved entry is changed. The rest of the history is only tested: what it says
+  happened to each student, which name it shows for them, and its entries for early answers.
 
-For students' names, and early answers:
-- Just one function can read a saved name, or a former one. It gives the name only to a coordinator,
-  or to a coach of the school that it's filed under.
-- For anyone else, changing a student's current name makes no difference to the list of contests, a
-  contest's screen, its history, or how an answer or an early answer is refused. Nor does giving,
-  changing or clearing another school's early answer. That doesn't cover timing or email.
+### What other schools can't see
+- Just one function can read a student's saved name, or a former one. It gives the name only to a
+  coordinator, or to a coach of the school that it's filed under.
+- Anyone else is sent the same thing whatever that student is called now, and whatever unused early
+  answer they have, if any. That covers the list of contests, a contest's screen, its history, and
+  how an answer or an early answer is refused. It doesn't cover timing or email.
 
-In all of these, a coach is whoever is listed as one at the time, and a coordinator can list
-themselves. A school or a student is one entry in a list. That none is entered twice under names
-that read the same is only tested.
+It's only tested that giving an early answer leaves no other trace, such as an entry in the history.
+Renaming a student does leave one: every coach can see that the contest was edited.
 
-These proofs trust Stet's own store and sign-in. They're about this build's changes, so when a new
-build starts, it checks that the saved offers have deadlines, the saved names are filed rightly, and
-each early answer is for a student who could still use it.
+### Where all the proofs stop
+- A coach is whoever is listed as one at the time, and a coordinator can list themselves.
+- Which names count as the same is only tested, and so is that no school or student is entered
+  twice. A different spelling is a different name, even "DeShawn" and "De Shawn".
+- The proofs trust Stet's own store and sign-in.
+- They're about this build's changes. So when a new build starts, it checks that the saved offers
+  have deadlines, the saved names are filed rightly, and each early answer is for a student who
+  could still use it.
 
 ## What's checked as it runs
 The server checks all the rules on a change before it saves it, and these five aren't proved as
