@@ -28,6 +28,30 @@ test "a numbered list's ranks aren't part of its names, and its ties are refused
   expect read_rows("1. Ada, Lakeside\n1. Ben, Lakeside") fails BadLine { number: 2, .. }
 }
 
+test "a rank is read in each of its forms, and a tie is refused" {
+  starts = each(
+    ["1) ", "2) ", "3) "],
+    ["1 ", "2 ", "3 "],
+    ["1st ", "2nd ", "3rd "],
+    ["1st, ", "2nd, ", "3rd, "],
+    ["1.\u{a0}", "2.\u{a0}", "3.\u{a0}"],
+    ["1.\u{a0}\u{a0} ", "2.\u{a0}\u{a0} ", "3.\u{a0}\u{a0} "],
+  )
+
+  first_two: Text = "{starts[0]}Ada, Lakeside\n{starts[1]}Cam, Oak Ridge"
+  expect read_rows("{first_two}\n{starts[1]}Dev, Oak Ridge") fails BadLine { number: 3, .. }
+  expect pairs("{first_two}\n{starts[2]}Dev, Oak Ridge")
+    == ["Ada|Lakeside", "Cam|Oak Ridge", "Dev|Oak Ridge"]
+}
+
+test "a rank in another form is refused, and not guessed at" {
+  name = each("T2 Ben", "#2 Ben", "=2 Ben", "2.Ben")
+  expect read_rows("1. Ada, Lakeside\n{name}, Lakeside") fails BadLine { number: 2, .. }
+}
+
+// Any other digit is part of a name or a school.
+expect pairs("Ada Li, PS 118\n1, A17, Lakeside") == ["Ada Li|PS 118", "A17|Lakeside"]
+
 type Layout = tabs | commas | numbered | numbered_with_tab | no_ranks
 
 fn line(layout: Layout, rank: Int, name: Str, school: Str) -> Text {
