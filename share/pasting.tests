@@ -1,3 +1,5 @@
+import ./setup { Unseen }
+
 fn pairs(text: Str) -> List<Text> { read_rows(text).map(it => "{it.name}|{it.school}") }
 
 expect pairs("") == []
@@ -88,6 +90,72 @@ test "results are read as they were written, or refused at their first flaw" (
     expect pairs(text) == written + ["Ben|Elm"]
   } else {
     expect read_rows(text) fails bad and bad.number == size + 1
+  }
+}
+
+// ## However a list is numbered
+
+table Mark | before: Str | after: Str | is_known: Bool {
+  bare     | ""          | ""         | true
+  dot      | ""          | "."        | true
+  bracket  | ""          | ")"        | true
+  ordinal  | ""          | "th"       | true
+  capitals | ""          | "TH"       | true
+  tied     | "T"         | ""         | false
+  hash     | "#"         | ""         | false
+  equal    | "="         | ""         | false
+  signed   | "+"         | "."        | false
+  enclosed | "("         | ")"        | false
+  colon    | ""          | ":"        | false
+  doubled  | ""          | ".)"       | false
+  lettered | ""          | "a"        | false
+}
+
+table Gap     | text: Str {
+  nothing     | ""
+  cell        | ","
+  space       | " "
+  no_break    | "\u{a0}"
+  several     | "\u{a0}\u{a0} "
+  em          | "\u{2003}"
+  ideographic | "\u{3000}"
+}
+
+// Each is followed in Unicode by the digits from 5 to 9.
+table Four   | code: Int {
+  plain      | 0x34
+  arabic     | 0x664
+  full_width | 0xff14
+  circled    | 0x2463
+}
+
+data Numbering { four: Four, mark: Mark, gap: Gap, indent: Unseen, is_spaced: Bool, is_sheet: Bool }
+
+fn Numbering.line(self, rank: Int, name: Str) -> Text {
+  digit = Char.of(@four.code + rank - 4) else panic("not a digit")
+  indent: Text = "{@indent.text}{if @is_spaced { " " } else { "" }}"
+  text: Text = "{indent}{@mark.before}{digit}{@mark.after}{@gap.text}{name},Elm"
+  if @is_sheet { text.replace(",", "\t") } else { text }
+}
+
+test "a line's number is read as its rank or refused, so it never hides a tie or joins a name" (
+  is_tied: Bool,
+  indent: Unseen,
+  is_spaced: Bool,
+  is_sheet: Bool,
+) {
+  for four in Four.all {
+    for mark in Mark.all {
+      for gap in Gap.all {
+        numbering = Numbering { four, mark, gap, indent, is_spaced, is_sheet }
+        text: Text = "4. Ada, Elm\n{numbering.line(if is_tied { 4 } else { 5 }, "Ben  Ito")}"
+        if four is :plain and mark.is_known and gap is not :nothing and not is_tied {
+          expect pairs(text) == ["Ada|Elm", "Ben  Ito|Elm"]
+        } else {
+          expect read_rows(text) fails BadLine { number: 2, .. }
+        }
+      }
+    }
   }
 }
 
