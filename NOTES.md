@@ -24,6 +24,7 @@ The list
 - A list that has been sent is never deleted, or made a draft again.
 - A final list doesn't change, and nor do its names, until a coordinator reopens it.
 - No two students in a contest share an id, and each one's name is filed under their own school.
+- Pasted results in which two students share a rank are refused.
 - The history is never edited. Once the offers are sent, it says who made each change to the list
   and when, and has each change to a student's name.
 
@@ -55,8 +56,7 @@ Who may see and do what
 - A school doesn't keep a place that its best finisher declines, so it can end up sending nobody.
 - With more schools than places, a declined place goes to the next school's best finisher, even if
   another school's second student finished higher.
-- The coordinator breaks ties before entering the order. Pasted results in which two students share
-  a rank are refused.
+- The coordinator breaks ties before entering the order.
 - Nobody may answer for a coach who doesn't, and an offer never lapses by itself.
 - An offer is due a set number of days after it's made: 5, unless the contest says otherwise.
   Changing that number affects only later offers. A late answer counts until the offer is passed on,
@@ -107,8 +107,9 @@ Who may see and do what
 - Two names are the same if they differ only in case, spacing or invisible characters.
 - Schools' names are unique. One that has a coach, or a student in any contest, can't be removed.
   Pasted results can only be used once each of their schools is on the list.
-- A number at the start of a pasted line, in a cell of its own or as in "1. Ada", is a rank and never
-  a name.
+- A rank starts its pasted line, and is written like "2", "2.", "2)" or "2nd". It has a cell of its own,
+  or any kind of space after it, and is never part of a name. Ranks have to go up. A line with no such
+  rank is refused if its name's first word has a digit. In a line with a tab, only tabs divide cells.
 - A coordinator may make themselves any school's coach, and answer for it, even to give up an
   accepted place. The history names them.
 - A school may have several coaches. Disabling a coach's account takes them off their school, and

@@ -16,6 +16,10 @@ A refusal stays with the student's name and school, even if they're removed and 
 app never guesses that two spellings are one person, so a different name in a later save is a new
 student.
 
+A pasted line may start with a rank, written like "2", "2.", "2)" or "2nd". The app doesn't guess at
+other forms: a line with no such rank is refused if its name's first word has a digit, as in "T2 Ben".
+To paste a student who really is called A17, give the line a rank.
+
 NOTES.md has the rules.
 
 ## Starting it

@@ -4,6 +4,7 @@ import csv
 import unicode
 import extra/data_table/clipboard_text
 import ./setup { StudentName }
+import ./spelling
 
 // `school` is the school's name, as it was typed.
 pub data PastedRow { name: StudentName, school: Text }
@@ -30,6 +31,12 @@ pub fn read_rows(text: Str) -> List<PastedRow> fails BadLine {
       }
 
       last_rank = rank
+    } else if has_digit(split_word(typed_name).0) {
+      // It may be a rank in some other form, and could hide a tie.
+      fail BadLine {
+        number,
+        reason: "Write a rank like “2.” or “2nd”, with a space after it. A name that has a digit in its first word needs a rank before it.",
+      }
     }
 
     name = StudentName.of(typed_name)
@@ -63,12 +70,24 @@ fn is_heading(cells: [Text]) -> Bool {
 fn split_rank(cells: [Text]) -> (Int?, List<Text>) {
   require not cells.is_empty()
 
-  if rank_in(cells[0]) is some(rank) { return (rank, cells[1..]) }
-  if cells[0].cut_text(". ") is (start, some(name)) and start.to_int() is some(rank) {
-    return (rank, [Text(unicode.trim(name))] + cells[1..])
-  }
-
-  (none, cells)
+  (word, name) = split_word(cells[0])
+  rank = rank_in(word) else return (none, cells)
+  (rank, if name.is_empty() { cells[1..] } else { [name] + cells[1..] })
 }
 
-fn rank_in(cell: Str) -> Int? { (cell.strip_suffix(".") else cell).to_int() }
+// Gives the first word as it reads, in lower case, and the rest as it was typed.
+fn split_word(text: Str) -> (Text, Text) {
+  start = unicode.split_prefix_where(text, c => c.is_space() or unicode.is_default_ignorable(c)).1
+  (word, rest) = unicode.split_prefix_where(start, c => not c.is_space())
+  (spelling.name_key(word), unicode.trim(rest))
+}
+
+fn rank_in(word: Str) -> Int? {
+  (digits, ending) = unicode.split_prefix_where(word, c => c is '0'..='9')
+  if ending is "" | "." | ")" | "st" | "nd" | "rd" | "th" { digits.to_int() } else { none }
+}
+
+// In any script, and even in a circle.
+fn has_digit(word: Str) -> Bool {
+  word.chars.any(c => unicode.category(c) is :decimal_number | :other_number)
+}
