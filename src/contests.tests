@@ -237,6 +237,49 @@ test "a coordinator moves one student and removes another" with test_tabs {
   })
 }
 
+// Ada, Ben and Cam have the offers.
+pub fn six_for_three_places() -> District {
+  finishers: List<(Text, Text)> = [
+    ("Ada", "Lakeside"), ("Ben", "Lakeside"), ("Cam", "Oak Ridge"), ("Dev", "Oak Ridge"),
+    ("Eli", "Oak Ridge"), ("Fay", "Lakeside"),
+  ]
+
+  opened(drafted(finishers, total: 3))
+}
+
+test "a new row is moved by keyboard, and isn't saved until Save is pressed" with test_tabs {
+  play(() => {
+    district = six_for_three_places()
+    before = district.editable()
+    tab = district.coordinator.open_tab("/contests/{district.id}/edit")
+    tab.click("Add a student")
+    tab.type("Name of finisher 7", "Zoe")
+    tab.type("School of finisher 7", "Oak Ridge")
+    tab.focus("Move Zoe")
+    for key in ["enter", "up", "up", "up", "up", "up", "up", "enter"] { tab.press(key) }
+    expect district.editable() == before
+    expect tab.value("Name of finisher 1") == "Zoe"
+    expect tab.texts(css(".finisher .rank")).join(" ") == "1 2 3 4 5 6 7"
+    expect tab.texts(css(".preview li")) == ["Cam loses an offer.", "Zoe gets an offer."]
+    tab.click("Save")
+    expect district.holders() == "Zoe Ada Ben"
+  })
+}
+
+test "a row that's being edited is moved by keyboard, and keeps its name" with test_tabs {
+  play(() => {
+    district = six_for_three_places()
+    tab = district.coordinator.open_tab("/contests/{district.id}/edit")
+    tab.click("Edit finisher 4")
+    expect tab.is_focused("Name of finisher 4")
+    tab.focus("Move Dev")
+    for key in ["space", "up", "space"] { tab.press(key) }
+    expect tab.value("Name of finisher 3") == "Dev"
+    tab.click("Save")
+    expect district.holders() == "Ada Ben Dev"
+  })
+}
+
 test "pasted results replace the list, once each school is known" with test_tabs {
   play(() => {
     district = drafted()
