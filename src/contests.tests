@@ -280,6 +280,48 @@ test "a row that's being edited is moved by keyboard, and keeps its name" with t
   })
 }
 
+type Key = enter | space | escape
+type Arrow = up | down
+type Arrows = List<Arrow> where it.size <= 4
+
+// A u8 picks a row. Escape puts it back.
+data KeyboardMove { pick: u8, lifts_with_space: Bool, arrows: Arrows, last_key: Key }
+type KeyboardMoves = List<KeyboardMove> where 1 <= it.size <= 4
+
+test "moving any row by keyboard changes just the order, and saves nothing" (moves: KeyboardMoves)
+    with test_tabs {
+  set_time_limit(5m)
+  play(() => {
+    district = drafted([("Ada", "Elm"), ("Ben", "Elm")])
+    before = district.editable()
+    tab = district.coordinator.open_tab("/contests/{district.id}/edit")
+    tab.click("Edit finisher 1")
+    tab.click("Add a student")
+    tab.type("Name of finisher 3", "Zoe")
+    tab.type("School of finisher 3", "Elm")
+
+    // Ada's row is being edited, Ben's isn't, and Zoe's is new.
+    var order: List<Text> = ["Ada", "Ben", "Zoe"]
+    for move in moves {
+      from = move.pick % 3
+      handle: Text = "Move {order[from]}"
+      var to = from
+      tab.press_in(handle, if move.lifts_with_space { "space" } else { "enter" })
+      for arrow in move.arrows {
+        tab.press(arrow.name)
+        to = if arrow is :up { max(to - 1, 0) } else { min(to + 1, 2) }
+      }
+
+      tab.press(move.last_key.name)
+      if move.last_key is not :escape { order.insert(to, order.remove(from)) }
+      expect district.editable() == before and tab.is_focused(handle)
+    }
+
+    tab.click("Save")
+    expect district.editable().setup.finishers.map(it => Text(it.name)) == order
+  })
+}
+
 test "pasted results replace the list, once each school is known" with test_tabs {
   play(() => {
     district = drafted()
