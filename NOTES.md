@@ -25,6 +25,7 @@ The list
 - A final list doesn't change, and nor do its names, until a coordinator reopens it.
 - No two students in a contest share an id, and each one's name is filed under their own school.
 - Pasted results in which two students share a rank are refused.
+- Moving a row by keyboard never saves the contest or changes a name.
 - The history is never edited. Once the offers are sent, it says who made each change to the list
   and when, and has each change to a student's name.
 

@@ -16,6 +16,10 @@ fn id_of(row: Draft<Finisher>) -> Int { row.id.value() else panic("a row is adde
 
 fn new_id() -> Int { Random.below(1 << 50) }
 
+// A row's name is focused by this id. With `autofocus`, it would also take the keyboard from the
+// row's handle when the row is picked up.
+fn name_field(id: Int) -> HtmlName { "finisher-{id}" }
+
 // A student who was listed before keeps their id, and so their answer.
 fn from_pasted(rows: [PastedRow], listed: [Finisher], all_schools: [School]) -> List<Finisher> {
   var ids = Map.of(listed, it => ((copy it.school, spelling.name_key(it.name)), it.id))
@@ -41,6 +45,12 @@ pub view FinishersEditor(
   fn move_row(move: sortable.Move<Int>) {
     moved = @finishers.remove(move.from.index)
     @finishers.insert(move.to.index, moved)
+  }
+
+  fn add_row() {
+    id = new_id()
+    @finishers.add().id.set(id)
+    Window.focus(name_field(id))
   }
 
   <section class="stack">
@@ -76,7 +86,7 @@ pub view FinishersEditor(
       }
     </Sortable>
     <div class="row">
-      <button type="button" on.click={@finishers.add().id.set(new_id())}>
+      <button type="button" on.click={add_row()}>
         <Icon name={icons.plus}/>"Add a student"
       </button>
     </div>
@@ -113,7 +123,10 @@ view FinisherRow(edit finisher: Draft<Finisher>, rank: Int, all_schools: [School
           type="button"
           class="ghost icon"
           aria-label="Edit finisher {rank}"
-          on.click={@is_editing = true}
+          on.click={
+            @is_editing = true
+            Window.focus(name_field(id_of(@finisher)))
+          }
         >
           <Icon name={icons.pencil}/>
         </button>
@@ -133,10 +146,10 @@ view FinisherRow(edit finisher: Draft<Finisher>, rank: Int, all_schools: [School
 view FinisherFields(edit finisher: Draft<Finisher>, rank: Int, all_schools: [School]) {
   <div>
     <input
+      id={name_field(id_of(@finisher))}
       aria-label="Name of finisher {rank}"
       placeholder="Name"
       autocomplete="off"
-      autofocus
       value={edit @finisher.name}
     />
   </div>
