@@ -1,7 +1,7 @@
 // What a coordinator's corrections do to the answers that have been given, and to the offers.
 import calls { Seen }
 import test_tabs { css }
-import server/scenarios { TestClient, wait }
+import server/scenarios { TestClient, kill, start, wait }
 import ../share/places { Few, Limits }
 import ../share/setup { Finisher }
 import ./answers { Answer, answering, standing_of }
@@ -388,6 +388,75 @@ test "once nobody is back in line, any corrections give a fresh start's offers" 
       list = district.editable().list
       expect list.entrants == places.model(list.entrants, list.limits)
     }
+  })
+}
+
+// ## Students who have lost their turn
+
+const with_westbrook: List<(Text, Text)> = results + [("Gia", "Westbrook"), ("Hal", "Westbrook")]
+
+// Ben got the place that Eli was next for, so Eli is waiting ahead of Hal's offer.
+fn eli_lost_turn() -> District {
+  district = opened(drafted(with_westbrook, total: 5))
+  lakeside = district.coach("Lakeside")
+  for answer in [Answer.decline, :rejoin] { lakeside.send(answering(district, "Ben", answer)) }
+  district.coach("Oak Ridge").send(answering(district, "Dev", :decline))
+  expect district.holders() == "Ada Ben Cam Gia Hal"
+  district
+}
+
+test "a student who had lost their turn comes back waiting for a free place" with test_tabs {
+  play(() => {
+    district = eli_lost_turn()
+    holders = ["Ada", "Ben", "Cam", "Gia", "Hal"]
+    before = holders.map(name => standing_of(district, name))
+    wait(1h)
+    remove(district, "Eli")
+    kill()
+    start([])
+
+    tab = district.coordinator.open_tab("/contests/{district.id}/edit")
+    tab.click("Paste results")
+    tab.type("Results", pasted_results() + "\nGia, Westbrook\nHal, Westbrook")
+    tab.click("Use 7 students")
+    expect tab.has_text(css(".preview"), "your changes don't affect any of them")
+    tab.click("Save")
+    expect holders.map(name => standing_of(district, name)) == before
+    expect standing_of(district, "Eli").status is :waiting
+
+    district.coach("Westbrook").send(answering(district, "Gia", :decline))
+    expect district.holders() == "Ada Ben Cam Eli Hal"
+  })
+}
+
+test "they compete again if they come back at a better rank" {
+  play(() => {
+    district = eli_lost_turn()
+    remove(district, "Eli")
+    (rank, holders) = each((3, "Ada Ben Eli Cam Gia"), (4, "Ada Ben Cam Eli Gia"))
+    enter(district, "Eli", "Oak Ridge", rank: rank)
+    expect district.holders() == holders
+  })
+}
+
+test "they compete again if they come back as their school's best finisher" {
+  play(() => {
+    district = eli_lost_turn()
+    remove(district, "Eli")
+    for name in ["Cam", "Dev"] { move_to(district, name, rank: 6) }
+    enter(district, "Eli", "Oak Ridge", rank: 5)
+    expect standing_of(district, "Eli").status is :offered
+  })
+}
+
+test "any other waiting student who is entered again competes" {
+  play(() => {
+    (district, lakeside, _) = sent()
+    remove(district, "Dev")
+    lakeside.send(answering(district, "Ben", :decline))
+    expect district.holders() == "Ada Cam Eli"
+    enter(district, "Dev", "Oak Ridge", rank: 4)
+    expect district.holders() == "Ada Cam Dev"
   })
 }
 
