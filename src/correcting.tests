@@ -460,6 +460,36 @@ test "any other waiting student who is entered again competes" {
   })
 }
 
+type Answers = List<(u8, Answer)> where it.size <= 6
+
+// A school's best finisher is left alone, since without them a teammate goes up the line.
+test "leaving a waiting student out, and putting them back no higher, moves no offer" (
+  answers: Answers,
+  lower_by: u8,
+) {
+  set_time_limit(5m)
+  play(() => {
+    district = opened(drafted(with_westbrook + [("Ivy", "Lakeside")], total: 5))
+    coaches = Map.of(district.school_ids.keys(), school => (copy school, district.coach(school)))
+    for (pick, answer) in [(u8(1), Answer.decline), (1, :rejoin), (3, :decline)] + answers {
+      board = district.coordinator.send(Server.standings.board(district.id))
+      student = board.students[pick % 8]
+      coach = coaches.get(student.school) else panic("no coach")
+      _ = coach.post_call(Server.answers.give(district.id, Seen.of(student.standing), answer))
+    }
+
+    holders = district.holders()
+    for student in district.coordinator.send(Server.standings.board(district.id)).students {
+      if student.standing.status is not :waiting or student.is_school_best { continue }
+      name = student.standing.name else panic("a coordinator sees every name")
+      rank = 1 + row_of(district.editable().setup.finishers, name)
+      remove(district, name)
+      enter(district, name, student.school, min(rank + lower_by % 3, 8), id: 100 + student.rank)
+      expect district.holders() == holders
+    }
+  })
+}
+
 // ## Renaming
 
 test "a student who was entered again can have their own name back" {

@@ -36,7 +36,8 @@ type Action =
 
 type Actions = List<Action> where it.size <= 30
 
-// `student` is the same for all the rows that one student has had at a school.
+// `student` is the same for all the rows that one student has had at a school. `lost_turn_at` is
+// the position that they left from, if they're away and had lost their turn.
 data Row {
   id: Int,
   name: Name,
@@ -48,6 +49,7 @@ data Row {
   answered_as: List<Name> = [],
   student: Int? = none,
   early: EarlyAnswer? = none,
+  lost_turn_at: Size? = none,
 }
 
 fn Row.has_answer(self) -> Bool { @has_rejoined or @status is not :waiting | :offered }
@@ -189,20 +191,25 @@ fn Model.allows(self, wanted: Model) -> Bool {
 fn Model.corrected(self, take wanted: Model) -> Model {
   wanted.past = @past + @rows
   var held_back = @held_back(wanted).filter(row => wanted.lists(row))
-  for edit row in wanted.rows {
+  are_best = wanted.rows.map(row => wanted.is_best(row))
+  for at, edit row in wanted.rows {
     if @comes_back(row) is some(left) {
-      row = Row { ..left, id: row.id, early: none }
+      row = Row { ..left, id: row.id, early: none, lost_turn_at: none }
       for edit was in wanted.past {
         if was.student == row.student { was.id = row.id }
       }
 
-      if row.is_back_in_line { held_back.push(row) }
+      stands_no_better = left.lost_turn_at is some(was) and at >= was and not are_best[at]
+      if row.is_back_in_line or stands_no_better { held_back.push(row) }
     }
 
     if row.status is :offered { row.status = :waiting }
   }
 
-  leavers = @rows.filter(it => not wanted.lists(it))
+  leavers = @rows.filter(it => not wanted.lists(it)).map(row => {
+    Row { ..row, lost_turn_at: if @held_back(self).has(row) { @rows.find(row) } else { none } }
+  })
+
   wanted.away = (@away + leavers).filter(left => not wanted.rows.any(it => it.is_namesake(left)))
   var afresh = copy wanted
   afresh.fill(held_back.map(it => it.id))
@@ -432,6 +439,16 @@ test "the server agrees with a plain model after a student who rejoined has had 
 ) {
   set_time_limit(5m)
   play_both([:answer(2, :decline), :answer(0, :rejoin), :answer(2, :decline)] + actions)
+}
+
+test "the server agrees with a plain model after a student who lost their turn has left" (
+  meanwhile: Action,
+  rank: u8,
+  actions: Actions,
+) {
+  set_time_limit(5m)
+  losing_turn: List<Action> = [:answer(1, :decline), :answer(0, :rejoin), :answer(1, :decline)]
+  play_both(losing_turn + [:remove(2), meanwhile, :enter_again(0, rank)] + actions)
 }
 
 test "the server agrees with a plain model once everyone who is waiting has an early answer" (
