@@ -94,6 +94,10 @@ Who may see and do what
 - Once the offers are sent, someone who is entered again under the name and school that they left
   with is the same student. They come back declined, passed on, or waiting after being put back in
   line, if that's how they left. At a different school they start afresh.
+- Someone who had lost their turn when they left comes back still waiting for a free place, unless
+  it's at a better rank than they left with, or as their school's best finisher. Then they compete, as
+  any other waiting student does who is entered again. So does anyone who left under a build that
+  didn't record lost turns.
 - A save is refused if it both removes such a student and adds a new name to their school, in a new
   row or one from another school. The coordinator can edit the student's own row, or save the
   removal first. Renaming a teammate, or entering someone again, doesn't add a new name, and moving

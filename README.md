@@ -65,7 +65,8 @@ a coordinator's edit to the results or the limits, and each student has a *row* 
 ### Corrections
 A student who was put back in line, and has had no offer since, is *waiting for a free place*. The
 only others who can be are those who *lost their turn*: they were already waiting ahead of an offer
-that they could have had. It's only tested that they compete again if a correction moves them up.
+that they could have had, or were when they left the results. It's only tested that they compete again
+if a correction moves them up, or enters them again at a better rank or as their school's best.
 - A correction keeps each offer that would be made again if the list were worked out afresh, without
   those who are waiting for a free place. That adding a last finisher from a school that's already
   listed moves no offer is only tested.
@@ -76,8 +77,8 @@ that they could have had. It's only tested that they compete again if a correcti
   refusals, such as of a name that's listed twice or of a respelled paste, are only tested.
 - A student who had declined or been passed on when they left a school's results can't come back any
   other way under the name that they left with. It's only tested that such a save isn't refused,
-  that their earlier names are guarded, and that someone who left while back in line comes back
-  still waiting for a free place.
+  that their earlier names are guarded, and that someone who left while back in line, or having
+  lost their turn, comes back still waiting for a free place.
 - A row can't be given a name that a teammate's row has had, while either is in the results with an
   answer, even an early one. A student may still have back a name that they were the last to have,
   or that they left the results with.
@@ -90,10 +91,11 @@ names.
 These also cover any mutation that's added later.
 - Each new offer goes to the first eligible student in line. Only a correction that ends the offer
   of a student who stays in the results may pass anyone. It may pass only someone who was once put
-  back in line, or who lost their turn.
+  back in line, or who lost their turn. These rules can't read names, so they count as having lost
+  their turn any row that's being added to a school which the history says someone left that way.
 - Only a change to the order, a school or a limit sends a student with an offer back to waiting. It
   leaves all the offers in order, if they were in order and nobody who was once put back in line is
-  waiting or being entered again.
+  waiting or being entered again, and nobody who lost their turn is being entered again.
 - Only a coach of a student's school accepts or declines for them, by hand or with the early answer
   that's saved for them, and only an offer is accepted. A row that's being added to a school may
   already be declined or passed on, which is checked below.
@@ -165,8 +167,8 @@ toasts. It leaves out three that might have fitted:
 - There are no uploads, since pasting works from any spreadsheet, and no file has to be kept.
 
 ## Putting it online
-Stet's pages are experimental, and `stet doc KNOWN.pages` lists their known bugs. A build from before
-early answers can't be relied on to open this one's data, so back up before you upgrade.
+Stet's pages are experimental, and `stet doc KNOWN.pages` lists their known bugs. An earlier build
+can't be relied on to open this one's data, so back up before you upgrade.
 
 For a hosting service, run `stet release --verify --target x86_64-linux-gnu` and then `stet deploy docker`, which adds a Dockerfile and out/backup. Ship everything in out/, and give it these settings. `stet doc DEPLOY BACKUPS` has the rest.
 - HOST=0.0.0.0 serves other machines, and PORT is 8080 by default. HOSTS lists the names that people call it by, separated by commas, such as notes.example.com or a router's nas.lan or nas.fritz.box. The server refuses any other, apart from an address or a local name such as localhost.

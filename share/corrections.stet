@@ -19,12 +19,14 @@ pub data Past {
   early_ids: Set<Int> = Set(),
 }
 
-// A student as they left. `answered_as` has any earlier names since their first answer.
+// A student as they left. `answered_as` has any earlier names since their first answer, and
+// `lost_turn_rank` is their rank, if they had lost their turn.
 pub data Absent {
   name: StudentName,
   entrant: Entrant,
   answered_as: List<StudentName> = [],
   is_reoffered: Bool = false,
+  lost_turn_rank: Int? = none,
 } where not entrant.holds_place()
 
 // A student who is removed and typed in again in one save has never left, so they keep their row.
@@ -113,7 +115,7 @@ pub fn apply(
   }
 
   // What the server's rules on the order of offers need. They can't see `past`, so they go by
-  // whether a student has ever rejoined.
+  // whether a student has ever rejoined, and by `may_have_lost_turn`.
   claim if succeeds and is_list_of(list, saved) and is_list_of(list, wanted) { result == list }
   claim if succeeds {
     every chosen, now in result.entrants {
@@ -121,9 +123,11 @@ pub fn apply(
         if not list.entrants.has(now)
             and places.overtakes(result.entrants, result.limits, chosen, passed) {
           list.ends_listed_offer(result.entrants)
-            and (other.has_rejoined or any at, it in list.entrants {
-              it == other and places.find_overtaken(list.entrants, list.limits)[at]
-            })
+            and (other.has_rejoined
+              or may_have_lost_turn(other, list, past)
+              or any at, it in list.entrants {
+                it == other and places.find_overtaken(list.entrants, list.limits)[at]
+              })
         }
       }
     }
@@ -132,8 +136,9 @@ pub fn apply(
   claim if succeeds and list.holds_nobody_back(Earlier {}) {
     (every at in 0..result.entrants.size { places.is_in_turn(result.entrants, result.limits, at) })
       or any now in result.entrants {
-        now.has_rejoined
-          and every it in list.entrants { it.id != now.id or it.school != now.school }
+        may_have_lost_turn(now, list, past)
+          or (now.has_rejoined
+            and every it in list.entrants { it.id != now.id or it.school != now.school })
       }
   }
 
@@ -194,8 +199,26 @@ pub fn apply(
     }
   }
 
-  prove if list.holds_nobody_back(Earlier {})
-      and every it in earlier.returning { not it.has_rejoined } {
+  prove every it in earlier.returning {
+    not earlier.lost_turns.has((it.id, it.school)) or may_have_lost_turn(it, list, past)
+  }
+
+  prove every chosen, now in corrected.entrants {
+    every passed, other in corrected.entrants {
+      if not list.entrants.has(now)
+          and places.overtakes(corrected.entrants, corrected.limits, chosen, passed) {
+        other.has_rejoined
+          or (earlier.returning.has(other) and earlier.lost_turns.has((other.id, other.school)))
+          or any at, it in list.entrants {
+            it == other and places.find_overtaken(list.entrants, list.limits)[at]
+          }
+      }
+    }
+  }
+
+  prove if list.holds_nobody_back(Earlier {}) and every it in earlier.returning {
+    not it.has_rejoined and not may_have_lost_turn(it, list, past)
+  } {
     list.holds_nobody_back(earlier)
   }
 
@@ -217,11 +240,21 @@ fn recall(list: QualifyingList, past: Past, rows: [Finisher]) -> Earlier {
     }
   }
 
+  claim every (id, school), rank in result.lost_turns {
+    any row in rows {
+      row.id == id
+        and row.school == school
+        and is_entered(row, list)
+        and past.absent.get(row.identity())?.lost_turn_rank == rank
+    }
+  }
+
   var earlier = Earlier { reoffered: past.reoffered }
   for row in rows {
     if past.absent.get(row.identity()) is some(student) and is_entered(row, list) {
       earlier.returning.push(Entrant { ..student.entrant, id: row.id, school: row.school })
       if student.is_reoffered { _ = earlier.reoffered.add((row.id, row.school)) }
+      if student.lost_turn_rank is some(rank) { earlier.lost_turns[(row.id, row.school)] = rank }
     }
   }
 
@@ -235,6 +268,14 @@ fn comes_back(row: Finisher, list: QualifyingList, past: Past) -> Bool {
 
 fn is_entered(row: Finisher, list: QualifyingList) -> Bool {
   not list.entrants.any(it => it.id == row.id and it.school == row.school)
+}
+
+// Whether this row is new to a school that someone left when they had lost their turn.
+pub spec fn may_have_lost_turn(entrant: Entrant, list: QualifyingList, past: Past) -> Bool {
+  (every it in list.entrants { it.id != entrant.id or it.school != entrant.school })
+    and any identity, left in past.absent {
+      identity.0 == entrant.school and left.lost_turn_rank is not none
+    }
 }
 
 pub spec fn is_list_of(list: QualifyingList, entered: Setup) -> Bool {

@@ -1,8 +1,16 @@
 // What a change to a list means for its students.
 import ./places { Entrant, Status }
 
-// `now` is none for a student who has been taken out of the results.
-pub data Move { id: Int, rank: Int, school: Text, was: Status, now: Status? }
+// `now` is none for a student who has been taken out of the results, and then the history's
+// `had_lost_turn` says whether they were waiting ahead of an offer that they could have had.
+pub data Move {
+  id: Int,
+  rank: Int,
+  school: Text,
+  was: Status,
+  now: Status?,
+  had_lost_turn: Bool = false,
+}
 
 // New offers come last, since they follow from the rest. A new student counts as having been
 // waiting, and one whose school has changed as having left and come back. One who comes back with

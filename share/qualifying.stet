@@ -110,6 +110,8 @@ pub data Earlier {
   returning: List<Entrant> = [],
   // The id and school of each who has had a new offer since they last rejoined.
   reoffered: Set<(Int, Text)> = Set(),
+  // By id and school, the rank that each returning student left with, if they had lost their turn.
+  lost_turns: Map<(Int, Text), Int> = Map(),
 }
 
 // Whether they were put back in line, and haven't had an offer since.
@@ -117,6 +119,14 @@ pub fn Earlier.is_back_in_line(self, entrant: Entrant) -> Bool {
   entrant.status is :waiting
     and entrant.has_rejoined
     and not @reoffered.has((entrant.id, entrant.school))
+}
+
+// Whether they had lost their turn when they left, and come back with no better rank, and not as
+// their school's best finisher.
+fn Earlier.returns_no_better(self, entrant: Entrant, order: [Entrant]) -> Bool {
+  rank = @lost_turns.get((entrant.id, entrant.school)) else return false
+  at = order.find_where(it => it.id == entrant.id) else return false
+  entrant.status is :waiting and at + 1 >= rank and not places.is_school_best(order, at)
 }
 
 // Starts again from a new finishing order and limits. Answers stand, and the offers that haven't
@@ -359,7 +369,8 @@ pub fn QualifyingList.ends_listed_offer(self, after: [Entrant]) -> Bool {
 
 // The students who have to wait for a place to come free: those who are back in line, and anyone
 // who has been overtaken, as happens when a student who rejoined gets the place that they were next
-// for. One whom the new order moves up has a reason of their own to be offered a place.
+// for, even if they've been out of the results since. One whom the new order moves up has a reason
+// of their own to be offered a place.
 fn QualifyingList.held_back(self, order: [Entrant], earlier: Earlier) -> List<Entrant> {
   claim every entrant in result {
     entrant.status is :waiting and (@entrants.has(entrant) or earlier.returning.has(entrant))
@@ -376,6 +387,7 @@ fn QualifyingList.held_back(self, order: [Entrant], earlier: Earlier) -> List<En
   // The harm: a correction passes over a student who was in their proper place in line.
   claim every entrant in result {
     (entrant.has_rejoined and not earlier.reoffered.has((entrant.id, entrant.school)))
+      or (earlier.returning.has(entrant) and earlier.lost_turns.has((entrant.id, entrant.school)))
       or any at in 0..@entrants.size {
         @entrants[at] == entrant and places.find_overtaken(@entrants, @limits)[at]
       }
@@ -386,7 +398,9 @@ fn QualifyingList.held_back(self, order: [Entrant], earlier: Earlier) -> List<En
   is_overtaken = places.find_overtaken(@entrants, @limits)
   (old_turns, new_turns) = (turns(@entrants), turns(order))
   had_offer = @entrants.filter(it => it.status is not :waiting or earlier.is_back_in_line(it))
-  var found = earlier.returning.filter(it => earlier.is_back_in_line(it))
+  var found = earlier.returning.filter(
+    it => earlier.is_back_in_line(it) or earlier.returns_no_better(it, order)
+  )
   for at, entrant in @entrants {
     if earlier.is_back_in_line(entrant)
         or (is_overtaken[at] and not moves_up(entrant.id, had_offer, old_turns, new_turns)) {
@@ -425,6 +439,7 @@ fn moves_up(id: Int, had_offer: [Entrant], before: Map<Int, Turn>, after: Map<In
 
 pub spec fn QualifyingList.holds_nobody_back(self, earlier: Earlier) -> Bool {
   (@entrants + earlier.returning).all(it => not earlier.is_back_in_line(it))
+    and earlier.returning.all(it => not earlier.lost_turns.has((it.id, it.school)))
     and every at in 0..@entrants.size { places.is_in_turn(@entrants, @limits, at) }
 }
 

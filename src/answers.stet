@@ -128,7 +128,12 @@ fn check_seen(db: State, viewer: Viewer, contest_id: Str, entrant: Entrant, seen
 fn after_step(given: EarlyAnswers, id: Str, contest: Contest, at: Size, step: Step) -> Contest {
   require 0 <= at < contest.list.entrants.size
   claim fails == (qualifying.status_after(contest.list.entrants[at].status, step) is none)
-  claim if succeeds { contest_rules.makes_offers_in_turn(contest, result) }
+  claim every returning: List<Entrant> {
+    if succeeds {
+      contest_rules.makes_offers_in_turn(contest, result, returning)
+    }
+  }
+
   claim if succeeds { early_rules.uses_in_turn(id, contest, result, given) }
   claim if succeeds { contest_rules.keeps_results(contest, result) }
 

@@ -6,7 +6,7 @@
 import ../share/places { Entrant, Status }
 import ../share/qualifying { QualifyingList }
 import ./early_rules
-import ./state { Contest, EarlyAnswers, History }
+import ./state { Contest, EarlyAnswers, Event, History }
 
 // Whether nothing but students' statuses has changed.
 pub fn keeps_results(before: Contest?, after: Contest?) -> Bool {
@@ -141,24 +141,71 @@ pub fn follows_stages(before: Contest?, after: Contest?) -> Bool {
 
 // ## The order of offers
 
-pub fn makes_offers_in_turn(before: Contest?, after: Contest?) -> Bool {
+// The rows that may be students who come back after losing their turn. The rules can't read names,
+// so that's each row that's being added to a school which someone has left that way.
+pub fn find_returning(
+  id: Str,
+  before: Contest?,
+  after: Contest?,
+  history: History,
+) -> List<Entrant> {
+  claim every entrant: Entrant {
+    result.has(entrant)
+      == (lists(after, entrant)
+        and is_entered(before, entrant)
+        and records_lost_turn(history, id, entrant.school))
+  }
+
+  entered = (after else return []).list.entrants.filter(it => is_entered(before, it))
+  if entered.is_empty() { return [] }
+  schools = schools_with_lost_turns(history, id)
+  entered.filter(it => schools.has(it.school))
+}
+
+fn schools_with_lost_turns(history: History, id: Str) -> Set<Text> {
+  claim every school: Text { result.has(school) == records_lost_turn(history, id, school) }
+
+  var schools = Set<Text>()
+  keys = history.all().under(id).keys()
+  for at, key in keys {
+    invariant every school: Text {
+      schools.has(school) == any i in 0..at { has_lost_turn(history.row(keys[i]), school) }
+    }
+
+    event = history.get(key) else panic("the key is the history's own")
+    for move in event.moves.filter(it => it.had_lost_turn) { _ = schools.add(move.school) }
+  }
+
+  schools
+}
+
+pub spec fn records_lost_turn(history: History, id: Str, school: Str) -> Bool {
+  any key: (Text, Int) { key.0 == id and has_lost_turn(history.row(key), school) }
+}
+
+spec fn has_lost_turn(event: Event?, school: Str) -> Bool {
+  event is some(found) and found.moves.any(it => it.had_lost_turn and it.school == school)
+}
+
+pub fn makes_offers_in_turn(before: Contest?, after: Contest?, returning: [Entrant]) -> Bool {
   now = after else return true
   are_in_turn(
     now.list,
     now.list.entrants.map(it => it.status is :offered and not lists(before, it)),
-    may_come_last(before, now.list),
+    may_come_last(before, now.list, returning),
   )
 }
 
 // Says of each student whether a new offer may pass them. That's only in a correction that ends a
-// listed student's offer, and only if they have rejoined or been overtaken.
-fn may_come_last(before: Contest?, list: QualifyingList) -> List<Bool> {
+// listed student's offer, and only if they have rejoined or been overtaken, perhaps before they
+// left.
+fn may_come_last(before: Contest?, list: QualifyingList, returning: [Entrant]) -> List<Bool> {
   claim result.size == list.entrants.size and every at, entrant in list.entrants {
     result[at]
       == (before is some(was)
         and is_corrected(was.list, list)
         and ends_listed_offer(was.list, list)
-        and (entrant.has_rejoined or any i, it in was.list.entrants {
+        and (entrant.has_rejoined or returning.has(entrant) or any i, it in was.list.entrants {
           it == entrant and places.find_overtaken(was.list.entrants, was.list.limits)[i]
         }))
   }
@@ -166,7 +213,9 @@ fn may_come_last(before: Contest?, list: QualifyingList) -> List<Bool> {
   if before is some(was) and is_corrected(was.list, list) and ends_listed_offer(was.list, list) {
     is_overtaken = places.find_overtaken(was.list.entrants, was.list.limits)
     return list.entrants.map(entrant => {
-      entrant.has_rejoined or any at, it in was.list.entrants { is_overtaken[at] and it == entrant }
+      entrant.has_rejoined
+        or returning.has(entrant)
+        or any at, it in was.list.entrants { is_overtaken[at] and it == entrant }
     })
   }
 
@@ -182,12 +231,13 @@ pub fn ends_listed_offer(was: QualifyingList, now: QualifyingList) -> Bool {
 }
 
 // Once someone has rejoined, an offer that was made meanwhile may stay out of turn.
-pub fn corrects_offers(before: Contest?, after: Contest?) -> Bool {
+pub fn corrects_offers(before: Contest?, after: Contest?, returning: [Entrant]) -> Bool {
   (some(was), some(now)) = (before, after) else return true
   not is_corrected(was.list, now.list)
     or all_in_turn(now.list)
     or was.list.entrants.any(it => it.status is :waiting and it.has_rejoined)
     or now.list.entrants.any(it => it.has_rejoined and is_entered(before, it))
+    or not returning.is_empty()
     or not all_in_turn(was.list)
 }
 

@@ -106,7 +106,14 @@ fn corrected(
   school_names: Map<Text, Text>,
 ) -> Contest {
   proved require corrections.is_list_of(saved.list, current)
-  claim if succeeds { contest_rules.makes_offers_in_turn(saved, result) }
+  claim every returning: List<Entrant> {
+    if succeeds and every it in result.list.entrants {
+      returning.has(it) or not corrections.may_have_lost_turn(it, saved.list, past)
+    } {
+      contest_rules.makes_offers_in_turn(saved, result, returning)
+        and contest_rules.corrects_offers(saved, result, returning)
+    }
+  }
 
   // The harm: a correction answers for a student.
   claim if succeeds {

@@ -26,7 +26,7 @@ pub fn save(
     due = tx.now + 24h * contest.details.days_to_answer
     set_deadlines(edit db.deadlines, id, shown, contest.list.entrants, due)
     ended = end_early_answers(edit db.early_answers, id, shown, contest)
-    moved = moves.between(shown, contest.list.entrants)
+    moved = with_lost_turns(moves.between(shown, contest.list.entrants), db.contests.get(id))
     event = Event { at: tx.now, by: tx.user_id, action, moves: moved, renames }
     news_mail.tell_schools(
       db,
@@ -41,6 +41,18 @@ pub fn save(
   }
 
   db.contests.put(id, contest)
+}
+
+// The history doesn't have the order of the line, so this can't be worked out once they've left.
+fn with_lost_turns(take moved: List<Move>, before: Contest?) -> List<Move> {
+  if before is some(was) and moved.any(it => it.now is none) {
+    is_overtaken = places.find_overtaken(was.list.entrants, was.list.limits)
+    for edit move in moved {
+      move.had_lost_turn = move.now is none and is_overtaken[move.rank - 1]
+    }
+  }
+
+  moved
 }
 
 fn set_deadlines(

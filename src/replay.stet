@@ -2,18 +2,28 @@
 // list no longer shows.
 import server/private_rows { Private }
 import ../share/corrections { Absent, Past }
+import ../share/moves { Move }
 import ../share/places { Entrant, Status }
 import ../share/setup { Finisher, Identity, StudentName }
 import ./access { Viewer }
+import ./contest_rules
 import ./history
-import ./state { Rename, State }
+import ./state { History, Rename, State }
 
 // `listed` is the results as they stand.
 pub fn find_past(db: State, viewer: Viewer, id: Str, listed: [Finisher]) -> Past {
+  claim has_recorded_turns(result, id, db.history)
+
   former_names = history.former_names(db.history, id)
   var story = Replay {}
   for row in db.history.all().under(id) {
+    invariant story.has_recorded_turns(id, db.history)
+
     event = row.value()
+    prove every move in event.moves {
+      not move.had_lost_turn or contest_rules.records_lost_turn(db.history, id, move.school)
+    }
+
     moved = event.moves.map(move => {
       name = history.former_name(former_names, row.key().1, move)
         else (db.students.get((id, move.id)) else panic("the history's students keep their names"))
@@ -22,20 +32,33 @@ pub fn find_past(db: State, viewer: Viewer, id: Str, listed: [Finisher]) -> Past
 
     // A student leaves under their old name, and any other move is made under their new one.
     for (move, finisher) in moved {
-      if move.now is none { story.leave(finisher, move.was) }
+      invariant story.has_recorded_turns(id, db.history)
+
+      if move.now is none { story.leave(finisher, move) }
     }
 
     for Rename { id: row_id, was, now } in event.renames {
+      invariant story.has_recorded_turns(id, db.history)
+
       story.rename(as_finisher(viewer, row_id, was), as_finisher(viewer, row_id, now))
     }
 
     for (move, finisher) in moved {
+      invariant story.has_recorded_turns(id, db.history)
+
       if move.now is some(status) { story.change_status(finisher, move.was, status) }
     }
   }
 
   early = listed.filter(it => access.early_answer(db, viewer, id, it.id) is not none)
   Past { ..story.finish(listed), early_ids: Set.of(early.map(it => it.id)) }
+}
+
+// Whether each lost turn is one that the server's rules can find in the history too.
+pub spec fn has_recorded_turns(past: Past, id: Str, events: History) -> Bool {
+  every identity, left in past.absent {
+    left.lost_turn_rank is none or contest_rules.records_lost_turn(events, id, identity.0)
+  }
 }
 
 fn as_finisher(viewer: Viewer, id: Int, stored: Private<StudentName>) -> Finisher {
@@ -46,6 +69,8 @@ fn as_finisher(viewer: Viewer, id: Int, stored: Private<StudentName>) -> Finishe
 data Student {
   entrant: Entrant,
   is_reoffered: Bool = false,
+  // The rank that they last left with, if they had lost their turn.
+  lost_turn_rank: Int? = none,
   // The names that they've given up since their first answer.
   answered_as: List<StudentName> = [],
   // Where all their old names are in `Replay.former`.
@@ -59,6 +84,12 @@ type Replay {
   absent: Map<Identity, (StudentName, Student)> = Map(),
   removed_rows: Set<Int> = Set(),
   former: List<Finisher> = [],
+}
+
+spec fn Replay.has_recorded_turns(self, id: Str, events: History) -> Bool {
+  every identity, left in @absent {
+    left.1.lost_turn_rank is none or contest_rules.records_lost_turn(events, id, identity.0)
+  }
 }
 
 fn Replay.student(edit self, row: Finisher) -> edit Student {
@@ -89,10 +120,11 @@ fn Replay.give_up_name(edit self, row: Finisher) {
   @former.push(row)
 }
 
-fn Replay.leave(edit self, row: Finisher, status: Status) {
+fn Replay.leave(edit self, row: Finisher, move: Move) {
   @give_up_name(row)
   var student = copy @student(row)
-  student.entrant.status = if status is :declined | :lapsed { status } else { :waiting }
+  student.entrant.status = if move.was is :declined | :lapsed { move.was } else { :waiting }
+  student.lost_turn_rank = if move.had_lost_turn { move.rank } else { none }
   _ = @listed.swap_remove(row.id)
   _ = @removed_rows.add(row.id)
   @absent[row.identity()] = (row.name, student)
@@ -112,13 +144,26 @@ fn Replay.rename(edit self, was: Finisher, now: Finisher) {
 }
 
 fn Replay.finish(edit self, listed: [Finisher]) -> Past {
+  claim every identity, left in result.absent {
+    (old @absent).get(identity) is some((_, was)) and was.lost_turn_rank == left.lost_turn_rank
+  }
+
   var past = Past {}
   for row in listed {
+    invariant every identity, left in @absent { (old @absent).get(identity) == left }
+
     if @student(row).is_reoffered { _ = past.reoffered.add((row.id, row.school)) }
   }
 
-  for identity, (name, Student { entrant, answered_as, is_reoffered, .. }) in @absent {
-    past.absent[identity] = Absent { name, entrant, answered_as, is_reoffered }
+  for identity, (
+    name,
+    Student { entrant, answered_as, is_reoffered, lost_turn_rank, .. },
+  ) in @absent {
+    invariant every done, left in past.absent {
+      @absent.get(done) is some((_, was)) and was.lost_turn_rank == left.lost_turn_rank
+    }
+
+    past.absent[identity] = Absent { name, entrant, answered_as, is_reoffered, lost_turn_rank }
   }
 
   Past { ..past, former: @former }

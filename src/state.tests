@@ -266,6 +266,30 @@ test "a correction puts the offers in order" {
   expect refusal("cora", lined_up("o1* o2!", 1, 1), lined_up("o1* o2! o3", 1, 1)) is none
 }
 
+test "an offer may stay behind a new row only if someone left its school with a lost turn" {
+  (school, had_lost_turn) = (each("oak", "lake"), each(true, false))
+  (words, rule) = each(
+    ("o4 o2! o3", "a correction puts the offers in order"),
+    ("o4 o3! o2", "a place goes to the first eligible student in line"),
+  )
+
+  var before = district_with(lined_up("o2! o3", 1, 1))
+  before.history.put(("8", 1), Event {
+    ..sending,
+    moves: [Move { id: 1, rank: 1, school, was: :waiting, now: none, had_lost_turn }],
+  })
+
+  broken = broken_between("cora", before, db => put_contest(edit db, "cora", lined_up(words, 1, 1)))
+  if school == "oak" and had_lost_turn { expect broken is none } else { expect broken == rule }
+
+  // It's no excuse for passing a student who has been listed all along.
+  expect broken_between(
+    "cora",
+    before,
+    db => put_contest(edit db, "cora", lined_up("o3 o2!", 1, 1)),
+  ) == "a correction puts the offers in order"
+}
+
 test "only a correction takes an offer back" {
   expect refusal(each("ann", "cora"), lined_up("o1 o2!", 1, 1), lined_up("o1! o2", 1, 1))
     == "only a correction takes an offer back"
