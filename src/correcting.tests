@@ -395,19 +395,20 @@ test "once nobody is back in line, any corrections give a fresh start's offers" 
 
 const with_westbrook: List<(Text, Text)> = results + [("Gia", "Westbrook"), ("Hal", "Westbrook")]
 
-// Ben got the place that Eli was next for, so Eli is waiting ahead of Hal's offer.
-fn eli_lost_turn() -> District {
+// Ben got the place that Eli was next for, so Eli is waiting ahead of Hal's offer. The coach is
+// his.
+fn eli_lost_turn() -> (District, TestClient) {
   district = opened(drafted(with_westbrook, total: 5))
-  lakeside = district.coach("Lakeside")
+  (lakeside, oak_ridge) = (district.coach("Lakeside"), district.coach("Oak Ridge"))
   for answer in [Answer.decline, :rejoin] { lakeside.send(answering(district, "Ben", answer)) }
-  district.coach("Oak Ridge").send(answering(district, "Dev", :decline))
+  oak_ridge.send(answering(district, "Dev", :decline))
   expect district.holders() == "Ada Ben Cam Gia Hal"
-  district
+  (district, oak_ridge)
 }
 
 test "a student who had lost their turn comes back waiting for a free place" with test_tabs {
   play(() => {
-    district = eli_lost_turn()
+    (district, _) = eli_lost_turn()
     holders = ["Ada", "Ben", "Cam", "Gia", "Hal"]
     before = holders.map(name => standing_of(district, name))
     wait(1h)
@@ -431,7 +432,7 @@ test "a student who had lost their turn comes back waiting for a free place" wit
 
 test "they compete again if they come back at a better rank" {
   play(() => {
-    district = eli_lost_turn()
+    (district, _) = eli_lost_turn()
     remove(district, "Eli")
     (rank, holders) = each((3, "Ada Ben Eli Cam Gia"), (4, "Ada Ben Cam Eli Gia"))
     enter(district, "Eli", "Oak Ridge", rank: rank)
@@ -441,7 +442,7 @@ test "they compete again if they come back at a better rank" {
 
 test "they compete again if they come back as their school's best finisher" {
   play(() => {
-    district = eli_lost_turn()
+    (district, _) = eli_lost_turn()
     remove(district, "Eli")
     for name in ["Cam", "Dev"] { move_to(district, name, rank: 6) }
     enter(district, "Eli", "Oak Ridge", rank: 5)
@@ -487,6 +488,40 @@ test "leaving a waiting student out, and putting them back no higher, moves no o
       enter(district, name, student.school, min(rank + lower_by % 3, 8), id: 100 + student.rank)
       expect district.holders() == holders
     }
+  })
+}
+
+// ## What a coach is told about a student whom a correction passes
+
+fn told(district: District, coach: TestClient, row: Size) -> Text {
+  coach.open_tab("/contests/{district.id}").texts(css(".why"))[row]
+}
+
+const comes_last = "This student is waiting for a free place, and so comes last for an offer that a correction moves."
+
+test "a coach is told that a student who is back in line comes last for an offer" with test_tabs {
+  play(() => {
+    district = contests.six_for_three_places()
+    lakeside = district.coach("Lakeside")
+    for answer in [Answer.decline, :rejoin] { lakeside.send(answering(district, "Ben", answer)) }
+    move_to(district, "Eli", rank: 4)
+    expect district.holders() == "Ada Cam Eli"
+    if each(false, true) {
+      district.coach("Oak Ridge").send(answering(district, "Eli", :accept))
+    }
+
+    expect told(district, lakeside, 1)
+      == "Every place is held. 1 lower finisher came first as the best from their school. {comes_last} 1 student who is further back in line holds a place. No eligible student is ahead in line."
+  })
+}
+
+test "a coach is told the same of a student who lost their turn" with test_tabs {
+  play(() => {
+    (district, oak_ridge) = eli_lost_turn()
+    enter(district, "Ivy", "Westbrook", rank: 7)
+    expect district.holders() == "Ada Ben Cam Gia Ivy"
+    expect told(district, oak_ridge, 2)
+      == "Every place is held. 1 lower finisher came first as the best from their school. {comes_last} 1 student who is further back in line holds a place. No eligible student is ahead in line."
   })
 }
 
