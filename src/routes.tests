@@ -1,6 +1,7 @@
 // Plays generated actions on the server and on a plain model of NOTES.md, which shares no code with
 // it. The proofs would pass a server that refused too much, and this doesn't.
 import calls { Seen }
+import test_tabs { css }
 import server/scenarios { TestClient, kill, start, wait }
 import ../share/early_answers { EarlyAnswer }
 import ../share/places { Few, Limits, Status }
@@ -464,4 +465,84 @@ test "the server agrees with a plain model once everyone who is waiting has an e
   }
 
   play_both(opening + actions)
+}
+
+// ## What coaches are told
+
+// Those behind this student in line who hold a place that the school's limit would let them have.
+fn Model.holders_behind(self, row: Row) -> List<Row> {
+  @rows.filter(it => {
+    it.status is :offered | :accepted
+      and @ids_behind(row).has(it.id)
+      and (it.team == row.team or @sent(row.team) < @per_school)
+  })
+}
+
+// Whether one sentence about a waiting student is true. One that the model doesn't know isn't.
+fn Model.bears_out(self, sentence: Str, at: Int) -> Bool {
+  row = @rows[at]
+  (count, behind) = (sentence.cut(' ').0.to_int(), @holders_behind(row))
+  lower_bests = @rows[at + 1..].count(it => {
+    it.status is :offered | :accepted and @is_best(it) and not @is_best(row)
+  })
+
+  rivals = @rows.count(it => {
+    it.status is :waiting
+      and not @ids_behind(row).has(it.id)
+      and (it.team == row.team or @sent(it.team) < @per_school)
+  })
+
+  facts: List<(Text, Bool)> = [
+    ("Every place is held", @sent(:elm) + @sent(:oak) == @total),
+    ("the most that a school may", @sent(row.team) == @per_school),
+    ("Passed over because", behind.all(it => it.status is :accepted)),
+    ("came first as the best", count == lower_bests),
+    ("waiting for a free place", @held_back(self).has(row)),
+    ("further back in line hold", count == behind.size),
+    ("accepted", count == behind.size and behind.all(it => it.status is :accepted)),
+    ("this student gets it", rivals == 0),
+    ("ahead in line", sentence.contains(if rivals == 0 { "No " } else { "{rivals} " })),
+  ]
+
+  stated = facts.filter(it => sentence.contains(it.0))
+  not stated.is_empty() and stated.all(it => it.1)
+}
+
+fn Game.check_reasons(self, team: Team) {
+  tab = @coaches[Int(team)].open_tab("/contests/{@district.id}")
+  positions = @model.line().sorted().filter(at => @model.rows[at].team == team)
+  for nth, told in tab.texts(css(".why")) {
+    at = positions[nth]
+    if @model.rows[at].status is not :waiting { continue }
+    if @model.holders_behind(@model.rows[at]).any(it => it.status is :offered) {
+      expect told.contains("waiting for a free place")
+    }
+
+    for sentence in told.split_text(". ") { expect @model.bears_out(sentence, at) }
+  }
+
+  tab.close()
+}
+
+// Ben declines and is put back in line, or Dev does and then gets the place that Cam was next for.
+type Opening = back_in_line | lost_turn
+type FewActions = List<Action> where it.size <= 8
+
+test "each sentence about why a student is waiting is true, and a passed one is told why" (
+  opening: Opening,
+  actions: FewActions,
+) with test_tabs {
+  set_time_limit(5m)
+  first: List<Action> = match opening {
+    :back_in_line => [:answer(2, :decline), :answer(0, :rejoin)]
+    :lost_turn => [:answer(1, :decline), :answer(0, :rejoin), :answer(1, :decline)]
+  }
+
+  play(() => {
+    var game = new_game()
+    for action in first + actions {
+      game.act(action)
+      for team in Team.all { game.check_reasons(team) }
+    }
+  })
 }
