@@ -25,6 +25,7 @@ The list
 - A final list doesn't change, and nor do its names, until a coordinator reopens it.
 - No two students in a contest share an id, and each one's name is filed under their own school.
 - Pasted results in which two students share a rank are refused.
+- All that a coach is told about why their student is waiting is true.
 - Moving a row by keyboard never saves the contest or changes a name.
 - The history is never edited. Once the offers are sent, it says who made each change to the list
   and when, and has each change to a student's name.
@@ -77,6 +78,10 @@ Who may see and do what
   those who are waiting for a free place come last for all of its new offers. They're the students
   who are back in line, and those who lost their turn to one and don't compete again. That's the
   only exception to the order of new offers.
+- If someone further back in line holds a place that a waiting student could have had, their coach is
+  told that the student is waiting for a free place, and comes last for an offer that a correction
+  moves. If that isn't so, or the list is final, they're told that those places have been accepted.
+  So are they once all of those are accepted, if the student was entered again while back in line.
 - A student who is removed and typed in again in one save keeps their row, and so their offer and
   its deadline if it stands. If they have an answer, even an early one, the save is refused, and
   says to move the row.

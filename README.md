@@ -59,8 +59,9 @@ a coordinator's edit to the results or the limits, and each student has a *row* 
   that's hidden from the reader may settle that offer at once. The confirmation's words and warning
   are only tested, and so is that the page forecasts from the current list and all the early answers
   that its reader may see.
-- If a coach is told that their school is full, or that every place is held, that's true. The rest
-  of the explanation is only tested, including why someone further back in line holds a place.
+- If a coach is told that their school is full, or that every place is held, that's true. A student
+  counts as waiting for a free place just when they're ahead of an offer that they could have had, or
+  were found to be back in line. Finding those, and the rest of the explanation, is only tested.
 
 ### Corrections
 A student who was put back in line, and has had no offer since, is *waiting for a free place*. The

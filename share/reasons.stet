@@ -12,17 +12,20 @@ pub data Reason {
   // Lower finishers who hold a place because they're their school's best.
   lower_bests: Int,
   // Students who are behind them in line, and hold a place that the school's limit doesn't explain.
-  // That happens after a student rejoins, or after a correction that leaves an acceptance standing.
+  // Unless this student is waiting for a free place, they have all accepted.
   lower_keepers: Int,
   // Students who are waiting ahead of them in line, and are eligible or from their own school.
   ahead: Int,
+  // They're back in line, or have lost their turn.
+  waits_for_free_place: Bool = false,
 }
 
 // What's needed of each student to explain the others, worked out once.
 data InLine { school: Text, is_best: Bool, holds_place: Bool, is_waiting: Bool, is_eligible: Bool }
 
-// Gives a reason for each student who is waiting, in finishing order.
-pub fn reasons(list: QualifyingList) -> List<Reason?> {
+// Gives a reason for each student who is waiting, in finishing order. `back_in_line` has the ids of
+// those who were put back in line, and have had no offer since.
+pub fn reasons(list: QualifyingList, back_in_line: Set<Int> = Set()) -> List<Reason?> {
   claim result.size == list.entrants.size
   claim every at, entrant in list.entrants {
     (result[at] is not none) == (entrant.status is :waiting)
@@ -33,8 +36,22 @@ pub fn reasons(list: QualifyingList) -> List<Reason?> {
     if result[at] is some(reason) { is_true(reason.cause, list, entrant.school) }
   }
 
+  // The harms: a student is said to wait for a free place for no cause, or an offer behind them is
+  // said to have been accepted.
+  claim every at, entrant in list.entrants {
+    if result[at] is some(reason) {
+      reason.waits_for_free_place
+        == (back_in_line.has(entrant.id) or any chosen in 0..list.entrants.size {
+          places.overtakes(list.entrants, list.limits, chosen, at)
+        })
+    }
+  }
+
+  is_overtaken = places.find_overtaken(list.entrants, list.limits)
   line = List.filled_by(list.entrants.size, at => in_line(list, at))
-  List.filled_by(list.entrants.size, at => reason_for(list, line, at))
+  List.filled_by(list.entrants.size, at => {
+    reason_for(list, line, at, is_overtaken[at] or back_in_line.has(list.entrants[at].id))
+  })
 }
 
 spec fn is_true(cause: Cause, list: QualifyingList, school: Str) -> Bool {
@@ -58,7 +75,12 @@ fn in_line(list: QualifyingList, at: Int) -> InLine {
   }
 }
 
-fn reason_for(list: QualifyingList, line: [InLine], at: Int) -> Reason? {
+fn reason_for(
+  list: QualifyingList,
+  line: [InLine],
+  at: Int,
+  waits_for_free_place: Bool,
+) -> Reason? {
   school = list.entrants[at].school
   if list.entrants[at].status is not :waiting { return none }
 
@@ -76,7 +98,7 @@ fn reason_for(list: QualifyingList, line: [InLine], at: Int) -> Reason? {
 
   cause = cause_for(list, school, is_passed_over: others_behind > 0)
   lower_keepers = teammates_behind + (if cause is :no_places { others_behind } else { 0 })
-  Reason { cause, lower_bests, lower_keepers, ahead }
+  Reason { cause, lower_bests, lower_keepers, ahead, waits_for_free_place }
 }
 
 fn cause_for(list: QualifyingList, school: Str, is_passed_over: Bool) -> Cause {

@@ -20,9 +20,15 @@ test "a waiting best finisher is ahead in line of a higher finisher" {
   expect [2, 3, 5].map(rank => reason(list, rank).ahead) == [1, 2, 0]
 }
 
-test "a student who rejoined is told that a lower finisher keeps the place" {
+test "a student who rejoined waits for a free place, while a lower finisher has theirs" {
   list = stepped(new_list("aba", 2, 2), [(2, :decline), (2, :rejoin)])
-  expect reason(list, 2) == Reason { cause: :no_places, lower_bests: 0, lower_keepers: 1, ahead: 0 }
+  expect reason(list, 2) == Reason {
+    cause: :no_places,
+    lower_bests: 0,
+    lower_keepers: 1,
+    ahead: 0,
+    waits_for_free_place: true,
+  }
 }
 
 test "what a reason promises about a teammate's place comes true" (

@@ -525,6 +525,17 @@ test "a coach is told the same of a student who lost their turn" with test_tabs 
   })
 }
 
+test "a student who has had a new offer since rejoining isn't said to come last" with test_tabs {
+  play(() => {
+    (district, lakeside) = ben_offered_again()
+    lakeside.send(answering(district, "Ada", :accept))
+    move_to(district, "Ben", rank: 1)
+    district.correct(it => { it.limits.per_school = 1 })
+    expect told(district, lakeside, 0)
+      == "Passed over because Lakeside already holds 1 place, the most that a school may. 1 student who is further back in line has accepted a place, and keeps it. If a teammate gives up a place, this student gets it."
+  })
+}
+
 // ## Renaming
 
 test "a student who was entered again can have their own name back" {

@@ -262,6 +262,21 @@ export query page(user: User, db: State, id: Text, before: Text) -> Page {
   Page { entries, next: found.next }
 }
 
+// The ids of the rows whose latest move put them back in line. A student who has been entered again
+// since isn't among them, because only their name says who they were.
+pub fn back_in_line(history: History, id: Str, entrants: [Entrant]) -> Set<Int> {
+  var ids = Set<Int>()
+  if not entrants.any(it => it.status is :waiting and it.has_rejoined) { return ids }
+  for event in history.all().under(id) {
+    for move in event.value().moves {
+      is_put_back = move.was is :declined | :lapsed and move.now == :waiting
+      _ = if is_put_back { ids.add(move.id) } else { ids.swap_remove(move.id) }
+    }
+  }
+
+  ids
+}
+
 // A name that a row had, until the event with that number.
 pub data FormerName { name: Private<StudentName>, until: Int }
 

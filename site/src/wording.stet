@@ -83,32 +83,43 @@ pub fn why(student: Student, limits: Limits, stage: Stage) -> Text {
 }
 
 fn why_waiting(reason: Reason, school: Str, limits: Limits, stage: Stage) -> Text {
-  var sentences: List<Text> = [cause_text(reason.cause, school, limits)]
+  comes_last = reason.waits_for_free_place and reason.lower_keepers > 0 and stage is not :final
+  var sentences: List<Text> = [cause_text(reason.cause, school, limits, comes_last)]
   if reason.lower_bests > 0 and reason.cause is not :school_limit {
     finishers = reason.lower_bests.with_noun("lower finisher", "lower finishers")
     sentences.push("{finishers} came first as the best from their school.")
   }
 
-  if reason.lower_keepers == 1 {
-    sentences.push("1 student who is further back in line already had a place, and keeps it.")
-  } else if reason.lower_keepers > 1 {
-    count = reason.lower_keepers
+  if comes_last {
     sentences.push(
-      "{count} students who are further back in line already had places, and keep them."
+      "This student is waiting for a free place, and so comes last for an offer that a correction moves."
     )
+  }
+
+  if reason.lower_keepers > 0 {
+    sentences.push(keepers_text(reason.lower_keepers, comes_last))
   }
 
   if stage is not :final { sentences.push(outlook(reason)) }
   sentences.join(" ")
 }
 
-fn cause_text(cause: Cause, school: Str, limits: Limits) -> Text {
+fn cause_text(cause: Cause, school: Str, limits: Limits, comes_last: Bool) -> Text {
   limit: Text = "{limits.per_school.with_noun("place", "places")}, the most that a school may"
   match cause {
+    // A teammate from further back has one of those places, so the limit isn't what passed them.
+    :school_limit if comes_last => "{school} holds {limit}."
     :school_limit => "Passed over because {school} already holds {limit}."
     :no_places => "Every place is held."
     :both => "Every place is held, and {school} has {limit}."
   }
+}
+
+table keepers_text(count: Int, comes_last: Bool) -> Text {
+  1 | true  => "1 student who is further back in line holds a place."
+  _ | true  => "{count} students who are further back in line hold places."
+  1 | false => "1 student who is further back in line has accepted a place, and keeps it."
+  _ | false => "{count} students who are further back in line have accepted places, and keep them."
 }
 
 fn outlook(reason: Reason) -> Text {
