@@ -72,6 +72,19 @@ test "a coordinator finalizes the list, and downloads those who accepted" with t
   })
 }
 
+test "the downloaded team is marked as UTF-8" with test_tabs {
+  play(() => {
+    district = opened(drafted([("José Muñoz", "Elm"), ("李明", "Elm")], total: 2))
+    coach = district.coach("Elm")
+    for name in ["José Muñoz", "李明"] { coach.send(answering(district, name, :accept)) }
+    district.coordinator.send(Server.stages.finalize(district.id, district.seen()))
+    tab = district.coordinator.open_tab("/contests/{district.id}")
+    tab.click("Download the team")
+    expect tab.downloads()[0].body
+      == "\u{feff}Rank,Name,School\r\n1,José Muñoz,Elm\r\n2,李明,Elm\r\n".bytes
+  })
+}
+
 test "nobody changes a final list until it's reopened" with test_tabs {
   play(() => {
     district = opened(drafted(total: 1))
