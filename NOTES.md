@@ -128,6 +128,7 @@ Who may see and do what
 - Every coach of a school in the contest is emailed when the offers are sent. After that, a coach is
   emailed when someone else's change gives their school an offer, takes one back, or renames one of
   its students who has accepted. No email names a student.
+- The downloaded team is UTF-8, and begins with a byte-order mark.
 - The editor keeps unsaved changes, with students' names, in the coordinator's browser.
 
 Early answers

@@ -12,5 +12,6 @@ pub fn download(board: Board) {
     }
   }
 
-  Files.download(File([sheet.take_text()], "{board.details.title}.csv"))
+  // Without the byte-order mark, a spreadsheet may read the names as Windows text.
+  Files.download(File(["\u{feff}{sheet.take_text()}"], "{board.details.title}.csv"))
 }
