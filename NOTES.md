@@ -112,9 +112,13 @@ Who may see and do what
   can't be added either. They can be entered under the name that they left with, and then renamed.
 - The history calls each student by the name that they had at the time. It shows that name, or a
   change of name, only to someone who may see both the older name and the newer one.
+- The history shows a change of school as being taken out of the results, though the student is
+  still listed.
 - A list can be made final only when no offer is waiting for an answer. Only a draft can be deleted.
 - A contest has up to 1,000 students, and two from one school can't have the same name.
-- Two names are the same if they differ only in case, spacing or invisible characters.
+- Two names are the same if they differ only in case, invisible characters, or the kind and number of
+  spaces around their words. Adding or leaving out a space inside one makes another: "De Shawn" and
+  "DeShawn" are different names.
 - Schools' names are unique. One that has a coach, or a student in any contest, can't be removed.
   Pasted results can only be used once each of their schools is on the list.
 - A rank starts its pasted line, and is written like "2", "2.", "2)" or "2nd". It has a cell of its own,
