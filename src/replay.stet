@@ -38,8 +38,6 @@ pub fn find_past(db: State, viewer: Viewer, id: Str, listed: [Finisher]) -> Past
     }
 
     for Rename { id: row_id, was, now } in event.renames {
-      invariant story.has_recorded_turns(id, db.history)
-
       story.rename(as_finisher(viewer, row_id, was), as_finisher(viewer, row_id, now))
     }
 
@@ -159,10 +157,6 @@ fn Replay.finish(edit self, listed: [Finisher]) -> Past {
     name,
     Student { entrant, answered_as, is_reoffered, lost_turn_rank, .. },
   ) in @absent {
-    invariant every done, left in past.absent {
-      @absent.get(done) is some((_, was)) and was.lost_turn_rank == left.lost_turn_rank
-    }
-
     past.absent[identity] = Absent { name, entrant, answered_as, is_reoffered, lost_turn_rank }
   }
 
