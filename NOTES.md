@@ -78,10 +78,10 @@ Who may see and do what
   those who are waiting for a free place come last for all of its new offers. They're the students
   who are back in line, and those who lost their turn to one and don't compete again. That's the
   only exception to the order of new offers.
-- If someone further back in line holds a place that a waiting student could have had, their coach is
-  told that the student is waiting for a free place, and comes last for an offer that a correction
-  moves. If that isn't so, or the list is final, they're told that those places have been accepted.
-  So are they once all of those are accepted, if the student was entered again while back in line.
+- When someone further back in line holds a place that a student could have had, the student's coach
+  is told that they're waiting for a free place, and come last for an offer that a correction moves.
+  Once all such places are accepted, the coach is told that instead, unless the list is open and the
+  student is still back in line, and hasn't been entered again since.
 - A student who is removed and typed in again in one save keeps their row, and so their offer and
   its deadline if it stands. If they have an answer, even an early one, the save is refused, and
   says to move the row.
@@ -99,10 +99,6 @@ Who may see and do what
 - Once the offers are sent, someone who is entered again under the name and school that they left
   with is the same student. They come back declined, passed on, or waiting after being put back in
   line, if that's how they left. At a different school they start afresh.
-- Someone who had lost their turn when they left comes back still waiting for a free place, unless
-  it's at a better rank than they left with, or as their school's best finisher. Then they compete, as
-  any other waiting student does who is entered again. So does anyone who left under a build that
-  didn't record lost turns.
 - A save is refused if it both removes such a student and adds a new name to their school, in a new
   row or one from another school. The coordinator can edit the student's own row, or save the
   removal first. Renaming a teammate, or entering someone again, doesn't add a new name, and moving
@@ -110,6 +106,10 @@ Who may see and do what
 - While a student with an answer is out of a school's results, their name can't be typed over
   another row of that school. An earlier name of theirs, if they had it when they answered or since,
   can't be added either. They can be entered under the name that they left with, and then renamed.
+- Someone who had lost their turn when they left comes back still waiting for a free place, unless
+  it's at a better rank than they left with, or as their school's best finisher. Then they compete, as
+  any other waiting student does who is entered again. So does anyone who left under a build that
+  didn't record lost turns.
 - The history calls each student by the name that they had at the time. It shows that name, or a
   change of name, only to someone who may see both the older name and the newer one.
 - The history shows a change of school as being taken out of the results, though the student is
@@ -121,9 +121,8 @@ Who may see and do what
   "DeShawn" are different names.
 - Schools' names are unique. One that has a coach, or a student in any contest, can't be removed.
   Pasted results can only be used once each of their schools is on the list.
-- A rank starts its pasted line, and is written like "2", "2.", "2)" or "2nd". It has a cell of its own,
-  or any kind of space after it, and is never part of a name. Ranks have to go up. A line with no such
-  rank is refused if its name's first word has a digit. In a line with a tab, only tabs divide cells.
+- A pasted rank has a cell of its own, or any kind of space after it, and is never part of a name.
+  Ranks have to go up. In a line that has a tab, only tabs divide the cells.
 - A coordinator may make themselves any school's coach, and answer for it, even to give up an
   accepted place. The history names them.
 - A school may have several coaches. Disabling a coach's account takes them off their school, and

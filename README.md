@@ -149,15 +149,18 @@ a coordinator can change another user's name, and a row is added as declined or 
 the history shows that some student left its school that way.
 
 ## What's only tested
-That each button reaches the right student and step, everything on the page, pasting, and email.
-That the server accepts what it should, and uses each early answer when it should, is tested by
-playing generated answers, early answers, corrections, waits and crashes on it and on a plain model.
-Drawn corrections also test that no declined name gets back in line, and that a mistyped name can be
-put right. That no reply gives away a draft or a former name, or an early answer once other answers
-have followed it, is tested by playing a scene twice and comparing the replies. Other scenes cover
-the editor's warning before it drops an early answer, cancelling a confirmation, races, screens that
-are behind, lost replies, crashes and restarts. test/largest_contest.py runs 1,000 students through
-the built server, and passes one place through 999 early answers.
+That each button reaches the right student and step, everything on the page, pasting, and email. That
+the server accepts what it should, and uses each early answer when it should, is tested by playing
+generated answers, early answers, corrections, waits and crashes on it and on a plain model. Drawn
+corrections also test that no declined name gets back in line, and that a mistyped name can be put
+right, and that leaving a waiting student out and putting them back moves no offer, unless they're
+their school's best. Each sentence of a coach's reasons is compared with the model, and drawn
+keyboard moves have to change just the order. That no reply gives away a draft or a former name, or
+an early answer once other answers have followed it, is tested by playing a scene twice and comparing
+the replies. Other scenes cover the editor's warning before it drops an early answer, cancelling a
+confirmation, races, screens that are behind, lost replies, crashes and restarts.
+test/largest_contest.py runs 1,000 students through the built server, and passes one place through
+999 early answers.
 
 ## Stet's parts
 The page uses the starter's look, extra/data_table, extra/sortable, icons, dialogs, menus, tabs and

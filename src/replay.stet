@@ -153,10 +153,8 @@ fn Replay.finish(edit self, listed: [Finisher]) -> Past {
     if @student(row).is_reoffered { _ = past.reoffered.add((row.id, row.school)) }
   }
 
-  for identity, (
-    name,
-    Student { entrant, answered_as, is_reoffered, lost_turn_rank, .. },
-  ) in @absent {
+  for identity, (name, student) in @absent {
+    Student { entrant, answered_as, is_reoffered, lost_turn_rank, .. } = student
     past.absent[identity] = Absent { name, entrant, answered_as, is_reoffered, lost_turn_rank }
   }
 
