@@ -303,7 +303,7 @@ test "moving any row by keyboard changes just the order, and saves nothing" (mov
     // Ada's row is being edited, Ben's isn't, and Zoe's is new.
     var order: List<Text> = ["Ada", "Ben", "Zoe"]
     for move in moves {
-      from = move.pick % 3
+      from = Int(move.pick) % 3
       handle: Text = "Move {order[from]}"
       var to = from
       tab.press_in(handle, if move.lifts_with_space { "space" } else { "enter" })
