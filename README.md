@@ -154,9 +154,9 @@ the server accepts what it should, and uses each early answer when it should, is
 generated answers, early answers, corrections, waits and crashes on it and on a plain model. Drawn
 corrections also test that no declined name gets back in line, and that a mistyped name can be put
 right, and that leaving a waiting student out and putting them back moves no offer, unless they're
-their school's best. Each sentence of a coach's reasons is compared with the model, and drawn
-keyboard moves have to change just the order. That no reply gives away a draft or a former name, or
-an early answer once other answers have followed it, is tested by playing a scene twice and comparing
+their school's best. Each sentence of a coach's reasons is compared with the model, and each kind of
+keyboard move has to change just the order. That no reply gives away a draft or a former name, or an
+early answer once other answers have followed it, is tested by playing a scene twice and comparing
 the replies. Other scenes cover the editor's warning before it drops an early answer, cancelling a
 confirmation, races, screens that are behind, lost replies, crashes and restarts.
 test/largest_contest.py runs 1,000 students through the built server, and passes one place through

@@ -280,16 +280,13 @@ test "a row that's being edited is moved by keyboard, and keeps its name" with t
   })
 }
 
-type Key = enter | space | escape
-type Arrow = up | down
-type Arrows = List<Arrow> where it.size <= 4
+// Each way to pick a row up, and then to drop it or put it back.
+const key_pairs: List<(Text, Text)> = [
+  ("enter", "enter"), ("enter", "space"), ("enter", "escape"), ("space", "enter"),
+  ("space", "space"), ("space", "escape"),
+]
 
-// A u8 picks a row. Escape puts it back.
-data KeyboardMove { pick: u8, lifts_with_space: Bool, arrows: Arrows, last_key: Key }
-type KeyboardMoves = List<KeyboardMove> where 1 <= it.size <= 4
-
-test "moving any row by keyboard changes just the order, and saves nothing" (moves: KeyboardMoves)
-    with test_tabs {
+test "moving any row by keyboard changes just the order, and saves nothing" with test_tabs {
   set_time_limit(5m)
   play(() => {
     district = drafted([("Ada", "Elm"), ("Ben", "Elm")])
@@ -302,19 +299,23 @@ test "moving any row by keyboard changes just the order, and saves nothing" (mov
 
     // Ada's row is being edited, Ben's isn't, and Zoe's is new.
     var order: List<Text> = ["Ada", "Ben", "Zoe"]
-    for move in moves {
-      from = Int(move.pick) % 3
-      handle: Text = "Move {order[from]}"
-      var to = from
-      tab.press_in(handle, if move.lifts_with_space { "space" } else { "enter" })
-      for arrow in move.arrows {
-        tab.press(arrow.name)
-        to = if arrow is :up { max(to - 1, 0) } else { min(to + 1, 2) }
-      }
+    name = each("Ada", "Ben", "Zoe")
+    for (first_key, last_key) in key_pairs {
+      for arrows in ["", "up", "down down down", "up up up down"] {
+        from = Int(order.find(name) else panic("not listed"))
+        var to = from
+        tab.press_in("Move {name}", first_key)
+        for arrow in arrows.words() {
+          tab.press(arrow)
+          to = if arrow == "up" { max(to - 1, 0) } else { min(to + 1, 2) }
+        }
 
-      tab.press(move.last_key.name)
-      if move.last_key is not :escape { order.insert(to, order.remove(from)) }
-      expect district.editable() == before and tab.is_focused(handle)
+        tab.press(last_key)
+        if last_key != "escape" { order.insert(to, order.remove(from)) }
+        expect district.editable() == before and tab.is_focused("Move {name}")
+        expect tab.value("Name of finisher {1 + (order.find("Zoe") else panic("not listed"))}")
+          == "Zoe"
+      }
     }
 
     tab.click("Save")
