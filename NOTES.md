@@ -4,44 +4,43 @@
 None.
 
 ## Rules that must always hold
-The list
+Places and answers
 - Offers and acceptances together never exceed the number of places, or any school's limit.
-- Each school's best finisher is offered a place first, and the rest go by rank.
-- A declined place goes to the highest eligible student: the first in that order who is waiting, and
-  whose school is under its limit.
-- No place stays empty while an eligible student is waiting.
-- An answer never takes an offer or an accepted place from any other student.
-- A student who is put back in line takes nobody's offer, even in a correction made while they wait.
-- A correction hands a listed student's offer to someone who is waiting for a free place only if no
-  ordinary waiting student is eligible.
-- Only a student's own coach can give up their accepted place. A coordinator's correction can't.
+- Each school's best finisher is offered a place first, and the rest go by rank. That order is the
+  *line*. A student is *eligible* if they're waiting, and their school is under its limit.
+- A declined place goes to the first eligible student in line, and no place stays empty while there
+  is one.
 - Only a coach of a student's school can accept or decline for them, by hand or with an early
   answer, and only an offer can be accepted.
+- An answer never takes an offer or an accepted place from any other student. Only a student's own
+  coach can give up their accepted place, and a coordinator's correction can't.
 - After a refusal, or an offer that's passed on, only that school's coach can put the student back
   in line under that name and school.
+- A student who is put back in line takes nobody's offer, even in a correction made while they wait.
+  A correction hands a listed student's offer to someone who is waiting for a free place only if no
+  ordinary waiting student is eligible.
 - Every offer that's out has a deadline, which doesn't change while the offer stands. Only a
-  coordinator can pass an offer on, and only once it's overdue.
+  coordinator can pass an offer on, only once it's overdue, and never if it has an early answer.
+- Only a coach of a student's school can give, change or clear their early answer, and only while
+  the student is waiting in an open list.
+- An early answer holds no place, and changes nobody's turn. It's used only on its own student's
+  offer, just as their school last gave it, and never by a correction. The list ends up as if the
+  coach had given it by hand at that moment.
+
+Contests and their results
 - A list that has been sent is never deleted, or made a draft again.
 - A final list doesn't change, and nor do its names, until a coordinator reopens it.
 - No two students in a contest share an id, and each one's name is filed under their own school.
 - Pasted results in which two students share a rank are refused.
-- All that a coach is told about why their student is waiting is true.
 - Moving a row by keyboard never saves the contest or changes a name.
 - The history is never edited. Once the offers are sent, it says who made each change to the list
   and when, and has each change to a student's name.
 
-Early answers
-- Only a coach of a student's school can give, change or clear their early answer, and only while
-  the student is waiting in an open list.
-- An early answer holds no place, and changes nobody's turn.
-- An early answer is used only on its own student's offer, just as their school last gave it, and
-  never by a correction. The list ends up as if the coach had given it by hand at that moment.
+What people are told
+- All that a coach is told about why their student is waiting is true.
+- Unless something changes in between, all that a confirmation says turns out true. Opening one and
+  cancelling it changes nothing, and emails nobody.
 - Until it's used, an early answer makes no difference to anything that another school's coach sees.
-- A student with an early answer is never passed on for not answering.
-
-Giving up a place
-- Unless something changes in between, all that a confirmation says turns out true.
-- Opening a confirmation and cancelling it changes nothing, and emails nobody.
 
 Who may see and do what
 - **A visitor** can sign in or join, and sees nothing else.
@@ -50,91 +49,77 @@ Who may see and do what
   own students' names and early answers. Of other schools' students they see the rank, the school
   and the status, and never the name. They answer for their own students.
 - **A coordinator** sees everything. Only they add schools, say who coaches which, and enter,
-  correct, send and finalize a contest's list. They can't answer for a student, unless they're also
-  listed as a coach of that school, but they can apply its early answer to an overdue offer.
+  correct, send and finalize a contest's list. They can apply a school's early answer to an overdue
+  offer. They can't answer for a student unless they list themselves as that school's coach, which
+  lets them do all that a coach can, under their own name.
 - **An admin** is a coordinator who can also make other people coordinators or admins.
 
 ## Other rules that people will notice
+### Offers and answers
 - A school doesn't keep a place that its best finisher declines, so it can end up sending nobody.
-- With more schools than places, a declined place goes to the next school's best finisher, even if
-  another school's second student finished higher.
-- The coordinator breaks ties before entering the order.
-- Nobody may answer for a coach who doesn't, and an offer never lapses by itself.
+  With more schools than places, it goes to the next school's best finisher, even if another
+  school's second student finished higher.
 - An offer is due a set number of days after it's made: 5, unless the contest says otherwise.
-  Changing that number affects only later offers. A late answer counts until the offer is passed on,
-  or its early answer is applied.
+  Changing that number affects only later offers. An offer never lapses by itself, so a late answer
+  counts until the offer is passed on, or its early answer is applied.
 - A coach can withdraw a student who has accepted, which frees the place as a refusal does.
-- A coach can put a student who declined, or whose offer was passed on, back in line. The student
-  keeps their rank, and waits for a place to come free. If they get one ahead of someone who was next
-  for it, no later correction gives that person another student's offer to make up for it. They
-  compete again if a correction makes them their school's best finisher, or moves them ahead of
-  someone who has had an offer.
-- Once a student who was put back in line has had a new offer, corrections treat them like any other
-  student. Their earlier answer still guards their name.
+- A list can be made final only when no offer is waiting for an answer.
+
+### Corrections
 - Correcting the order, a student's school or a limit works out the unanswered offers afresh, so it
   can take an offer away. The editor shows that first. Answers stand, and so do the deadlines of the
   offers that remain.
-- When a correction ends the offer of a student who stays in the results, even at another school,
-  those who are waiting for a free place come last for all of its new offers. They're the students
-  who are back in line, and those who lost their turn to one and don't compete again. That's the
-  only exception to the order of new offers.
-- When someone further back in line holds a place that a student could have had, the student's coach
-  is told that they're waiting for a free place, and come last for an offer that a correction moves.
-  Once all such places are accepted, the coach is told that instead, unless the list is open and the
-  student is still back in line, and hasn't been entered again since.
-- A student who is removed and typed in again in one save keeps their row, and so their offer and
-  its deadline if it stands. If they have an answer, even an early one, the save is refused, and
-  says to move the row.
-- Pasting the results with a student at another school removes one student and adds another, since
-  two schools may each have an Ada. So the removed student's offer can go to someone who is waiting
-  for a free place. Changing the school in the student's own row counts as staying in the results.
 - A correction is refused if it removes a student who has accepted, changes their school, or lowers
   a limit below what has been accepted.
-- A coordinator may give any row a quite different name, even if its student has accepted.
-- Editing a name keeps that student's status. A row can't be given a name that another row of its
-  school has, or has had since the offers were sent, once either row has an answer. Being passed on,
-  or put back in line, counts as an answer, and so does an early answer while it stands. A student
-  can always have back a name that they were the last to have, even if they've been removed and
-  entered again.
-- Once the offers are sent, someone who is entered again under the name and school that they left
-  with is the same student. They come back declined, passed on, or waiting after being put back in
-  line, if that's how they left. At a different school they start afresh.
-- A save is refused if it both removes such a student and adds a new name to their school, in a new
-  row or one from another school. The coordinator can edit the student's own row, or save the
-  removal first. Renaming a teammate, or entering someone again, doesn't add a new name, and moving
-  the student's row to another school doesn't remove them.
-- While a student with an answer is out of a school's results, their name can't be typed over
-  another row of that school. An earlier name of theirs, if they had it when they answered or since,
-  can't be added either. They can be entered under the name that they left with, and then renamed.
-- Someone who had lost their turn when they left comes back still waiting for a free place, unless
-  it's at a better rank than they left with, or as their school's best finisher. Then they compete, as
-  any other waiting student does who is entered again. So does anyone who left under a build that
-  didn't record lost turns.
-- The history calls each student by the name that they had at the time. It shows that name, or a
-  change of name, only to someone who may see both the older name and the newer one.
-- The history shows a change of school as being taken out of the results, though the student is
-  still listed.
-- A list can be made final only when no offer is waiting for an answer. Only a draft can be deleted.
-- A contest has up to 1,000 students, and two from one school can't have the same name.
-- Two names are the same if they differ only in case, invisible characters, or the kind and number of
-  spaces around their words. Adding or leaving out a space inside one makes another: "De Shawn" and
-  "DeShawn" are different names.
-- Schools' names are unique. One that has a coach, or a student in any contest, can't be removed.
-  Pasted results can only be used once each of their schools is on the list.
-- A pasted rank has a cell of its own, or any kind of space after it, and is never part of a name.
-  Ranks have to go up. In a line that has a tab, only tabs divide the cells.
-- A coordinator may make themselves any school's coach, and answer for it, even to give up an
-  accepted place. The history names them.
-- A school may have several coaches. Disabling a coach's account takes them off their school, and
-  they can't be given one until it's enabled.
-- Inviting someone again before they've chosen a password moves them to the latest school.
-- Every coach of a school in the contest is emailed when the offers are sent. After that, a coach is
-  emailed when someone else's change gives their school an offer, takes one back, or renames one of
-  its students who has accepted. No email names a student.
-- The downloaded team is UTF-8, and begins with a byte-order mark.
+- Changing the school in a student's own row counts as staying in the results, though the history
+  shows it as being taken out. Pasting them at another school removes one student and adds another,
+  since two schools may each have an Ada.
 - The editor keeps unsaved changes, with students' names, in the coordinator's browser.
 
-Early answers
+### Waiting for a free place
+A coach can put a student who declined, or was passed on, *back in line*, at the same rank. A waiting
+student has *lost their turn* if someone further back holds an offer that they could have had, as
+when a student who is back in line gets the place that they were next for. Both kinds wait for a
+free place.
+- No correction takes another student's offer to make up for that. They get a place that's new, or
+  that a removed student held, in their turn. But when a correction ends the offer of a student who
+  stays in the results, they come last for all of its new offers. That's the only exception to the
+  order of new offers.
+- A student who is back in line waits that way until they've had a new offer. One who lost their
+  turn competes again if a correction makes them their school's best finisher, or moves them ahead
+  of someone who has had an offer.
+- When someone further back holds a place that they could have had, their coach is told that they're
+  waiting for a free place, and come last for an offer that a correction moves. Once all such places
+  are accepted, the coach is told that instead, unless the list is open and the student is still
+  back in line, and hasn't been entered again since.
+
+### Being entered again
+Once the offers are sent, someone who is entered again under the name and school that they left with
+is the same student. Under another name, or at another school, they start afresh.
+- They come back declined, passed on or back in line, if that's how they left.
+- If the history records that they had lost their turn, they come back waiting for a free place,
+  unless it's at a better rank than they left with, or as their school's best finisher. Any other
+  waiting student competes.
+- A student who is removed and typed in again in one save has never left. They keep their row, and
+  so their offer and its deadline if it stands. If they have an answer, even an early one, the save
+  is refused, and says to move the row.
+
+### Guarded names
+Editing a name keeps that student's status, even for a quite different name on an accepted row. So
+an answer guards its student's names. Being passed on or put back in line counts as an answer, even
+after a new offer. These saves are refused:
+- One that gives a row a name that another row of its school has, or has had since the offers were
+  sent, once either row has an answer, or an early answer that stands. A student can always have
+  back a name that they were the last to have, even if they've been removed and entered again.
+- One that types the name of a student with an answer over another row of their school, while
+  they're out of its results. An earlier name of theirs, if they had it when they answered or since,
+  can't be added either. They can be entered under the name that they left with, and then renamed.
+- One that both removes a student who is declined, passed on or back in line, and adds a new name to
+  their school, in a new row or one from another school. The coordinator can edit the student's own
+  row, or save the removal first. Renaming a teammate, or entering someone again, doesn't add a new
+  name, and moving the student's row to another school doesn't remove them.
+
+### Early answers
 - An early answer is "Yes, if offered" or "No, can't go". It's the school's, and stands if the coach
   who gave it leaves.
 - When a refusal, a withdrawal or a passed-on offer brings a student a place, their early answer is
@@ -153,12 +138,8 @@ Early answers
   first, and a save that would drop one which the editor hadn't shown is refused.
 - Making a list final clears its early answers, and nobody is emailed about that.
 - While a list is open, coordinators see how many of each school's waiting students have none.
-- The email that announces the offers mentions early answers. A coach is also emailed when someone
-  else's change, even a fellow coach's, uses or applies their school's early answers, drops one, or
-  renames a student who has one. One change sends a coach one email, which says how many places
-  were accepted and declined.
 
-Giving up a place
+### Giving up a place
 - The confirmation for a refusal, a withdrawal, passing an offer on or applying an early no says who
   will be offered the place, calling them what the history would, or that it will stay empty. It
   counts the early noes that the place will pass first, and says if an early yes will take it.
@@ -170,5 +151,32 @@ Giving up a place
 - It gives the list as the server has it when the button is pressed, so it needs a connection. If the
   student has changed since the screen was drawn, or the list is final, the page says so instead.
   If a second such button is pressed before the first one's confirmation opens, only the second asks.
-- It doesn't change while it's open. If another student is answered for meanwhile, confirming still
-  goes through, and the place goes to whoever is next by then.
+- It doesn't change while it's open. If another student is answered for meanwhile, confirming sends
+  the place to whoever is next by then.
+
+### Entering results
+- A contest has up to 1,000 students, and two from one school can't have the same name.
+- Two names are the same if they differ only in case, invisible characters, or the kind and number of
+  spaces around their words. Adding or leaving out a space inside one makes another: "De Shawn" and
+  "DeShawn" are different names.
+- A pasted rank has a cell of its own, or any kind of space after it, and is never part of a name.
+  Ranks have to go up, so the coordinator breaks ties first. In a line that has a tab, only tabs
+  divide the cells.
+- Pasted results can only be used once each of their schools is on the list.
+
+### Schools and coaches
+- Schools' names are unique. One that has a coach, or a student in any contest, can't be removed.
+- A school may have several coaches. Disabling a coach's account takes them off their school, and
+  they can't be given one until it's enabled.
+- Inviting someone again before they've chosen a password moves them to the latest school.
+
+### The history, email and the download
+- The history calls each student by the name that they had at the time. It shows that name, or a
+  change of name, only to someone who may see both the older name and the newer one.
+- Every coach of a school in the contest is emailed when the offers are sent, and that email
+  mentions early answers. After that, a coach is emailed when someone else's change, even a fellow
+  coach's, gives their school an offer or takes one back, uses, applies or drops one of its early
+  answers, or renames one of its students who has accepted or has an early answer.
+- One change sends a coach one email, which says how many places early answers accepted and
+  declined. No email names a student.
+- The downloaded team is UTF-8, and begins with a byte-order mark.
