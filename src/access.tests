@@ -2,14 +2,15 @@ import calls { Edit, Seen }
 import server/access_test { Customer }
 import server/scenarios { Reply, TestClient, anonymous }
 import server/two_worlds
-import ./account { joined, signed_in }
-import ./answers { Answer, answering, answering_early, standing_of }
-import ./coaches { coach_of }
-import ./contests { District, drafted }
+import ./account
+import ./answers { Answer }
+import ./contest_helpers { District, answering, answering_early, drafted, opened, standing_of }
+import ./contests
 import ./main { play }
+import ./people
+import ./stages
 import ./standings { Standing }
-import ./people { invited }
-import ./stages { opened }
+import ./user_helpers { coach_of, invited, joined, signed_in }
 
 // This fails if a user can see or change what's another's, or use what's only for staff. It finds
 // each export by itself.

@@ -2,42 +2,23 @@
 import calls { Edit, ExportCall, Seen }
 import tasks
 import test_tabs { css }
-import server/scenarios { Checkpoint, TestClient, checkpoint, kill, set_peer, start, wait }
+import server/scenarios { TestClient, checkpoint, kill, set_peer, start, wait }
 import ../share/setup { Finisher }
-import ./answers { answering, answering_early, passing_on, standing_of }
-import ./coaches { coach_id, coach_of }
-import ./contests { District, drafted }
-import ./main { play }
-import ./stages { opened }
+import ./answers
+import ./coaches
+import ./contest_helpers {
+  District, answering, answering_early, as_pasted, editor_of, from_now, news, passing_on, screen_of,
+  sent, standing_of, table_rows, two_schools, where_are,
+}
+import ./contests
 import ./history
-import ./news_mail { news }
+import ./main { play }
 import ./people
-import ./standings { table_rows }
+import ./stages
+import ./standings
+import ./user_helpers { coach_id, coach_of }
 
 with scenarios
-
-const results: List<(Text, Text)> = [
-  ("Ada", "Lakeside"), ("Ben", "Lakeside"), ("Cam", "Oak Ridge"), ("Dev", "Oak Ridge"),
-  ("Eli", "Oak Ridge"), ("Fay", "Lakeside"),
-]
-
-// Ada, Ben and Cam have the offers. The coaches are Lakeside's and Oak Ridge's.
-pub fn sent() -> (District, TestClient, TestClient) {
-  district = opened(drafted(results, total: 3))
-  (copy district, district.coach("Lakeside"), district.coach("Oak Ridge"))
-}
-
-// Each of these students' status, and any early answer, as in "waiting yes, declined".
-pub fn where_are(district: District, names: Str) -> Text {
-  names.words()
-    .list()
-    .map(name => {
-      standing = standing_of(district, name)
-      early: Text = if standing.early is some(answer) { " {answer.name}" } else { "" }
-      "{standing.status.name}{early}"
-    })
-    .join(", ")
-}
 
 // ## Giving one
 
@@ -125,7 +106,7 @@ test "a refusal uses two early answers, which its school couldn't see till then"
     wait(24h)
     lakeside.send(answering(district, "Ben", :decline))
     expect where_are(district, "Dev Eli Fay") == "declined, accepted, waiting"
-    tab = oak_ridge.open_tab("/contests/{district.id}?show=history")
+    tab = screen_of(oak_ridge, district, "history")
     expect tab.texts(css(".history b")) == [
       "oakridge gave an early answer, which was used",
       "oakridge gave an early answer, which was used",
@@ -327,8 +308,8 @@ test "a paste keeps early answers, and the editor says which one it drops" with 
     (district, _, oak_ridge) = sent()
     oak_ridge.send(answering_early(district, "Dev", :yes))
     oak_ridge.send(answering_early(district, "Eli", :no))
-    pasted = results.map(((name, school)) => "{name}, {school}").join("\n")
-    tab = district.coordinator.open_tab("/contests/{district.id}/edit")
+    pasted = as_pasted(two_schools)
+    tab = editor_of(district)
     tab.click("Paste results")
     tab.type("Results", pasted.replace("Eli, Oak Ridge", "Eli, Lakeside").replace("Dev", "DEV"))
     tab.click("Use 6 students")
@@ -395,12 +376,6 @@ test "early answers are used once, even if the server crashes or its disk fails"
 
 // ## Email
 
-// Begins once the mail that's already queued has gone.
-pub fn from_now() -> Checkpoint {
-  wait(1m)
-  checkpoint()
-}
-
 fn used(counts: Str) -> List<Text> { ["Early answers from Oak Ridge have been used: {counts}."] }
 
 test "a school's coach gets one mail when another's answer uses its early ones, with no name" {
@@ -420,7 +395,7 @@ test "a school's coach gets one mail when another's answer uses its early ones, 
     expect news("oakridge", since) == used(counts) and news("lakeside", since).is_empty()
     body = since.outgoing_calls("MAIL oakridge@example.com")[0].body
     expect body.contains(if is_eli_going { "has 1 offer" } else { "has 2 offers" })
-    expect results.all(((name, _)) => not body.contains(name))
+    expect two_schools.all(((name, _)) => not body.contains(name))
   })
 }
 
@@ -497,8 +472,7 @@ test "a coach's buttons give, change and clear an early answer, which a coordina
     with test_tabs {
   play(() => {
     (district, lakeside, oak_ridge) = sent()
-    page: Text = "/contests/{district.id}"
-    tab = oak_ridge.open_tab(page)
+    tab = screen_of(oak_ridge, district)
     expect tab.texts(css(".early small"))
       == List.filled(2, Text("A yes takes the place without asking you again."))
     tab.click("Yes, if offered: Dev")
@@ -509,14 +483,14 @@ test "a coach's buttons give, change and clear an early answer, which a coordina
     expect where_are(district, "Dev Eli") == "waiting, waiting yes"
 
     lakeside.send(answering_early(district, "Fay", :no))
-    office = district.coordinator.open_tab(page)
+    office = screen_of(district.coordinator, district)
     expect office.texts(css(".early-note"))
       == ["Early answer: Yes, if offered", "Early answer: No, can't go"]
     office.click(css("[role=tab]", text: "Schools"))
     expect office.texts(css("thead th")).last() == "Waiting with no early answer"
     expect table_rows(office) == ["Lakeside | 3 | 0 | 2 | 0 | 0", "Oak Ridge | 3 | 0 | 1 | 1 | 1"]
 
-    rival = lakeside.open_tab(page)
+    rival = screen_of(lakeside, district)
     expect rival.texts(css(".early-note")) == ["Early answer: No, can't go"]
     rival.click(css("[role=tab]", text: "Schools"))
     expect table_rows(rival) == ["Lakeside | 3 | 0 | 2 | 0", "Oak Ridge | 3 | 0 | 1 | 1"]
@@ -529,8 +503,10 @@ test "both screens show an unused early answer, and a coordinator applies it" wi
   play(() => {
     (district, _, oak_ridge) = raised_to_four()
     wait(120h)
-    page: Text = "/contests/{district.id}?show=history"
-    (office, tab) = (district.coordinator.open_tab(page), oak_ridge.open_tab(page))
+    (office, tab) = (
+      screen_of(district.coordinator, district, "history"),
+      screen_of(oak_ridge, district, "history"),
+    )
     expect tab.texts(css(".unused")) == [
       "Your early answer, “No, can't go”, hasn't been used, since a correction made this offer.",
     ]

@@ -1,30 +1,17 @@
-import calls { Edit, ExportCall }
+import calls { Edit }
 import tasks
 import test_tabs { css }
 import server/scenarios { becomes_true, kill, start, wait }
 import ../share/setup { Finisher }
-import ./account { joined }
-import ./coaches { coach_id, coach_of }
-import ./contests { District, drafted }
+import ./coaches
+import ./contest_helpers {
+  answering, drafted, opened, passing_on, screen_of, standing_of, three_schools,
+}
+import ./contests
 import ./main { play }
-import ./stages { opened }
+import ./user_helpers { coach_id, coach_of, joined }
 
 with scenarios
-
-pub fn standing_of(district: District, name: Str) -> Standing {
-  board = district.coordinator.send(Server.standings.board(district.id))
-  copy (board.students.first_where(it => it.standing.name == name)
-    else panic("no student")).standing
-}
-
-// The call that a screen which is up to date would make.
-pub fn answering(district: District, name: Str, answer: Answer) -> ExportCall<()> {
-  Server.answers.give(district.id, Seen.of(standing_of(district, name)), answer)
-}
-
-pub fn answering_early(district: District, name: Str, answer: EarlyAnswer?) -> ExportCall<()> {
-  Server.answers.give_early(district.id, Seen.of(standing_of(district, name)), answer)
-}
 
 test "a coach accepts, declines and withdraws, and the places move down" with test_tabs {
   play(() => {
@@ -54,7 +41,7 @@ test "another coach's screen shows the offer that a refusal frees" with test_tab
     district = opened(drafted())
     lakeside = district.coach("Lakeside")
     lakeside.send(answering(district, "Ben", :decline))
-    tab = district.coach("Westbrook").open_tab("/contests/{district.id}")
+    tab = screen_of(district.coach("Westbrook"), district)
     expect not tab.is_visible("Accept for Hal")
     lakeside.send(answering(district, "Cam", :decline))
     expect becomes_true(15s, () => tab.is_visible("Accept for Hal"))
@@ -139,7 +126,7 @@ test "a refusal stands through a correction, even if the student is taken out fo
 
 test "a correction doesn't give a teammate's offer to a student who was put back in line" {
   play(() => {
-    district = opened(drafted(contests.results[..5], total: 3))
+    district = opened(drafted(three_schools[..5], total: 3))
     coach = district.coach("Lakeside")
     for answer in [Answer.decline, :rejoin] { coach.send(answering(district, "Ben", answer)) }
     fay = Finisher { id: 6, name: "Fay", school: district.school("Oak Ridge") }
@@ -151,10 +138,6 @@ test "a correction doesn't give a teammate's offer to a student who was put back
 }
 
 // ## Offers that aren't answered
-
-pub fn passing_on(district: District, name: Str) -> ExportCall<()> {
-  Server.answers.pass_on(district.id, Seen.of(standing_of(district, name)))
-}
 
 test "only a coordinator can pass on an offer, and only once it's overdue" {
   play(() => {
@@ -206,8 +189,8 @@ test "both screens show that an offer is overdue, and a coordinator passes it on
     district = opened(draft)
     coach = district.coach("Lakeside")
     wait(23h + 55m)
-    page: Text = "/contests/{district.id}?show=rules"
-    (office, tab) = (district.coordinator.open_tab(page), coach.open_tab(page))
+    (office, tab) =
+      (screen_of(district.coordinator, district, "rules"), screen_of(coach, district, "rules"))
     expect tab.has_text(css(".due"), "Please answer by Mar 2, 2027, 9:0")
     expect not office.is_visible("Overdue offers")
 
@@ -284,7 +267,7 @@ test "a coach accepts as a coordinator cuts that place, and just one of them cou
 test "a coach whose offer has just been corrected away is told so" with test_tabs {
   play(() => {
     district = opened(drafted())
-    tab = district.coach("Oak Ridge").open_tab("/contests/{district.id}?show=rules")
+    tab = screen_of(district.coach("Oak Ridge"), district, "rules")
     tab.set_network(:late_request(2s))
     tab.click("Accept for Eli")
     district.correct(it => { it.limits.places = 4 })
@@ -297,7 +280,7 @@ test "a coach whose offer has just been corrected away is told so" with test_tab
 test "a refusal frees one place, whatever the network does" with test_tabs {
   play(() => {
     district = opened(drafted())
-    tab = district.coach("Lakeside").open_tab("/contests/{district.id}?show=rules")
+    tab = screen_of(district.coach("Lakeside"), district, "rules")
     tab.click("Decline for Ada")
     tab.set_network(each(:lost_request(1), :lost_reply(1), :repeat(5s)))
     tab.click("Give it up")

@@ -1,26 +1,13 @@
 import test_tabs { css }
-import server/scenarios { TestClient, anonymous, becomes_true, checkpoint }
-import ./account { joined, mailed_code, signed_in }
-import ./contests { drafted }
+import server/scenarios { anonymous, becomes_true, checkpoint }
+import ./contest_helpers { drafted }
 import ./main { play }
 import ./people
 import ./reset
 import ./standings
+import ./user_helpers { coach_id, coach_of, joined, mailed_code, signed_in }
 
 with scenarios
-
-// Returns someone whom the admin has invited to coach this school.
-pub fn coach_of(school_id: Str, name: Str) -> TestClient {
-  since = checkpoint()
-  signed_in("admin").send(Server.coaches.invite(school_id, name, "{name}@example.com"))
-  anonymous().send(Server.reset.set_password(mailed_code(name, since), "a-password"))
-  signed_in(name)
-}
-
-pub fn coach_id(coordinator: TestClient, name: Str) -> Text {
-  everyone = coordinator.send(Server.coaches.list())
-  copy (everyone.first_where(it => it.email == "{name}@example.com") else panic("not listed")).id
-}
 
 test "a coach who is invited to a school finds it when they sign in" with test_tabs {
   play(() => {

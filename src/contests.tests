@@ -1,75 +1,11 @@
 import test_tabs { css }
-import server/scenarios { TestClient }
-import ../share/places { PlaceCount }
+import server/scenarios
 import ../share/setup { Disguise }
-import ./account { signed_in }
-import ./answers { answering }
-import ./coaches { coach_of }
+import ./contest_helpers { District, answering, drafted, editor_of, opened, two_schools }
 import ./main { play }
-import ./stages { opened }
+import ./user_helpers { signed_in }
 
 with scenarios
-
-// A contest and its coordinator, for other scenes to start from.
-pub data District { coordinator: TestClient, id: Text, school_ids: Map<Text, Text> }
-
-// A student's id is their rank here. With five places and two for each school, the offers go to
-// each school's best (Ada, Dev, Gia), and then to Ben and Eli. Cam is passed over because Lakeside
-// is full, and the places run out before Fay and Hal.
-pub const results: List<(Text, Text)> = [
-  ("Ada", "Lakeside"), ("Ben", "Lakeside"), ("Cam", "Lakeside"), ("Dev", "Oak Ridge"),
-  ("Eli", "Oak Ridge"), ("Fay", "Oak Ridge"), ("Gia", "Westbrook"), ("Hal", "Westbrook"),
-]
-
-pub fn drafted(
-  finishers: [(Text, Text)] = results,
-  total: PlaceCount = 5,
-  per_school: PlaceCount = 2,
-) -> District {
-  coordinator = signed_in("admin")
-  limits = Limits { places: total, per_school }
-  id = coordinator.send(Server.contests.add(Details { title: "Grade 8" }, limits))
-  var school_ids = Map<Text, Text>(), listed = List<Finisher>()
-  for at, (name, school) in finishers {
-    if not school_ids.has(school) {
-      school_ids[school] = coordinator.send(Server.schools.add(school))
-    }
-
-    listed.push(Finisher { id: at + 1, name, school: school_ids.get(school) else never })
-  }
-
-  district = District { coordinator, id, school_ids }
-  district.correct(it => { it.finishers = listed })
-  district
-}
-
-pub fn District.school(self, name: Str) -> Text { @school_ids.get(name) else panic("no school") }
-
-pub fn District.editable(self) -> Editable { @coordinator.send(Server.contests.editable(@id)) }
-
-pub fn District.seen(self) -> Seen<QualifyingList> { Seen.of(@editable().list) }
-
-// Invites the school's coach, who is called oakridge if it's Oak Ridge.
-pub fn District.coach(self, school: Str) -> TestClient {
-  coach_of(@school(school), school.lower_ascii().replace(" ", ""))
-}
-
-pub fn District.correct(self, make_edit: fn(edit Setup)) {
-  shown = @editable()
-  var wanted = copy shown.setup
-  make_edit(edit wanted)
-  change = Edit.of(shown.setup, wanted)
-  _ = @coordinator.send(
-    Server.contests.save(@id, Seen.of(shown.list), change, Seen.of(shown.past.early_ids))
-  )
-}
-
-// The names of the students who hold an offer or have accepted one, in finishing order.
-pub fn District.holders(self) -> Text {
-  shown = @editable()
-  holding = shown.list.entrants.filter(it => it.holds_place()).map(it => it.id)
-  shown.setup.finishers.filter(it => holding.has(it.id)).map(it => copy it.name).join(" ")
-}
 
 test "saving the results works out the offers, and a correction works them out again" {
   play(() => {
@@ -145,7 +81,7 @@ test "two names can't be swapped in two saves" with test_tabs {
     expect district.correct(it => { it.finishers[2].name = " ADA" }) fails e
       and e.message.contains("ADA was in another row.")
 
-    tab = district.coordinator.open_tab("/contests/{district.id}/edit")
+    tab = editor_of(district)
     tab.click("Edit finisher 1")
     tab.type("Name of finisher 1", "Cam")
     expect tab.has_text(css(".preview"), "Cam was in another row.")
@@ -226,7 +162,7 @@ test "a coordinator starts a contest, and types in its results" with test_tabs {
 test "a coordinator moves one student and removes another" with test_tabs {
   play(() => {
     district = drafted()
-    tab = district.coordinator.open_tab("/contests/{district.id}/edit")
+    tab = editor_of(district)
     tab.click("Move Cam")
     for key in ["up", "up", "enter"] { tab.press(key) }
     tab.click("Remove finisher 4")
@@ -237,21 +173,11 @@ test "a coordinator moves one student and removes another" with test_tabs {
   })
 }
 
-// Ada, Ben and Cam have the offers.
-pub fn six_for_three_places() -> District {
-  finishers: List<(Text, Text)> = [
-    ("Ada", "Lakeside"), ("Ben", "Lakeside"), ("Cam", "Oak Ridge"), ("Dev", "Oak Ridge"),
-    ("Eli", "Oak Ridge"), ("Fay", "Lakeside"),
-  ]
-
-  opened(drafted(finishers, total: 3))
-}
-
 test "a new row is moved by keyboard, and isn't saved until Save is pressed" with test_tabs {
   play(() => {
-    district = six_for_three_places()
+    district = opened(drafted(two_schools, total: 3))
     before = district.editable()
-    tab = district.coordinator.open_tab("/contests/{district.id}/edit")
+    tab = editor_of(district)
     tab.click("Add a student")
     tab.type("Name of finisher 7", "Zoe")
     tab.type("School of finisher 7", "Oak Ridge")
@@ -268,8 +194,8 @@ test "a new row is moved by keyboard, and isn't saved until Save is pressed" wit
 
 test "a row that's being edited is moved by keyboard, and keeps its name" with test_tabs {
   play(() => {
-    district = six_for_three_places()
-    tab = district.coordinator.open_tab("/contests/{district.id}/edit")
+    district = opened(drafted(two_schools, total: 3))
+    tab = editor_of(district)
     tab.click("Edit finisher 4")
     expect tab.is_focused("Name of finisher 4")
     tab.focus("Move Dev")
@@ -291,7 +217,7 @@ test "moving any row by keyboard changes just the order, and saves nothing" with
   play(() => {
     district = drafted([("Ada", "Elm"), ("Ben", "Elm")])
     before = district.editable()
-    tab = district.coordinator.open_tab("/contests/{district.id}/edit")
+    tab = editor_of(district)
     tab.click("Edit finisher 1")
     tab.click("Add a student")
     tab.type("Name of finisher 3", "Zoe")
@@ -326,7 +252,7 @@ test "moving any row by keyboard changes just the order, and saves nothing" with
 test "pasted results replace the list, once each school is known" with test_tabs {
   play(() => {
     district = drafted()
-    tab = district.coordinator.open_tab("/contests/{district.id}/edit")
+    tab = editor_of(district)
     tab.click("Paste results")
     tab.type("Results", "Ivy, Hillcrest\nJo")
     expect tab.is_visible("Line 2: Give a name and then a school, with a comma between them.")
@@ -346,7 +272,7 @@ test "pasted results replace the list, once each school is known" with test_tabs
 test "a stray space in pasted results doesn't give a school a second limit" with test_tabs {
   play(() => {
     district = drafted([], per_school: 1)
-    tab = district.coordinator.open_tab("/contests/{district.id}/edit")
+    tab = editor_of(district)
     tab.click("Paste results")
     tab.type("Results", "Ada\tOak Ridge\nBen\tOak  Ridge\nCam\tOak\u{a0}Ridge")
     expect tab.is_visible("Not on the district's list: Oak Ridge. Check the spelling.")
@@ -361,7 +287,7 @@ test "a pasted line that reads the same is the same student" (disguise: Disguise
   set_time_limit(2m)
   play(() => {
     district = drafted([("Ada Li", "Oak Ridge")])
-    tab = district.coordinator.open_tab("/contests/{district.id}/edit")
+    tab = editor_of(district)
     tab.click("Paste results")
     line: Text = "{disguise.of_name("Ada Li")},{disguise.of_name("Oak Ridge")}"
     tab.type("Results", "Ben, Oak Ridge\n{line.replace("\t", " ")}")
@@ -375,7 +301,7 @@ test "a coordinator sees what a correction will do before they save it" with tes
   play(() => {
     district = opened(drafted())
     district.coach("Lakeside").send(answering(district, "Ada", :accept))
-    tab = district.coordinator.open_tab("/contests/{district.id}/edit")
+    tab = editor_of(district)
     expect tab.has_text(css(".preview"), "your changes don't affect any of them")
     tab.type("Most from one school", "3")
     tab.click("Edit finisher 1")
@@ -410,7 +336,7 @@ test "a correction isn't saved unseen if a coach has answered meanwhile" {
 test "results that haven't been saved come back after a reload" with test_tabs {
   play(() => {
     district = drafted()
-    tab = district.coordinator.open_tab("/contests/{district.id}/edit")
+    tab = editor_of(district)
     tab.click("Paste results")
     tab.type("Results", "Hal, Westbrook\nIvy, Lakeside\nAda, Lakeside")
     tab.click("Use 3 students")

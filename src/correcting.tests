@@ -4,28 +4,17 @@ import test_tabs { css }
 import server/scenarios { TestClient, kill, start, wait }
 import ../share/places { Few, Limits }
 import ../share/setup { Finisher }
-import ./answers { Answer, answering, standing_of }
-import ./contests { District, drafted }
+import ./answers { Answer }
+import ./contest_helpers {
+  District, Results, answering, as_pasted, drafted, editor_of, opened, screen_of, sent, standing_of,
+  two_schools,
+}
 import ./main { play }
-import ./stages { opened }
 import ./standings
 
 with scenarios
 
-const results: List<(Text, Text)> = [
-  ("Ada", "Lakeside"), ("Ben", "Lakeside"), ("Cam", "Oak Ridge"), ("Dev", "Oak Ridge"),
-  ("Eli", "Oak Ridge"),
-]
-
-// Ada, Ben and Cam have the offers. The coaches are Lakeside's and Oak Ridge's.
-fn sent() -> (District, TestClient, TestClient) {
-  district = opened(drafted(results, total: 3))
-  (copy district, district.coach("Lakeside"), district.coach("Oak Ridge"))
-}
-
-fn pasted_results() -> Text {
-  results.map(((name, school)) => "{name}, {school}").join("\n")
-}
+const without_fay: Results = two_schools[..5]
 
 fn row_of(finishers: [Finisher], name: Str) -> Size {
   finishers.find_where(it => it.name == name) else panic("not listed")
@@ -61,7 +50,7 @@ fn move_to(district: District, name: Str, rank: Int) {
 
 test "a student who declined, or was passed on, comes back that way" {
   play(() => {
-    (district, lakeside, _) = sent()
+    (district, lakeside, _) = sent(without_fay)
     if each(true, false) {
       lakeside.send(answering(district, "Ben", :decline))
     } else {
@@ -86,7 +75,7 @@ test "a student who declined, or was passed on, comes back that way" {
 
 test "a student starts afresh at another school, and is declined again back at their own" {
   play(() => {
-    (district, lakeside, _) = sent()
+    (district, lakeside, _) = sent(without_fay)
     lakeside.send(answering(district, "Ben", :decline))
     change_school(district, "Ben", "Oak Ridge")
     expect district.holders() == "Ada Ben Cam"
@@ -97,7 +86,7 @@ test "a student starts afresh at another school, and is declined again back at t
 
 test "a student who was put back in line comes back waiting for a free place" {
   play(() => {
-    (district, lakeside, oak_ridge) = sent()
+    (district, lakeside, oak_ridge) = sent(without_fay)
     lakeside.send(answering(district, "Ben", :decline))
     lakeside.send(answering(district, "Ben", :rejoin))
     for id in [9, 10] {
@@ -113,7 +102,7 @@ test "a student who was put back in line comes back waiting for a free place" {
 
 test "another name is a new student, whose row can't be given the name of one who declined" {
   play(() => {
-    (district, lakeside, _) = sent()
+    (district, lakeside, _) = sent(without_fay)
     lakeside.send(answering(district, "Ben", :decline))
     remove(district, "Ben")
     enter(district, "Bea", "Lakeside", rank: 2, id: each(2, 9))
@@ -127,7 +116,7 @@ test "another name is a new student, whose row can't be given the name of one wh
 
 test "a refusal isn't forgotten by renaming the student before they're removed" {
   play(() => {
-    (district, lakeside, _) = sent()
+    (district, lakeside, _) = sent(without_fay)
     rename(district, "Ben", "Bea")
     rename(district, "Bea", "Ben")
     lakeside.send(answering(district, "Ben", :decline))
@@ -144,17 +133,17 @@ test "a refusal isn't forgotten by renaming the student before they're removed" 
 
 test "the editor and the history say that a student comes back declined" with test_tabs {
   play(() => {
-    (district, lakeside, _) = sent()
+    (district, lakeside, _) = sent(without_fay)
     lakeside.send(answering(district, "Ben", :decline))
     remove(district, "Ben")
-    tab = district.coordinator.open_tab("/contests/{district.id}/edit")
+    tab = editor_of(district)
     tab.click("Paste results")
-    tab.type("Results", pasted_results())
+    tab.type("Results", as_pasted(without_fay))
     tab.click("Use 5 students")
     expect tab.texts(css(".preview li")) == ["Ben is entered again, and is still declined."]
     tab.click("Save")
 
-    page = lakeside.open_tab("/contests/{district.id}?show=history")
+    page = screen_of(lakeside, district, "history")
     expect page.texts(css(".team .badge")) == ["Offered", "Declined"]
     expect page.texts(css(".history li li"))[..2] == [
       "Ben (2nd, Lakeside) was entered again, and was still declined.",
@@ -165,12 +154,12 @@ test "the editor and the history say that a student comes back declined" with te
 
 test "pasting the results again with a name respelled doesn't undo a refusal" with test_tabs {
   play(() => {
-    (district, lakeside, _) = sent()
+    (district, lakeside, _) = sent(without_fay)
     lakeside.send(answering(district, "Ben", :decline))
     before = district.editable()
-    tab = district.coordinator.open_tab("/contests/{district.id}/edit")
+    tab = editor_of(district)
     tab.click("Paste results")
-    tab.type("Results", pasted_results().replace("Ben", "Benn"))
+    tab.type("Results", as_pasted(without_fay).replace("Ben", "Benn"))
     tab.click("Use 5 students")
     tab.click("Save")
     expect district.editable() == before
@@ -256,7 +245,7 @@ test "no corrections put a name that a coach has declined for back in line" (tur
 
 // Ben, Cam and Dev have the offers.
 fn ada_back_in_line() -> (District, TestClient) {
-  (district, lakeside, _) = sent()
+  (district, lakeside, _) = sent(without_fay)
   for answer in [Answer.decline, :rejoin] { lakeside.send(answering(district, "Ada", answer)) }
   (district, lakeside)
 }
@@ -309,7 +298,7 @@ test "a student who is back in line gets a new place, or a removed student's, in
 
 // Dev has declined, and Ada, Ben and Cam have the offers.
 fn ben_offered_again() -> (District, TestClient) {
-  (district, lakeside, oak_ridge) = sent()
+  (district, lakeside, oak_ridge) = sent(without_fay)
   for answer in [Answer.decline, :rejoin] { lakeside.send(answering(district, "Ben", answer)) }
   oak_ridge.send(answering(district, "Dev", :decline))
   expect district.holders() == "Ada Ben Cam"
@@ -343,7 +332,7 @@ test "a student who is put back in line a second time waits for a free place aga
 
 test "a new offer at another school doesn't end a student's wait at their own" {
   play(() => {
-    (district, lakeside, oak_ridge) = sent()
+    (district, lakeside, oak_ridge) = sent(without_fay)
     for answer in [Answer.decline, :rejoin] { lakeside.send(answering(district, "Ben", answer)) }
     change_school(district, "Ben", "Oak Ridge")
     for answer in [Answer.decline, :rejoin] { oak_ridge.send(answering(district, "Ben", answer)) }
@@ -393,7 +382,7 @@ test "once nobody is back in line, any corrections give a fresh start's offers" 
 
 // ## Students who have lost their turn
 
-const with_westbrook: List<(Text, Text)> = results + [("Gia", "Westbrook"), ("Hal", "Westbrook")]
+const with_westbrook: Results = without_fay + [("Gia", "Westbrook"), ("Hal", "Westbrook")]
 
 // Ben got the place that Eli was next for, so Eli is waiting ahead of Hal's offer. The coach is
 // his.
@@ -416,9 +405,9 @@ test "a student who had lost their turn comes back waiting for a free place" wit
     kill()
     start([])
 
-    tab = district.coordinator.open_tab("/contests/{district.id}/edit")
+    tab = editor_of(district)
     tab.click("Paste results")
-    tab.type("Results", pasted_results() + "\nGia, Westbrook\nHal, Westbrook")
+    tab.type("Results", as_pasted(with_westbrook))
     tab.click("Use 7 students")
     expect tab.has_text(css(".preview"), "your changes don't affect any of them")
     tab.click("Save")
@@ -452,7 +441,7 @@ test "they compete again if they come back as their school's best finisher" {
 
 test "any other waiting student who is entered again competes" {
   play(() => {
-    (district, lakeside, _) = sent()
+    (district, lakeside, _) = sent(without_fay)
     remove(district, "Dev")
     lakeside.send(answering(district, "Ben", :decline))
     expect district.holders() == "Ada Cam Eli"
@@ -494,21 +483,18 @@ test "leaving a waiting student out, and putting them back no higher, moves no o
 // ## What a coach is told about a student whom a correction passes
 
 fn told(district: District, coach: TestClient, row: Size) -> Text {
-  coach.open_tab("/contests/{district.id}").texts(css(".why"))[row]
+  screen_of(coach, district).texts(css(".why"))[row]
 }
 
 const comes_last = "This student is waiting for a free place, and so comes last for an offer that a correction moves."
 
 test "a coach is told that a student who is back in line comes last for an offer" with test_tabs {
   play(() => {
-    district = contests.six_for_three_places()
-    lakeside = district.coach("Lakeside")
+    (district, lakeside, oak_ridge) = sent()
     for answer in [Answer.decline, :rejoin] { lakeside.send(answering(district, "Ben", answer)) }
     move_to(district, "Eli", rank: 4)
     expect district.holders() == "Ada Cam Eli"
-    if each(false, true) {
-      district.coach("Oak Ridge").send(answering(district, "Eli", :accept))
-    }
+    if each(false, true) { oak_ridge.send(answering(district, "Eli", :accept)) }
 
     expect told(district, lakeside, 1)
       == "Every place is held. 1 lower finisher came first as the best from their school. {comes_last} 1 student who is further back in line holds a place. No eligible student is ahead in line."
@@ -540,7 +526,7 @@ test "a student who has had a new offer since rejoining isn't said to come last"
 
 test "a student who was entered again can have their own name back" {
   play(() => {
-    (district, lakeside, oak_ridge) = sent()
+    (district, lakeside, oak_ridge) = sent(without_fay)
     left_as = each("Dev", "Deb")
     rename(district, "Dev", left_as)
     remove(district, left_as)
@@ -556,7 +542,7 @@ test "a student who was entered again can have their own name back" {
 
 test "a row can't have an old name back once a teammate has had it since" {
   play(() => {
-    (district, lakeside, _) = sent()
+    (district, lakeside, _) = sent(without_fay)
     district.correct(it => {
       (it.finishers[0].name, it.finishers[1].name) = ("Ben", "Ada")
     })

@@ -2,22 +2,17 @@
 import calls { Seen }
 import test_server
 import test_tabs { BrowserTab, css }
-import server/scenarios { TestClient, becomes_true, wait }
-import ./answering_early { from_now, sent, where_are }
-import ./answers { Answer, answering }
-import ./coaches { coach_id, coach_of }
-import ./contests { District }
-import ./main { play }
+import server/scenarios { becomes_true, wait }
+import ./answers { Answer }
+import ./coaches
+import ./contest_helpers { answering, answering_early, from_now, news, screen_of, sent, where_are }
 import ./history
-import ./news_mail { news }
+import ./main { play }
 import ./stages
 import ./standings
+import ./user_helpers { coach_id, coach_of }
 
 with scenarios
-
-fn screen_of(client: TestClient, district: District) -> BrowserTab {
-  client.open_tab("/contests/{district.id}")
-}
 
 // Presses the button, and reads the confirmation that it opens.
 fn told(tab: BrowserTab, button: Str) -> Text {
@@ -78,7 +73,7 @@ test "a confirmation follows the school's own early no to its early yes" with te
 test "a place that passes every early no stays empty" with test_tabs {
   play(() => {
     (district, _, oak_ridge) = sent()
-    for name in ["Dev", "Eli"] { oak_ridge.send(answers.answering_early(district, name, :no)) }
+    for name in ["Dev", "Eli"] { oak_ridge.send(answering_early(district, name, :no)) }
     tab = screen_of(oak_ridge, district)
     expect told(tab, "Decline for Cam")
       == "It will pass 2 early noes and stay empty, since nobody else can have it. {if_filled} {warning}"
@@ -125,7 +120,7 @@ test "the warning doesn't give away that an early no will send the place back" w
   play(() => {
     (district, lakeside, oak_ridge) = sent()
     district.correct(it => { it.limits.places = 2 })
-    lakeside.send(answers.answering_early(district, "Ben", :no))
+    lakeside.send(answering_early(district, "Ben", :no))
     tab = screen_of(oak_ridge, district)
     expect told(tab, "Decline for Cam")
       == "It will be offered to a student (2nd, Lakeside). {for_good} {warning}"
@@ -137,9 +132,9 @@ test "the warning doesn't give away that an early no will send the place back" w
 test "another school's early answers make no difference to a confirmation" with test_tabs {
   play(() => {
     (district, lakeside, oak_ridge) = sent()
-    oak_ridge.send(answers.answering_early(district, "Dev", each(:yes, :no)))
-    oak_ridge.send(answers.answering_early(district, "Eli", :no))
-    lakeside.send(answers.answering_early(district, "Fay", :yes))
+    oak_ridge.send(answering_early(district, "Dev", each(:yes, :no)))
+    oak_ridge.send(answering_early(district, "Eli", :no))
+    lakeside.send(answering_early(district, "Fay", :yes))
     tab = screen_of(lakeside, district)
     expect told(tab, "Decline for Ben")
       == "It will be offered to a student (4th, Oak Ridge). {for_good}"
@@ -155,7 +150,7 @@ test "a coordinator is told where a place goes when it's passed on, or an early 
     with test_tabs {
   play(() => {
     (district, _, oak_ridge) = sent()
-    oak_ridge.send(answers.answering_early(district, "Dev", :no))
+    oak_ridge.send(answering_early(district, "Dev", :no))
     wait(120h)
     office = screen_of(district.coordinator, district)
     expect told(office, "Pass on the place held for Ben")
@@ -163,7 +158,7 @@ test "a coordinator is told where a place goes when it's passed on, or an early 
     office.click("Cancel")
     expect where_are(district, "Ben Dev Eli") == "offered, waiting no, waiting"
 
-    oak_ridge.send(answers.answering_early(district, "Eli", :yes))
+    oak_ridge.send(answering_early(district, "Eli", :yes))
     district.correct(it => { it.limits.places = 4 })
     office.close()
     wait(120h)
@@ -191,7 +186,7 @@ test "passing on a school's only place brings no warning, even if it stays empty
 test "applying an early yes gives up no place, so names nobody else" with test_tabs {
   play(() => {
     (district, _, oak_ridge) = sent()
-    oak_ridge.send(answers.answering_early(district, "Dev", :yes))
+    oak_ridge.send(answering_early(district, "Dev", :yes))
     district.correct(it => { it.limits.places = 4 })
     wait(120h)
     expect told(screen_of(district.coordinator, district), "Apply the early answer for Dev")
@@ -205,7 +200,7 @@ test "a coordinator who answers as a coach follows every early answer, and is wa
     (district, lakeside, _) = sent()
     admin = district.coordinator
     district.correct(it => { it.limits.places = 2 })
-    lakeside.send(answers.answering_early(district, "Ben", :yes))
+    lakeside.send(answering_early(district, "Ben", :yes))
     no_school = Seen<Text?>.of(none)
     admin.send(
       Server.coaches.move(coach_id(admin, "admin"), no_school, district.school("Oak Ridge"))

@@ -1,11 +1,9 @@
 import test_tabs { css }
 import server/scenarios
 import ../share/setup { Finisher }
-import ./account { joined }
-import ./answers { answering }
-import ./contests { drafted }
+import ./contest_helpers { answering, drafted, opened, screen_of }
 import ./main { play }
-import ./stages { opened }
+import ./user_helpers { joined }
 
 with scenarios
 
@@ -14,7 +12,7 @@ test "a coach reads who did what, with only their own students named" with test_
     district = opened(drafted(total: 3))
     district.coach("Westbrook").send(answering(district, "Gia", :decline))
     district.correct(it => { it.limits.places = 2 })
-    tab = district.coach("Lakeside").open_tab("/contests/{district.id}?show=history")
+    tab = screen_of(district.coach("Lakeside"), district, "history")
     expect tab.texts(css(".history b")) == [
       "Admin edited the contest, which has 2 places and at most 2 from one school",
       "westbrook answered",
@@ -46,11 +44,11 @@ test "a new name is in the history, for coordinators and the student's own coach
     newest = district.coordinator.send(Server.history.page(district.id, "")).entries[0]
     expect newest.renames.map(it => "{it.was} > {it.now}")
       == ["Ada > Ada Li", "Fay > Faye", "Hal > Hugo"]
-    page: Text = "/contests/{district.id}?show=history"
-    tab = district.coach("Lakeside").open_tab(page)
+    tab = screen_of(district.coach("Lakeside"), district, "history")
     expect tab.texts(css(".history li li")).filter(it => it.contains("renamed"))
       == ["Ada was renamed Ada Li."]
-    expect not district.coach("Westbrook").open_tab(page).has_text(css(".history"), "renamed")
+    expect not screen_of(district.coach("Westbrook"), district, "history")
+      .has_text(css(".history"), "renamed")
   })
 }
 
@@ -69,7 +67,7 @@ test "a student who is typed over another isn't said to have given their answer"
       else => (westbrook, "A student")
     }
 
-    tab = reader.open_tab("/contests/{district.id}?show=history")
+    tab = screen_of(reader, district, "history")
     expect tab.texts(css(".history li li")).filter(it => it.contains("7th")) == [
       "{name} (7th, Westbrook) was taken out of the results.",
       "{name} (7th, Westbrook) declined.",

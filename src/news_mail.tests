@@ -1,20 +1,13 @@
 import calls { Seen }
-import server/scenarios { Checkpoint, checkpoint, kill, set_peer, start, wait }
-import ./answers { answering }
-import ./coaches { coach_id }
-import ./contests { drafted }
+import server/scenarios { checkpoint, kill, set_peer, start, wait }
+import ./coaches
+import ./contest_helpers { answering, drafted, news, opened }
 import ./main { play }
-import ./stages { opened }
 import ./people
 import ./standings
+import ./user_helpers { coach_id }
 
 with scenarios
-
-// The first line of each mail that this coach has been sent.
-pub fn news(name: Str, since: Checkpoint) -> List<Text> {
-  wait(20s)
-  since.outgoing_calls("MAIL {name}@example.com").map(sent => Text(sent.body.lines()[0]))
-}
 
 test "every coach hears when the offers go out, and after that only of their own" {
   play(() => {

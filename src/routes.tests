@@ -7,10 +7,9 @@ import ../share/early_answers { EarlyAnswer }
 import ../share/places { Few, Limits, Status }
 import ../share/setup { Finisher }
 import ./answers { Answer }
-import ./contests { District, drafted }
+import ./contest_helpers { District, drafted, opened, screen_of }
 import ./history { Entry }
 import ./main { play }
-import ./stages { opened }
 import ./standings { Standing }
 
 with scenarios
@@ -509,7 +508,7 @@ fn Model.bears_out(self, sentence: Str, at: Int) -> Bool {
 }
 
 fn Game.check_reasons(self, team: Team) {
-  tab = @coaches[Int(team)].open_tab("/contests/{@district.id}")
+  tab = screen_of(@coaches[Int(team)], @district)
   positions = @model.line().sorted().filter(at => @model.rows[at].team == team)
   for nth, told in tab.texts(css(".why")) {
     at = positions[nth]

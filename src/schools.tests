@@ -2,9 +2,8 @@ import calls { Edit, Seen }
 import test_tabs { css }
 import server/scenarios
 import ../share/setup { Disguise }
-import ./account { joined, signed_in }
-import ./coaches { coach_of }
 import ./main { play }
+import ./user_helpers { coach_of, joined, signed_in }
 
 with scenarios
 

@@ -1,23 +1,18 @@
 import csv
 import test_tabs { css }
 import server/scenarios { becomes_true }
-import ./answers { answering }
-import ./contests { District, drafted }
+import ./contest_helpers { answering, drafted, opened, screen_of }
+import ./contests
 import ./main { play }
 
 with scenarios
-
-pub fn opened(district: District) -> District {
-  district.coordinator.send(Server.stages.send_offers(district.id, district.seen()))
-  district
-}
 
 test "a coach's screen shows a contest once its offers are sent" with test_tabs {
   play(() => {
     district = drafted()
     coach = district.coach("Lakeside").open_tab("/")
     expect coach.is_visible("No results yet")
-    tab = district.coordinator.open_tab("/contests/{district.id}")
+    tab = screen_of(district.coordinator, district)
     tab.click("Send offers")
     expect tab.is_visible("Send 5 offers?")
     tab.click("Send")
@@ -42,7 +37,7 @@ test "only a draft can be deleted" with test_tabs {
     (sent, draft) = (opened(drafted()), drafted([]))
     expect sent.coordinator.send(Server.contests.delete(sent.id, sent.seen())) fails e
       and e.message == "This contest's offers have been sent, so it can't be deleted."
-    tab = draft.coordinator.open_tab("/contests/{draft.id}")
+    tab = screen_of(draft.coordinator, draft)
     tab.click("Delete draft")
     tab.click("Delete")
     expect tab.address() == "/" and tab.texts(css(".contest .badge")) == ["Offers out"]
@@ -59,7 +54,7 @@ test "a coordinator finalizes the list, and downloads those who accepted" with t
       and e.message == "1 offer has no answer yet."
     coach.send(answering(district, "Li, Cam", :accept))
 
-    tab = district.coordinator.open_tab("/contests/{district.id}")
+    tab = screen_of(district.coordinator, district)
     tab.click("Finalize")
     tab.click("Make it final")
     expect tab.is_visible("Final")
@@ -78,7 +73,7 @@ test "the downloaded team is marked as UTF-8" with test_tabs {
     coach = district.coach("Elm")
     for name in ["José Muñoz", "李明"] { coach.send(answering(district, name, :accept)) }
     district.coordinator.send(Server.stages.finalize(district.id, district.seen()))
-    tab = district.coordinator.open_tab("/contests/{district.id}")
+    tab = screen_of(district.coordinator, district)
     tab.click("Download the team")
     expect tab.downloads()[0].body
       == "\u{feff}Rank,Name,School\r\n1,José Muñoz,Elm\r\n2,李明,Elm\r\n".bytes
@@ -92,7 +87,7 @@ test "nobody changes a final list until it's reopened" with test_tabs {
     coach.send(answering(district, "Ada", :accept))
     admin.send(Server.stages.finalize(district.id, district.seen()))
 
-    tab = coach.open_tab("/contests/{district.id}")
+    tab = screen_of(coach, district)
     expect tab.texts(css(".team .badge")) == ["Accepted", "No place", "No place"]
     expect tab.count(css(".team button")) == 0
     expect coach.send(answering(district, "Ada", :decline)) fails e
@@ -102,7 +97,7 @@ test "nobody changes a final list until it's reopened" with test_tabs {
     expect district.correct(it => { it.limits.places = 2 }) fails e
       and e.message == "The list is final. Reopen it to make changes."
 
-    admin.open_tab("/contests/{district.id}").click("Reopen")
+    screen_of(admin, district).click("Reopen")
     coach.send(answering(district, "Ada", :decline))
     expect district.holders() == "Dev"
   })

@@ -1,19 +1,10 @@
-import test_tabs { BrowserTab, css }
+import test_tabs { css }
 import server/scenarios { anonymous }
-import ./account { joined }
-import ./answers { answering }
-import ./coaches { coach_of }
-import ./contests { drafted }
+import ./contest_helpers { answering, drafted, opened, screen_of, table_rows }
 import ./main { play }
-import ./stages { opened }
+import ./user_helpers { coach_of, joined }
 
 with scenarios
-
-// The text of each row of the table that's showing, with a bar between its cells.
-pub fn table_rows(tab: BrowserTab) -> List<Text> {
-  width = tab.count(css("thead th"))
-  tab.texts(css("tbody :is(td, th)")).chunks(width).map(cells => cells.join(" | "))
-}
 
 test "a coordinator previews who would be offered a place" with test_tabs {
   play(() => {
@@ -68,16 +59,15 @@ test "a visitor, or someone with no school, can't see a contest" {
 test "each coach is told why their students qualified or were passed over" with test_tabs {
   play(() => {
     district = opened(drafted())
-    page: Text = "/contests/{district.id}"
-    expect district.coach("Lakeside").open_tab(page).texts(css(".why")) == [
+    expect screen_of(district.coach("Lakeside"), district).texts(css(".why")) == [
       "Qualified as the best finisher from Lakeside.",
       "Qualified by rank.",
       "Passed over because Lakeside already holds 2 places, the most that a school may. If a teammate gives up a place, this student gets it.",
     ]
 
-    expect district.coach("Oak Ridge").open_tab(page).texts(css(".why"))[2]
+    expect screen_of(district.coach("Oak Ridge"), district).texts(css(".why"))[2]
       == "Every place is held, and Oak Ridge has 2 places, the most that a school may. 1 lower finisher came first as the best from their school. If a teammate gives up a place, this student gets it."
-    expect district.coach("Westbrook").open_tab(page).texts(css(".why"))[1]
+    expect screen_of(district.coach("Westbrook"), district).texts(css(".why"))[1]
       == "Every place is held. No eligible student is ahead in line."
   })
 }
@@ -89,7 +79,7 @@ test "a coordinator's figures follow the answers" with test_tabs {
     for name in ["Ada", "Ben"] { lakeside.send(answering(district, name, :accept)) }
     for name in ["Dev", "Eli"] { oak_ridge.send(answering(district, name, :decline)) }
 
-    tab = district.coordinator.open_tab("/contests/{district.id}")
+    tab = screen_of(district.coordinator, district)
     expect tab.count(css(".seat.accepted")) == 2 and tab.count(css(".seat.offered")) == 3
     expect tab.texts(css("p.alert")) == ["Nobody can answer for Westbrook. Add a coach."]
     expect not tab.is_visible("Finalize") and not tab.is_visible("Your students")
@@ -109,7 +99,7 @@ test "a coach's screen has their students' ranks, and none of a coordinator's bu
     with test_tabs {
   play(() => {
     district = opened(drafted())
-    tab = district.coach("Westbrook").open_tab("/contests/{district.id}")
+    tab = screen_of(district.coach("Westbrook"), district)
     expect tab.texts(css(".team .finish")) == ["7th", "8th"]
     expect table_rows(tab)[5..7] == [
       "6 | Hidden | Oak Ridge | Waiting | No places left, and school at its limit",
