@@ -1,5 +1,7 @@
-import ./qualifying { Step, new_list, stepped }
-import ./setup { Details, Disguise }
+import ./disguises { Disguise }
+import ./list_helpers { new_list, stepped }
+import ./qualifying { Step }
+import ./setup { Details }
 
 const school_names = Map.of(["a", "b"], id => (Text(id), "School {id}"))
 

@@ -1,16 +1,9 @@
-import ./places { Few, School }
-import ./qualifying { QualifyingList, Step, new_list, stepped }
+import ./list_helpers { Few, Plan, School, early_answers_in, new_list, planned }
+import ./qualifying { QualifyingList, Step }
 
-// Takes a step for the student with that rank. `early` has a y, an n or a dot for each student.
+// Takes a step for the student with that rank.
 fn after(list: QualifyingList, rank: Int, step: Step, early: Str) -> Text {
-  var answers: ByStudent = Map()
-  for at, letter in early.bytes {
-    if letter != '.' {
-      answers[at + 1] = if letter == 'y' { :yes } else { :no }
-    }
-  }
-
-  changed = list.after_step(rank - 1, step, answers) else panic("not allowed")
+  changed = list.after_step(rank - 1, step, early_answers_in(early)) else panic("not allowed")
   changed.entrants.map(it => it.status.name).join(" ")
 }
 
@@ -45,22 +38,13 @@ fn by_hand(list: QualifyingList, at: Int, step: Step, early: ByStudent) -> Quali
   changed
 }
 
-type Plan = unsure | can_go | cannot_go | will_not_go
-
 test "early answers leave the list as answers by hand would" (
   students: List<(School, Plan)>,
   total: Few,
   per_school: Few,
   steps: List<(u8, Step)>,
 ) {
-  var list = new_list(students.map(it => it.0.name).join("") + "ab", total, per_school)
-  var early: ByStudent = Map()
-  for at, (_, plan) in students {
-    if plan is not :unsure {
-      early[at + 1] = if plan is :can_go { :yes } else { :no }
-    }
-  }
-
+  var (list, early) = planned(students, total, per_school)
   for (pick, step) in steps {
     suited = list.entrants.filter(it => qualifying.status_after(it.status, step) is not none)
     if suited.is_empty() { continue }

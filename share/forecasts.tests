@@ -1,17 +1,10 @@
+import ./list_helpers { Few, Plan, School, early_answers_in, new_list, planned, stepped }
 import ./moves { Move }
-import ./places { Few, School }
-import ./qualifying { Step, new_list, stepped }
+import ./qualifying { Step }
 
-// For the student with that rank. `known` has a y, an n or a dot for each student.
+// For the student with that rank.
 fn told(list: QualifyingList, rank: Int, known: Str) -> (Int, Destination) {
-  var answers: ByStudent = Map()
-  for at, letter in known.bytes {
-    if letter != '.' {
-      answers[at + 1] = if letter == 'y' { :yes } else { :no }
-    }
-  }
-
-  forecast = for_place(list, rank - 1, answers)
+  forecast = for_place(list, rank - 1, early_answers_in(known))
   (forecast.early_noes, forecast.destination)
 }
 
@@ -34,8 +27,6 @@ expect told(stepped(new_list("aaaa", 2, 2), [(1, :decline)]), 2, ".nn.") == (0, 
 expect told(stepped(new_list("aaa", 1, 1), [(1, :decline), (1, :rejoin)]), 2, "")
   == (0, :offered(0))
 
-type Plan = unsure | can_go | cannot_go | will_not_go
-
 // Reads the outcome from what the history would record, and hides other schools' answers.
 test "a coach's forecast is how the history goes on, whatever other schools have said" (
   students: List<(School, Plan)>,
@@ -43,14 +34,7 @@ test "a coach's forecast is how the history goes on, whatever other schools have
   per_school: Few,
   steps: List<(u8, Step)>,
 ) {
-  var list = new_list(students.map(it => it.0.name).join("") + "ab", total, per_school)
-  var early: ByStudent = Map()
-  for at, (_, plan) in students {
-    if plan is not :unsure {
-      early[at + 1] = if plan is :can_go { :yes } else { :no }
-    }
-  }
-
+  var (list, early) = planned(students, total, per_school)
   for (pick, step) in steps {
     suited = list.entrants.filter(it => qualifying.status_after(it.status, step) is not none)
     if suited.is_empty() { continue }

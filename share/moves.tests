@@ -1,4 +1,4 @@
-import ./places { field }
+import ./list_helpers { field }
 
 expect between(field("ab"), field("ab").reversed()).is_empty()
 

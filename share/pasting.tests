@@ -1,4 +1,4 @@
-import ./setup { Unseen }
+import ./disguises { Unseen }
 
 fn pairs(text: Str) -> List<Text> { read_rows(text).map(it => "{it.name}|{it.school}") }
 

@@ -1,14 +1,4 @@
-// Each letter is a student from the school with that letter, in finishing order.
-pub fn field(schools: Str) -> List<Entrant> {
-  List.filled_by(schools.size, at => Entrant { id: at + 1, school: "{Char(schools[at])}" })
-}
-
-// Each student's school, in capitals if they hold a place.
-pub fn holders(entrants: [Entrant]) -> Text {
-  entrants
-    .map(it => if it.holds_place() { it.school.upper_ascii() } else { copy it.school })
-    .join("")
-}
+import ./list_helpers { Few, School, field, holders }
 
 fn offers(schools: Str, places: PlaceCount, per_school: PlaceCount) -> Text {
   holders(with_offers(field(schools), Limits { places, per_school }))
@@ -38,9 +28,6 @@ test "offers and acceptances both count toward each limit" {
 }
 
 // ## Against a plain model
-
-pub type School = a | b | c | d
-pub type Few = Int where 1 <= it <= 6
 
 // Sorts the students into their line, and hands out places from the front. It shares no code with
 // places.stet. Students who are out, or have accepted, stay as they are.

@@ -1,25 +1,11 @@
-import ./places { Few, PlaceCount, School, field, holders, model }
+import ./list_helpers { Few, School, field, holders, new_list, stepped }
+import ./places { model }
 
-pub fn new_list(schools: Str, total: PlaceCount, per_school: PlaceCount) -> QualifyingList {
-  limits = Limits { places: total, per_school }
-  QualifyingList { limits, entrants: with_offers(field(schools), limits) }
-}
-
-// For tests that need a list which no answer or correction would give.
+// Only this module can build a list directly, so this isn't in list_helpers.tests.
 pub fn list_of(limits: Limits, entrants: List<Entrant>) -> QualifyingList {
   require has_unique_ids(entrants)
 
   QualifyingList { limits, entrants }
-}
-
-// Takes each step for the student with that rank.
-pub fn stepped(start: QualifyingList, steps: [(Int, Step)]) -> QualifyingList {
-  var list = copy start
-  for (rank, step) in steps {
-    list = list.after_step(rank - 1, step) else panic("not allowed")
-  }
-
-  list
 }
 
 test "a list isn't loaded if two students share an id, it's over a limit or a place is kept back" {

@@ -1,5 +1,5 @@
-import ./places { Few, School }
-import ./qualifying { Step, new_list, stepped }
+import ./list_helpers { Few, School, new_list, stepped }
+import ./qualifying { Step }
 
 fn reason(list: QualifyingList, rank: Int) -> Reason { reasons(list)[rank - 1] else panic("none") }
 

@@ -1,6 +1,6 @@
 import test_tabs { css }
 import server/scenarios
-import ../share/setup { Disguise }
+import ../share/disguises { Disguise }
 import ./contest_helpers { District, answering, drafted, editor_of, opened, two_schools }
 import ./main { play }
 import ./user_helpers { signed_in }

@@ -2,7 +2,8 @@
 import calls { Seen }
 import test_tabs { css }
 import server/scenarios { TestClient, kill, start, wait }
-import ../share/places { Few, Limits }
+import ../share/list_helpers { Few }
+import ../share/places { Limits }
 import ../share/setup { Finisher }
 import ./answers { Answer }
 import ./contest_helpers {

@@ -4,7 +4,8 @@ import calls { Seen }
 import test_tabs { css }
 import server/scenarios { TestClient, kill, start, wait }
 import ../share/early_answers { EarlyAnswer }
-import ../share/places { Few, Limits, Status }
+import ../share/list_helpers { Few }
+import ../share/places { Limits, Status }
 import ../share/setup { Finisher }
 import ./answers { Answer }
 import ./contest_helpers { District, drafted, opened, screen_of }

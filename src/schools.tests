@@ -1,7 +1,7 @@
 import calls { Edit, Seen }
 import test_tabs { css }
 import server/scenarios
-import ../share/setup { Disguise }
+import ../share/disguises { Disguise }
 import ./main { play }
 import ./user_helpers { coach_of, joined, signed_in }
 
