@@ -420,7 +420,7 @@ test "a student who had lost their turn comes back waiting for a free place" wit
   })
 }
 
-test "they compete again if they come back at a better rank" {
+test "a student who lost their turn competes again if they come back at a better rank" {
   play(() => {
     (district, _) = eli_lost_turn()
     remove(district, "Eli")
@@ -430,7 +430,7 @@ test "they compete again if they come back at a better rank" {
   })
 }
 
-test "they compete again if they come back as their school's best finisher" {
+test "a student who lost their turn competes again if they come back as their school's best finisher" {
   play(() => {
     (district, _) = eli_lost_turn()
     remove(district, "Eli")
