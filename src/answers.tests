@@ -5,10 +5,12 @@ import server/scenarios { becomes_true, kill, start, wait }
 import ../share/setup { Finisher }
 import ./coaches
 import ./contest_helpers {
-  answering, drafted, opened, passing_on, screen_of, standing_of, three_schools,
+  answering, answering_early, drafted, opened, passing_on, screen_of, sent, standing_of,
+  three_schools,
 }
 import ./contests
 import ./main { play }
+import ./stages
 import ./user_helpers { coach_id, coach_of, joined }
 
 with scenarios
@@ -89,6 +91,27 @@ test "a screen that's behind can't give up a place that has been accepted since"
     coach.send(answering(district, "Ada", :accept))
     expect coach.send(late_refusal) fails e
       and e.message == "That has just changed. This student has accepted a place."
+  })
+}
+
+test "a missing student is refused first, then another school's coach, and then a final list" {
+  play(() => {
+    (district, lakeside, oak_ridge) = sent()
+    declining = answering(district, "Ada", :decline)
+    early_yes = answering_early(district, "Fay", :yes)
+    for name in ["Ada", "Ben"] { lakeside.send(answering(district, name, :accept)) }
+    oak_ridge.send(answering(district, "Cam", :accept))
+    district.correct(it => { _ = it.finishers.remove(5) })
+    district.coordinator.send(Server.stages.finalize(district.id, district.seen()))
+
+    expect oak_ridge.send(declining) fails e
+      and e.message == "Only a coach of this student's school can answer for them."
+    expect lakeside.send(declining) fails e
+      and e.message == "The list is final. A coordinator can reopen it."
+    for coach in [lakeside, oak_ridge] {
+      expect coach.send(early_yes) fails e
+        and e.message == "That student is no longer in the results."
+    }
   })
 }
 
@@ -179,6 +202,19 @@ test "a correction doesn't restart the clock on an offer that stands" {
     district.correct(it => { it.limits.places = 4 })
     expect due is not none and standing_of(district, "Ada").due == due
     expect standing_of(district, "Eli").due is none
+  })
+}
+
+test "a change to the days to answer affects only later offers" {
+  play(() => {
+    (district, lakeside, _) = sent()
+    deadlines = ["Ada", "Cam"].map(name => standing_of(district, name).due)
+    district.correct(it => { it.details.days_to_answer = 2 })
+    wait(1h)
+    lakeside.send(answering(district, "Ben", :decline))
+    expect ["Ada", "Cam"].map(name => standing_of(district, name).due) == deadlines
+    offered_at = district.coordinator.send(Server.history.page(district.id, "")).entries[0].at
+    expect standing_of(district, "Dev").due == offered_at + 48h
   })
 }
 

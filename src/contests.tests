@@ -269,6 +269,22 @@ test "pasted results replace the list, once each school is known" with test_tabs
   })
 }
 
+test "pasted ranks may have gaps, and a space inside a name makes another student" with test_tabs {
+  play(() => {
+    district = drafted([("Ada", "Lakeside")])
+    tab = editor_of(district)
+    tab.click("Paste results")
+    tab.type("Results", "1.\tAda, Lakeside")
+    expect tab.is_visible("Line 1: Give a name and then a school, with a comma between them.")
+    tab.type("Results", "1. Ada, Lakeside\n3. DeShawn Li, Lakeside\n7. De Shawn Li, Lakeside")
+    tab.click("Use 3 students")
+    expect tab.texts(css(".finisher .rank")) == ["1", "2", "3"]
+    tab.click("Save")
+    expect district.editable().setup.finishers.map(it => Text(it.name))
+      == ["Ada", "DeShawn Li", "De Shawn Li"]
+  })
+}
+
 test "a stray space in pasted results doesn't give a school a second limit" with test_tabs {
   play(() => {
     district = drafted([], per_school: 1)

@@ -7,8 +7,8 @@ import ../share/places { Limits }
 import ../share/setup { Finisher }
 import ./answers { Answer }
 import ./contest_helpers {
-  District, Results, answering, as_pasted, drafted, editor_of, opened, screen_of, sent, standing_of,
-  two_schools,
+  District, Results, answering, as_pasted, drafted, editor_of, opened, passing_on, screen_of, sent,
+  standing_of, two_schools,
 }
 import ./main { play }
 import ./standings
@@ -150,6 +150,32 @@ test "the editor and the history say that a student comes back declined" with te
       "Ben (2nd, Lakeside) was entered again, and was still declined.",
       "Ben (2nd, Lakeside) was taken out of the results.",
     ]
+  })
+}
+
+// Gives what the editor said before the save.
+fn remove_ben_and_paste_again(district: District) -> List<Text> {
+  remove(district, "Ben")
+  tab = editor_of(district)
+  tab.click("Paste results")
+  tab.type("Results", as_pasted(two_schools))
+  tab.click("Use 6 students")
+  preview = tab.texts(css(".preview li"))
+  tab.click("Save")
+  preview
+}
+
+test "the editor and the history say that a student comes back passed on" with test_tabs {
+  play(() => {
+    (district, _, _) = sent()
+    wait(120h)
+    district.coordinator.send(passing_on(district, "Ben"))
+    expect district.holders() == "Ada Cam Dev"
+    expect remove_ben_and_paste_again(district) == ["Ben is entered again, and is still passed on."]
+    expect district.holders() == "Ada Cam Dev"
+    lines = screen_of(district.coordinator, district, "history").texts(css(".history li li"))
+    expect lines[0] == "Ben (2nd, Lakeside) was entered again, and was still passed on."
+    expect lines.has("Ben (2nd, Lakeside) had no answer in time.")
   })
 }
 
@@ -509,6 +535,19 @@ test "a coach is told the same of a student who lost their turn" with test_tabs 
     expect district.holders() == "Ada Ben Cam Gia Ivy"
     expect told(district, oak_ridge, 2)
       == "Every place is held. 1 lower finisher came first as the best from their school. {comes_last} 1 student who is further back in line holds a place. No eligible student is ahead in line."
+  })
+}
+
+test "a student who is entered again in line is said to come last only until the place is accepted"
+    with test_tabs {
+  play(() => {
+    (district, lakeside, oak_ridge) = sent()
+    for answer in [Answer.decline, :rejoin] { lakeside.send(answering(district, "Ben", answer)) }
+    expect remove_ben_and_paste_again(district) == ["Ben is entered again, and is still in line."]
+    expect told(district, lakeside, 1).contains(comes_last)
+    oak_ridge.send(answering(district, "Dev", :accept))
+    expect told(district, lakeside, 1)
+      == "Every place is held. 1 lower finisher came first as the best from their school. 1 student who is further back in line has accepted a place, and keeps it. No eligible student is ahead in line."
   })
 }
 

@@ -1,8 +1,10 @@
+import calls { Seen }
 import test_tabs { css }
 import server/scenarios
 import ../share/setup { Finisher }
-import ./contest_helpers { answering, drafted, opened, screen_of }
+import ./contest_helpers { answering, drafted, opened, screen_of, sent, two_schools }
 import ./main { play }
+import ./schools
 import ./user_helpers { joined }
 
 with scenarios
@@ -29,6 +31,30 @@ test "a coach reads who did what, with only their own students named" with test_
     ]
 
     expect joined("mal").send(Server.history.page(district.id, "")) fails e and e.kind is :not_found
+  })
+}
+
+test "another school's coach reads of a withdrawal, and of the offer that it made" with test_tabs {
+  play(() => {
+    (district, lakeside, oak_ridge) = sent()
+    lakeside.send(answering(district, "Ada", :accept))
+    lakeside.send(answering(district, "Ada", :decline))
+    expect screen_of(oak_ridge, district, "history").texts(css(".history li li"))[..2]
+      == ["A student (1st, Lakeside) withdrew.", "Dev (4th, Oak Ridge) was offered a place."]
+  })
+}
+
+test "a school that has been removed is called a former school" with test_tabs {
+  play(() => {
+    (district, _, _) = sent(two_schools + [("Gia", "Westbrook")])
+    admin = district.coordinator
+    expect district.holders() == "Ada Cam Gia"
+    district.correct(it => { _ = it.finishers.remove(6) })
+    expect district.holders() == "Ada Ben Cam"
+    westbrook = admin.send(Server.schools.list())[2]
+    admin.send(Server.schools.remove(Seen.of(westbrook)))
+    expect screen_of(admin, district, "history").texts(css(".history li li"))[0]
+      == "Gia (7th, a former school) was taken out of the results."
   })
 }
 
