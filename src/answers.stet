@@ -7,7 +7,7 @@ import ../share/qualifying { Step }
 import ./access { Viewer }
 import ./contest_rules
 import ./early_rules
-import ./history
+import ./saving
 import ./standings { Standing }
 import ./state { Contest, EarlyAnswers, GivenEarly, State }
 
@@ -35,7 +35,7 @@ export mutation give(
   check_open(contest)
   check_seen(db, viewer, contest_id, contest.list.entrants[at], seen)
   answered = after_step(db.early_answers, contest_id, contest, at, answer.step())
-  history.save(edit db, edit tx, contest_id, answered, :answered)
+  saving.save_contest(edit db, edit tx, contest_id, answered, :answered)
 }
 
 // Gives or changes a waiting student's early answer, or clears it if `answer` is none. This isn't
@@ -86,7 +86,7 @@ export mutation pass_on(
     fail calls.invalid("This student has an early answer. Apply that instead.")
   }
 
-  history.save(edit db, edit tx, contest_id, passed_on, :passed_on)
+  saving.save_contest(edit db, edit tx, contest_id, passed_on, :passed_on)
 }
 
 // For an overdue offer that a correction made to a student with an early answer.
@@ -109,7 +109,7 @@ export mutation apply_early(
     else fail calls.invalid("This student has no early answer.")
   step: Step = if answer is :yes { :accept } else { :decline }
   applied = after_step(db.early_answers, contest_id, contest, at, step)
-  history.save(edit db, edit tx, contest_id, applied, :applied_early)
+  saving.save_contest(edit db, edit tx, contest_id, applied, :applied_early)
 }
 
 fn check_overdue(db: State, contest_id: Str, student_id: Int, now: Moment) {

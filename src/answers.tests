@@ -9,6 +9,7 @@ import ./contest_helpers {
   three_schools,
 }
 import ./contests
+import ./history
 import ./main { play }
 import ./stages
 import ./user_helpers { coach_id, coach_of, joined }

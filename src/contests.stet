@@ -9,8 +9,8 @@ import ../share/qualifying { QualifyingList }
 import ../share/setup { Details, Finisher, Setup, StudentName }
 import ./access { Viewer }
 import ./contest_rules
-import ./history
 import ./replay
+import ./saving
 import ./schools
 import ./state { Contest, Rename, Stage, State, Students }
 
@@ -84,7 +84,7 @@ export mutation save(
   // Once the offers are out, the history needs the names of students who have been removed.
   if saved.stage is :draft { remove_names(edit db.students, id) }
   renames = save_names(edit db.students, id, wanted.finishers)
-  history.save(edit db, edit tx, id, contest, :corrected(wanted.limits), renames)
+  saving.save_contest(edit db, edit tx, id, contest, :corrected(wanted.limits), renames)
   setup_of(db, viewer, id, contest)
 }
 

@@ -7,8 +7,9 @@ import server/backend { Tx }
 import server/jobs
 import server/mail
 import ../share/moves { Move }
+import ../share/places { Entrant }
 import ./mail_settings
-import ./state { database, State }
+import ./state { database, EarlyAnswers, Event, GivenEarly, Rename, State }
 
 // `renamed_at` is the coach's school, if one of its accepted students was renamed.
 data Notice {
@@ -39,18 +40,21 @@ News is jobs.Queue {
   Value = Notice
 }
 
-// Whoever made the change already knows. A school that's in several lists gets one mail.
-pub fn tell_schools(
+// Queues one mail for each coach whose school has news, except the one who made the change.
+// `entrants` is the list after the event, and `ended` has the early answers that it ended.
+pub fn tell_coaches(
   db: State,
   edit tx: Tx,
   contest_id: Str,
-  with_news: [Text],
-  with_renames: [Text],
-  early_news: Map<Text, EarlyNews>,
-  is_announcement: Bool,
+  entrants: [Entrant],
+  event: Event,
+  ended: Map<Int, GivenEarly>,
 ) {
-  for school_id in Set.of(with_news + with_renames + early_news.keys()) {
-    early = copy early_news.get(school_id)
+  with_news = schools_to_tell(entrants, event)
+  with_renames = schools_of_renamed(entrants, event.renames)
+  with_early = early_news(db.early_answers, contest_id, event, ended)
+  for school_id in Set.of(with_news + with_renames + with_early.keys()) {
+    early = copy with_early.get(school_id)
     renamed_at = if with_renames.has(school_id) { some(copy school_id) } else { none }
     for coach_id in db.coaches.all_with_key(it => it.school, school_id).keys() {
       if coach_id != tx.user_id {
@@ -58,7 +62,7 @@ pub fn tell_schools(
           coach_id,
           contest_id,
           renamed_at,
-          is_announcement,
+          is_announcement: event.action is :sent,
           early,
         })
       }
@@ -66,9 +70,55 @@ pub fn tell_schools(
   }
 }
 
+fn schools_to_tell(entrants: [Entrant], event: Event) -> List<Text> {
+  if event.action is :sent { return entrants.map(it => copy it.school) }
+  event.moves.filter(is_news).map(it => copy it.school)
+}
+
 // Whether an offer was made, or was taken back with no answer.
-pub fn is_news(move: Move) -> Bool {
+fn is_news(move: Move) -> Bool {
   move.now == :offered or (move.was is :offered and move.now is not some(:accepted | :declined))
+}
+
+// Only for students who have accepted.
+fn schools_of_renamed(entrants: [Entrant], renames: [Rename]) -> List<Text> {
+  entrants
+    .filter(entrant => entrant.status is :accepted and renames.any(it => it.id == entrant.id))
+    .map(it => copy it.school)
+}
+
+// By each school's id. `standing` has the early answers that are left after the event.
+fn early_news(
+  standing: EarlyAnswers,
+  id: Str,
+  event: Event,
+  ended: Map<Int, GivenEarly>,
+) -> Map<Text, EarlyNews> {
+  var by_school = Map<Text, EarlyNews>()
+  for move in event.moves {
+    given = ended.get(move.id) else continue
+
+    // A coach's own answer to an offer replaces the early one, and doesn't use it.
+    if move.school != given.school or (event.action is :answered and move.was is :offered) {
+      continue
+    }
+
+    edit news = by_school.get_or_insert(given.school, EarlyNews { school: given.school })
+    if move.now is none {
+      news.dropped += 1
+    } else if given.answer is :yes {
+      news.accepted += 1
+    } else {
+      news.declined += 1
+    }
+  }
+
+  for rename in event.renames {
+    given = standing.get((id, rename.id)) else continue
+    by_school.get_or_insert(given.school, EarlyNews { school: given.school }).renamed += 1
+  }
+
+  by_school
 }
 
 // Runs until the server stops.

@@ -3,7 +3,7 @@ import calls { Seen }
 import server/backend { Staff, Tx }
 import ../share/qualifying { QualifyingList }
 import ./access
-import ./history
+import ./saving
 import ./state { Contest, State }
 
 export mutation send_offers(
@@ -17,7 +17,7 @@ export mutation send_offers(
   if contest.stage is not :draft { fail calls.invalid("The offers have already been sent.") }
   seen.check_unchanged(contest.list, "The list has just changed. Look it over, and send it again.")
   if contest.list.entrants.is_empty() { fail calls.invalid("Enter the finishing order first.") }
-  history.save(edit db, edit tx, id, Contest { ..contest, stage: :open }, :sent)
+  saving.save_contest(edit db, edit tx, id, Contest { ..contest, stage: :open }, :sent)
 }
 
 export mutation finalize(
@@ -35,7 +35,7 @@ export mutation finalize(
     fail calls.invalid("{unanswered.with_noun("offer has", "offers have")} no answer yet.")
   }
 
-  history.save(edit db, edit tx, id, Contest { ..contest, stage: :final }, :finalized)
+  saving.save_contest(edit db, edit tx, id, Contest { ..contest, stage: :final }, :finalized)
 }
 
 // For when a student drops out after the list was made final.
@@ -49,5 +49,5 @@ export mutation reopen(
   contest = access.contest(db, access.coordinator(staff), id)
   if contest.stage is not :final { fail calls.invalid("This list isn't final.") }
   seen.check_unchanged(contest.list)
-  history.save(edit db, edit tx, id, Contest { ..contest, stage: :open }, :reopened)
+  saving.save_contest(edit db, edit tx, id, Contest { ..contest, stage: :open }, :reopened)
 }
