@@ -4,7 +4,7 @@ import server/backend { Staff, Tx, User }
 import ../share/early_answers { ByStudent, EarlyAnswer }
 import ../share/places { Entrant, Status }
 import ../share/qualifying { Step }
-import ./access { Viewer }
+import ./access
 import ./contest_rules
 import ./early_rules
 import ./saving
@@ -19,7 +19,34 @@ table Answer.step(self) -> Step {
   :rejoin  => :rejoin
 }
 
-// `seen` has only the one student, so other schools' answers don't get in this one's way.
+// A coach may act only for their own school's students, and a coordinator for any.
+type Caller = coach(User) | coordinator(Staff)
+
+// Every mutation here begins with these checks, so the first of them that fails is the refusal that
+// the caller gets. Gives the contest, and the student's position in it. `seen` has only the one
+// student, so other schools' answers don't get in this one's way.
+fn check_call(
+  db: State,
+  tx: Tx,
+  caller: Caller,
+  contest_id: Str,
+  seen: Seen<Standing>,
+) -> (Contest, Size) {
+  viewer = match caller {
+    :coach(user) => access.viewer(db, user)
+    :coordinator(staff) => access.coordinator(staff)
+  }
+
+  contest = access.contest(db, viewer, contest_id)
+  at = position_of(contest, seen.value.id)
+  entrant = contest.list.entrants[at]
+  if caller is :coach(_) { access.check_may_answer(db, tx, entrant.school) }
+  check_open(contest)
+  current = standings.standing(db, viewer, contest_id, entrant)
+  seen.check_unchanged(current, "That has just changed. {describe(entrant.status)}")
+  (contest, at)
+}
+
 export mutation give(
   user: User,
   edit db: State,
@@ -28,12 +55,7 @@ export mutation give(
   seen: Seen<Standing>,
   answer: Answer,
 ) {
-  viewer = access.viewer(db, user)
-  contest = access.contest(db, viewer, contest_id)
-  at = position_of(contest, seen.value.id)
-  access.check_may_answer(db, tx, contest.list.entrants[at].school)
-  check_open(contest)
-  check_seen(db, viewer, contest_id, contest.list.entrants[at], seen)
+  (contest, at) = check_call(db, tx, :coach(user), contest_id, seen)
   answered = after_step(db.early_answers, contest_id, contest, at, answer.step())
   saving.save_contest(edit db, edit tx, contest_id, answered, :answered)
 }
@@ -48,12 +70,8 @@ export mutation give_early(
   seen: Seen<Standing>,
   answer: EarlyAnswer?,
 ) {
-  viewer = access.viewer(db, user)
-  contest = access.contest(db, viewer, contest_id)
-  entrant = contest.list.entrants[position_of(contest, seen.value.id)]
-  access.check_may_answer(db, tx, entrant.school)
-  check_open(contest)
-  check_seen(db, viewer, contest_id, entrant, seen)
+  (contest, at) = check_call(db, tx, :coach(user), contest_id, seen)
+  entrant = contest.list.entrants[at]
   if entrant.status is not :waiting { fail not_now(entrant.status) }
   key = (contest_id, entrant.id)
   if answer is some(chosen) {
@@ -75,11 +93,7 @@ export mutation pass_on(
   contest_id: Text,
   seen: Seen<Standing>,
 ) {
-  viewer = access.coordinator(staff)
-  contest = access.contest(db, viewer, contest_id)
-  at = position_of(contest, seen.value.id)
-  check_open(contest)
-  check_seen(db, viewer, contest_id, contest.list.entrants[at], seen)
+  (contest, at) = check_call(db, tx, :coordinator(staff), contest_id, seen)
   passed_on = after_step(db.early_answers, contest_id, contest, at, :pass_on)
   check_overdue(db, contest_id, seen.value.id, tx.now)
   if db.early_answers.has((contest_id, seen.value.id)) {
@@ -97,12 +111,8 @@ export mutation apply_early(
   contest_id: Text,
   seen: Seen<Standing>,
 ) {
-  viewer = access.coordinator(staff)
-  contest = access.contest(db, viewer, contest_id)
-  at = position_of(contest, seen.value.id)
+  (contest, at) = check_call(db, tx, :coordinator(staff), contest_id, seen)
   entrant = contest.list.entrants[at]
-  check_open(contest)
-  check_seen(db, viewer, contest_id, entrant, seen)
   if entrant.status is not :offered { fail not_now(entrant.status) }
   check_overdue(db, contest_id, entrant.id, tx.now)
   answer = given_for(db.early_answers, contest_id, entrant)
@@ -118,11 +128,6 @@ fn check_overdue(db: State, contest_id: Str, student_id: Int, now: Moment) {
   if now < due {
     fail calls.invalid("The coach still has time to answer that offer.")
   }
-}
-
-fn check_seen(db: State, viewer: Viewer, contest_id: Str, entrant: Entrant, seen: Seen<Standing>) {
-  current = standings.standing(db, viewer, contest_id, entrant)
-  seen.check_unchanged(current, "That has just changed. {describe(entrant.status)}")
 }
 
 fn after_step(given: EarlyAnswers, id: Str, contest: Contest, at: Size, step: Step) -> Contest {
