@@ -1,5 +1,5 @@
 // What a place that has come free does when it meets students whose coaches have answered early.
-import ./places { Entrant, Limits, Status, has_room, held, held_by }
+import ./places { Entrant, Limits, Status, Turn, has_room, held, held_by }
 
 pub type EarlyAnswer = yes | no
 
@@ -35,25 +35,24 @@ pub fn with_answers_used(entrants: [Entrant], limits: Limits, early: ByStudent) 
   }
 
   if early.is_empty() { return entrants }
-  is_best = places.find_bests(entrants)
-  stop = find_stop(entrants, limits, early, is_best)
+  turns = places.find_turns(entrants)
+  stop = find_stop(entrants, limits, early, turns)
   List.filled_by(entrants.size, at => {
     was = entrants[at]
     answer = early.get(was.id) else return copy was
-    is_behind_stop =
-      stop is some(last) and (if is_best[at] == is_best[last] { last < at } else { is_best[last] })
+    is_behind_stop = stop is some(last) and turns[last] < turns[at]
     if is_behind_stop or not has_room(entrants, at, limits) { return copy was }
     Entrant { ..was, status: answer.status() }
   })
 }
 
 // The first student in line who could have a place, and hasn't said no.
-fn find_stop(entrants: [Entrant], limits: Limits, early: ByStudent, is_best: [Bool]) -> Size? {
+fn find_stop(entrants: [Entrant], limits: Limits, early: ByStudent, turns: [Turn]) -> Size? {
   stops = List.filled_by(entrants.size, at => {
     early.get(entrants[at].id) != :no and has_room(entrants, at, limits)
   })
 
-  best_stops = List.filled_by(entrants.size, at => stops[at] and is_best[at])
+  best_stops = List.filled_by(entrants.size, at => stops[at] and not turns[at].is_after_bests)
   best_stops.find(true) else stops.find(true)
 }
 

@@ -43,10 +43,10 @@ fn statuses(entrants: [Entrant]) -> Map<(Int, Text), Status> {
 // that it used, in their turn. Each of those has the offer and then the answer. An offer that's
 // still out comes last of all.
 pub fn split_by_answer(moves: [Move], entrants: [Entrant]) -> List<List<Move>> {
-  is_best = places.find_bests(entrants)
+  turns = places.find_turns(entrants)
   used = moves.filter(it => it.was is :waiting and it.now != :offered)
   var parts: List<List<Move>> = [moves.filter(it => it.was is not :waiting)]
-  for move in used.sorted_by(it => (not is_best[it.rank - 1], it.rank)) {
+  for move in used.sorted_by(it => turns[it.rank - 1]) {
     parts.push([Move { ..move, now: :offered }, Move { ..move, was: :offered }])
   }
 

@@ -122,6 +122,21 @@ pub spec fn is_ahead(entrants: [Entrant], a: Int, b: Int) -> Bool {
   }
 }
 
+// A student's turn in line. An earlier one is less.
+pub data Turn { is_after_bests: Bool, at: Int }
+pub Turn is Ordered
+
+// Each student's turn, in finishing order. Code compares these to find who is ahead.
+pub fn find_turns(entrants: [Entrant]) -> List<Turn> {
+  claim result.size == entrants.size
+  claim every a in 0..entrants.size {
+    every b in 0..entrants.size { (result[a] < result[b]) == is_ahead(entrants, a, b) }
+  }
+
+  is_best = find_bests(entrants)
+  List.filled_by(entrants.size, at => Turn { is_after_bests: not is_best[at], at })
+}
+
 // Whether `chosen` holds an offer, though `passed` is waiting ahead of them in line and could have
 // that place instead.
 pub spec fn overtakes(entrants: [Entrant], limits: Limits, chosen: Int, passed: Int) -> Bool {
@@ -148,14 +163,14 @@ pub fn find_overtaken(entrants: [Entrant], limits: Limits) -> List<Bool> {
     result[passed] == any chosen in 0..entrants.size { overtakes(entrants, limits, chosen, passed) }
   }
 
-  is_best = find_bests(entrants)
+  turns = find_turns(entrants)
   List.filled_by(entrants.size, passed => {
     if entrants[passed].status is not :waiting { return false }
     school = entrants[passed].school
     school_has_room = held_by(entrants, school) < limits.per_school
     any chosen in 0..entrants.size {
       entrants[chosen].status is :offered
-        and (if is_best[passed] == is_best[chosen] { passed < chosen } else { is_best[passed] })
+        and turns[passed] < turns[chosen]
         and (school_has_room or entrants[chosen].school == school)
     }
   })

@@ -4,7 +4,7 @@ import bytes { Bytes }
 import json { Json }
 import ./early_answers { ByStudent, with_answers_used }
 import ./places {
-  Entrant, Limits, Status, fits, held, held_by, has_unique_ids, is_filled, with_offers,
+  Entrant, Limits, Status, Turn, fits, held, held_by, has_unique_ids, is_filled, with_offers,
 }
 
 // No list can be made or loaded that's over a limit, keeps a free place from someone, or has two
@@ -396,7 +396,7 @@ fn QualifyingList.held_back(self, order: [Entrant], earlier: Earlier) -> List<En
   claim if @holds_nobody_back(earlier) { result.is_empty() }
 
   is_overtaken = places.find_overtaken(@entrants, @limits)
-  (old_turns, new_turns) = (turns(@entrants), turns(order))
+  (old_turns, new_turns) = (turns_by_id(@entrants), turns_by_id(order))
   had_offer = @entrants.filter(it => it.status is not :waiting or earlier.is_back_in_line(it))
   var found = earlier.returning.filter(
     it => earlier.is_back_in_line(it) or earlier.returns_no_better(it, order)
@@ -411,19 +411,8 @@ fn QualifyingList.held_back(self, order: [Entrant], earlier: Earlier) -> List<En
   found
 }
 
-// A student's turn in line. An earlier one is less.
-data Turn { is_after_bests: Bool, at: Int }
-Turn is Ordered
-
-// By each student's id.
-fn turns(entrants: [Entrant]) -> Map<Int, Turn> {
-  is_best = places.find_bests(entrants)
-  var found = Map<Int, Turn>()
-  for at, entrant in entrants {
-    found[entrant.id] = Turn { is_after_bests: not is_best[at], at }
-  }
-
-  found
+fn turns_by_id(entrants: [Entrant]) -> Map<Int, Turn> {
+  Map.of(places.find_turns(entrants), turn => (entrants[turn.at].id, turn))
 }
 
 // Whether this student becomes their school's best finisher, or passes someone who has had an

@@ -1,5 +1,5 @@
 // Why a student who is waiting has no place.
-import ./places { held, held_by }
+import ./places { Turn, held, held_by }
 import ./qualifying { QualifyingList }
 
 pub type Cause =
@@ -21,7 +21,7 @@ pub data Reason {
 }
 
 // What's needed of each student to explain the others, worked out once.
-data InLine { school: Text, is_best: Bool, holds_place: Bool, is_waiting: Bool, is_eligible: Bool }
+data InLine { school: Text, turn: Turn, holds_place: Bool, is_waiting: Bool, is_eligible: Bool }
 
 // Gives a reason for each student who is waiting, in finishing order. `back_in_line` has the ids of
 // those who were put back in line, and have had no offer since.
@@ -48,7 +48,8 @@ pub fn reasons(list: QualifyingList, back_in_line: Set<Int> = Set()) -> List<Rea
   }
 
   is_overtaken = places.find_overtaken(list.entrants, list.limits)
-  line = List.filled_by(list.entrants.size, at => in_line(list, at))
+  turns = places.find_turns(list.entrants)
+  line = List.filled_by(list.entrants.size, at => in_line(list, at, turns[at]))
   List.filled_by(list.entrants.size, at => {
     reason_for(list, line, at, is_overtaken[at] or back_in_line.has(list.entrants[at].id))
   })
@@ -64,11 +65,11 @@ spec fn is_true(cause: Cause, list: QualifyingList, school: Str) -> Bool {
   }
 }
 
-fn in_line(list: QualifyingList, at: Int) -> InLine {
+fn in_line(list: QualifyingList, at: Int, turn: Turn) -> InLine {
   entrant = list.entrants[at]
   InLine {
     school: entrant.school,
-    is_best: places.is_school_best(list.entrants, at),
+    turn,
     holds_place: entrant.holds_place(),
     is_waiting: entrant.status is :waiting,
     is_eligible: places.is_eligible(entrant, list.entrants, list.limits),
@@ -86,7 +87,7 @@ fn reason_for(
 
   var lower_bests = 0, ahead = 0, teammates_behind = 0, others_behind = 0
   for i, other in line {
-    is_ahead = if other.is_best == line[at].is_best { i < at } else { other.is_best }
+    is_ahead = other.turn < line[at].turn
     is_teammate = other.school == school
     if other.holds_place and not is_ahead {
       if is_teammate { teammates_behind += 1 } else { others_behind += 1 }
