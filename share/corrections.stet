@@ -1,6 +1,6 @@
 // What saving a contest's setup would do to its list. The editor shows this before the server does
 // it.
-import ./places { Entrant }
+import ./places { Entrant, Listing, is_listed, is_same_listing, listing_of }
 import ./qualifying { Conflict, Earlier, QualifyingList }
 import ./setup { Finisher, Identity, Setup, StudentName, max_finishers }
 import ./spelling
@@ -13,8 +13,8 @@ pub data Past {
   former: List<Finisher> = [],
   // The students who have left a school's results and haven't come back.
   absent: Map<Identity, Absent> = Map(),
-  // The id and school of each listed student who has had a new offer since they last rejoined.
-  reoffered: Set<(Int, Text)> = Set(),
+  // The listed students who have had a new offer since they last rejoined.
+  reoffered: Set<Listing> = Set(),
   // The listed students who have an early answer, which guards their name as any answer does.
   early_ids: Set<Int> = Set(),
 }
@@ -56,10 +56,9 @@ fn with_any_answer(list: QualifyingList, early_ids: Set<Int>) -> List<Entrant> {
 
 // The students whose early answers this save would drop, since they leave their school's results.
 pub fn losing_early_answers(saved: Setup, early_ids: Set<Int>, wanted: Setup) -> List<Finisher> {
-  saved.finishers.filter(was => {
-    early_ids.has(was.id)
-      and not wanted.finishers.any(it => it.id == was.id and it.school == was.school)
-  })
+  if early_ids.is_empty() { return [] }
+  staying = Set.of(wanted.finishers.map(it => it.listing()))
+  saved.finishers.filter(it => early_ids.has(it.id) and not staying.has(it.listing()))
 }
 
 // `list` and `saved` are the contest as it stands. `schools` has each school's name, by its id.
@@ -98,9 +97,7 @@ pub fn apply(
   claim if succeeds {
     every was in list.entrants {
       (was.status is not :accepted or result.entrants.has(was)) and every now in result.entrants {
-        if was.status is :declined | :lapsed and now.id == was.id and now.school == was.school {
-          now == was
-        }
+        if was.status is :declined | :lapsed and is_same_listing(now, was) { now == was }
       }
     }
   }
@@ -109,8 +106,7 @@ pub fn apply(
     every now in result.entrants {
       now.status is :waiting | :offered
         or list.entrants.has(now)
-        or (now.status is not :accepted
-          and every it in list.entrants { it.id != now.id or it.school != now.school })
+        or (now.status is not :accepted and not is_listed(now, list.entrants))
     }
   }
 
@@ -137,8 +133,7 @@ pub fn apply(
     (every at in 0..result.entrants.size { places.is_in_turn(result.entrants, result.limits, at) })
       or any now in result.entrants {
         may_have_lost_turn(now, list, past)
-          or (now.has_rejoined
-            and every it in list.entrants { it.id != now.id or it.school != now.school })
+          or (now.has_rejoined and not is_listed(now, list.entrants))
       }
   }
 
@@ -174,9 +169,7 @@ pub fn apply(
     }
   }
 
-  prove every at, now in wanted.finishers {
-    corrected.entrants[at].id == now.id and corrected.entrants[at].school == now.school
-  }
+  prove every at, now in wanted.finishers { is_listing_of(corrected.entrants[at], now) }
 
   prove every at, now in wanted.finishers {
     if changed.has(now) and comes_back(now, list, past) {
@@ -189,18 +182,16 @@ pub fn apply(
     every b in earlier.returning { a == b or a.id != b.id }
   }
 
-  prove every it in earlier.returning {
-    any now in corrected.entrants { now.id == it.id and now.school == it.school }
-  }
+  prove every it in earlier.returning { is_listed(it, corrected.entrants) }
 
   prove every it in earlier.returning {
     any now in corrected.entrants {
-      now.id == it.id and now.school == it.school and now.has_rejoined == it.has_rejoined
+      is_same_listing(now, it) and now.has_rejoined == it.has_rejoined
     }
   }
 
   prove every it in earlier.returning {
-    not earlier.lost_turns.has((it.id, it.school)) or may_have_lost_turn(it, list, past)
+    not earlier.lost_turns.has(listing_of(it)) or may_have_lost_turn(it, list, past)
   }
 
   prove every chosen, now in corrected.entrants {
@@ -208,7 +199,7 @@ pub fn apply(
       if not list.entrants.has(now)
           and places.overtakes(corrected.entrants, corrected.limits, chosen, passed) {
         other.has_rejoined
-          or (earlier.returning.has(other) and earlier.lost_turns.has((other.id, other.school)))
+          or (earlier.returning.has(other) and earlier.lost_turns.has(listing_of(other)))
           or any at, it in list.entrants {
             it == other and places.find_overtaken(list.entrants, list.limits)[at]
           }
@@ -236,14 +227,13 @@ fn recall(list: QualifyingList, past: Past, rows: [Finisher]) -> Earlier {
 
   claim every row in rows {
     if comes_back(row, list, past) {
-      any it in result.returning { it.id == row.id and it.school == row.school }
+      any it in result.returning { is_listing_of(it, row) }
     }
   }
 
-  claim every (id, school), rank in result.lost_turns {
+  claim every listing, rank in result.lost_turns {
     any row in rows {
-      row.id == id
-        and row.school == school
+      listing == (row.id, row.school)
         and is_entered(row, list)
         and past.absent.get(row.identity())?.lost_turn_rank == rank
     }
@@ -253,8 +243,8 @@ fn recall(list: QualifyingList, past: Past, rows: [Finisher]) -> Earlier {
   for row in rows {
     if past.absent.get(row.identity()) is some(student) and is_entered(row, list) {
       earlier.returning.push(Entrant { ..student.entrant, id: row.id, school: row.school })
-      if student.is_reoffered { _ = earlier.reoffered.add((row.id, row.school)) }
-      if student.lost_turn_rank is some(rank) { earlier.lost_turns[(row.id, row.school)] = rank }
+      if student.is_reoffered { _ = earlier.reoffered.add(row.listing()) }
+      if student.lost_turn_rank is some(rank) { earlier.lost_turns[row.listing()] = rank }
     }
   }
 
@@ -267,23 +257,25 @@ fn comes_back(row: Finisher, list: QualifyingList, past: Past) -> Bool {
 }
 
 fn is_entered(row: Finisher, list: QualifyingList) -> Bool {
-  not list.entrants.any(it => it.id == row.id and it.school == row.school)
+  listing = row.listing()
+  not list.entrants.any(it => it.has_listing(listing))
 }
 
 // Whether this row is new to a school that someone left when they had lost their turn.
 pub spec fn may_have_lost_turn(entrant: Entrant, list: QualifyingList, past: Past) -> Bool {
-  (every it in list.entrants { it.id != entrant.id or it.school != entrant.school })
-    and any identity, left in past.absent {
-      identity.0 == entrant.school and left.lost_turn_rank is not none
-    }
+  not is_listed(entrant, list.entrants) and any identity, left in past.absent {
+    identity.0 == entrant.school and left.lost_turn_rank is not none
+  }
 }
 
 pub spec fn is_list_of(list: QualifyingList, entered: Setup) -> Bool {
   list.limits == entered.limits
     and list.entrants.size == entered.finishers.size
-    and every at, finisher in entered.finishers {
-      list.entrants[at].id == finisher.id and list.entrants[at].school == finisher.school
-    }
+    and every at, finisher in entered.finishers { is_listing_of(list.entrants[at], finisher) }
+}
+
+spec fn is_listing_of(entrant: Entrant, row: Finisher) -> Bool {
+  entrant.id == row.id and entrant.school == row.school
 }
 
 fn check_finishers(finishers: [Finisher], schools: Map<Text, Text>) {

@@ -1,5 +1,5 @@
 // What a change to a list means for its students.
-import ./places { Entrant, Status }
+import ./places { Entrant, Listing, Status }
 
 // `now` is none for a student who has been taken out of the results, and then the history's
 // `had_lost_turn` says whether they were waiting ahead of an offer that they could have had.
@@ -18,14 +18,16 @@ pub data Move {
 pub fn between(before: [Entrant], after: [Entrant]) -> List<Move> {
   (old_statuses, new_statuses) = (statuses(before), statuses(after))
   var moves = List<Move>()
-  for at, Entrant { id, school, status, has_rejoined: _ } in before {
-    if not new_statuses.has((id, school)) {
+  for at, entrant in before {
+    Entrant { id, school, status, .. } = entrant
+    if not new_statuses.has(entrant.listing()) {
       moves.push(Move { id, rank: at + 1, school, was: status, now: none })
     }
   }
 
-  for at, Entrant { id, school, status, has_rejoined } in after {
-    found = old_statuses.get((id, school))
+  for at, entrant in after {
+    Entrant { id, school, status, has_rejoined } = entrant
+    found = old_statuses.get(entrant.listing())
     was = found else :waiting
     if was != status or (found is none and has_rejoined) {
       moves.push(Move { id, rank: at + 1, school, was, now: status })
@@ -35,8 +37,8 @@ pub fn between(before: [Entrant], after: [Entrant]) -> List<Move> {
   moves.sorted_by(move => move.now == :offered)
 }
 
-fn statuses(entrants: [Entrant]) -> Map<(Int, Text), Status> {
-  Map.of(entrants, it => ((it.id, copy it.school), it.status))
+fn statuses(entrants: [Entrant]) -> Map<Listing, Status> {
+  Map.of(entrants, it => (it.listing(), it.status))
 }
 
 // Splits what a step did to a list into parts: the step's own, and then one for each early answer

@@ -17,6 +17,28 @@ pub data Entrant {
   has_rejoined: Bool = false,
 }
 
+// A row's id and its school. An answer belongs to the school that gave it, so a row that's moved to
+// another school has a new listing, and starts afresh.
+pub type Listing = (Int, Text)
+
+pub fn Entrant.listing(self) -> Listing { (@id, @school) }
+
+pub fn Entrant.has_listing(self, listing: Listing) -> Bool {
+  (id, school) = listing
+  @id == id and @school == school
+}
+
+// Claims use these three, so that they don't share a mistake with the two above.
+pub spec fn listing_of(entrant: Entrant) -> Listing { (entrant.id, entrant.school) }
+
+pub spec fn is_same_listing(a: Entrant, b: Entrant) -> Bool {
+  a.id == b.id and a.school == b.school
+}
+
+pub spec fn is_listed(entrant: Entrant, entrants: [Entrant]) -> Bool {
+  any it in entrants { is_same_listing(it, entrant) }
+}
+
 pub fn Entrant.holds_place(self) -> Bool { @status is :offered | :accepted }
 
 // Being passed on, or put back in line, counts as an answer.

@@ -4,7 +4,8 @@ import bytes { Bytes }
 import json { Json }
 import ./early_answers { ByStudent, with_answers_used }
 import ./places {
-  Entrant, Limits, Status, Turn, fits, held, held_by, has_unique_ids, is_filled, with_offers,
+  Entrant, Limits, Listing, Status, Turn, fits, held, held_by, has_unique_ids, is_filled, is_listed,
+  is_same_listing, listing_of, with_offers,
 }
 
 // No list can be made or loaded that's over a limit, keeps a free place from someone, or has two
@@ -108,23 +109,21 @@ pub type Conflict =
 pub data Earlier {
   // The students who are being entered again, as they left.
   returning: List<Entrant> = [],
-  // The id and school of each who has had a new offer since they last rejoined.
-  reoffered: Set<(Int, Text)> = Set(),
-  // By id and school, the rank that each returning student left with, if they had lost their turn.
-  lost_turns: Map<(Int, Text), Int> = Map(),
+  // Those who have had a new offer since they last rejoined.
+  reoffered: Set<Listing> = Set(),
+  // The rank that each returning student left with, if they had lost their turn.
+  lost_turns: Map<Listing, Int> = Map(),
 }
 
 // Whether they were put back in line, and haven't had an offer since.
 pub fn Earlier.is_back_in_line(self, entrant: Entrant) -> Bool {
-  entrant.status is :waiting
-    and entrant.has_rejoined
-    and not @reoffered.has((entrant.id, entrant.school))
+  entrant.status is :waiting and entrant.has_rejoined and not @reoffered.has(entrant.listing())
 }
 
 // Whether they had lost their turn when they left, and come back with no better rank, and not as
 // their school's best finisher.
 fn Earlier.returns_no_better(self, entrant: Entrant, order: [Entrant]) -> Bool {
-  rank = @lost_turns.get((entrant.id, entrant.school)) else return false
+  rank = @lost_turns.get(entrant.listing()) else return false
   at = order.find_where(it => it.id == entrant.id) else return false
   entrant.status is :waiting and at + 1 >= rank and not places.is_school_best(order, at)
 }
@@ -140,24 +139,20 @@ pub fn QualifyingList.corrected(
 ) -> QualifyingList {
   proved require has_unique_ids(order)
   proved require every left in earlier.returning {
-    not left.holds_place()
-      and every it in @entrants { it.id != left.id or it.school != left.school }
+    not left.holds_place() and not is_listed(left, @entrants)
   }
 
   claim never panics
 
   // It's refused only if it leaves out someone who has accepted, or has no room for them all.
   claim succeeds
-    == (fits(@with_answers(order, earlier.returning), limits) and every was in @entrants {
-      was.status is not :accepted or any it in order { it.id == was.id and it.school == was.school }
-    })
+    == (fits(@with_answers(order, earlier.returning), limits)
+      and every was in @entrants { was.status is not :accepted or is_listed(was, order) })
 
   claim if succeeds {
     result.limits == limits
       and result.entrants.size == order.size
-      and every at, now in result.entrants {
-        now.id == order[at].id and now.school == order[at].school
-      }
+      and every at, now in result.entrants { is_same_listing(now, order[at]) }
   }
 
   claim if succeeds {
@@ -219,9 +214,7 @@ pub fn QualifyingList.corrected(
   claim if succeeds {
     every was in @entrants {
       every now in result.entrants {
-        if was.status is :declined | :lapsed and now.id == was.id and now.school == was.school {
-          now == was
-        }
+        if was.status is :declined | :lapsed and is_same_listing(now, was) { now == was }
       }
     }
   }
@@ -235,7 +228,7 @@ pub fn QualifyingList.corrected(
   // A student who is entered again comes back as they left, and may then get an offer.
   claim if succeeds {
     every now in result.entrants {
-      if any left in earlier.returning { left.id == now.id and left.school == now.school } {
+      if is_listed(now, earlier.returning) {
         earlier.returning.has(now) or earlier.returning.has(Entrant { ..now, status: :waiting })
       }
     }
@@ -379,15 +372,15 @@ fn QualifyingList.held_back(self, order: [Entrant], earlier: Earlier) -> List<En
   claim every entrant in @entrants + earlier.returning {
     if entrant.status is :waiting
         and entrant.has_rejoined
-        and not earlier.reoffered.has((entrant.id, entrant.school)) {
+        and not earlier.reoffered.has(listing_of(entrant)) {
       result.has(entrant)
     }
   }
 
   // The harm: a correction passes over a student who was in their proper place in line.
   claim every entrant in result {
-    (entrant.has_rejoined and not earlier.reoffered.has((entrant.id, entrant.school)))
-      or (earlier.returning.has(entrant) and earlier.lost_turns.has((entrant.id, entrant.school)))
+    (entrant.has_rejoined and not earlier.reoffered.has(listing_of(entrant)))
+      or (earlier.returning.has(entrant) and earlier.lost_turns.has(listing_of(entrant)))
       or any at in 0..@entrants.size {
         @entrants[at] == entrant and places.find_overtaken(@entrants, @limits)[at]
       }
@@ -428,7 +421,7 @@ fn moves_up(id: Int, had_offer: [Entrant], before: Map<Int, Turn>, after: Map<In
 
 pub spec fn QualifyingList.holds_nobody_back(self, earlier: Earlier) -> Bool {
   (@entrants + earlier.returning).all(it => not earlier.is_back_in_line(it))
-    and earlier.returning.all(it => not earlier.lost_turns.has((it.id, it.school)))
+    and earlier.returning.all(it => not earlier.lost_turns.has(listing_of(it)))
     and every at in 0..@entrants.size { places.is_in_turn(@entrants, @limits, at) }
 }
 
@@ -448,33 +441,30 @@ fn QualifyingList.with_answers(self, order: [Entrant], returning: [Entrant]) -> 
   // The claims on `corrected` call this too. Nobody has an offer, and nobody gains or loses an
   // answer.
   claim result.size == order.size and every at, now in result {
-    now.id == order[at].id
-      and now.school == order[at].school
+    is_same_listing(now, order[at])
       and (now.status is :waiting
         or (now.status is not :offered and (@entrants.has(now) or returning.has(now))))
   }
 
   claim every was in @entrants {
     every now in result {
-      if now.id == was.id and now.school == was.school {
+      if is_same_listing(now, was) {
         now == Entrant { ..was, status: if was.status is :offered { :waiting } else { was.status } }
       }
     }
   }
 
   claim every now in result {
-    if any left in returning { left.id == now.id and left.school == now.school } {
-      returning.has(now) or any it in @entrants { it.id == now.id and it.school == now.school }
-    }
+    if is_listed(now, returning) { returning.has(now) or is_listed(now, @entrants) }
   }
 
-  order.map(entrant => @with_answer(entrant.id, entrant.school, returning))
+  order.map(entrant => @with_answer(entrant.listing(), returning))
 }
 
-// An answer belongs to the school that gave it, so it doesn't follow a student to another.
-fn QualifyingList.with_answer(self, id: Int, school: Str, returning: [Entrant]) -> Entrant {
-  was = @entrants.first_where(it => it.id == id and it.school == school)
-    else returning.first_where(it => it.id == id and it.school == school)
+fn QualifyingList.with_answer(self, listing: Listing, returning: [Entrant]) -> Entrant {
+  (id, school) = listing
+  was = @entrants.first_where(it => it.has_listing(listing))
+    else returning.first_where(it => it.has_listing(listing))
     else return Entrant { id, school }
   Entrant { ..was, status: if was.status is :offered { :waiting } else { was.status } }
 }

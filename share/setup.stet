@@ -1,6 +1,6 @@
 // What a coordinator enters for a contest. A form shows the message that follows each `where`.
 import unicode
-import ./places { Entrant, Limits }
+import ./places { Entrant, Limits, Listing }
 import ./spelling
 
 pub const max_finishers = 1_000
@@ -21,6 +21,8 @@ pub data Details { title: Title, note: Note = "", days_to_answer: Days = 5 }
 
 // `school` is a school's id. `id` stays with the student through any correction.
 pub data Finisher { key id: Int, name: StudentName, school: Text }
+
+pub fn Finisher.listing(self) -> Listing { (@id, @school) }
 
 // A school's id and a name's key, by which a student is known when they're entered again.
 pub type Identity = (Text, Text)

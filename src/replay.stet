@@ -150,7 +150,7 @@ fn Replay.finish(edit self, listed: [Finisher]) -> Past {
   for row in listed {
     invariant every identity, left in @absent { (old @absent).get(identity) == left }
 
-    if @student(row).is_reoffered { _ = past.reoffered.add((row.id, row.school)) }
+    if @student(row).is_reoffered { _ = past.reoffered.add(row.listing()) }
   }
 
   for identity, (name, student) in @absent {
