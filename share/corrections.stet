@@ -336,7 +336,7 @@ fn check_not_absent(saved: Setup, past: Past, typed: [Finisher]) {
   var by_earlier_name = Map<Identity, StudentName>()
   for (school, _), student in past.absent {
     for name in student.answered_as {
-      by_earlier_name[(school, spelling.name_key(name))] = student.name
+      by_earlier_name[setup.identity_of(school, name)] = student.name
     }
   }
 
@@ -386,11 +386,10 @@ spec fn is_namesake(a: Finisher, b: Finisher) -> Bool {
   a.school == b.school and spelling.name_key(a.name) == spelling.name_key(b.name)
 }
 
-data Row { id: Int, name_key: Text, school: Text }
+// A name's key is slow to work out, so this keeps it.
+data Row { id: Int, identity: Identity }
 
-fn row_of(finisher: Finisher) -> Row {
-  Row { id: finisher.id, name_key: spelling.name_key(finisher.name), school: finisher.school }
-}
+fn row_of(finisher: Finisher) -> Row { Row { id: finisher.id, identity: finisher.identity() } }
 
 // An answer belongs to a row. So if two teammates' names were swapped by retyping them, in one save
 // or in several, one would get the other's place.
@@ -409,7 +408,7 @@ fn check_not_retyped(list: QualifyingList, saved: Setup, past: Past, wanted: [Fi
   for finisher in wanted {
     row = row_of(finisher)
     if rows.has(row) { continue }
-    last = former_rows.last_where(it => it.name_key == row.name_key and it.school == row.school)
+    last = former_rows.last_where(it => it.identity == row.identity)
     is_own = last?.id == row.id
     if clashes(row, rows, answered) or (not is_own and clashes(row, former_rows, answered)) {
       fail Refusal {
@@ -421,8 +420,7 @@ fn check_not_retyped(list: QualifyingList, saved: Setup, past: Past, wanted: [Fi
 
 fn clashes(row: Row, others: [Row], answered: [Entrant]) -> Bool {
   others.any(other => {
-    other.name_key == row.name_key
-      and other.school == row.school
+    other.identity == row.identity
       and other.id != row.id
       and answered.any(it => it.id == row.id or it.id == other.id)
   })

@@ -27,7 +27,9 @@ pub fn Finisher.listing(self) -> Listing { (@id, @school) }
 // A school's id and a name's key, by which a student is known when they're entered again.
 pub type Identity = (Text, Text)
 
-pub fn Finisher.identity(self) -> Identity { (@school, spelling.name_key(@name)) }
+pub fn identity_of(school: Str, name: Str) -> Identity { (school, spelling.name_key(name)) }
+
+pub fn Finisher.identity(self) -> Identity { identity_of(@school, @name) }
 
 // The finishers are in finishing order.
 pub data Setup { details: Details, limits: Limits, finishers: List<Finisher> }

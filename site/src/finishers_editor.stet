@@ -4,7 +4,6 @@ import icons { Icon }
 import extra/sortable { Sortable }
 import ../../share/pasting { PastedRow }
 import ../../share/setup { Finisher }
-import ../../share/spelling
 import ../../src/schools { School }
 import ./layout { Empty }
 import ./paste_dialog { PasteDialog, school_named }
@@ -22,10 +21,10 @@ fn name_field(id: Int) -> HtmlName { "finisher-{id}" }
 
 // A student who was listed before keeps their id, and so their answer.
 fn from_pasted(rows: [PastedRow], listed: [Finisher], all_schools: [School]) -> List<Finisher> {
-  var ids = Map.of(listed, it => ((copy it.school, spelling.name_key(it.name)), it.id))
+  var ids = Map.of(listed, it => (it.identity(), it.id))
   rows.map(row => {
     school = school_named(row.school, all_schools) else panic("the dialog has checked each school")
-    id = ids.swap_remove((school.id, spelling.name_key(row.name))) else new_id()
+    id = ids.swap_remove(setup.identity_of(school.id, row.name)) else new_id()
     Finisher { id, name: row.name, school: school.id }
   })
 }
