@@ -117,12 +117,12 @@ pub fn apply(
     every chosen, now in result.entrants {
       every passed, other in result.entrants {
         if not list.entrants.has(now)
-            and places.overtakes(result.entrants, result.limits, chosen, passed) {
+            and places.takes_turn(result.entrants, result.limits, chosen, passed) {
           list.ends_listed_offer(result.entrants)
             and (other.has_rejoined
               or may_have_lost_turn(other, list, past)
               or any at, it in list.entrants {
-                it == other and places.find_overtaken(list.entrants, list.limits)[at]
+                it == other and places.find_lost_turns(list.entrants, list.limits)[at]
               })
         }
       }
@@ -197,11 +197,11 @@ pub fn apply(
   prove every chosen, now in corrected.entrants {
     every passed, other in corrected.entrants {
       if not list.entrants.has(now)
-          and places.overtakes(corrected.entrants, corrected.limits, chosen, passed) {
+          and places.takes_turn(corrected.entrants, corrected.limits, chosen, passed) {
         other.has_rejoined
           or (earlier.returning.has(other) and earlier.lost_turns.has(listing_of(other)))
           or any at, it in list.entrants {
-            it == other and places.find_overtaken(list.entrants, list.limits)[at]
+            it == other and places.find_lost_turns(list.entrants, list.limits)[at]
           }
       }
     }

@@ -160,8 +160,8 @@ pub fn find_turns(entrants: [Entrant]) -> List<Turn> {
 }
 
 // Whether `chosen` holds an offer, though `passed` is waiting ahead of them in line and could have
-// that place instead.
-pub spec fn overtakes(entrants: [Entrant], limits: Limits, chosen: Int, passed: Int) -> Bool {
+// that place instead. `passed` has then lost their turn.
+pub spec fn takes_turn(entrants: [Entrant], limits: Limits, chosen: Int, passed: Int) -> Bool {
   require 0 <= chosen < entrants.size, 0 <= passed < entrants.size
 
   entrants[chosen].status is :offered
@@ -171,18 +171,19 @@ pub spec fn overtakes(entrants: [Entrant], limits: Limits, chosen: Int, passed: 
       or held_by(entrants, entrants[passed].school) < limits.per_school)
 }
 
-// Whether this student, if they hold an offer, overtakes nobody.
+// Whether this student, if they hold an offer, takes nobody's turn.
 pub spec fn is_in_turn(entrants: [Entrant], limits: Limits, chosen: Int) -> Bool {
   require 0 <= chosen < entrants.size
 
-  every passed in 0..entrants.size { not overtakes(entrants, limits, chosen, passed) }
+  every passed in 0..entrants.size { not takes_turn(entrants, limits, chosen, passed) }
 }
 
-// Says of each student whether someone overtakes them.
-pub fn find_overtaken(entrants: [Entrant], limits: Limits) -> List<Bool> {
+// Says of each student whether they have lost their turn.
+pub fn find_lost_turns(entrants: [Entrant], limits: Limits) -> List<Bool> {
   claim result.size == entrants.size
   claim every passed in 0..entrants.size {
-    result[passed] == any chosen in 0..entrants.size { overtakes(entrants, limits, chosen, passed) }
+    result[passed]
+      == any chosen in 0..entrants.size { takes_turn(entrants, limits, chosen, passed) }
   }
 
   turns = find_turns(entrants)

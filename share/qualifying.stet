@@ -164,7 +164,7 @@ pub fn QualifyingList.corrected(
   claim if succeeds {
     every chosen, now in result.entrants {
       every passed, other in result.entrants {
-        if not @entrants.has(now) and places.overtakes(result.entrants, limits, chosen, passed) {
+        if not @entrants.has(now) and places.takes_turn(result.entrants, limits, chosen, passed) {
           @ends_listed_offer(result.entrants)
             and @held_back(order, earlier).has(other)
             and not @held_back(order, earlier).has(Entrant { ..now, status: :waiting })
@@ -274,7 +274,7 @@ fn QualifyingList.with_new_offers(
   claim every chosen, now in result {
     every passed, other in result {
       if (held_back.is_empty() or not @entrants.has(now))
-          and places.overtakes(result, limits, chosen, passed) {
+          and places.takes_turn(result, limits, chosen, passed) {
         @ends_listed_offer(result) and held_back.has(other) and not held_back.has(entrants[chosen])
       }
     }
@@ -361,9 +361,9 @@ pub fn QualifyingList.ends_listed_offer(self, after: [Entrant]) -> Bool {
 }
 
 // The students who have to wait for a place to come free: those who are back in line, and anyone
-// who has been overtaken, as happens when a student who rejoined gets the place that they were next
-// for, even if they've been out of the results since. One whom the new order moves up has a reason
-// of their own to be offered a place.
+// who has lost their turn, as happens when a student who rejoined gets the place that they were
+// next for, even if they've been out of the results since. One whom the new order moves up has a
+// reason of their own to be offered a place.
 fn QualifyingList.held_back(self, order: [Entrant], earlier: Earlier) -> List<Entrant> {
   claim every entrant in result {
     entrant.status is :waiting and (@entrants.has(entrant) or earlier.returning.has(entrant))
@@ -382,13 +382,13 @@ fn QualifyingList.held_back(self, order: [Entrant], earlier: Earlier) -> List<En
     (entrant.has_rejoined and not earlier.reoffered.has(listing_of(entrant)))
       or (earlier.returning.has(entrant) and earlier.lost_turns.has(listing_of(entrant)))
       or any at in 0..@entrants.size {
-        @entrants[at] == entrant and places.find_overtaken(@entrants, @limits)[at]
+        @entrants[at] == entrant and places.find_lost_turns(@entrants, @limits)[at]
       }
   }
 
   claim if @holds_nobody_back(earlier) { result.is_empty() }
 
-  is_overtaken = places.find_overtaken(@entrants, @limits)
+  has_lost_turn = places.find_lost_turns(@entrants, @limits)
   (old_turns, new_turns) = (turns_by_id(@entrants), turns_by_id(order))
   had_offer = @entrants.filter(it => it.status is not :waiting or earlier.is_back_in_line(it))
   var found = earlier.returning.filter(
@@ -396,7 +396,7 @@ fn QualifyingList.held_back(self, order: [Entrant], earlier: Earlier) -> List<En
   )
   for at, entrant in @entrants {
     if earlier.is_back_in_line(entrant)
-        or (is_overtaken[at] and not moves_up(entrant.id, had_offer, old_turns, new_turns)) {
+        or (has_lost_turn[at] and not moves_up(entrant.id, had_offer, old_turns, new_turns)) {
       found.push(entrant)
     }
   }

@@ -288,7 +288,7 @@ test "those who wait for a free place come last just when a listed student's off
   _ = shortened.remove(picked % letters.size)
   moved[picked % letters.size].school = new_school.name
 
-  // The winner is back in line. After the third step, the fourth student has been overtaken.
+  // The winner is back in line. After the third step, the fourth student has lost their turn.
   all_steps = [(u8(0), Step.decline), (0, :rejoin), (1, :decline)] + steps
   for taken in 2..=all_steps.size {
     list = after_picks(fresh, all_steps[..taken])

@@ -1,4 +1,5 @@
 // Why a student who is waiting has no place.
+import json { Json }
 import ./places { Turn, held, held_by }
 import ./qualifying { QualifyingList }
 
@@ -13,19 +14,22 @@ pub data Reason {
   lower_bests: Int,
   // Students who are behind them in line, and hold a place that the school's limit doesn't explain.
   // Unless this student is waiting for a free place, they have all accepted.
-  lower_keepers: Int,
+  holders_behind: Int,
   // Students who are waiting ahead of them in line, and are eligible or from their own school.
   ahead: Int,
-  // They're back in line, or have lost their turn.
+  // They have lost their turn, or their row's latest move put them back in line.
   waits_for_free_place: Bool = false,
 }
+
+// A tab that's open from an earlier build asks for the field by that name.
+pub Reason is Json { holders_behind as "lower_keepers" }
 
 // What's needed of each student to explain the others, worked out once.
 data InLine { school: Text, turn: Turn, holds_place: Bool, is_waiting: Bool, is_eligible: Bool }
 
-// Gives a reason for each student who is waiting, in finishing order. `back_in_line` has the ids of
-// those who were put back in line, and have had no offer since.
-pub fn reasons(list: QualifyingList, back_in_line: Set<Int> = Set()) -> List<Reason?> {
+// Gives a reason for each student who is waiting, in finishing order. `rows_put_back` has the ids
+// of the rows whose latest move put them back in line.
+pub fn reasons(list: QualifyingList, rows_put_back: Set<Int> = Set()) -> List<Reason?> {
   claim result.size == list.entrants.size
   claim every at, entrant in list.entrants {
     (result[at] is not none) == (entrant.status is :waiting)
@@ -41,17 +45,17 @@ pub fn reasons(list: QualifyingList, back_in_line: Set<Int> = Set()) -> List<Rea
   claim every at, entrant in list.entrants {
     if result[at] is some(reason) {
       reason.waits_for_free_place
-        == (back_in_line.has(entrant.id) or any chosen in 0..list.entrants.size {
-          places.overtakes(list.entrants, list.limits, chosen, at)
+        == (rows_put_back.has(entrant.id) or any chosen in 0..list.entrants.size {
+          places.takes_turn(list.entrants, list.limits, chosen, at)
         })
     }
   }
 
-  is_overtaken = places.find_overtaken(list.entrants, list.limits)
+  has_lost_turn = places.find_lost_turns(list.entrants, list.limits)
   turns = places.find_turns(list.entrants)
   line = List.filled_by(list.entrants.size, at => in_line(list, at, turns[at]))
   List.filled_by(list.entrants.size, at => {
-    reason_for(list, line, at, is_overtaken[at] or back_in_line.has(list.entrants[at].id))
+    reason_for(list, line, at, has_lost_turn[at] or rows_put_back.has(list.entrants[at].id))
   })
 }
 
@@ -98,8 +102,8 @@ fn reason_for(
   }
 
   cause = cause_for(list, school, is_passed_over: others_behind > 0)
-  lower_keepers = teammates_behind + (if cause is :no_places { others_behind } else { 0 })
-  Reason { cause, lower_bests, lower_keepers, ahead, waits_for_free_place }
+  holders_behind = teammates_behind + (if cause is :no_places { others_behind } else { 0 })
+  Reason { cause, lower_bests, holders_behind, ahead, waits_for_free_place }
 }
 
 fn cause_for(list: QualifyingList, school: Str, is_passed_over: Bool) -> Cause {

@@ -6,9 +6,10 @@ fn reason(list: QualifyingList, rank: Int) -> Reason { reasons(list)[rank - 1] e
 test "each waiting student is told which limit stopped them" {
   list = new_list("aaabbbcc", 5, 2)
   expect reason(list, 3)
-    == Reason { cause: :school_limit, lower_bests: 2, lower_keepers: 0, ahead: 0 }
-  expect reason(list, 6) == Reason { cause: :both, lower_bests: 1, lower_keepers: 0, ahead: 0 }
-  expect reason(list, 8) == Reason { cause: :no_places, lower_bests: 0, lower_keepers: 0, ahead: 0 }
+    == Reason { cause: :school_limit, lower_bests: 2, holders_behind: 0, ahead: 0 }
+  expect reason(list, 6) == Reason { cause: :both, lower_bests: 1, holders_behind: 0, ahead: 0 }
+  expect reason(list, 8)
+    == Reason { cause: :no_places, lower_bests: 0, holders_behind: 0, ahead: 0 }
 }
 
 test "a school's limit is the cause when places are left empty" {
@@ -25,7 +26,7 @@ test "a student who rejoined waits for a free place, while a lower finisher has 
   expect reason(list, 2) == Reason {
     cause: :no_places,
     lower_bests: 0,
-    lower_keepers: 1,
+    holders_behind: 1,
     ahead: 0,
     waits_for_free_place: true,
   }
@@ -46,7 +47,7 @@ test "what a reason promises about a teammate's place comes true" (
 
   for at, found in reasons(list) {
     why = found else continue
-    expect has_rejoined or why.lower_keepers == 0
+    expect has_rejoined or why.holders_behind == 0
     school = list.entrants[at].school
     teammate =
       list.entrants.find_where(it => it.holds_place() and it.school == school) else continue

@@ -133,9 +133,9 @@ fn check_overdue(db: State, contest_id: Str, student_id: Int, now: Moment) {
 fn after_step(given: EarlyAnswers, id: Str, contest: Contest, at: Size, step: Step) -> Contest {
   require 0 <= at < contest.list.entrants.size
   claim fails == (qualifying.status_after(contest.list.entrants[at].status, step) is none)
-  claim every returning: List<Entrant> {
+  claim every possible_lost_turns: List<Entrant> {
     if succeeds {
-      contest_rules.makes_offers_in_turn(contest, result, returning)
+      contest_rules.makes_offers_in_turn(contest, result, possible_lost_turns)
     }
   }
 

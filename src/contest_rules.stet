@@ -2,7 +2,8 @@
 // where it doesn't exist. `own_school` is the one that whoever made the change coaches.
 //
 // These only compare saved values. Of the code that makes the changes, they use just the
-// definitions in places.stet of what a school holds, its best finisher, and who is overtaken.
+// definitions in places.stet of what a school holds, its best finisher, and who has lost their
+// turn.
 import ../share/places { Entrant, Status }
 import ../share/qualifying { QualifyingList }
 import ./early_rules
@@ -143,7 +144,7 @@ pub fn follows_stages(before: Contest?, after: Contest?) -> Bool {
 
 // The rows that may be students who come back after losing their turn. The rules can't read names,
 // so that's each row that's being added to a school which someone has left that way.
-pub fn find_returning(
+pub fn find_possible_lost_turns(
   id: Str,
   before: Contest?,
   after: Contest?,
@@ -169,7 +170,7 @@ fn schools_with_lost_turns(history: History, id: Str) -> Set<Text> {
   keys = history.all().under(id).keys()
   for at, key in keys {
     invariant every school: Text {
-      schools.has(school) == any i in 0..at { has_lost_turn(history.row(keys[i]), school) }
+      schools.has(school) == any i in 0..at { shows_lost_turn(history.row(keys[i]), school) }
     }
 
     event = history.get(key) else panic("the key is the history's own")
@@ -180,42 +181,52 @@ fn schools_with_lost_turns(history: History, id: Str) -> Set<Text> {
 }
 
 pub spec fn records_lost_turn(history: History, id: Str, school: Str) -> Bool {
-  any key: (Text, Int) { key.0 == id and has_lost_turn(history.row(key), school) }
+  any key: (Text, Int) { key.0 == id and shows_lost_turn(history.row(key), school) }
 }
 
-spec fn has_lost_turn(event: Event?, school: Str) -> Bool {
+spec fn shows_lost_turn(event: Event?, school: Str) -> Bool {
   event is some(found) and found.moves.any(it => it.had_lost_turn and it.school == school)
 }
 
-pub fn makes_offers_in_turn(before: Contest?, after: Contest?, returning: [Entrant]) -> Bool {
+pub fn makes_offers_in_turn(
+  before: Contest?,
+  after: Contest?,
+  possible_lost_turns: [Entrant],
+) -> Bool {
   now = after else return true
   are_in_turn(
     now.list,
     now.list.entrants.map(it => it.status is :offered and not lists(before, it)),
-    may_come_last(before, now.list, returning),
+    may_come_last(before, now.list, possible_lost_turns),
   )
 }
 
 // Says of each student whether a new offer may pass them. That's only in a correction that ends a
-// listed student's offer, and only if they have rejoined or been overtaken, perhaps before they
+// listed student's offer, and only if they have rejoined or lost their turn, perhaps before they
 // left.
-fn may_come_last(before: Contest?, list: QualifyingList, returning: [Entrant]) -> List<Bool> {
+fn may_come_last(
+  before: Contest?,
+  list: QualifyingList,
+  possible_lost_turns: [Entrant],
+) -> List<Bool> {
   claim result.size == list.entrants.size and every at, entrant in list.entrants {
     result[at]
       == (before is some(was)
         and is_corrected(was.list, list)
         and ends_listed_offer(was.list, list)
-        and (entrant.has_rejoined or returning.has(entrant) or any i, it in was.list.entrants {
-          it == entrant and places.find_overtaken(was.list.entrants, was.list.limits)[i]
-        }))
+        and (entrant.has_rejoined
+          or possible_lost_turns.has(entrant)
+          or any i, it in was.list.entrants {
+            it == entrant and places.find_lost_turns(was.list.entrants, was.list.limits)[i]
+          }))
   }
 
   if before is some(was) and is_corrected(was.list, list) and ends_listed_offer(was.list, list) {
-    is_overtaken = places.find_overtaken(was.list.entrants, was.list.limits)
+    has_lost_turn = places.find_lost_turns(was.list.entrants, was.list.limits)
     return list.entrants.map(entrant => {
       entrant.has_rejoined
-        or returning.has(entrant)
-        or any at, it in was.list.entrants { is_overtaken[at] and it == entrant }
+        or possible_lost_turns.has(entrant)
+        or any at, it in was.list.entrants { has_lost_turn[at] and it == entrant }
     })
   }
 
@@ -230,14 +241,16 @@ pub fn ends_listed_offer(was: QualifyingList, now: QualifyingList) -> Bool {
   })
 }
 
-// Once someone has rejoined, an offer that was made meanwhile may stay out of turn.
-pub fn corrects_offers(before: Contest?, after: Contest?, returning: [Entrant]) -> Bool {
+// Whether a correction leaves every offer in turn. It needn't if anyone may be waiting for a free
+// place: a student who has rejoined and is waiting or being entered again, one who may be coming
+// back with a lost turn, or one who had already lost their turn in the list.
+pub fn corrects_offers(before: Contest?, after: Contest?, possible_lost_turns: [Entrant]) -> Bool {
   (some(was), some(now)) = (before, after) else return true
   not is_corrected(was.list, now.list)
     or all_in_turn(now.list)
     or was.list.entrants.any(it => it.status is :waiting and it.has_rejoined)
     or now.list.entrants.any(it => it.has_rejoined and is_entered(before, it))
-    or not returning.is_empty()
+    or not possible_lost_turns.is_empty()
     or not all_in_turn(was.list)
 }
 
@@ -271,7 +284,7 @@ fn are_in_turn(list: QualifyingList, is_tested: [Bool], may_be_passed: [Bool]) -
     every passed in 0..list.entrants.size {
       not is_tested[chosen]
         or may_be_passed[passed]
-        or not places.overtakes(list.entrants, list.limits, chosen, passed)
+        or not places.takes_turn(list.entrants, list.limits, chosen, passed)
     }
   }
 
@@ -294,7 +307,7 @@ fn is_passed_fairly(list: QualifyingList, passed: Int, is_tested: [Bool], is_bes
   }
 
   claim result == every chosen in 0..list.entrants.size {
-    not is_tested[chosen] or not places.overtakes(list.entrants, list.limits, chosen, passed)
+    not is_tested[chosen] or not places.takes_turn(list.entrants, list.limits, chosen, passed)
   }
 
   school = list.entrants[passed].school

@@ -106,12 +106,12 @@ fn corrected(
   school_names: Map<Text, Text>,
 ) -> Contest {
   proved require corrections.is_list_of(saved.list, current)
-  claim every returning: List<Entrant> {
+  claim every possible_lost_turns: List<Entrant> {
     if succeeds and every it in result.list.entrants {
-      returning.has(it) or not corrections.may_have_lost_turn(it, saved.list, past)
+      possible_lost_turns.has(it) or not corrections.may_have_lost_turn(it, saved.list, past)
     } {
-      contest_rules.makes_offers_in_turn(saved, result, returning)
-        and contest_rules.corrects_offers(saved, result, returning)
+      contest_rules.makes_offers_in_turn(saved, result, possible_lost_turns)
+        and contest_rules.corrects_offers(saved, result, possible_lost_turns)
     }
   }
 

@@ -84,9 +84,9 @@ export query page(user: User, db: State, id: Text, before: Text) -> Page {
   Page { entries, next: found.next }
 }
 
-// The ids of the rows whose latest move put them back in line. A student who has been entered again
-// since isn't among them, because only their name says who they were.
-pub fn back_in_line(history: History, id: Str, entrants: [Entrant]) -> Set<Int> {
+// The ids of the rows whose latest move put them back in line. This leaves out a student who is
+// back in line and has been entered again since, because only their name says who they were.
+pub fn rows_put_back(history: History, id: Str, entrants: [Entrant]) -> Set<Int> {
   var ids = Set<Int>()
   if not entrants.any(it => it.status is :waiting and it.has_rejoined) { return ids }
   for event in history.all().under(id) {

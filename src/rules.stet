@@ -85,16 +85,16 @@ pub State is saved_state.Stored {
     // ## The order of offers
 
     in_turn = contests.all_changes(before.contests, (id, was, now) => {
-      returning = contest_rules.find_returning(id, was, now, before.history)
-      contest_rules.makes_offers_in_turn(was, now, returning)
+      possible_lost_turns = contest_rules.find_possible_lost_turns(id, was, now, before.history)
+      contest_rules.makes_offers_in_turn(was, now, possible_lost_turns)
     })
 
     kept_in_turn = tx.keeps_rule("a place goes to the first eligible student in line", in_turn)
     proved require kept_in_turn
 
     afresh = contests.all_changes(before.contests, (id, was, now) => {
-      returning = contest_rules.find_returning(id, was, now, before.history)
-      contest_rules.corrects_offers(was, now, returning)
+      possible_lost_turns = contest_rules.find_possible_lost_turns(id, was, now, before.history)
+      contest_rules.corrects_offers(was, now, possible_lost_turns)
     })
 
     kept_afresh = tx.keeps_rule("a correction puts the offers in order", afresh)

@@ -39,9 +39,9 @@ fn as_coaches_saw_it(db: State, id: Str) -> List<Entrant> {
 // The history doesn't have the order of the line, so this can't be worked out once they've left.
 fn with_lost_turns(take moved: List<Move>, before: Contest?) -> List<Move> {
   if before is some(was) and moved.any(it => it.now is none) {
-    is_overtaken = places.find_overtaken(was.list.entrants, was.list.limits)
+    has_lost_turn = places.find_lost_turns(was.list.entrants, was.list.limits)
     for edit move in moved {
-      move.had_lost_turn = move.now is none and is_overtaken[move.rank - 1]
+      move.had_lost_turn = move.now is none and has_lost_turn[move.rank - 1]
     }
   }
 

@@ -81,14 +81,14 @@ export query board(user: User, db: State, id: Text) -> Board {
   viewer = access.viewer(db, user)
   contest = access.contest(db, viewer, id)
   standings = contest.list.entrants.map(entrant => standing(db, viewer, id, entrant))
-  back_in_line = history.back_in_line(db.history, id, contest.list.entrants)
+  rows_put_back = history.rows_put_back(db.history, id, contest.list.entrants)
   Board {
     id,
     details: contest.details,
     stage: contest.stage,
     list: contest.list,
     tally: tally(contest.list),
-    students: students(db.schools, viewer, contest.list, standings, back_in_line),
+    students: students(db.schools, viewer, contest.list, standings, rows_put_back),
     schools: school_totals(db.schools, db.coaches, viewer, contest.list, standings),
     is_coordinator: viewer.is_coordinator,
     is_coach: viewer.school_id is not none,
@@ -100,9 +100,9 @@ fn students(
   viewer: Viewer,
   list: QualifyingList,
   standings: [Standing],
-  back_in_line: Set<Int>,
+  rows_put_back: Set<Int>,
 ) -> List<Student> {
-  why_waiting = reasons.reasons(list, back_in_line)
+  why_waiting = reasons.reasons(list, rows_put_back)
   List.filled_by(list.entrants.size, at => {
     entrant = list.entrants[at]
     Student {

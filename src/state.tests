@@ -254,7 +254,7 @@ test "only a correction that ends a listed student's offer may pass someone who 
   expect refusal("cora", was, lined_up("o1* o3! o4", 1, 1)) == rule
   expect refusal("ann", was, lined_up("o1* o2- o3! o4", 1, 1)) == rule
 
-  // Nor does it matter that the one who's passed never rejoined, if they had been overtaken.
+  // Nor does it matter that the one who's passed never rejoined, if they had lost their turn.
   expect refusal("cora", lined_up("o1 o2! o3", 1, 1), lined_up("o1 o3! o2", 1, 1)) is none
 }
 

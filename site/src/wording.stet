@@ -83,7 +83,7 @@ pub fn why(student: Student, limits: Limits, stage: Stage) -> Text {
 }
 
 fn why_waiting(reason: Reason, school: Str, limits: Limits, stage: Stage) -> Text {
-  comes_last = reason.waits_for_free_place and reason.lower_keepers > 0 and stage is not :final
+  comes_last = reason.waits_for_free_place and reason.holders_behind > 0 and stage is not :final
   var sentences: List<Text> = [cause_text(reason.cause, school, limits, comes_last)]
   if reason.lower_bests > 0 and reason.cause is not :school_limit {
     finishers = reason.lower_bests.with_noun("lower finisher", "lower finishers")
@@ -96,8 +96,8 @@ fn why_waiting(reason: Reason, school: Str, limits: Limits, stage: Stage) -> Tex
     )
   }
 
-  if reason.lower_keepers > 0 {
-    sentences.push(keepers_text(reason.lower_keepers, comes_last))
+  if reason.holders_behind > 0 {
+    sentences.push(holders_behind_text(reason.holders_behind, comes_last))
   }
 
   if stage is not :final { sentences.push(outlook(reason)) }
@@ -115,7 +115,7 @@ fn cause_text(cause: Cause, school: Str, limits: Limits, comes_last: Bool) -> Te
   }
 }
 
-table keepers_text(count: Int, comes_last: Bool) -> Text {
+table holders_behind_text(count: Int, comes_last: Bool) -> Text {
   1 | true  => "1 student who is further back in line holds a place."
   _ | true  => "{count} students who are further back in line hold places."
   1 | false => "1 student who is further back in line has accepted a place, and keeps it."

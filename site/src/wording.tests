@@ -1,5 +1,5 @@
-fn told(cause: Cause, lower_bests: Int, lower_keepers: Int, ahead: Int, stage: Stage) -> Text {
-  reason = Reason { cause, lower_bests, lower_keepers, ahead }
+fn told(cause: Cause, lower_bests: Int, holders_behind: Int, ahead: Int, stage: Stage) -> Text {
+  reason = Reason { cause, lower_bests, holders_behind, ahead }
   why_waiting(reason, "Elm", Limits { places: 6, per_school: 1 }, stage)
 }
 
@@ -16,7 +16,7 @@ test "a student who is waiting for a free place isn't said to be passed over for
   reason = Reason {
     cause: :school_limit,
     lower_bests: 0,
-    lower_keepers: 2,
+    holders_behind: 2,
     ahead: 0,
     waits_for_free_place: true,
   }
