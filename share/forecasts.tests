@@ -43,7 +43,8 @@ test "a coach's forecast is how the history goes on, whatever other schools have
     if step is :decline | :pass_on {
       var known = copy early
       known.retain((id, _) => list.entrants[id - 1].school == list.entrants[at].school)
-      parts = moves.split_by_answer(moves.between(list.entrants, after.entrants), after.entrants)
+      moved = moves.between(list.entrants, after.entrants, list.limits)
+      parts = moves.split_by_answer(moved, after.entrants)
       expect_to_follow(for_place(list, at, known), parts.flat_map(part => copy part)[1..])
     }
 

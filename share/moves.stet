@@ -1,8 +1,9 @@
 // What a change to a list means for its students.
-import ./places { Entrant, Listing, Status }
+import ./places { Entrant, Limits, Listing, Status }
 
-// `now` is none for a student who has been taken out of the results, and then the history's
-// `had_lost_turn` says whether they were waiting ahead of an offer that they could have had.
+// `now` is none for a student who has been taken out of the results, and then `had_lost_turn` says
+// whether they had lost their turn. The history doesn't have the order of the line, so that can't
+// be worked out later.
 pub data Move {
   id: Int,
   rank: Int,
@@ -14,17 +15,10 @@ pub data Move {
 
 // New offers come last, since they follow from the rest. A new student counts as having been
 // waiting, and one whose school has changed as having left and come back. One who comes back with
-// an answer always has a move, even if they're waiting.
-pub fn between(before: [Entrant], after: [Entrant]) -> List<Move> {
+// an answer always has a move, even if they're waiting. `limits` are those that `before` had.
+pub fn between(before: [Entrant], after: [Entrant], limits: Limits) -> List<Move> {
   (old_statuses, new_statuses) = (statuses(before), statuses(after))
-  var moves = List<Move>()
-  for at, entrant in before {
-    Entrant { id, school, status, .. } = entrant
-    if not new_statuses.has(entrant.listing()) {
-      moves.push(Move { id, rank: at + 1, school, was: status, now: none })
-    }
-  }
-
+  var moves = departures(before, limits, new_statuses)
   for at, entrant in after {
     Entrant { id, school, status, has_rejoined } = entrant
     found = old_statuses.get(entrant.listing())
@@ -35,6 +29,20 @@ pub fn between(before: [Entrant], after: [Entrant]) -> List<Move> {
   }
 
   moves.sorted_by(move => move.now == :offered)
+}
+
+fn departures(before: [Entrant], limits: Limits, staying: Map<Listing, Status>) -> List<Move> {
+  first = before.find_where(it => not staying.has(it.listing())) else return []
+  turns = places.find_turns(before)
+  var moves = List<Move>()
+  for at in first..before.size {
+    if staying.has(before[at].listing()) { continue }
+    Entrant { id, school, status, .. } = before[at]
+    had_lost_turn = places.has_lost_turn(before, limits, turns, at)
+    moves.push(Move { id, rank: at + 1, school, was: status, now: none, had_lost_turn })
+  }
+
+  moves
 }
 
 fn statuses(entrants: [Entrant]) -> Map<Listing, Status> {

@@ -187,16 +187,19 @@ pub fn find_lost_turns(entrants: [Entrant], limits: Limits) -> List<Bool> {
   }
 
   turns = find_turns(entrants)
-  List.filled_by(entrants.size, passed => {
-    if entrants[passed].status is not :waiting { return false }
-    school = entrants[passed].school
-    school_has_room = held_by(entrants, school) < limits.per_school
-    any chosen in 0..entrants.size {
-      entrants[chosen].status is :offered
-        and turns[passed] < turns[chosen]
-        and (school_has_room or entrants[chosen].school == school)
-    }
-  })
+  List.filled_by(entrants.size, at => has_lost_turn(entrants, limits, turns, at))
+}
+
+// `turns` is what `find_turns` gives for these entrants.
+pub fn has_lost_turn(entrants: [Entrant], limits: Limits, turns: [Turn], at: Int) -> Bool {
+  if entrants[at].status is not :waiting { return false }
+  school = entrants[at].school
+  school_has_room = held_by(entrants, school) < limits.per_school
+  any chosen in 0..entrants.size {
+    entrants[chosen].status is :offered
+      and turns[at] < turns[chosen]
+      and (school_has_room or entrants[chosen].school == school)
+  }
 }
 
 // Whether the only difference is that some students who were waiting now have offers.

@@ -1,7 +1,8 @@
 // The one way that a change to a contest is saved, with all that has to follow from it.
 import server/backend { Tx }
-import ../share/moves { Move }
-import ../share/places { Entrant }
+import ../share/moves
+import ../share/places { Entrant, Limits }
+import ../share/qualifying { QualifyingList }
 import ./history
 import ./news_mail
 import ./state { Action, Contest, Deadlines, EarlyAnswers, Event, GivenEarly, Rename, State }
@@ -17,11 +18,11 @@ pub fn save_contest(
   renames: List<Rename> = [],
 ) {
   if contest.stage is not :draft {
-    shown = as_coaches_saw_it(db, id)
+    shown = as_coaches_saw_it(db, id, contest.list.limits)
     due = tx.now + 24h * contest.details.days_to_answer
-    set_deadlines(edit db.deadlines, id, shown, contest.list.entrants, due)
-    ended = end_early_answers(edit db.early_answers, id, shown, contest)
-    moved = with_lost_turns(moves.between(shown, contest.list.entrants), db.contests.get(id))
+    set_deadlines(edit db.deadlines, id, shown.entrants, contest.list.entrants, due)
+    ended = end_early_answers(edit db.early_answers, id, shown.entrants, contest)
+    moved = moves.between(shown.entrants, contest.list.entrants, shown.limits)
     event = Event { at: tx.now, by: tx.user_id, action, moves: moved, renames }
     news_mail.tell_coaches(db, edit tx, id, contest.list.entrants, event, ended)
     history.record(edit db.history, id, event, contest.list.entrants, ended)
@@ -30,22 +31,10 @@ pub fn save_contest(
   db.contests.put(id, contest)
 }
 
-// A draft's offers haven't been made yet.
-fn as_coaches_saw_it(db: State, id: Str) -> List<Entrant> {
-  saved = db.contests.get(id) else return []
-  if saved.stage is :draft { [] } else { saved.list.entrants }
-}
-
-// The history doesn't have the order of the line, so this can't be worked out once they've left.
-fn with_lost_turns(take moved: List<Move>, before: Contest?) -> List<Move> {
-  if before is some(was) and moved.any(it => it.now is none) {
-    has_lost_turn = places.find_lost_turns(was.list.entrants, was.list.limits)
-    for edit move in moved {
-      move.had_lost_turn = move.now is none and has_lost_turn[move.rank - 1]
-    }
-  }
-
-  moved
+// A draft's offers haven't been made yet, so they saw nobody.
+fn as_coaches_saw_it(db: State, id: Str, limits: Limits) -> QualifyingList {
+  if db.contests.get(id) is some(saved) and saved.stage is not :draft { return saved.list }
+  qualifying.empty(limits)
 }
 
 fn set_deadlines(

@@ -30,7 +30,7 @@ fn early_drops(saved: Editable, wanted: Setup) -> List<Text> {
 }
 
 fn status_changes(saved: Editable, wanted: Setup, list: QualifyingList) -> List<Text> {
-  moves.between(saved.list.entrants, list.entrants).filter_map(move => {
+  moves.between(saved.list.entrants, list.entrants, saved.list.limits).filter_map(move => {
     if move.now == :offered {
       some("{wanted.finishers[move.rank - 1].name} gets an offer.")
     } else if move.was is :offered {
