@@ -1,7 +1,8 @@
 // What saving a contest's setup would do to its list. The editor shows this before the server does
 // it.
+import ./free_place { Earlier }
 import ./places { Entrant, Listing, is_listed, is_same_listing, listing_of }
-import ./qualifying { Conflict, Earlier, QualifyingList }
+import ./qualifying { Conflict, QualifyingList }
 import ./setup { Finisher, Identity, Setup, StudentName, max_finishers }
 import ./spelling
 
@@ -129,7 +130,7 @@ pub fn apply(
     }
   }
 
-  claim if succeeds and list.holds_nobody_back(Earlier {}) {
+  claim if succeeds and free_place.holds_nobody_back(list, Earlier {}) {
     (every at in 0..result.entrants.size { places.is_in_turn(result.entrants, result.limits, at) })
       or any now in result.entrants {
         may_have_lost_turn(now, list, past)
@@ -207,10 +208,10 @@ pub fn apply(
     }
   }
 
-  prove if list.holds_nobody_back(Earlier {}) and every it in earlier.returning {
+  prove if free_place.holds_nobody_back(list, Earlier {}) and every it in earlier.returning {
     not it.has_rejoined and not may_have_lost_turn(it, list, past)
   } {
-    list.holds_nobody_back(earlier)
+    free_place.holds_nobody_back(list, earlier)
   }
 
   corrected

@@ -3,9 +3,10 @@
 import bytes { Bytes }
 import json { Json }
 import ./early_answers { ByStudent, with_answers_used }
+import ./free_place { Earlier }
 import ./places {
-  Entrant, Limits, Listing, Status, Turn, fits, held, held_by, has_unique_ids, is_filled, is_listed,
-  is_same_listing, listing_of, with_offers,
+  Entrant, Limits, Listing, Status, fits, held, held_by, has_unique_ids, is_filled, is_listed,
+  is_same_listing, with_offers,
 }
 
 // No list can be made or loaded that's over a limit, keeps a free place from someone, or has two
@@ -105,29 +106,6 @@ pub type Conflict =
   | over_total(accepted: Int)
   | over_school(school: Text, accepted: Int)
 
-// What a correction needs to know, and the list doesn't show.
-pub data Earlier {
-  // The students who are being entered again, as they left.
-  returning: List<Entrant> = [],
-  // Those who have had a new offer since they last rejoined.
-  reoffered: Set<Listing> = Set(),
-  // The rank that each returning student left with, if they had lost their turn.
-  lost_turns: Map<Listing, Int> = Map(),
-}
-
-// Whether they were put back in line, and haven't had an offer since.
-pub fn Earlier.is_back_in_line(self, entrant: Entrant) -> Bool {
-  entrant.status is :waiting and entrant.has_rejoined and not @reoffered.has(entrant.listing())
-}
-
-// Whether they had lost their turn when they left, and come back with no better rank, and not as
-// their school's best finisher.
-fn Earlier.returns_no_better(self, entrant: Entrant, order: [Entrant]) -> Bool {
-  rank = @lost_turns.get(entrant.listing()) else return false
-  at = order.find_where(it => it.id == entrant.id) else return false
-  entrant.status is :waiting and at + 1 >= rank and not places.is_school_best(order, at)
-}
-
 // Starts again from a new finishing order and limits. Answers stand, and the offers that haven't
 // been answered are worked out afresh, except that a student who is held back takes nobody's. Only
 // the ids and schools in `order` are used.
@@ -137,6 +115,7 @@ pub fn QualifyingList.corrected(
   limits: Limits,
   earlier: Earlier = Earlier {},
 ) -> QualifyingList {
+  spec held_back = free_place.held_back(self, order, earlier)
   proved require has_unique_ids(order)
   proved require every left in earlier.returning {
     not left.holds_place() and not is_listed(left, @entrants)
@@ -166,15 +145,15 @@ pub fn QualifyingList.corrected(
       every passed, other in result.entrants {
         if not @entrants.has(now) and places.takes_turn(result.entrants, limits, chosen, passed) {
           @ends_listed_offer(result.entrants)
-            and @held_back(order, earlier).has(other)
-            and not @held_back(order, earlier).has(Entrant { ..now, status: :waiting })
+            and held_back.has(other)
+            and not held_back.has(Entrant { ..now, status: :waiting })
         }
       }
     }
   }
 
   // No offer at all is out of turn, unless someone is held back.
-  claim if succeeds and @holds_nobody_back(earlier) {
+  claim if succeeds and free_place.holds_nobody_back(self, earlier) {
     every at in 0..result.entrants.size { places.is_in_turn(result.entrants, limits, at) }
   }
 
@@ -184,9 +163,9 @@ pub fn QualifyingList.corrected(
     every now in result.entrants {
       every other in result.entrants {
         if now.status is :offered
-            and @held_back(order, earlier).has(Entrant { ..now, status: :waiting })
+            and held_back.has(Entrant { ..now, status: :waiting })
             and other.status is :waiting
-            and not @held_back(order, earlier).has(other) {
+            and not held_back.has(other) {
           other.school != now.school and held_by(result.entrants, other.school) >= limits.per_school
         }
       }
@@ -195,10 +174,7 @@ pub fn QualifyingList.corrected(
 
   // An offer stands if a fresh start without those who are held back would make it again.
   claim if succeeds {
-    afresh = with_offers(
-      set_aside(@with_answers(order, earlier.returning), @held_back(order, earlier)),
-      limits,
-    )
+    afresh = with_offers(set_aside(@with_answers(order, earlier.returning), held_back), limits)
     every at, now in afresh {
       if now.status is :offered and @entrants.has(now) { result.entrants[at] == now }
     }
@@ -246,7 +222,7 @@ pub fn QualifyingList.corrected(
 
   QualifyingList {
     limits,
-    entrants: @with_new_offers(entrants, @held_back(order, earlier), limits),
+    entrants: @with_new_offers(entrants, free_place.held_back(self, order, earlier), limits),
   }
 }
 
@@ -358,71 +334,6 @@ fn QualifyingList.with_new_offers(
 // Whether a student loses their offer but stays in the results, even at another school.
 pub fn QualifyingList.ends_listed_offer(self, after: [Entrant]) -> Bool {
   @entrants.any(was => was.status is :offered and after.any(now => now.id == was.id and now != was))
-}
-
-// The students who have to wait for a place to come free: those who are back in line, and anyone
-// who has lost their turn, as happens when a student who rejoined gets the place that they were
-// next for, even if they've been out of the results since. One whom the new order moves up has a
-// reason of their own to be offered a place.
-fn QualifyingList.held_back(self, order: [Entrant], earlier: Earlier) -> List<Entrant> {
-  claim every entrant in result {
-    entrant.status is :waiting and (@entrants.has(entrant) or earlier.returning.has(entrant))
-  }
-
-  claim every entrant in @entrants + earlier.returning {
-    if entrant.status is :waiting
-        and entrant.has_rejoined
-        and not earlier.reoffered.has(listing_of(entrant)) {
-      result.has(entrant)
-    }
-  }
-
-  // The harm: a correction passes over a student who was in their proper place in line.
-  claim every entrant in result {
-    (entrant.has_rejoined and not earlier.reoffered.has(listing_of(entrant)))
-      or (earlier.returning.has(entrant) and earlier.lost_turns.has(listing_of(entrant)))
-      or any at in 0..@entrants.size {
-        @entrants[at] == entrant and places.find_lost_turns(@entrants, @limits)[at]
-      }
-  }
-
-  claim if @holds_nobody_back(earlier) { result.is_empty() }
-
-  has_lost_turn = places.find_lost_turns(@entrants, @limits)
-  (old_turns, new_turns) = (turns_by_id(@entrants), turns_by_id(order))
-  had_offer = @entrants.filter(it => it.status is not :waiting or earlier.is_back_in_line(it))
-  var found = earlier.returning.filter(
-    it => earlier.is_back_in_line(it) or earlier.returns_no_better(it, order)
-  )
-  for at, entrant in @entrants {
-    if earlier.is_back_in_line(entrant)
-        or (has_lost_turn[at] and not moves_up(entrant.id, had_offer, old_turns, new_turns)) {
-      found.push(entrant)
-    }
-  }
-
-  found
-}
-
-fn turns_by_id(entrants: [Entrant]) -> Map<Int, Turn> {
-  Map.of(places.find_turns(entrants), turn => (entrants[turn.at].id, turn))
-}
-
-// Whether this student becomes their school's best finisher, or passes someone who has had an
-// offer.
-fn moves_up(id: Int, had_offer: [Entrant], before: Map<Int, Turn>, after: Map<Int, Turn>) -> Bool {
-  (some(was), some(now)) = (before.get(id), after.get(id)) else return false
-  (was.is_after_bests and not now.is_after_bests) or had_offer.any(other => {
-    (some(other_was), some(other_now)) =
-      (before.get(other.id), after.get(other.id)) else return false
-    other_was < was and now < other_now
-  })
-}
-
-pub spec fn QualifyingList.holds_nobody_back(self, earlier: Earlier) -> Bool {
-  (@entrants + earlier.returning).all(it => not earlier.is_back_in_line(it))
-    and earlier.returning.all(it => not earlier.lost_turns.has(listing_of(it)))
-    and every at in 0..@entrants.size { places.is_in_turn(@entrants, @limits, at) }
 }
 
 // They stay in the list, as if they had declined, so that each school has the same best finisher.

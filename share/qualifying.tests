@@ -249,7 +249,7 @@ test "a correction leaves nobody behind a lower offer, unless they were and stan
 
 fn expect_offers_well_placed(list: QualifyingList, order: [Entrant], limits: Limits) {
   now = list.corrected(order, limits) catch _ { return }
-  held_back = list.held_back(order, Earlier {})
+  held_back = free_place.held_back(list, order, Earlier {})
   is_held_back = now.entrants.map(it => held_back.has(Entrant { ..it, status: :waiting }))
   ends_listed_offer = list.entrants.any(was => {
     was.status is :offered and not now.entrants.has(was) and order.any(it => it.id == was.id)
