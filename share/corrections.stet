@@ -1,34 +1,13 @@
 // What saving a contest's setup would do to its list. The editor shows this before the server does
 // it.
 import ./free_place { Earlier }
-import ./places { Entrant, Listing, is_listed, is_same_listing, listing_of }
+import ./name_guards { is_namesake }
+import ./past { Past }
+import ./places { Entrant, is_listed, is_same_listing, listing_of }
 import ./qualifying { Conflict, QualifyingList }
-import ./setup { Finisher, Identity, Setup, StudentName, max_finishers }
-import ./spelling
+import ./setup { Finisher, Setup, is_listing_of, max_finishers }
 
 pub data Refusal { message: Text }
-
-// What has become of a contest's students since its offers were sent.
-pub data Past {
-  // The names that have been given up, oldest first, each with the id of its student's latest row.
-  former: List<Finisher> = [],
-  // The students who have left a school's results and haven't come back.
-  absent: Map<Identity, Absent> = Map(),
-  // The listed students who have had a new offer since they last rejoined.
-  reoffered: Set<Listing> = Set(),
-  // The listed students who have an early answer, which guards their name as any answer does.
-  early_ids: Set<Int> = Set(),
-}
-
-// A student as they left. `answered_as` has any earlier names since their first answer, and
-// `lost_turn_rank` is their rank, if they had lost their turn.
-pub data Absent {
-  name: StudentName,
-  entrant: Entrant,
-  answered_as: List<StudentName> = [],
-  is_reoffered: Bool = false,
-  lost_turn_rank: Int? = none,
-} where not entrant.holds_place()
 
 // A student who is removed and typed in again in one save has never left, so they keep their row.
 // If they have an answer, `apply` refuses the save instead.
@@ -39,7 +18,7 @@ pub fn with_kept_rows(
   take wanted: Setup,
 ) -> Setup {
   wanted_ids = Set.of(wanted.finishers.map(it => it.id))
-  answered_ids = Set.of(with_any_answer(list, early_ids).map(it => it.id))
+  answered_ids = Set.of(name_guards.with_any_answer(list, early_ids).map(it => it.id))
   removed = saved.finishers.filter(it => not wanted_ids.has(it.id) and not answered_ids.has(it.id))
   if removed.is_empty() { return wanted }
   old_ids = Map.of(removed, it => (it.identity(), it.id))
@@ -49,10 +28,6 @@ pub fn with_kept_rows(
   }
 
   wanted
-}
-
-fn with_any_answer(list: QualifyingList, early_ids: Set<Int>) -> List<Entrant> {
-  list.entrants.filter(it => it.has_answer() or early_ids.has(it.id))
 }
 
 // The students whose early answers this save would drop, since they leave their school's results.
@@ -76,10 +51,7 @@ pub fn apply(
   // The harm: a student gets another's answer, or loses their own, by being typed into another row.
   claim if succeeds {
     every now in wanted.finishers {
-      comes_back(now, list, past)
-        or (every was in saved.finishers { not is_retyped(was, now, list, saved, past) }
-          and (is_own_name(now, past.former)
-            or every was in past.former { not is_retyped(was, now, list, saved, past) }))
+      past.comes_back(now, list) or name_guards.may_have_name(now, list, saved, past)
     }
   }
 
@@ -140,11 +112,8 @@ pub fn apply(
 
   check_finishers(wanted.finishers, schools)
   changed = wanted.finishers.filter(it => not saved.finishers.has(it))
-  typed = changed.filter(it => not comes_back(it, list, past))
-  earlier = recall(list, past, changed)
-  check_not_replaced(list, saved, earlier, wanted.finishers, typed)
-  check_not_absent(saved, past, typed)
-  check_not_retyped(list, saved, past, typed)
+  earlier = past.recall(list, changed)
+  name_guards.check_names(list, saved, past, earlier, wanted.finishers, changed)
 
   // Fixing a spelling never moves an offer.
   order = setup.as_entrants(wanted.finishers)
@@ -159,7 +128,6 @@ pub fn apply(
   }
 
   prove every now in wanted.finishers { saved.finishers.has(now) or changed.has(now) }
-  prove every now in changed { typed.has(now) or comes_back(now, list, past) }
   prove every a in wanted.finishers {
     every b in wanted.finishers { a == b or a.id != b.id }
   }
@@ -173,7 +141,7 @@ pub fn apply(
   prove every at, now in wanted.finishers { is_listing_of(corrected.entrants[at], now) }
 
   prove every at, now in wanted.finishers {
-    if changed.has(now) and comes_back(now, list, past) {
+    if changed.has(now) and past.comes_back(now, list) {
       earlier.returning.has(corrected.entrants[at])
         or earlier.returning.has(Entrant { ..corrected.entrants[at], status: :waiting })
     }
@@ -217,51 +185,6 @@ pub fn apply(
   corrected
 }
 
-fn recall(list: QualifyingList, past: Past, rows: [Finisher]) -> Earlier {
-  claim every entrant in result.returning {
-    any row in rows {
-      past.absent.get(row.identity()) is some(left)
-        and is_entered(row, list)
-        and entrant == Entrant { ..left.entrant, id: row.id, school: row.school }
-    }
-  }
-
-  claim every row in rows {
-    if comes_back(row, list, past) {
-      any it in result.returning { is_listing_of(it, row) }
-    }
-  }
-
-  claim every listing, rank in result.lost_turns {
-    any row in rows {
-      listing == (row.id, row.school)
-        and is_entered(row, list)
-        and past.absent.get(row.identity())?.lost_turn_rank == rank
-    }
-  }
-
-  var earlier = Earlier { reoffered: past.reoffered }
-  for row in rows {
-    if past.absent.get(row.identity()) is some(student) and is_entered(row, list) {
-      earlier.returning.push(Entrant { ..student.entrant, id: row.id, school: row.school })
-      if student.is_reoffered { _ = earlier.reoffered.add(row.listing()) }
-      if student.lost_turn_rank is some(rank) { earlier.lost_turns[row.listing()] = rank }
-    }
-  }
-
-  earlier
-}
-
-// Whether this row has the name that a student left its school with, and is new to that school.
-fn comes_back(row: Finisher, list: QualifyingList, past: Past) -> Bool {
-  past.absent.has(row.identity()) and is_entered(row, list)
-}
-
-fn is_entered(row: Finisher, list: QualifyingList) -> Bool {
-  listing = row.listing()
-  not list.entrants.any(it => it.has_listing(listing))
-}
-
 // Whether this row is new to a school that someone left when they had lost their turn.
 pub spec fn may_have_lost_turn(entrant: Entrant, list: QualifyingList, past: Past) -> Bool {
   not is_listed(entrant, list.entrants) and any identity, left in past.absent {
@@ -273,10 +196,6 @@ pub spec fn is_list_of(list: QualifyingList, entered: Setup) -> Bool {
   list.limits == entered.limits
     and list.entrants.size == entered.finishers.size
     and every at, finisher in entered.finishers { is_listing_of(list.entrants[at], finisher) }
-}
-
-spec fn is_listing_of(entrant: Entrant, row: Finisher) -> Bool {
-  entrant.id == row.id and entrant.school == row.school
 }
 
 fn check_finishers(finishers: [Finisher], schools: Map<Text, Text>) {
@@ -296,141 +215,10 @@ fn check_finishers(finishers: [Finisher], schools: Map<Text, Text>) {
   }
 }
 
-// A new name may be the removed student's, spelled another way, and would start afresh. Only the
-// coordinator can tell.
-fn check_not_replaced(
-  list: QualifyingList,
-  saved: Setup,
-  earlier: Earlier,
-  wanted: [Finisher],
-  typed: [Finisher],
-) {
-  kept_ids = Set.of(wanted.map(it => it.id))
-  removed = list.entrants.filter(it => {
-    not kept_ids.has(it.id) and (it.status is :declined | :lapsed or earlier.is_back_in_line(it))
-  })
-
-  if removed.is_empty() { return }
-  names = Set.of(saved.finishers.map(it => it.identity()))
-  for row in typed {
-    if is_entered(row, list)
-        and not names.has(row.identity())
-        and removed.first_where(it => it.school == row.school) is some(student) {
-      name = name_of(student.id, saved.finishers)
-      fail Refusal {
-        message: "This removes {name}, who has an answer, and adds {row.name} to the same school. If they're one student, edit {name}'s own row instead. If not, save the removal first.",
-      }
-    }
-  }
-}
-
-// An answer guards a student's names while they're out of the results too.
-fn check_not_absent(saved: Setup, past: Past, typed: [Finisher]) {
-  claim if succeeds {
-    every now in typed {
-      if past.absent.get(now.identity()) is some(left) and left.entrant.has_answer() {
-        any it in saved.finishers { it.id == now.id and is_namesake(it, now) }
-      }
-    }
-  }
-
-  var by_earlier_name = Map<Identity, StudentName>()
-  for (school, _), student in past.absent {
-    for name in student.answered_as {
-      by_earlier_name[setup.identity_of(school, name)] = student.name
-    }
-  }
-
-  for row in typed {
-    left_as = match past.absent.get(row.identity()) {
-      some(student) if student.entrant.has_answer() => student.name
-      else => by_earlier_name.get(row.identity()) else continue
-    }
-
-    if not saved.finishers.any(it => it.id == row.id and it.identity() == row.identity()) {
-      fail Refusal {
-        message: "{row.name} was in another row. Add {left_as} as a new row instead, so that each answer stays with its student.",
-      }
-    }
-  }
-}
-
-// Whether `now` gives its row a name that another row has had, and one of the two has an answer.
-spec fn is_retyped(
-  was: Finisher,
-  now: Finisher,
-  list: QualifyingList,
-  saved: Setup,
-  past: Past,
-) -> Bool {
-  was.id != now.id
-    and is_namesake(was, now)
-    and not (any it in saved.finishers { it.id == now.id and is_namesake(it, now) })
-    and any it in list.entrants {
-      (it.id == was.id or it.id == now.id)
-        and (it.status is :accepted | :declined | :lapsed
-          or it.has_rejoined
-          or past.early_ids.has(it.id))
-    }
-}
-
-// Whether this row's student was the last to give up that name.
-spec fn is_own_name(now: Finisher, former: [Finisher]) -> Bool {
-  any at, was in former {
-    was.id == now.id
-      and is_namesake(was, now)
-      and every i in at + 1..former.size { not is_namesake(former[i], now) }
-  }
-}
-
-spec fn is_namesake(a: Finisher, b: Finisher) -> Bool {
-  a.school == b.school and spelling.name_key(a.name) == spelling.name_key(b.name)
-}
-
-// A name's key is slow to work out, so this keeps it.
-data Row { id: Int, identity: Identity }
-
-fn row_of(finisher: Finisher) -> Row { Row { id: finisher.id, identity: finisher.identity() } }
-
-// An answer belongs to a row. So if two teammates' names were swapped by retyping them, in one save
-// or in several, one would get the other's place.
-fn check_not_retyped(list: QualifyingList, saved: Setup, past: Past, wanted: [Finisher]) {
-  claim if succeeds {
-    every now in wanted {
-      every was in saved.finishers { not is_retyped(was, now, list, saved, past) }
-        and (is_own_name(now, past.former)
-          or every was in past.former { not is_retyped(was, now, list, saved, past) })
-    }
-  }
-
-  answered = with_any_answer(list, past.early_ids)
-  if answered.is_empty() { return }
-  (rows, former_rows) = (saved.finishers.map(row_of), past.former.map(row_of))
-  for finisher in wanted {
-    row = row_of(finisher)
-    if rows.has(row) { continue }
-    last = former_rows.last_where(it => it.identity == row.identity)
-    is_own = last?.id == row.id
-    if clashes(row, rows, answered) or (not is_own and clashes(row, former_rows, answered)) {
-      fail Refusal {
-        message: "{finisher.name} was in another row. Move that row instead of retyping the name, so that each answer stays with its student.",
-      }
-    }
-  }
-}
-
-fn clashes(row: Row, others: [Row], answered: [Entrant]) -> Bool {
-  others.any(other => {
-    other.identity == row.identity
-      and other.id != row.id
-      and answered.any(it => it.id == row.id or it.id == other.id)
-  })
-}
-
 fn explain(conflict: Conflict, saved: [Finisher], schools: Map<Text, Text>) -> Text {
   match conflict {
     :drops_student(id) => {
-      name = name_of(id, saved)
+      name = setup.name_of(id, saved)
       "{name} has accepted a place, so can't be removed or moved to another school. Their coach can give the place up."
     }
     :over_total(accepted) => "{accepted} places have been accepted, so there can't be fewer."
@@ -439,8 +227,4 @@ fn explain(conflict: Conflict, saved: [Finisher], schools: Map<Text, Text>) -> T
       "{name} has accepted {accepted} places, so the limit for a school can't be lower."
     }
   }
-}
-
-fn name_of(id: Int, saved: [Finisher]) -> Text {
-  saved.first_where(it => it.id == id)?.name else "A student"
 }

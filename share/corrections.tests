@@ -1,5 +1,6 @@
 import ./disguises { Disguise }
 import ./list_helpers { new_list, stepped }
+import ./past { Absent }
 import ./qualifying { Step }
 import ./setup { Details }
 

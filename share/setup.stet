@@ -24,6 +24,10 @@ pub data Finisher { key id: Int, name: StudentName, school: Text }
 
 pub fn Finisher.listing(self) -> Listing { (@id, @school) }
 
+pub spec fn is_listing_of(entrant: Entrant, row: Finisher) -> Bool {
+  entrant.id == row.id and entrant.school == row.school
+}
+
 // A school's id and a name's key, by which a student is known when they're entered again.
 pub type Identity = (Text, Text)
 
@@ -36,6 +40,10 @@ pub data Setup { details: Details, limits: Limits, finishers: List<Finisher> }
 
 pub fn as_entrants(finishers: [Finisher]) -> List<Entrant> {
   finishers.map(it => Entrant { id: it.id, school: it.school })
+}
+
+pub fn name_of(id: Int, finishers: [Finisher]) -> Text {
+  finishers.first_where(it => it.id == id)?.name else "A student"
 }
 
 // Finds the first student who is listed for a second time, and so could hold two places.

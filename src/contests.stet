@@ -3,7 +3,8 @@ import calls { Edit, Seen }
 import unicode
 import server/backend { Staff, Tx }
 import server/private_rows { Private }
-import ../share/corrections { Past }
+import ../share/corrections
+import ../share/past { Past }
 import ../share/places { Entrant, Limits }
 import ../share/qualifying { QualifyingList }
 import ../share/setup { Details, Finisher, Setup, StudentName }

@@ -1,8 +1,8 @@
 // Follows each student through a contest's history, to find what a correction has to know and the
 // list no longer shows.
 import server/private_rows { Private }
-import ../share/corrections { Absent, Past }
 import ../share/moves { Move }
+import ../share/past { Absent, Past }
 import ../share/places { Entrant, Status }
 import ../share/setup { Finisher, Identity, StudentName }
 import ./access { Viewer }
