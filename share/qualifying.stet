@@ -1,5 +1,7 @@
 // A contest's qualifying list, and the two ways that it changes: by a step for one student, and by
 // a coordinator's correction.
+part proofs/qualifying
+
 import bytes { Bytes }
 import json { Json }
 import ./early_answers { ByStudent, with_answers_used }
@@ -226,109 +228,54 @@ pub fn QualifyingList.corrected(
   }
 }
 
-// First comes each offer that's out, and would be made again if those who are held back stayed out.
-// If a listed student loses theirs, so do the other offers that would then be made. Those who are
-// held back have their turn at any place that's free after that.
+// Gives out the places that nobody has accepted. Those who are held back have their turn at any
+// that are still free after the first offers.
 fn QualifyingList.with_new_offers(
   self,
   entrants: [Entrant],
   held_back: [Entrant],
   limits: Limits,
 ) -> List<Entrant> {
-  proved require fits(entrants, limits) and every it in entrants { it.status is not :offered }
-  proved require every entrant in held_back {
-    entrant.status is :waiting and not @entrants.has(Entrant { ..entrant, status: :offered })
-  }
-
+  proved require @is_ready_for_offers(entrants, held_back, limits)
   claim never panics
-  claim fits(result, limits) and is_filled(result, limits)
-  claim places.only_adds_offers(entrants, result)
-  claim every at, now in with_offers(set_aside(entrants, held_back), limits) {
-    if now.status is :offered and @entrants.has(now) { result[at] == now }
+  claim fits(result, limits) and is_filled(result, limits) by {
+    first_offers_fit(self, entrants, held_back, limits)
   }
 
-  claim every chosen, now in result {
-    every passed, other in result {
-      if (held_back.is_empty() or not @entrants.has(now))
-          and places.takes_turn(result, limits, chosen, passed) {
-        @ends_listed_offer(result) and held_back.has(other) and not held_back.has(entrants[chosen])
-      }
-    }
+  claim places.only_adds_offers(entrants, result) by {
+    fresh_offers_stand(self, entrants, held_back, limits)
   }
 
-  claim if @ends_listed_offer(result) {
-    every chosen, now in result {
-      every other in result {
-        if now.status is :offered
-            and held_back.has(entrants[chosen])
-            and other.status is :waiting
-            and not held_back.has(other) {
-          other.school != now.school and held_by(result, other.school) >= limits.per_school
-        }
-      }
-    }
+  claim @keeps_fresh_offers(entrants, held_back, limits, result) by {
+    fresh_offers_stand(self, entrants, held_back, limits)
   }
 
-  if held_back.is_empty() {
-    prove identical(set_aside(entrants, held_back), entrants)
-    return with_offers(entrants, limits)
+  claim @passes_only_held_back(entrants, held_back, limits, result) by {
+    only_held_back_are_passed(self, entrants, held_back, limits)
   }
 
-  others = set_aside(entrants, held_back)
-  proof places.fewer_fit(others, entrants, limits)
-  afresh = with_offers(others, limits)
+  claim @puts_held_back_last(entrants, held_back, limits, result) by {
+    held_back_get_spare_places(self, entrants, held_back, limits)
+  }
+
+  if held_back.is_empty() { return with_offers(entrants, limits) }
+  with_offers(@with_first_offers(entrants, held_back, limits), limits)
+}
+
+// First comes each offer that's out, and would be made again if those who are held back stayed out.
+// If a listed student loses theirs, so do the other offers that would then be made.
+fn QualifyingList.with_first_offers(
+  self,
+  entrants: [Entrant],
+  held_back: [Entrant],
+  limits: Limits,
+) -> List<Entrant> {
+  afresh = with_offers(set_aside(entrants, held_back), limits)
   others_come_first = @ends_listed_offer(afresh)
-  first = List.filled_by(entrants.size, at => {
+  List.filled_by(entrants.size, at => {
     is_first = afresh[at].status is :offered and (others_come_first or @entrants.has(afresh[at]))
     if is_first { copy afresh[at] } else { copy entrants[at] }
   })
-
-  proof places.fewer_fit(first, afresh, limits)
-  filled = with_offers(first, limits)
-  prove places.only_adds_offers(entrants, filled)
-  prove every at, now in afresh {
-    if @entrants.has(now) and now.status is :offered { filled[at] == now }
-  }
-
-  prove every at in 0..entrants.size {
-    places.is_school_best(filled, at) == places.is_school_best(first, at)
-  }
-
-  prove every at in 0..entrants.size {
-    places.is_school_best(filled, at) == places.is_school_best(others, at)
-  }
-
-  prove if not others_come_first { not @ends_listed_offer(filled) }
-  prove if others_come_first {
-    every at, now in afresh {
-      filled[at].school == now.school and (filled[at].holds_place() or not now.holds_place())
-    }
-  }
-
-  prove every added in 0..entrants.size {
-    every waiting in 0..entrants.size {
-      if others_come_first
-          and filled[added].holds_place()
-          and not afresh[added].holds_place()
-          and afresh[waiting].status is :waiting {
-        afresh[waiting].school != afresh[added].school
-          and held_by(filled, afresh[waiting].school) >= limits.per_school
-      }
-    }
-  } by {
-    places.only_spare_places_remain(afresh, filled, limits, added, waiting)
-  }
-
-  prove if others_come_first {
-    every at, now in afresh { held_back.has(entrants[at]) or filled[at] == now }
-  }
-
-  prove if others_come_first { @ends_listed_offer(filled) }
-  prove every now in afresh {
-    if others_come_first { held_by(afresh, now.school) <= held_by(filled, now.school) }
-  }
-
-  filled
 }
 
 // Whether a student loses their offer but stays in the results, even at another school.
@@ -378,4 +325,78 @@ fn QualifyingList.with_answer(self, listing: Listing, returning: [Entrant]) -> E
     else returning.first_where(it => it.has_listing(listing))
     else return Entrant { id, school }
   Entrant { ..was, status: if was.status is :offered { :waiting } else { was.status } }
+}
+
+// ## What `with_new_offers` requires and claims
+
+// Whether `entrants` has no offers yet, and everyone who is held back was waiting without one.
+spec fn QualifyingList.is_ready_for_offers(
+  self,
+  entrants: [Entrant],
+  held_back: [Entrant],
+  limits: Limits,
+) -> Bool {
+  fits(entrants, limits)
+    and (every it in entrants { it.status is not :offered })
+    and every it in held_back {
+      it.status is :waiting and not @entrants.has(Entrant { ..it, status: :offered })
+    }
+}
+
+// Whether each offer stands that a fresh start without those who are held back would make again.
+spec fn QualifyingList.keeps_fresh_offers(
+  self,
+  entrants: [Entrant],
+  held_back: [Entrant],
+  limits: Limits,
+  after: [Entrant],
+) -> Bool {
+  every at, now in with_offers(set_aside(entrants, held_back), limits) {
+    if now.status is :offered and @entrants.has(now) { after.get(at) == now }
+  }
+}
+
+// Whether a new offer takes someone's turn only when a listed student's offer ends, and then only
+// as an ordinary student passes one who is held back. If nobody is held back, no offer at all does.
+spec fn QualifyingList.passes_only_held_back(
+  self,
+  entrants: [Entrant],
+  held_back: [Entrant],
+  limits: Limits,
+  after: [Entrant],
+) -> Bool {
+  after.size == entrants.size and every chosen, now in after {
+    every passed, other in after {
+      if (held_back.is_empty() or not @entrants.has(now))
+          and places.takes_turn(after, limits, chosen, passed) {
+        @ends_listed_offer(after) and held_back.has(other) and not held_back.has(entrants[chosen])
+      }
+    }
+  }
+}
+
+// Whether, when a listed student's offer ends, one who is held back gets only a place that no
+// ordinary waiting student could have.
+spec fn QualifyingList.puts_held_back_last(
+  self,
+  entrants: [Entrant],
+  held_back: [Entrant],
+  limits: Limits,
+  after: [Entrant],
+) -> Bool {
+  after.size == entrants.size
+    and if @ends_listed_offer(after) {
+      every chosen, now in after {
+        every other in after {
+          if now.status is :offered
+              and held_back.has(entrants[chosen])
+              and other.status is :waiting
+              and not held_back.has(other) {
+            other.school != now.school and held_by(after, other.school) >= limits.per_school
+          }
+        }
+      }
+    } else {
+      true
+    }
 }
