@@ -32,6 +32,16 @@ fn check_call(
   contest_id: Str,
   seen: Seen<Standing>,
 ) -> (Contest, Size) {
+  claim if succeeds {
+    (found, position) = result
+    db.contests.row(contest_id) == found
+      and found.stage is :open
+      and position < found.list.entrants.size
+      and found.list.entrants[position].id == seen.value.id
+      and (caller is :coordinator(_)
+        or db.coaches.row(tx.user_id) == found.list.entrants[position].school)
+  }
+
   viewer = match caller {
     :coach(user) => access.viewer(db, user)
     :coordinator(staff) => access.coordinator(staff)
