@@ -40,7 +40,8 @@ pub fn losing_early_answers(saved: Setup, early_ids: Set<Int>, wanted: Setup) ->
 }
 
 // `list` and `saved` are the contest as it stands. `schools` has each school's name, by its id. The
-// claims are spelled out at the end of this file, and each `by` names a proof in its part.
+// claims are spelled out at the end of this file, and each `by` names a proof in
+// proofs/corrections.stet.
 pub fn apply(
   list: QualifyingList,
   saved: Setup,

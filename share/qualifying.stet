@@ -229,7 +229,8 @@ pub fn QualifyingList.corrected(
 }
 
 // Gives out the places that nobody has accepted. Those who are held back have their turn at any
-// that are still free after the first offers.
+// that are still free after the first offers. The claims are spelled out at the end of this file,
+// and each `by` names a proof in proofs/qualifying.stet.
 fn QualifyingList.with_new_offers(
   self,
   entrants: [Entrant],
@@ -247,6 +248,7 @@ fn QualifyingList.with_new_offers(
   }
 
   claim @keeps_fresh_offers(entrants, held_back, limits, result) by {
+    // The same lemma proves this claim and the one above.
     fresh_offers_stand(self, entrants, held_back, limits)
   }
 

@@ -14,7 +14,6 @@ proof fn first_offers_fit(
   claim fits(list.with_first_offers(entrants, held_back, limits), limits)
 
   others = set_aside(entrants, held_back)
-  places.fewer_fit(others, entrants, limits)
   places.fewer_fit(
     list.with_first_offers(entrants, held_back, limits),
     with_offers(others, limits),
@@ -81,7 +80,6 @@ proof fn held_back_get_spare_places(
 
   claim list.puts_held_back_last(entrants, held_back, limits, filled)
 
-  fresh_offers_stand(list, entrants, held_back, limits)
   second_round_adds_spare_places(list, entrants, held_back, limits)
 }
 
@@ -122,10 +120,6 @@ proof fn second_round_adds_spare_places(
   first_offers_fit(list, entrants, held_back, limits)
   fresh_offers_stand(list, entrants, held_back, limits)
   if list.ends_listed_offer(afresh) {
-    prove every at, now in afresh {
-      filled[at].school == now.school and (filled[at].holds_place() or not now.holds_place())
-    }
-
     prove every added in 0..entrants.size {
       every waiting in 0..entrants.size {
         if filled[added].holds_place()
@@ -141,7 +135,5 @@ proof fn second_round_adds_spare_places(
 
     prove every at, now in afresh { held_back.has(entrants[at]) or filled[at] == now }
     prove list.ends_listed_offer(filled)
-  } else {
-    prove not list.ends_listed_offer(filled)
   }
 }
